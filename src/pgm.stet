@@ -1,0 +1,57 @@
+// Reads binary PGM images, of 8 or 16 bits a pixel.
+//
+// A file has "P5", the width, the height and the value of white, with blanks or comments between
+// them. After one more blank come the pixels. If white is above 255, each is two bytes, high first.
+must not panic
+
+import ./image { Image }
+
+pub table Damaged | message: Str {
+  not_pgm         | "it isn't a binary PGM (P5) image"
+  bad_header      | "its PGM header is damaged"
+  truncated       | "it ends before its last pixel"
+  trailing_bytes  | "it has more data after its last pixel"
+}
+
+const blank = ascii_set(" \t\r\n")
+const digit = ascii_set("0123456789")
+const line_end = ascii_set("\r\n")
+
+pub fn decode(file: [u8]) -> Image fails Damaged {
+  after_magic = file.strip_prefix("P5") else fail :not_pgm
+  (width, after_width) = read_number(after_magic)
+  (height, after_height) = read_number(after_width)
+  (white, after_white) = read_number(after_height)
+  separator = after_white.first() else fail :truncated
+  if white > 65_535 or not blank.has(separator) { fail :bad_header }
+
+  // The size is checked against the file before any memory is set aside for it.
+  body = after_white[1..]
+  pixel_bytes = if white > 255 { 2 } else { 1 }
+  count = width.checked_mul(height) else fail :truncated
+  if count > body.size / pixel_bytes { fail :truncated }
+  if count * pixel_bytes < body.size { fail :trailing_bytes }
+
+  pixels = if pixel_bytes == 1 {
+    body.map(byte => u16(byte))
+  } else {
+    List.filled_by(count, i => (u16(body[2 * i]) << 8) | u16(body[2 * i + 1]))
+  }
+
+  Image { width, height, pixels }
+}
+
+// Returns the header's next number, which is never 0, and the bytes after it.
+fn read_number(header: [u8]) -> (Size, [u8]) fails Damaged {
+  var rest = header[header.skip(0, blank)..]
+  while rest.starts_with("#") {
+    end = rest.find_in(line_end) else fail :bad_header
+    rest = rest[rest.skip(end, blank)..]
+  }
+
+  end = rest.skip(0, digit)
+  number = rest[..end].parse_digits(10) else fail :bad_header
+  size = Size.of(number) else fail :bad_header
+  if size == 0 or rest.size == header.size { fail :bad_header }
+  (size, rest[end..])
+}

@@ -1,0 +1,43 @@
+fn file(header: Str, body: [u8]) -> List<u8> { concat([header, body]) }
+
+test "8-bit and 16-bit pixels" {
+  expect decode(file("P5 3 2 255\n", [0, 1, 2, 3, 4, 255]))
+    == Image { width: 3, height: 2, pixels: [0, 1, 2, 3, 4, 255] }
+  expect decode(file("P5 1 2 256\n", [1, 0, 0, 7]))
+    == Image { width: 1, height: 2, pixels: [256, 7] }
+  expect decode(file("P5 1 1 65535\n", [255, 254])).pixels == [65_534]
+}
+
+test "comments are skipped, but pixels that look like blanks or comments aren't" {
+  expect decode(file("P5\r\n# scanned\r\n#twice\n3# wide\n\t1\n255\n", "\n# ")).pixels
+    == [10, 35, 32]
+}
+
+test "other formats are refused" {
+  expect decode(each("", "P2 1 1 255\n0", "P6 1 1 255\nabc", "II*")) fails :not_pgm
+}
+
+test "a damaged header is refused" {
+  header = each(
+    "P5",
+    "P51 1 255\n",
+    "P5 0 1 255\n",
+    "P5 1 -1 255\n",
+    "P5 1 1 0\n",
+    "P5 1 1 65536\n",
+    "P5 1 1 255x",
+    "P5 1 1 # no end",
+    "P5 99999999999999999999 1 255\n",
+  )
+
+  expect decode(file(header, "a")) fails :bad_header
+}
+
+test "the pixels have to fill the rest of the file exactly" {
+  expect decode("P5 2 2 255") fails :truncated
+  expect decode("P5 2 2 255\nabc") fails :truncated
+  expect decode("P5 2 1 256\nabc") fails :truncated
+  expect decode("P5 4294967296 4294967296 255\n") fails :truncated
+  expect decode("P5 2 2 255\nabcde") fails :trailing_bytes
+  expect decode("P5 2 1 256\nabcde") fails :trailing_bytes
+}
