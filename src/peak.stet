@@ -1,0 +1,109 @@
+// Decides whether a window shows a clear weave, and if so, measures it.
+import ./filters { Strengths, counts, gray_level, max_slant, min_count, slants }
+import ./grid { Dpi }
+
+// The distance from one thread to the next, in micrometers.
+pub type Spacing = Int where 1 <= it <= 10_000
+
+// In hundredths of a degree, clockwise.
+pub type Tilt = Int where -9000 <= it <= 9000
+
+pub data Reading { spacing: Spacing, tilt: Tilt }
+
+// One filter of the bank.
+data Filter { count: Int, slant: Int }
+
+// The threads in a window. The bank goes further each way, so that a peak's flanks can be seen.
+const min_threads = 5
+const max_threads = 30
+const flank_distance = 3
+
+// How many times as strong a clear peak is as its flanks, and as half of the bank.
+const flank_ratio = 3
+const noise_ratio = 6
+
+// Returns none if the window has no clear weave.
+pub fn reading(strengths: Strengths, dpi: Dpi) -> Reading? {
+  peak = try strongest_peak(strengths)
+  if not is_clear(strengths, peak) { return none }
+
+  top = at(strengths, peak)
+  count = F64(peak.count) + refine(near(strengths, peak, -1, 0), top, near(strengths, peak, 1, 0))
+  slant = F64(peak.slant) + refine(near(strengths, peak, 0, -1), top, near(strengths, peak, 0, 1))
+
+  // A flip only changes the slant's sign, so leaving that out keeps the rounding the same.
+  window_micrometers = F64(grid.window_size(dpi)) * 25_400.0 / F64(dpi)
+  spacing = nearest(window_micrometers / count.hypot(slant.abs()))
+  tilt = nearest(slant.abs().atan2(count).to_degrees() * 100.0)
+  Reading { spacing, tilt: if slant < 0.0 { -tilt } else { tilt } }
+}
+
+fn at(strengths: Strengths, filter: Filter) -> Int { near(strengths, filter, 0, 0) }
+
+fn near(strengths: Strengths, filter: Filter, more_count: Int, more_slant: Int) -> Int {
+  strengths[filter.slant + more_slant + max_slant][filter.count + more_count - min_count]
+}
+
+// Returns the strongest filter that no neighbor beats. Paint is strongest at the lowest counts, so
+// the strongest of all is often just the top of that slope.
+fn strongest_peak(strengths: Strengths) -> Filter? {
+  var best: Filter? = none, best_strength = 0
+  for count in min_threads..=max_threads {
+    // This allows about 10 degrees, and leaves out the diagonals that a plain weave also shows.
+    reach = min((count + 2) / 5, max_slant - 1)
+
+    // A tie goes to the smaller slant, whichever way it leans.
+    for lean in 0..=reach {
+      for slant in [lean, -lean] {
+        filter = Filter { count, slant }
+        if at(strengths, filter) > best_strength and is_peak(strengths, filter) {
+          (best, best_strength) = (filter, at(strengths, filter))
+        }
+      }
+    }
+  }
+
+  best
+}
+
+fn is_peak(strengths: Strengths, filter: Filter) -> Bool {
+  [-1, 0, 1].all(step => strongest_beside(strengths, filter, step) <= at(strengths, filter))
+}
+
+// Returns the greatest strength at another count, within one slant of the filter's.
+fn strongest_beside(strengths: Strengths, filter: Filter, more_count: Int) -> Int {
+  max(
+    near(strengths, filter, more_count, 0),
+    max(near(strengths, filter, more_count, -1), near(strengths, filter, more_count, 1)),
+  )
+}
+
+fn is_clear(strengths: Strengths, peak: Filter) -> Bool {
+  top = at(strengths, peak)
+
+  // Rounding a smooth gradient to whole gray levels makes stripes of about a third of a level.
+  if top < gray_level / 2 { return false }
+
+  // If it leans equally both ways, either choice would be wrong for the mirror image.
+  if peak.slant != 0 and at(strengths, Filter { ..peak, slant: -peak.slant }) == top {
+    return false
+  }
+
+  // An edge or a brushstroke excites a whole run of counts, and threads only a few.
+  flank = max(
+    strongest_beside(strengths, peak, -flank_distance),
+    strongest_beside(strengths, peak, flank_distance),
+  )
+
+  // Noise excites the whole bank.
+  quiet = strengths.sum(row => row.count(strength => strength <= top / noise_ratio))
+  top >= flank_ratio * flank and 2 * quiet >= slants * counts
+}
+
+// Returns how far the stripes lie from the peak's filter toward the one after it. This formula is
+// exact for a pure wave under a Hann window.
+fn refine(before: Int, top: Int, after: Int) -> F64 {
+  F64(2 * (after - before)) / F64(before + 2 * top + after)
+}
+
+fn nearest(x: F64) -> Int { x.round().to_int() else panic("a peak's count is above 4") }

@@ -1,0 +1,60 @@
+// Each item is a count, a slant and a strength.
+fn bank_with(excited: [(Int, Int, u32)], background: u32 = 0) -> Strengths {
+  var strengths = [[background; counts]; slants]
+  for (count, slant, strength) in excited {
+    strengths[slant + max_slant][count - min_count] = strength
+  }
+
+  strengths
+}
+
+fn read_at_254(excited: [(Int, Int, u32)], background: u32 = 0) -> Reading? {
+  reading(bank_with(excited, background), 254)
+}
+
+test "one filter gives its own spacing and tilt" {
+  expect read_at_254([(5, 0, 900)]) == Reading { spacing: 2000, tilt: 0 }
+  expect read_at_254([(30, 0, 900)]) == Reading { spacing: 333, tilt: 0 }
+  expect read_at_254([(20, 2, 900)]) == Reading { spacing: 498, tilt: 571 }
+  expect read_at_254([(20, -2, 900)]) == Reading { spacing: 498, tilt: -571 }
+}
+
+test "stripes can lie between two filters" {
+  expect read_at_254([(11, 0, 200), (12, 0, 1000), (13, 0, 1000)])?.spacing == 800
+  expect read_at_254([(10, -1, 200), (10, 0, 1000), (10, 1, 1000)])?.tilt == 286
+}
+
+test "a peak has to stand out from nothing, from its flanks and from the noise" {
+  expect read_at_254([]) is none
+  expect read_at_254([(10, 0, 127)]) is none
+  expect read_at_254([(10, 0, 128)]) is not none
+
+  flank = each(7, 13)
+  expect read_at_254([(10, 0, 900), (flank, 1, 301)]) is none
+  expect read_at_254([(10, 0, 900), (flank, 1, 300)]) is not none
+
+  expect read_at_254([(10, 0, 900)], background: 151) is none
+  expect read_at_254([(10, 0, 900)], background: 150) is not none
+}
+
+test "stronger paint, diagonals and stripes out of range don't hide the threads" {
+  other = each((2, 0), (4, 0), (31, 0), (7, 5))
+  expect read_at_254([(other.0, other.1, 9000), (5, 0, 800), (14, 0, 900)])?.spacing == 714
+}
+
+test "stripes that lean equally both ways aren't clear" {
+  expect read_at_254([(20, 2, 900), (20, -2, 900)]) is none
+}
+
+// With so few strengths and places, there are many ties.
+type Level = Int where 1 <= it <= 3
+type Count = Int where 13 <= it <= 16
+type Slant = Int where -3 <= it <= 3
+
+test "a flip keeps the spacing and reverses the tilt" (excited: List<(Count, Slant, Level)>) {
+  var strengths =
+    bank_with(excited.map(((count, slant, level)) => (count, slant, u32(level * 300))))
+  expected = reading(strengths, 300).map(found => Reading { ..found, tilt: -found.tilt })
+  strengths.reverse()
+  expect reading(strengths, 300) == expected
+}
