@@ -90,10 +90,12 @@ fn is_clear(strengths: Strengths, peak: Filter) -> Bool {
   }
 
   // An edge or a brushstroke excites a whole run of counts, and threads only a few.
-  flank = max(
-    strongest_beside(strengths, peak, -flank_distance),
-    strongest_beside(strengths, peak, flank_distance),
-  )
+  // A thin row of dots, such as a jagged edge, excites a whole run of slants.
+  var flank = 0
+  for step in [-flank_distance, flank_distance] {
+    flank = max(flank, strongest_beside(strengths, peak, step))
+    if (peak.slant + step).abs() <= max_slant { flank = max(flank, near(strengths, peak, 0, step)) }
+  }
 
   // Noise excites the whole bank.
   quiet = strengths.sum(row => row.count(strength => strength <= top / noise_ratio))

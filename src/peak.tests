@@ -29,9 +29,9 @@ test "a peak has to stand out from nothing, from its flanks and from the noise" 
   expect read_at_254([(10, 0, 127)]) is none
   expect read_at_254([(10, 0, 128)]) is not none
 
-  flank = each(7, 13)
-  expect read_at_254([(10, 0, 900), (flank, 1, 301)]) is none
-  expect read_at_254([(10, 0, 900), (flank, 1, 300)]) is not none
+  (count, slant) = each((7, 1), (13, -1), (10, 3), (10, -3))
+  expect read_at_254([(10, 0, 900), (count, slant, 301)]) is none
+  expect read_at_254([(10, 0, 900), (count, slant, 300)]) is not none
 
   expect read_at_254([(10, 0, 900)], background: 151) is none
   expect read_at_254([(10, 0, 900)], background: 150) is not none

@@ -1,0 +1,107 @@
+import math { tau }
+import random
+import ./helpers { drawn, turned }
+
+// Threads that are `across` and `down` micrometers apart, turned clockwise by some degrees.
+fn plain_cloth(x: Int, y: Int, dpi: Int, across: Int, down: Int, degrees: F64) -> F64 {
+  (sin, cos) = (degrees.to_radians().sin(), degrees.to_radians().cos())
+  scale = tau * 25_400.0 / F64(dpi)
+  u = (F64(x) * cos + F64(y) * sin) * scale / F64(across)
+  v = (F64(y) * cos - F64(x) * sin) * scale / F64(down)
+  120.0 + 30.0 * u.cos() + 20.0 * v.cos()
+}
+
+fn expect_everywhere(map: ThreadMap, spacing: Int, tilt: Int) {
+  for cell in map.cells {
+    expect cell is some(reading)
+      and (reading.spacing - spacing).abs() <= 1 + spacing / 1000
+      and (reading.tilt - tilt).abs() <= 5
+  }
+}
+
+type AnySpacing = Int where 335 <= it <= 1970
+type AnyTilt = Int where -900 <= it <= 900
+type LowDpi = Int where 200 <= it <= 320
+
+test "even cloth is measured to 0.1% and a twentieth of a degree" (
+  across: AnySpacing,
+  down: AnySpacing,
+  tilt: AnyTilt,
+  dpi: LowDpi,
+) {
+  image = drawn(dpi / 2, dpi / 2, (x, y) => plain_cloth(x, y, dpi, across, down, F64(tilt) / 100.0))
+  weave = measure(image, dpi)
+  expect_everywhere(weave.vertical, across, tilt)
+  expect_everywhere(weave.horizontal, down, tilt)
+}
+
+test "the finest resolutions give the same answers" {
+  dpi = each(600, 2400)
+  weave = measure(drawn(dpi / 2, dpi / 2, (x, y) => plain_cloth(x, y, dpi, 800, 555, 3.0)), dpi)
+  expect_everywhere(weave.vertical, 800, 300)
+  expect_everywhere(weave.horizontal, 555, 300)
+}
+
+test "a map lies the same way as its image" {
+  // Only the top right of the image has any cloth.
+  image = drawn(400, 300, (x, y) => {
+    if x >= 200 and y < 150 { plain_cloth(x, y, 254, 800, 600, 0.0) } else { 120.0 }
+  })
+
+  map = measure(image, 254).map(each(Direction.all))
+  expect (map.columns, map.rows) == (12, 8)
+  expect map.at(11, 0) is not none
+  expect map.at(0, 0) is none and map.at(0, 7) is none and map.at(11, 7) is none
+}
+
+test "blanks, gradients, edges, bars and noise have no weave" {
+  var rng = random.new(1)
+  kind = each(0..7)
+  image = drawn(300, 300, (x, y) => match kind {
+    0 => 0.0
+    1 => 65_535.0
+    2 => F64(x) / 9.0
+    3 => if x > 140 { 250.0 } else { 10.0 }
+    4 => if 140 < x + y / 20 < 160 { 250.0 } else { 10.0 }
+    5 => if x == 150 or y == 130 { 250.0 } else { 10.0 }
+    else => 255.0 * rng.float()
+  })
+
+  expect measure(image, 254).map(each(Direction.all)).cells.all(cell => cell is none)
+}
+
+test "an image needs room for two windows each way" {
+  expect measure(drawn(123, 124, (_, _) => 0.0), 254) fails TooSmall {}
+  expect measure(drawn(124, 123, (_, _) => 0.0), 254) fails TooSmall {}
+  expect measure(drawn(124, 124, (_, _) => 0.0), 254).vertical.cells.size == 4
+}
+
+fn turned_map(map: ThreadMap) -> ThreadMap {
+  cells = List.filled_by(map.cells.size, i => map.at(i / map.rows, map.rows - 1 - i % map.rows))
+  ThreadMap { columns: map.rows, rows: map.columns, cells }
+}
+
+type Extra = Int where 0 <= it <= 70
+
+// The noise grows toward the right, so that some cells are only just clear, or only just unclear.
+test "a quarter turn exactly swaps the two maps" (
+  seed: Int,
+  dpi: LowDpi,
+  wider: Extra,
+  taller: Extra,
+  is_16_bit: Bool,
+) {
+  var rng = random.new(seed)
+  (across, down, degrees) = (rng.between(400, 1500), rng.between(400, 1500), 8.0 * rng.float())
+  gain = if is_16_bit { 150.0 } else { 1.0 }
+  image = drawn(dpi + wider, dpi / 2 + taller, (x, y) => {
+    noise = F64(max(x - dpi / 2, 0)) * 4.0 * rng.normal()
+    gain * (plain_cloth(x, y, dpi, across, down, degrees) + noise)
+  })
+
+  before = measure(image, dpi)
+  after = measure(turned(image), dpi)
+  expect before.vertical.at(0, 0) is not none
+  expect after.vertical == turned_map(before.horizontal)
+  expect after.horizontal == turned_map(before.vertical)
+}
