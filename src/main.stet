@@ -2,14 +2,24 @@
 import cli
 import io
 import system
+import ./cloth
+import ./grid { Dpi }
 import ./image { Image }
 import ./pgm
 
 // Maps the threads in X-rays of paintings, and suggests which canvases came from one roll.
 type Command =
   | map(image: cli.File)  // measure the threads in one image
+  | samples(Samples)      // save four simulated X-rays, at 300 dpi, to try the program on
+
+data Samples {
+  out: cli.File,  // the folder to save them in
+}
 
 Command is cli.Cli
+Samples is cli.Cli { out as "--out FOLDER" }
+
+const sample_dpi: Dpi = 300
 
 // Each case holds the message for the user.
 type Failure = bad_input(Text) | write_failed(Text)
@@ -25,11 +35,22 @@ fn print(text: Str) {
   }
 }
 
+// It won't replace a file, since one with the same name may be a real X-ray.
+fn save_samples(folder: Path) {
+  io.make_folders(folder)
+  for (name, painting) in cloth.samples() {
+    io.save_new("{folder}/{name}.pgm", pgm.encode(painting.x_ray(sample_dpi)))
+  }
+}
+
 fn run(command: Command) {
   match command {
     :map(file) => {
       image = read_image(file)
       print("{image.width} x {image.height} pixels\n")
+    }
+    :samples(options) => save_samples(options.out.path()) catch e {
+      fail Failure.write_failed("{e}")
     }
   }
 }

@@ -1,4 +1,4 @@
-// Reads binary PGM images, of 8 or 16 bits a pixel.
+// Reads and writes binary PGM images, of 8 or 16 bits a pixel.
 //
 // A file has "P5", the width, the height and the value of white, with blanks or comments between
 // them. After one more blank come the pixels. If white is above 255, each is two bytes, high first.
@@ -54,4 +54,11 @@ fn read_number(header: [u8]) -> (Size, [u8]) fails Damaged {
   size = Size.of(number) else fail :bad_header
   if size == 0 or rest.size == header.size { fail :bad_header }
   (size, rest[end..])
+}
+
+// Always writes 16 bits a pixel.
+pub fn encode(image: Image) -> List<u8> {
+  var file = "P5\n{image.width} {image.height}\n65535\n".into_bytes()
+  for pixel in image.pixels { file.put_be16(pixel) }
+  file
 }

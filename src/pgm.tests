@@ -41,3 +41,8 @@ test "the pixels have to fill the rest of the file exactly" {
   expect decode("P5 2 2 255\nabcde") fails :trailing_bytes
   expect decode("P5 2 1 256\nabcde") fails :trailing_bytes
 }
+
+test "decoding undoes encoding" (first: u16, second: u16) {
+  image = Image { width: 1, height: 2, pixels: [first, second] }
+  expect decode(encode(image)) == image
+}

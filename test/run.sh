@@ -18,9 +18,12 @@ expect_text() {
   grep -qF -- "$2" "$1" || { echo "expected '$2' in $1, but got: $(cat "$1")"; exit 1; }
 }
 
-printf 'P5 2 1 255\nab' > tiny.pgm
-expect_exit 0 "$PROGRAM" map tiny.pgm
-expect_text out '2 x 1 pixels'
+expect_exit 0 "$PROGRAM" samples --out x-rays
+expect_exit 3 "$PROGRAM" samples --out x-rays
+expect_text err 'already exists'
+
+expect_exit 0 "$PROGRAM" map x-rays/harbor.pgm
+expect_text out '3543 x 2362 pixels'
 
 expect_exit 2 "$PROGRAM" map missing
 expect_text err 'no such file or folder'
