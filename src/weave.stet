@@ -63,3 +63,11 @@ pub fn ThreadMap.transposed(self) -> ThreadMap {
 
   ThreadMap { columns: @rows, rows: @columns, cells }
 }
+
+// Returns a direction's map, transposed if need be so that its threads are vertical.
+pub fn Weave.upright(self, direction: Direction) -> ThreadMap {
+  match direction {
+    :vertical => @vertical
+    :horizontal => @horizontal.transposed()
+  }
+}

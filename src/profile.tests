@@ -1,0 +1,47 @@
+import ./cloth { Painting, Threads }
+import ./helpers { turned }
+import ./weave
+
+fn cells(spacings: [Spacing?]) -> List<Reading?> {
+  spacings.map(cell => cell.map(spacing => Reading { spacing, tilt: 0 }))
+}
+
+test "a point is the median of at least four clear cells" {
+  expect point_for(cells([700, 350, 704, 702, 701])) == 701
+  expect point_for(cells([700, none, 710, 720, none, 730])) == 715
+  expect point_for(cells([700, none, 710, 720, none])) is none
+  expect point_for([]) is none
+}
+
+test "unclear cells never move a point" (spacings: List<Spacing?>) {
+  expect point_for(cells(spacings)) == point_for(cells(spacings.filter(cell => cell is not none)))
+}
+
+test "a map with no clear weave has a profile with no points" {
+  map = ThreadMap { columns: 2, rows: 4, cells: List.filled(8, none) }
+  expect typical(map) is none
+  expect across_vertical_threads(map) == [none, none]
+}
+
+const square = Painting {
+  warp: Threads { per_cm: 14.0, seed: 1 },
+  weft: Threads { per_cm: 11.0, seed: 2 },
+  width: 5.0,
+  height: 12.0,
+}
+
+test "a profile follows threads that are askew" {
+  straight = of(weave.measure(square.x_ray(200), 200), :vertical)
+  image = Painting { ..square, skew_degrees: each(-8.0, 8.0) }.x_ray(200)
+  askew = of(weave.measure(image, 200), :vertical)
+  for i, point in straight {
+    expect point is some(expected) and askew[i] is some(found) and (found - expected).abs() <= 6
+  }
+}
+
+test "a quarter turn exactly swaps the profiles, and reverses one" {
+  image = Painting { ..square, skew_degrees: 4.0 }.x_ray(200)
+  (before, after) = (weave.measure(image, 200), weave.measure(turned(image), 200))
+  expect of(after, :horizontal) == of(before, :vertical)
+  expect of(after, :vertical) == of(before, :horizontal).reversed()
+}
