@@ -21,6 +21,7 @@ test "one filter gives its own spacing and tilt" {
 
 test "stripes can lie between two filters" {
   expect read_at_254([(11, 0, 200), (12, 0, 1000), (13, 0, 1000)])?.spacing == 800
+  expect read_at_254([(11, 0, 600), (12, 0, 1000), (13, 0, 1000)])?.spacing == 800
   expect read_at_254([(10, -1, 200), (10, 0, 1000), (10, 1, 1000)])?.tilt == 286
 }
 
