@@ -2,22 +2,30 @@
 import cli
 import io
 import system
+import ./canvas { Canvas }
 import ./cloth
 import ./grid { Dpi }
 import ./image { Image }
 import ./pgm
+import ./report
+import ./weave
 
 // Maps the threads in X-rays of paintings, and suggests which canvases came from one roll.
 type Command =
-  | map(image: cli.File)  // measure the threads in one image
-  | samples(Samples)      // save four simulated X-rays, at 300 dpi, to try the program on
+  | map(image: cli.File, MapOptions)  // measure the threads in one image
+  | samples(SampleOptions)  // save four simulated X-rays, at 300 dpi, to try the program on
 
-data Samples {
+data MapOptions {
+  dpi: Dpi,  // the image's pixels per inch of canvas
+}
+
+data SampleOptions {
   out: cli.File,  // the folder to save them in
 }
 
 Command is cli.Cli
-Samples is cli.Cli { out as "--out FOLDER" }
+MapOptions is cli.Cli
+SampleOptions is cli.Cli { out as "--out FOLDER" }
 
 const sample_dpi: Dpi = 300
 
@@ -27,6 +35,13 @@ type Failure = bad_input(Text) | write_failed(Text)
 fn read_image(file: cli.File) -> Image {
   contents = io.read(file.path()) catch e { fail Failure.bad_input("{e}") }
   pgm.decode(contents) catch e { fail Failure.bad_input("{file.text()}: {e.message}") }
+}
+
+fn read_canvas(file: cli.File, dpi: Dpi) -> Canvas {
+  image = read_image(file)
+  canvas.measure(file.text(), image, dpi) catch weave.TooSmall(_) {
+    fail Failure.bad_input("{file.text()}: at {dpi} dpi, it's under 1.25 cm wide or high")
+  }
 }
 
 fn print(text: Str) {
@@ -45,10 +60,7 @@ fn save_samples(folder: Path) {
 
 fn run(command: Command) {
   match command {
-    :map(file) => {
-      image = read_image(file)
-      print("{image.width} x {image.height} pixels\n")
-    }
+    :map(file, options) => print(report.map(read_canvas(file, options.dpi)))
     :samples(options) => save_samples(options.out.path()) catch e {
       fail Failure.write_failed("{e}")
     }

@@ -22,10 +22,10 @@ expect_exit 0 "$PROGRAM" samples --out x-rays
 expect_exit 3 "$PROGRAM" samples --out x-rays
 expect_text err 'already exists'
 
-expect_exit 0 "$PROGRAM" map x-rays/harbor.pgm
-expect_text out '3543 x 2362 pixels'
+expect_exit 0 "$PROGRAM" map x-rays/harbor.pgm --dpi 300
+expect_text out '30.0 x 20.0 cm'
 
-expect_exit 2 "$PROGRAM" map missing
+expect_exit 2 "$PROGRAM" map missing --dpi 300
 expect_text err 'no such file or folder'
 
 expect_exit 0 "$PROGRAM" --help
