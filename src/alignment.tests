@@ -1,0 +1,83 @@
+import random
+
+const usual = Demands { min_overlap: 40, min_score: 5.0 }
+const any_score = Demands { ..usual, min_score: 0.0 }
+
+// A stretch of a roll's profile, whose bands glide to a new spacing at each centimeter.
+fn roll(seed: Int, from: Size, to: Size) -> Profile {
+  List.filled_by(to - from, i => {
+    (knot, part) = ((from + i) / 4, (from + i) % 4)
+    var left = random.stream(seed, knot), right = random.stream(seed, knot + 1)
+    some(((4 - part) * left.between(670, 730) + part * right.between(670, 730)) / 4)
+  })
+}
+
+fn scaled(profile: Profile, percent: Int) -> Profile {
+  profile.map(point => point.map(spacing => spacing * percent / 100))
+}
+
+type Shift = Int where -40 <= it <= 60
+
+test "two pieces of one roll match where they were cut" (seed: Int, shift: Shift) {
+  found = best(roll(seed, 100, 220), roll(seed, 100 + shift, 200 + shift), usual)
+  expect found?.offset == shift
+  expect found?.overlap == min(120, shift + 100) - max(shift, 0)
+}
+
+test "pieces of different rolls don't match" {
+  seed = each(0..40)
+  expect best(roll(seed, 0, 160), roll(seed + 100, 0, 160), usual) is none
+}
+
+test "the minimum overlap is enough at either end, and one point less isn't" {
+  expect best(roll(1, 0, 80), roll(1, 40, 120), usual)?.offset == 40
+  expect best(roll(1, 40, 120), roll(1, 0, 80), usual)?.offset == -40
+  expect best(roll(1, 0, 80), roll(1, 41, 120), usual) is none
+  expect best(roll(1, 41, 120), roll(1, 0, 80), usual) is none
+  expect best([], roll(1, 0, 80), usual) is none
+}
+
+test "unclear points don't count toward the overlap" {
+  var first = roll(1, 0, 60), second = roll(1, 0, 60)
+  first[10..20].fill(none)
+  second[15..30].fill(none)
+  expect best(first, second, usual)?.overlap == 40
+  second[59] = none
+  expect best(first, second, usual) is none
+}
+
+test "what lies beside an unclear point makes no difference" (other: Spacing?) {
+  var first = roll(1, 0, 90), second = roll(1, 0, 90)
+  first[20..40].fill(none)
+  expected = match_at(first, second, 0, usual)
+  second[20..40].fill(other)
+  expect expected is not none and match_at(first, second, 0, usual) == expected
+}
+
+test "the same bands don't match if the thread counts differ by more than 5%" {
+  first = roll(1, 0, 80)
+  expect best(first, scaled(first, each(96, 104)), usual)?.offset == 0
+  expect best(first, scaled(first, each(94, 106)), usual) is none
+}
+
+test "even cloth doesn't match itself, even with a faint ripple or a seam" {
+  var profile = List.filled<Spacing?>(80, 700)
+  match each(0..3) {
+    0 => {}
+    1 => profile = roll(1, 0, 80).map(point => point.map(spacing => 630 + spacing / 10))
+    else => profile[37..43].fill(760)
+  }
+
+  expect best(profile, profile, any_score) is none
+}
+
+test "bands outside the overlap don't help" {
+  faint: Profile = roll(1, 0, 60).map(point => point.map(spacing => 630 + spacing / 10))
+  expect match_at(roll(2, 0, 60) + faint, faint + roll(3, 0, 60), 60, any_score) is none
+}
+
+test has_bands {
+  [700, 700, 700, 707, 707] => true
+  [700, 700, 700, 706, 706] => false
+  [600, 700, 700, 700, 800] => false
+}
