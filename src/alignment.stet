@@ -1,6 +1,5 @@
 // Slides one profile along another, to find where their bands line up.
-import ./peak { Spacing }
-import ./profile { Profile }
+import ./profile { Point, Profile }
 import ./similarity
 
 // The second profile's first point lies beside `first[offset]`, which may be beyond either end.
@@ -14,8 +13,8 @@ pub type Alignment {
 // What an alignment needs, to count as a match.
 pub data Demands { min_overlap: Size, min_score: F64 } where min_overlap > 0
 
-// The spacings at each place where both profiles are clear. Nothing else is ever compared.
-data Overlap { first: List<Spacing>, second: List<Spacing> }
+// The points at each place where both profiles are clear. Nothing else is ever compared.
+data Overlap { first: List<Point>, second: List<Point> }
 
 const min_correlation = 0.7
 
@@ -48,11 +47,13 @@ fn match_at(first: Profile, second: Profile, offset: Int, demands: Demands) -> A
   shared = overlap(first, second, offset)
   if shared.first.size < demands.min_overlap or not has_same_count(shared) { return none }
 
-  correlation = try similarity.correlation(shared.first, shared.second)
+  a = shared.first.map(point => point.spacing)
+  b = shared.second.map(point => point.spacing)
+  correlation = try similarity.correlation(a, b)
   if correlation < min_correlation { return none }
   if not has_bands(shared.first) or not has_bands(shared.second) { return none }
 
-  score = similarity.score(shared.first, shared.second, correlation)
+  score = similarity.score(a, b, correlation)
   if score < demands.min_score { return none }
   Alignment { offset, overlap: shared.first.size, correlation, score }
 }
@@ -60,8 +61,8 @@ fn match_at(first: Profile, second: Profile, offset: Int, demands: Demands) -> A
 fn overlap(first: Profile, second: Profile, offset: Int) -> Overlap {
   claim result.first == clear_in_both(first, second, offset).map(pair => pair.0)
   claim result.second == clear_in_both(first, second, offset).map(pair => pair.1)
-  claim every spacing in result.first { first.has(spacing) }
-  claim every spacing in result.second { second.has(spacing) }
+  claim every point in result.first { first.has(point) }
+  claim every point in result.second { second.has(point) }
 
   var shared = Overlap { first: [], second: [] }
   for i, point in first {
@@ -79,29 +80,30 @@ fn overlap(first: Profile, second: Profile, offset: Int) -> Overlap {
 
 // Pieces of one roll have the same threads, though stretching can change their spacing by up to 5%.
 fn has_same_count(shared: Overlap) -> Bool {
-  a = shared.first.sum(spacing => Int(spacing))
-  b = shared.second.sum(spacing => Int(spacing))
+  a = shared.first.sum(point => Int(point.spacing))
+  b = shared.second.sum(point => Int(point.spacing))
   100 * max(a, b) <= 105 * min(a, b)
 }
 
-// Whether the spacing varies by 1%, even without its tightest and loosest fifths. Leaving those out
-// stops one seam or stretcher bar from passing for bands.
-fn has_bands(spacings: [Spacing]) -> Bool {
-  require not spacings.is_empty()
+// Whether the spacing varies by 1% more than noise could explain, even without its tightest and
+// loosest fifths. Leaving those out stops one seam or stretcher bar from passing for bands.
+fn has_bands(points: [Point]) -> Bool {
+  require not points.is_empty()
 
   claim if result {
-    any loose in spacings {
-      any tight in spacings { 100 * loose >= 101 * tight }
+    any loose in points {
+      any tight in points { 100 * loose.spacing >= 101 * tight.spacing }
     }
   }
 
-  sorted = spacings.sorted()
-  fifth = sorted.size / 5
-  100 * sorted[sorted.size - 1 - fifth] >= 101 * sorted[fifth]
+  fifth = points.size / 5
+  loose = points.sorted_by(point => point.spacing - point.margin)[points.size - 1 - fifth]
+  tight = points.sorted_by(point => point.spacing + point.margin)[fifth]
+  100 * (loose.spacing - loose.margin) >= 101 * (tight.spacing + tight.margin)
 }
 
-// The spacings that lie side by side, wherever both are clear.
-spec fn clear_in_both(first: [Spacing?], second: [Spacing?], offset: Int) -> [(Spacing, Spacing)] {
+// The points that lie side by side, wherever both are clear.
+spec fn clear_in_both(first: [Point?], second: [Point?], offset: Int) -> [(Point, Point)] {
   last = first.last() else return []
   before = clear_in_both(first[..first.size - 1], second, offset)
   if last is some(a) and second.get(first.size - 1 - offset) is some(some(b)) {
@@ -112,10 +114,10 @@ spec fn clear_in_both(first: [Spacing?], second: [Spacing?], offset: Int) -> [(S
 }
 
 // No clear point's spacing is as much as 1% above another's.
-spec fn is_even(profile: [Spacing?]) -> Bool {
+spec fn is_even(profile: [Point?]) -> Bool {
   every a in profile {
     every b in profile {
-      if a is some(loose) and b is some(tight) { 100 * loose < 101 * tight }
+      if a is some(loose) and b is some(tight) { 100 * loose.spacing < 101 * tight.spacing }
     }
   }
 }

@@ -8,12 +8,18 @@ fn roll(seed: Int, from: Size, to: Size) -> Profile {
   List.filled_by(to - from, i => {
     (knot, part) = ((from + i) / 4, (from + i) % 4)
     var left = random.stream(seed, knot), right = random.stream(seed, knot + 1)
-    some(((4 - part) * left.between(670, 730) + part * right.between(670, 730)) / 4)
+    spacing = ((4 - part) * left.between(670, 730) + part * right.between(670, 730)) / 4
+    some(Point { spacing })
   })
 }
 
 fn scaled(profile: Profile, percent: Int) -> Profile {
-  profile.map(point => point.map(spacing => spacing * percent / 100))
+  profile.map(point => point.map(clear => Point { spacing: clear.spacing * percent / 100 }))
+}
+
+// The same bands, a tenth as deep.
+fn faded(profile: Profile) -> Profile {
+  profile.map(point => point.map(clear => Point { spacing: 630 + clear.spacing / 10 }))
 }
 
 type Shift = Int where -40 <= it <= 60
@@ -46,7 +52,7 @@ test "unclear points don't count toward the overlap" {
   expect best(first, second, usual) is none
 }
 
-test "what lies beside an unclear point makes no difference" (other: Spacing?) {
+test "what lies beside an unclear point makes no difference" (other: Point?) {
   var first = roll(1, 0, 90), second = roll(1, 0, 90)
   first[20..40].fill(none)
   expected = match_at(first, second, 0, usual)
@@ -61,23 +67,29 @@ test "the same bands don't match if the thread counts differ by more than 5%" {
 }
 
 test "even cloth doesn't match itself, even with a faint ripple or a seam" {
-  var profile = List.filled<Spacing?>(80, 700)
+  var profile = List.filled<Point?>(80, Point { spacing: 700 })
   match each(0..3) {
     0 => {}
-    1 => profile = roll(1, 0, 80).map(point => point.map(spacing => 630 + spacing / 10))
-    else => profile[37..43].fill(760)
+    1 => profile = faded(roll(1, 0, 80))
+    else => profile[37..43].fill(Point { spacing: 760 })
   }
 
   expect best(profile, profile, any_score) is none
 }
 
 test "bands outside the overlap don't help" {
-  faint: Profile = roll(1, 0, 60).map(point => point.map(spacing => 630 + spacing / 10))
+  faint = faded(roll(1, 0, 60))
   expect match_at(roll(2, 0, 60) + faint, faint + roll(3, 0, 60), 60, any_score) is none
 }
 
-test has_bands {
-  [700, 700, 700, 707, 707] => true
-  [700, 700, 700, 706, 706] => false
-  [600, 700, 700, 700, 800] => false
+fn are_bands(spacings: [Int], margin: Int) -> Bool {
+  has_bands(spacings.map(spacing => Point { spacing, margin }))
+}
+
+test are_bands {
+  [700, 700, 700, 707, 707], 0 => true
+  [700, 700, 700, 706, 706], 0 => false
+  [600, 700, 700, 700, 800], 0 => false
+  [695, 695, 695, 712, 712], 5 => true
+  [695, 695, 695, 712, 712], 6 => false
 }

@@ -1,6 +1,5 @@
 // Draws a profile as a line of bars, for a terminal.
 import ./peak { Spacing }
-import ./profile { Profile }
 
 const max_width = 72
 const bars: List<Text> = ["▁", "▂", "▃", "▄", "▅", "▆", "▇", "█"]
@@ -13,8 +12,8 @@ pub const legend = "Taller bars are looser threads, and dots have no clear weave
 // Returns how many points each bar has to stand for, if a chart of this many is to fit.
 pub fn points_per_bar(points: Size) -> Size { max(points.ceil_div(max_width), 1) }
 
-// Draws the profile `indent` points from the left.
-pub fn line(profile: Profile, indent: Size, points_per_bar: Size) -> Text {
+// Draws a profile's spacings `indent` points from the left.
+pub fn line(profile: [Spacing?], indent: Size, points_per_bar: Size) -> Text {
   padded = List.filled<Spacing?>(indent % points_per_bar, none) + profile
   whole_mean = mean(profile)
   var line = " ".repeat(indent / points_per_bar)

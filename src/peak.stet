@@ -8,7 +8,10 @@ pub type Spacing = Int where 1 <= it <= 10_000
 // In hundredths of a degree, clockwise.
 pub type Tilt = Int where -9000 <= it <= 9000
 
-pub data Reading { spacing: Spacing, tilt: Tilt }
+// How far noise could have moved a spacing, in micrometers. It's about two standard deviations.
+pub type Margin = Int where 0 <= it <= 10_000
+
+pub data Reading { spacing: Spacing, tilt: Tilt, margin: Margin = 0 }
 
 // One filter of the bank.
 data Filter { count: Int, slant: Int }
@@ -35,7 +38,10 @@ pub fn reading(strengths: Strengths, dpi: Dpi) -> Reading? {
   window_micrometers = F64(grid.window_size(dpi)) * 25_400.0 / F64(dpi)
   spacing = nearest(window_micrometers / count.hypot(slant.abs()))
   tilt = nearest(slant.abs().atan2(count).to_degrees() * 100.0)
-  Reading { spacing, tilt: if slant < 0.0 { -tilt } else { tilt } }
+
+  // Noise moves the count by about the ratio of the flanks to the peak.
+  margin = (spacing * strongest_flank(strengths, peak)).ceil_div(top * peak.count)
+  Reading { spacing, tilt: if slant < 0.0 { -tilt } else { tilt }, margin }
 }
 
 fn at(strengths: Strengths, filter: Filter) -> Int { near(strengths, filter, 0, 0) }
@@ -89,17 +95,21 @@ fn is_clear(strengths: Strengths, peak: Filter) -> Bool {
     return false
   }
 
-  // An edge or a brushstroke excites a whole run of counts, and threads only a few.
-  // A thin row of dots, such as a jagged edge, excites a whole run of slants.
+  // Noise excites the whole bank.
+  quiet = strengths.sum(row => row.count(strength => strength <= top / noise_ratio))
+  top >= flank_ratio * strongest_flank(strengths, peak) and 2 * quiet >= slants * counts
+}
+
+// Threads excite only a few filters. An edge or a brushstroke excites a whole run of counts, and a
+// thin row of dots, such as a jagged edge, a whole run of slants.
+fn strongest_flank(strengths: Strengths, peak: Filter) -> Int {
   var flank = 0
   for step in [-flank_distance, flank_distance] {
     flank = max(flank, strongest_beside(strengths, peak, step))
     if (peak.slant + step).abs() <= max_slant { flank = max(flank, near(strengths, peak, 0, step)) }
   }
 
-  // Noise excites the whole bank.
-  quiet = strengths.sum(row => row.count(strength => strength <= top / noise_ratio))
-  top >= flank_ratio * flank and 2 * quiet >= slants * counts
+  flank
 }
 
 // Returns how far the stripes lie from the peak's filter toward the one after it, by fitting a

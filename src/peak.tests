@@ -38,6 +38,11 @@ test "a peak has to stand out from nothing, from its flanks and from the noise" 
   expect read_at_254([(10, 0, 900)], background: 150) is not none
 }
 
+test "the margin grows with the noise" {
+  expect read_at_254([(10, 0, 900)], background: 9)?.margin == 1
+  expect read_at_254([(10, 0, 900)], background: 90)?.margin == 10
+}
+
 test "stronger paint, diagonals and stripes out of range don't hide the threads" {
   other = each((2, 0), (4, 0), (31, 0), (7, 5))
   expect read_at_254([(other.0, other.1, 9000), (5, 0, 800), (14, 0, 900)])?.spacing == 714

@@ -1,17 +1,21 @@
 // Reduces a map to a profile, which has one spacing for each 2.5 mm across the threads.
-import ./peak { Reading, Spacing, Tilt }
+import ./grid { cells_per_cm }
+import ./peak { Margin, Reading, Spacing, Tilt }
 import ./weave { Direction, ThreadMap, Weave }
 
 // It goes from left to right for vertical threads, and from top to bottom for horizontal ones. A
 // point is none where the threads have too little clear weave along their length.
-pub type Profile = List<Spacing?>
+pub type Profile = List<Point?>
 
-// A centimeter of thread.
-const min_clear_cells = 4
+pub data Point { spacing: Spacing, margin: Margin = 0 }
+
+const min_clear_cells = cells_per_cm
 
 pub fn of(weave: Weave, direction: Direction) -> Profile {
   across_vertical_threads(weave.upright(direction))
 }
+
+pub fn spacings(profile: Profile) -> List<Spacing?> { profile.map(point => point?.spacing) }
 
 fn across_vertical_threads(map: ThreadMap) -> Profile {
   tilt = typical(map)?.tilt else 0
@@ -34,10 +38,16 @@ pub fn drift(tilt: Tilt, row: Size, rows: Size) -> Int {
   cells.round().to_int() else panic("threads are never tilted by a right angle")
 }
 
-fn point_for(cells: [Reading?]) -> Spacing? {
-  spacings = cells.filter_map(cell => cell?.spacing)
-  if spacings.size < min_clear_cells { return none }
-  median(spacings)
+fn point_for(cells: [Reading?]) -> Point? {
+  readings = cells.filter_map(cell => cell)
+  if readings.size < min_clear_cells { return none }
+
+  // Windows overlap, so noise only averages out from one centimeter to the next.
+  margin = median(readings.map(reading => reading.margin))
+  Point {
+    spacing: median(readings.map(reading => reading.spacing)),
+    margin: margin.ceil_div((readings.size / cells_per_cm).isqrt()),
+  }
 }
 
 // Returns the median spacing and tilt of the clear cells, or none if there aren't any.

@@ -7,10 +7,16 @@ fn cells(spacings: [Spacing?]) -> List<Reading?> {
 }
 
 test "a point is the median of at least four clear cells" {
-  expect point_for(cells([700, 350, 704, 702, 701])) == 701
-  expect point_for(cells([700, none, 710, 720, none, 730])) == 715
+  expect point_for(cells([700, 350, 704, 702, 701]))?.spacing == 701
+  expect point_for(cells([700, none, 710, 720, none, 730]))?.spacing == 715
   expect point_for(cells([700, none, 710, 720, none])) is none
   expect point_for([]) is none
+}
+
+test "a longer stretch of thread has a smaller margin" {
+  cell: Reading? = Reading { spacing: 700, tilt: 0, margin: 12 }
+  expect point_for(List.filled(4, cell))?.margin == 12
+  expect point_for(List.filled(36, cell))?.margin == 4
 }
 
 test "unclear cells never move a point" (spacings: List<Spacing?>) {
@@ -35,7 +41,9 @@ test "a profile follows threads that are askew" {
   image = Painting { ..square, skew_degrees: each(-8.0, 8.0) }.x_ray(200)
   askew = of(weave.measure(image, 200), :vertical)
   for i, point in straight {
-    expect point is some(expected) and askew[i] is some(found) and (found - expected).abs() <= 6
+    expect point is some(expected)
+      and askew[i] is some(found)
+      and (found.spacing - expected.spacing).abs() <= 6
   }
 }
 

@@ -11,7 +11,7 @@ pub fn map(canvas: Canvas) -> Text {
   scale = chart.points_per_bar(max(canvas.weave.vertical.columns, canvas.weave.vertical.rows))
   for direction in Direction.all {
     counts.push(count_row(canvas, direction))
-    charts.push([direction.name, chart.line(canvas.profile(direction), 0, scale)])
+    charts.push([direction.name, chart.line(profile.spacings(canvas.profile(direction)), 0, scale)])
   }
 
   size = "{canvas.width_cm.to_fixed(1)} x {canvas.height_cm.to_fixed(1)} cm"
