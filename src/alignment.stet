@@ -114,7 +114,7 @@ spec fn clear_in_both(first: [Point?], second: [Point?], offset: Int) -> [(Point
 }
 
 // No clear point's spacing is as much as 1% above another's.
-spec fn is_even(profile: [Point?]) -> Bool {
+pub spec fn is_even(profile: [Point?]) -> Bool {
   every a in profile {
     every b in profile {
       if a is some(loose) and b is some(tight) { 100 * loose.spacing < 101 * tight.spacing }

@@ -16,3 +16,8 @@ pub fn turned(image: Image) -> Image {
     F64(image.pixels[(image.height - 1 - x) * image.width + y])
   })
 }
+
+// Flips the image from left to right.
+pub fn mirrored(image: Image) -> Image {
+  drawn(image.width, image.height, (x, y) => F64(image.pixels[(y + 1) * image.width - 1 - x]))
+}

@@ -1,0 +1,90 @@
+// These tests go all the way from simulated X-rays.
+import random
+import ./canvas
+import ./cloth { Disc, Painting, Threads }
+import ./helpers { drawn, mirrored, turned }
+
+const usual = Demands { min_overlap: 40, min_score: 5.0 }
+
+// Each piece of the roll has its own weft.
+fn piece(left: F64, width: F64, weft_seed: Int) -> Painting {
+  Painting {
+    warp: Threads { per_cm: 14.0, seed: 1 },
+    weft: Threads { per_cm: 12.0, seed: weft_seed },
+    width,
+    height: 2.5,
+    left,
+  }
+}
+
+fn scanned(painting: Painting, dpi: Int = 200) -> Canvas {
+  canvas.measure("", painting.x_ray(dpi), dpi)
+}
+
+fn placings(matches: [Match]) -> List<(Pose, Int)> {
+  matches.map(found => (found.pose, found.alignment.offset))
+}
+
+const side_by_side = Pose { first: :vertical, second: :vertical, is_reversed: false }
+
+test "a piece is found at its offset, however it's turned or flipped" {
+  first = scanned(piece(0.0, 16.0, 2))
+  var image = piece(3.0, 16.0, 3).x_ray(200)
+  for is_mirrored in [false, true] {
+    for turns in 0..4 {
+      pose = Pose {
+        first: :vertical,
+        second: if turns % 2 == 0 { :vertical } else { :horizontal },
+        is_reversed: (turns >= 2) != is_mirrored,
+      }
+
+      expect placings(find([first, canvas.measure("", image, 200)], usual)) == [(pose, 12)]
+      image = turned(image)
+    }
+
+    image = mirrored(image)
+  }
+}
+
+test "pieces match though their resolutions differ, and one is askew" {
+  second = scanned(Painting { ..piece(3.0, 16.0, 3), skew_degrees: 3.0 }, 330)
+  expect placings(find([scanned(piece(0.0, 16.0, 2)), second], usual)) == [(side_by_side, 12)]
+}
+
+test "only the pieces that overlap on one roll match, and the best match is first" {
+  stranger = Painting { ..piece(0.0, 20.0, 5), warp: Threads { per_cm: 14.0, seed: 9 } }
+  paintings = [piece(0.0, 14.0, 2), stranger, piece(0.0, 32.0, 3), piece(12.0, 20.0, 4)]
+  matches = find(paintings.map(painting => scanned(painting)), usual)
+  expect matches.map(found => (found.first, found.second)) == [(2, 3), (0, 2)]
+}
+
+test "thick paint doesn't spoil a match, but what it hides isn't overlap" {
+  first = scanned(piece(0.0, 18.0, 2))
+  thick_paint = [Disc { x: 8.0, y: 1.25, radius: 2.0 }]
+  second = scanned(Painting { ..piece(0.0, 18.0, 3), thick_paint })
+  expect placings(find([first, second], usual)) == [(side_by_side, 0)]
+  expect find([first, second], Demands { ..usual, min_overlap: 15 * 4 }).is_empty()
+}
+
+type ThreadCount = Int where 50 <= it <= 300  // In 10 cm.
+
+// With itself, an image shares even its noise, and the ripple from how its threads meet the pixels.
+fn expect_no_match_with_itself(count: ThreadCount, seed: u16, noise: u8) {
+  warp = Threads { per_cm: F64(count) / 10.0, seed: 1, band_depth: 0.0 }
+  clean = Painting { ..piece(0.0, 12.0, seed), warp }.x_ray(200)
+  var rng = random.new(seed)
+  image = drawn(clean.width, clean.height, (x, y) => {
+    F64(clean.pixels[y * clean.width + x]) + 40.0 * F64(noise) * rng.normal()
+  })
+
+  even = canvas.measure("", image, 200)
+  expect find([even, even], Demands { min_overlap: 40, min_score: 0.0 }).is_empty()
+}
+
+test "an X-ray of even cloth doesn't even match itself" (count: ThreadCount, seed: u16, noise: u8) {
+  expect_no_match_with_itself(count, seed, noise)
+}
+
+test "noise in an X-ray of even cloth isn't taken for bands" {
+  expect_no_match_with_itself(81, 40, 47)
+}
