@@ -87,7 +87,7 @@ fn has_same_count(shared: Overlap) -> Bool {
 
 // Whether the spacing varies by 1% more than noise could explain, even without its tightest and
 // loosest fifths. Leaving those out stops one seam or stretcher bar from passing for bands.
-fn has_bands(points: [Point]) -> Bool {
+pub fn has_bands(points: [Point]) -> Bool {
   require not points.is_empty()
 
   claim if result {

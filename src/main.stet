@@ -2,10 +2,12 @@
 import cli
 import io
 import system
+import ./alignment { Demands }
 import ./canvas { Canvas }
 import ./cloth
 import ./grid { Dpi }
 import ./image { Image }
+import ./matching
 import ./pgm
 import ./report
 import ./weave
@@ -13,11 +15,23 @@ import ./weave
 // Maps the threads in X-rays of paintings, and suggests which canvases came from one roll.
 type Command =
   | map(image: cli.File, MapOptions)  // measure the threads in one image
+  | compare(images: Images, CompareOptions)  // look for canvases with the same bands
   | samples(SampleOptions)  // save four simulated X-rays, at 300 dpi, to try the program on
 
 data MapOptions {
   dpi: Dpi,  // the image's pixels per inch of canvas
 }
+
+type Images = List<cli.File> where it.size >= 2, "compare needs at least two images"
+
+data CompareOptions {
+  dpi: List<Dpi>,  // pixels per inch of canvas: give it once, or once for each image in turn
+  min_overlap: Centimeters = 10,  // the least clear weave that a match has to share
+  min_score: Score = 5.0,  // lower it to see weaker matches, which may be chance
+}
+
+type Centimeters = u32 where it > 0
+type Score = F64 where it >= 0.0, "can't be negative"
 
 data SampleOptions {
   out: cli.File,  // the folder to save them in
@@ -25,6 +39,7 @@ data SampleOptions {
 
 Command is cli.Cli
 MapOptions is cli.Cli
+CompareOptions is cli.Cli { min_overlap as "--min-overlap CM" }
 SampleOptions is cli.Cli { out as "--out FOLDER" }
 
 const sample_dpi: Dpi = 300
@@ -50,6 +65,25 @@ fn print(text: Str) {
   }
 }
 
+fn compare(files: [cli.File], options: CompareOptions) {
+  if options.dpi.size != 1 and options.dpi.size != files.size {
+    fail Failure.bad_input("give --dpi once, or once for each of the {files.size} images")
+  }
+
+  // Only one image's pixels are in memory at a time.
+  var canvases = List<Canvas>()
+  for i, file in files {
+    canvases.push(read_canvas(file, options.dpi[if options.dpi.size == 1 { 0 } else { i }]))
+  }
+
+  demands = Demands {
+    min_overlap: Int(options.min_overlap) * grid.cells_per_cm,
+    min_score: options.min_score,
+  }
+
+  print(report.comparison(canvases, matching.find(canvases, demands), demands))
+}
+
 // It won't replace a file, since one with the same name may be a real X-ray.
 fn save_samples(folder: Path) {
   io.make_folders(folder)
@@ -61,6 +95,7 @@ fn save_samples(folder: Path) {
 fn run(command: Command) {
   match command {
     :map(file, options) => print(report.map(read_canvas(file, options.dpi)))
+    :compare(files, options) => compare(files, options)
     :samples(options) => save_samples(options.out.path()) catch e {
       fail Failure.write_failed("{e}")
     }

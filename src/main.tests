@@ -1,7 +1,8 @@
 // These tests run the real main on a simulated machine.
 import math { tau }
 import server/scenarios { CommandResult, run_command, write_file }
-import ./helpers { drawn }
+import ./cloth { Painting, Threads }
+import ./helpers { drawn, turned }
 
 fn with_tool(scene: fn()) { scenarios.run(main, autostart: false, scene) }
 
@@ -52,5 +53,86 @@ test "an image that can't be read is named, with the reason" with scenarios {
     expect run_command("map short.pgm --dpi 300")
       == refusal("short.pgm: it ends before its last pixel")
     expect run_command("map x --dpi 300") == refusal("\"x\": no such file or folder")
+  })
+}
+
+fn strip(left: F64, width: F64, dpi: Dpi, band_depth: F64 = 0.06) -> Image {
+  warp = Threads { per_cm: 14.0, seed: 1, band_depth }
+  weft = Threads { per_cm: 12.0, seed: dpi, band_depth: 0.0 }
+  Painting { warp, weft, width, height: 2.0, left }.x_ray(dpi)
+}
+
+// The middle of b is 1.5 cm to the right of the middle of a, and c is b turned on its side.
+fn write_strips() {
+  write_file("a", pgm.encode(strip(0.0, 15.0, 200)))
+  write_file("b", pgm.encode(strip(2.0, 14.0, 210)))
+  write_file("c", pgm.encode(turned(strip(2.0, 14.0, 210))))
+}
+
+test "compare shows a match, and says why the other images have none" with scenarios {
+  with_tool(() => {
+    write_strips()
+    write_file("even", pgm.encode(strip(0.0, 12.0, 200, band_depth: 0.0)))
+    write_file("blank", pgm.encode(drawn(100, 100, (_, _) => 9.0)))
+    expect run_command("compare a b even blank --dpi 200 --dpi 210 --dpi 200 --dpi 200")
+      == CommandResult {
+        stdout: """
+          image  threads     per cm  spacing    tilt  clear
+          a      vertical      14.2   704 µm  -0.02°   100%
+                 horizontal    12.0   833 µm   0.00°   100%
+          b      vertical      14.1   709 µm  -0.03°   100%
+                 horizontal    12.0   834 µm  -0.02°   100%
+          even   vertical      14.0   714 µm   0.00°   100%
+                 horizontal    12.0   834 µm   0.00°   100%
+          blank  vertical         -        -       -     0%
+                 horizontal       -        -       -     0%
+
+          Match 1: a and b may be from one roll.
+          Score 8.5, from a correlation of 1.00 over 12 cm of clear weave.
+          The middle of b lies 1.5 cm to the right of the middle of a.
+          a  vertical  ▄▃▃▃▃▄▄▃▃▃▃▃▃▃▃▄▄▆▇██████▇▅▂▁▁▂▃▄▅▆▆▇▇▇▅▃▁▂▂▃▄▅▄▃▂▁▁▂▃▃▄
+          b  vertical          ▃▂▂▂▂▃▃▄▄▅▇██████▇▄▂▁▁▂▃▄▅▆▆▇▇▆▅▃▁▁▂▃▄▅▄▃▂▁▁▂▂▃▃▄▄▅▅
+
+          Taller bars are looser threads, and dots have no clear weave.
+
+          No match for even: too even to match anything.
+          No match for blank: too little clear weave.
+
+          """,
+      }
+  })
+}
+
+test "the offset is given from the first image's side" with scenarios {
+  with_tool(() => {
+    write_strips()
+    expect run_command("compare b a --dpi 210 --dpi 200").stdout
+      .contains("The middle of a lies 1.5 cm to the left of the middle of b.")
+    expect run_command("compare c a --dpi 210 --dpi 200").stdout
+      .contains("The middle of a lies 1.5 cm above the middle of c.")
+    expect run_command("compare c b --dpi 210").stdout
+      .contains("The middle of b lies in line with the middle of c.")
+  })
+}
+
+test "the minimum overlap and score can be raised" with scenarios {
+  with_tool(() => {
+    write_strips()
+    command = "compare a b --dpi 200 --dpi 210"
+    expect run_command("{command} --min-overlap 12").stdout.contains("Match 1")
+    expect not run_command("{command} --min-overlap 13").stdout.contains("Match 1")
+    expect run_command("{command} --min-score 20").stdout
+      .ends_with("No match for b: no other image shares enough of its bands.\n")
+  })
+}
+
+test "compare refuses a command line that makes no sense" with scenarios {
+  with_tool(() => {
+    expect run_command("compare a b c {each("", "--dpi 200 --dpi 300")}")
+      == refusal("give --dpi once, or once for each of the 3 images")
+    expect run_command("compare a --dpi 200")
+      == refusal("IMAGES: compare needs at least two images (see --help)")
+    expect run_command("compare a b --dpi 200 --min-overlap 0")
+      == refusal("--min-overlap must be at least 1 (see --help)")
   })
 }

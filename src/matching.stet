@@ -58,6 +58,22 @@ fn all_poses() -> List<Pose> {
   poses
 }
 
+// Why a canvas matched no other.
+pub table Obstacle | description: Str {
+  unclear          | "too little clear weave"
+  even             | "too even to match anything"
+  unlike           | "no other image shares enough of its bands"
+}
+
+pub fn obstacle(canvas: Canvas, demands: Demands) -> Obstacle {
+  usable = Direction.all
+    .map(direction => canvas.profile(direction).filter_map(point => point))
+    .filter(points => points.size >= demands.min_overlap)
+
+  if usable.is_empty() { return :unclear }
+  if usable.any(points => alignment.has_bands(points)) { :unlike } else { :even }
+}
+
 // Returns the second canvas's profile, as the pose lays it beside the first's.
 pub fn second_profile(canvas: Canvas, pose: Pose) -> Profile {
   profile = canvas.profile(pose.second)

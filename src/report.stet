@@ -1,8 +1,11 @@
 // The text that the commands print.
 import printf
 import unicode
+import ./alignment { Demands }
 import ./canvas { Canvas }
 import ./chart
+import ./grid { cells_per_cm }
+import ./matching { Match }
 import ./profile
 import ./weave { Direction, ThreadMap }
 
@@ -16,12 +19,79 @@ pub fn map(canvas: Canvas) -> Text {
 
   size = "{canvas.width_cm.to_fixed(1)} x {canvas.height_cm.to_fixed(1)} cm"
   [
-    "{printf.replace_control_chars(canvas.name)}, {size}\n",
+    "{name(canvas)}, {size}\n",
     unicode.format_table(counts, [:left, :right, :right, :right, :right]),
     unicode.format_table(charts, []),
     "{chart.legend}\n",
   ].join("\n")
 }
+
+pub fn comparison(canvases: [Canvas], matches: [Match], demands: Demands) -> Text {
+  var counts: List<List<Text>> = [["image"] + count_headings]
+  for canvas in canvases {
+    counts.push([canvas.name] + count_row(canvas, :vertical))
+    counts.push([""] + count_row(canvas, :horizontal))
+  }
+
+  var sections: List<Text> = [
+    unicode.format_table(counts, [:left, :left, :right, :right, :right, :right]),
+  ]
+
+  for i, found in matches {
+    sections.push(match_section(i + 1, canvases[found.first], canvases[found.second], found))
+  }
+
+  if not matches.is_empty() { sections.push("{chart.legend}\n") }
+
+  var unmatched = ""
+  for i, canvas in canvases {
+    if matches.any(found => found.first == i or found.second == i) { continue }
+    unmatched.add(
+      "No match for {name(canvas)}: {matching.obstacle(canvas, demands).description}.\n"
+    )
+  }
+
+  if not unmatched.is_empty() { sections.push(unmatched) }
+  sections.join("\n")
+}
+
+fn match_section(rank: Int, first: Canvas, second: Canvas, found: Match) -> Text {
+  (pose, alignment) = (found.pose, found.alignment)
+  upper = profile.spacings(first.profile(pose.first))
+  lower = profile.spacings(matching.second_profile(second, pose))
+  (upper_indent, lower_indent) = (max(-alignment.offset, 0), max(alignment.offset, 0))
+  scale = chart.points_per_bar(max(upper_indent + upper.size, lower_indent + lower.size))
+  reversal = if pose.is_reversed { ", reversed" } else { "" }
+  charts = unicode.format_table(
+    [
+      [first.name, pose.first.name, chart.line(upper, upper_indent, scale)],
+      [second.name, "{pose.second.name}{reversal}", chart.line(lower, lower_indent, scale)],
+    ],
+    [],
+  )
+
+  // Each profile is centered on its image, and has an even number of points.
+  shift = alignment.offset + (lower.size - upper.size) / 2
+  """
+    Match {rank}: {name(first)} and {name(second)} may be from one roll.
+    Score {alignment.score.to_fixed(1)}, from a correlation of {alignment.correlation.to_fixed(2)} over {centimeters(alignment.overlap)} of clear weave.
+    The middle of {name(second)} lies {placing(shift, pose.first)} the middle of {name(first)}.
+    {charts}
+    """
+}
+
+// The shift is in points, across the first canvas's threads.
+table placing(shift: Int, threads: Direction) -> Text {
+  0   | _           => "in line with"
+  1.. | :vertical   => "{centimeters(shift)} to the right of"
+  _   | :vertical   => "{centimeters(-shift)} to the left of"
+  1.. | :horizontal => "{centimeters(shift)} below"
+  _   | :horizontal => "{centimeters(-shift)} above"
+}
+
+fn centimeters(points: Int) -> Text { "{F64(points) / F64(cells_per_cm)} cm" }
+
+fn name(canvas: Canvas) -> Text { printf.replace_control_chars(canvas.name) }
 
 const count_headings: List<Text> = ["threads", "per cm", "spacing", "tilt", "clear"]
 

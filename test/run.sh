@@ -25,6 +25,14 @@ expect_text err 'already exists'
 expect_exit 0 "$PROGRAM" map x-rays/harbor.pgm --dpi 300
 expect_text out '30.0 x 20.0 cm'
 
+cd x-rays
+expect_exit 0 "$PROGRAM" compare --dpi 300 harbor.pgm portrait.pgm tulips.pgm copy.pgm
+expect_text out 'Match 1: harbor.pgm and portrait.pgm'
+expect_text out 'The middle of portrait.pgm lies 6 cm to the right of the middle of harbor.pgm.'
+expect_text out 'vertical, reversed'
+expect_text out 'No match for tulips.pgm: no other image shares enough of its bands.'
+expect_text out 'No match for copy.pgm: too even to match anything.'
+
 expect_exit 2 "$PROGRAM" map missing --dpi 300
 expect_text err 'no such file or folder'
 
