@@ -5,6 +5,7 @@ import system
 import ./alignment { Demands }
 import ./canvas { Canvas }
 import ./cloth
+import ./exports
 import ./grid { Dpi }
 import ./image { Image }
 import ./matching
@@ -19,7 +20,8 @@ type Command =
   | samples(SampleOptions)  // save four simulated X-rays, at 300 dpi, to try the program on
 
 data MapOptions {
-  dpi: Dpi,  // the image's pixels per inch of canvas
+  dpi: Dpi,        // the image's pixels per inch of canvas
+  out: cli.File?,  // save the maps in this folder, as tables and pictures
 }
 
 type Images = List<cli.File> where it.size >= 2, "compare needs at least two images"
@@ -38,7 +40,7 @@ data SampleOptions {
 }
 
 Command is cli.Cli
-MapOptions is cli.Cli
+MapOptions is cli.Cli { out as "--out FOLDER" }
 CompareOptions is cli.Cli { min_overlap as "--min-overlap CM" }
 SampleOptions is cli.Cli { out as "--out FOLDER" }
 
@@ -63,6 +65,21 @@ fn print(text: Str) {
   io.with_stdout(add => add(text)) catch e {
     fail Failure.write_failed("the output is incomplete: {e}")
   }
+}
+
+fn save_files(folder: Path, files: [exports.File]) {
+  {
+    io.make_folders(folder)
+    for file in files { io.save("{folder}/{file.name}", file.contents) }
+  } catch e {
+    fail Failure.write_failed("{e}")
+  }
+}
+
+fn map(file: cli.File, options: MapOptions) {
+  canvas = read_canvas(file, options.dpi)
+  if options.out is some(folder) { save_files(folder.path(), exports.maps(canvas.weave)) }
+  print(report.map(canvas))
 }
 
 fn compare(files: [cli.File], options: CompareOptions) {
@@ -94,7 +111,7 @@ fn save_samples(folder: Path) {
 
 fn run(command: Command) {
   match command {
-    :map(file, options) => print(report.map(read_canvas(file, options.dpi)))
+    :map(file, options) => map(file, options)
     :compare(files, options) => compare(files, options)
     :samples(options) => save_samples(options.out.path()) catch e {
       fail Failure.write_failed("{e}")

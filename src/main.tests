@@ -1,6 +1,6 @@
 // These tests run the real main on a simulated machine.
 import math { tau }
-import server/scenarios { CommandResult, run_command, write_file }
+import server/scenarios { CommandResult, read_file, run_command, write_file }
 import ./cloth { Painting, Threads }
 import ./helpers { drawn, turned }
 
@@ -35,6 +35,16 @@ test "map prints the counts and the profiles" with scenarios {
 
         """,
     }
+  })
+}
+
+test "map saves its maps, or says why it couldn't" with scenarios {
+  with_tool(() => {
+    write_file("a.pgm", half_striped())
+    expect run_command("map a.pgm --dpi 254 --out maps").exit_code == 0
+    expect read_file("maps/vertical-tilt.csv") == "0,0,0,0,,,,\n".repeat(4)
+    expect read_file("maps/horizontal-spacing.csv") == ",,,,,,,\n".repeat(4)
+    expect run_command("map a.pgm --dpi 254 --out a.pgm").exit_code == 3
   })
 }
 

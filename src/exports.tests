@@ -1,0 +1,28 @@
+fn cell(spacing: Int, tilt: Int) -> Reading? { Reading { spacing, tilt } }
+
+fn small_map() -> ThreadMap {
+  ThreadMap {
+    columns: 3,
+    rows: 2,
+    cells: [
+      cell(500, -400),
+      none,
+      cell(1000, 100),
+      cell(970, -50),
+      cell(1030, 250),
+      cell(2000, 900),
+    ],
+  }
+}
+
+test "a table has a row of numbers for each row of cells" {
+  expect csv(small_map(), reading => reading.spacing) == "500,,1000\n970,1030,2000\n".bytes
+  expect csv(small_map(), reading => reading.tilt) == "-400,,100\n-50,250,900\n".bytes
+}
+
+test "colors go from blue to red, about the median" {
+  expect colored(small_map(), spacing_shade).pixels == [0, unclear, 50, 25, 75, 100]
+  expect colored(small_map(), tilt_shade).pixels == [0, unclear, 50, 25, 75, 100]
+  expect palette[0] == [33, 102, 172] and palette[100] == [178, 24, 43]
+  expect palette[unclear] == [70, 70, 70]
+}
