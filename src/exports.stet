@@ -1,4 +1,6 @@
 // The tables and pictures that the commands save.
+import ./canvas { Canvas }
+import ./matching { Match }
 import ./peak { Reading }
 import ./png { Color, Picture }
 import ./profile
@@ -11,10 +13,12 @@ const full_spacing_percent = 6
 const full_tilt = 300
 
 const pixels_per_cell = 4
+const cells_between_maps = 2
 
 // The palette starts with the shades from deepest blue to deepest red.
 const shades_each_way = 50
 const unclear: u8 = 2 * shades_each_way + 1
+const background: u8 = unclear + 1
 const palette = make_palette()
 
 pub fn maps(weave: Weave) -> List<File> {
@@ -33,6 +37,44 @@ pub fn maps(weave: Weave) -> List<File> {
   }
 
   files
+}
+
+// Returns a picture for each match, numbered as in the report.
+pub fn match_pictures(canvases: [Canvas], matches: [Match]) -> List<File> {
+  var files = List<File>()
+  for i, found in matches {
+    upper = spacing_picture(canvases[found.first], found.pose.first)
+    var lower = spacing_picture(canvases[found.second], found.pose.second)
+    if found.pose.is_reversed { lower.pixels.reverse() }  // A half turn.
+    contents = enlarged(stacked(upper, lower, found.alignment.offset))
+    files.push(File { name: "match-{i + 1}.png", contents })
+  }
+
+  files
+}
+
+// The threads run straight down the picture.
+fn spacing_picture(canvas: Canvas, threads: Direction) -> Picture {
+  colored(profile.straightened(canvas.weave.upright(threads)), spacing_shade)
+}
+
+// Puts one picture under the other, and `offset` cells to its right.
+fn stacked(upper: Picture, lower: Picture, offset: Int) -> Picture {
+  (upper_left, lower_left) = (max(-offset, 0), max(offset, 0))
+  lower_top = upper.height + cells_between_maps
+  width = max(upper_left + upper.width, lower_left + lower.width)
+  height = lower_top + lower.height
+  var both = Picture { width, height, pixels: List.filled(width * height, background) }
+  paste(edit both, upper, upper_left, 0)
+  paste(edit both, lower, lower_left, lower_top)
+  both
+}
+
+fn paste(edit onto: Picture, part: Picture, left: Size, top: Size) {
+  for y in 0..part.height {
+    at = (top + y) * onto.width + left
+    onto.pixels[at..at + part.width].copy_from(part.pixels[y * part.width..(y + 1) * part.width])
+  }
 }
 
 // A cell with no clear weave is left empty.
@@ -95,5 +137,6 @@ fn make_palette() -> List<Color> {
   }
 
   colors.push([70, 70, 70])
+  colors.push([255, 255, 255])
   colors
 }

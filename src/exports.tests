@@ -26,3 +26,11 @@ test "colors go from blue to red, about the median" {
   expect palette[0] == [33, 102, 172] and palette[100] == [178, 24, 43]
   expect palette[unclear] == [70, 70, 70]
 }
+
+test "a match's maps are stacked at its offset" {
+  upper = Picture { width: 2, height: 1, pixels: [1, 2] }
+  lower = Picture { width: 2, height: 1, pixels: [3, 4] }
+  (o, gap) = (background, List.filled(2 * 3, background))
+  expect stacked(upper, lower, 1).pixels == concat([[1, 2, o], gap, [o, 3, 4]])
+  expect stacked(upper, lower, -1).pixels == concat([[o, 1, 2], gap, [3, 4, o]])
+}

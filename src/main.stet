@@ -30,6 +30,7 @@ data CompareOptions {
   dpi: List<Dpi>,  // pixels per inch of canvas: give it once, or once for each image in turn
   min_overlap: Centimeters = 10,  // the least clear weave that a match has to share
   min_score: Score = 5.0,  // lower it to see weaker matches, which may be chance
+  out: cli.File?,  // save a picture of each match in this folder
 }
 
 type Centimeters = u32 where it > 0
@@ -41,7 +42,7 @@ data SampleOptions {
 
 Command is cli.Cli
 MapOptions is cli.Cli { out as "--out FOLDER" }
-CompareOptions is cli.Cli { min_overlap as "--min-overlap CM" }
+CompareOptions is cli.Cli { min_overlap as "--min-overlap CM", out as "--out FOLDER" }
 SampleOptions is cli.Cli { out as "--out FOLDER" }
 
 const sample_dpi: Dpi = 300
@@ -98,7 +99,12 @@ fn compare(files: [cli.File], options: CompareOptions) {
     min_score: options.min_score,
   }
 
-  print(report.comparison(canvases, matching.find(canvases, demands), demands))
+  matches = matching.find(canvases, demands)
+  if options.out is some(folder) {
+    save_files(folder.path(), exports.match_pictures(canvases, matches))
+  }
+
+  print(report.comparison(canvases, matches, demands))
 }
 
 // It won't replace a file, since one with the same name may be a real X-ray.

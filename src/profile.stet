@@ -1,6 +1,6 @@
 // Reduces a map to a profile, which has one spacing for each 2.5 mm across the threads.
 import ./grid { cells_per_cm }
-import ./peak { Margin, Reading, Spacing, Tilt }
+import ./peak { Margin, Reading, Spacing }
 import ./weave { Direction, ThreadMap, Weave }
 
 // It goes from left to right for vertical threads, and from top to bottom for horizontal ones. A
@@ -18,24 +18,26 @@ pub fn of(weave: Weave, direction: Direction) -> Profile {
 pub fn spacings(profile: Profile) -> List<Spacing?> { profile.map(point => point?.spacing) }
 
 fn across_vertical_threads(map: ThreadMap) -> Profile {
-  tilt = typical(map)?.tilt else 0
-  drifts = List.filled_by(map.rows, row => drift(tilt, row, map.rows))
+  straight = straightened(map)
   List.filled_by(map.columns, column => {
-    var cells = List<Reading?>()
-    for row, cells_right in drifts {
-      if 0 <= column + cells_right < map.columns { cells.push(map.at(column + cells_right, row)) }
-    }
-
-    point_for(cells)
+    point_for(List.filled_by(map.rows, row => straight.at(column, row)))
   })
 }
 
-// Returns how many cells to the right a thread lies in this row, compared with the map's middle. A
-// canvas is seldom quite square to the scanner, and a straight column would smear its bands.
-pub fn drift(tilt: Tilt, row: Size, rows: Size) -> Int {
-  rows_above_middle = F64(rows - 1 - 2 * row) / 2.0
-  cells = (F64(tilt) / 100.0).to_radians().tan() * rows_above_middle
-  cells.round().to_int() else panic("threads are never tilted by a right angle")
+// Slides each row sideways, so that a column follows the map's vertical threads. A canvas is seldom
+// quite square to the scanner, and that would smear its bands. The middle of the map stays put.
+pub fn straightened(map: ThreadMap) -> ThreadMap {
+  slope = (F64(typical(map)?.tilt else 0) / 100.0).to_radians().tan()
+  var cells = List<Reading?>()
+  for row in 0..map.rows {
+    rows_above_middle = F64(map.rows - 1 - 2 * row) / 2.0
+    drift = (slope * rows_above_middle).round().to_int() else panic("no tilt is a right angle")
+    for column in drift..drift + map.columns {
+      cells.push(if 0 <= column < map.columns { map.at(column, row) } else { none })
+    }
+  }
+
+  ThreadMap { ..map, cells }
 }
 
 fn point_for(cells: [Reading?]) -> Point? {

@@ -1,8 +1,9 @@
 #!/usr/bin/env python3
-# Maps an 8-bit image that's drawn here, and the same image turned, and reads the saved files back.
+# Reads back the tables and pictures that the program saves.
 import math
 import os
 import random
+import statistics
 import struct
 import subprocess
 import zlib
@@ -10,11 +11,14 @@ import zlib
 WIDTH, HEIGHT = 1901, 1700
 
 
+def run(*arguments):
+    subprocess.run([os.environ["PROGRAM"], *arguments], check=True, stdout=subprocess.DEVNULL)
+
+
 def map_image(name, rows):
     with open(f"{name}.pgm", "wb") as file:
         file.write(b"P5\n%d %d\n255\n" % (len(rows[0]), len(rows)) + b"".join(map(bytes, rows)))
-    command = [os.environ["PROGRAM"], "map", f"{name}.pgm", "--dpi", "254", "--out", name]
-    subprocess.run(command, check=True, stdout=subprocess.DEVNULL)
+    run("map", f"{name}.pgm", "--dpi", "254", "--out", name)
 
 
 def table(path):
@@ -68,3 +72,13 @@ for kind in "spacing", "tilt":
 pixels = picture("before/vertical-spacing.png")
 assert (len(pixels), len(pixels[0])) == (4 * len(vertical), 4 * len(vertical[0]))
 assert pixels[0][0] == (70, 70, 70) and pixels[-1][-1] == (178, 24, 43)
+
+# In a match's picture, the bands run on from the harbor's last row into the portrait's first. The
+# portrait starts 10 cm in, which is 160 pixels.
+run("samples", "--out", ".")
+run("compare", "harbor.pgm", "portrait.pgm", "tulips.pgm", "--dpi", "300", "--out", "matches")
+assert os.listdir("matches") == ["match-1.png"]
+pixels = picture("matches/match-1.png")
+gap = [y for y, row in enumerate(pixels) if set(row) == {(255, 255, 255)}]
+above, below = ([red - blue for red, _, blue in pixels[y][170:450]] for y in (gap[0] - 1, gap[-1] + 1))
+assert statistics.correlation(above, below) > 0.9
