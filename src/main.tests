@@ -25,10 +25,10 @@ test "map prints the counts and the profiles" with scenarios {
         a.pgm, 3.0 x 2.0 cm
 
         threads     per cm  spacing   tilt  clear
-        vertical      12.5   800 µm  0.00°    50%
+        vertical      12.5   800 µm  0.00°    62%
         horizontal       -        -      -     0%
 
-        vertical    ▄▄▄▄····
+        vertical    ▄▄▄▄▄···
         horizontal  ····
 
         Taller bars are looser threads, and dots have no clear weave.
@@ -42,7 +42,7 @@ test "map saves its maps, or says why it couldn't" with scenarios {
   with_tool(() => {
     write_file("a.pgm", half_striped())
     expect run_command("map a.pgm --dpi 254 --out maps").exit_code == 0
-    expect read_file("maps/vertical-tilt.csv") == "0,0,0,0,,,,\n".repeat(4)
+    expect read_file("maps/vertical-tilt.csv") == "0,0,0,0,0,,,\n".repeat(4)
     expect read_file("maps/horizontal-spacing.csv") == ",,,,,,,\n".repeat(4)
     expect run_command("map a.pgm --dpi 254 --out a.pgm").exit_code == 3
   })

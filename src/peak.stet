@@ -20,9 +20,11 @@ data Filter { count: Int, slant: Int }
 const min_threads = 5
 const max_threads = 30
 const flank_distance = 3
+const flank_width = 3
 
 // How many times as strong a clear peak is as its flanks, and as half of the bank.
-const flank_ratio = 3
+const count_ratio = 2
+const slant_ratio = 4
 const noise_ratio = 6
 
 // Returns none if the window has no clear weave.
@@ -40,7 +42,8 @@ pub fn reading(strengths: Strengths, dpi: Dpi) -> Reading? {
   tilt = nearest(slant.abs().atan2(count).to_degrees() * 100.0)
 
   // Noise moves the count by about the ratio of the flanks to the peak.
-  margin = (spacing * strongest_flank(strengths, peak)).ceil_div(top * peak.count)
+  flank = max(count_flank(strengths, peak), slant_flank(strengths, peak))
+  margin = (spacing * flank).ceil_div(top * peak.count)
   Reading { spacing, tilt: if slant < 0.0 { -tilt } else { tilt }, margin }
 }
 
@@ -97,16 +100,36 @@ fn is_clear(strengths: Strengths, peak: Filter) -> Bool {
 
   // Noise excites the whole bank.
   quiet = strengths.sum(row => row.count(strength => strength <= top / noise_ratio))
-  top >= flank_ratio * strongest_flank(strengths, peak) and 2 * quiet >= slants * counts
+  2 * quiet >= slants * counts
+    and top >= count_ratio * count_flank(strengths, peak)
+    and top >= slant_ratio * slant_flank(strengths, peak)
 }
 
-// Threads excite only a few filters. An edge or a brushstroke excites a whole run of counts, and a
-// thin row of dots, such as a jagged edge, a whole run of slants.
-fn strongest_flank(strengths: Strengths, peak: Filter) -> Int {
+// An edge or a bar excites a whole run of counts. Irregular threads excite some of them too, so
+// this is the mean of a few, on whichever side of the peak is stronger.
+fn count_flank(strengths: Strengths, peak: Filter) -> Int {
+  var flank = 0
+  for side in [-1, 1] {
+    var total = 0, filters = 0
+    for distance in flank_distance..flank_distance + flank_width {
+      if not (min_count <= peak.count + side * distance < min_count + counts) { break }
+      total += strongest_beside(strengths, peak, side * distance)
+      filters += 1
+    }
+
+    flank = max(flank, total / filters)
+  }
+
+  flank
+}
+
+// A mottled patch of paint, or a row of dots such as a jagged edge, excites a whole run of slants.
+// Threads don't, since they go right through the window.
+fn slant_flank(strengths: Strengths, peak: Filter) -> Int {
   var flank = 0
   for step in [-flank_distance, flank_distance] {
-    flank = max(flank, strongest_beside(strengths, peak, step))
-    if (peak.slant + step).abs() <= max_slant { flank = max(flank, near(strengths, peak, 0, step)) }
+    if (peak.slant + step).abs() > max_slant { continue }
+    for more_count in -1..=1 { flank = max(flank, near(strengths, peak, more_count, step)) }
   }
 
   flank

@@ -30,9 +30,14 @@ test "a peak has to stand out from nothing, from its flanks and from the noise" 
   expect read_at_254([(10, 0, 127)]) is none
   expect read_at_254([(10, 0, 128)]) is not none
 
-  (count, slant) = each((7, 1), (13, -1), (10, 3), (10, -3))
-  expect read_at_254([(10, 0, 900), (count, slant, 301)]) is none
-  expect read_at_254([(10, 0, 900), (count, slant, 300)]) is not none
+  (count, slant) = each((10, 3), (9, -3))
+  expect read_at_254([(10, 0, 900), (count, slant, 226)]) is none
+  expect read_at_254([(10, 0, 900), (count, slant, 225)]) is not none
+
+  first = each(5, 13)
+  ridge: List<(Int, Int, u32)> = [(10, 0, 900), (first, 1, 450), (first + 1, -1, 450)]
+  expect read_at_254(ridge + [(first + 2, 0, 453)]) is none
+  expect read_at_254(ridge + [(first + 2, 0, 450)]) is not none
 
   expect read_at_254([(10, 0, 900)], background: 151) is none
   expect read_at_254([(10, 0, 900)], background: 150) is not none

@@ -1,6 +1,6 @@
 import math { tau }
 import random
-import ./helpers { drawn, turned }
+import ./helpers { drawn, irregular_threads, turned }
 
 // Threads that are `across` and `down` micrometers apart, turned clockwise by some degrees.
 fn plain_cloth(x: Int, y: Int, dpi: Int, across: Int, down: Int, degrees: F64) -> F64 {
@@ -68,6 +68,12 @@ test "blanks, gradients, edges, bars and noise have no weave" {
   })
 
   expect measure(image, 254).map(each(Direction.all)).cells.all(cell => cell is none)
+}
+
+test "most of an irregular weave is clear" {
+  (warp, weft) = (irregular_threads(1, 4000), irregular_threads(2, 100))
+  map = measure(drawn(4000, 100, (x, y) => warp[x] + weft[y]), 200).vertical
+  expect 4 * map.cells.count(cell => cell is not none) > 3 * map.cells.size
 }
 
 test "an image needs room for two windows each way" {
