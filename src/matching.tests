@@ -2,7 +2,7 @@
 import random
 import ./canvas
 import ./cloth { Disc, Painting, Threads }
-import ./helpers { drawn, mirrored, turned }
+import ./helpers { drawn, irregular_threads, mirrored, turned }
 
 const usual = Demands { min_overlap: 40, min_score: 5.0 }
 
@@ -64,6 +64,24 @@ test "thick paint doesn't spoil a match, but what it hides isn't overlap" {
   second = scanned(Painting { ..piece(0.0, 18.0, 3), thick_paint })
   expect placings(find([first, second], usual)) == [(side_by_side, 0)]
   expect find([first, second], Demands { ..usual, min_overlap: 15 * 4 }).is_empty()
+}
+
+// A strip 24 cm wide, and `left` pixels from the edge of its roll.
+fn irregular_piece(roll: Int, left: Size) -> Canvas {
+  (warp, weft) = (irregular_threads(roll, left + 1890), irregular_threads(1000 + roll + left, 160))
+  canvas.measure("", drawn(1890, 160, (x, y) => warp[left + x] + weft[y]), 200)
+}
+
+test "irregular cloth matches its own roll and no other" {
+  var pieces = List<Canvas>()
+  for roll in 0..8 {
+    pieces.extend([irregular_piece(roll, 0), irregular_piece(roll, 315)])
+  }
+
+  matches = find(pieces, usual)
+  expect matches.map(found => (found.first, found.second)).sorted()
+    == List.filled_by<(Size, Size)>(8, roll => (2 * roll, 2 * roll + 1))
+  expect placings(matches).all(placing => placing == (side_by_side, 16))
 }
 
 type ThreadCount = Int where 50 <= it <= 300  // In 10 cm.

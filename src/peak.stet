@@ -41,9 +41,9 @@ pub fn reading(strengths: Strengths, dpi: Dpi) -> Reading? {
   spacing = nearest(window_micrometers / count.hypot(slant.abs()))
   tilt = nearest(slant.abs().atan2(count).to_degrees() * 100.0)
 
-  // Noise moves the count by about the ratio of the flanks to the peak.
-  flank = max(count_flank(strengths, peak), slant_flank(strengths, peak))
-  margin = (spacing * flank).ceil_div(top * peak.count)
+  // Noise moves the count by about its ratio to the peak. The nearby slants hold nothing but noise,
+  // while the nearby counts also hold the cloth's own irregularity.
+  margin = (spacing * slant_flank(strengths, peak)).ceil_div(top * peak.count)
   Reading { spacing, tilt: if slant < 0.0 { -tilt } else { tilt }, margin }
 }
 

@@ -9,7 +9,7 @@ pub type Profile = List<Point?>
 
 pub data Point { spacing: Spacing, margin: Margin = 0 }
 
-const min_clear_cells = cells_per_cm
+const nearby_points = 3 * cells_per_cm
 
 pub fn of(weave: Weave, direction: Direction) -> Profile {
   across_vertical_threads(weave.upright(direction))
@@ -19,8 +19,19 @@ pub fn spacings(profile: Profile) -> List<Spacing?> { profile.map(point => point
 
 fn across_vertical_threads(map: ThreadMap) -> Profile {
   straight = straightened(map)
-  List.filled_by(map.columns, column => {
+  without_misreadings(List.filled_by(map.columns, column => {
     point_for(List.filled_by(map.rows, row => straight.at(column, row)))
+  }))
+}
+
+// A few odd threads can be misread along their whole length, as twice or half as many. One such
+// point would outweigh all the real bands, so one that's 20% off its surroundings is left out.
+fn without_misreadings(profile: Profile) -> Profile {
+  List.filled_by(profile.size, i => {
+    point = try profile[i]
+    nearby = profile[max(i - nearby_points, 0)..min(i + nearby_points + 1, profile.size)]
+    usual = median(nearby.filter_map(other => other?.spacing))
+    if 5 * (point.spacing - usual).abs() > usual { none } else { some(point) }
   })
 }
 
@@ -41,8 +52,8 @@ pub fn straightened(map: ThreadMap) -> ThreadMap {
 }
 
 fn point_for(cells: [Reading?]) -> Point? {
+  if not has_clear_run(cells) { return none }
   readings = cells.filter_map(cell => cell)
-  if readings.size < min_clear_cells { return none }
 
   // Windows overlap, so noise only averages out from one centimeter to the next.
   margin = median(readings.map(reading => reading.margin))
@@ -50,6 +61,17 @@ fn point_for(cells: [Reading?]) -> Point? {
     spacing: median(readings.map(reading => reading.spacing)),
     margin: margin.ceil_div((readings.size / cells_per_cm).isqrt()),
   }
+}
+
+// Paint or wood grain can look like threads in a cell or two, but seldom for a whole centimeter.
+fn has_clear_run(cells: [Reading?]) -> Bool {
+  var run = 0
+  for cell in cells {
+    run = if cell is none { 0 } else { run + 1 }
+    if run == cells_per_cm { return true }
+  }
+
+  false
 }
 
 // Returns the median spacing and tilt of the clear cells, or none if there aren't any.

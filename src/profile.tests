@@ -6,10 +6,10 @@ fn cells(spacings: [Spacing?]) -> List<Reading?> {
   spacings.map(cell => cell.map(spacing => Reading { spacing, tilt: 0 }))
 }
 
-test "a point is the median of at least four clear cells" {
+test "a point is the median of the clear cells, if there are four in a row" {
   expect point_for(cells([700, 350, 704, 702, 701]))?.spacing == 701
-  expect point_for(cells([700, none, 710, 720, none, 730]))?.spacing == 715
-  expect point_for(cells([700, none, 710, 720, none])) is none
+  expect point_for(cells([700, none, 710, 720, 730, 740, none, 750]))?.spacing == 725
+  expect point_for(cells([700, none, 710, 720, 730, none, 740])) is none
   expect point_for([]) is none
 }
 
@@ -20,7 +20,23 @@ test "a longer stretch of thread has a smaller margin" {
 }
 
 test "unclear cells never move a point" (spacings: List<Spacing?>) {
-  expect point_for(cells(spacings)) == point_for(cells(spacings.filter(cell => cell is not none)))
+  run = cells([700, 701, 702, 703])
+  expect point_for(run + cells(spacings))
+    == point_for(run + cells(spacings.filter(cell => cell is not none)))
+}
+
+fn points(spacings: [Spacing?]) -> Profile {
+  spacings.map(point => point.map(spacing => Point { spacing }))
+}
+
+test "a point that's far from its surroundings is left out" {
+  expect without_misreadings(points([700, 350, 700, none, 840, 841, 700, 1400, 700]))
+    == points([700, none, 700, none, 840, none, 700, none, 700])
+}
+
+test "both parts of a canvas that's sewn from two cloths are kept" {
+  sewn = points(List.filled<Spacing?>(60, 700) + List.filled<Spacing?>(20, 1100))
+  expect without_misreadings(sewn) == sewn
 }
 
 test "a map with no clear weave has a profile with no points" {
