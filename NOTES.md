@@ -12,3 +12,13 @@
 5. The spacing and tilt that are shown are those of the cloth, whatever the image's resolution.
 6. Two pieces of one roll are found, at the right offset, however they're turned or flipped, and unrelated cloth isn't suggested.
 7. A damaged image is refused with a message, and never crashes the program.
+
+## Other rules
+- An image under 1.25 cm either way is refused. So is a PGM with anything after its pixels, such as a second image.
+- A map is centered on its image, has an even number of rows and columns, and stops about half a window short of each edge.
+- A window is clear if its strongest stripes are at least half a gray level deep, and stand out from the filters around them and from the bank as a whole.
+- A profile's point is the median of the clear cells along the threads, following the image's median tilt. It needs four clear cells in a row, and is left out if it's over 20% from the median of the points within 3 cm.
+- "Varies by 1%" is judged inside the overlap, without the tightest and loosest fifths, and after each point's margin of error.
+- A pair of images is listed once for each direction and flip in which it matches, at the offset with the best score. "Reversed" doesn't say whether the cloth was turned or flipped over.
+- A chart's bars end about 5% from the mean, and a picture's colors end 6% or 3° from the median. Each cell is 4 pixels square.
+- `--out` replaces files of the same names and removes none, so an earlier run's `match-N.png` may remain. `samples` never replaces a file.
