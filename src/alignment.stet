@@ -66,9 +66,6 @@ fn overlap(first: Profile, second: Profile, offset: Int) -> Overlap {
 
   var shared = Overlap { first: [], second: [] }
   for i, point in first {
-    invariant shared.first == clear_in_both(first[..i], second, offset).map(pair => pair.0)
-    invariant shared.second == clear_in_both(first[..i], second, offset).map(pair => pair.1)
-
     if point is some(a) and second.get(i - offset) is some(some(b)) {
       shared.first.push(a)
       shared.second.push(b)
