@@ -38,7 +38,7 @@ On four cores, mapping a square meter at 600 dpi (558 million pixels) takes abou
 
 ## What's proved
 - Two profiles are compared at exactly the places where both are clear, and a match has at least the minimum overlap of those places.
-- A profile whose spacings are all within 1% of each other matches nothing.
+- A profile whose spacings are all less than 1% apart matches nothing.
 - The windows lie inside the image, and in the same places when it's seen from the other end.
 - No file can crash the PGM reader, short of running out of memory.
 
