@@ -1,6 +1,8 @@
 import math { tau }
 import random
+import ./cloth { Disc, Painting, Threads }
 import ./helpers { drawn, irregular_threads, turned }
+import ./plain
 
 // Threads that are `across` and `down` micrometers apart, turned clockwise by some degrees.
 fn plain_cloth(x: Int, y: Int, dpi: Int, across: Int, down: Int, degrees: F64) -> F64 {
@@ -110,4 +112,54 @@ test "a quarter turn exactly swaps the two maps" (
   expect before.vertical.at(0, 0) is not none
   expect after.vertical == turned_map(before.horizontal)
   expect after.horizontal == turned_map(before.vertical)
+}
+
+// Up to four sets of stripes with any count and slant in the bank, under noise, a bar and a slope.
+// Their depths are close, and vary over the image, so that each rule is often only just met.
+fn tricky_image(seed: Int, dpi: Dpi, width: Size, height: Size) -> Image {
+  var rng = random.new(seed)
+  white = if rng.below(2) == 0 { 255.0 } else { 65_535.0 }
+  depth = white / 10.0.pow(0.7 + 2.0 * rng.float())
+  stripes = List.filled_by(1 + rng.below(4), i => {
+    count = if rng.below(2) == 0 { 10.0 + 8.0 * rng.float() } else { 2.0 + 32.0 * rng.float() }
+    slant = (2.0 * rng.float() - 1.0) * if i == 0 and rng.below(3) > 0 { 0.7 } else { 6.5 }
+    (count, slant, rng.below(3) == 0, 0.5 + 0.5 * rng.float(), rng.float())
+  })
+
+  (noise, bar, slope) = (8.0 * rng.float().powi(3), 9.0 * rng.float().powi(6), rng.float().powi(4))
+  (bar_x, bar_y) = (rng.below(width), rng.below(height))
+  drawn(width, height, (x, y) => {
+    (across, down) = (F64(x) * 2.54 / F64(dpi), F64(y) * 2.54 / F64(dpi))
+    var shadow = noise * across * (rng.float() - 0.5) + 4.0 * slope * (across - down)
+    if x > bar_x or y > bar_y { shadow += bar }
+    for (count, slant, is_turned, share, phase) in stripes {
+      (u, v) = if is_turned { (down, across) } else { (across, down) }
+      shadow += share * (1.0 + 0.2 * (9.0 * phase + u).sin())
+        * (tau * (count * u + slant * v)).cos()
+    }
+
+    (white / 2.0 + depth * shadow).clamp(0.0, white)
+  })
+}
+
+fn expect_plain_answers(image: Image, dpi: Dpi) {
+  expect measure(image, dpi) == plain.measure(image, dpi)
+}
+
+test "every cell is the plain version's" (seed: Int, dpi: LowDpi, wider: Extra, taller: Extra) {
+  expect_plain_answers(tricky_image(seed, dpi, dpi / 2 + wider, dpi / 2 + taller), dpi)
+}
+
+test "every cell is the plain version's on a painting, at any resolution" {
+  (dpi, width, height) = each((200, 5.0, 4.0), (300, 3.0, 4.0), (600, 3.0, 2.0), (2400, 1.3, 1.3))
+  painting = Painting {
+    warp: Threads { per_cm: 14.0, seed: 1 },
+    weft: Threads { per_cm: 12.0, seed: 2 },
+    width,
+    height,
+    skew_degrees: 2.0,
+    thick_paint: [Disc { x: 2.5, y: 2.0, radius: 0.9 }],
+  }
+
+  expect_plain_answers(painting.x_ray(dpi), dpi)
 }
