@@ -1,8 +1,6 @@
 // All that's kept of an image once it's been measured.
-import ./grid { Dpi }
-import ./image { Image }
 import ./profile { Profile }
-import ./weave { Direction, Weave }
+import ./weave { Direction, Survey, Weave }
 
 pub data Canvas {
   name: Text,
@@ -13,12 +11,11 @@ pub data Canvas {
   horizontal_profile: Profile,
 }
 
-pub fn measure(name: Str, image: Image, dpi: Dpi) -> Canvas {
-  measured = weave.measure(image, dpi)
+pub fn of(name: Str, survey: Survey, take measured: Weave) -> Canvas {
   Canvas {
     name,
-    width_cm: F64(image.width) * 2.54 / F64(dpi),
-    height_cm: F64(image.height) * 2.54 / F64(dpi),
+    width_cm: F64(survey.layout.width) * 2.54 / F64(survey.dpi),
+    height_cm: F64(survey.layout.height) * 2.54 / F64(survey.dpi),
     vertical_profile: profile.of(measured, :vertical),
     horizontal_profile: profile.of(measured, :horizontal),
     weave: measured,

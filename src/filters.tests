@@ -20,9 +20,19 @@ fn plain_strength(band: [u16], width: Int, start: Int, count: Int, slant: Int) -
 }
 
 fn strengths_at(dpi: Dpi, band: [u16], width: Size, start: Size) -> Strengths {
-  var found = List<Strengths>()
-  Bank.new(dpi).slide(band, width, [start], strengths => found.push(strengths))
-  found[0]
+  bank = Bank.new(dpi)
+  var waves = Band.new(bank), scratch = Scratch.new()
+  for left in 0..start + bank.window() by run_size {
+    var rows = List.filled(bank.window(), [u16(0); run_size])
+    for y in 0..rows.size {
+      for x in left..min(left + run_size, width) { rows[y][x - left] = band[y * width + x] }
+    }
+
+    waves.add<16>(bank, left, rows, 0)
+  }
+
+  waves.measure<16>(bank, start, edit scratch)
+  scratch.strengths
 }
 
 fn noise(size: Size, seed: Int) -> List<u16> {

@@ -1,6 +1,29 @@
-// Images for the tests, which are made and turned with none of the program's own code.
+// Images for the tests, which are made and turned with none of the program's own code, and short
+// ways to measure them.
+import chip { VectorWidth }
 import random
+import ./canvas { Canvas }
+import ./grid { Dpi }
 import ./image { Image }
+import ./pgm
+import ./weave { Survey, Weave }
+
+// The file has 8 bits a pixel, if that's enough.
+pub fn file_of(image: Image) -> List<u8> {
+  if image.pixels.any(pixel => pixel > 255) { return pgm.encode(image) }
+  concat(["P5 {image.width} {image.height} 255\n", image.pixels.map(pixel => u8(pixel))])
+}
+
+pub fn measure(image: Image, dpi: Dpi, vectors: VectorWidth = :bytes64, tiles: Size = 1) -> Weave {
+  file = file_of(image)
+  Survey.new(pgm.layout(file, file.size), dpi).measure_all(file, vectors, tiles)
+}
+
+pub fn canvas_of(image: Image, dpi: Dpi) -> Canvas {
+  file = file_of(image)
+  survey = Survey.new(pgm.layout(file, file.size), dpi)
+  canvas.of("", survey, survey.measure_all(file, :bytes64, 1))
+}
 
 pub fn drawn(width: Size, height: Size, gray: fn(Int, Int) -> F64) -> Image {
   pixels = List.filled_by(

@@ -1,5 +1,7 @@
 // The command line of threadcount. Only this module reads and writes files.
+import chip
 import cli
+import cores
 import io
 import system
 import ./alignment { Demands }
@@ -7,11 +9,10 @@ import ./canvas { Canvas }
 import ./cloth
 import ./exports
 import ./grid { Dpi }
-import ./image { Image }
 import ./matching
 import ./pgm
 import ./report
-import ./weave
+import ./weave { Survey }
 
 // Maps the threads in X-rays of paintings, and suggests which canvases came from one roll.
 type Command =
@@ -50,16 +51,17 @@ const sample_dpi: Dpi = 300
 // Each case holds the message for the user.
 type Failure = bad_input(Text) | write_failed(Text)
 
-fn read_image(file: cli.File) -> Image {
-  contents = io.read(file.path()) catch e { fail Failure.bad_input("{e}") }
-  pgm.decode(contents) catch e { fail Failure.bad_input("{file.text()}: {e.message}") }
-}
-
 fn read_canvas(file: cli.File, dpi: Dpi) -> Canvas {
-  image = read_image(file)
-  canvas.measure(file.text(), image, dpi) catch weave.TooSmall(_) {
+  contents = io.read(file.path()) catch e { fail Failure.bad_input("{e}") }
+  layout = pgm.layout(contents, contents.size) catch e {
+    fail Failure.bad_input("{file.text()}: {e.message}")
+  }
+
+  survey = Survey.new(layout, dpi) catch weave.TooSmall(_) {
     fail Failure.bad_input("{file.text()}: at {dpi} dpi, it's under 1.25 cm wide or high")
   }
+
+  canvas.of(file.text(), survey, survey.measure_all(contents, Chip.vector_width(), cores.count()))
 }
 
 fn print(text: Str) {

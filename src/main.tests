@@ -3,6 +3,7 @@ import math { tau }
 import server/scenarios { CommandResult, read_file, run_command, write_file }
 import ./cloth { Painting, Threads }
 import ./helpers { drawn, turned }
+import ./image { Image }
 
 fn with_tool(scene: fn()) { scenarios.run(main, autostart: false, scene) }
 

@@ -1,8 +1,7 @@
 // These tests go all the way from simulated X-rays.
 import random
-import ./canvas
 import ./cloth { Disc, Painting, Threads }
-import ./helpers { drawn, irregular_threads, mirrored, turned }
+import ./helpers { canvas_of, drawn, irregular_threads, mirrored, turned }
 
 const usual = Demands { min_overlap: 40, min_score: 5.0 }
 
@@ -17,9 +16,7 @@ fn piece(left: F64, width: F64, weft_seed: Int) -> Painting {
   }
 }
 
-fn scanned(painting: Painting, dpi: Int = 200) -> Canvas {
-  canvas.measure("", painting.x_ray(dpi), dpi)
-}
+fn scanned(painting: Painting, dpi: Int = 200) -> Canvas { canvas_of(painting.x_ray(dpi), dpi) }
 
 fn placings(matches: [Match]) -> List<(Pose, Int)> {
   matches.map(found => (found.pose, found.alignment.offset))
@@ -38,7 +35,7 @@ test "a piece is found at its offset, however it's turned or flipped" {
         is_reversed: (turns >= 2) != is_mirrored,
       }
 
-      expect placings(find([first, canvas.measure("", image, 200)], usual)) == [(pose, 12)]
+      expect placings(find([first, canvas_of(image, 200)], usual)) == [(pose, 12)]
       image = turned(image)
     }
 
@@ -69,7 +66,7 @@ test "thick paint doesn't spoil a match, but what it hides isn't overlap" {
 // A strip 24 cm wide, and `left` pixels from the edge of its roll.
 fn irregular_piece(roll: Int, left: Size) -> Canvas {
   (warp, weft) = (irregular_threads(roll, left + 1890), irregular_threads(1000 + roll + left, 160))
-  canvas.measure("", drawn(1890, 160, (x, y) => warp[left + x] + weft[y]), 200)
+  canvas_of(drawn(1890, 160, (x, y) => warp[left + x] + weft[y]), 200)
 }
 
 test "irregular cloth matches its own roll and no other" {
@@ -95,7 +92,7 @@ fn expect_no_match_with_itself(count: ThreadCount, seed: u16, noise: u8) {
     F64(clean.pixels[y * clean.width + x]) + 40.0 * F64(noise) * rng.normal()
   })
 
-  even = canvas.measure("", image, 200)
+  even = canvas_of(image, 200)
   expect find([even, even], Demands { min_overlap: 40, min_score: 0.0 }).is_empty()
 }
 

@@ -13,6 +13,9 @@ pub type Margin = Int where 0 <= it <= 10_000
 
 pub data Reading { spacing: Spacing, tilt: Tilt, margin: Margin = 0 }
 
+// Returns the reading that the window's mirror image has.
+pub fn Reading.reflected(self) -> Reading { Reading { ..self, tilt: -@tilt } }
+
 // One filter of the bank.
 data Filter { count: Int, slant: Int }
 

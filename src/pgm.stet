@@ -17,8 +17,12 @@ const blank = ascii_set(" \t\r\n")
 const digit = ascii_set("0123456789")
 const line_end = ascii_set("\r\n")
 
-pub fn decode(file: [u8]) -> Image fails Damaged {
-  after_magic = file.strip_prefix("P5") else fail :not_pgm
+// The pixels go row by row from the top left, and begin `start` bytes into the file.
+pub data Layout { width: Size, height: Size, pixel_bytes: Size, start: Size }
+
+// Reads the header, from the first bytes of a file or from all of it.
+pub fn layout(header: [u8], file_size: Size) -> Layout fails Damaged {
+  after_magic = header.strip_prefix("P5") else fail :not_pgm
   (width, after_width) = read_number(after_magic)
   (height, after_height) = read_number(after_width)
   (white, after_white) = read_number(after_height)
@@ -26,19 +30,14 @@ pub fn decode(file: [u8]) -> Image fails Damaged {
   if white > 65_535 or not blank.has(separator) { fail :bad_header }
 
   // The size is checked against the file before any memory is set aside for it.
-  body = after_white[1..]
+  start = header.size - after_white.size + 1
+  body_size = file_size - start
   pixel_bytes = if white > 255 { 2 } else { 1 }
   count = width.checked_mul(height) else fail :truncated
-  if count > body.size / pixel_bytes { fail :truncated }
-  if count * pixel_bytes < body.size { fail :trailing_bytes }
+  if count > body_size / pixel_bytes { fail :truncated }
+  if count * pixel_bytes < body_size { fail :trailing_bytes }
 
-  pixels = if pixel_bytes == 1 {
-    body.map(byte => u16(byte))
-  } else {
-    List.filled_by(count, i => (u16(body[2 * i]) << 8) | u16(body[2 * i + 1]))
-  }
-
-  Image { width, height, pixels }
+  Layout { width, height, pixel_bytes, start }
 }
 
 // Returns the header's next number, which is never 0, and the bytes after it.

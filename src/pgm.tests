@@ -1,5 +1,16 @@
 fn file(header: Str, body: [u8]) -> List<u8> { concat([header, body]) }
 
+// Finds the pixels where the layout says that they are.
+fn decode(file: [u8]) -> Image fails Damaged {
+  found = layout(file, file.size)
+  body = file[found.start..]
+  pixels = List.filled_by(found.width * found.height, i => {
+    if found.pixel_bytes == 1 { u16(body[i]) } else { body.load_be16(2 * i) }
+  })
+
+  Image { width: found.width, height: found.height, pixels }
+}
+
 test "8-bit and 16-bit pixels" {
   expect decode(file("P5 3 2 255\n", [0, 1, 2, 3, 4, 255]))
     == Image { width: 3, height: 2, pixels: [0, 1, 2, 3, 4, 255] }

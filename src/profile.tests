@@ -1,6 +1,5 @@
 import ./cloth { Painting, Threads }
-import ./helpers { turned }
-import ./weave
+import ./helpers { measure, turned }
 
 fn cells(spacings: [Spacing?]) -> List<Reading?> {
   spacings.map(cell => cell.map(spacing => Reading { spacing, tilt: 0 }))
@@ -53,9 +52,9 @@ const square = Painting {
 }
 
 test "a profile follows threads that are askew" {
-  straight = of(weave.measure(square.x_ray(200), 200), :vertical)
+  straight = of(measure(square.x_ray(200), 200), :vertical)
   image = Painting { ..square, skew_degrees: each(-8.0, 8.0) }.x_ray(200)
-  askew = of(weave.measure(image, 200), :vertical)
+  askew = of(measure(image, 200), :vertical)
   for i, point in straight {
     expect point is some(expected)
       and askew[i] is some(found)
@@ -65,7 +64,7 @@ test "a profile follows threads that are askew" {
 
 test "a quarter turn exactly swaps the profiles, and reverses one" {
   image = Painting { ..square, skew_degrees: 4.0 }.x_ray(200)
-  (before, after) = (weave.measure(image, 200), weave.measure(turned(image), 200))
+  (before, after) = (measure(image, 200), measure(turned(image), 200))
   expect of(after, :horizontal) == of(before, :vertical)
   expect of(after, :vertical) == of(before, :horizontal).reversed()
 }

@@ -1,9 +1,10 @@
 // Maps the spacing and tilt of an image's threads.
+import chip { VectorWidth }
 import parallel
-import ./filters { Bank }
 import ./grid { Dpi }
-import ./image { Image }
 import ./peak { Reading }
+import ./pgm { Layout }
+import ./scan { Cells }
 
 // The way that a set of threads runs.
 pub type Direction = vertical | horizontal
@@ -18,28 +19,83 @@ pub data Weave { vertical: ThreadMap, horizontal: ThreadMap }
 // The image is narrower or shorter than two windows that overlap.
 pub data TooSmall {}
 
-pub fn measure(image: Image, dpi: Dpi) -> Weave {
-  // Running the same code on both directions is what makes a quarter turn swap them exactly.
-  Weave {
-    vertical: map_vertical_threads(image, dpi),
-    horizontal: map_vertical_threads(image.transposed(), dpi).transposed(),
-  }
+// An image's file, and where its windows lie.
+pub type Survey {
+  pub readonly layout: Layout,
+  pub readonly dpi: Dpi,
+  lefts: List<Size>,
+  tops: List<Size>,
 }
 
-fn map_vertical_threads(image: Image, dpi: Dpi) -> ThreadMap {
-  lefts = grid.window_starts(image.width, dpi)
-  tops = grid.window_starts(image.height, dpi)
+pub fn Survey.new(layout: Layout, dpi: Dpi) -> Survey {
+  (lefts, tops) = (grid.window_starts(layout.width, dpi), grid.window_starts(layout.height, dpi))
   if lefts.is_empty() or tops.is_empty() { fail TooSmall {} }
+  Survey { layout, dpi, lefts, tops }
+}
 
-  bank = Bank.new(dpi)
-  rows = parallel.map(tops, top => {
-    band = image.pixels[top * image.width..(top + bank.window()) * image.width]
-    var row = List<Reading?>()
-    bank.slide(band, image.width, lefts, strengths => row.push(peak.reading(strengths, dpi)))
-    row
+// A rectangle of cells, which one core measures.
+pub data Tile { left: Size, top: Size, columns: Size, rows: Size }
+
+// A wider tile needs more memory, and a narrower one needs more reads and overlaps its neighbors
+// more.
+const max_tile_row_bytes = 12_000
+
+// Cuts the map into at least this many tiles, if it has the cells for them.
+pub fn Survey.tiles(self, at_least: Size) -> List<Tile> {
+  (columns, rows) = (@lefts.size, @tops.size)
+  across = min((@layout.width * @layout.pixel_bytes).ceil_div(max_tile_row_bytes), columns)
+  down = at_least.ceil_div(across).clamp(1, rows)
+  List.filled_by(across * down, i => {
+    (x, y) = (i % across, i / across)
+    (left, top) = (x * columns / across, y * rows / down)
+    Tile {
+      left,
+      top,
+      columns: (x + 1) * columns / across - left,
+      rows: (y + 1) * rows / down - top,
+    }
+  })
+}
+
+// `read` fills its bytes from a place in the file.
+pub fn Survey.measure<E>(
+  self,
+  tile: Tile,
+  vectors: VectorWidth,
+  read: fn(Size, edit [u8]) fails E,
+) -> Cells {
+  (lefts, tops) = (@lefts[tile.left..][..tile.columns], @tops[tile.top..][..tile.rows])
+  scan.measure(@layout, @dpi, lefts, tops, vectors, read)
+}
+
+// Measures a file that's in memory.
+pub fn Survey.measure_all(self, file: [u8], vectors: VectorWidth, cores: Size) -> Weave {
+  tiles = @tiles(cores)
+  measured = parallel.map(tiles, tile => {
+    @measure(tile, vectors, (at, edit bytes) => bytes.copy_from(file[at..at + bytes.size]))
   })
 
-  ThreadMap { columns: lefts.size, rows: tops.size, cells: rows.flat_map(row => row) }
+  var weave = @blank_weave()
+  for i, tile in tiles { weave.paste(tile, measured[i]) }
+  weave
+}
+
+pub fn Survey.blank_weave(self) -> Weave {
+  cells = List.filled<Reading?>(@lefts.size * @tops.size, none)
+  map = ThreadMap { columns: @lefts.size, rows: @tops.size, cells }
+  Weave { vertical: map, horizontal: map }
+}
+
+pub fn Weave.paste(edit self, tile: Tile, cells: Cells) {
+  @vertical.paste(tile, cells.vertical)
+  @horizontal.paste(tile, cells.horizontal)
+}
+
+fn ThreadMap.paste(edit self, tile: Tile, cells: [Reading?]) {
+  for row in 0..tile.rows {
+    at = (tile.top + row) * @columns + tile.left
+    @cells[at..at + tile.columns].copy_from(cells[row * tile.columns..][..tile.columns])
+  }
 }
 
 pub fn Weave.map(self, direction: Direction) -> read ThreadMap {
@@ -57,9 +113,7 @@ pub fn ThreadMap.at(self, column: Size, row: Size) -> Reading? {
 
 // Exchanges the rows and columns. That's a reflection, so it also reverses each tilt.
 pub fn ThreadMap.transposed(self) -> ThreadMap {
-  cells = List.filled_by(@cells.size, i => {
-    @at(i / @rows, i % @rows).map(reading => Reading { ..reading, tilt: -reading.tilt })
-  })
+  cells = List.filled_by(@cells.size, i => { @at(i / @rows, i % @rows).map(Reading.reflected) })
 
   ThreadMap { columns: @rows, rows: @columns, cells }
 }

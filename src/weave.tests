@@ -1,7 +1,8 @@
 import math { tau }
 import random
 import ./cloth { Disc, Painting, Threads }
-import ./helpers { drawn, irregular_threads, turned }
+import ./helpers { drawn, irregular_threads, measure, turned }
+import ./image { Image }
 import ./plain
 
 // Threads that are `across` and `down` micrometers apart, turned clockwise by some degrees.
@@ -143,7 +144,9 @@ fn tricky_image(seed: Int, dpi: Dpi, width: Size, height: Size) -> Image {
 }
 
 fn expect_plain_answers(image: Image, dpi: Dpi) {
-  expect measure(image, dpi) == plain.measure(image, dpi)
+  expected = plain.measure(image, dpi)
+  expect measure(image, dpi, :bytes64) == expected
+  expect measure(image, dpi, :bytes32, tiles: 3) == expected
 }
 
 test "every cell is the plain version's" (seed: Int, dpi: LowDpi, wider: Extra, taller: Extra) {
@@ -162,4 +165,17 @@ test "every cell is the plain version's on a painting, at any resolution" {
   }
 
   expect_plain_answers(painting.x_ray(dpi), dpi)
+}
+
+test "an image that's too wide for one tile has no seams" {
+  painting = Painting {
+    warp: Threads { per_cm: 14.0, seed: 1 },
+    weft: Threads { per_cm: 12.0, seed: 2 },
+    width: 80.0,
+    height: 1.3,
+  }
+
+  image = painting.x_ray(200)
+  expect 2 * image.width > max_tile_row_bytes
+  expect_plain_answers(image, 200)
 }
