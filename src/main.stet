@@ -1,10 +1,11 @@
 // The command line of threadcount. Only this module reads and writes files.
-import chip
+import chip { VectorWidth }
 import cli
 import cores
 import io
 import system
 import ./alignment { Demands }
+import ./batch { Batch }
 import ./canvas { Canvas }
 import ./cloth
 import ./exports
@@ -12,7 +13,8 @@ import ./grid { Dpi }
 import ./matching
 import ./pgm
 import ./report
-import ./weave { Survey }
+import ./scan { Cells }
+import ./weave { Survey, Tile, Weave }
 
 // Maps the threads in X-rays of paintings, and suggests which canvases came from one roll.
 type Command =
@@ -51,7 +53,81 @@ const sample_dpi: Dpi = 300
 // Each case holds the message for the user.
 type Failure = bad_input(Text) | write_failed(Text)
 
-fn read_canvas(file: cli.File, dpi: Dpi) -> Canvas {
+// The image at this position on the command line, in a file that can be read in pieces.
+data Source { position: Size, name: Text, path: Path, stat: system.Stat, survey: Survey }
+
+// Measures the images, and returns what `keep` makes of each.
+//
+// An ordinary file is read in pieces. Anything else is read whole: a pipe, a file that changes
+// meanwhile, or one with a fault, which that reading then reports.
+fn read_images<T: Owned + Copy>(
+  files: [cli.File],
+  dpis: [Dpi],
+  keep: pure fn(Str, Survey, take Weave) -> T,
+) -> List<T> {
+  var kept = List.filled<T?>(files.size, none), sources = List<Source>()
+  for i, file in files {
+    found = open_source(i, file, dpis[i]) catch _ { none }
+    match take found {
+      some(readable) => sources.push(readable)
+      none => kept[i] = read_whole(file, dpis[i], keep)
+    }
+  }
+
+  kept = read_in_pieces(sources, kept, keep)
+  List.filled_by(files.size, i => kept[i].take() else read_whole(files[i], dpis[i], keep))
+}
+
+// Fills in `kept` for each source that's read to its end.
+fn read_in_pieces<T: Owned + Copy>(
+  sources: [Source],
+  take kept: List<T?>,
+  keep: pure fn(Str, Survey, take Weave) -> T,
+) -> List<T?> {
+  vectors = Chip.vector_width()
+  (_, filled) = cores.fold(
+    batch.jobs(sources.map(source => source.survey), cores.count()),
+    :any_order,
+    (Batch.new(), kept),
+    job => (job, read_tile(sources[job.image], job.tile, vectors) catch _ { none }),
+    (edit progress, take done) => {
+      (job, some(cells)) = done else return
+      from = sources[job.image]
+      if progress.0.add(from.survey, job, cells) is some(whole) {
+        progress.1[from.position] = keep(from.name, from.survey, whole)
+      }
+    },
+  )
+
+  filled
+}
+
+const usual_header_bytes = 4096
+
+fn open_source(position: Size, file: cli.File, dpi: Dpi) -> Source? {
+  path = file.path()
+  stat = try io.stat(path)
+  if stat.kind is not :file { return none }
+  header = try io.open(path).read_exact(0, min(usual_header_bytes, stat.size))
+  survey = Survey.new(pgm.layout(header, stat.size), dpi)
+  Source { position, name: file.text(), path, stat, survey }
+}
+
+// Returns none, or fails, if the file isn't as it was when its header was read.
+fn read_tile(source: Source, tile: Tile, vectors: VectorWidth) -> Cells? {
+  file = io.open(source.path)
+  cells = source.survey.measure(tile, vectors, (at, edit bytes) => {
+    if file.read_at(at, edit bytes) < bytes.size { fail file.error(:changed) }
+  })
+
+  if file.stat() == source.stat { cells } else { none }
+}
+
+fn read_whole<T: Owned>(
+  file: cli.File,
+  dpi: Dpi,
+  keep: pure fn(Str, Survey, take Weave) -> T,
+) -> T {
   contents = io.read(file.path()) catch e { fail Failure.bad_input("{e}") }
   layout = pgm.layout(contents, contents.size) catch e {
     fail Failure.bad_input("{file.text()}: {e.message}")
@@ -61,7 +137,7 @@ fn read_canvas(file: cli.File, dpi: Dpi) -> Canvas {
     fail Failure.bad_input("{file.text()}: at {dpi} dpi, it's under 1.25 cm wide or high")
   }
 
-  canvas.of(file.text(), survey, survey.measure_all(contents, Chip.vector_width(), cores.count()))
+  keep(file.text(), survey, survey.measure_all(contents, Chip.vector_width(), cores.count()))
 }
 
 fn print(text: Str) {
@@ -80,9 +156,9 @@ fn save_files(folder: Path, files: [exports.File]) {
 }
 
 fn map(file: cli.File, options: MapOptions) {
-  canvas = read_canvas(file, options.dpi)
-  if options.out is some(folder) { save_files(folder.path(), exports.maps(canvas.weave)) }
-  print(report.map(canvas))
+  canvases = read_images([file], [options.dpi], canvas.of)
+  if options.out is some(folder) { save_files(folder.path(), exports.maps(canvases[0].weave)) }
+  print(report.map(canvases[0]))
 }
 
 fn compare(files: [cli.File], options: CompareOptions) {
@@ -90,11 +166,8 @@ fn compare(files: [cli.File], options: CompareOptions) {
     fail Failure.bad_input("give --dpi once, or once for each of the {files.size} images")
   }
 
-  // Only one image's pixels are in memory at a time.
-  var canvases = List<Canvas>()
-  for i, file in files {
-    canvases.push(read_canvas(file, options.dpi[if options.dpi.size == 1 { 0 } else { i }]))
-  }
+  dpis = if options.dpi.size == 1 { List.filled(files.size, options.dpi[0]) } else { options.dpi }
+  canvases = read_images(files, dpis, canvas.of)
 
   demands = Demands {
     min_overlap: Int(options.min_overlap) * grid.cells_per_cm,

@@ -1,5 +1,6 @@
 // These tests run the real main on a simulated machine.
 import math { tau }
+import sim
 import server/scenarios { CommandResult, read_file, run_command, write_file }
 import ./cloth { Painting, Threads }
 import ./helpers { drawn, turned }
@@ -145,5 +146,45 @@ test "compare refuses a command line that makes no sense" with scenarios {
       == refusal("IMAGES: compare needs at least two images (see --help)")
     expect run_command("compare a b --dpi 200 --min-overlap 0")
       == refusal("--min-overlap must be at least 1 (see --help)")
+  })
+}
+
+test "a header can be longer than the first piece that's read" with scenarios {
+  with_tool(() => {
+    write_file("a.pgm", half_striped())
+    expected = run_command("map a.pgm --dpi 254")
+    write_file("a.pgm", concat(["P5 #", "-".repeat(each(4075..4079)), half_striped()[2..]]))
+    expect run_command("map a.pgm --dpi 254") == expected
+  })
+}
+
+test "the first bad image is the one that's named" with scenarios {
+  with_tool(() => {
+    write_file("a", half_striped())
+    write_file("long", concat([half_striped(), "x"]))
+    expect run_command("compare a long missing --dpi 254")
+      == refusal("long: it has more data after its last pixel")
+  })
+}
+
+test "an image that's replaced while it's read isn't mixed with the new one" with scenarios {
+  with_tool(() => {
+    command = "map a --dpi 200"
+    other = each(pgm.encode(strip(0.0, 1.4, 200)), half_striped()[..5000])
+    write_file("a", other)
+    after = run_command(command)
+    write_file("a", pgm.encode(drawn(100, 100, (x, _) => 100.0 + 50.0 * F64(x).cos())))
+    before = run_command(command)
+
+    operation = each(1..=20)
+    (during, replacement) = sim.pause_at_file_operation(
+      operation,
+      1m,
+      () => run_command(command),
+      _ => write_file("a", other),
+    )
+
+    if operation == 20 { expect replacement is none }  // So no operation was left out.
+    expect during == before or during == after
   })
 }

@@ -33,6 +33,8 @@ pub fn Survey.new(layout: Layout, dpi: Dpi) -> Survey {
   Survey { layout, dpi, lefts, tops }
 }
 
+pub fn Survey.cell_count(self) -> Size { @lefts.size * @tops.size }
+
 // A rectangle of cells, which one core measures.
 pub data Tile { left: Size, top: Size, columns: Size, rows: Size }
 
@@ -40,11 +42,11 @@ pub data Tile { left: Size, top: Size, columns: Size, rows: Size }
 // more.
 const max_tile_row_bytes = 12_000
 
-// Cuts the map into at least this many tiles, if it has the cells for them.
-pub fn Survey.tiles(self, at_least: Size) -> List<Tile> {
+// Cuts the map into tiles that this many cores can share equally, if it has the cells for that.
+pub fn Survey.tiles(self, cores: Size) -> List<Tile> {
   (columns, rows) = (@lefts.size, @tops.size)
   across = min((@layout.width * @layout.pixel_bytes).ceil_div(max_tile_row_bytes), columns)
-  down = at_least.ceil_div(across).clamp(1, rows)
+  down = min(cores / cores.gcd(across), rows)
   List.filled_by(across * down, i => {
     (x, y) = (i % across, i / across)
     (left, top) = (x * columns / across, y * rows / down)
@@ -81,7 +83,7 @@ pub fn Survey.measure_all(self, file: [u8], vectors: VectorWidth, cores: Size) -
 }
 
 pub fn Survey.blank_weave(self) -> Weave {
-  cells = List.filled<Reading?>(@lefts.size * @tops.size, none)
+  cells = List.filled<Reading?>(@cell_count(), none)
   map = ThreadMap { columns: @lefts.size, rows: @tops.size, cells }
   Weave { vertical: map, horizontal: map }
 }

@@ -25,6 +25,14 @@ expect_text err 'already exists'
 expect_exit 0 "$PROGRAM" map x-rays/harbor.pgm --dpi 300
 expect_text out '30.0 x 20.0 cm'
 
+# A pipe can't be read in pieces, but gives the same maps.
+"$PROGRAM" map x-rays/harbor.pgm --dpi 300 --out from-file > out
+mkfifo pipe
+cat x-rays/harbor.pgm > pipe &
+expect_exit 0 "$PROGRAM" map pipe --dpi 300 --out from-pipe
+wait
+diff -r from-file from-pipe
+
 cd x-rays
 expect_exit 0 "$PROGRAM" compare --dpi 300 harbor.pgm portrait.pgm tulips.pgm copy.pgm
 expect_text out 'Match 1: harbor.pgm and portrait.pgm'
