@@ -1,5 +1,5 @@
 // Draws a profile as a line of bars, for a terminal.
-import ./peak { Spacing }
+import ./reading { Spacing }
 
 const max_width = 72
 const bars: List<Text> = ["▁", "▂", "▃", "▄", "▅", "▆", "▇", "█"]

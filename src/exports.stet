@@ -1,7 +1,7 @@
 // The tables and pictures that the commands save.
 import ./canvas { Canvas }
 import ./matching { Match }
-import ./peak { Reading }
+import ./reading { Reading }
 import ./png { Color, Picture }
 import ./profile
 import ./weave { Direction, ThreadMap, Weave }

@@ -1,23 +1,9 @@
-// Decides whether a window shows a clear weave, and if so, measures it.
+// Decides whether a window shows a clear weave, and if so, finds the filter that it excites most.
+import cpu/simd512
 import ./filters { Strengths, counts, gray_level, max_slant, min_count, slants }
-import ./grid { Dpi }
-
-// The distance from one thread to the next, in micrometers.
-pub type Spacing = Int where 1 <= it <= 10_000
-
-// In hundredths of a degree, clockwise.
-pub type Tilt = Int where -9000 <= it <= 9000
-
-// How far noise could have moved a spacing, in micrometers. It's about two standard deviations.
-pub type Margin = Int where 0 <= it <= 10_000
-
-pub data Reading { spacing: Spacing, tilt: Tilt, margin: Margin = 0 }
-
-// Returns the reading that the window's mirror image has.
-pub fn Reading.reflected(self) -> Reading { Reading { ..self, tilt: -@tilt } }
 
 // One filter of the bank.
-data Filter { count: Int, slant: Int }
+pub data Filter { count: Int, slant: Int }
 
 // The threads in a window. The bank goes further each way, so that a peak's flanks can be seen.
 const min_threads = 5
@@ -30,24 +16,30 @@ const count_ratio = 2
 const slant_ratio = 4
 const noise_ratio = 6
 
+// A clear peak, and the strengths around it that its reading depends on.
+pub data Peak {
+  filter: Filter,
+  top: u32,
+  sides: [u32; 4],  // The counts below and above it, and then the slants.
+  noise: u32,
+}
+
 // Returns none if the window has no clear weave.
-pub fn reading(strengths: Strengths, dpi: Dpi) -> Reading? {
-  peak = try strongest_peak(strengths)
-  if not is_clear(strengths, peak) { return none }
-
-  top = at(strengths, peak)
-  count = F64(peak.count) + refine(near(strengths, peak, -1, 0), top, near(strengths, peak, 1, 0))
-  slant = F64(peak.slant) + refine(near(strengths, peak, 0, -1), top, near(strengths, peak, 0, 1))
-
-  // A flip only changes the slant's sign, so leaving that out keeps the rounding the same.
-  window_micrometers = F64(grid.window_size(dpi)) * 25_400.0 / F64(dpi)
-  spacing = nearest(window_micrometers / count.hypot(slant.abs()))
-  tilt = nearest(slant.abs().atan2(count).to_degrees() * 100.0)
-
-  // Noise moves the count by about its ratio to the peak. The nearby slants hold nothing but noise,
-  // while the nearby counts also hold the cloth's own irregularity.
-  margin = (spacing * slant_flank(strengths, peak)).ceil_div(top * peak.count)
-  Reading { spacing, tilt: if slant < 0.0 { -tilt } else { tilt }, margin }
+pub simd fn find(strengths: Strengths) -> Peak? {
+  simd512.enable()
+  filter = try strongest_peak<max_slant - 1>(strengths)
+  if not is_clear(strengths, filter) { return none }
+  Peak {
+    filter,
+    top: u32(at(strengths, filter)),
+    sides: [
+      u32(near(strengths, filter, -1, 0)),
+      u32(near(strengths, filter, 1, 0)),
+      u32(near(strengths, filter, 0, -1)),
+      u32(near(strengths, filter, 0, 1)),
+    ],
+    noise: u32(slant_flank(strengths, filter)),
+  }
 }
 
 fn at(strengths: Strengths, filter: Filter) -> Int { near(strengths, filter, 0, 0) }
@@ -58,28 +50,64 @@ fn near(strengths: Strengths, filter: Filter, more_count: Int, more_slant: Int) 
 
 // Returns the strongest filter that no neighbor beats. Paint is strongest at the lowest counts, so
 // the strongest of all is often just the top of that slope.
-fn strongest_peak(strengths: Strengths) -> Filter? {
-  var best: Filter? = none, best_strength = 0
-  for count in min_threads..=max_threads {
-    // This allows about 10 degrees, and leaves out the diagonals that a plain weave also shows.
-    reach = min((count + 2) / 5, max_slant - 1)
+inline fn strongest_peak<reach>(strengths: Strengths) -> Filter? {
+  // Each is the strongest of a filter and the two beside it in its slant.
+  var ridges = [[u32(0); counts]; slants]
+  for row in max_slant - reach - Int(reach > 1)..=max_slant + reach + Int(reach > 1) {
+    own = strengths[row]
+    var below = [u32(0); counts], above = [u32(0); counts]
+    for k in 0..counts { below[k] = own[(k + counts - 1) % counts] }
+    for k in 0..counts { above[k] = own[(k + 1) % counts] }
+    for k in 0..counts { ridges[row][k] = max(own[k], max(below[k], above[k])) }
+  }
 
-    // A tie goes to the smaller slant, whichever way it leans.
-    for lean in 0..=reach {
-      for slant in [lean, -lean] {
-        filter = Filter { count, slant }
-        if at(strengths, filter) > best_strength and is_peak(strengths, filter) {
-          (best, best_strength) = (filter, at(strengths, filter))
-        }
-      }
+  var peaks = [[u32(0); counts]; slants], tops = [u32(0); counts]
+  for row in max_slant - reach..=max_slant + reach {
+    for k in 0..counts {
+      around = max(ridges[row][k], max(ridges[row - 1][k], ridges[row + 1][k]))
+      is_peak = (strengths[row][k] == around) & (ranks[row][k] != unranked)
+      peaks[row][k] = if is_peak { around } else { 0 }
+    }
+
+    for k in 0..counts { tops[k] = max(tops[k], peaks[row][k]) }
+  }
+
+  var top: u32 = 0
+  for k in 0..counts { top = max(top, tops[k]) }
+  if top == 0 { return none }
+
+  var firsts = [unranked; counts], first = unranked
+  for row in max_slant - reach..=max_slant + reach {
+    for k in 0..counts {
+      firsts[k] = min(firsts[k], if peaks[row][k] == top { ranks[row][k] } else { unranked })
     }
   }
 
-  best
+  for k in 0..counts { first = min(first, firsts[k]) }
+  lean = Int(first % 16 / 2)
+  Filter { count: Int(first / 16), slant: if first % 2 == 0 { lean } else { -lean } }
 }
 
-fn is_peak(strengths: Strengths, filter: Filter) -> Bool {
-  [-1, 0, 1].all(step => strongest_beside(strengths, filter, step) <= at(strengths, filter))
+// This allows about 10 degrees, and leaves out the diagonals that a plain weave also shows.
+fn could_be_threads(count: Int, slant: Int) -> Bool {
+  min_threads <= count <= max_threads and slant.abs() <= min((count + 2) / 5, max_slant - 1)
+}
+
+// A tie goes to the lower count, and then to the smaller slant, whichever way it leans.
+const unranked: u32 = 0xffff
+const ranks = make_ranks()
+
+fn make_ranks() -> [[u32; counts]; slants] {
+  var table = [[unranked; counts]; slants]
+  for slant in -max_slant..=max_slant {
+    for count in min_count..min_count + counts {
+      if not could_be_threads(count, slant) { continue }
+      table[max_slant + slant][count - min_count] =
+        u32(16 * count + 2 * slant.abs() + Int(slant < 0))
+    }
+  }
+
+  table
 }
 
 // Returns the greatest strength at another count, within one slant of the filter's.
@@ -90,7 +118,7 @@ fn strongest_beside(strengths: Strengths, filter: Filter, more_count: Int) -> In
   )
 }
 
-fn is_clear(strengths: Strengths, peak: Filter) -> Bool {
+inline fn is_clear(strengths: Strengths, peak: Filter) -> Bool {
   top = at(strengths, peak)
 
   // Rounding a smooth gradient to whole gray levels makes stripes of about a third of a level.
@@ -102,7 +130,12 @@ fn is_clear(strengths: Strengths, peak: Filter) -> Bool {
   }
 
   // Noise excites the whole bank.
-  quiet = strengths.sum(row => row.count(strength => strength <= top / noise_ratio))
+  limit = u32(top / noise_ratio)
+  var quiet: u32 = 0
+  for row in 0..slants {
+    for k in 0..counts { quiet +%= u32(strengths[row][k] <= limit) }
+  }
+
   2 * quiet >= slants * counts
     and top >= count_ratio * count_flank(strengths, peak)
     and top >= slant_ratio * slant_flank(strengths, peak)
@@ -137,14 +170,3 @@ fn slant_flank(strengths: Strengths, peak: Filter) -> Int {
 
   flank
 }
-
-// Returns how far the stripes lie from the peak's filter toward the one after it, by fitting a
-// parabola. Raised to this power, a Hann window's peak is a parabola to a thousandth of a filter.
-// The fit also holds for the wider peaks of irregular or half-hidden threads.
-fn refine(before: Int, top: Int, after: Int) -> F64 {
-  (left, middle, right) = (F64(before).pow(0.23), F64(top).pow(0.23), F64(after).pow(0.23))
-  if left == right { return 0.0 }
-  (right - left) / (2.0 * (2.0 * middle - (left + right)))
-}
-
-fn nearest(x: F64) -> Int { x.round().to_int() else panic("a peak's count is above 4") }

@@ -1,3 +1,18 @@
+import ./grid { Dpi }
+import ./plain
+import ./reading { Reading }
+
+// Each is also checked against the plain version.
+fn read_bank(strengths: Strengths, dpi: Dpi) -> Reading? {
+  var found: Reading? = none
+  if find(strengths) is some(peak) {
+    reading.each_of([peak], dpi, (_, one) => { found = one })
+  }
+
+  expect found == plain.reading(strengths, dpi)
+  found
+}
+
 // Each item is a count, a slant and a strength.
 fn bank_with(excited: [(Int, Int, u32)], background: u32 = 0) -> Strengths {
   var strengths = [[background; counts]; slants]
@@ -9,7 +24,7 @@ fn bank_with(excited: [(Int, Int, u32)], background: u32 = 0) -> Strengths {
 }
 
 fn read_at_254(excited: [(Int, Int, u32)], background: u32 = 0) -> Reading? {
-  reading(bank_with(excited, background), 254)
+  read_bank(bank_with(excited, background), 254)
 }
 
 test "one filter gives its own spacing and tilt" {
@@ -65,7 +80,7 @@ type Slant = Int where -3 <= it <= 3
 test "a flip keeps the spacing and reverses the tilt" (excited: List<(Count, Slant, Level)>) {
   var strengths =
     bank_with(excited.map(((count, slant, level)) => (count, slant, u32(level * 300))))
-  expected = reading(strengths, 300).map(found => Reading { ..found, tilt: -found.tilt })
+  expected = read_bank(strengths, 300).map(found => Reading { ..found, tilt: -found.tilt })
   strengths.reverse()
-  expect reading(strengths, 300) == expected
+  expect read_bank(strengths, 300) == expected
 }

@@ -3,7 +3,7 @@
 import math { tau }
 import ./grid { Dpi }
 import ./image { Image }
-import ./peak { Reading }
+import ./reading { Reading }
 import ./weave { ThreadMap, Weave }
 
 const min_count = 2
@@ -12,7 +12,7 @@ const max_slant = 6
 const slants = 13
 const gray_level = 256
 
-type Strengths = [[u32; counts]; slants]
+pub type Strengths = [[u32; counts]; slants]
 
 pub fn measure(image: Image, dpi: Dpi) -> Weave {
   Weave {

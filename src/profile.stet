@@ -1,6 +1,6 @@
 // Reduces a map to a profile, which has one spacing for each 2.5 mm across the threads.
 import ./grid { cells_per_cm }
-import ./peak { Margin, Reading, Spacing }
+import ./reading { Margin, Reading, Spacing }
 import ./weave { Direction, ThreadMap, Weave }
 
 // It goes from left to right for vertical threads, and from top to bottom for horizontal ones. A

@@ -7,7 +7,8 @@ import chip { VectorWidth }
 import cpu/simd512
 import ./filters { Band, Bank, Run, Scratch, run_size }
 import ./grid { Dpi }
-import ./peak { Reading }
+import ./peak { Peak }
+import ./reading { Reading }
 import ./pgm { Layout }
 
 // A reading for each window, row by row.
@@ -56,6 +57,20 @@ const max_gap_bytes = 1024
 // A run's worth of rows, as they are in the file. What's beyond the last window doesn't matter.
 data Block { bytes: [u8], stride: Size, pixel_bytes: Size, top: Size }
 
+// Peaks that are waiting to be turned into readings, since that's quicker for many at once.
+type Found { cells: List<Size> = [], peaks: List<Peak> = [] }
+
+fn Found.add(edit self, cell: Size, found: Peak?) {
+  @peaks.push(found else return)
+  @cells.push(cell)
+}
+
+fn Found.drain(edit self, dpi: Dpi, visit: fn(Size, Reading)) {
+  reading.each_of(@peaks, dpi, (i, found) => visit(@cells[i], found))
+  @peaks.clear()
+  @cells.clear()
+}
+
 // Places are counted from the first window's top left corner.
 type Scanner {
   dpi: Dpi,
@@ -67,6 +82,7 @@ type Scanner {
   row_band: Band,
   column_bands: List<Band>,  // One for each column of windows, to find horizontal threads.
   scratch: Scratch,
+  found: Found = Found {},
   rows_done: Size = 0,
   cells: Cells,
 }
@@ -104,7 +120,9 @@ fn Scanner.complete(self, starts: [Size], known: Size, at: Size) -> Size {
 fn Scanner.add<n>(edit self, block: Block) {
   rows_done = @complete(@tops, @rows_done, block.top)
   @add_horizontal<n>(block, rows_done)
+  @found.drain(@dpi, (cell, found) => { @cells.horizontal[cell] = found.reflected() })
   for row in @rows_done..rows_done { @measure_vertical<n>(row) }
+  @found.drain(@dpi, (cell, found) => { @cells.vertical[cell] = found })
   @rows_done = rows_done
 }
 
@@ -124,8 +142,7 @@ fn Scanner.add_horizontal<n>(edit self, block: Block, rows_done: Size) {
       band.add<n>(@bank, block.top, @turned, @lefts[column] % ring_size)
       for row in @rows_done..rows_done {
         band.measure<n>(@bank, @tops[row], edit @scratch)
-        @cells.horizontal[row * @lefts.size + column] =
-          peak.reading(@scratch.strengths, @dpi).map(Reading.reflected)
+        @found.add(row * @lefts.size + column, peak.find(@scratch.strengths))
       }
     }
   }
@@ -142,7 +159,7 @@ fn Scanner.measure_vertical<n>(edit self, row: Size) {
     columns_done = @complete(@lefts, columns_done, x)
     for column in first_column..columns_done {
       @row_band.measure<n>(@bank, @lefts[column], edit @scratch)
-      @cells.vertical[row * @lefts.size + column] = peak.reading(@scratch.strengths, @dpi)
+      @found.add(row * @lefts.size + column, peak.find(@scratch.strengths))
     }
   }
 }

@@ -1,6 +1,6 @@
 // Says how alike two runs of spacings are, and how hard that would be to get by chance.
 import math
-import ./peak { Spacing }
+import ./reading { Spacing }
 
 // Anything closer than this is within the rounding of the spacings.
 const max_correlation = 0.999

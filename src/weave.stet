@@ -2,7 +2,7 @@
 import chip { VectorWidth }
 import parallel
 import ./grid { Dpi }
-import ./peak { Reading }
+import ./reading { Reading }
 import ./pgm { Layout }
 import ./scan { Cells }
 
