@@ -19,9 +19,10 @@ fn plain_strength(band: [u16], width: Int, start: Int, count: Int, slant: Int) -
   2.0 * real.hypot(imaginary) * F64(gray_level)
 }
 
-fn strengths_at(dpi: Dpi, band: [u16], width: Size, start: Size) -> Strengths {
+// Runs every filter on one window.
+fn window_at(dpi: Dpi, band: [u16], width: Size, start: Size) -> Window {
   bank = Bank.new(dpi)
-  var waves = Band.new(bank), scratch = Scratch.new()
+  var waves = Band.new(bank), window = Window.new()
   for left in 0..start + bank.window() by run_size {
     var rows = List.filled(bank.window(), [u16(0); run_size])
     for y in 0..rows.size {
@@ -31,8 +32,13 @@ fn strengths_at(dpi: Dpi, band: [u16], width: Size, start: Size) -> Strengths {
     waves.add<16>(bank, left, rows, 0)
   }
 
-  waves.measure<16>(bank, start, edit scratch)
-  scratch.strengths
+  window.start<16>(bank, waves, start)
+  for slant in 2..=max_slant { window.add_slant<16>(bank, waves, slant) }
+  window
+}
+
+fn strengths_at(dpi: Dpi, band: [u16], width: Size, start: Size) -> Strengths {
+  window_at(dpi, band, width, start).strengths
 }
 
 fn noise(size: Size, seed: Int) -> List<u16> {
@@ -85,4 +91,50 @@ test "a flip exactly swaps each slant with its opposite" (seed: Int) {
   expected.reverse()
   expect strengths_at(200, mirrored, 81, 2) == expected
   expect strengths_at(200, upside_down, 81, 1) == expected
+}
+
+// Returns how much of a slant's energy its filters account for.
+fn share_of_energy(dpi: Dpi, window: Window, slant: Int) -> F64 {
+  energy = Bank.new(dpi).energy
+  var total = 0.0
+  for k in 0..counts {
+    for row in [max_slant - slant, max_slant + slant] {
+      total += energy.gain(min_count + k) * F64(window.strengths[row][k]).powi(2)
+    }
+  }
+
+  if total == 0.0 { 0.0 } else { total / F64(window.energies[slant]) }
+}
+
+// Stripes have all of their energy in the bank, so they come closest to the limit. A lone pixel
+// tries one column's weight, and plain white tries the rounding.
+test "a slant's energy limits its strengths" (seed: Int, dpi: LowDpi, before: Extra) {
+  var rng = random.new(seed)
+  window = grid.window_size(dpi)
+  width = before + window
+  (count, slant) = (34.0 * rng.float(), 14.0 * rng.float() - 7.0)
+  (kind, spot) = (rng.below(4), rng.below(window * width))
+  band = List.filled_by(window * width, i => match kind {
+    0 => u16(rng.below(65_536))
+    1 => if i == spot { u16(65_535) } else { u16(0) }
+    2 => u16(65_535 - Int(i == spot))
+    else => {
+      cycles = (count * F64(i % width) + slant * F64(i / width)) / F64(window)
+      u16((32_767.0 * (1.0 + (tau * cycles).cos())).to_int_clamped(0, 65_535))
+    }
+  })
+
+  measured = window_at(dpi, band, width, before)
+  for tried in min_energy_slant..=max_slant { expect share_of_energy(dpi, measured, tried) <= 1.0 }
+}
+
+test "the limit is close for stripes, at any resolution" {
+  dpi = each(200, 300, 600, 2400)
+  window = grid.window_size(dpi)
+  band = List.filled_by(window * window, i => {
+    cycles = F64(14 * (i % window) + 4 * (i / window)) / F64(window)
+    u16((9000.0 * (2.0 + (tau * cycles).cos())).to_int_clamped(0, 65_535))
+  })
+
+  expect 0.85 < share_of_energy(dpi, window_at(dpi, band, window, 0), 4) <= 1.0
 }

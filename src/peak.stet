@@ -1,6 +1,9 @@
 // Decides whether a window shows a clear weave, and if so, finds the filter that it excites most.
 import cpu/simd512
-import ./filters { Strengths, counts, gray_level, max_slant, min_count, slants }
+import ./filters {
+  Band, Bank, Strengths, Window, counts, first_counts, flank_slant, gray_level, max_slant,
+  min_count, min_energy_slant, slants,
+}
 
 // One filter of the bank.
 pub data Filter { count: Int, slant: Int }
@@ -8,13 +11,17 @@ pub data Filter { count: Int, slant: Int }
 // The threads in a window. The bank goes further each way, so that a peak's flanks can be seen.
 const min_threads = 5
 const max_threads = 30
-const flank_distance = 3
+const flank_distance = flank_slant
 const flank_width = 3
 
 // How many times as strong a clear peak is as its flanks, and as half of the bank.
 const count_ratio = 2
 const slant_ratio = 4
 const noise_ratio = 6
+const max_loud = slants * counts / 2
+
+// Rounding a smooth gradient to whole gray levels makes stripes of about a third of a level.
+const min_strength = gray_level / 2
 
 // A clear peak, and the strengths around it that its reading depends on.
 pub data Peak {
@@ -24,11 +31,114 @@ pub data Peak {
   noise: u32,
 }
 
-// Returns none if the window has no clear weave.
-pub simd fn find(strengths: Strengths) -> Peak? {
+// What a slant's energy says about its filters, at one resolution.
+pub type Judge {
+  least_gains: [F32; max_slant + 1],  // Of the counts that could be threads, at each slant.
+
+  // No more than `spare_loud + energy / (usual_gain * s^2)` of them have a strength of s or more.
+  spare_loud: F32,
+}
+
+const usual_gain = 2.25
+
+pub fn Judge.new(bank: Bank) -> Judge {
+  var least_gains = [F32.infinity(); max_slant + 1], spare_loud = 0.0
+  for count in min_count..min_count + counts {
+    gain = bank.energy.gain(count)
+    spare_loud += 2.0 * max(1.0 - gain / usual_gain, 0.0)
+    for slant in 0..=max_slant {
+      if could_be_threads(count, slant) { least_gains[slant] = min(least_gains[slant], F32(gain)) }
+    }
+  }
+
+  Judge { least_gains, spare_loud: F32(spare_loud) }
+}
+
+// A set of slants, each with its opposite. Bit s stands for the slants s and -s.
+type Slants = u32
+const all_slants: Slants = (2 << max_slant) - 1
+const first_slants: Slants = 0b11
+
+type Verdict = clear(Filter) | unclear | needs(Slants)
+
+// Returns the peak in the band's window that starts at `left`, or none if that has no clear weave.
+// It only runs the filters that could change the answer.
+pub simd fn Judge.find<n>(self, bank: Bank, band: Band, left: Size, edit window: Window) -> Peak? {
   simd512.enable()
-  filter = try strongest_peak<max_slant - 1>(strengths)
-  if not is_clear(strengths, filter) { return none }
+  window.start<n>(bank, band, left)
+  var known = first_slants
+  var strongest = strongest_peak<1>(window.strengths)
+  loop {
+    match @verdict(window.strengths, window.energies, known, strongest) {
+      :clear(filter) => return peak_at(window.strengths, filter)
+      :unclear => return none
+      :needs(missing) => {
+        for slant in 1..=max_slant {
+          if missing & only(slant) != 0 { window.add_slant<n>(bank, band, slant) }
+        }
+
+        known |= missing
+        strongest = strongest_peak<max_slant - 1>(window.strengths)
+      }
+    }
+  }
+}
+
+// A filter that hasn't been run has a strength of 0 so far. That can only make a false peak in the
+// slant beside it, or make a peak look clearer than it is.
+inline fn Judge.verdict(
+  self,
+  strengths: Strengths,
+  energies: [F32; max_slant + 1],
+  known: Slants,
+  strongest: Filter?,
+) -> Verdict {
+  top = if strongest is some(peak) { at(strengths, peak) } else { 0 }
+
+  // A slant matters if it could hold a peak that's as strong, and strong enough to be clear.
+  rival = F32(max(top, min_strength))
+  var wanted: Slants = 0
+  for slant in min_energy_slant..max_slant {
+    wanted |= u32(energies[slant] >= @least_gains[slant] * rival * rival) << slant
+  }
+
+  if top < min_strength {
+    return if wanted & ~known == 0 { :unclear } else { :needs(wanted & ~known) }
+  }
+
+  peak = strongest else panic("a strength came from a peak")
+  lean = peak.slant.abs()
+  wanted |= only(lean) | only(lean + 1) | only(lean - 1)
+  if lean != 0 or peak.count + 1 >= min_count + first_counts {
+    wanted |= only(lean + flank_distance) | only(lean - flank_distance)
+  }
+
+  if wanted & ~known != 0 { return :needs(wanted & ~known) }
+  if not stands_out(strengths, peak) { return :unclear }
+
+  // Noise excites the whole bank.
+  limit = u32(top / noise_ratio)
+  var loud: u32 = 0
+  for row in 0..slants {
+    for k in 0..counts { loud +%= u32(strengths[row][k] > limit) }
+  }
+
+  if loud > max_loud { return :unclear }
+
+  var most_loud = F32(loud)
+  per_energy = 1.0 / (F32(usual_gain) * F32(limit + 1) * F32(limit + 1))
+  for slant in min_energy_slant..=max_slant {
+    unseen = min(@spare_loud + energies[slant] * per_energy, F32(2 * counts))
+    most_loud += if known & only(slant) == 0 { unseen } else { 0.0 }
+  }
+
+  if most_loud <= F32(max_loud) { :clear(peak) } else { :needs(all_slants & ~known) }
+}
+
+// It's empty for a slant that's beyond the bank.
+inline fn only(slant: Int) -> Slants { (u32(1) << slant.abs()) & all_slants }
+
+inline fn peak_at(strengths: Strengths, filter: Filter) -> Peak {
   Peak {
     filter,
     top: u32(at(strengths, filter)),
@@ -118,27 +228,16 @@ fn strongest_beside(strengths: Strengths, filter: Filter, more_count: Int) -> In
   )
 }
 
-inline fn is_clear(strengths: Strengths, peak: Filter) -> Bool {
+inline fn stands_out(strengths: Strengths, peak: Filter) -> Bool {
   top = at(strengths, peak)
-
-  // Rounding a smooth gradient to whole gray levels makes stripes of about a third of a level.
-  if top < gray_level / 2 { return false }
 
   // If it leans equally both ways, either choice would be wrong for the mirror image.
   if peak.slant != 0 and at(strengths, Filter { ..peak, slant: -peak.slant }) == top {
     return false
   }
 
-  // Noise excites the whole bank.
-  limit = u32(top / noise_ratio)
-  var quiet: u32 = 0
-  for row in 0..slants {
-    for k in 0..counts { quiet +%= u32(strengths[row][k] <= limit) }
-  }
-
-  2 * quiet >= slants * counts
+  top >= slant_ratio * slant_flank(strengths, peak)
     and top >= count_ratio * count_flank(strengths, peak)
-    and top >= slant_ratio * slant_flank(strengths, peak)
 }
 
 // An edge or a bar excites a whole run of counts. Irregular threads excite some of them too, so

@@ -1,11 +1,43 @@
+import random
 import ./grid { Dpi }
 import ./plain
 import ./reading { Reading }
 
+// Shows the judge only the slants that it asks for, and the least energies that the others could
+// have. Also returns which slants those were.
+fn find(all: Strengths, dpi: Dpi) -> (Peak?, Slants) {
+  bank = Bank.new(dpi)
+  var energies = [F32(0); max_slant + 1], seen = [[u32(0); counts]; slants]
+  for row in 0..slants {
+    lean = (row - max_slant).abs()
+    for k in 0..counts {
+      energies[lean] += F32(1.001 * bank.energy.gain(min_count + k) * F64(all[row][k]).powi(2))
+      if lean <= 1 or (lean == flank_slant and k < first_counts) { seen[row][k] = all[row][k] }
+    }
+  }
+
+  var known = first_slants, strongest = strongest_peak<1>(seen)
+  loop {
+    match Judge.new(bank).verdict(seen, energies, known, strongest) {
+      :clear(filter) => return (peak_at(seen, filter), known)
+      :unclear => return (none, known)
+      :needs(missing) => {
+        expect missing != 0 and missing & known == 0
+        known |= missing
+        for row in 0..slants {
+          if known & only(row - max_slant) != 0 { seen[row] = all[row] }
+        }
+
+        strongest = strongest_peak<max_slant - 1>(seen)
+      }
+    }
+  }
+}
+
 // Each is also checked against the plain version.
 fn read_bank(strengths: Strengths, dpi: Dpi) -> Reading? {
   var found: Reading? = none
-  if find(strengths) is some(peak) {
+  if find(strengths, dpi).0 is some(peak) {
     reading.each_of([peak], dpi, (_, one) => { found = one })
   }
 
@@ -84,3 +116,32 @@ test "a flip keeps the spacing and reverses the tilt" (excited: List<(Count, Sla
   strengths.reverse()
   expect read_bank(strengths, 300) == expected
 }
+
+test "nearly straight threads need no more filters" {
+  expect find(bank_with([(13, 0, 9000), (13, 1, 8000)], background: 400), 300).1 == first_slants
+}
+
+// A few peaks of nearly the same strength, over a bank of which any share is only just loud.
+test "the filters that aren't run make no difference" (seed: Int, dpi: LowDpi) {
+  var rng = random.new(seed)
+  for _ in 0..20 {
+    top = [128, 900, 1 << 24][rng.below(3)]
+    (loud_percent, floor) = (rng.between(0, 70), rng.below(2) * top / 6)
+    var strengths = [[u32(0); counts]; slants]
+    for edit row in strengths {
+      for edit strength in row {
+        strength = u32(if rng.below(100) < loud_percent { top / 6 + 1 } else { floor })
+      }
+    }
+
+    for i in 0..rng.between(1, 4) {
+      slant = if i == 0 and rng.below(2) == 0 { 0 } else { rng.between(-max_slant, max_slant) }
+      strength = if i == 0 { top } else { top / [1, 1, 2, 4][rng.below(4)] + rng.between(-1, 1) }
+      strengths[max_slant + slant][rng.below(counts)] = u32(strength)
+    }
+
+    _ = read_bank(strengths, dpi)
+  }
+}
+
+type LowDpi = Int where 200 <= it <= 330

@@ -5,9 +5,9 @@
 // what makes a quarter turn swap the two maps exactly.
 import chip { VectorWidth }
 import cpu/simd512
-import ./filters { Band, Bank, Run, Scratch, run_size }
+import ./filters { Band, Bank, Run, Window, run_size }
 import ./grid { Dpi }
-import ./peak { Peak }
+import ./peak { Judge, Peak }
 import ./reading { Reading }
 import ./pgm { Layout }
 
@@ -75,13 +75,14 @@ fn Found.drain(edit self, dpi: Dpi, visit: fn(Size, Reading)) {
 type Scanner {
   dpi: Dpi,
   bank: Bank,
+  judge: Judge,
   lefts: List<Size>,
   tops: List<Size>,
   strips: List<Run>,  // For each run of columns, a ring of the latest rows.
   turned: List<Run>,  // For the latest run of rows, a ring of the latest columns.
   row_band: Band,
   column_bands: List<Band>,  // One for each column of windows, to find horizontal threads.
-  scratch: Scratch,
+  window: Window,
   found: Found = Found {},
   rows_done: Size = 0,
   cells: Cells,
@@ -99,7 +100,8 @@ fn Scanner.new(dpi: Dpi, lefts: [Size], tops: [Size]) -> Scanner {
     turned: List.filled(bank.ring_size(), [u16(0); run_size]),
     row_band: Band.new(bank),
     column_bands: List.filled(lefts.size, Band.new(bank)),
-    scratch: Scratch.new(),
+    window: Window.new(),
+    judge: Judge.new(bank),
     cells: Cells { vertical: unclear, horizontal: unclear },
     bank,
   }
@@ -141,8 +143,8 @@ fn Scanner.add_horizontal<n>(edit self, block: Block, rows_done: Size) {
       edit band = @column_bands[column]
       band.add<n>(@bank, block.top, @turned, @lefts[column] % ring_size)
       for row in @rows_done..rows_done {
-        band.measure<n>(@bank, @tops[row], edit @scratch)
-        @found.add(row * @lefts.size + column, peak.find(@scratch.strengths))
+        found = @judge.find<n>(@bank, band, @tops[row], edit @window)
+        @found.add(row * @lefts.size + column, found)
       }
     }
   }
@@ -158,8 +160,8 @@ fn Scanner.measure_vertical<n>(edit self, row: Size) {
     first_column = columns_done
     columns_done = @complete(@lefts, columns_done, x)
     for column in first_column..columns_done {
-      @row_band.measure<n>(@bank, @lefts[column], edit @scratch)
-      @found.add(row * @lefts.size + column, peak.find(@scratch.strengths))
+      found = @judge.find<n>(@bank, @row_band, @lefts[column], edit @window)
+      @found.add(row * @lefts.size + column, found)
     }
   }
 }
