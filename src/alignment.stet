@@ -1,5 +1,6 @@
 // Slides one profile along another, to find where their bands line up.
 import ./profile { Point, Profile }
+import ./shortlist
 import ./similarity
 
 // The second profile's first point lies beside `first[offset]`, which may be beyond either end.
@@ -16,7 +17,10 @@ pub data Demands { min_overlap: Size, min_score: F64 } where min_overlap > 0
 // The points at each place where both profiles are clear. Nothing else is ever compared.
 data Overlap { first: List<Point>, second: List<Point> }
 
-const min_correlation = 0.7
+pub const min_correlation = 0.7
+
+// Pieces of one roll have the same threads, though stretching can change their spacing by up to 5%.
+pub const max_stretch_percent = 105
 
 // Returns the match with the highest score, or none if the profiles don't match at any offset.
 pub fn best(first: Profile, second: Profile, demands: Demands) -> Alignment? {
@@ -30,7 +34,7 @@ pub fn best(first: Profile, second: Profile, demands: Demands) -> Alignment? {
   claim if is_even(first) or is_even(second) { result is none }
 
   var found: Alignment? = none
-  for offset in demands.min_overlap - second.size..=first.size - demands.min_overlap {
+  for offset in shortlist.offsets(first, second, demands.min_overlap) {
     invariant if is_even(first) or is_even(second) { found is none }
 
     candidate = match_at(first, second, offset, demands) else continue
@@ -75,11 +79,10 @@ fn overlap(first: Profile, second: Profile, offset: Int) -> Overlap {
   shared
 }
 
-// Pieces of one roll have the same threads, though stretching can change their spacing by up to 5%.
 fn has_same_count(shared: Overlap) -> Bool {
   a = shared.first.sum(point => Int(point.spacing))
   b = shared.second.sum(point => Int(point.spacing))
-  100 * max(a, b) <= 105 * min(a, b)
+  100 * max(a, b) <= max_stretch_percent * min(a, b)
 }
 
 // Whether the spacing varies by 1% more than noise could explain, even without its tightest and

@@ -93,3 +93,37 @@ test are_bands {
   [695, 695, 695, 712, 712], 5 => true
   [695, 695, 695, 712, 712], 6 => false
 }
+
+// Tries every offset.
+fn plain_best(first: Profile, second: Profile, demands: Demands) -> Alignment? {
+  var found: Alignment? = none
+  for offset in -second.size..=first.size {
+    candidate = match_at(first, second, offset, demands) else continue
+    if found is some(leader) and leader.score >= candidate.score { continue }
+    found = candidate
+  }
+
+  found
+}
+
+type Length = Int where 0 <= it <= 70
+
+// With short overlaps and any score, many offsets only just match.
+test "the shortlist has every offset that matches" (seed: Int, sizes: [Length; 2]) {
+  var rng = random.new(seed)
+  var first = roll(seed, 0, sizes[0])
+  var second = scaled(roll(rng.below(99), 0, sizes[1]), rng.between(94, 106))
+  for _ in 0..rng.below(20) {
+    (i, j) = (rng.below(80), rng.below(80))
+    if i < first.size { first[i] = none }
+    if j < second.size { second[j] = none }
+  }
+
+  demands = Demands { min_overlap: rng.between(1, 20), min_score: 0.0 }
+  listed = shortlist.offsets(first, second, demands.min_overlap)
+  for offset in -second.size..=first.size {
+    if match_at(first, second, offset, demands) is not none { expect listed.has(offset) }
+  }
+
+  expect best(first, second, demands) == plain_best(first, second, demands)
+}
