@@ -6,13 +6,10 @@ import ./png { Color, Picture }
 import ./profile
 import ./weave { Direction, ThreadMap, Weave }
 
-pub data File { name: Text, contents: List<u8> }
-
 // In a picture, the deepest colors are this far from the image's median.
 const full_spacing_percent = 6
 const full_tilt = 300
 
-const pixels_per_cell = 4
 const cells_between_maps = 2
 
 // The palette starts with the shades from deepest blue to deepest red.
@@ -21,36 +18,35 @@ const unclear: u8 = 2 * shades_each_way + 1
 const background: u8 = unclear + 1
 const palette = make_palette()
 
-pub fn maps(weave: Weave) -> List<File> {
-  var files = List<File>()
-  for direction in Direction.all {
-    map = weave.map(direction)
-    files.extend([
-      File { name: "{direction.name}-spacing.csv", contents: csv(map, cell => cell.spacing) },
-      File { name: "{direction.name}-tilt.csv", contents: csv(map, cell => cell.tilt) },
-      File {
-        name: "{direction.name}-spacing.png",
-        contents: enlarged(colored(map, spacing_shade)),
-      },
-      File { name: "{direction.name}-tilt.png", contents: enlarged(colored(map, tilt_shade)) },
-    ])
-  }
+pub type Quantity = spacing | tilt
+pub type Format = csv | png
 
-  files
+// One of the files that `map` saves.
+pub data MapFile { direction: Direction, quantity: Quantity, format: Format }
+
+pub fn map_files() -> List<MapFile> {
+  Direction.all.flat_map(direction => Format.all.flat_map(format => {
+    Quantity.all.map(quantity => MapFile { direction, quantity, format })
+  }))
 }
 
-// Returns a picture for each match, numbered as in the report.
-pub fn match_pictures(canvases: [Canvas], matches: [Match]) -> List<File> {
-  var files = List<File>()
-  for i, found in matches {
-    upper = spacing_picture(canvases[found.first], found.pose.first)
-    var lower = spacing_picture(canvases[found.second], found.pose.second)
-    if found.pose.is_reversed { lower.pixels.reverse() }  // A half turn.
-    contents = enlarged(stacked(upper, lower, found.alignment.offset))
-    files.push(File { name: "match-{i + 1}.png", contents })
-  }
+pub fn MapFile.name(self) -> Text { "{@direction.name}-{@quantity.name}.{@format.name}" }
 
-  files
+pub fn MapFile.write<E>(self, weave: Weave, add: fn([u8]) fails E) {
+  map = weave.map(@direction)
+  match (@format, @quantity) {
+    (:csv, :spacing) => add(csv(map, cell => cell.spacing))
+    (:csv, :tilt) => add(csv(map, cell => cell.tilt))
+    (:png, :spacing) => png.write(colored(map, spacing_shade), palette, add)
+    (:png, :tilt) => png.write(colored(map, tilt_shade), palette, add)
+  }
+}
+
+pub fn write_match<E>(canvases: [Canvas], found: Match, add: fn([u8]) fails E) {
+  upper = spacing_picture(canvases[found.first], found.pose.first)
+  var lower = spacing_picture(canvases[found.second], found.pose.second)
+  if found.pose.is_reversed { lower.pixels.reverse() }  // A half turn.
+  png.write(stacked(upper, lower, found.alignment.offset), palette, add)
 }
 
 // The threads run straight down the picture.
@@ -112,15 +108,6 @@ fn colored(map: ThreadMap, shade: fn(Reading, Reading) -> Int) -> Picture {
   }
 
   Picture { width: map.columns, height: map.rows, pixels }
-}
-
-fn enlarged(cells: Picture) -> List<u8> {
-  (width, height) = (cells.width * pixels_per_cell, cells.height * pixels_per_cell)
-  pixels = List.filled_by(width * height, i => {
-    cells.pixels[i / width / pixels_per_cell * cells.width + i % width / pixels_per_cell]
-  })
-
-  png.encode(Picture { width, height, pixels }, palette)
 }
 
 fn make_palette() -> List<Color> {

@@ -146,10 +146,11 @@ fn print(text: Str) {
   }
 }
 
-fn save_files(folder: Path, files: [exports.File]) {
+// Saves the items side by side, since much of a save is spent waiting for the disk.
+fn save_each<T>(folder: Path, items: [T], save: concurrent fn(T) fails io.Error) {
   {
     io.make_folders(folder)
-    for file in files { io.save("{folder}/{file.name}", file.contents) }
+    _ = cores.map(items, save)
   } catch e {
     fail Failure.write_failed("{e}")
   }
@@ -157,7 +158,13 @@ fn save_files(folder: Path, files: [exports.File]) {
 
 fn map(file: cli.File, options: MapOptions) {
   canvases = read_images([file], [options.dpi], canvas.of)
-  if options.out is some(folder) { save_files(folder.path(), exports.maps(canvases[0].weave)) }
+  if options.out is some(folder) {
+    path = folder.path()
+    save_each(path, exports.map_files(), output => {
+      io.save_with("{path}/{output.name()}", add => output.write(canvases[0].weave, add))
+    })
+  }
+
   print(report.map(canvases[0]))
 }
 
@@ -176,7 +183,11 @@ fn compare(files: [cli.File], options: CompareOptions) {
 
   matches = matching.find(canvases, demands)
   if options.out is some(folder) {
-    save_files(folder.path(), exports.match_pictures(canvases, matches))
+    path = folder.path()
+    save_each(path, List.filled_by(matches.size, i => i), i => {
+      name = "match-{i + 1}.png"
+      io.save_with("{path}/{name}", add => exports.write_match(canvases, matches[i], add))
+    })
   }
 
   print(report.comparison(canvases, matches, demands))
