@@ -37,21 +37,20 @@ pub fn MapFile.write<E>(self, weave: Weave, add: fn([u8]) fails E) {
   match (@format, @quantity) {
     (:csv, :spacing) => add(csv(map, cell => cell.spacing))
     (:csv, :tilt) => add(csv(map, cell => cell.tilt))
-    (:png, :spacing) => png.write(colored(map, spacing_shade), palette, add)
-    (:png, :tilt) => png.write(colored(map, tilt_shade), palette, add)
+    (:png, :spacing) => png.write(spacing_picture(map), palette, add)
+    (:png, :tilt) => png.write(tilt_picture(map), palette, add)
   }
 }
 
 pub fn write_match<E>(canvases: [Canvas], found: Match, add: fn([u8]) fails E) {
-  upper = spacing_picture(canvases[found.first], found.pose.first)
-  var lower = spacing_picture(canvases[found.second], found.pose.second)
+  upper = kept_picture(canvases[found.first], found.pose.first)
+  var lower = kept_picture(canvases[found.second], found.pose.second)
   if found.pose.is_reversed { lower.pixels.reverse() }  // A half turn.
   png.write(stacked(upper, lower, found.alignment.offset), palette, add)
 }
 
-// The threads run straight down the picture.
-fn spacing_picture(canvas: Canvas, threads: Direction) -> Picture {
-  colored(profile.straightened(canvas.weave.upright(threads)), spacing_shade)
+fn kept_picture(canvas: Canvas, threads: Direction) -> Picture {
+  canvas.threads(threads).picture else panic("pictures are kept whenever they're to be saved")
 }
 
 // Puts one picture under the other, and `offset` cells to its right.
@@ -88,22 +87,27 @@ fn csv(map: ThreadMap, value: fn(Reading) -> Int) -> List<u8> {
   text.into_bytes()
 }
 
-fn spacing_shade(cell: Reading, typical: Reading) -> Int {
-  shades_each_way * 100 * (cell.spacing - typical.spacing)
-    / (full_spacing_percent * typical.spacing)
+pub fn spacing_picture(map: ThreadMap) -> Picture {
+  colored(
+    map,
+    cell => cell.spacing,
+    (spacing, typical) => {
+      shades_each_way * 100 * (spacing - typical) / (full_spacing_percent * typical)
+    },
+  )
 }
 
-fn tilt_shade(cell: Reading, typical: Reading) -> Int {
-  shades_each_way * (cell.tilt - typical.tilt) / full_tilt
+fn tilt_picture(map: ThreadMap) -> Picture {
+  colored(map, cell => cell.tilt, (tilt, typical) => shades_each_way * (tilt - typical) / full_tilt)
 }
 
-// Returns a picture with a pixel for each cell.
-fn colored(map: ThreadMap, shade: fn(Reading, Reading) -> Int) -> Picture {
-  median = profile.typical(map)
+// Returns a picture with a pixel for each cell. `shade` gets a cell's value and the median.
+fn colored(map: ThreadMap, value: fn(Reading) -> i16, shade: fn(Int, Int) -> Int) -> Picture {
   var pixels = List.filled(map.cells.size, unclear)
-  for i, cell in map.cells {
-    if cell is some(reading) and median is some(typical) {
-      pixels[i] = u8((shades_each_way + shade(reading, typical)).clamp(0, 2 * shades_each_way))
+  if profile.typical_value(map, value) is some(typical) {
+    for i, cell in map.cells {
+      depth = shade(value(cell else continue), typical)
+      pixels[i] = u8((shades_each_way + depth).clamp(0, 2 * shades_each_way))
     }
   }
 

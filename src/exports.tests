@@ -1,4 +1,4 @@
-fn cell(spacing: Int, tilt: Int) -> Reading? { Reading { spacing, tilt } }
+fn cell(spacing: i16, tilt: i16) -> Reading? { Reading { spacing, tilt } }
 
 fn small_map() -> ThreadMap {
   ThreadMap {
@@ -21,8 +21,8 @@ test "a table has a row of numbers for each row of cells" {
 }
 
 test "colors go from blue to red, about the median" {
-  expect colored(small_map(), spacing_shade).pixels == [0, unclear, 50, 25, 75, 100]
-  expect colored(small_map(), tilt_shade).pixels == [0, unclear, 50, 25, 75, 100]
+  expect spacing_picture(small_map()).pixels == [0, unclear, 50, 25, 75, 100]
+  expect tilt_picture(small_map()).pixels == [0, unclear, 50, 25, 75, 100]
   expect palette[0] == [33, 102, 172] and palette[100] == [178, 24, 43]
   expect palette[unclear] == [70, 70, 70]
 }

@@ -22,7 +22,7 @@ pub fn measure(image: Image, dpi: Dpi, vectors: VectorWidth = :bytes64, tiles: S
 pub fn canvas_of(image: Image, dpi: Dpi) -> Canvas {
   file = file_of(image)
   survey = Survey.new(pgm.layout(file, file.size), dpi)
-  canvas.of("", survey, survey.measure_all(file, :bytes64, 1))
+  canvas.of("", survey, survey.measure_all(file, :bytes64, 1), with_pictures: false)
 }
 
 pub fn drawn(width: Size, height: Size, gray: fn(Int, Int) -> F64) -> Image {

@@ -157,15 +157,19 @@ fn save_each<T>(folder: Path, items: [T], save: concurrent fn(T) fails io.Error)
 }
 
 fn map(file: cli.File, options: MapOptions) {
-  canvases = read_images([file], [options.dpi], canvas.of)
+  images = read_images([file], [options.dpi], (name, survey, take measured) => {
+    (canvas.of(name, survey, measured, with_pictures: false), measured)
+  })
+
+  (summary, maps) = images[0]
   if options.out is some(folder) {
     path = folder.path()
     save_each(path, exports.map_files(), output => {
-      io.save_with("{path}/{output.name()}", add => output.write(canvases[0].weave, add))
+      io.save_with("{path}/{output.name()}", add => output.write(maps, add))
     })
   }
 
-  print(report.map(canvases[0]))
+  print(report.map(summary))
 }
 
 fn compare(files: [cli.File], options: CompareOptions) {
@@ -174,7 +178,9 @@ fn compare(files: [cli.File], options: CompareOptions) {
   }
 
   dpis = if options.dpi.size == 1 { List.filled(files.size, options.dpi[0]) } else { options.dpi }
-  canvases = read_images(files, dpis, canvas.of)
+  canvases = read_images(files, dpis, (name, survey, take measured) => {
+    canvas.of(name, survey, measured, with_pictures: options.out is not none)
+  })
 
   demands = Demands {
     min_overlap: Int(options.min_overlap) * grid.cells_per_cm,

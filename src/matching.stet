@@ -44,7 +44,7 @@ fn between(first: Canvas, second: Canvas, demands: Demands) -> List<(Pose, Align
 }
 
 spec fn is_even_both_ways(canvas: Canvas) -> Bool {
-  is_even(canvas.vertical_profile) and is_even(canvas.horizontal_profile)
+  is_even(canvas.vertical.profile) and is_even(canvas.horizontal.profile)
 }
 
 fn all_poses() -> List<Pose> {

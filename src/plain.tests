@@ -17,7 +17,7 @@ pub type Strengths = [[u32; counts]; slants]
 pub fn measure(image: Image, dpi: Dpi) -> Weave {
   Weave {
     vertical: map_vertical_threads(image, dpi),
-    horizontal: map_vertical_threads(transposed(image), dpi).transposed(),
+    horizontal: transposed_map(map_vertical_threads(transposed(image), dpi)),
   }
 }
 
@@ -27,6 +27,15 @@ fn transposed(image: Image) -> Image {
   })
 
   Image { width: image.height, height: image.width, pixels }
+}
+
+// Exchanges the rows and columns. That's a reflection, so it also reverses each tilt.
+pub fn transposed_map(map: ThreadMap) -> ThreadMap {
+  cells = List.filled_by(map.cells.size, i => {
+    map.at(i / map.rows, i % map.rows).map(reading => Reading { ..reading, tilt: -reading.tilt })
+  })
+
+  ThreadMap { columns: map.rows, rows: map.columns, cells }
 }
 
 fn map_vertical_threads(image: Image, dpi: Dpi) -> ThreadMap {
@@ -121,7 +130,11 @@ pub fn reading(strengths: Strengths, dpi: Dpi) -> Reading? {
   // Noise moves the count by about its ratio to the peak. The nearby slants hold nothing but noise,
   // while the nearby counts also hold the cloth's own irregularity.
   margin = (spacing * slant_flank(strengths, peak)).ceil_div(top * peak.count)
-  Reading { spacing, tilt: if slant < 0.0 { -tilt } else { tilt }, margin }
+  Reading {
+    spacing: i16(spacing),
+    tilt: i16(if slant < 0.0 { -tilt } else { tilt }),
+    margin: i16(margin),
+  }
 }
 
 fn at(strengths: Strengths, filter: Filter) -> Int { near(strengths, filter, 0, 0) }

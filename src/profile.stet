@@ -1,7 +1,8 @@
 // Reduces a map to a profile, which has one spacing for each 2.5 mm across the threads.
 import ./grid { cells_per_cm }
+import ./median
 import ./reading { Margin, Reading, Spacing }
-import ./weave { Direction, ThreadMap, Weave }
+import ./weave { Direction, ThreadMap }
 
 // It goes from left to right for vertical threads, and from top to bottom for horizontal ones. A
 // point is none where the threads have too little clear weave along their length.
@@ -11,18 +12,16 @@ pub data Point { spacing: Spacing, margin: Margin = 0 }
 
 const nearby_points = 3 * cells_per_cm
 
-pub fn of(weave: Weave, direction: Direction) -> Profile {
-  across_vertical_threads(weave.upright(direction))
+// Takes a map that's been straightened.
+pub fn of(straight: ThreadMap) -> Profile {
+  var thread = List.filled<Reading?>(straight.rows, none)
+  without_misreadings(List.filled_by(straight.columns, column => {
+    for row, edit cell in thread { cell = straight.cells[row * straight.columns + column] }
+    point_for(thread)
+  }))
 }
 
 pub fn spacings(profile: Profile) -> List<Spacing?> { profile.map(point => point?.spacing) }
-
-fn across_vertical_threads(map: ThreadMap) -> Profile {
-  straight = straightened(map)
-  without_misreadings(List.filled_by(map.columns, column => {
-    point_for(List.filled_by(map.rows, row => straight.at(column, row)))
-  }))
-}
 
 // A few odd threads can be misread along their whole length, as twice or half as many. One such
 // point would outweigh all the real bands, so one that's 20% off its surroundings is left out.
@@ -30,36 +29,48 @@ fn without_misreadings(profile: Profile) -> Profile {
   List.filled_by(profile.size, i => {
     point = try profile[i]
     nearby = profile[max(i - nearby_points, 0)..min(i + nearby_points + 1, profile.size)]
-    usual = median(nearby.filter_map(other => other?.spacing))
+    usual = median.of(nearby.filter_map(other => other.map(clear => i16(clear.spacing))))
     if 5 * (point.spacing - usual).abs() > usual { none } else { some(point) }
   })
 }
 
-// Slides each row sideways, so that a column follows the map's vertical threads. A canvas is seldom
-// quite square to the scanner, and that would smear its bands. The middle of the map stays put.
-pub fn straightened(map: ThreadMap) -> ThreadMap {
-  slope = (F64(typical(map)?.tilt else 0) / 100.0).to_radians().tan()
-  var cells = List<Reading?>()
-  for row in 0..map.rows {
-    rows_above_middle = F64(map.rows - 1 - 2 * row) / 2.0
+// Returns a map whose columns follow its threads, given their typical reading. Horizontal threads
+// are first made vertical, by exchanging the rows and columns. That's a reflection, so it also
+// reverses each tilt.
+//
+// A canvas is seldom quite square to the scanner, and that would smear its bands. So each row
+// slides sideways, and the middle of the map stays put.
+pub fn straightened(map: ThreadMap, threads: Direction, typical: Reading?) -> ThreadMap {
+  is_turned = threads is :horizontal
+  (columns, rows) = if is_turned { (map.rows, map.columns) } else { (map.columns, map.rows) }
+  tilt = Int(typical?.tilt else 0)
+  slope = (F64(if is_turned { -tilt } else { tilt }) / 100.0).to_radians().tan()
+  var cells = List.filled<Reading?>(map.cells.size, none)
+  for row in 0..rows {
+    rows_above_middle = F64(rows - 1 - 2 * row) / 2.0
     drift = (slope * rows_above_middle).round().to_int() else panic("no tilt is a right angle")
-    for column in drift..drift + map.columns {
-      cells.push(if 0 <= column < map.columns { map.at(column, row) } else { none })
+    edit line = cells[row * columns..][..columns]
+    for column in max(drift, 0)..min(drift + columns, columns) {
+      line[column - drift] = if is_turned {
+        map.cells[column * rows + row].map(Reading.reflected)
+      } else {
+        map.cells[row * columns + column]
+      }
     }
   }
 
-  ThreadMap { ..map, cells }
+  ThreadMap { columns, rows, cells }
 }
 
 fn point_for(cells: [Reading?]) -> Point? {
   if not has_clear_run(cells) { return none }
-  readings = cells.filter_map(cell => cell)
+  spacings = clear_values(cells, reading => reading.spacing)
 
   // Windows overlap, so noise only averages out from one centimeter to the next.
-  margin = median(readings.map(reading => reading.margin))
+  margin = median.of(clear_values(cells, reading => reading.margin))
   Point {
-    spacing: median(readings.map(reading => reading.spacing)),
-    margin: margin.ceil_div((readings.size / cells_per_cm).isqrt()),
+    spacing: median.of(spacings),
+    margin: margin.ceil_div((spacings.size / cells_per_cm).isqrt()),
   }
 }
 
@@ -76,18 +87,22 @@ fn has_clear_run(cells: [Reading?]) -> Bool {
 
 // Returns the median spacing and tilt of the clear cells, or none if there aren't any.
 pub fn typical(map: ThreadMap) -> Reading? {
-  readings = map.cells.filter_map(cell => cell)
-  if readings.is_empty() { return none }
-  Reading {
-    spacing: median(readings.map(reading => reading.spacing)),
-    tilt: median(readings.map(reading => reading.tilt)),
-  }
+  spacing = try typical_value(map, reading => reading.spacing)
+  Reading { spacing, tilt: try typical_value(map, reading => reading.tilt) }
 }
 
-// Unlike a mean, this isn't moved by a few cells that were misread.
-fn median(values: [Int]) -> Int {
-  require not values.is_empty()
+pub fn typical_value(map: ThreadMap, value: fn(Reading) -> i16) -> i16? {
+  values = clear_values(map.cells, value)
+  if values.is_empty() { none } else { i16(median.of(values)) }
+}
 
-  sorted = values.sorted()
-  (sorted[(sorted.size - 1) / 2] + sorted[sorted.size / 2]) / 2
+fn clear_values(cells: [Reading?], value: fn(Reading) -> i16) -> List<i16> {
+  var values = List.filled(cells.size, i16(0)), count: Size = 0
+  for cell in cells {
+    values[count] = value(cell else continue)
+    count += 1
+  }
+
+  values.truncate(count)
+  values
 }

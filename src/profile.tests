@@ -1,8 +1,11 @@
+import random
 import ./cloth { Painting, Threads }
 import ./helpers { measure, turned }
+import ./plain
+import ./weave { Weave }
 
 fn cells(spacings: [Spacing?]) -> List<Reading?> {
-  spacings.map(cell => cell.map(spacing => Reading { spacing, tilt: 0 }))
+  spacings.map(cell => cell.map(spacing => Reading { spacing: i16(spacing), tilt: 0 }))
 }
 
 test "a point is the median of the clear cells, if there are four in a row" {
@@ -41,7 +44,7 @@ test "both parts of a canvas that's sewn from two cloths are kept" {
 test "a map with no clear weave has a profile with no points" {
   map = ThreadMap { columns: 2, rows: 4, cells: List.filled(8, none) }
   expect typical(map) is none
-  expect across_vertical_threads(map) == [none, none]
+  expect of(straightened(map, :vertical, none)) == [none, none]
 }
 
 const square = Painting {
@@ -51,10 +54,15 @@ const square = Painting {
   height: 12.0,
 }
 
+fn profile_of(weave: Weave, threads: Direction) -> Profile {
+  map = weave.map(threads)
+  of(straightened(map, threads, typical(map)))
+}
+
 test "a profile follows threads that are askew" {
-  straight = of(measure(square.x_ray(200), 200), :vertical)
+  straight = profile_of(measure(square.x_ray(200), 200), :vertical)
   image = Painting { ..square, skew_degrees: each(-8.0, 8.0) }.x_ray(200)
-  askew = of(measure(image, 200), :vertical)
+  askew = profile_of(measure(image, 200), :vertical)
   for i, point in straight {
     expect point is some(expected)
       and askew[i] is some(found)
@@ -65,6 +73,32 @@ test "a profile follows threads that are askew" {
 test "a quarter turn exactly swaps the profiles, and reverses one" {
   image = Painting { ..square, skew_degrees: 4.0 }.x_ray(200)
   (before, after) = (measure(image, 200), measure(turned(image), 200))
-  expect of(after, :horizontal) == of(before, :vertical)
-  expect of(after, :vertical) == of(before, :horizontal).reversed()
+  expect profile_of(after, :horizontal) == profile_of(before, :vertical)
+  expect profile_of(after, :vertical) == profile_of(before, :horizontal).reversed()
+}
+
+// Slides each row of a map of vertical threads, a cell at a time.
+fn plain_straightened(map: ThreadMap) -> ThreadMap {
+  slope = (F64(typical(map)?.tilt else 0) / 100.0).to_radians().tan()
+  cells = List.filled_by(map.cells.size, i => {
+    row = i / map.columns
+    column = i % map.columns + (slope * F64(map.rows - 1 - 2 * row) / 2.0).round().to_int_clamped()
+    if 0 <= column < map.columns { map.at(column, row) } else { none }
+  })
+
+  ThreadMap { ..map, cells }
+}
+
+test "straightening agrees with its plain version, even on a narrow map" (seed: Int) {
+  var rng = random.new(seed)
+  (columns, rows, tilt) = (rng.between(1, 40), rng.between(1, 40), rng.between(-1800, 1800))
+  readings = List.filled_by<Reading?>(columns * rows, i => {
+    if rng.below(5) == 0 { return none }
+    Reading { spacing: i16(1 + i), tilt: i16(tilt + rng.below(99)) }
+  })
+
+  map = ThreadMap { columns, rows, cells: readings }
+  expect straightened(map, :vertical, typical(map)) == plain_straightened(map)
+  expect straightened(map, :horizontal, typical(map))
+    == plain_straightened(plain.transposed_map(map))
 }

@@ -7,13 +7,13 @@ import ./peak { Peak }
 // The distance from one thread to the next, in micrometers.
 pub type Spacing = Int where 1 <= it <= 10_000
 
-// In hundredths of a degree, clockwise.
-pub type Tilt = Int where -9000 <= it <= 9000
-
 // How far noise could have moved a spacing, in micrometers. It's about two standard deviations.
 pub type Margin = Int where 0 <= it <= 10_000
 
-pub data Reading { spacing: Spacing, tilt: Tilt, margin: Margin = 0 }
+// The tilt is in hundredths of a degree, clockwise. The fields are narrow, since a map has one of
+// these for each cell.
+pub data Reading { spacing: i16, tilt: i16, margin: i16 = 0 }
+  where 1 <= spacing <= 10_000 and -9000 <= tilt <= 9000 and 0 <= margin <= 10_000
 
 // Returns the reading that the window's mirror image has.
 pub fn Reading.reflected(self) -> Reading { Reading { ..self, tilt: -@tilt } }
@@ -48,7 +48,7 @@ fn nearest(x: F64) -> Int { x.round().to_int() else panic("a peak's count is abo
 // while the nearby counts also hold the cloth's own irregularity.
 fn with_margin(peak: Peak, spacing: Int, tilt: Int) -> Reading {
   margin = (spacing * Int(peak.noise)).ceil_div(Int(peak.top) * peak.filter.count)
-  Reading { spacing, tilt, margin }
+  Reading { spacing: i16(spacing), tilt: i16(tilt), margin: i16(margin) }
 }
 
 const lanes = 8

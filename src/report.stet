@@ -7,11 +7,11 @@ import ./chart
 import ./grid { cells_per_cm }
 import ./matching { Match }
 import ./profile
-import ./weave { Direction, ThreadMap }
+import ./weave { Direction }
 
 pub fn map(canvas: Canvas) -> Text {
   var counts: List<List<Text>> = [count_headings], charts = List<List<Text>>()
-  scale = chart.points_per_bar(max(canvas.weave.vertical.columns, canvas.weave.vertical.rows))
+  scale = chart.points_per_bar(max(canvas.vertical.profile.size, canvas.horizontal.profile.size))
   for direction in Direction.all {
     counts.push(count_row(canvas, direction))
     charts.push([direction.name, chart.line(profile.spacings(canvas.profile(direction)), 0, scale)])
@@ -96,17 +96,14 @@ fn name(canvas: Canvas) -> Text { printf.replace_control_chars(canvas.name) }
 const count_headings: List<Text> = ["threads", "per cm", "spacing", "tilt", "clear"]
 
 fn count_row(canvas: Canvas, direction: Direction) -> List<Text> {
-  map = canvas.weave.map(direction)
-  typical = profile.typical(map) else return [direction.name, "-", "-", "-", clear_share(map)]
+  threads = canvas.threads(direction)
+  clear_share = "{threads.clear_percent}%"
+  typical = threads.typical else return [direction.name, "-", "-", "-", clear_share]
   [
     direction.name,
     (10_000.0 / F64(typical.spacing)).to_fixed(1),
     "{typical.spacing} µm",
     "{(F64(typical.tilt) / 100.0).to_fixed(2)}°",
-    clear_share(map),
+    clear_share,
   ]
-}
-
-fn clear_share(map: ThreadMap) -> Text {
-  "{100 * map.cells.count(cell => cell is not none) / map.cells.size}%"
 }

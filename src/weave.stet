@@ -112,18 +112,3 @@ pub fn ThreadMap.at(self, column: Size, row: Size) -> Reading? {
 
   @cells[row * @columns + column]
 }
-
-// Exchanges the rows and columns. That's a reflection, so it also reverses each tilt.
-pub fn ThreadMap.transposed(self) -> ThreadMap {
-  cells = List.filled_by(@cells.size, i => { @at(i / @rows, i % @rows).map(Reading.reflected) })
-
-  ThreadMap { columns: @rows, rows: @columns, cells }
-}
-
-// Returns a direction's map, transposed if need be so that its threads are vertical.
-pub fn Weave.upright(self, direction: Direction) -> ThreadMap {
-  match direction {
-    :vertical => @vertical
-    :horizontal => @horizontal.transposed()
-  }
-}
