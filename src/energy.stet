@@ -16,8 +16,10 @@ pub type Energy {
   window: Size,
   pub readonly lag: Size,           // The shift, in columns.
   leak: F32,                        // How much of |z|^2 comes through, because h slopes.
-  pub readonly weights: List<F32>,  // For each column, and then 0 up to a whole vector.
+  pub readonly weights: List<F32>,  // For each column, with 0 for the padding at each end.
 }
+
+pub const padding = 16
 
 // The gain is greatest at half of this count, which is the middle of those that could be threads.
 const lags_per_window = 38
@@ -36,11 +38,12 @@ pub fn Energy.new(window: Size) -> Energy {
   // The shift wraps around the window. Inside it, |a z - b w|^2 is
   // a b |z - w|^2 + a (a - b) |z|^2 + b (b - a) |w|^2. Across its ends, it's at most
   // a (a + b) |z|^2 + b (b + a) |w|^2.
-  var weights = List.filled(window.round_up(16), F32(0))
+  var weights = List.filled(window + 2 * padding, F32(0))
   for x, here in hann {
     before = if x >= lag { hann[x - lag] } else { -hann[x - lag + window] }
     after = if x + lag < window { hann[x + lag] } else { -hann[x + lag - window] }
-    weights[x] = F32(scale * here * max(max(here, before), (2.0 * here - before - after) / leak))
+    weights[padding + x] =
+      F32(scale * here * max(max(here, before), (2.0 * here - before - after) / leak))
   }
 
   Energy { window, lag, leak: F32(leak), weights }

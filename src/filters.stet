@@ -36,8 +36,11 @@ pub type Strengths = [[u32; counts]; slants]
 pub const run_size = 32
 pub type Run = [u16; run_size]
 
-// The cosines for the slants from 0 up, and then the sines for the slants from 1 up.
+// The waves in y are the cosine of slant 0, and then each other slant's cosine and sine.
 const waves = slants
+
+inline fn cos_wave(slant: Int) -> Int { max(2 * slant - 1, 0) }
+inline fn sin_wave(slant: Int) -> Int { 2 * slant }
 
 // Every window starts with all the counts of the slants up to 1, and the lower half of this
 // slant's.
@@ -64,8 +67,8 @@ pub fn Bank.new(dpi: Dpi) -> Bank {
     hann = (1.0 + angle.cos()) / F64(window)  // These add up to 1 over the whole window.
     var down = [F32(hann); waves], cos = [F32(0); counts], sin = [F32(0); counts]
     for slant in 1..=max_slant {
-      down[slant] = F32(hann * (angle * F64(slant)).cos())
-      down[max_slant + slant] = F32(hann * (angle * F64(slant)).sin())
+      down[cos_wave(slant)] = F32(hann * (angle * F64(slant)).cos())
+      down[sin_wave(slant)] = F32(hann * (angle * F64(slant)).sin())
     }
 
     for k in 0..counts {
@@ -85,69 +88,115 @@ pub fn Bank.window(self) -> Size { 2 * @down.size }
 // A ring is filled a run at a time, and has room for any window that ends in its latest run.
 pub fn Bank.ring_size(self) -> Size { (@window() + run_size - 1).round_up(run_size) }
 
-// The y part of the filters, for the latest columns of a band of rows that's one window high.
-//
-// Each wave and each energy has a ring, in which column x is at `x % ring_size`. The ring's start
-// is repeated after its end, so that no vector has to wrap around.
-pub type Band { rings: List<F32>, ring_size: Size }
+// The y part of the filters, for the latest columns of a band of rows that's one window high. It's
+// a ring of blocks of n columns.
+pub type Band<n> { blocks: List<Block<n>> }
 
-const spill = 16
+data Block<n> { waves: [[F32; n]; waves], energies: [[F32; n]; energies] }
 
-pub fn Band.new(bank: Bank) -> Band {
-  Band {
-    rings: List.filled((waves + energies) * (bank.ring_size() + spill), F32(0)),
-    ring_size: bank.ring_size(),
-  }
+pub fn Band.new<n>(bank: Bank) -> Band<n> {
+  blank = Block { waves: [[F32(0); n]; waves], energies: [[F32(0); n]; energies] }
+  Band { blocks: List.filled(bank.ring_size() / n, blank) }
 }
 
 // Adds the run of columns that starts at `left`. Their pixels are in a ring of rows, in which the
-// band's first row is at `top`. The lanes are the columns.
-pub simd fn Band.add<n>(edit self, bank: Bank, left: Size, rows: [Run], top: Size) {
-  require top < rows.size, bank.window() <= rows.size
+// band's first row is at `top`. `next` is the ring to prefetch, or is empty. The lanes are the
+// columns.
+pub simd fn Band.add<n>(edit self, bank: Bank, left: Size, ring: [Run], top: Size, next: [Run]) {
+  require ring.size == @blocks.size * n, top < ring.size
 
   simd512.enable()
-  place = left % @ring_size
-  middle = wrapped(top + bank.down.size, rows.size)
-  for x in 0..run_size by n {
-    var totals = [[F32(0); n]; waves]
+  first = left / n % @blocks.size
+
+  // AVX-512 has the registers for two vectors of each wave.
+  if n == 16 {
+    @add_waves<2 * n>(bank, first, ring, top, next)
+  } else {
+    @add_waves<n>(bank, first, ring, top, next)
+  }
+
+  for at in first..first + run_size / n { @add_energies(bank, at) }
+}
+
+// The cosines and sines have an array each, since one for both would be zeroed by a call.
+inline fn Band.add_waves<n, m>(
+  edit self,
+  bank: Bank,
+  first: Size,
+  ring: [Run],
+  top: Size,
+  next: [Run],
+) {
+  middle = wrapped(top + bank.down.size, ring.size)
+  for x in 0..run_size by m {
+    var cos = [[F32(0); m]; max_slant + 1], sin = [[F32(0); m]; max_slant + 1]
     var up = middle, down = middle
     for weight in bank.down {
-      up = if up == 0 { rows.size - 1 } else { up - 1 }
-      (above, below) = (rows[up][x..x + n], rows[down][x..x + n])
-      down = wrapped(down + 1, rows.size)
-      var sum = [F32(0); n], difference = [F32(0); n]
-      for k in 0..n { sum[k] = F32(i32(below[k]) + i32(above[k])) }
-      for k in 0..n { difference[k] = F32(i32(below[k]) - i32(above[k])) }
-      for wave in 0..=max_slant { add_scaled(edit totals[wave], sum, weight[wave]) }
-      for wave in max_slant + 1..waves { add_scaled(edit totals[wave], difference, weight[wave]) }
-    }
-
-    for wave in 0..waves { @put(wave, place + x, totals[wave]) }
-
-    earlier = wrapped(place + x + @ring_size - bank.energy.lag, @ring_size)
-    for slant in min_energy_slant..=max_slant {
-      (cos, sin) = (totals[slant], totals[max_slant + slant])
-      (cos_before, sin_before) = (@get<n>(slant, earlier), @get<n>(max_slant + slant, earlier))
-      var parts = [F32(0); n]
-      for k in 0..n {
-        parts[k] = bank.energy.of_column(cos[k], sin[k], cos_before[k], sin_before[k])
+      up = if up == 0 { ring.size - 1 } else { up - 1 }
+      var sum = [F32(0); m], difference = [F32(0); m]
+      for part in 0..m by n {
+        (above, below) = (ring[up][x + part..][..n], ring[down][x + part..][..n])
+        for k in 0..n { sum[part + k] = F32(i32(below[k]) + i32(above[k])) }
+        for k in 0..n { difference[part + k] = F32(i32(below[k]) - i32(above[k])) }
       }
 
-      @put(waves + slant - min_energy_slant, place + x, parts)
+      if next.size == ring.size {
+        next[up].prefetch(0)
+        next[down].prefetch(0)
+      }
+
+      down = wrapped(down + 1, ring.size)
+      for slant in 0..=max_slant { add_scaled(edit cos[slant], sum, weight[cos_wave(slant)]) }
+      for slant in 1..=max_slant {
+        add_scaled(edit sin[slant], difference, weight[sin_wave(slant)])
+      }
+    }
+
+    for part in 0..m by n {
+      edit out = @blocks[first + (x + part) / n].waves
+      for slant in 0..=max_slant { out[cos_wave(slant)].copy_from(cos[slant][part..part + n]) }
+      for slant in 1..=max_slant { out[sin_wave(slant)].copy_from(sin[slant][part..part + n]) }
     }
   }
 }
 
-inline fn Band.put<n>(edit self, ring: Size, place: Size, values: [F32; n]) {
-  at = ring * (@ring_size + spill) + place
-  store(edit @rings, at, values)
-  if place < spill { store(edit @rings, at + @ring_size, values) }
+inline fn Band.add_energies<n>(edit self, bank: Bank, at: Size) {
+  lagging = (at + @blocks.size) * n - bank.energy.lag
+  (earlier, later) = (wrapped(lagging / n, @blocks.size), wrapped(lagging / n + 1, @blocks.size))
+  places = rising<n>(lagging % n)
+  var parts = [[F32(0); n]; energies]
+  for i in 0..energies {
+    (cos, sin) = (cos_wave(min_energy_slant + i), sin_wave(min_energy_slant + i))
+    cos_before = picked(@blocks[earlier].waves[cos], @blocks[later].waves[cos], places)
+    sin_before = picked(@blocks[earlier].waves[sin], @blocks[later].waves[sin], places)
+    here = @blocks[at].waves
+    for k in 0..n {
+      parts[i][k] = bank.energy.of_column(here[cos][k], here[sin][k], cos_before[k], sin_before[k])
+    }
+  }
+
+  @blocks[at].energies = parts
 }
 
-inline fn Band.get<n>(self, ring: Size, place: Size) -> [F32; n] {
-  var values = [F32(0); n]
-  values.copy_from(@rings[ring * (@ring_size + spill) + place..][..n])
-  values
+// Returns the lanes at these places in two neighboring blocks.
+inline fn picked<n>(first: [F32; n], second: [F32; n], places: [u32; n]) -> [F32; n] {
+  var both = [F32(0); 2 * n], lanes = [F32(0); n]
+  for k in 0..n { both[k] = first[k] }
+  for k in 0..n { both[n + k] = second[k] }
+  for k in 0..n { lanes[k] = both[Int(places[k] & u32(2 * n - 1))] }
+  lanes
+}
+
+inline fn rising<n>(first: Size) -> [u32; n] {
+  var places = [u32(0); n]
+  for k in 0..n { places[k] = u32.wrap(first) +% u32(k) }
+  places
+}
+
+inline fn falling<n>(last: Size) -> [u32; n] {
+  var places = [u32(0); n]
+  for k in 0..n { places[k] = u32.wrap(last) +% u32(n - 1 - k) }
+  places
 }
 
 // The sums and differences of a window's mirrored columns in one wave, from the middle outward.
@@ -172,11 +221,17 @@ pub fn Window.new() -> Window {
 
 // Moves to the window that starts at the column `left`, and runs its first filters. The strengths
 // of the others are 0. The lanes are the counts.
-pub simd fn Window.start<n>(edit self, bank: Bank, band: Band, left: Size) {
+pub simd fn Window.start<n>(edit self, bank: Bank, band: Band<n>, left: Size) {
   simd512.enable()
-  start = left % band.ring_size
-  @middle = wrapped(start + bank.down.size, band.ring_size)
-  @fold<n, 5>(bank, band, [0, 1, max_slant + 1, flank_slant, max_slant + flank_slant])
+  start = left % (band.blocks.size * n)
+  @middle = wrapped(start + bank.down.size, band.blocks.size * n)
+  @fold(bank, band, [
+    cos_wave(0),
+    cos_wave(1),
+    sin_wave(1),
+    cos_wave(flank_slant),
+    sin_wave(flank_slant),
+  ])
   @add_up_energies<n>(bank, band, start)
   for slant in min_energy_slant..=max_slant {
     @strengths[max_slant + slant] = [0; counts]
@@ -201,11 +256,11 @@ pub simd fn Window.start<n>(edit self, bank: Bank, band: Band, left: Size) {
 }
 
 // Runs all the filters of a slant and its opposite.
-pub simd fn Window.add_slant<n>(edit self, bank: Bank, band: Band, slant: Size) {
+pub simd fn Window.add_slant<n>(edit self, bank: Bank, band: Band<n>, slant: Size) {
   require 1 <= slant <= max_slant
 
   simd512.enable()
-  @fold<n, 2>(bank, band, [slant, max_slant + slant])
+  @fold(bank, band, [cos_wave(slant), sin_wave(slant)])
   for first in 0..first_counts by n {
     var low = [Parts.zero<n>(); 2], high = [Parts.zero<n>(); 2]
     for i, weights in bank.across {
@@ -220,34 +275,38 @@ pub simd fn Window.add_slant<n>(edit self, bank: Bank, band: Band, slant: Size) 
   }
 }
 
-inline fn Window.fold<n, m>(edit self, bank: Bank, band: Band, wanted: [Int; m]) {
-  var before = @middle, after = @middle
+inline fn Window.fold<n, m>(edit self, bank: Bank, band: Band<n>, wanted: [Int; m]) {
+  blocks = band.blocks
+  (outward, inward) = (rising<n>(@middle % n), falling<n>(@middle % n))
+  var left = @middle / n, right = @middle / n
   for i in 0..bank.down.size by n {
-    before = wrapped(before + band.ring_size - n, band.ring_size)
-    for wave in 0..m {
-      (left, right) = (band.get<n>(wanted[wave], before), band.get<n>(wanted[wave], after))
-      var mirrored = [F32(0); n], sums = [F32(0); n], differences = [F32(0); n]
-      for k in 0..n { mirrored[k] = left[n - 1 - k] }
-      for k in 0..n { sums[k] = right[k] + mirrored[k] }
-      for k in 0..n { differences[k] = right[k] - mirrored[k] }
-      store(edit @folded[wave].sums, i, sums)
-      store(edit @folded[wave].differences, i, differences)
+    (before, after) =
+      (wrapped(left + blocks.size - 1, blocks.size), wrapped(right + 1, blocks.size))
+    for j in 0..m {
+      wave = wanted[j]
+      lefts = picked(blocks[before].waves[wave], blocks[left].waves[wave], inward)
+      rights = picked(blocks[right].waves[wave], blocks[after].waves[wave], outward)
+      var sums = [F32(0); n], differences = [F32(0); n]
+      for k in 0..n { sums[k] = rights[k] + lefts[k] }
+      for k in 0..n { differences[k] = rights[k] - lefts[k] }
+      store(edit @folded[j].sums, i, sums)
+      store(edit @folded[j].differences, i, differences)
     }
 
-    after = wrapped(after + n, band.ring_size)
+    (left, right) = (before, after)
   }
 }
 
-inline fn Window.add_up_energies<n>(edit self, bank: Bank, band: Band, start: Size) {
-  var totals = [[F32(0); n]; energies], place = start
-  for x in 0..bank.window() by n {
-    weights = bank.energy.weights[x..x + n]
+inline fn Window.add_up_energies<n>(edit self, bank: Bank, band: Band<n>, start: Size) {
+  var totals = [[F32(0); n]; energies], at = start / n
+  for x in -(start % n)..bank.window() by n {
+    weights = bank.energy.weights[energy.padding + x..][..n]
+    parts = band.blocks[at].energies
     for i in 0..energies {
-      parts = band.get<n>(waves + i, place)
-      for k in 0..n { totals[i][k] = parts[k].mul_add(weights[k], totals[i][k]) }
+      for k in 0..n { totals[i][k] = parts[i][k].mul_add(weights[k], totals[i][k]) }
     }
 
-    place = wrapped(place + n, band.ring_size)
+    at = wrapped(at + 1, band.blocks.size)
   }
 
   for i in 0..energies { @energies[min_energy_slant + i] = total(totals[i]) }

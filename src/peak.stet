@@ -63,7 +63,13 @@ type Verdict = clear(Filter) | unclear | needs(Slants)
 
 // Returns the peak in the band's window that starts at `left`, or none if that has no clear weave.
 // It only runs the filters that could change the answer.
-pub simd fn Judge.find<n>(self, bank: Bank, band: Band, left: Size, edit window: Window) -> Peak? {
+pub simd fn Judge.find<n>(
+  self,
+  bank: Bank,
+  band: Band<n>,
+  left: Size,
+  edit window: Window,
+) -> Peak? {
   simd512.enable()
   window.start<n>(bank, band, left)
   var known = first_slants

@@ -26,13 +26,27 @@ pub fn measure<E>(
 ) -> Cells {
   require not lefts.is_empty(), not tops.is_empty()
 
-  var scanner = Scanner.new(dpi, lefts, tops)
+  if vectors is :bytes64 {
+    measure_with<16, E>(layout, dpi, lefts, tops, read)
+  } else {
+    measure_with<8, E>(layout, dpi, lefts, tops, read)
+  }
+}
+
+fn measure_with<n, E>(
+  layout: Layout,
+  dpi: Dpi,
+  lefts: [Size],
+  tops: [Size],
+  read: fn(Size, edit [u8]) fails E,
+) -> Cells {
+  var scanner = Scanner.new<n>(dpi, lefts, tops)
   (width, height) = (scanner.extent(lefts), scanner.extent(tops))
   (row_bytes, wanted_bytes) = (layout.width * layout.pixel_bytes, width * layout.pixel_bytes)
 
   // It's quicker to read a short gap between two rows than to make another call.
   is_one_read = row_bytes - wanted_bytes <= max_gap_bytes
-  stride = if is_one_read { row_bytes } else { wanted_bytes }
+  stride = if is_one_read { row_bytes } else { wanted_bytes.round_up(64) }
   var bytes = List.filled(run_size * stride + run_size * layout.pixel_bytes, u8(0))
   for y in 0..height by run_size {
     rows = min(run_size, height - y)
@@ -41,12 +55,12 @@ pub fn measure<E>(
       read(at, edit bytes[..(rows - 1) * stride + wanted_bytes])
     } else {
       for row in 0..rows {
-        read(at + row * row_bytes, edit bytes[row * stride..][..stride])
+        read(at + row * row_bytes, edit bytes[row * stride..][..wanted_bytes])
       }
     }
 
     block = Block { bytes, stride, pixel_bytes: layout.pixel_bytes, top: y }
-    if vectors is :bytes64 { scanner.add<16>(block) } else { scanner.add<8>(block) }
+    scanner.add(block)
   }
 
   take scanner.cells
@@ -72,23 +86,24 @@ fn Found.drain(edit self, dpi: Dpi, visit: fn(Size, Reading)) {
 }
 
 // Places are counted from the first window's top left corner.
-type Scanner {
+type Scanner<n> {
   dpi: Dpi,
   bank: Bank,
   judge: Judge,
   lefts: List<Size>,
   tops: List<Size>,
-  strips: List<Run>,  // For each run of columns, a ring of the latest rows.
-  turned: List<Run>,  // For the latest run of rows, a ring of the latest columns.
-  row_band: Band,
-  column_bands: List<Band>,  // One for each column of windows, to find horizontal threads.
+  strips: List<Run>,            // For each run of columns, a ring of the latest rows.
+  turned: List<Run>,            // For the latest run of rows, a ring of the latest columns.
+  row_bands: List<Band<n>>,     // A run of rows can complete two rows of windows.
+  column_bands: List<Band<n>>,  // One for each column of windows, to find horizontal threads.
   window: Window,
-  found: Found = Found {},
+  vertical: Found = Found {},
+  horizontal: Found = Found {},
   rows_done: Size = 0,
   cells: Cells,
 }
 
-fn Scanner.new(dpi: Dpi, lefts: [Size], tops: [Size]) -> Scanner {
+fn Scanner.new<n>(dpi: Dpi, lefts: [Size], tops: [Size]) -> Scanner<n> {
   bank = Bank.new(dpi)
   strip_count = (lefts[lefts.size - 1] - lefts[0] + bank.window()).ceil_div(run_size)
   unclear = List.filled<Reading?>(lefts.size * tops.size, none)
@@ -98,8 +113,8 @@ fn Scanner.new(dpi: Dpi, lefts: [Size], tops: [Size]) -> Scanner {
     tops: tops.map(top => top - tops[0]),
     strips: List.filled(strip_count * bank.ring_size(), [u16(0); run_size]),
     turned: List.filled(bank.ring_size(), [u16(0); run_size]),
-    row_band: Band.new(bank),
-    column_bands: List.filled(lefts.size, Band.new(bank)),
+    row_bands: List.filled(2, Band.new<n>(bank)),
+    column_bands: List.filled(lefts.size, Band.new<n>(bank)),
     window: Window.new(),
     judge: Judge.new(bank),
     cells: Cells { vertical: unclear, horizontal: unclear },
@@ -108,62 +123,52 @@ fn Scanner.new(dpi: Dpi, lefts: [Size], tops: [Size]) -> Scanner {
 }
 
 // Returns how many pixels the windows cover.
-fn Scanner.extent(self, starts: [Size]) -> Size {
+fn Scanner.extent<n>(self, starts: [Size]) -> Size {
   starts[starts.size - 1] - starts[0] + @bank.window()
 }
 
 // Returns how many of the windows are complete, once a run has been added at `at`.
-fn Scanner.complete(self, starts: [Size], known: Size, at: Size) -> Size {
+fn Scanner.complete<n>(self, starts: [Size], known: Size, at: Size) -> Size {
   var count = known
   while count < starts.size and starts[count] + @bank.window() <= at + run_size { count += 1 }
   count
 }
 
-fn Scanner.add<n>(edit self, block: Block) {
-  rows_done = @complete(@tops, @rows_done, block.top)
-  @add_horizontal<n>(block, rows_done)
-  @found.drain(@dpi, (cell, found) => { @cells.horizontal[cell] = found.reflected() })
-  for row in @rows_done..rows_done { @measure_vertical<n>(row) }
-  @found.drain(@dpi, (cell, found) => { @cells.vertical[cell] = found })
-  @rows_done = rows_done
-}
-
-// Stores the block's pixels, and measures the horizontal threads in the windows that it completes.
-fn Scanner.add_horizontal<n>(edit self, block: Block, rows_done: Size) {
-  ring_size = @turned.size
+// Stores the block's pixels, and measures the windows that it completes.
+simd fn Scanner.add<n>(edit self, block: Block) {
+  simd512.enable()
+  (first_row, ring_size) = (@rows_done, @turned.size)
+  @rows_done = @complete(@tops, first_row, block.top)
   var columns_done: Size = 0
   for strip in 0..@strips.size / ring_size {
-    x = strip * run_size
-    edit square = @strips[strip * ring_size + block.top % ring_size..][..run_size]
-    unpack(block, x, edit square, edit @turned[x % ring_size..][..run_size])
+    (x, first_column) = (strip * run_size, columns_done)
+    columns_done = @complete(@lefts, first_column, x)
+    at = strip * ring_size + block.top % ring_size
+    unpack(block, x, edit @strips[at..at + run_size], edit @turned[x % ring_size..][..run_size])
 
-    first_column = columns_done
-    columns_done = @complete(@lefts, columns_done, x)
+    ring = @strips[strip * ring_size..][..ring_size]
+    next = @strips[(strip + 1) * ring_size..].first_items(ring_size)
+    for row in first_row..@rows_done {
+      edit band = @row_bands[row - first_row]
+      band.add(@bank, x, ring, @tops[row] % ring_size, next)
+      for column in first_column..columns_done {
+        found = @judge.find<n>(@bank, band, @lefts[column], edit @window)
+        @vertical.add(row * @lefts.size + column, found)
+      }
+    }
+
     for column in first_column..columns_done {
       edit band = @column_bands[column]
-      band.add<n>(@bank, block.top, @turned, @lefts[column] % ring_size)
-      for row in @rows_done..rows_done {
+      band.add(@bank, block.top, @turned, @lefts[column] % ring_size, [])
+      for row in first_row..@rows_done {
         found = @judge.find<n>(@bank, band, @tops[row], edit @window)
-        @found.add(row * @lefts.size + column, found)
+        @horizontal.add(row * @lefts.size + column, found)
       }
     }
   }
-}
 
-fn Scanner.measure_vertical<n>(edit self, row: Size) {
-  ring_size = @turned.size
-  var columns_done: Size = 0
-  for strip in 0..@strips.size / ring_size {
-    x = strip * run_size
-    @row_band.add<n>(@bank, x, @strips[strip * ring_size..][..ring_size], @tops[row] % ring_size)
-
-    first_column = columns_done
-    columns_done = @complete(@lefts, columns_done, x)
-    for column in first_column..columns_done {
-      found = @judge.find<n>(@bank, @row_band, @lefts[column], edit @window)
-      @found.add(row * @lefts.size + column, found)
-    }
-  }
+  @vertical.drain(@dpi, (cell, found) => { @cells.vertical[cell] = found })
+  @horizontal.drain(@dpi, (cell, found) => { @cells.horizontal[cell] = found.reflected() })
 }
 
 // Copies the square of pixels that starts at the column x, both as it is and turned on its side.
@@ -171,18 +176,19 @@ simd fn unpack(block: Block, x: Size, edit rows: [Run], edit columns: [Run]) {
   require rows.size == run_size, columns.size == run_size
 
   simd512.enable()
-  for y in 0..run_size {
-    bytes = block.bytes[y * block.stride + x * block.pixel_bytes..]
-    var run = [u16(0); run_size]
-    if block.pixel_bytes == 1 {
-      narrow = bytes[..run_size]
+  var at = x * block.pixel_bytes
+  if block.pixel_bytes == 1 {
+    for edit run in rows {
+      narrow = block.bytes[at..at + run_size]
       for k in 0..run_size { run[k] = u16(narrow[k]) }
-    } else {
-      wide = bytes[..2 * run_size]
-      for k in 0..run_size { run[k] = wide.load_be16(2 * k) }
+      at += block.stride
     }
-
-    rows[y] = run
+  } else {
+    for edit run in rows {
+      wide = block.bytes[at..at + 2 * run_size]
+      for k in 0..run_size { run[k] = wide.load_be16(2 * k) }
+      at += block.stride
+    }
   }
 
   var square = [[u16(0); run_size]; run_size], turned = [[u16(0); run_size]; run_size]
