@@ -1,12 +1,14 @@
 // Decides whether a window shows a clear weave, and if so, finds the filter that it excites most.
+import hint
 import cpu/simd512
 import ./filters {
   Band, Bank, Strengths, Window, counts, first_counts, flank_slant, gray_level, max_slant,
   min_count, min_energy_slant, slants,
 }
 
-// One filter of the bank.
+// One of the filters that could be threads.
 pub data Filter { count: Int, slant: Int }
+  where min_threads <= count <= max_threads and -max_slant < slant < max_slant
 
 // The threads in a window. The bank goes further each way, so that a peak's flanks can be seen.
 const min_threads = 5
@@ -72,8 +74,29 @@ pub simd fn Judge.find<n>(
 ) -> Peak? {
   simd512.enable()
   window.start<n>(bank, band, left)
-  var known = first_slants
-  var strongest = strongest_peak<1>(window.strengths)
+  first = strongest_peak<1>(window.strengths)
+
+  // This is the usual case. With the slant and what's known as constants, it takes far less code.
+  if first is some(Filter { count, slant: 0 }) {
+    upright = Filter { count, slant: 0 }
+    if @verdict(window.strengths, window.energies, first_slants, upright) is :clear(_) {
+      return peak_at(window.strengths, upright)
+    }
+  }
+
+  @find_with_more_slants(bank, band, first, edit window)
+}
+
+simd fn Judge.find_with_more_slants<n>(
+  self,
+  bank: Bank,
+  band: Band<n>,
+  first: Filter?,
+  edit window: Window,
+) -> Peak? {
+  simd512.enable()
+  hint.no_inline()
+  var known = first_slants, strongest = first
   loop {
     match @verdict(window.strengths, window.energies, known, strongest) {
       :clear(filter) => return peak_at(window.strengths, filter)
@@ -126,6 +149,7 @@ inline fn Judge.verdict(
   limit = u32(top / noise_ratio)
   var loud: u32 = 0
   for row in 0..slants {
+    if (known | only(flank_slant)) & only(row - max_slant) == 0 { continue }
     for k in 0..counts { loud +%= u32(strengths[row][k] > limit) }
   }
 
@@ -167,25 +191,28 @@ fn near(strengths: Strengths, filter: Filter, more_count: Int, more_slant: Int) 
 // Returns the strongest filter that no neighbor beats. Paint is strongest at the lowest counts, so
 // the strongest of all is often just the top of that slope.
 inline fn strongest_peak<reach>(strengths: Strengths) -> Filter? {
-  // Each is the strongest of a filter and the two beside it in its slant.
-  var ridges = [[u32(0); counts]; slants]
-  for row in max_slant - reach - Int(reach > 1)..=max_slant + reach + Int(reach > 1) {
-    own = strengths[row]
+  // Each is the strongest of a filter and the two beside it in its slant. There's a row for each
+  // slant within reach, and for one more each way.
+  var ridges = [[u32(0); counts]; 2 * reach + 3]
+  for i in 0..2 * reach + 3 {
+    if reach == 1 and (i == 0 or i == 4) { continue }  // At first, those haven't been run.
+    own = strengths[max_slant - reach - 1 + i]
     var below = [u32(0); counts], above = [u32(0); counts]
     for k in 0..counts { below[k] = own[(k + counts - 1) % counts] }
     for k in 0..counts { above[k] = own[(k + 1) % counts] }
-    for k in 0..counts { ridges[row][k] = max(own[k], max(below[k], above[k])) }
+    for k in 0..counts { ridges[i][k] = max(own[k], max(below[k], above[k])) }
   }
 
-  var peaks = [[u32(0); counts]; slants], tops = [u32(0); counts]
-  for row in max_slant - reach..=max_slant + reach {
+  var peaks = [[u32(0); counts]; 2 * reach + 1], tops = [u32(0); counts]
+  for i in 0..2 * reach + 1 {
+    row = max_slant - reach + i
     for k in 0..counts {
-      around = max(ridges[row][k], max(ridges[row - 1][k], ridges[row + 1][k]))
-      is_peak = (strengths[row][k] == around) & (ranks[row][k] != unranked)
-      peaks[row][k] = if is_peak { around } else { 0 }
+      around = max(ridges[i + 1][k], max(ridges[i][k], ridges[i + 2][k]))
+      eligible = if ranks[row][k] == unranked { 0 } else { strengths[row][k] }
+      peaks[i][k] = if eligible == around { around } else { 0 }
     }
 
-    for k in 0..counts { tops[k] = max(tops[k], peaks[row][k]) }
+    for k in 0..counts { tops[k] = max(tops[k], peaks[i][k]) }
   }
 
   var top: u32 = 0
@@ -193,9 +220,10 @@ inline fn strongest_peak<reach>(strengths: Strengths) -> Filter? {
   if top == 0 { return none }
 
   var firsts = [unranked; counts], first = unranked
-  for row in max_slant - reach..=max_slant + reach {
+  for i in 0..2 * reach + 1 {
+    row = max_slant - reach + i
     for k in 0..counts {
-      firsts[k] = min(firsts[k], if peaks[row][k] == top { ranks[row][k] } else { unranked })
+      firsts[k] = min(firsts[k], if peaks[i][k] == top { ranks[row][k] } else { unranked })
     }
   }
 
@@ -227,7 +255,7 @@ fn make_ranks() -> [[u32; counts]; slants] {
 }
 
 // Returns the greatest strength at another count, within one slant of the filter's.
-fn strongest_beside(strengths: Strengths, filter: Filter, more_count: Int) -> Int {
+inline fn strongest_beside(strengths: Strengths, filter: Filter, more_count: Int) -> Int {
   max(
     near(strengths, filter, more_count, 0),
     max(near(strengths, filter, more_count, -1), near(strengths, filter, more_count, 1)),
@@ -248,7 +276,7 @@ inline fn stands_out(strengths: Strengths, peak: Filter) -> Bool {
 
 // An edge or a bar excites a whole run of counts. Irregular threads excite some of them too, so
 // this is the mean of a few, on whichever side of the peak is stronger.
-fn count_flank(strengths: Strengths, peak: Filter) -> Int {
+inline fn count_flank(strengths: Strengths, peak: Filter) -> Int {
   var flank = 0
   for side in [-1, 1] {
     var total = 0, filters = 0
@@ -258,7 +286,7 @@ fn count_flank(strengths: Strengths, peak: Filter) -> Int {
       filters += 1
     }
 
-    flank = max(flank, total / filters)
+    flank = max(flank, if filters == flank_width { total / flank_width } else { total / filters })
   }
 
   flank
@@ -266,7 +294,7 @@ fn count_flank(strengths: Strengths, peak: Filter) -> Int {
 
 // A mottled patch of paint, or a row of dots such as a jagged edge, excites a whole run of slants.
 // Threads don't, since they go right through the window.
-fn slant_flank(strengths: Strengths, peak: Filter) -> Int {
+inline fn slant_flank(strengths: Strengths, peak: Filter) -> Int {
   var flank = 0
   for step in [-flank_distance, flank_distance] {
     if (peak.slant + step).abs() > max_slant { continue }
