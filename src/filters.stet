@@ -19,6 +19,7 @@ import math { tau }
 import cpu/simd512
 import ./energy { Energy }
 import ./grid { Dpi }
+import ./pixel { Pixel }
 
 pub const min_count = 2
 pub const counts = 32
@@ -32,9 +33,9 @@ pub const gray_level = 256
 // A positive slant leans clockwise.
 pub type Strengths = [[u32; counts]; slants]
 
-// A run is this many pixels side by side, which fill a cache line.
+// A run is this many pixels side by side.
 pub const run_size = 32
-pub type Run = [u16; run_size]
+pub type Run<P> = [P; run_size]
 
 // The waves in y are the cosine of slant 0, and then each other slant's cosine and sine.
 const waves = slants
@@ -102,7 +103,14 @@ pub fn Band.new<n>(bank: Bank) -> Band<n> {
 // Adds the run of columns that starts at `left`. Their pixels are in a ring of rows, in which the
 // band's first row is at `top`. `next` is the ring to prefetch, or is empty. The lanes are the
 // columns.
-pub simd fn Band.add<n>(edit self, bank: Bank, left: Size, ring: [Run], top: Size, next: [Run]) {
+pub simd fn Band.add<n, P: Pixel + Plain>(
+  edit self,
+  bank: Bank,
+  left: Size,
+  ring: [Run<P>],
+  top: Size,
+  next: [Run<P>],
+) {
   require ring.size == @blocks.size * n, top < ring.size
 
   simd512.enable()
@@ -110,22 +118,22 @@ pub simd fn Band.add<n>(edit self, bank: Bank, left: Size, ring: [Run], top: Siz
 
   // AVX-512 has the registers for two vectors of each wave.
   if n == 16 {
-    @add_waves<2 * n>(bank, first, ring, top, next)
+    @add_waves<2 * n, P>(bank, first, ring, top, next)
   } else {
-    @add_waves<n>(bank, first, ring, top, next)
+    @add_waves<n, P>(bank, first, ring, top, next)
   }
 
   for at in first..first + run_size / n { @add_energies(bank, at) }
 }
 
 // The cosines and sines have an array each, since one for both would be zeroed by a call.
-inline fn Band.add_waves<n, m>(
+inline fn Band.add_waves<n, m, P: Pixel + Plain>(
   edit self,
   bank: Bank,
   first: Size,
-  ring: [Run],
+  ring: [Run<P>],
   top: Size,
-  next: [Run],
+  next: [Run<P>],
 ) {
   middle = wrapped(top + bank.down.size, ring.size)
   for x in 0..run_size by m {
@@ -136,8 +144,13 @@ inline fn Band.add_waves<n, m>(
       var sum = [F32(0); m], difference = [F32(0); m]
       for part in 0..m by n {
         (above, below) = (ring[up][x + part..][..n], ring[down][x + part..][..n])
-        for k in 0..n { sum[part + k] = F32(i32(below[k]) + i32(above[k])) }
-        for k in 0..n { difference[part + k] = F32(i32(below[k]) - i32(above[k])) }
+        for k in 0..n {
+          sum[part + k] = F32(i32(below[k].gray()) + i32(above[k].gray()))
+        }
+
+        for k in 0..n {
+          difference[part + k] = F32(i32(below[k].gray()) - i32(above[k].gray()))
+        }
       }
 
       if next.size == ring.size {

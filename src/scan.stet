@@ -10,6 +10,7 @@ import ./grid { Dpi }
 import ./peak { Judge, Peak }
 import ./reading { Reading }
 import ./pgm { Layout }
+import ./pixel { Pixel }
 
 // A reading for each window, row by row.
 pub data Cells { vertical: List<Reading?>, horizontal: List<Reading?> }
@@ -26,31 +27,32 @@ pub fn measure<E>(
 ) -> Cells {
   require not lefts.is_empty(), not tops.is_empty()
 
-  if vectors is :bytes64 {
-    measure_with<16, E>(layout, dpi, lefts, tops, read)
-  } else {
-    measure_with<8, E>(layout, dpi, lefts, tops, read)
+  match (vectors is :bytes64, layout.pixel_bytes) {
+    (true, 1) => measure_with<16, u8, E>(layout, dpi, lefts, tops, read)
+    (true, _) => measure_with<16, u16, E>(layout, dpi, lefts, tops, read)
+    (false, 1) => measure_with<8, u8, E>(layout, dpi, lefts, tops, read)
+    (false, _) => measure_with<8, u16, E>(layout, dpi, lefts, tops, read)
   }
 }
 
-fn measure_with<n, E>(
+fn measure_with<n, P: Pixel + Plain, E>(
   layout: Layout,
   dpi: Dpi,
   lefts: [Size],
   tops: [Size],
   read: fn(Size, edit [u8]) fails E,
 ) -> Cells {
-  var scanner = Scanner.new<n>(dpi, lefts, tops)
+  var scanner = Scanner<n, P>.new(dpi, lefts, tops)
   (width, height) = (scanner.extent(lefts), scanner.extent(tops))
-  (row_bytes, wanted_bytes) = (layout.width * layout.pixel_bytes, width * layout.pixel_bytes)
+  (row_bytes, wanted_bytes) = (layout.width * P.size(), width * P.size())
 
   // It's quicker to read a short gap between two rows than to make another call.
   is_one_read = row_bytes - wanted_bytes <= max_gap_bytes
   stride = if is_one_read { row_bytes } else { wanted_bytes.round_up(64) }
-  var bytes = List.filled(run_size * stride + run_size * layout.pixel_bytes, u8(0))
+  var bytes = List.filled(run_size * stride + run_size * P.size(), u8(0))
   for y in 0..height by run_size {
     rows = min(run_size, height - y)
-    at = layout.start + (tops[0] + y) * row_bytes + lefts[0] * layout.pixel_bytes
+    at = layout.start + (tops[0] + y) * row_bytes + lefts[0] * P.size()
     if is_one_read {
       read(at, edit bytes[..(rows - 1) * stride + wanted_bytes])
     } else {
@@ -59,7 +61,7 @@ fn measure_with<n, E>(
       }
     }
 
-    block = Block { bytes, stride, pixel_bytes: layout.pixel_bytes, top: y }
+    block = Block { bytes, stride, top: y }
     scanner.add(block)
   }
 
@@ -69,7 +71,7 @@ fn measure_with<n, E>(
 const max_gap_bytes = 1024
 
 // A run's worth of rows, as they are in the file. What's beyond the last window doesn't matter.
-data Block { bytes: [u8], stride: Size, pixel_bytes: Size, top: Size }
+data Block { bytes: [u8], stride: Size, top: Size }
 
 // Peaks that are waiting to be turned into readings, since that's quicker for many at once.
 type Found { cells: List<Size> = [], peaks: List<Peak> = [] }
@@ -86,14 +88,14 @@ fn Found.drain(edit self, dpi: Dpi, visit: fn(Size, Reading)) {
 }
 
 // Places are counted from the first window's top left corner.
-type Scanner<n> {
+type Scanner<n, P> {
   dpi: Dpi,
   bank: Bank,
   judge: Judge,
   lefts: List<Size>,
   tops: List<Size>,
-  strips: List<Run>,            // For each run of columns, a ring of the latest rows.
-  turned: List<Run>,            // For the latest run of rows, a ring of the latest columns.
+  strips: List<Run<P>>,         // For each run of columns, a ring of the latest rows.
+  turned: List<Run<u16>>,       // For the latest run of rows, a ring of the latest columns.
   row_bands: List<Band<n>>,     // A run of rows can complete two rows of windows.
   column_bands: List<Band<n>>,  // One for each column of windows, to find horizontal threads.
   window: Window,
@@ -103,7 +105,7 @@ type Scanner<n> {
   cells: Cells,
 }
 
-fn Scanner.new<n>(dpi: Dpi, lefts: [Size], tops: [Size]) -> Scanner<n> {
+fn Scanner.new<n, P: Pixel + Plain>(dpi: Dpi, lefts: [Size], tops: [Size]) -> Scanner<n, P> {
   bank = Bank.new(dpi)
   strip_count = (lefts[lefts.size - 1] - lefts[0] + bank.window()).ceil_div(run_size)
   unclear = List.filled<Reading?>(lefts.size * tops.size, none)
@@ -111,7 +113,7 @@ fn Scanner.new<n>(dpi: Dpi, lefts: [Size], tops: [Size]) -> Scanner<n> {
     dpi,
     lefts: lefts.map(left => left - lefts[0]),
     tops: tops.map(top => top - tops[0]),
-    strips: List.filled(strip_count * bank.ring_size(), [u16(0); run_size]),
+    strips: List.filled(strip_count * bank.ring_size(), [P.black(); run_size]),
     turned: List.filled(bank.ring_size(), [u16(0); run_size]),
     row_bands: List.filled(2, Band.new<n>(bank)),
     column_bands: List.filled(lefts.size, Band.new<n>(bank)),
@@ -123,19 +125,19 @@ fn Scanner.new<n>(dpi: Dpi, lefts: [Size], tops: [Size]) -> Scanner<n> {
 }
 
 // Returns how many pixels the windows cover.
-fn Scanner.extent<n>(self, starts: [Size]) -> Size {
+fn Scanner.extent<n, P>(self, starts: [Size]) -> Size {
   starts[starts.size - 1] - starts[0] + @bank.window()
 }
 
 // Returns how many of the windows are complete, once a run has been added at `at`.
-fn Scanner.complete<n>(self, starts: [Size], known: Size, at: Size) -> Size {
+fn Scanner.complete<n, P>(self, starts: [Size], known: Size, at: Size) -> Size {
   var count = known
   while count < starts.size and starts[count] + @bank.window() <= at + run_size { count += 1 }
   count
 }
 
 // Stores the block's pixels, and measures the windows that it completes.
-simd fn Scanner.add<n>(edit self, block: Block) {
+simd fn Scanner.add<n, P: Pixel + Plain>(edit self, block: Block) {
   simd512.enable()
   (first_row, ring_size) = (@rows_done, @turned.size)
   @rows_done = @complete(@tops, first_row, block.top)
@@ -172,27 +174,27 @@ simd fn Scanner.add<n>(edit self, block: Block) {
 }
 
 // Copies the square of pixels that starts at the column x, both as it is and turned on its side.
-simd fn unpack(block: Block, x: Size, edit rows: [Run], edit columns: [Run]) {
+simd fn unpack<P: Pixel + Plain>(
+  block: Block,
+  x: Size,
+  edit rows: [Run<P>],
+  edit columns: [Run<u16>],
+) {
   require rows.size == run_size, columns.size == run_size
 
   simd512.enable()
-  var at = x * block.pixel_bytes
-  if block.pixel_bytes == 1 {
-    for edit run in rows {
-      narrow = block.bytes[at..at + run_size]
-      for k in 0..run_size { run[k] = u16(narrow[k]) }
-      at += block.stride
-    }
-  } else {
-    for edit run in rows {
-      wide = block.bytes[at..at + 2 * run_size]
-      for k in 0..run_size { run[k] = wide.load_be16(2 * k) }
-      at += block.stride
-    }
+  var at = x * P.size()
+  for edit run in rows {
+    bytes = block.bytes[at..at + run_size * P.size()]
+    for k in 0..run_size { run[k] = P.at(bytes, k) }
+    at += block.stride
   }
 
   var square = [[u16(0); run_size]; run_size], turned = [[u16(0); run_size]; run_size]
-  for y in 0..run_size { square[y] = rows[y] }
+  for y in 0..run_size {
+    for k in 0..run_size { square[y][k] = rows[y][k].gray() }
+  }
+
   for y in 0..run_size {
     for k in 0..run_size { turned[y][k] = square[k][y] }
   }

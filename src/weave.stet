@@ -40,12 +40,14 @@ pub data Tile { left: Size, top: Size, columns: Size, rows: Size }
 
 // A wider tile needs more memory, and a narrower one needs more reads and overlaps its neighbors
 // more.
-const max_tile_row_bytes = 12_000
+fn max_tile_width(layout: Layout) -> Size {
+  if layout.pixel_bytes == 1 { 8000 } else { 6000 }
+}
 
 // Cuts the map into tiles that this many cores can share equally, if it has the cells for that.
 pub fn Survey.tiles(self, cores: Size) -> List<Tile> {
   (columns, rows) = (@lefts.size, @tops.size)
-  across = min((@layout.width * @layout.pixel_bytes).ceil_div(max_tile_row_bytes), columns)
+  across = min(@layout.width.ceil_div(max_tile_width(@layout)), columns)
   down = min(cores / cores.gcd(across), rows)
   List.filled_by(across * down, i => {
     (x, y) = (i % across, i / across)

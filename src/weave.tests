@@ -3,6 +3,7 @@ import random
 import ./cloth { Disc, Painting, Threads }
 import ./helpers { drawn, irregular_threads, measure, turned }
 import ./image { Image }
+import ./pgm
 import ./plain
 
 // Threads that are `across` and `down` micrometers apart, turned clockwise by some degrees.
@@ -176,6 +177,7 @@ test "an image that's too wide for one tile has no seams" {
   }
 
   image = painting.x_ray(200)
-  expect 2 * image.width > max_tile_row_bytes
+  file = pgm.encode(image)
+  expect Survey.new(pgm.layout(file, file.size), 200).tiles(1).size == 2
   expect_plain_answers(image, 200)
 }
