@@ -94,7 +94,7 @@ type Scanner<n, P> {
   judge: Judge,
   lefts: List<Size>,
   tops: List<Size>,
-  strips: List<Run<P>>,         // For each run of columns, a ring of the latest rows.
+  strips: List<List<Run<P>>>,   // For each run of columns, a ring of the latest rows.
   turned: List<Run<u16>>,       // For the latest run of rows, a ring of the latest columns.
   row_bands: List<Band<n>>,     // A run of rows can complete two rows of windows.
   column_bands: List<Band<n>>,  // One for each column of windows, to find horizontal threads.
@@ -113,7 +113,7 @@ fn Scanner.new<n, P: Pixel + Plain>(dpi: Dpi, lefts: [Size], tops: [Size]) -> Sc
     dpi,
     lefts: lefts.map(left => left - lefts[0]),
     tops: tops.map(top => top - tops[0]),
-    strips: List.filled(strip_count * bank.ring_size(), [P.black(); run_size]),
+    strips: List.filled(strip_count, List.filled(bank.ring_size(), [P.black(); run_size])),
     turned: List.filled(bank.ring_size(), [u16(0); run_size]),
     row_bands: List.filled(2, Band.new<n>(bank)),
     column_bands: List.filled(lefts.size, Band.new<n>(bank)),
@@ -142,14 +142,13 @@ simd fn Scanner.add<n, P: Pixel + Plain>(edit self, block: Block) {
   (first_row, ring_size) = (@rows_done, @turned.size)
   @rows_done = @complete(@tops, first_row, block.top)
   var columns_done: Size = 0
-  for strip in 0..@strips.size / ring_size {
+  for strip in 0..@strips.size {
     (x, first_column) = (strip * run_size, columns_done)
     columns_done = @complete(@lefts, first_column, x)
-    at = strip * ring_size + block.top % ring_size
-    unpack(block, x, edit @strips[at..at + run_size], edit @turned[x % ring_size..][..run_size])
+    edit square = @strips[strip][block.top % ring_size..][..run_size]
+    unpack(block, x, edit square, edit @turned[x % ring_size..][..run_size])
 
-    ring = @strips[strip * ring_size..][..ring_size]
-    next = @strips[(strip + 1) * ring_size..].first_items(ring_size)
+    (ring, next) = (@strips[strip][..], @strips[min(strip + 1, @strips.size - 1)][..])
     for row in first_row..@rows_done {
       edit band = @row_bands[row - first_row]
       band.add(@bank, x, ring, @tops[row] % ring_size, next)
