@@ -22,6 +22,11 @@ pub data Layout { width: Size, height: Size, pixel_bytes: Size, start: Size }
 
 // Reads the header, from the first bytes of a file or from all of it.
 pub fn layout(header: [u8], file_size: Size) -> Layout fails Damaged {
+  // The pixels fill the rest of the file exactly.
+  claim if succeeds {
+    result.start + result.width * result.height * result.pixel_bytes == file_size
+  }
+
   after_magic = header.strip_prefix("P5") else fail :not_pgm
   (width, after_width) = read_number(after_magic)
   (height, after_height) = read_number(after_width)
