@@ -38,7 +38,7 @@ test "the jobs can finish in any order" (seed: Int) {
   var order = jobs(surveys, 3), rng = random.new(seed), batch = Batch.new(), finished = 0
   rng.shuffle(edit order)
   for job in order {
-    cells = surveys[job.image].measure(job.tile, :bytes64, (at, edit bytes) => {
+    cells = surveys[job.image].measure(job.tile, (at, edit bytes) => {
       bytes.copy_from(files[job.image][at..at + bytes.size])
     })
 

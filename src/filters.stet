@@ -13,10 +13,7 @@
 // Most of the bank only has to be known to be weak. So a window starts with just the filters that
 // nearly straight threads depend on, and an energy for each other slant, which limits its
 // strengths.
-//
-// The vector code takes the floats in a vector as its parameter n, which is 8 or 16.
 import math { tau }
-import cpu/simd512
 import ./energy { Energy }
 import ./grid { Dpi }
 import ./pixel { Pixel }
@@ -46,11 +43,14 @@ inline fn sin_wave(slant: Int) -> Int { 2 * slant }
 // Every window starts with all the counts of the slants up to 1, and the lower half of this
 // slant's.
 pub const flank_slant = 3
-pub const first_counts = counts / 2
+pub const first_counts = lanes
 
 // The slants from this one up have an energy.
 pub const min_energy_slant = 2
 const energies = max_slant + 1 - min_energy_slant
+
+// This is one vector with AVX-512, and two with AVX2.
+const lanes = 16
 
 const max_half_window = 480
 
@@ -90,20 +90,20 @@ pub fn Bank.window(self) -> Size { 2 * @down.size }
 pub fn Bank.ring_size(self) -> Size { (@window() + run_size - 1).round_up(run_size) }
 
 // The y part of the filters, for the latest columns of a band of rows that's one window high. It's
-// a ring of blocks of n columns.
-pub type Band<n> { blocks: List<Block<n>> }
+// a ring of blocks of a vector of columns each.
+pub type Band { blocks: List<Block> }
 
-data Block<n> { waves: [[F32; n]; waves], energies: [[F32; n]; energies] }
+data Block { waves: [[F32; lanes]; waves], energies: [[F32; lanes]; energies] }
 
-pub fn Band.new<n>(bank: Bank) -> Band<n> {
-  blank = Block { waves: [[F32(0); n]; waves], energies: [[F32(0); n]; energies] }
-  Band { blocks: List.filled(bank.ring_size() / n, blank) }
+pub fn Band.new(bank: Bank) -> Band {
+  blank = Block { waves: [[F32(0); lanes]; waves], energies: [[F32(0); lanes]; energies] }
+  Band { blocks: List.filled(bank.ring_size() / lanes, blank) }
 }
 
 // Adds the run of columns that starts at `left`. Their pixels are in a ring of rows, in which the
 // band's first row is at `top`. `next` is the ring to prefetch, or is empty. The lanes are the
 // columns.
-pub simd fn Band.add<n, P: Pixel + Plain>(
+pub simd fn Band.add<P: Pixel + Plain>(
   edit self,
   bank: Bank,
   left: Size,
@@ -111,23 +111,14 @@ pub simd fn Band.add<n, P: Pixel + Plain>(
   top: Size,
   next: [Run<P>],
 ) {
-  require ring.size == @blocks.size * n, top < ring.size
+  require ring.size == @blocks.size * lanes, top < ring.size
 
-  simd512.enable()
-  first = left / n % @blocks.size
-
-  // AVX-512 has the registers for two vectors of each wave.
-  if n == 16 {
-    @add_waves<2 * n, P>(bank, first, ring, top, next)
-  } else {
-    @add_waves<n, P>(bank, first, ring, top, next)
-  }
-
-  for at in first..first + run_size / n { @add_energies(bank, at) }
+  first = left / lanes % @blocks.size
+  @add_waves(bank, first, ring, top, next)
+  for at in first..first + run_size / lanes { @add_energies(bank, at) }
 }
 
-// The cosines and sines have an array each, since one for both would be zeroed by a call.
-inline fn Band.add_waves<n, m, P: Pixel + Plain>(
+inline fn Band.add_waves<P: Pixel + Plain>(
   edit self,
   bank: Bank,
   first: Size,
@@ -135,55 +126,55 @@ inline fn Band.add_waves<n, m, P: Pixel + Plain>(
   top: Size,
   next: [Run<P>],
 ) {
+  // The cosines and sines have an array each, since one for both would be zeroed by a call.
+  var cos = [[F32(0); run_size]; max_slant + 1], sin = [[F32(0); run_size]; max_slant + 1]
   middle = wrapped(top + bank.down.size, ring.size)
-  for x in 0..run_size by m {
-    var cos = [[F32(0); m]; max_slant + 1], sin = [[F32(0); m]; max_slant + 1]
-    var up = middle, down = middle
-    for weight in bank.down {
-      up = if up == 0 { ring.size - 1 } else { up - 1 }
-      var sum = [F32(0); m], difference = [F32(0); m]
-      for part in 0..m by n {
-        (above, below) = (ring[up][x + part..][..n], ring[down][x + part..][..n])
-        for k in 0..n {
-          sum[part + k] = F32(i32(below[k].gray()) + i32(above[k].gray()))
-        }
-
-        for k in 0..n {
-          difference[part + k] = F32(i32(below[k].gray()) - i32(above[k].gray()))
-        }
+  var up = middle, down = middle
+  for weight in bank.down {
+    up = if up == 0 { ring.size - 1 } else { up - 1 }
+    var sum = [F32(0); run_size], difference = [F32(0); run_size]
+    for x in 0..run_size by lanes {
+      (above, below) = (ring[up][x..x + lanes], ring[down][x..x + lanes])
+      for k in 0..lanes {
+        sum[x + k] = F32(i32(below[k].gray()) + i32(above[k].gray()))
       }
 
-      if next.size == ring.size {
-        next[up].prefetch(0)
-        next[down].prefetch(0)
-      }
-
-      down = wrapped(down + 1, ring.size)
-      for slant in 0..=max_slant { add_scaled(edit cos[slant], sum, weight[cos_wave(slant)]) }
-      for slant in 1..=max_slant {
-        add_scaled(edit sin[slant], difference, weight[sin_wave(slant)])
+      for k in 0..lanes {
+        difference[x + k] = F32(i32(below[k].gray()) - i32(above[k].gray()))
       }
     }
 
-    for part in 0..m by n {
-      edit out = @blocks[first + (x + part) / n].waves
-      for slant in 0..=max_slant { out[cos_wave(slant)].copy_from(cos[slant][part..part + n]) }
-      for slant in 1..=max_slant { out[sin_wave(slant)].copy_from(sin[slant][part..part + n]) }
+    if next.size == ring.size {
+      next[up].prefetch(0)
+      next[down].prefetch(0)
     }
+
+    down = wrapped(down + 1, ring.size)
+    for slant in 0..=max_slant { add_scaled(edit cos[slant], sum, weight[cos_wave(slant)]) }
+    for slant in 1..=max_slant {
+      add_scaled(edit sin[slant], difference, weight[sin_wave(slant)])
+    }
+  }
+
+  for x in 0..run_size by lanes {
+    edit out = @blocks[first + x / lanes].waves
+    for slant in 0..=max_slant { out[cos_wave(slant)].copy_from(cos[slant][x..x + lanes]) }
+    for slant in 1..=max_slant { out[sin_wave(slant)].copy_from(sin[slant][x..x + lanes]) }
   }
 }
 
-inline fn Band.add_energies<n>(edit self, bank: Bank, at: Size) {
-  lagging = (at + @blocks.size) * n - bank.energy.lag
-  (earlier, later) = (wrapped(lagging / n, @blocks.size), wrapped(lagging / n + 1, @blocks.size))
-  places = rising<n>(lagging % n)
-  var parts = [[F32(0); n]; energies]
+inline fn Band.add_energies(edit self, bank: Bank, at: Size) {
+  lagging = (at + @blocks.size) * lanes - bank.energy.lag
+  (earlier, later) =
+    (wrapped(lagging / lanes, @blocks.size), wrapped(lagging / lanes + 1, @blocks.size))
+  places = rising(lagging % lanes)
+  var parts = [[F32(0); lanes]; energies]
   for i in 0..energies {
     (cos, sin) = (cos_wave(min_energy_slant + i), sin_wave(min_energy_slant + i))
     cos_before = picked(@blocks[earlier].waves[cos], @blocks[later].waves[cos], places)
     sin_before = picked(@blocks[earlier].waves[sin], @blocks[later].waves[sin], places)
     here = @blocks[at].waves
-    for k in 0..n {
+    for k in 0..lanes {
       parts[i][k] = bank.energy.of_column(here[cos][k], here[sin][k], cos_before[k], sin_before[k])
     }
   }
@@ -192,23 +183,23 @@ inline fn Band.add_energies<n>(edit self, bank: Bank, at: Size) {
 }
 
 // Returns the lanes at these places in two neighboring blocks.
-inline fn picked<n>(first: [F32; n], second: [F32; n], places: [u32; n]) -> [F32; n] {
-  var both = [F32(0); 2 * n], lanes = [F32(0); n]
-  for k in 0..n { both[k] = first[k] }
-  for k in 0..n { both[n + k] = second[k] }
-  for k in 0..n { lanes[k] = both[Int(places[k] & u32(2 * n - 1))] }
-  lanes
+inline fn picked(first: [F32; lanes], second: [F32; lanes], places: [u32; lanes]) -> [F32; lanes] {
+  var both = [F32(0); 2 * lanes], found = [F32(0); lanes]
+  for k in 0..lanes { both[k] = first[k] }
+  for k in 0..lanes { both[lanes + k] = second[k] }
+  for k in 0..lanes { found[k] = both[Int(places[k] & u32(2 * lanes - 1))] }
+  found
 }
 
-inline fn rising<n>(first: Size) -> [u32; n] {
-  var places = [u32(0); n]
-  for k in 0..n { places[k] = u32.wrap(first) +% u32(k) }
+inline fn rising(first: Size) -> [u32; lanes] {
+  var places = [u32(0); lanes]
+  for k in 0..lanes { places[k] = u32.wrap(first) +% u32(k) }
   places
 }
 
-inline fn falling<n>(last: Size) -> [u32; n] {
-  var places = [u32(0); n]
-  for k in 0..n { places[k] = u32.wrap(last) +% u32(n - 1 - k) }
+inline fn falling(last: Size) -> [u32; lanes] {
+  var places = [u32(0); lanes]
+  for k in 0..lanes { places[k] = u32.wrap(last) +% u32(lanes - 1 - k) }
   places
 }
 
@@ -234,10 +225,9 @@ pub fn Window.new() -> Window {
 
 // Moves to the window that starts at the column `left`, and runs its first filters. The strengths
 // of the others are 0. The lanes are the counts.
-pub simd fn Window.start<n>(edit self, bank: Bank, band: Band<n>, left: Size) {
-  simd512.enable()
-  start = left % (band.blocks.size * n)
-  @middle = wrapped(start + bank.down.size, band.blocks.size * n)
+pub simd fn Window.start(edit self, bank: Bank, band: Band, left: Size) {
+  start = left % (band.blocks.size * lanes)
+  @middle = wrapped(start + bank.down.size, band.blocks.size * lanes)
   @fold(bank, band, [
     cos_wave(0),
     cos_wave(1),
@@ -245,63 +235,54 @@ pub simd fn Window.start<n>(edit self, bank: Bank, band: Band<n>, left: Size) {
     cos_wave(flank_slant),
     sin_wave(flank_slant),
   ])
-  @add_up_energies<n>(bank, band, start)
+  @add_up_energies(bank, band, start)
   for slant in min_energy_slant..=max_slant {
     @strengths[max_slant + slant] = [0; counts]
     @strengths[max_slant - slant] = [0; counts]
   }
 
-  for first in 0..first_counts by n {
-    var low = [Parts.zero<n>(); 5], high = [Parts.zero<n>(); 3]
-    for i, weights in bank.across {
-      for wave in 0..5 { low[wave].add(weights, first, @folded[wave], i) }
-      for wave in 0..3 {
-        high[wave].add(weights, first_counts + first, @folded[wave], i)
-      }
-    }
-
-    store(edit @strengths[max_slant], first, upright(low[0]))
-    store(edit @strengths[max_slant], first_counts + first, upright(high[0]))
-    @set_slant(1, first, low[1], low[2])
-    @set_slant(1, first_counts + first, high[1], high[2])
-    @set_slant(flank_slant, first, low[3], low[4])
+  var low = [Parts.zero(); 5], high = [Parts.zero(); 3]
+  for i, weights in bank.across {
+    for wave in 0..5 { low[wave].add(weights, 0, @folded[wave], i) }
+    for wave in 0..3 { high[wave].add(weights, first_counts, @folded[wave], i) }
   }
+
+  store(edit @strengths[max_slant], 0, upright(low[0]))
+  store(edit @strengths[max_slant], first_counts, upright(high[0]))
+  @set_slant(1, 0, low[1], low[2])
+  @set_slant(1, first_counts, high[1], high[2])
+  @set_slant(flank_slant, 0, low[3], low[4])
 }
 
 // Runs all the filters of a slant and its opposite.
-pub simd fn Window.add_slant<n>(edit self, bank: Bank, band: Band<n>, slant: Size) {
+pub simd fn Window.add_slant(edit self, bank: Bank, band: Band, slant: Size) {
   require 1 <= slant <= max_slant
 
-  simd512.enable()
   @fold(bank, band, [cos_wave(slant), sin_wave(slant)])
-  for first in 0..first_counts by n {
-    var low = [Parts.zero<n>(); 2], high = [Parts.zero<n>(); 2]
-    for i, weights in bank.across {
-      for wave in 0..2 { low[wave].add(weights, first, @folded[wave], i) }
-      for wave in 0..2 {
-        high[wave].add(weights, first_counts + first, @folded[wave], i)
-      }
-    }
-
-    @set_slant(slant, first, low[0], low[1])
-    @set_slant(slant, first_counts + first, high[0], high[1])
+  var low = [Parts.zero(); 2], high = [Parts.zero(); 2]
+  for i, weights in bank.across {
+    for wave in 0..2 { low[wave].add(weights, 0, @folded[wave], i) }
+    for wave in 0..2 { high[wave].add(weights, first_counts, @folded[wave], i) }
   }
+
+  @set_slant(slant, 0, low[0], low[1])
+  @set_slant(slant, first_counts, high[0], high[1])
 }
 
-inline fn Window.fold<n, m>(edit self, bank: Bank, band: Band<n>, wanted: [Int; m]) {
+inline fn Window.fold<m>(edit self, bank: Bank, band: Band, wanted: [Int; m]) {
   blocks = band.blocks
-  (outward, inward) = (rising<n>(@middle % n), falling<n>(@middle % n))
-  var left = @middle / n, right = @middle / n
-  for i in 0..bank.down.size by n {
+  (outward, inward) = (rising(@middle % lanes), falling(@middle % lanes))
+  var left = @middle / lanes, right = @middle / lanes
+  for i in 0..bank.down.size by lanes {
     (before, after) =
       (wrapped(left + blocks.size - 1, blocks.size), wrapped(right + 1, blocks.size))
     for j in 0..m {
       wave = wanted[j]
       lefts = picked(blocks[before].waves[wave], blocks[left].waves[wave], inward)
       rights = picked(blocks[right].waves[wave], blocks[after].waves[wave], outward)
-      var sums = [F32(0); n], differences = [F32(0); n]
-      for k in 0..n { sums[k] = rights[k] + lefts[k] }
-      for k in 0..n { differences[k] = rights[k] - lefts[k] }
+      var sums = [F32(0); lanes], differences = [F32(0); lanes]
+      for k in 0..lanes { sums[k] = rights[k] + lefts[k] }
+      for k in 0..lanes { differences[k] = rights[k] - lefts[k] }
       store(edit @folded[j].sums, i, sums)
       store(edit @folded[j].differences, i, differences)
     }
@@ -310,13 +291,13 @@ inline fn Window.fold<n, m>(edit self, bank: Bank, band: Band<n>, wanted: [Int; 
   }
 }
 
-inline fn Window.add_up_energies<n>(edit self, bank: Bank, band: Band<n>, start: Size) {
-  var totals = [[F32(0); n]; energies], at = start / n
-  for x in -(start % n)..bank.window() by n {
-    weights = bank.energy.weights[energy.padding + x..][..n]
+inline fn Window.add_up_energies(edit self, bank: Bank, band: Band, start: Size) {
+  var totals = [[F32(0); lanes]; energies], at = start / lanes
+  for x in -(start % lanes)..bank.window() by lanes {
+    weights = bank.energy.weights[energy.padding + x..][..lanes]
     parts = band.blocks[at].energies
     for i in 0..energies {
-      for k in 0..n { totals[i][k] = parts[i][k].mul_add(weights[k], totals[i][k]) }
+      for k in 0..lanes { totals[i][k] = parts[i][k].mul_add(weights[k], totals[i][k]) }
     }
 
     at = wrapped(at + 1, band.blocks.size)
@@ -325,22 +306,20 @@ inline fn Window.add_up_energies<n>(edit self, bank: Bank, band: Band<n>, start:
   for i in 0..energies { @energies[min_energy_slant + i] = total(totals[i]) }
 }
 
-inline fn total<n>(values: [F32; n]) -> F32 {
-  var sums = values
-  if n == 16 { sums = plus_rotated<n, 8>(sums) }
-  plus_rotated<n, 1>(plus_rotated<n, 2>(plus_rotated<n, 4>(sums)))[0]
+inline fn total(values: [F32; lanes]) -> F32 {
+  plus_rotated<1>(plus_rotated<2>(plus_rotated<4>(plus_rotated<8>(values))))[0]
 }
 
-inline fn plus_rotated<n, step>(values: [F32; n]) -> [F32; n] {
-  var sums = [F32(0); n]
-  for k in 0..n { sums[k] = values[k] + values[(k + step) % n] }
+inline fn plus_rotated<step>(values: [F32; lanes]) -> [F32; lanes] {
+  var sums = [F32(0); lanes]
+  for k in 0..lanes { sums[k] = values[k] + values[(k + step) % lanes] }
   sums
 }
 
 // One pair of waves gives both a slant and its opposite.
-inline fn Window.set_slant<n>(edit self, slant: Size, first: Size, cos: Parts<n>, sin: Parts<n>) {
-  var clockwise = [u32(0); n], counterclockwise = [u32(0); n]
-  for k in 0..n {
+inline fn Window.set_slant(edit self, slant: Size, first: Size, cos: Parts, sin: Parts) {
+  var clockwise = [u32(0); lanes], counterclockwise = [u32(0); lanes]
+  for k in 0..lanes {
     clockwise[k] = strength(cos.cos[k] - sin.sin[k], cos.sin[k] + sin.cos[k])
     counterclockwise[k] = strength(cos.cos[k] + sin.sin[k], cos.sin[k] - sin.cos[k])
   }
@@ -349,25 +328,25 @@ inline fn Window.set_slant<n>(edit self, slant: Size, first: Size, cos: Parts<n>
   store(edit @strengths[max_slant - slant], first, counterclockwise)
 }
 
-// The cosine part and the sine part of m counts, in one wave.
-data Parts<m> { cos: [F32; m], sin: [F32; m] }
+// The cosine part and the sine part of half the counts, in one wave.
+data Parts { cos: [F32; lanes], sin: [F32; lanes] }
 
-inline fn Parts.zero<m>() -> Parts<m> { Parts { cos: [F32(0); m], sin: [F32(0); m] } }
+inline fn Parts.zero() -> Parts { Parts { cos: [F32(0); lanes], sin: [F32(0); lanes] } }
 
 // Adds the i-th pair of columns, for the counts from `min_count + first` on.
-inline fn Parts.add<m>(edit self, weights: Weights, first: Size, folded: Folded, i: Size) {
-  for k in 0..m {
+inline fn Parts.add(edit self, weights: Weights, first: Size, folded: Folded, i: Size) {
+  for k in 0..lanes {
     @cos[k] = weights.cos[first + k].mul_add(folded.sums[i], @cos[k])
   }
 
-  for k in 0..m {
+  for k in 0..lanes {
     @sin[k] = weights.sin[first + k].mul_add(folded.differences[i], @sin[k])
   }
 }
 
-inline fn upright<m>(parts: Parts<m>) -> [u32; m] {
-  var found = [u32(0); m]
-  for k in 0..m { found[k] = strength(parts.cos[k], parts.sin[k]) }
+inline fn upright(parts: Parts) -> [u32; lanes] {
+  var found = [u32(0); lanes]
+  for k in 0..lanes { found[k] = strength(parts.cos[k], parts.sin[k]) }
   found
 }
 
@@ -377,12 +356,12 @@ inline fn strength(real: F32, imaginary: F32) -> u32 {
   u32(amplitude.to_int_clamped(0, 1 << 30))
 }
 
-inline fn add_scaled<n>(edit totals: [F32; n], values: [F32; n], scale: F32) {
-  for k in 0..n { totals[k] = values[k].mul_add(scale, totals[k]) }
+inline fn add_scaled(edit totals: [F32; run_size], values: [F32; run_size], scale: F32) {
+  for k in 0..run_size { totals[k] = values[k].mul_add(scale, totals[k]) }
 }
 
-inline fn store<T: Plain, n>(edit into: [T], at: Size, values: [T; n]) {
-  into[at..at + n].copy_from(values)
+inline fn store<T: Plain>(edit into: [T], at: Size, values: [T; lanes]) {
+  into[at..at + lanes].copy_from(values)
 }
 
 // Returns a place in a ring, given one that may have gone past its end.

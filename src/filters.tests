@@ -22,7 +22,7 @@ fn plain_strength(band: [u16], width: Int, start: Int, count: Int, slant: Int) -
 // Runs every filter on one window.
 fn window_at(dpi: Dpi, band: [u16], width: Size, start: Size) -> Window {
   bank = Bank.new(dpi)
-  var waves = Band.new<16>(bank), window = Window.new()
+  var waves = Band.new(bank), window = Window.new()
   for left in 0..start + bank.window() by run_size {
     var rows = List.filled(bank.ring_size(), [u16(0); run_size])
     for y in 0..bank.window() {
@@ -32,8 +32,8 @@ fn window_at(dpi: Dpi, band: [u16], width: Size, start: Size) -> Window {
     waves.add(bank, left, rows, 0, [])
   }
 
-  window.start<16>(bank, waves, start)
-  for slant in 2..=max_slant { window.add_slant<16>(bank, waves, slant) }
+  window.start(bank, waves, start)
+  for slant in 2..=max_slant { window.add_slant(bank, waves, slant) }
   window
 }
 

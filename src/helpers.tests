@@ -1,6 +1,5 @@
 // Images for the tests, which are made and turned with none of the program's own code, and short
 // ways to measure them.
-import chip { VectorWidth }
 import random
 import ./canvas { Canvas }
 import ./grid { Dpi }
@@ -14,15 +13,15 @@ pub fn file_of(image: Image) -> List<u8> {
   concat(["P5 {image.width} {image.height} 255\n", image.pixels.map(pixel => u8(pixel))])
 }
 
-pub fn measure(image: Image, dpi: Dpi, vectors: VectorWidth = :bytes64, tiles: Size = 1) -> Weave {
+pub fn measure(image: Image, dpi: Dpi, tiles: Size = 1) -> Weave {
   file = file_of(image)
-  Survey.new(pgm.layout(file, file.size), dpi).measure_all(file, vectors, tiles)
+  Survey.new(pgm.layout(file, file.size), dpi).measure_all(file, tiles)
 }
 
 pub fn canvas_of(image: Image, dpi: Dpi) -> Canvas {
   file = file_of(image)
   survey = Survey.new(pgm.layout(file, file.size), dpi)
-  canvas.of("", survey, survey.measure_all(file, :bytes64, 1), with_pictures: false)
+  canvas.of("", survey, survey.measure_all(file, 1), with_pictures: false)
 }
 
 pub fn drawn(width: Size, height: Size, gray: fn(Int, Int) -> F64) -> Image {

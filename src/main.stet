@@ -1,5 +1,4 @@
 // The command line of threadcount. Only this module reads and writes files.
-import chip { VectorWidth }
 import cli
 import cores
 import io
@@ -84,12 +83,11 @@ fn read_in_pieces<T: Owned + Copy>(
   take kept: List<T?>,
   keep: pure fn(Str, Survey, take Weave) -> T,
 ) -> List<T?> {
-  vectors = Chip.vector_width()
   (_, filled) = cores.fold(
     batch.jobs(sources.map(source => source.survey), cores.count()),
     :any_order,
     (Batch.new(), kept),
-    job => (job, read_tile(sources[job.image], job.tile, vectors) catch _ { none }),
+    job => (job, read_tile(sources[job.image], job.tile) catch _ { none }),
     (edit progress, take done) => {
       (job, some(cells)) = done else return
       from = sources[job.image]
@@ -114,9 +112,9 @@ fn open_source(position: Size, file: cli.File, dpi: Dpi) -> Source? {
 }
 
 // Returns none, or fails, if the file isn't as it was when its header was read.
-fn read_tile(source: Source, tile: Tile, vectors: VectorWidth) -> Cells? {
+fn read_tile(source: Source, tile: Tile) -> Cells? {
   file = io.open(source.path)
-  cells = source.survey.measure(tile, vectors, (at, edit bytes) => {
+  cells = source.survey.measure(tile, (at, edit bytes) => {
     if file.read_at(at, edit bytes) < bytes.size { fail file.error(:changed) }
   })
 
@@ -137,7 +135,7 @@ fn read_whole<T: Owned>(
     fail Failure.bad_input("{file.text()}: at {dpi} dpi, it's under 1.25 cm wide or high")
   }
 
-  keep(file.text(), survey, survey.measure_all(contents, Chip.vector_width(), cores.count()))
+  keep(file.text(), survey, survey.measure_all(contents, cores.count()))
 }
 
 fn print(text: Str) {

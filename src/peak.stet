@@ -1,6 +1,4 @@
 // Decides whether a window shows a clear weave, and if so, finds the filter that it excites most.
-import hint
-import cpu/simd512
 import ./filters {
   Band, Bank, Strengths, Window, counts, first_counts, flank_slant, gray_level, max_slant,
   min_count, min_energy_slant, slants,
@@ -65,15 +63,8 @@ type Verdict = clear(Filter) | unclear | needs(Slants)
 
 // Returns the peak in the band's window that starts at `left`, or none if that has no clear weave.
 // It only runs the filters that could change the answer.
-pub simd fn Judge.find<n>(
-  self,
-  bank: Bank,
-  band: Band<n>,
-  left: Size,
-  edit window: Window,
-) -> Peak? {
-  simd512.enable()
-  window.start<n>(bank, band, left)
+pub simd fn Judge.find(self, bank: Bank, band: Band, left: Size, edit window: Window) -> Peak? {
+  window.start(bank, band, left)
   first = strongest_peak<1>(window.strengths)
 
   // This is the usual case. With the slant and what's known as constants, it takes far less code.
@@ -87,15 +78,13 @@ pub simd fn Judge.find<n>(
   @find_with_more_slants(bank, band, first, edit window)
 }
 
-simd fn Judge.find_with_more_slants<n>(
+simd fn Judge.find_with_more_slants(
   self,
   bank: Bank,
-  band: Band<n>,
+  band: Band,
   first: Filter?,
   edit window: Window,
 ) -> Peak? {
-  simd512.enable()
-  hint.no_inline()
   var known = first_slants, strongest = first
   loop {
     match @verdict(window.strengths, window.energies, known, strongest) {
@@ -103,7 +92,7 @@ simd fn Judge.find_with_more_slants<n>(
       :unclear => return none
       :needs(missing) => {
         for slant in 1..=max_slant {
-          if missing & only(slant) != 0 { window.add_slant<n>(bank, band, slant) }
+          if missing & only(slant) != 0 { window.add_slant(bank, band, slant) }
         }
 
         known |= missing

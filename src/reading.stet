@@ -1,6 +1,5 @@
 // Works out the spacing and tilt of the threads from a window's peak.
 import math { pi }
-import cpu/simd512
 import ./grid { Dpi }
 import ./peak { Peak }
 
@@ -60,7 +59,6 @@ const max_rounding = 0.4999
 
 // Calls `visit` with each peak's position and its reading, which is the same as `of` gives.
 pub simd fn each_of(peaks: [Peak], dpi: Dpi, visit: fn(Size, Reading)) {
-  simd512.enable()
   window = window_micrometers(dpi)
   for first in 0..peaks.size by lanes {
     group = peaks[first..min(first + lanes, peaks.size)]

@@ -3,8 +3,6 @@
 // Only the latest rows are kept, so they stay in the processor's caches. Each square of pixels is
 // also turned on its side, and goes through the same code to find the horizontal threads. That's
 // what makes a quarter turn swap the two maps exactly.
-import chip { VectorWidth }
-import cpu/simd512
 import ./filters { Band, Bank, Run, Window, run_size }
 import ./grid { Dpi }
 import ./peak { Judge, Peak }
@@ -22,27 +20,25 @@ pub fn measure<E>(
   dpi: Dpi,
   lefts: [Size],
   tops: [Size],
-  vectors: VectorWidth,
   read: fn(Size, edit [u8]) fails E,
 ) -> Cells {
   require not lefts.is_empty(), not tops.is_empty()
 
-  match (vectors is :bytes64, layout.pixel_bytes) {
-    (true, 1) => measure_with<16, u8, E>(layout, dpi, lefts, tops, read)
-    (true, _) => measure_with<16, u16, E>(layout, dpi, lefts, tops, read)
-    (false, 1) => measure_with<8, u8, E>(layout, dpi, lefts, tops, read)
-    (false, _) => measure_with<8, u16, E>(layout, dpi, lefts, tops, read)
+  if layout.pixel_bytes == 1 {
+    measure_with<u8, E>(layout, dpi, lefts, tops, read)
+  } else {
+    measure_with<u16, E>(layout, dpi, lefts, tops, read)
   }
 }
 
-fn measure_with<n, P: Pixel + Plain, E>(
+fn measure_with<P: Pixel + Plain, E>(
   layout: Layout,
   dpi: Dpi,
   lefts: [Size],
   tops: [Size],
   read: fn(Size, edit [u8]) fails E,
 ) -> Cells {
-  var scanner = Scanner<n, P>.new(dpi, lefts, tops)
+  var scanner = Scanner<P>.new(dpi, lefts, tops)
   (width, height) = (scanner.extent(lefts), scanner.extent(tops))
   (row_bytes, wanted_bytes) = (layout.width * P.size(), width * P.size())
 
@@ -88,16 +84,20 @@ fn Found.drain(edit self, dpi: Dpi, visit: fn(Size, Reading)) {
 }
 
 // Places are counted from the first window's top left corner.
-type Scanner<n, P> {
+type Scanner<P> {
   dpi: Dpi,
   bank: Bank,
   judge: Judge,
   lefts: List<Size>,
   tops: List<Size>,
-  strips: List<List<Run<P>>>,   // For each run of columns, a ring of the latest rows.
-  turned: List<Run<u16>>,       // For the latest run of rows, a ring of the latest columns.
-  row_bands: List<Band<n>>,     // A run of rows can complete two rows of windows.
-  column_bands: List<Band<n>>,  // One for each column of windows, to find horizontal threads.
+
+  // For each run of columns, a ring of the latest rows. As separate lists, they're the same size in
+  // every tile, so their memory is used again.
+  strips: List<List<Run<P>>>,
+
+  turned: List<Run<u16>>,    // For the latest run of rows, a ring of the latest columns.
+  row_bands: List<Band>,     // A run of rows can complete two rows of windows.
+  column_bands: List<Band>,  // One for each column of windows, to find horizontal threads.
   window: Window,
   vertical: Found = Found {},
   horizontal: Found = Found {},
@@ -105,7 +105,7 @@ type Scanner<n, P> {
   cells: Cells,
 }
 
-fn Scanner.new<n, P: Pixel + Plain>(dpi: Dpi, lefts: [Size], tops: [Size]) -> Scanner<n, P> {
+fn Scanner.new<P: Pixel + Plain>(dpi: Dpi, lefts: [Size], tops: [Size]) -> Scanner<P> {
   bank = Bank.new(dpi)
   strip_count = (lefts[lefts.size - 1] - lefts[0] + bank.window()).ceil_div(run_size)
   unclear = List.filled<Reading?>(lefts.size * tops.size, none)
@@ -115,8 +115,8 @@ fn Scanner.new<n, P: Pixel + Plain>(dpi: Dpi, lefts: [Size], tops: [Size]) -> Sc
     tops: tops.map(top => top - tops[0]),
     strips: List.filled(strip_count, List.filled(bank.ring_size(), [P.black(); run_size])),
     turned: List.filled(bank.ring_size(), [u16(0); run_size]),
-    row_bands: List.filled(2, Band.new<n>(bank)),
-    column_bands: List.filled(lefts.size, Band.new<n>(bank)),
+    row_bands: List.filled(2, Band.new(bank)),
+    column_bands: List.filled(lefts.size, Band.new(bank)),
     window: Window.new(),
     judge: Judge.new(bank),
     cells: Cells { vertical: unclear, horizontal: unclear },
@@ -125,20 +125,19 @@ fn Scanner.new<n, P: Pixel + Plain>(dpi: Dpi, lefts: [Size], tops: [Size]) -> Sc
 }
 
 // Returns how many pixels the windows cover.
-fn Scanner.extent<n, P>(self, starts: [Size]) -> Size {
+fn Scanner.extent<P>(self, starts: [Size]) -> Size {
   starts[starts.size - 1] - starts[0] + @bank.window()
 }
 
 // Returns how many of the windows are complete, once a run has been added at `at`.
-fn Scanner.complete<n, P>(self, starts: [Size], known: Size, at: Size) -> Size {
+fn Scanner.complete<P>(self, starts: [Size], known: Size, at: Size) -> Size {
   var count = known
   while count < starts.size and starts[count] + @bank.window() <= at + run_size { count += 1 }
   count
 }
 
 // Stores the block's pixels, and measures the windows that it completes.
-simd fn Scanner.add<n, P: Pixel + Plain>(edit self, block: Block) {
-  simd512.enable()
+simd fn Scanner.add<P: Pixel + Plain>(edit self, block: Block) {
   (first_row, ring_size) = (@rows_done, @turned.size)
   @rows_done = @complete(@tops, first_row, block.top)
   var columns_done: Size = 0
@@ -153,7 +152,7 @@ simd fn Scanner.add<n, P: Pixel + Plain>(edit self, block: Block) {
       edit band = @row_bands[row - first_row]
       band.add(@bank, x, ring, @tops[row] % ring_size, next)
       for column in first_column..columns_done {
-        found = @judge.find<n>(@bank, band, @lefts[column], edit @window)
+        found = @judge.find(@bank, band, @lefts[column], edit @window)
         @vertical.add(row * @lefts.size + column, found)
       }
     }
@@ -162,7 +161,7 @@ simd fn Scanner.add<n, P: Pixel + Plain>(edit self, block: Block) {
       edit band = @column_bands[column]
       band.add(@bank, block.top, @turned, @lefts[column] % ring_size, [])
       for row in first_row..@rows_done {
-        found = @judge.find<n>(@bank, band, @tops[row], edit @window)
+        found = @judge.find(@bank, band, @tops[row], edit @window)
         @horizontal.add(row * @lefts.size + column, found)
       }
     }
@@ -181,7 +180,6 @@ simd fn unpack<P: Pixel + Plain>(
 ) {
   require rows.size == run_size, columns.size == run_size
 
-  simd512.enable()
   var at = x * P.size()
   for edit run in rows {
     bytes = block.bytes[at..at + run_size * P.size()]

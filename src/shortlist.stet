@@ -1,5 +1,4 @@
 // Rules out nearly all the offsets of two profiles at once, so that few need a closer look.
-import cpu/simd512
 import ./alignment { max_stretch_percent, min_correlation }
 import ./profile { Profile }
 
@@ -10,8 +9,6 @@ const sure_correlation = min_correlation - 0.001
 
 // Returns, in order, each offset that could be a match by its overlap, counts and correlation.
 pub simd fn offsets(first: Profile, second: Profile, min_overlap: Size) -> List<Int> {
-  simd512.enable()
-
   // The second profile is reversed, so that the next offset is in the next lane. It has 0 wherever
   // it isn't clear, and beyond both its ends.
   var spacings = List.filled(second.size + 2 * lanes, 0.0), marks = copy spacings

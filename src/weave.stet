@@ -1,5 +1,4 @@
 // Maps the spacing and tilt of an image's threads.
-import chip { VectorWidth }
 import parallel
 import ./grid { Dpi }
 import ./reading { Reading }
@@ -62,21 +61,16 @@ pub fn Survey.tiles(self, cores: Size) -> List<Tile> {
 }
 
 // `read` fills its bytes from a place in the file.
-pub fn Survey.measure<E>(
-  self,
-  tile: Tile,
-  vectors: VectorWidth,
-  read: fn(Size, edit [u8]) fails E,
-) -> Cells {
+pub fn Survey.measure<E>(self, tile: Tile, read: fn(Size, edit [u8]) fails E) -> Cells {
   (lefts, tops) = (@lefts[tile.left..][..tile.columns], @tops[tile.top..][..tile.rows])
-  scan.measure(@layout, @dpi, lefts, tops, vectors, read)
+  scan.measure(@layout, @dpi, lefts, tops, read)
 }
 
 // Measures a file that's in memory.
-pub fn Survey.measure_all(self, file: [u8], vectors: VectorWidth, cores: Size) -> Weave {
+pub fn Survey.measure_all(self, file: [u8], cores: Size) -> Weave {
   tiles = @tiles(cores)
   measured = parallel.map(tiles, tile => {
-    @measure(tile, vectors, (at, edit bytes) => bytes.copy_from(file[at..at + bytes.size]))
+    @measure(tile, (at, edit bytes) => bytes.copy_from(file[at..at + bytes.size]))
   })
 
   var weave = @blank_weave()

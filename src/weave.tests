@@ -146,8 +146,8 @@ fn tricky_image(seed: Int, dpi: Dpi, width: Size, height: Size) -> Image {
 
 fn expect_plain_answers(image: Image, dpi: Dpi) {
   expected = plain.measure(image, dpi)
-  expect measure(image, dpi, :bytes64) == expected
-  expect measure(image, dpi, :bytes32, tiles: 3) == expected
+  expect measure(image, dpi) == expected
+  expect measure(image, dpi, tiles: 3) == expected
 }
 
 test "every cell is the plain version's" (seed: Int, dpi: LowDpi, wider: Extra, taller: Extra) {
