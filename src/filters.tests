@@ -129,7 +129,7 @@ test "a slant's energy limits its strengths" (seed: Int, dpi: LowDpi, before: Ex
 }
 
 test "the limit is close for stripes, at any resolution" {
-  dpi = each(200, 300, 600, 2400)
+  dpi = each(200, 300, 600, 1600, 2400)  // At 1600, the lag is exactly one block.
   window = grid.window_size(dpi)
   band = List.filled_by(window * window, i => {
     cycles = F64(14 * (i % window) + 4 * (i / window)) / F64(window)

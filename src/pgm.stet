@@ -18,7 +18,9 @@ const digit = ascii_set("0123456789")
 const line_end = ascii_set("\r\n")
 
 // The pixels go row by row from the top left, and begin `start` bytes into the file.
-pub data Layout { width: Size, height: Size, pixel_bytes: Size, start: Size }
+pub data Layout { width: Size, height: Size, pixel_bytes: PixelBytes, start: Size }
+
+pub type PixelBytes = Int where 1 <= it <= 2
 
 // Reads the header, from the first bytes of a file or from all of it.
 pub fn layout(header: [u8], file_size: Size) -> Layout fails Damaged {

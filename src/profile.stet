@@ -16,7 +16,7 @@ const nearby_points = 3 * cells_per_cm
 pub fn of(straight: ThreadMap) -> Profile {
   var thread = List.filled<Reading?>(straight.rows, none)
   without_misreadings(List.filled_by(straight.columns, column => {
-    for row, edit cell in thread { cell = straight.cells[row * straight.columns + column] }
+    for row, edit cell in thread { cell = straight.at(column, row) }
     point_for(thread)
   }))
 }
@@ -52,9 +52,9 @@ pub fn straightened(map: ThreadMap, threads: Direction, typical: Reading?) -> Th
     edit line = cells[row * columns..][..columns]
     for column in max(drift, 0)..min(drift + columns, columns) {
       line[column - drift] = if is_turned {
-        map.cells[column * rows + row].map(Reading.reflected)
+        map.at(row, column).map(Reading.reflected)
       } else {
-        map.cells[row * columns + column]
+        map.at(column, row)
       }
     }
   }

@@ -68,6 +68,8 @@ pub fn Survey.measure<E>(self, tile: Tile, read: fn(Size, edit [u8]) fails E) ->
 
 // Measures a file that's in memory.
 pub fn Survey.measure_all(self, file: [u8], cores: Size) -> Weave {
+  require file.size == @layout.start + @layout.width * @layout.height * @layout.pixel_bytes
+
   tiles = @tiles(cores)
   measured = parallel.map(tiles, tile => {
     @measure(tile, (at, edit bytes) => bytes.copy_from(file[at..at + bytes.size]))
