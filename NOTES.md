@@ -22,3 +22,5 @@
 - A pair of images is listed once for each direction and flip in which it matches, at the offset with the best score. "Reversed" doesn't say whether the cloth was turned or flipped over.
 - A chart's bars end about 5% from the mean, and a picture's colors end 6% or 3° from the median. Each cell is 4 pixels square.
 - `--out` replaces files of the same names and removes none, so an earlier run's `match-N.png` may remain. `samples` never replaces a file.
+- `--out` saves several files at once, so if one can't be saved, any of the others may have been.
+- An image that changes while it's being read is read again. If several images are bad, the first is the one that's named.
