@@ -1,4 +1,9 @@
 // Slides one profile along another, to find where their bands line up.
+part proofs/alignment
+
+import ./match_rules {
+  both_have_bands, clear_in_both, firsts, has_real_bands, is_even, least, most, seconds,
+}
 import ./profile { Point, Profile }
 import ./shortlist
 import ./similarity
@@ -30,6 +35,9 @@ pub fn best(first: Profile, second: Profile, demands: Demands) -> Alignment? {
       and found.overlap >= demands.min_overlap
   }
 
+  // Both have real bands inside the overlap.
+  claim if result is some(found) { both_have_bands(clear_in_both(first, second, found.offset)) }
+
   // An even canvas matches nothing.
   claim if is_even(first) or is_even(second) { result is none }
 
@@ -46,6 +54,13 @@ pub fn best(first: Profile, second: Profile, demands: Demands) -> Alignment? {
 }
 
 fn match_at(first: Profile, second: Profile, offset: Int, demands: Demands) -> Alignment? {
+  claim if result is some(found) {
+    pairs = clear_in_both(first, second, offset)
+    found.offset == offset
+      and found.overlap == pairs.size >= demands.min_overlap
+      and both_have_bands(pairs)
+  }
+
   claim if is_even(first) or is_even(second) { result is none }
 
   shared = overlap(first, second, offset)
@@ -63,8 +78,8 @@ fn match_at(first: Profile, second: Profile, offset: Int, demands: Demands) -> A
 }
 
 fn overlap(first: Profile, second: Profile, offset: Int) -> Overlap {
-  claim result.first == clear_in_both(first, second, offset).map(pair => pair.0)
-  claim result.second == clear_in_both(first, second, offset).map(pair => pair.1)
+  claim result.first == firsts(clear_in_both(first, second, offset))
+  claim result.second == seconds(clear_in_both(first, second, offset))
   claim every point in result.first { first.has(point) }
   claim every point in result.second { second.has(point) }
 
@@ -90,34 +105,12 @@ fn has_same_count(shared: Overlap) -> Bool {
 pub fn has_bands(points: [Point]) -> Bool {
   require not points.is_empty()
 
-  claim if result {
-    any loose in points {
-      any tight in points { 100 * loose.spacing >= 101 * tight.spacing }
-    }
-  }
+  claim result == has_real_bands(points)
 
   fifth = points.size / 5
-  loose = points.sorted_by(point => point.spacing - point.margin)[points.size - 1 - fifth]
-  tight = points.sorted_by(point => point.spacing + point.margin)[fifth]
+  by_least = points.sorted_by(point => point.spacing - point.margin)
+  by_most = points.sorted_by(point => point.spacing + point.margin)
+  (loose, tight) = (by_least[points.size - 1 - fifth], by_most[fifth])
+  proof fifths_decide_bands(points, by_least, by_most)
   100 * (loose.spacing - loose.margin) >= 101 * (tight.spacing + tight.margin)
-}
-
-// The points that lie side by side, wherever both are clear.
-spec fn clear_in_both(first: [Point?], second: [Point?], offset: Int) -> [(Point, Point)] {
-  last = first.last() else return []
-  before = clear_in_both(first[..first.size - 1], second, offset)
-  if last is some(a) and second.get(first.size - 1 - offset) is some(some(b)) {
-    before + [(a, b)]
-  } else {
-    before
-  }
-}
-
-// No clear point's spacing is as much as 1% above another's.
-pub spec fn is_even(profile: [Point?]) -> Bool {
-  every a in profile {
-    every b in profile {
-      if a is some(loose) and b is some(tight) { 100 * loose.spacing < 101 * tight.spacing }
-    }
-  }
 }

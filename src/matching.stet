@@ -1,7 +1,8 @@
 // Compares canvases in every way that they could have lain on a roll.
 import parallel
-import ./alignment { Alignment, Demands, is_even }
+import ./alignment { Alignment, Demands }
 import ./canvas { Canvas }
+import ./match_rules { is_even }
 import ./profile { Profile }
 import ./weave { Direction }
 

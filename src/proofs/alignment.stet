@@ -1,0 +1,48 @@
+part of alignment
+
+// Of all the points that could show bands, the best two are a fifth of the way in from each end.
+proof fn fifths_decide_bands(points: [Point], by_least: [Point], by_most: [Point]) {
+  require points.size > 0, is_permutation(by_least, points), is_permutation(by_most, points)
+  require rises(by_least, least), rises(by_most, most)
+
+  spec fifth = points.size / 5
+  spec loose = by_least[points.size - 1 - fifth]
+  spec tight = by_most[fifth]
+  claim has_real_bands(points) == (100 * least(loose) >= 101 * most(tight))
+
+  prove points.has(loose) and points.has(tight)
+  count_from(by_least, points.size - 1 - fifth, least(loose))
+  count_up_to(by_most, fifth, most(tight))
+  prove points.count(point => least(point) >= least(loose)) > fifth
+  prove points.count(point => most(point) <= most(tight)) > fifth
+  prove every other in points {
+    if points.count(point => least(point) >= least(other)) > fifth { least(other) <= least(loose) }
+  } by {
+    count_from(by_least, points.size - 1 - fifth, least(other))
+  }
+
+  prove every other in points {
+    if points.count(point => most(point) <= most(other)) > fifth { most(other) >= most(tight) }
+  } by {
+    count_up_to(by_most, fifth, most(other))
+  }
+}
+
+spec fn rises(points: [Point], key: fn(Point) -> Int) -> Bool {
+  every j in 0..points.size {
+    every i in 0..j { key(points[i]) <= key(points[j]) }
+  }
+}
+
+proof fn count_from(sorted: [Point], at: Int, limit: Int) {
+  require 0 <= at < sorted.size, rises(sorted, least)
+
+  claim (sorted.count(point => least(point) >= limit) >= sorted.size - at)
+    == (least(sorted[at]) >= limit)
+}
+
+proof fn count_up_to(sorted: [Point], at: Int, limit: Int) {
+  require 0 <= at < sorted.size, rises(sorted, most)
+
+  claim (sorted.count(point => most(point) <= limit) > at) == (most(sorted[at]) <= limit)
+}
