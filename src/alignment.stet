@@ -2,7 +2,8 @@
 part proofs/alignment
 
 import ./match_rules {
-  both_have_bands, clear_in_both, firsts, has_real_bands, is_even, least, most, seconds,
+  are_alike, clear_in_both, firsts, has_one_count, has_real_bands, is_even, least, most, pearson,
+  score_of, seconds, spacings, totals,
 }
 import ./profile { Point, Profile }
 import ./shortlist
@@ -27,61 +28,69 @@ pub const min_correlation = 0.7
 // Pieces of one roll have the same threads, though stretching can change their spacing by up to 5%.
 pub const max_stretch_percent = 105
 
+// It meets every rule for a match, judged only where both have a clear weave, and reports the true
+// overlap, correlation and score.
+pub spec fn is_match(first: Profile, second: Profile, found: Alignment, demands: Demands) -> Bool {
+  pairs = clear_in_both(first, second, found.offset)
+  are_alike(pairs, demands.min_overlap)
+    and found.overlap == pairs.size
+    and found.correlation == pearson(totals(pairs))
+    and found.score == score_of(pairs) >= demands.min_score
+}
+
 // Returns the match with the highest score, or none if the profiles don't match at any offset.
 pub fn best(first: Profile, second: Profile, demands: Demands) -> Alignment? {
-  // The overlap is long enough, and only counts places where both canvases have a clear weave.
-  claim if result is some(found) {
-    found.overlap == clear_in_both(first, second, found.offset).size
-      and found.overlap >= demands.min_overlap
-  }
-
-  // Both have real bands inside the overlap.
-  claim if result is some(found) { both_have_bands(clear_in_both(first, second, found.offset)) }
+  claim if result is some(found) { is_match(first, second, found, demands) }
 
   // An even canvas matches nothing.
   claim if is_even(first) or is_even(second) { result is none }
 
   var found: Alignment? = none
   for offset in shortlist.offsets(first, second, demands.min_overlap) {
-    invariant if is_even(first) or is_even(second) { found is none }
+    invariant if found is some(leader) { is_match(first, second, leader, demands) }
 
     candidate = match_at(first, second, offset, demands) else continue
     if found is some(leader) and leader.score >= candidate.score { continue }
     found = candidate
   }
 
+  proof if found is some(leader) { even_cloth_is_unlike(first, second, leader.offset) }
   found
 }
 
 fn match_at(first: Profile, second: Profile, offset: Int, demands: Demands) -> Alignment? {
+  spec pairs = clear_in_both(first, second, offset)
   claim if result is some(found) {
-    pairs = clear_in_both(first, second, offset)
-    found.offset == offset
-      and found.overlap == pairs.size >= demands.min_overlap
-      and both_have_bands(pairs)
+    found.offset == offset and is_match(first, second, found, demands)
   }
 
-  claim if is_even(first) or is_even(second) { result is none }
+  claim if result is none and are_alike(pairs, demands.min_overlap) {
+    not (score_of(pairs) >= demands.min_score)
+  }
 
   shared = overlap(first, second, offset)
+  prove spacings(shared.first).sum() == totals(pairs).a
+    and spacings(shared.second).sum() == totals(pairs).b
   if shared.first.size < demands.min_overlap or not has_same_count(shared) { return none }
 
   a = shared.first.map(point => point.spacing)
   b = shared.second.map(point => point.spacing)
+  prove a == spacings(firsts(pairs)) and b == spacings(seconds(pairs))
+  prove similarity.totals_of(a, b) == totals(pairs) by { sums_of_pairs(pairs) }
   correlation = try similarity.correlation(a, b)
+  prove identical(correlation, pearson(totals(pairs))) and not correlation.is_nan()
   if correlation < min_correlation { return none }
   if not has_bands(shared.first) or not has_bands(shared.second) { return none }
 
   score = similarity.score(a, b, correlation)
-  if score < demands.min_score { return none }
+  prove identical(score, score_of(pairs))
+  if not (score >= demands.min_score) { return none }
   Alignment { offset, overlap: shared.first.size, correlation, score }
 }
 
 fn overlap(first: Profile, second: Profile, offset: Int) -> Overlap {
   claim result.first == firsts(clear_in_both(first, second, offset))
   claim result.second == seconds(clear_in_both(first, second, offset))
-  claim every point in result.first { first.has(point) }
-  claim every point in result.second { second.has(point) }
 
   var shared = Overlap { first: [], second: [] }
   for i, point in first {

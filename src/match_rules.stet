@@ -1,10 +1,13 @@
-// What a match is, in README.md's numbers. Claims use these, and they share no code or constants
-// with the search that they judge.
+// What a match is, in README.md's numbers. Claims use these, which share no constants with the
+// search that they judge.
 import ./profile { Point }
+import ./reading { Spacing }
+import ./similarity
 
 // The points that lie side by side, wherever both are clear.
 pub spec fn clear_in_both(first: [Point?], second: [Point?], offset: Int) -> [(Point, Point)] {
   claim result.size <= first.size
+  claim every pair in result { first.has(pair.0) and second.has(pair.1) }
 
   last = first.last() else return []
   before = clear_in_both(first[..first.size - 1], second, offset)
@@ -27,12 +30,61 @@ pub spec fn is_even(profile: [Point?]) -> Bool {
   }
 }
 
-pub spec fn both_have_bands(pairs: [(Point, Point)]) -> Bool {
-  has_real_bands(firsts(pairs)) and has_real_bands(seconds(pairs))
+// All that a match needs, apart from its score.
+pub spec fn are_alike(pairs: [(Point, Point)], min_overlap: Int) -> Bool {
+  pairs.size >= min_overlap
+    and has_one_count(totals(pairs))
+    and pearson(totals(pairs)) >= 0.7
+    and has_real_bands(firsts(pairs))
+    and has_real_bands(seconds(pairs))
+}
+
+// The formula for a score is only tested, so this is the one rule that calls the search's code.
+pub spec fn score_of(pairs: [(Point, Point)]) -> F64 {
+  require pairs.size <= 1 << 48
+
+  similarity.score(spacings(firsts(pairs)), spacings(seconds(pairs)), pearson(totals(pairs)))
+}
+
+pub spec fn spacings(points: [Point]) -> [Spacing] { points.map(point => point.spacing) }
+
+// Exact sums over some pairs, with a for the first one's spacing and b for the second's.
+pub spec data Totals { n: Int, a: Int, b: Int, aa: Int, ab: Int, bb: Int }
+
+pub spec fn totals(pairs: [(Point, Point)]) -> Totals {
+  Totals {
+    n: pairs.size,
+    a: pairs.sum(pair => pair.0.spacing),
+    b: pairs.sum(pair => pair.1.spacing),
+    aa: pairs.sum(pair => pair.0.spacing * pair.0.spacing),
+    ab: pairs.sum(pair => pair.0.spacing * pair.1.spacing),
+    bb: pairs.sum(pair => pair.1.spacing * pair.1.spacing),
+  }
+}
+
+// The mean spacings are within 5% of each other.
+pub spec fn has_one_count(sums: Totals) -> Bool {
+  100 * sums.a <= 105 * sums.b and 100 * sums.b <= 105 * sums.a
+}
+
+// Pearson's correlation. It's NaN if either side is constant.
+pub spec fn pearson(sums: Totals) -> F64 {
+  opaque
+
+  spread_a = float(sums.n * sums.aa - sums.a * sums.a)
+  spread_b = float(sums.n * sums.bb - sums.b * sums.b)
+  float(sums.n * sums.ab - sums.a * sums.b) / (spread_a * spread_b).sqrt()
+}
+
+// A list's sums always fit in an i128.
+pub spec fn float(n: Int) -> F64 {
+  if -(1 << 127) <= n < 1 << 127 { F64(i128(n)) } else { F64.nan() }
 }
 
 // Over a fifth of the points are surely 1% looser than another fifth, whatever their noise.
 pub spec fn has_real_bands(points: [Point]) -> Bool {
+  opaque
+
   any loose in points {
     any tight in points {
       100 * least(loose) >= 101 * most(tight)

@@ -8,6 +8,18 @@ test "correlations worked by hand" {
   expect correlation([1, 2, 3], [5, 5, 5]) is none
 }
 
+test "a correlation is the cosine between the runs, once they're centered" (
+  pairs: List<(Spacing, Spacing)>,
+) {
+  (first, second) = (pairs.map(pair => pair.0), pairs.map(pair => pair.1))
+  (a, b) = (centered(first), centered(second))
+  spread = (math.dot(a, a) * math.dot(b, b)).sqrt()
+  match correlation(first, second) {
+    some(found) => expect found.is_near(math.dot(a, b) / spread, 1e-12)
+    none => expect spread == 0.0
+  }
+}
+
 // Each value lasts for `band` points.
 fn banded(size: Size, band: Int) -> List<Spacing> {
   List.filled_by(size, i => {
