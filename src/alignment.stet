@@ -42,11 +42,27 @@ pub spec fn is_match(first: Profile, second: Profile, found: Alignment, demands:
 pub fn best(first: Profile, second: Profile, demands: Demands) -> Alignment? {
   claim if result is some(found) { is_match(first, second, found, demands) }
 
+  // If any offset matches, then a match is found, and none has a higher score.
+  claim every offset: Int {
+    pairs = clear_in_both(first, second, offset)
+    if are_alike(pairs, demands.min_overlap) and score_of(pairs) >= demands.min_score {
+      result is some(found) and found.score >= score_of(pairs)
+    }
+  }
+
   // An even canvas matches nothing.
   claim if is_even(first) or is_even(second) { result is none }
 
   var found: Alignment? = none
-  for offset in shortlist.offsets(first, second, demands.min_overlap) {
+  offsets = shortlist.offsets(first, second, demands.min_overlap)
+  for done, offset in offsets {
+    invariant every tried in offsets[..done] {
+      pairs = clear_in_both(first, second, tried)
+      if are_alike(pairs, demands.min_overlap) and score_of(pairs) >= demands.min_score {
+        found is some(leader) and leader.score >= score_of(pairs)
+      }
+    }
+
     invariant if found is some(leader) { is_match(first, second, leader, demands) }
 
     candidate = match_at(first, second, offset, demands) else continue

@@ -127,3 +127,30 @@ test "the shortlist has every offset that matches" (seed: Int, sizes: [Length; 2
 
   expect best(first, second, demands) == plain_best(first, second, demands)
 }
+
+type PaintingLength = Int where 200 <= it <= 800
+
+// The second piece is partly the first's roll and partly noise, so its correlation is near the
+// limit.
+test "the best match of whole paintings is the one that trying every offset finds" (
+  seed: Int,
+  sizes: [PaintingLength; 2],
+) {
+  var rng = random.new(seed), first = roll(seed, 800, 800 + sizes[0])
+  (start, noise) = (800 + rng.between(60 - sizes[1], sizes[0] - 60), rng.below(45))
+  var second = roll(seed, start, start + sizes[1]).map(point => {
+    point.map(clear => Point { spacing: clear.spacing + rng.between(-noise, noise) })
+  })
+
+  first[rng.below(sizes[0] - 15)..][..15].fill(none)
+  second[rng.below(sizes[1] - 15)..][..15].fill(none)
+  expect best(first, second, any_score) == plain_best(first, second, any_score)
+}
+
+test "the longest profiles of the widest spacings are still matched" {
+  size = each(100_000, 100_001)  // The second is too long for the shortlist's sums.
+  long = List.filled_by<Point?>(size, i => Point { spacing: if i % 7 < 3 { 9800 } else { 10_000 } })
+  listed = shortlist.offsets(long, long, size - 7)
+  expect listed.has(-7) and listed.has(0) and listed.has(7)
+  expect listed.has(1) == (size > 100_000)
+}
