@@ -171,6 +171,11 @@ fn map(file: cli.File, options: MapOptions) {
 }
 
 fn compare(files: [cli.File], options: CompareOptions) {
+  // The matches are judged by the user's own limits. A profile has four points to the centimeter.
+  claim before report.comparison(_, _, limits) {
+    limits.min_overlap == 4 * options.min_overlap and identical(limits.min_score, options.min_score)
+  }
+
   if options.dpi.size != 1 and options.dpi.size != files.size {
     fail Failure.bad_input("give --dpi once, or once for each of the {files.size} images")
   }

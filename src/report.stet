@@ -27,6 +27,9 @@ pub fn map(canvas: Canvas) -> Text {
 }
 
 pub fn comparison(canvases: [Canvas], matches: [Match], demands: Demands) -> Text {
+  // Whatever is reported is a true match, and no match is left out.
+  proved require matching.are_the_matches(matches, canvases, demands)
+
   var counts: List<List<Text>> = [["image"] + count_headings]
   for canvas in canvases {
     counts.push([canvas.name] + count_row(canvas, :vertical))
