@@ -1,6 +1,6 @@
 // Reduces a map to a profile, which has one spacing for each 2.5 mm across the threads.
 import ./grid { cells_per_cm }
-import ./median
+import ./median { is_median }
 import ./reading { Margin, Reading, Spacing }
 import ./weave { Direction, ThreadMap }
 
@@ -14,11 +14,19 @@ const nearby_points = 3 * cells_per_cm
 
 // Takes a map that's been straightened.
 pub fn of(straight: ThreadMap) -> Profile {
-  var thread = List.filled<Reading?>(straight.rows, none)
-  without_misreadings(List.filled_by(straight.columns, column => {
+  claim is_profile_of(result, straight)
+
+  var thread = List.filled<Reading?>(straight.rows, none), points = List<Point?>()
+  for column in 0..straight.columns {
+    invariant thread.size == straight.rows and points.size == column
+    invariant every i in 0..column { is_point_for(points[i], column_of(straight, i)) }
+
     for row, edit cell in thread { cell = straight.at(column, row) }
-    point_for(thread)
-  }))
+    prove thread == column_of(straight, column)
+    points.push(point_for(thread))
+  }
+
+  without_misreadings(points)
 }
 
 pub fn spacings(profile: Profile) -> List<Spacing?> { profile.map(point => point?.spacing) }
@@ -26,10 +34,20 @@ pub fn spacings(profile: Profile) -> List<Spacing?> { profile.map(point => point
 // A few odd threads can be misread along their whole length, as twice or half as many. One such
 // point would outweigh all the real bands, so one that's 20% off its surroundings is left out.
 fn without_misreadings(profile: Profile) -> Profile {
+  claim only_lacks_misreadings(result, profile)
+
   List.filled_by(profile.size, i => {
     point = try profile[i]
     nearby = profile[max(i - nearby_points, 0)..min(i + nearby_points + 1, profile.size)]
-    usual = median.of(nearby.filter_map(other => other.map(clear => i16(clear.spacing))))
+    others = nearby.filter_map(other => other.map(found => i16(found.spacing)))
+    usual = median.of(others)
+    proof median.lies_between(others, usual)
+    prove every spacing in others {
+      any j in max(i - 12, 0)..min(i + 13, profile.size) {
+        profile[j] is some(other) and other.spacing == spacing
+      }
+    }
+
     if 5 * (point.spacing - usual).abs() > usual { none } else { some(point) }
   })
 }
@@ -63,6 +81,8 @@ pub fn straightened(map: ThreadMap, threads: Direction, typical: Reading?) -> Th
 }
 
 fn point_for(cells: [Reading?]) -> Point? {
+  claim is_point_for(result, cells)
+
   if not has_clear_run(cells) { return none }
   spacings = clear_values(cells, reading => reading.spacing)
 
@@ -76,9 +96,16 @@ fn point_for(cells: [Reading?]) -> Point? {
 
 // Paint or wood grain can look like threads in a cell or two, but seldom for a whole centimeter.
 fn has_clear_run(cells: [Reading?]) -> Bool {
+  claim result == has_four_in_a_row(cells)
+
   var run = 0
-  for cell in cells {
+  for done, cell in cells {
+    invariant 0 <= run < 4 and run <= done and every i in done - run..done { cells[i] is not none }
+    invariant run == done or cells[done - run - 1] is none
+    invariant every start in 0..done - 3 { not is_run(cells, start) }
+
     run = if cell is none { 0 } else { run + 1 }
+    prove if run == 4 { is_run(cells, done - 3) }
     if run == cells_per_cm { return true }
   }
 
@@ -87,6 +114,8 @@ fn has_clear_run(cells: [Reading?]) -> Bool {
 
 // Returns the median spacing and tilt of the clear cells, or none if there aren't any.
 pub fn typical(map: ThreadMap) -> Reading? {
+  claim is_typical(result, map)
+
   spacing = try typical_value(map, reading => reading.spacing)
   Reading { spacing, tilt: try typical_value(map, reading => reading.tilt) }
 }
@@ -97,12 +126,78 @@ pub fn typical_value(map: ThreadMap, value: fn(Reading) -> i16) -> i16? {
 }
 
 fn clear_values(cells: [Reading?], value: fn(Reading) -> i16) -> List<i16> {
+  claim result == clear(cells).map(value)
+
   var values = List.filled(cells.size, i16(0)), count: Size = 0
-  for cell in cells {
+  for done, cell in cells {
+    invariant values.size == cells.size
+      and count <= done
+      and values[..count] == clear(cells[..done]).map(value)
+
     values[count] = value(cell else continue)
     count += 1
   }
 
   values.truncate(count)
   values
+}
+
+// Each point comes from the clear cells in its column, and is only left out if it's misread.
+pub spec fn is_profile_of(profile: [Point?], straight: ThreadMap) -> Bool {
+  any points: Profile {
+    points.size == straight.columns
+      and (every i in 0..points.size { is_point_for(points[i], column_of(straight, i)) })
+      and only_lacks_misreadings(profile, points)
+  }
+}
+
+pub spec fn column_of(map: ThreadMap, column: Int) -> [Reading?] {
+  require 0 <= column < map.columns
+
+  range_list(0, map.rows).map(row => map.cell(column, row))
+}
+
+// There's a point if four cells in a row are clear. Then it depends on nothing but the clear cells.
+pub spec fn is_point_for(point: Point?, cells: [Reading?]) -> Bool {
+  found = point else return not has_four_in_a_row(cells)
+  readings = clear(cells)
+  has_four_in_a_row(cells)
+    and is_median(readings.map(reading => reading.spacing), found.spacing)
+    and any margin: Int {
+      is_median(readings.map(reading => reading.margin), margin)
+        and readings.size >= 4
+        and found.margin == margin.ceil_div((readings.size / 4).isqrt())
+    }
+}
+
+pub spec fn is_typical(typical: Reading?, map: ThreadMap) -> Bool {
+  readings = clear(map.cells)
+  found = typical else return readings.is_empty()
+  is_median(readings.map(reading => reading.spacing), found.spacing)
+    and is_median(readings.map(reading => reading.tilt), found.tilt)
+}
+
+pub spec fn clear(cells: [Reading?]) -> [Reading] { cells.filter_map(cell => cell) }
+
+spec fn has_four_in_a_row(cells: [Reading?]) -> Bool {
+  any start in 0..cells.size - 3 { is_run(cells, start) }
+}
+
+spec fn is_run(cells: [Reading?], start: Int) -> Bool {
+  every i in start..start + 4 { cells.get(i) is some(some(_)) }
+}
+
+// A point is only dropped if it's over 20% from another that's within 3 cm.
+spec fn only_lacks_misreadings(kept: [Point?], points: [Point?]) -> Bool {
+  kept.size == points.size and every i in 0..points.size {
+    kept[i] == points[i] or (kept[i] is none and is_far_from_a_neighbor(points, i))
+  }
+}
+
+spec fn is_far_from_a_neighbor(points: [Point?], i: Int) -> Bool {
+  any j in max(i - 12, 0)..min(i + 13, points.size) {
+    points.get(i) is some(some(point))
+      and points[j] is some(other)
+      and 5 * (point.spacing - other.spacing).abs() > other.spacing
+  }
 }

@@ -110,3 +110,12 @@ pub fn ThreadMap.at(self, column: Size, row: Size) -> Reading? {
 
   @cells[row * @columns + column]
 }
+
+// There's no clear weave beyond the edges.
+pub spec fn ThreadMap.cell(self, column: Int, row: Int) -> Reading? {
+  if 0 <= column < @columns and 0 <= row < @rows {
+    @cells.get(row * @columns + column) else none
+  } else {
+    none
+  }
+}
