@@ -1,9 +1,10 @@
 // All that's kept of an image once it's been measured. It's much smaller than its maps.
 import ./exports
+import ./match_rules { is_even }
 import ./png { Picture }
 import ./profile { Profile }
 import ./reading { Reading }
-import ./weave { Direction, Survey, Weave }
+import ./weave { Direction, Survey, ThreadMap, Weave }
 
 pub data Canvas {
   name: Text,
@@ -22,6 +23,14 @@ pub data Threads {
 }
 
 pub fn of(name: Str, survey: Survey, weave: Weave, with_pictures: Bool) -> Canvas {
+  // Only the clear cells count, toward a profile or the typical reading.
+  claim sums_up(result.vertical, weave.vertical, :vertical)
+  claim sums_up(result.horizontal, weave.horizontal, :horizontal)
+
+  // An even map has an even profile, however much of it is unclear.
+  claim if weave.vertical.is_even() { is_even(result.vertical.profile) }
+  claim if weave.horizontal.is_even() { is_even(result.horizontal.profile) }
+
   Canvas {
     name,
     width_cm: F64(survey.layout.width) * 2.54 / F64(survey.dpi),
@@ -32,13 +41,19 @@ pub fn of(name: Str, survey: Survey, weave: Weave, with_pictures: Bool) -> Canva
 }
 
 fn threads_of(weave: Weave, direction: Direction, with_picture: Bool) -> Threads {
+  spec own = if direction is :vertical { weave.vertical } else { weave.horizontal }
+  claim sums_up(result, own, direction)
+  claim if own.is_even() { is_even(result.profile) }
+
   map = weave.map(direction)
   typical = profile.typical(map)
   straight = profile.straightened(map, direction, typical)
+  points = profile.of(straight)
+  proof if map.is_even() { profile.stays_even(points, straight, map, direction) }
   Threads {
     typical,
     clear_percent: 100 * map.cells.count(cell => cell is not none) / map.cells.size,
-    profile: profile.of(straight),
+    profile: points,
     picture: if with_picture { exports.spacing_picture(straight) } else { none },
   }
 }
@@ -51,3 +66,10 @@ pub fn Canvas.threads(self, direction: Direction) -> read Threads {
 }
 
 pub fn Canvas.profile(self, direction: Direction) -> read Profile { @threads(direction).profile }
+
+spec fn sums_up(threads: Threads, map: ThreadMap, direction: Direction) -> Bool {
+  profile.is_typical(threads.typical, map) and any straight: ThreadMap {
+    profile.is_straightened(straight, map, direction)
+      and profile.is_profile_of(threads.profile, straight)
+  }
+}

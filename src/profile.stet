@@ -1,5 +1,8 @@
 // Reduces a map to a profile, which has one spacing for each 2.5 mm across the threads.
+part proofs/profile
+
 import ./grid { cells_per_cm }
+import ./match_rules { is_even }
 import ./median { is_median }
 import ./reading { Margin, Reading, Spacing }
 import ./weave { Direction, ThreadMap }
@@ -59,25 +62,46 @@ fn without_misreadings(profile: Profile) -> Profile {
 // A canvas is seldom quite square to the scanner, and that would smear its bands. So each row
 // slides sideways, and the middle of the map stays put.
 pub fn straightened(map: ThreadMap, threads: Direction, typical: Reading?) -> ThreadMap {
+  claim is_straightened(result, map, threads)
+
   is_turned = threads is :horizontal
   (columns, rows) = if is_turned { (map.rows, map.columns) } else { (map.columns, map.rows) }
   tilt = Int(typical?.tilt else 0)
   slope = (F64(if is_turned { -tilt } else { tilt }) / 100.0).to_radians().tan()
   var cells = List.filled<Reading?>(map.cells.size, none)
+  spec var drifts: [Int] = []
   for row in 0..rows {
-    rows_above_middle = F64(rows - 1 - 2 * row) / 2.0
-    drift = (slope * rows_above_middle).round().to_int() else panic("no tilt is a right angle")
-    edit line = cells[row * columns..][..columns]
-    for column in max(drift, 0)..min(drift + columns, columns) {
-      line[column - drift] = if is_turned {
-        map.at(row, column).map(Reading.reflected)
-      } else {
-        map.at(column, row)
+    invariant cells.size == columns * rows and drifts.size == row
+    invariant every i in row * columns..cells.size { cells[i] is none }
+    invariant every y in 0..row {
+      every x in 0..columns {
+        cells[y * columns + x] == upright_cell(map, threads, x + drifts[y], y)
       }
     }
+
+    rows_above_middle = F64(rows - 1 - 2 * row) / 2.0
+    drift = (slope * rows_above_middle).round().to_int() else panic("no tilt is a right angle")
+    slide(map, threads, row, drift, edit cells[row * columns..][..columns])
+    spec drifts = drifts + [drift]
   }
 
-  ThreadMap { columns, rows, cells }
+  straight = ThreadMap { columns, rows, cells }
+  prove every row in 0..rows { is_slid(straight, map, threads, row, drifts[row]) }
+  straight
+}
+
+inline fn slide(map: ThreadMap, threads: Direction, row: Size, drift: Int, edit line: [Reading?]) {
+  proved require line.size == (if threads is :horizontal { map.rows } else { map.columns })
+  proved require every cell in line { cell is none }
+  claim every x in 0..line.size { line[x] == upright_cell(map, threads, x + drift, row) }
+
+  for column in max(drift, 0)..min(drift + line.size, line.size) {
+    line[column - drift] = if threads is :horizontal {
+      map.at(row, column).map(Reading.reflected)
+    } else {
+      map.at(column, row)
+    }
+  }
 }
 
 fn point_for(cells: [Reading?]) -> Point? {
@@ -140,6 +164,34 @@ fn clear_values(cells: [Reading?], value: fn(Reading) -> i16) -> List<i16> {
 
   values.truncate(count)
   values
+}
+
+// Each row is the map's, slid sideways as a whole. So no cell becomes clear, or changes its
+// spacing.
+pub spec fn is_straightened(straight: ThreadMap, map: ThreadMap, threads: Direction) -> Bool {
+  (straight.columns, straight.rows)
+      == (if threads is :horizontal { (map.rows, map.columns) } else { (map.columns, map.rows) })
+    and every row in 0..straight.rows {
+      any drift: Int { is_slid(straight, map, threads, row, drift) }
+    }
+}
+
+spec fn is_slid(
+  straight: ThreadMap,
+  map: ThreadMap,
+  threads: Direction,
+  row: Int,
+  drift: Int,
+) -> Bool {
+  every column in 0..straight.columns {
+    straight.cell(column, row) == upright_cell(map, threads, column + drift, row)
+  }
+}
+
+spec fn upright_cell(map: ThreadMap, threads: Direction, column: Int, row: Int) -> Reading? {
+  if threads is :vertical { return map.cell(column, row) }
+  found = try map.cell(row, column)
+  Reading { ..found, tilt: -found.tilt }
 }
 
 // Each point comes from the clear cells in its column, and is only left out if it's misread.

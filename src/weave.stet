@@ -119,3 +119,12 @@ pub spec fn ThreadMap.cell(self, column: Int, row: Int) -> Reading? {
     none
   }
 }
+
+// No clear cell's spacing is as much as 1% above another's.
+pub spec fn ThreadMap.is_even(self) -> Bool {
+  every a in @cells {
+    every b in @cells {
+      if a is some(loose) and b is some(tight) { 100 * loose.spacing < 101 * tight.spacing }
+    }
+  }
+}
