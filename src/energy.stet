@@ -29,6 +29,11 @@ const lags_per_window = 38
 const rounding_allowance = 1.05
 
 pub fn Energy.new(window: Size) -> Energy {
+  require lags_per_window <= window <= 960
+
+  claim never panics
+  claim 1 <= result.lag <= 32 and result.weights.size == window + 2 * padding
+
   lag = window / lags_per_window
   leak = 1.0 - (tau * F64(lag) / F64(window)).cos()
   hann =

@@ -57,10 +57,14 @@ const max_half_window = 480
 // Each list has the filters' weights for the second half of the window, from the middle outward.
 pub type Bank { down: List<[F32; waves]>, across: List<Weights>, pub readonly energy: Energy }
   where down.size == across.size and 32 <= down.size <= max_half_window
+  claim 1 <= @energy.lag <= run_size and @energy.weights.size == 2 * @down.size + 2 * energy.padding
 
 data Weights { cos: [F32; counts], sin: [F32; counts] }
 
 pub fn Bank.new(dpi: Dpi) -> Bank {
+  claim never panics
+  claim result.window() == grid.window_size(dpi)
+
   window = grid.window_size(dpi)
   var downs = List<[F32; waves]>(), across = List<Weights>()
   for i in 0..window / 2 {
@@ -95,7 +99,12 @@ pub type Band { blocks: List<Block> }
 
 data Block { waves: [[F32; lanes]; waves], energies: [[F32; lanes]; energies] }
 
+pub spec fn Band.fits(self, bank: Bank) -> Bool { @blocks.size * lanes == bank.ring_size() }
+
 pub fn Band.new(bank: Bank) -> Band {
+  claim never panics
+  claim result.fits(bank)
+
   blank = Block { waves: [[F32(0); lanes]; waves], energies: [[F32(0); lanes]; energies] }
   Band { blocks: List.filled(bank.ring_size() / lanes, blank) }
 }
@@ -112,6 +121,10 @@ pub simd fn Band.add<P: Pixel + Plain>(
   next: [Run<P>],
 ) {
   require ring.size == @blocks.size * lanes, top < ring.size
+
+  proved require @fits(bank), left % run_size == 0
+  claim never panics
+  claim @fits(bank)
 
   first = left / lanes % @blocks.size
   @add_waves(bank, first, ring, top, next)
@@ -214,6 +227,8 @@ pub type Window {
   pub readonly energies: [F32; max_slant + 1],
 }
 
+pub spec fn Window.is_in(self, bank: Bank) -> Bool { @middle < bank.ring_size() }
+
 pub fn Window.new() -> Window {
   zeros = [F32(0); max_half_window]
   Window {
@@ -226,6 +241,13 @@ pub fn Window.new() -> Window {
 // Moves to the window that starts at the column `left`, and runs its first filters. The strengths
 // of the others are 0. The lanes are the counts.
 pub simd fn Window.start(edit self, bank: Bank, band: Band, left: Size) {
+  proved require band.fits(bank)
+  claim never panics
+  claim @is_in(bank)
+  claim every k in 0..counts {
+    @strengths[max_slant + 2][k] == 0 and @strengths[max_slant - 2][k] == 0
+  }
+
   start = left % (band.blocks.size * lanes)
   @middle = wrapped(start + bank.down.size, band.blocks.size * lanes)
   @fold(bank, band, [
@@ -257,6 +279,10 @@ pub simd fn Window.start(edit self, bank: Bank, band: Band, left: Size) {
 // Runs all the filters of a slant and its opposite.
 pub simd fn Window.add_slant(edit self, bank: Bank, band: Band, slant: Size) {
   require 1 <= slant <= max_slant
+
+  proved require band.fits(bank), @is_in(bank)
+  claim never panics
+  claim @is_in(bank)
 
   @fold(bank, band, [cos_wave(slant), sin_wave(slant)])
   var low = [Parts.zero(); 2], high = [Parts.zero(); 2]

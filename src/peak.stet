@@ -1,4 +1,6 @@
 // Decides whether a window shows a clear weave, and if so, finds the filter that it excites most.
+part proofs/peak
+
 import ./filters {
   Band, Bank, Strengths, Window, counts, first_counts, flank_slant, gray_level, max_slant,
   min_count, min_energy_slant, slants,
@@ -64,6 +66,9 @@ type Verdict = clear(Filter) | unclear | needs(Slants)
 // Returns the peak in the band's window that starts at `left`, or none if that has no clear weave.
 // It only runs the filters that could change the answer.
 pub simd fn Judge.find(self, bank: Bank, band: Band, left: Size, edit window: Window) -> Peak? {
+  proved require band.fits(bank)
+  claim never panics
+
   window.start(bank, band, left)
   first = strongest_peak<1>(window.strengths)
 
@@ -85,6 +90,9 @@ simd fn Judge.find_with_more_slants(
   first: Filter?,
   edit window: Window,
 ) -> Peak? {
+  proved require band.fits(bank), window.is_in(bank)
+  claim never panics
+
   var known = first_slants, strongest = first
   loop {
     match @verdict(window.strengths, window.energies, known, strongest) {
@@ -180,6 +188,44 @@ fn near(strengths: Strengths, filter: Filter, more_count: Int, more_slant: Int) 
 // Returns the strongest filter that no neighbor beats. Paint is strongest at the lowest counts, so
 // the strongest of all is often just the top of that slope.
 inline fn strongest_peak<reach>(strengths: Strengths) -> Filter? {
+  proved require reach > 1 or is_blank(strengths, 2)
+  claim never panics
+  claim is_strongest(result, strengths, reach)
+
+  peaks = peak_heights<reach>(strengths)
+  top = highest<reach>(peaks)
+  if top == 0 { return none }
+
+  first = first_rank<reach>(peaks, top)
+  proof ranks_are_right()
+  prove every slant in -reach..=reach {
+    every count in 2..34 {
+      peak_height(strengths, count, slant) == peaks[slant + reach][count - 2]
+        and (peak_height(strengths, count, slant) == 0
+          or ranks[slant + 6][count - 2] == rank(count, slant))
+    }
+  }
+
+  prove any slant in -reach..=reach {
+    any count in 5..31 {
+      peak_height(strengths, count, slant) == top and first == rank(count, slant)
+    }
+  }
+
+  lean = Int(first % 16 / 2)
+  Filter { count: Int(first / 16), slant: if first % 2 == 0 { lean } else { -lean } }
+}
+
+// There's a row for each slant within reach, with 0 for each filter that isn't a peak.
+inline fn peak_heights<reach>(strengths: Strengths) -> [[u32; counts]; 2 * reach + 1] {
+  proved require reach > 1 or is_blank(strengths, 2)
+  claim never panics
+  claim every i in 0..2 * reach + 1 {
+    every k in 0..counts {
+      result[i][k] == peak_height(strengths, k + min_count, i - reach)
+    }
+  }
+
   // Each is the strongest of a filter and the two beside it in its slant. There's a row for each
   // slant within reach, and for one more each way.
   var ridges = [[u32(0); counts]; 2 * reach + 3]
@@ -192,7 +238,14 @@ inline fn strongest_peak<reach>(strengths: Strengths) -> Filter? {
     for k in 0..counts { ridges[i][k] = max(own[k], max(below[k], above[k])) }
   }
 
-  var peaks = [[u32(0); counts]; 2 * reach + 1], tops = [u32(0); counts]
+  prove every i in 0..2 * reach + 3 {
+    every k in 1..counts - 1 {
+      ridges[i][k] == ridge(strengths, max_slant - reach - 1 + i, k)
+    }
+  }
+
+  proof ranks_are_right()
+  var peaks = [[u32(0); counts]; 2 * reach + 1]
   for i in 0..2 * reach + 1 {
     row = max_slant - reach + i
     for k in 0..counts {
@@ -200,25 +253,96 @@ inline fn strongest_peak<reach>(strengths: Strengths) -> Filter? {
       eligible = if ranks[row][k] == unranked { 0 } else { strengths[row][k] }
       peaks[i][k] = if eligible == around { around } else { 0 }
     }
-
-    for k in 0..counts { tops[k] = max(tops[k], peaks[i][k]) }
   }
 
-  var top: u32 = 0
-  for k in 0..counts { top = max(top, tops[k]) }
-  if top == 0 { return none }
+  peaks
+}
+
+inline fn highest<reach>(peaks: [[u32; counts]; 2 * reach + 1]) -> u32 {
+  claim every i in 0..2 * reach + 1 {
+    every k in 0..counts { peaks[i][k] <= result }
+  }
+
+  claim result == 0 or any i in 0..2 * reach + 1 {
+    any k in 0..counts { peaks[i][k] == result }
+  }
+
+  var tops = [u32(0); counts], top: u32 = 0
+  for i in 0..2 * reach + 1 {
+    invariant every k in 0..counts {
+      every j in 0..i { peaks[j][k] <= tops[k] }
+    }
+
+    invariant every k in 0..counts {
+      tops[k] == 0 or any j in 0..i { peaks[j][k] == tops[k] }
+    }
+
+    spec before = tops
+    for k in 0..counts {
+      invariant every m in 0..counts {
+        tops[m] == if m < k { max(before[m], peaks[i][m]) } else { before[m] }
+      }
+
+      tops[k] = max(tops[k], peaks[i][k])
+    }
+  }
+
+  for k in 0..counts {
+    invariant every m in 0..k { tops[m] <= top }
+    invariant top == 0 or any m in 0..k { tops[m] == top }
+
+    top = max(top, tops[k])
+  }
+
+  top
+}
+
+// Returns the lowest rank of the peaks that are this high.
+inline fn first_rank<reach>(peaks: [[u32; counts]; 2 * reach + 1], top: u32) -> u32 {
+  spec base = max_slant - reach
+  claim every i in 0..2 * reach + 1 {
+    every k in 0..counts { peaks[i][k] != top or result <= ranks[base + i][k] }
+  }
+
+  claim result == unranked or any i in 0..2 * reach + 1 {
+    any k in 0..counts { peaks[i][k] == top and result == ranks[base + i][k] }
+  }
 
   var firsts = [unranked; counts], first = unranked
   for i in 0..2 * reach + 1 {
+    invariant every k in 0..counts {
+      every j in 0..i { peaks[j][k] != top or firsts[k] <= ranks[base + j][k] }
+    }
+
+    invariant every k in 0..counts {
+      firsts[k] == unranked
+        or any j in 0..i { peaks[j][k] == top and firsts[k] == ranks[base + j][k] }
+    }
+
     row = max_slant - reach + i
+    spec before = firsts
     for k in 0..counts {
+      invariant every m in 0..counts {
+        firsts[m]
+          == if m < k {
+            min(before[m], if peaks[i][m] == top { ranks[row][m] } else { unranked })
+          } else {
+            before[m]
+          }
+      }
+
       firsts[k] = min(firsts[k], if peaks[i][k] == top { ranks[row][k] } else { unranked })
     }
   }
 
-  for k in 0..counts { first = min(first, firsts[k]) }
-  lean = Int(first % 16 / 2)
-  Filter { count: Int(first / 16), slant: if first % 2 == 0 { lean } else { -lean } }
+  for k in 0..counts {
+    invariant every m in 0..k { first <= firsts[m] }
+    invariant first == unranked or any m in 0..k { firsts[m] == first }
+
+    first = min(first, firsts[k])
+  }
+
+  first
 }
 
 // This allows about 10 degrees, and leaves out the diagonals that a plain weave also shows.
