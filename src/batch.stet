@@ -5,8 +5,16 @@ import ./weave { Survey, Tile, Weave }
 // `image` is a position in the list of surveys.
 pub data Job { image: Size, tile: Tile }
 
+pub spec fn Job.is_in(self, surveys: [Survey]) -> Bool {
+  @image < surveys.size and surveys[@image].has(@tile)
+}
+
 // Tiles overlap, so the first images are cut into few, and only the last into one for each core.
 pub fn jobs(surveys: [Survey], cores: Size) -> List<Job> {
+  require 1 <= cores <= 256
+
+  claim every job in result { job.is_in(surveys) }
+
   var jobs = List<Job>(), cells_left = surveys.sum(survey => survey.cell_count())
   for image, survey in surveys {
     shares = min((2 * cores * survey.cell_count()).ceil_div(cells_left), cores)

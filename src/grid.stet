@@ -14,6 +14,8 @@ pub fn window_size(dpi: Dpi) -> Size { (dpi * 50 + 127) / 254 * 2 }
 
 // Returns the first pixel of each window. There's an even number of them, and may be none.
 pub fn window_starts(length: Size, dpi: Dpi) -> List<Size> {
+  require length <= 1 << 50
+
   // Every window is inside the image.
   claim every start in result { start + window_size(dpi) <= length }
 
@@ -22,9 +24,16 @@ pub fn window_starts(length: Size, dpi: Dpi) -> List<Size> {
     result[i] == length - (result[result.size - 1 - i] + window_size(dpi))
   }
 
+  claim are_spread(result)
+  claim result.size <= length
+  claim never panics
+
   slack = length - window_size(dpi)
   var first_half = List<Size>()
   while 2 * distance_from_middle(first_half.size, dpi) <= slack {
+    invariant 16 * first_half.size <= max(slack, 0)
+    invariant every i, start in first_half { start == slack / 2 - distance_from_middle(i, dpi) }
+
     first_half.push(slack / 2 - distance_from_middle(first_half.size, dpi))
   }
 
@@ -34,6 +43,13 @@ pub fn window_starts(length: Size, dpi: Dpi) -> List<Size> {
   } else {
     slack - first_half[i - half]
   })
+}
+
+// They're in order, and far enough apart that 32 pixels can only complete two of them.
+pub spec fn are_spread(starts: [Size]) -> Bool {
+  every j in 0..starts.size {
+    every i in 0..j { starts[j] - starts[i] >= 16 * (j - i) }
+  }
 }
 
 // Returns 1.25 mm, 3.75 mm, 6.25 mm and so on, in pixels. Each is rounded by itself, so that the

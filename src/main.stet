@@ -11,6 +11,7 @@ import ./exports
 import ./grid { Dpi }
 import ./matching
 import ./pgm
+import ./reading
 import ./report
 import ./scan { Cells }
 import ./weave { Survey, Tile, Weave }
@@ -103,16 +104,23 @@ fn read_in_pieces<T: Owned + Copy>(
 const usual_header_bytes = 4096
 
 fn open_source(position: Size, file: cli.File, dpi: Dpi) -> Source? {
+  claim never panics
+
   path = file.path()
   stat = try io.stat(path)
   if stat.kind is not :file { return none }
   header = try io.open(path).read_exact(0, min(usual_header_bytes, stat.size))
-  survey = Survey.new(pgm.layout(header, stat.size), dpi)
+  survey = Survey.new(pgm.layout(header, try Size.of(stat.size)), dpi)
   Source { position, name: file.text(), path, stat, survey }
 }
 
 // Returns none, or fails, if the file isn't as it was when its header was read.
 fn read_tile(source: Source, tile: Tile) -> Cells? {
+  proved require source.survey.has(tile)
+
+  // Whatever the file holds, and however it changes meanwhile, measuring it doesn't crash.
+  claim never panics except [reading.out_of_range]
+
   file = io.open(source.path)
   cells = source.survey.measure(tile, (at, edit bytes) => {
     if file.read_at(at, edit bytes) < bytes.size { fail file.error(:changed) }

@@ -31,7 +31,7 @@ pub data Peak {
   top: u32,
   sides: [u32; 4],  // The counts below and above it, and then the slants.
   noise: u32,
-}
+} where top > 0 and noise <= top and max(max(sides[0], sides[1]), max(sides[2], sides[3])) <= top
 
 // What a slant's energy says about its filters, at one resolution.
 pub type Judge {
@@ -91,10 +91,13 @@ simd fn Judge.find_with_more_slants(
   edit window: Window,
 ) -> Peak? {
   proved require band.fits(bank), window.is_in(bank)
+  proved require is_peak_or_none(first, window.strengths)
   claim never panics
 
   var known = first_slants, strongest = first
   loop {
+    invariant window.is_in(bank) and is_peak_or_none(strongest, window.strengths)
+
     match @verdict(window.strengths, window.energies, known, strongest) {
       :clear(filter) => return peak_at(window.strengths, filter)
       :unclear => return none

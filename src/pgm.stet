@@ -20,6 +20,9 @@ const line_end = ascii_set("\r\n")
 // The pixels go row by row from the top left, and begin `start` bytes into the file.
 pub data Layout { width: Size, height: Size, pixel_bytes: PixelBytes, start: Size }
 
+// Where the last pixel ends.
+pub spec fn Layout.end(self) -> Int { @start + @width * @height * @pixel_bytes }
+
 pub type PixelBytes = Int where 1 <= it <= 2
 
 // Reads the header, from the first bytes of a file or from all of it.
@@ -28,6 +31,8 @@ pub fn layout(header: [u8], file_size: Size) -> Layout fails Damaged {
   claim if succeeds {
     result.start + result.width * result.height * result.pixel_bytes == file_size
   }
+
+  claim never panics
 
   after_magic = header.strip_prefix("P5") else fail :not_pgm
   (width, after_width) = read_number(after_magic)

@@ -23,6 +23,25 @@ test "reading many peaks at once gives each its own reading" (seed: Int, size: u
   expect found == List.filled_by<(Size, Reading)>(size, i => (i, of(peaks[i], dpi)))
 }
 
+// This is all that the proof against crashes leaves out. The flattest peaks have the least to
+// divide by, and the lowest and highest counts come nearest to a reading's limits.
+test "stripes lie within half a filter of any peak, so its reading is in range" {
+  top: u32 = each(1, 128, 1 << 25, 1 << 30)
+  filter = each(Filter { count: 5, slant: -1 }, Filter { count: 30, slant: 5 })
+  levels = [0, 1, top / 2, top - min(2, top), top - 1, top]
+  for before in levels {
+    for after in levels {
+      expect refine(before, top, after).abs() <= 0.500_001
+      peak = Peak { filter, top, sides: [before, after, after, before], noise: top }
+      for dpi in [200, 201, 2400] {
+        each_of([peak], dpi, (_, found) => {
+          expect found == of(peak, dpi) and 300 < found.spacing < 2300
+        })
+      }
+    }
+  }
+}
+
 test "the series are as good as the rounding assumes" {
   expect height(0.0) == 0.0
   for i in 0..=3000 {

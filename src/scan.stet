@@ -3,6 +3,8 @@
 // Only the latest rows are kept, so they stay in the processor's caches. Each square of pixels is
 // also turned on its side, and goes through the same code to find the horizontal threads. That's
 // what makes a quarter turn swap the two maps exactly.
+part proofs/scan
+
 import ./filters { Band, Bank, Run, Window, run_size }
 import ./grid { Dpi }
 import ./peak { Judge, Peak }
@@ -12,6 +14,20 @@ import ./pixel { Pixel }
 
 // A reading for each window, row by row.
 pub data Cells { vertical: List<Reading?>, horizontal: List<Reading?> }
+
+pub spec fn Cells.has_size(self, size: Int) -> Bool {
+  @vertical.size == size and @horizontal.size == size
+}
+
+// Each window is inside the image.
+pub spec fn can_measure(layout: Layout, dpi: Dpi, lefts: [Size], tops: [Size]) -> Bool {
+  are_windows(lefts)
+    and are_windows(tops)
+    and lefts[lefts.size - 1] + grid.window_size(dpi) <= layout.width
+    and tops[tops.size - 1] + grid.window_size(dpi) <= layout.height
+    and lefts.size * tops.size <= 1 << 56
+    and layout.end() <= 1 << 56
+}
 
 // Measures the windows at each of `lefts` and `tops`. `read` fills its bytes from a place in the
 // file.
@@ -23,6 +39,9 @@ pub fn measure<E>(
   read: fn(Size, edit [u8]) fails E,
 ) -> Cells {
   require not lefts.is_empty(), not tops.is_empty()
+
+  proved require can_measure(layout, dpi, lefts, tops)
+  claim if succeeds { result.has_size(lefts.size * tops.size) }
 
   if layout.pixel_bytes == 1 {
     measure_with<u8, E>(layout, dpi, lefts, tops, read)
@@ -38,6 +57,9 @@ fn measure_with<P: Pixel + Plain, E>(
   tops: [Size],
   read: fn(Size, edit [u8]) fails E,
 ) -> Cells {
+  proved require can_measure(layout, dpi, lefts, tops), layout.pixel_bytes == P.size()
+  claim if succeeds { result.has_size(lefts.size * tops.size) }
+
   var scanner = Scanner<P>.new(dpi, lefts, tops)
   (width, height) = (scanner.extent(lefts), scanner.extent(tops))
   (row_bytes, wanted_bytes) = (layout.width * P.size(), width * P.size())
@@ -47,12 +69,19 @@ fn measure_with<P: Pixel + Plain, E>(
   stride = if is_one_read { row_bytes } else { wanted_bytes.round_up(64) }
   var bytes = List.filled(run_size * stride + run_size * P.size(), u8(0))
   for y in 0..height by run_size {
+    invariant scanner.is_ready(y) and scanner.is_for(lefts, tops, dpi)
+    invariant bytes.size == run_size * stride + run_size * P.size()
+
     rows = min(run_size, height - y)
     at = layout.start + (tops[0] + y) * row_bytes + lefts[0] * P.size()
+    proof rows_are_in_file(layout, lefts[0], tops[0] + y, width, rows)
     if is_one_read {
+      prove at + (rows - 1) * stride + wanted_bytes <= layout.end()
       read(at, edit bytes[..(rows - 1) * stride + wanted_bytes])
     } else {
       for row in 0..rows {
+        proof rows_are_in_file(layout, lefts[0], tops[0] + y, width, row + 1)
+        prove at + row * row_bytes + wanted_bytes <= layout.end()
         read(at + row * row_bytes, edit bytes[row * stride..][..wanted_bytes])
       }
     }
@@ -106,6 +135,10 @@ type Scanner<P> {
 }
 
 fn Scanner.new<P: Pixel + Plain>(dpi: Dpi, lefts: [Size], tops: [Size]) -> Scanner<P> {
+  proved require are_windows(lefts), are_windows(tops), lefts.size * tops.size <= 1 << 56
+  claim never panics
+  claim result.is_ready(0) and result.is_for(lefts, tops, dpi)
+
   bank = Bank.new(dpi)
   strip_count = (lefts[lefts.size - 1] - lefts[0] + bank.window()).ceil_div(run_size)
   unclear = List.filled<Reading?>(lefts.size * tops.size, none)
@@ -131,6 +164,11 @@ fn Scanner.extent<P>(self, starts: [Size]) -> Size {
 
 // Returns how many of the windows are complete, once a run has been added at `at`.
 fn Scanner.complete<P>(self, starts: [Size], known: Size, at: Size) -> Size {
+  proved require known <= starts.size
+  claim known <= result <= starts.size
+  claim every i in known..result { starts[i] + @bank.window() <= at + run_size }
+  claim result == starts.size or starts[result] + @bank.window() > at + run_size
+
   var count = known
   while count < starts.size and starts[count] + @bank.window() <= at + run_size { count += 1 }
   count
@@ -138,10 +176,21 @@ fn Scanner.complete<P>(self, starts: [Size], known: Size, at: Size) -> Size {
 
 // Stores the block's pixels, and measures the windows that it completes.
 simd fn Scanner.add<P: Pixel + Plain>(edit self, block: Block) {
+  proved require @is_ready(block.top), block.top % run_size == 0, block.top <= 1 << 56
+  proved require block.has_columns(@strips.size * run_size * P.size())
+  claim never panics except [reading.out_of_range]
+  claim @is_ready(block.top + run_size)
+  claim @lefts == old @lefts
+    and @tops == old @tops
+    and @strips.size == old @strips.size
+    and @bank.window() == (old @bank).window()
+
   (first_row, ring_size) = (@rows_done, @turned.size)
   @rows_done = @complete(@tops, first_row, block.top)
   var columns_done: Size = 0
   for strip in 0..@strips.size {
+    invariant @is_sound() and columns_done <= @lefts.size and @strips.size == old @strips.size
+
     (x, first_column) = (strip * run_size, columns_done)
     columns_done = @complete(@lefts, first_column, x)
     edit square = @strips[strip][block.top % ring_size..][..run_size]
@@ -149,6 +198,8 @@ simd fn Scanner.add<P: Pixel + Plain>(edit self, block: Block) {
 
     (ring, next) = (@strips[strip][..], @strips[min(strip + 1, @strips.size - 1)][..])
     for row in first_row..@rows_done {
+      invariant @is_sound()
+
       edit band = @row_bands[row - first_row]
       band.add(@bank, x, ring, @tops[row] % ring_size, next)
       for column in first_column..columns_done {
@@ -180,8 +231,13 @@ simd fn unpack<P: Pixel + Plain>(
 ) {
   require rows.size == run_size, columns.size == run_size
 
+  proved require block.has_columns((x + run_size) * P.size())
+  claim never panics
+
   var at = x * P.size()
-  for edit run in rows {
+  for y, edit run in rows {
+    invariant at == x * P.size() + y * block.stride
+
     bytes = block.bytes[at..at + run_size * P.size()]
     for k in 0..run_size { run[k] = P.at(bytes, k) }
     at += block.stride

@@ -25,10 +25,19 @@ pub type Survey {
   lefts: List<Size>,
   tops: List<Size>,
 }
+  claim scan.can_measure(@layout, @dpi, @lefts, @tops)
 
 pub fn Survey.new(layout: Layout, dpi: Dpi) -> Survey {
+  proved require layout.end() <= 1 << 56
+  claim never panics
+  claim if succeeds { result.layout == layout }
+
+  if min(layout.width, layout.height) < grid.window_size(dpi) { fail TooSmall {} }
+  prove layout.width * layout.height <= 1 << 56
+  prove layout.width <= 1 << 50 and layout.height <= 1 << 50
   (lefts, tops) = (grid.window_starts(layout.width, dpi), grid.window_starts(layout.height, dpi))
   if lefts.is_empty() or tops.is_empty() { fail TooSmall {} }
+  prove lefts.size * tops.size <= layout.width * layout.height
   Survey { layout, dpi, lefts, tops }
 }
 
@@ -36,6 +45,19 @@ pub fn Survey.cell_count(self) -> Size { @lefts.size * @tops.size }
 
 // A rectangle of cells, which one core measures.
 pub data Tile { left: Size, top: Size, columns: Size, rows: Size }
+
+pub spec fn Survey.has(self, tile: Tile) -> Bool {
+  tile.columns > 0
+    and tile.left + tile.columns <= @lefts.size
+    and tile.rows > 0
+    and tile.top + tile.rows <= @tops.size
+}
+
+// Both maps have a cell for each window.
+pub spec fn Survey.fits(self, weave: Weave) -> Bool {
+  weave.vertical.columns == weave.horizontal.columns == @lefts.size
+    and weave.vertical.rows == weave.horizontal.rows == @tops.size
+}
 
 // A wider tile needs more memory, and a narrower one needs more reads and overlaps its neighbors
 // more.
@@ -45,23 +67,41 @@ fn max_tile_width(layout: Layout) -> Size {
 
 // Cuts the map into tiles that this many cores can share equally, if it has the cells for that.
 pub fn Survey.tiles(self, cores: Size) -> List<Tile> {
+  require 1 <= cores <= 256
+
+  claim every tile in result { @has(tile) }
+  claim never panics
+
   (columns, rows) = (@lefts.size, @tops.size)
   across = min(@layout.width.ceil_div(max_tile_width(@layout)), columns)
   down = min(cores / cores.gcd(across), rows)
   List.filled_by(across * down, i => {
     (x, y) = (i % across, i / across)
-    (left, top) = (x * columns / across, y * rows / down)
+    (left, top) = (cut(columns, across, x), cut(rows, down, y))
     Tile {
       left,
       top,
-      columns: (x + 1) * columns / across - left,
-      rows: (y + 1) * rows / down - top,
+      columns: cut(columns, across, x + 1) - left,
+      rows: cut(rows, down, y + 1) - top,
     }
   })
 }
 
+// Returns where a part starts, if a length is cut into nearly equal parts.
+fn cut(length: Size, parts: Size, part: Size) -> Size {
+  proved require 0 < parts <= length, part <= parts
+  claim never panics
+  claim result <= length and result == part * length / parts
+
+  Size(i128(part) * length / parts)
+}
+
 // `read` fills its bytes from a place in the file.
 pub fn Survey.measure<E>(self, tile: Tile, read: fn(Size, edit [u8]) fails E) -> Cells {
+  proved require @has(tile)
+  claim if succeeds { result.has_size(tile.columns * tile.rows) }
+
+  prove tile.columns * tile.rows <= @lefts.size * @tops.size
   (lefts, tops) = (@lefts[tile.left..][..tile.columns], @tops[tile.top..][..tile.rows])
   scan.measure(@layout, @dpi, lefts, tops, read)
 }
@@ -69,18 +109,44 @@ pub fn Survey.measure<E>(self, tile: Tile, read: fn(Size, edit [u8]) fails E) ->
 // Measures a file that's in memory.
 pub fn Survey.measure_all(self, file: [u8], cores: Size) -> Weave {
   require file.size == @layout.start + @layout.width * @layout.height * @layout.pixel_bytes
+  require 1 <= cores <= 256
 
   tiles = @tiles(cores)
-  measured = parallel.map(tiles, tile => {
-    @measure(tile, (at, edit bytes) => bytes.copy_from(file[at..at + bytes.size]))
-  })
+  @joined(tiles, parallel.map(tiles, tile => @measure_in_memory(file, tile)))
+}
+
+fn Survey.measure_in_memory(self, file: [u8], tile: Tile) -> Cells {
+  proved require file.size == @layout.end(), @has(tile)
+  claim result.has_size(tile.columns * tile.rows)
+
+  // Whatever the file holds, no read goes past its end, and measuring it doesn't crash.
+  claim never panics except [reading.out_of_range]
+
+  @measure(tile, (at, edit bytes) => bytes.copy_from(file[at..at + bytes.size]))
+}
+
+fn Survey.joined(self, tiles: [Tile], measured: [Cells]) -> Weave {
+  proved require measured.size == tiles.size
+  proved require every i, tile in tiles {
+    @has(tile) and measured[i].has_size(tile.columns * tile.rows)
+  }
+
+  claim never panics
 
   var weave = @blank_weave()
-  for i, tile in tiles { weave.paste(tile, measured[i]) }
+  for i, tile in tiles {
+    invariant @fits(weave)
+
+    weave.paste(tile, measured[i])
+  }
+
   weave
 }
 
 pub fn Survey.blank_weave(self) -> Weave {
+  claim never panics
+  claim @fits(result)
+
   cells = List.filled<Reading?>(@cell_count(), none)
   map = ThreadMap { columns: @lefts.size, rows: @tops.size, cells }
   Weave { vertical: map, horizontal: map }
@@ -92,6 +158,12 @@ pub fn Weave.paste(edit self, tile: Tile, cells: Cells) {
 }
 
 fn ThreadMap.paste(edit self, tile: Tile, cells: [Reading?]) {
+  require tile.left + tile.columns <= @columns, tile.top + tile.rows <= @rows
+  require cells.size == tile.columns * tile.rows
+
+  claim never panics
+  claim @columns == old @columns and @rows == old @rows
+
   for row in 0..tile.rows {
     at = (tile.top + row) * @columns + tile.left
     @cells[at..at + tile.columns].copy_from(cells[row * tile.columns..][..tile.columns])

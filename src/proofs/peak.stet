@@ -61,3 +61,7 @@ spec fn is_blank(strengths: Strengths, slant: Int) -> Bool {
     strengths[max_slant + slant][k] == 0 and strengths[max_slant - slant][k] == 0
   }
 }
+
+spec fn is_peak_or_none(found: Filter?, strengths: Strengths) -> Bool {
+  if found is some(peak) { peak_height(strengths, peak.count, peak.slant) > 0 }
+}
