@@ -225,9 +225,27 @@ pub type Window {
   folded: [Folded; 5],
   pub readonly strengths: Strengths,
   pub readonly energies: [F32; max_slant + 1],
+  pub readonly slants_run: ProofOnly<u32> = proof_only(0),  // Bit s stands for the slants s and -s.
 }
 
 pub spec fn Window.is_in(self, bank: Bank) -> Bool { @middle < bank.ring_size() }
+
+// Its strengths are these wherever a filter has been run, and are 0 elsewhere.
+pub spec fn Window.shows(self, all: Strengths) -> Bool { shows(@strengths, @slants_run, all) }
+
+pub spec fn shows(seen: Strengths, slants_run: u32, all: Strengths) -> Bool {
+  every row in 0..slants {
+    lean = (row - max_slant).abs()
+    every k in 0..counts {
+      was_run = has_slant(slants_run, lean) or (lean == flank_slant and k < first_counts)
+      seen[row][k] == if was_run { all[row][k] } else { 0 }
+    }
+  }
+}
+
+pub spec fn has_slant(set: u32, lean: Int) -> Bool {
+  0 <= lean <= max_slant and (set >> lean) & 1 == 1
+}
 
 pub fn Window.new() -> Window {
   zeros = [F32(0); max_half_window]
@@ -244,10 +262,9 @@ pub simd fn Window.start(edit self, bank: Bank, band: Band, left: Size) {
   proved require band.fits(bank)
   claim never panics
   claim @is_in(bank)
-  claim every k in 0..counts {
-    @strengths[max_slant + 2][k] == 0 and @strengths[max_slant - 2][k] == 0
-  }
+  claim @slants_run == 0b11 and @shows(@strengths)
 
+  @slants_run = proof_only(0b11)
   start = left % (band.blocks.size * lanes)
   @middle = wrapped(start + bank.down.size, band.blocks.size * lanes)
   @fold(bank, band, [
@@ -283,7 +300,12 @@ pub simd fn Window.add_slant(edit self, bank: Bank, band: Band, slant: Size) {
   proved require band.fits(bank), @is_in(bank)
   claim never panics
   claim @is_in(bank)
+  claim @slants_run == old @slants_run | (u32(1) << slant)
+  claim every row in 0..slants {
+    (row - max_slant).abs() == slant or @strengths[row] == (old @strengths)[row]
+  }
 
+  @slants_run = proof_only(@slants_run | (u32(1) << slant))
   @fold(bank, band, [cos_wave(slant), sin_wave(slant)])
   var low = [Parts.zero(); 2], high = [Parts.zero(); 2]
   for i, weights in bank.across {

@@ -2,8 +2,12 @@
 part proofs/peak
 
 import ./filters {
-  Band, Bank, Strengths, Window, counts, first_counts, flank_slant, gray_level, max_slant,
-  min_count, min_energy_slant, slants,
+  Band, Bank, Strengths, Window, counts, first_counts, flank_slant, gray_level, has_slant, shows,
+  max_slant, min_count, min_energy_slant, slants,
+}
+import ./peak_rules {
+  beside, count_noise, describes, is_answer, is_clear_peak, is_strongest, is_threadlike, loud_at,
+  loud_in, loud_in_bank, peak_height, rank, ridge, slant_noise, stands_apart, strength,
 }
 
 // One of the filters that could be threads.
@@ -68,6 +72,7 @@ type Verdict = clear(Filter) | unclear | needs(Slants)
 pub simd fn Judge.find(self, bank: Bank, band: Band, left: Size, edit window: Window) -> Peak? {
   proved require band.fits(bank)
   claim never panics
+  claim @is_right(result, window)
 
   window.start(bank, band, left)
   first = strongest_peak<1>(window.strengths)
@@ -76,11 +81,51 @@ pub simd fn Judge.find(self, bank: Bank, band: Band, left: Size, edit window: Wi
   if first is some(Filter { count, slant: 0 }) {
     upright = Filter { count, slant: 0 }
     if @verdict(window.strengths, window.energies, first_slants, upright) is :clear(_) {
-      return peak_at(window.strengths, upright)
+      found = peak_at(window.strengths, upright)
+      proof @settles(found, window, upright)
+      return found
     }
   }
 
   @find_with_more_slants(bank, band, first, edit window)
+}
+
+// Whatever the filters that weren't run would have found, the answer would be the same, so long as
+// they're within their slants' energies.
+spec fn Judge.is_right(self, found: Peak?, window: Window) -> Bool {
+  every all: Strengths {
+    if window.shows(all) and @is_within(all, window.energies) { is_answer(found, all) }
+  }
+}
+
+// What the judge takes an energy to mean, in double precision. A test checks it on real windows.
+spec fn Judge.is_within(self, all: Strengths, energies: [F32; max_slant + 1]) -> Bool {
+  0.0 <= @spare_loud <= 64.0
+    and (every lean in 2..=6 { 0.0 <= energies[lean] <= 1e30 })
+    and every slant in -5..=5 {
+      every count in 5..=30 {
+        own = strength(all, count, slant)
+        if is_threadlike(count, slant) {
+          (slant.abs() < 2
+              or bounds_strength(energies[slant.abs()], @least_gains[slant.abs()], own))
+            and every lean in 2..=6 {
+              bounds_loud(energies[lean], @spare_loud, own / 6, loud_at(all, lean, own / 6))
+            }
+        }
+      }
+    }
+}
+
+spec fn bounds_strength(energy: F32, gain: F32, own: Int) -> Bool {
+  require 0 <= own < 1 << 32
+
+  0.01 <= gain <= 4.0 and F64(energy) >= 1.0001 * F64(gain) * F64(own) * F64(own)
+}
+
+spec fn bounds_loud(energy: F32, spare: F32, limit: Int, loud: Int) -> Bool {
+  require 0 <= limit < 1 << 32, 0 <= loud <= 64
+
+  F64(loud) <= F64(spare) + F64(energy) / (2.25 * F64(limit + 1) * F64(limit + 1))
 }
 
 simd fn Judge.find_with_more_slants(
@@ -91,18 +136,31 @@ simd fn Judge.find_with_more_slants(
   edit window: Window,
 ) -> Peak? {
   proved require band.fits(bank), window.is_in(bank)
-  proved require is_peak_or_none(first, window.strengths)
+  proved require window.slants_run == first_slants, window.shows(window.strengths)
+  proved require is_strongest(first, window.strengths, 1)
   claim never panics
+  claim @is_right(result, window)
 
   var known = first_slants, strongest = first
   loop {
-    invariant window.is_in(bank) and is_peak_or_none(strongest, window.strengths)
+    invariant window.is_in(bank) and window.slants_run == known and window.shows(window.strengths)
+    invariant leads(strongest, window.strengths, known) and known <= all_slants and known & 3 == 3
 
     match @verdict(window.strengths, window.energies, known, strongest) {
-      :clear(filter) => return peak_at(window.strengths, filter)
-      :unclear => return none
+      :clear(filter) => {
+        found = peak_at(window.strengths, filter)
+        proof @settles(found, window, strongest)
+        return found
+      }
+      :unclear => {
+        proof @settles(none, window, strongest)
+        return none
+      }
       :needs(missing) => {
-        for slant in 1..=max_slant {
+        for slant in 1..max_slant + 1 {
+          invariant window.is_in(bank) and window.shows(window.strengths)
+          invariant window.slants_run == known | (missing & ((u32(1) << slant) - 1))
+
           if missing & only(slant) != 0 { window.add_slant(bank, band, slant) }
         }
 
@@ -122,53 +180,114 @@ inline fn Judge.verdict(
   known: Slants,
   strongest: Filter?,
 ) -> Verdict {
-  top = if strongest is some(peak) { at(strengths, peak) } else { 0 }
-
-  // A slant matters if it could hold a peak that's as strong, and strong enough to be clear.
-  rival = F32(max(top, min_strength))
-  var wanted: Slants = 0
-  for slant in min_energy_slant..max_slant {
-    wanted |= u32(energies[slant] >= @least_gains[slant] * rival * rival) << slant
+  proved require shows(strengths, known, strengths), known & 3 == 3
+  claim never panics
+  claim match result {
+    :clear(peak) => strongest == peak and @is_settled(true, strengths, energies, known, strongest)
+    :unclear => @is_settled(false, strengths, energies, known, strongest)
+    :needs(missing) => missing <= all_slants and missing & known == 0
   }
 
+  top = if strongest is some(peak) { at(strengths, peak) } else { 0 }
+  var wanted = @rivals(energies, max(top, min_strength))
   if top < min_strength {
     return if wanted & ~known == 0 { :unclear } else { :needs(wanted & ~known) }
   }
 
   peak = strongest else panic("a strength came from a peak")
-  lean = peak.slant.abs()
-  wanted |= only(lean) | only(lean + 1) | only(lean - 1)
-  if lean != 0 or peak.count + 1 >= min_count + first_counts {
-    wanted |= only(lean + flank_distance) | only(lean - flank_distance)
-  }
-
+  wanted |= surroundings(peak)
   if wanted & ~known != 0 { return :needs(wanted & ~known) }
   if not stands_out(strengths, peak) { return :unclear }
 
   // Noise excites the whole bank.
   limit = u32(top / noise_ratio)
-  var loud: u32 = 0
-  for row in 0..slants {
-    if (known | only(flank_slant)) & only(row - max_slant) == 0 { continue }
-    for k in 0..counts { loud +%= u32(strengths[row][k] > limit) }
+  loud = count_loud(strengths, known, limit)
+  if loud > max_loud { return :unclear }
+  if @is_surely_quiet(loud, energies, known, limit) {
+    :clear(peak)
+  } else {
+    :needs(all_slants & ~known)
+  }
+}
+
+// Returns the slants that could hold a peak that's this strong.
+inline fn Judge.rivals(self, energies: [F32; max_slant + 1], top: Int) -> Slants {
+  claim result <= all_slants
+  claim every lean in 2..6 { has_slant(result, lean) == @could_hold(energies, lean, top) }
+
+  rival = F32(top)
+  var found: Slants = 0
+  for slant in min_energy_slant..max_slant {
+    found |= u32(energies[slant] >= @least_gains[slant] * rival * rival) << slant
   }
 
-  if loud > max_loud { return :unclear }
+  found
+}
+
+// Returns the slants that say whether it's a peak, and whether it stands out.
+inline fn surroundings(peak: Filter) -> Slants {
+  claim result <= all_slants and has_surroundings(result, peak)
+
+  lean = peak.slant.abs()
+  nearest = only(lean) | only(lean + 1) | only(lean - 1)
+  if lean == 0 and peak.count + 1 < min_count + first_counts { return nearest }
+  nearest | only(lean + flank_distance) | only(lean - flank_distance)
+}
+
+inline fn count_loud(strengths: Strengths, known: Slants, limit: u32) -> u32 {
+  proved require shows(strengths, known, strengths)
+  claim result == loud_in_bank(strengths, limit)
+
+  var loud: u32 = 0
+  for row in 0..slants {
+    invariant loud == loud_before(strengths, row, limit) and loud <= counts * row
+
+    prove if (known | only(flank_slant)) & only(row - max_slant) == 0 {
+      loud_in(strengths[row], limit) == 0
+    }
+
+    if (known | only(flank_slant)) & only(row - max_slant) == 0 { continue }
+    for k in 0..counts {
+      invariant loud == loud_before(strengths, row, limit) + loud_in(strengths[row][..k], limit)
+
+      loud +%= u32(strengths[row][k] > limit)
+    }
+  }
+
+  prove loud == loud_in_bank(strengths, limit) by { unfold loud_before(strengths, 13, limit) 14 }
+  loud
+}
+
+// Whether at most half of the bank is loud, however the other slants spend their energies.
+inline fn Judge.is_surely_quiet(
+  self,
+  loud: u32,
+  energies: [F32; max_slant + 1],
+  known: Slants,
+  limit: u32,
+) -> Bool {
+  proved require loud <= max_loud, limit < 1 << 30
+  claim never panics
+  claim result == (@most_loud(loud, energies, known, limit, 7) <= 208.0)
 
   var most_loud = F32(loud)
   per_energy = 1.0 / (F32(usual_gain) * F32(limit + 1) * F32(limit + 1))
-  for slant in min_energy_slant..=max_slant {
+  for slant in min_energy_slant..max_slant + 1 {
+    invariant identical(most_loud, @most_loud(loud, energies, known, limit, slant))
+
     unseen = min(@spare_loud + energies[slant] * per_energy, F32(2 * counts))
     most_loud += if known & only(slant) == 0 { unseen } else { 0.0 }
   }
 
-  if most_loud <= F32(max_loud) { :clear(peak) } else { :needs(all_slants & ~known) }
+  most_loud <= F32(max_loud)
 }
 
 // It's empty for a slant that's beyond the bank.
 inline fn only(slant: Int) -> Slants { (u32(1) << slant.abs()) & all_slants }
 
 inline fn peak_at(strengths: Strengths, filter: Filter) -> Peak {
+  claim result.filter == filter and describes(result, strengths)
+
   Peak {
     filter,
     top: u32(at(strengths, filter)),
@@ -379,6 +498,8 @@ inline fn strongest_beside(strengths: Strengths, filter: Filter, more_count: Int
 }
 
 inline fn stands_out(strengths: Strengths, peak: Filter) -> Bool {
+  claim result == stands_apart(strengths, peak)
+
   top = at(strengths, peak)
 
   // If it leans equally both ways, either choice would be wrong for the mirror image.
@@ -393,6 +514,8 @@ inline fn stands_out(strengths: Strengths, peak: Filter) -> Bool {
 // An edge or a bar excites a whole run of counts. Irregular threads excite some of them too, so
 // this is the mean of a few, on whichever side of the peak is stronger.
 inline fn count_flank(strengths: Strengths, peak: Filter) -> Int {
+  claim result == max(count_noise(strengths, peak, -1), count_noise(strengths, peak, 1))
+
   var flank = 0
   for side in [-1, 1] {
     var total = 0, filters = 0
@@ -411,6 +534,8 @@ inline fn count_flank(strengths: Strengths, peak: Filter) -> Int {
 // A mottled patch of paint, or a row of dots such as a jagged edge, excites a whole run of slants.
 // Threads don't, since they go right through the window.
 inline fn slant_flank(strengths: Strengths, peak: Filter) -> Int {
+  claim result == slant_noise(strengths, peak)
+
   var flank = 0
   for step in [-flank_distance, flank_distance] {
     if (peak.slant + step).abs() > max_slant { continue }
