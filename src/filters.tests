@@ -1,5 +1,6 @@
 import random
 import sim
+import ./helpers { straining_band, window_at }
 
 // One filter, straight from its definition.
 fn plain_strength(band: [u16], width: Int, start: Int, count: Int, slant: Int) -> F64 {
@@ -17,24 +18,6 @@ fn plain_strength(band: [u16], width: Int, start: Int, count: Int, slant: Int) -
   }
 
   2.0 * real.hypot(imaginary) * F64(gray_level)
-}
-
-// Runs every filter on one window.
-fn window_at(dpi: Dpi, band: [u16], width: Size, start: Size) -> Window {
-  bank = Bank.new(dpi)
-  var waves = Band.new(bank), window = Window.new()
-  for left in 0..start + bank.window() by run_size {
-    var rows = List.filled(bank.ring_size(), [u16(0); run_size])
-    for y in 0..bank.window() {
-      for x in left..min(left + run_size, width) { rows[y][x - left] = band[y * width + x] }
-    }
-
-    waves.add(bank, left, rows, 0, [])
-  }
-
-  window.start(bank, waves, start)
-  for slant in 2..=max_slant { window.add_slant(bank, waves, slant) }
-  window
 }
 
 fn strengths_at(dpi: Dpi, band: [u16], width: Size, start: Size) -> Strengths {
@@ -61,11 +44,10 @@ test "every filter agrees with its plain version, up to the band's last column" 
 }
 
 type Extra = Int where 0 <= it <= 20
-type LowDpi = Int where 200 <= it <= 330
 
 test "the bank agrees with a plain filter at any size and place" (
   seed: Int,
-  dpi: LowDpi,
+  dpi: Dpi,
   before: Extra,
   after: Extra,
 ) {
@@ -106,26 +88,43 @@ fn share_of_energy(dpi: Dpi, window: Window, slant: Int) -> F64 {
   if total == 0.0 { 0.0 } else { total / F64(window.energies[slant]) }
 }
 
-// Stripes have all of their energy in the bank, so they come closest to the limit. A lone pixel
-// tries one column's weight, and plain white tries the rounding.
-test "a slant's energy limits its strengths" (seed: Int, dpi: LowDpi, before: Extra) {
-  var rng = random.new(seed)
-  window = grid.window_size(dpi)
-  width = before + window
-  (count, slant) = (34.0 * rng.float(), 14.0 * rng.float() - 7.0)
-  (kind, spot) = (rng.below(4), rng.below(window * width))
-  band = List.filled_by(window * width, i => match kind {
-    0 => u16(rng.below(65_536))
-    1 => if i == spot { u16(65_535) } else { u16(0) }
-    2 => u16(65_535 - Int(i == spot))
-    else => {
-      cycles = (count * F64(i % width) + slant * F64(i / width)) / F64(window)
-      u16((32_767.0 * (1.0 + (tau * cycles).cos())).to_int_clamped(0, 65_535))
-    }
-  })
-
+test "a slant's energy limits its strengths" (seed: Int, dpi: Dpi, before: Extra) {
+  width = before + grid.window_size(dpi)
+  band = straining_band(seed, grid.window_size(dpi), width)
   measured = window_at(dpi, band, width, before)
   for tried in min_energy_slant..=max_slant { expect share_of_energy(dpi, measured, tried) <= 1.0 }
+}
+
+// This is the sum that energy.tests reasons about. The window may start anywhere in its ring.
+test "a slant's energy is the weighted sum of its columns' parts" (
+  seed: Int,
+  dpi: Dpi,
+  before: u8,
+) {
+  (bank, window, slant) =
+    (Bank.new(dpi), grid.window_size(dpi), min_energy_slant + Sim.below(energies))
+  start = bank.energy.lag + before
+  width = start + window
+  band = noise(window * width, seed)
+  var cos = List.filled(width, 0.0), sin = copy cos
+  for y, row in band.chunks(width).list() {
+    angle = tau * (F64(y) + 0.5) / F64(window)
+    hann = (1.0 - angle.cos()) / F64(window)
+    (along, across) = (hann * (F64(slant) * angle).cos(), hann * (F64(slant) * angle).sin())
+    for x, pixel in row {
+      cos[x] += along * F64(pixel)
+      sin[x] += across * F64(pixel)
+    }
+  }
+
+  var expected = 0.0
+  for x in start..width {
+    lagging = x - bank.energy.lag
+    part = bank.energy.of_column(F32(cos[x]), F32(sin[x]), F32(cos[lagging]), F32(sin[lagging]))
+    expected += F64(part) * F64(bank.energy.weights[energy.padding + x - start])
+  }
+
+  expect F64(window_at(dpi, band, width, start).energies[slant]).is_near(expected, 1e-4 * expected)
 }
 
 test "the limit is close for stripes, at any resolution" {

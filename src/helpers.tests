@@ -1,7 +1,9 @@
 // Images for the tests, which are made and turned with none of the program's own code, and short
 // ways to measure them.
+import math { tau }
 import random
 import ./canvas { Canvas }
+import ./filters { Band, Bank, Window, max_slant, run_size }
 import ./grid { Dpi }
 import ./image { Image }
 import ./pgm
@@ -61,4 +63,41 @@ pub fn irregular_threads(seed: Int, pixels: Size) -> List<F64> {
   }
 
   grays
+}
+
+// Runs every filter on one window.
+pub fn window_at(dpi: Dpi, band: [u16], width: Size, start: Size) -> Window {
+  bank = Bank.new(dpi)
+  var waves = Band.new(bank), window = Window.new()
+  for left in 0..start + bank.window() by run_size {
+    var rows = List.filled(bank.ring_size(), [u16(0); run_size])
+    for y in 0..bank.window() {
+      for x in left..min(left + run_size, width) { rows[y][x - left] = band[y * width + x] }
+    }
+
+    waves.add(bank, left, rows, 0, [])
+  }
+
+  window.start(bank, waves, start)
+  for slant in 2..=max_slant { window.add_slant(bank, waves, slant) }
+  window
+}
+
+// Returns a window's height of rows that strain the limit on strengths. Stripes have all of their
+// energy in the bank, so they come closest to it. A lone pixel tries one column's weight, and white
+// or faint stripes on white try the rounding.
+pub fn straining_band(seed: Int, window: Size, width: Size) -> List<u16> {
+  var rng = random.new(seed)
+  (count, slant) = (34.0 * rng.float(), 14.0 * rng.float() - 7.0)
+  (kind, spot) = (rng.below(5), rng.below(window * width))
+  List.filled_by(window * width, i => match kind {
+    0 => u16(rng.below(65_536))
+    1 => if i == spot { u16(65_535) } else { u16(0) }
+    2 => u16(65_535 - Int(i == spot))
+    else => {
+      cycles = (count * F64(i % width) + slant * F64(i / width)) / F64(window)
+      depth = if kind == 3 { 32_767.0 } else { 1.0 }
+      u16((65_534.0 - depth * (1.0 - (tau * cycles).cos())).to_int_clamped(0, 65_535))
+    }
+  })
 }

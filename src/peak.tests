@@ -1,5 +1,6 @@
 import random
 import ./grid { Dpi }
+import ./helpers { straining_band, window_at }
 import ./plain
 import ./reading { Reading }
 
@@ -122,7 +123,7 @@ test "nearly straight threads need no more filters" {
 }
 
 // A few peaks of nearly the same strength, over a bank of which any share is only just loud.
-test "the filters that aren't run make no difference" (seed: Int, dpi: LowDpi) {
+test "the filters that aren't run make no difference" (seed: Int, dpi: Dpi) {
   var rng = random.new(seed)
   for _ in 0..20 {
     top = [128, 900, 1 << 24][rng.below(3)]
@@ -144,4 +145,30 @@ test "the filters that aren't run make no difference" (seed: Int, dpi: LowDpi) {
   }
 }
 
-type LowDpi = Int where 200 <= it <= 330
+// The proof of `Judge.find` rests on this.
+test "real strengths are within their energies, at any resolution" (seed: Int, dpi: Dpi) {
+  size = grid.window_size(dpi)
+  window = window_at(dpi, straining_band(seed, size, size), size, 0)
+  claim Judge.new(Bank.new(dpi)).is_within(window.strengths, window.energies)
+}
+
+// The cheapest way to be strong, or for many to be loud, is to use the counts with the least gain.
+test "the judge allows for the cheapest use of an energy, at every resolution" {
+  for dpi in 200..=2400 {
+    if dpi > 200 and grid.window_size(dpi) == grid.window_size(dpi - 1) { continue }
+    bank = Bank.new(dpi)
+    judge = Judge.new(bank)
+    for count in 5..=30 {
+      for lean in 2..=min((count + 2) / 5, 5) {
+        expect 0.01 <= judge.least_gains[lean] <= F32(bank.energy.gain(count))
+      }
+    }
+
+    gains = List.filled_by(2 * counts, i => bank.energy.gain(min_count + i / 2))
+    var energy = 0.0
+    for i, gain in gains.sorted_by(gain => gain) {
+      energy += 1.001 * gain
+      expect F64(i + 1) <= F64(judge.spare_loud) + energy / 2.25
+    }
+  }
+}

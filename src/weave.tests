@@ -154,6 +154,15 @@ test "every cell is the plain version's" (seed: Int, dpi: LowDpi, wider: Extra, 
   expect_plain_answers(tricky_image(seed, dpi, dpi / 2 + wider, dpi / 2 + taller), dpi)
 }
 
+type HighDpi = Int where 320 < it <= 2400
+
+// The image is the smallest that has a map, since the plain version is slow.
+test "every cell is the plain version's at high resolutions too" (seed: Int, dpi: HighDpi) {
+  set_time_limit(120s)
+  image = tricky_image(seed, dpi, dpi / 2, dpi / 2 + 3)
+  expect measure(image, dpi) == plain.measure(image, dpi)
+}
+
 test "every cell is the plain version's on a painting, at any resolution" {
   (dpi, width, height) = each((200, 5.0, 4.0), (300, 3.0, 4.0), (600, 3.0, 2.0), (2400, 1.3, 1.3))
   painting = Painting {
