@@ -35,6 +35,15 @@ pub fn drawn(width: Size, height: Size, gray: fn(Int, Int) -> F64) -> Image {
   Image { width, height, pixels }
 }
 
+// Threads that are `across` and `down` micrometers apart, turned clockwise by some degrees.
+pub fn plain_cloth(x: Int, y: Int, dpi: Int, across: Int, down: Int, degrees: F64) -> F64 {
+  (sin, cos) = (degrees.to_radians().sin(), degrees.to_radians().cos())
+  scale = tau * 25_400.0 / F64(dpi)
+  u = (F64(x) * cos + F64(y) * sin) * scale / F64(across)
+  v = (F64(y) * cos - F64(x) * sin) * scale / F64(down)
+  120.0 + 30.0 * u.cos() + 20.0 * v.cos()
+}
+
 // Turns the image a quarter turn clockwise.
 pub fn turned(image: Image) -> Image {
   drawn(image.height, image.width, (x, y) => {

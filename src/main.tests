@@ -1,9 +1,10 @@
 // These tests run the real main on a simulated machine.
 import math { tau }
+import random
 import sim
 import server/scenarios { CommandResult, read_file, run_command, write_file }
 import ./cloth { Painting, Threads }
-import ./helpers { drawn, turned }
+import ./helpers { drawn, file_of, plain_cloth, turned }
 import ./image { Image }
 
 fn with_tool(scene: fn()) { scenarios.run(main, autostart: false, scene) }
@@ -65,6 +66,44 @@ test "an image that can't be read is named, with the reason" with scenarios {
     expect run_command("map short.pgm --dpi 300")
       == refusal("short.pgm: it ends before its last pixel")
     expect run_command("map x --dpi 300") == refusal("\"x\": no such file or folder")
+  })
+}
+
+fn saved_table(path: Str) -> List<List<Text>> {
+  text = read_file(path) else panic("{path} wasn't saved")
+  text.lines().map(line => line.split(',').map(cell => "{cell}"))
+}
+
+fn turned_table(rows: [List<Text>]) -> List<List<Text>> {
+  List.filled_by(rows[0].size, column => rows.reversed().map(row => row[column]))
+}
+
+// The wide images take two tiles, which are read a row at a time. Once they're turned, many rows
+// are read at once. The noise comes and goes, so that some cells are only just clear.
+test "a quarter turn of a file exactly swaps its saved maps" with scenarios {
+  set_time_limit(120s)
+  (dpi, width, height, gain) =
+    each((200, 8011, 101, 1.0), (231, 6003, 114, 150.0), (600, 701, 420, 150.0))
+  var rng = random.new(1)
+  image = drawn(width, height, (x, y) => {
+    noise = F64(dpi) * (F64(x) / 150.0).sin().powi(4) * rng.normal()
+    gain * (plain_cloth(x, y, dpi, 700, 900, 2.0) + noise).clamp(0.0, 255.0)
+  })
+
+  with_tool(() => {
+    write_file("a", file_of(image))
+    write_file("b", file_of(turned(image)))
+    for name in ["a", "b"] {
+      expect run_command("map {name} --dpi {dpi} --out {name}-maps").exit_code == 0
+    }
+
+    for (threads, other) in [("vertical", "horizontal"), ("horizontal", "vertical")] {
+      for quantity in ["spacing", "tilt"] {
+        before = saved_table("a-maps/{threads}-{quantity}.csv")
+        expect before.any(row => row.any(cell => not cell.is_empty()))
+        expect saved_table("b-maps/{other}-{quantity}.csv") == turned_table(before)
+      }
+    }
   })
 }
 

@@ -1,19 +1,10 @@
 import math { tau }
 import random
 import ./cloth { Disc, Painting, Threads }
-import ./helpers { drawn, irregular_threads, measure, turned }
+import ./helpers { drawn, irregular_threads, measure, plain_cloth, turned }
 import ./image { Image }
 import ./pgm
 import ./plain
-
-// Threads that are `across` and `down` micrometers apart, turned clockwise by some degrees.
-fn plain_cloth(x: Int, y: Int, dpi: Int, across: Int, down: Int, degrees: F64) -> F64 {
-  (sin, cos) = (degrees.to_radians().sin(), degrees.to_radians().cos())
-  scale = tau * 25_400.0 / F64(dpi)
-  u = (F64(x) * cos + F64(y) * sin) * scale / F64(across)
-  v = (F64(y) * cos - F64(x) * sin) * scale / F64(down)
-  120.0 + 30.0 * u.cos() + 20.0 * v.cos()
-}
 
 fn expect_everywhere(map: ThreadMap, spacing: Int, tilt: Int) {
   for cell in map.cells {
@@ -115,6 +106,21 @@ test "a quarter turn exactly swaps the two maps" (
   expect after.vertical == turned_map(before.horizontal)
   expect after.horizontal == turned_map(before.vertical)
 }
+
+test "a quarter turn swaps the maps at any resolution, however each image is cut into tiles" (
+  seed: Int,
+  dpi: Dpi,
+  wider: Extra,
+  cores: [CoreCount; 2],
+) {
+  set_time_limit(120s)
+  image = tricky_image(seed, dpi, 7 * dpi / 10 + wider, dpi / 2)
+  (before, after) = (measure(image, dpi, cores[0]), measure(turned(image), dpi, cores[1]))
+  expect after.vertical == turned_map(before.horizontal)
+  expect after.horizontal == turned_map(before.vertical)
+}
+
+type CoreCount = Int where 1 <= it <= 4
 
 // Up to four sets of stripes with any count and slant in the bank, under noise, a bar and a slope.
 // Their depths are close, and vary over the image, so that each rule is often only just met.
