@@ -59,7 +59,7 @@ data Source { position: Size, name: Text, path: Path, stat: system.Stat, survey:
 // Measures the images, and returns what `keep` makes of each.
 //
 // An ordinary file is read in pieces. Anything else is read whole: a pipe, a file that changes
-// meanwhile, or one with a fault, which that reading then reports.
+// meanwhile or has a very long header, or one that can't be read, which that reading then reports.
 fn read_images<T: Owned + Copy>(
   files: [cli.File],
   dpis: [Dpi],
@@ -67,7 +67,7 @@ fn read_images<T: Owned + Copy>(
 ) -> List<T> {
   var kept = List.filled<T?>(files.size, none), sources = List<Source>()
   for i, file in files {
-    found = open_source(i, file, dpis[i]) catch _ { none }
+    found = open_source(i, file, dpis[i]) catch io.Error(_) { none }
     match take found {
       some(readable) => sources.push(readable)
       none => kept[i] = read_whole(file, dpis[i], keep)
@@ -109,9 +109,28 @@ fn open_source(position: Size, file: cli.File, dpi: Dpi) -> Source? {
   path = file.path()
   stat = try io.stat(path)
   if stat.kind is not :file { return none }
-  header = try io.open(path).read_exact(0, min(usual_header_bytes, stat.size))
-  survey = Survey.new(pgm.layout(header, try Size.of(stat.size)), dpi)
+  opened = io.open(path)
+  header = try opened.read_exact(0, min(usual_header_bytes, stat.size))
+
+  // A damaged file is refused here if possible, since it may be too large to read whole.
+  survey = survey_of(file, header, try Size.of(stat.size), dpi) catch refusal {
+    if pgm.may_be_all_header(header) or opened.stat() != stat { return none }
+    fail refusal
+  }
+
   Source { position, name: file.text(), path, stat, survey }
+}
+
+fn survey_of(file: cli.File, header: [u8], file_size: Size, dpi: Dpi) -> Survey {
+  claim if succeeds { result.layout.end() == file_size }
+
+  layout = pgm.layout(header, file_size) catch e {
+    fail Failure.bad_input("{file.text()}: {e.message}")
+  }
+
+  Survey.new(layout, dpi) catch weave.TooSmall(_) {
+    fail Failure.bad_input("{file.text()}: at {dpi} dpi, it's under 1.25 cm wide or high")
+  }
 }
 
 // Returns none, or fails, if the file isn't as it was when its header was read.
@@ -135,14 +154,7 @@ fn read_whole<T: Owned>(
   keep: pure fn(Str, Survey, take Weave) -> T,
 ) -> T {
   contents = io.read(file.path()) catch e { fail Failure.bad_input("{e}") }
-  layout = pgm.layout(contents, contents.size) catch e {
-    fail Failure.bad_input("{file.text()}: {e.message}")
-  }
-
-  survey = Survey.new(layout, dpi) catch weave.TooSmall(_) {
-    fail Failure.bad_input("{file.text()}: at {dpi} dpi, it's under 1.25 cm wide or high")
-  }
-
+  survey = survey_of(file, contents, contents.size, dpi)
   keep(file.text(), survey, survey.measure_all(contents, cores.count()))
 }
 

@@ -67,6 +67,18 @@ fn read_number(header: [u8]) -> (Size, [u8]) fails Damaged {
   (size, rest[end..])
 }
 
+// Whether a file's header could go on past these first bytes. If not, they decide its layout.
+pub fn may_be_all_header(start: [u8]) -> Bool {
+  fields = start.strip_prefix("P5") else return start.size < 2
+  var is_comment = false
+  for byte in fields {
+    is_comment = byte == '#' or (is_comment and not line_end.has(byte))
+    if not (is_comment or blank.has(byte) or digit.has(byte)) { return false }
+  }
+
+  true
+}
+
 // Always writes 16 bits a pixel.
 pub fn encode(image: Image) -> List<u8> {
   var file = "P5\n{image.width} {image.height}\n65535\n".into_bytes()

@@ -57,3 +57,20 @@ test "decoding undoes encoding" (first: u16, second: u16) {
   image = Image { width: 1, height: 2, pixels: [first, second] }
   expect decode(encode(image)) == image
 }
+
+fn outcome(header: [u8], file_size: Size) -> Text {
+  "{layout(header, file_size) catch damage { return damage.name }}"
+}
+
+test "once a header can't go on, the rest of the file doesn't change what's made of it" {
+  whole =
+    each("P5 2 2 255\nabcd", "P5 #a\r02 1 #\n256\n12xy", "P5 2 1 00255\n#\nx", "P5 1 x", "P6 1")
+  for end in 0..=whole.size {
+    start = whole.bytes[..end]
+    if not may_be_all_header(start) {
+      expect outcome(start, whole.size) == outcome(whole, whole.size)
+    }
+  }
+
+  expect not may_be_all_header(whole)
+}

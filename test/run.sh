@@ -44,5 +44,19 @@ expect_text out 'No match for copy.pgm: too even to match anything.'
 expect_exit 2 "$PROGRAM" map missing --dpi 300
 expect_text err 'no such file or folder'
 
+# A damaged file is refused even if it's larger than the memory. These take no room on the disk.
+expect_refusal_of_huge_file() {
+  printf '%s\n' "$1" > huge
+  truncate -s 500G huge
+  expect_exit 2 "$PROGRAM" map huge --dpi 300
+  expect_text err "$2"
+  rm huge
+}
+
+expect_refusal_of_huge_file 'II*' "it isn't a binary PGM"
+expect_refusal_of_huge_file 'P5 900000 x' 'its PGM header is damaged'
+expect_refusal_of_huge_file 'P5 900000 900000 255' 'it ends before its last pixel'
+expect_refusal_of_huge_file 'P5 900 900 255' 'it has more data after its last pixel'
+
 expect_exit 0 "$PROGRAM" --help
 expect_text out usage
