@@ -27,8 +27,8 @@ pub fn of(peak: Peak, dpi: Dpi) -> Reading {
   slant = F64(peak.filter.slant) + refine(peak.sides[2], peak.top, peak.sides[3])
 
   // A flip only changes the slant's sign, so leaving that out keeps the rounding the same.
-  spacing = whole_spacing((window_micrometers(dpi) / count.hypot(slant.abs())).round())
-  tilt = whole_tilt((slant.abs().atan2(count).to_degrees() * 100.0).round())
+  spacing = nearest(window_micrometers(dpi) / count.hypot(slant.abs()))
+  tilt = nearest(slant.abs().atan2(count).to_degrees() * 100.0)
   with_margin(peak, spacing, if slant < 0.0 { -tilt } else { tilt })
 }
 
@@ -41,17 +41,17 @@ fn refine(before: u32, top: u32, after: u32) -> F64 {
   (right - left) / (2.0 * (2.0 * F64(top).pow(parabola_power) - (left + right)))
 }
 
-type Tilt = Int where -9000 <= it <= 9000
+fn nearest(x: F64) -> Int { whole(x.round()) }
 
-inline fn whole_spacing(x: F64) -> Spacing { x.to_int(1, 10_000) else out_of_range() }
-inline fn whole_tilt(x: F64) -> Tilt { x.to_int(-9000, 9000) else out_of_range() }
+inline fn whole(x: F64) -> Int { x.to_int(-10_000, 10_000) else out_of_range() }
 
 // The prover can't follow `pow` or `atan2`, so it's only tested that this is never called.
 fn out_of_range() -> never { panic("stripes lie within half a filter of their peak") }
 
 // Noise moves the count by about its ratio to the peak. The nearby slants hold nothing but noise,
 // while the nearby counts also hold the cloth's own irregularity.
-fn with_margin(peak: Peak, spacing: Spacing, tilt: Tilt) -> Reading {
+fn with_margin(peak: Peak, spacing: Int, tilt: Int) -> Reading {
+  if not (1 <= spacing <= 10_000 and -9000 <= tilt <= 9000) { out_of_range() }
   margin = (spacing * Int(peak.noise)).ceil_div(Int(peak.top) * peak.filter.count)
   Reading { spacing: i16(spacing), tilt: i16(tilt), margin: i16(margin) }
 }
@@ -100,7 +100,7 @@ pub simd fn each_of(peaks: [Peak], dpi: Dpi, visit: fn(Size, Reading)) {
       visit(
         first + k,
         if doubts[k] == 0.0 {
-          with_margin(peak, whole_spacing(spacings[k]), whole_tilt(tilts[k]))
+          with_margin(peak, whole(spacings[k]), whole(tilts[k]))
         } else {
           of(peak, dpi)
         },
