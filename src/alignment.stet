@@ -63,8 +63,6 @@ pub fn best(first: Profile, second: Profile, demands: Demands) -> Alignment? {
       }
     }
 
-    invariant if found is some(leader) { is_match(first, second, leader, demands) }
-
     candidate = match_at(first, second, offset, demands) else continue
     if found is some(leader) and leader.score >= candidate.score { continue }
     found = candidate

@@ -31,7 +31,6 @@ pub fn window_starts(length: Size, dpi: Dpi) -> List<Size> {
   slack = length - window_size(dpi)
   var first_half = List<Size>()
   while 2 * distance_from_middle(first_half.size, dpi) <= slack {
-    invariant 16 * first_half.size <= max(slack, 0)
     invariant every i, start in first_half { start == slack / 2 - distance_from_middle(i, dpi) }
 
     first_half.push(slack / 2 - distance_from_middle(first_half.size, dpi))

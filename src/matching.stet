@@ -68,10 +68,6 @@ fn between(canvases: [Canvas], first: Size, second: Size, demands: Demands) -> L
       lists_best_match(matches, canvases, first, second, tried, demands)
     }
 
-    invariant every found in matches {
-      is_true_match(found, canvases, demands) and found.first == first and found.second == second
-    }
-
     (upper, lower) = (canvases[first].profile(pose.first), second_profile(canvases[second], pose))
     if alignment.best(upper, lower, demands) is some(found) {
       matches.push(Match { first, second, pose, alignment: found })

@@ -15,7 +15,6 @@ pub simd fn of(values: [i16]) -> Int {
 
   var low = Int(least), high = Int(most)
   while low < high {
-    invariant least <= low <= high <= most
     invariant 2 * rank(values, low - 1) < values.size <= 2 * rank(values, high)
 
     middle = (low + high) >> 1
@@ -41,7 +40,6 @@ pub simd fn of(values: [i16]) -> Int {
 
   proof gap_keeps_rank(values, lower, upper - 1)
   proof gap_keeps_rank(values, upper - 1, upper)
-  prove is_nth(values, values.size / 2, upper)
 
   (low + upper) / 2
 }

@@ -6,8 +6,8 @@ import ./filters {
   max_slant, min_count, min_energy_slant, slants,
 }
 import ./peak_rules {
-  beside, count_noise, describes, is_answer, is_clear_peak, is_strongest, is_threadlike, loud_at,
-  loud_in, loud_in_bank, peak_height, rank, ridge, slant_noise, stands_apart, strength,
+  count_noise, describes, is_answer, is_clear_peak, is_strongest, is_threadlike, loud_at, loud_in,
+  loud_in_bank, peak_height, rank, ridge, slant_noise, stands_apart, strength,
 }
 
 // One of the filters that could be threads.
@@ -273,8 +273,6 @@ inline fn Judge.is_surely_quiet(
   var most_loud = F32(loud)
   per_energy = 1.0 / (F32(usual_gain) * F32(limit + 1) * F32(limit + 1))
   for slant in min_energy_slant..max_slant + 1 {
-    invariant identical(most_loud, @most_loud(loud, energies, known, limit, slant))
-
     unseen = min(@spare_loud + energies[slant] * per_energy, F32(2 * counts))
     most_loud += if known & only(slant) == 0 { unseen } else { 0.0 }
   }
@@ -399,22 +397,10 @@ inline fn highest<reach>(peaks: [[u32; counts]; 2 * reach + 1]) -> u32 {
       tops[k] == 0 or any j in 0..i { peaks[j][k] == tops[k] }
     }
 
-    spec before = tops
-    for k in 0..counts {
-      invariant every m in 0..counts {
-        tops[m] == if m < k { max(before[m], peaks[i][m]) } else { before[m] }
-      }
-
-      tops[k] = max(tops[k], peaks[i][k])
-    }
+    for k in 0..counts { tops[k] = max(tops[k], peaks[i][k]) }
   }
 
-  for k in 0..counts {
-    invariant every m in 0..k { tops[m] <= top }
-    invariant top == 0 or any m in 0..k { tops[m] == top }
-
-    top = max(top, tops[k])
-  }
+  for k in 0..counts { top = max(top, tops[k]) }
 
   top
 }
@@ -442,24 +428,13 @@ inline fn first_rank<reach>(peaks: [[u32; counts]; 2 * reach + 1], top: u32) -> 
     }
 
     row = max_slant - reach + i
-    spec before = firsts
     for k in 0..counts {
-      invariant every m in 0..counts {
-        firsts[m]
-          == if m < k {
-            min(before[m], if peaks[i][m] == top { ranks[row][m] } else { unranked })
-          } else {
-            before[m]
-          }
-      }
-
       firsts[k] = min(firsts[k], if peaks[i][k] == top { ranks[row][k] } else { unranked })
     }
   }
 
   for k in 0..counts {
     invariant every m in 0..k { first <= firsts[m] }
-    invariant first == unranked or any m in 0..k { firsts[m] == first }
 
     first = min(first, firsts[k])
   }

@@ -72,7 +72,6 @@ pub fn straightened(map: ThreadMap, threads: Direction, typical: Reading?) -> Th
   spec var drifts: [Int] = []
   for row in 0..rows {
     invariant cells.size == columns * rows and drifts.size == row
-    invariant every i in row * columns..cells.size { cells[i] is none }
     invariant every y in 0..row {
       every x in 0..columns {
         cells[y * columns + x] == upright_cell(map, threads, x + drifts[y], y)
@@ -126,7 +125,6 @@ fn has_clear_run(cells: [Reading?]) -> Bool {
   for done, cell in cells {
     invariant 0 <= run < 4 and run <= done and every i in done - run..done { cells[i] is not none }
     invariant run == done or cells[done - run - 1] is none
-    invariant every start in 0..done - 3 { not is_run(cells, start) }
 
     run = if cell is none { 0 } else { run + 1 }
     prove if run == 4 { is_run(cells, done - 3) }
@@ -153,11 +151,7 @@ fn clear_values(cells: [Reading?], value: fn(Reading) -> i16) -> List<i16> {
   claim result == clear(cells).map(value)
 
   var values = List.filled(cells.size, i16(0)), count: Size = 0
-  for done, cell in cells {
-    invariant values.size == cells.size
-      and count <= done
-      and values[..count] == clear(cells[..done]).map(value)
-
+  for cell in cells {
     values[count] = value(cell else continue)
     count += 1
   }

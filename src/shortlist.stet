@@ -25,8 +25,6 @@ pub simd fn offsets(first: Profile, second: Profile, min_overlap: Size) -> List<
   var found = List<Int>(), offset = min_overlap - second.size
   proof overlaps_are_limited(first, second)
   while offset <= first.size - min_overlap {
-    invariant has_matches_below(found, offset, first, second, min_overlap)
-
     hopes = if is_too_long {
       [true; lanes]
     } else {
@@ -86,9 +84,6 @@ inline fn add_up(offset: Int, first: Profile, second: Profile, laid: [u32]) -> S
 
   var sums = Sums {}
   end = offset + lanes + second.size
-  prove every k in 0..lanes {
-    clear_in_both(first[..min(max(offset, 0), first.size)], second, offset + k).is_empty()
-  }
 
   for i in max(offset, 0)..min(end, first.size) {
     invariant every k in 0..lanes {

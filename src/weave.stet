@@ -33,11 +33,8 @@ pub fn Survey.new(layout: Layout, dpi: Dpi) -> Survey {
   claim if succeeds { result.layout == layout }
 
   if min(layout.width, layout.height) < grid.window_size(dpi) { fail TooSmall {} }
-  prove layout.width * layout.height <= 1 << 56
-  prove layout.width <= 1 << 50 and layout.height <= 1 << 50
   (lefts, tops) = (grid.window_starts(layout.width, dpi), grid.window_starts(layout.height, dpi))
   if lefts.is_empty() or tops.is_empty() { fail TooSmall {} }
-  prove lefts.size * tops.size <= layout.width * layout.height
   Survey { layout, dpi, lefts, tops }
 }
 
@@ -134,11 +131,7 @@ fn Survey.joined(self, tiles: [Tile], measured: [Cells]) -> Weave {
   claim never panics
 
   var weave = @blank_weave()
-  for i, tile in tiles {
-    invariant @fits(weave)
-
-    weave.paste(tile, measured[i])
-  }
+  for i, tile in tiles { weave.paste(tile, measured[i]) }
 
   weave
 }

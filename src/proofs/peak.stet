@@ -141,16 +141,9 @@ proof fn Judge.settles_for(
   if strongest is some(peak) and top >= 128 {
     surroundings_agree(all, seen, known, peak)
     prove is_strongest(peak, all, 5)
-    prove every other: Filter {
-      if is_strongest(other, all, 5) { other == peak }
-    }
 
     loud_is_bracketed(all, seen, known, top / 6)
     if found is not none {
-      prove every lean in 2..7 {
-        bounds_loud(energies[lean], @spare_loud, top / 6, loud_at(all, lean, top / 6))
-      }
-
       @rounding_hides_no_loud(
         all,
         u32(loud_in_bank(seen, top / 6)),
@@ -206,10 +199,6 @@ proof fn rounding_hides_no_rival(energy: F32, gain: F32, own: Int, top: Int) {
   require 128 <= top <= own < 1 << 32, 0.0 <= energy <= 1e30, bounds_strength(energy, gain, own)
 
   claim energy >= gain * F32(top) * F32(top)
-
-  prove F64(top) <= F64(own)
-  prove F64(gain * F32(top) * F32(top)) <= 1.00001 * F64(gain) * F64(top) * F64(top)
-  prove 1.00001 * F64(gain) * F64(top) * F64(top) <= 1.0001 * F64(gain) * F64(own) * F64(own)
 }
 
 proof fn rivals_are_seen(
@@ -248,12 +237,6 @@ proof fn peak_is_seen(all: Strengths, seen: Strengths, known: Slants, count: Int
   require shows(seen, known, all), has_slant(known, slant.abs()), peak_height(all, count, slant) > 0
 
   claim peak_height(seen, count, slant) == peak_height(all, count, slant)
-
-  prove every s in slant - 1..slant + 2 {
-    every c in count - 1..count + 2 { strength(seen, c, s) <= strength(all, c, s) }
-  }
-
-  prove strength(seen, count, slant) == strength(all, count, slant)
 }
 
 proof fn surroundings_agree(all: Strengths, seen: Strengths, known: Slants, peak: Filter) {
@@ -270,14 +253,7 @@ proof fn surroundings_agree(all: Strengths, seen: Strengths, known: Slants, peak
     every count in 0..40 { strength(seen, count, slant) == strength(all, count, slant) }
   }
 
-  prove every count in peak.count - 1..peak.count + 2 {
-    strength(seen, count, peak.slant + 3) == strength(all, count, peak.slant + 3)
-      and strength(seen, count, peak.slant - 3) == strength(all, count, peak.slant - 3)
-  }
-
   prove slant_noise(seen, peak) == slant_noise(all, peak)
-  prove strength(seen, peak.count, -peak.slant) == strength(all, peak.count, -peak.slant)
-  prove every more in -5..6 { beside(seen, peak, more) == beside(all, peak, more) }
 }
 
 // How many filters are loud in the slants that aren't known, up to a lean.
@@ -357,7 +333,6 @@ proof fn Judge.rounding_hides_no_loud(
     }
   }
 
-  prove covers(most, total, end)
   covered_total_is_whole(most, total, end)
 }
 
@@ -381,8 +356,6 @@ proof fn covered_total_is_whole(most: F32, total: Int, terms: Int) {
   require covers(most, total, terms)
 
   claim if most <= 208.0 { total <= 208 }
-
-  prove if total >= 209 { F64(total) >= 209.0 }
 }
 
 proof fn unseen_is_enough(energy: F32, spare: F32, limit: u32, loud: Int) {

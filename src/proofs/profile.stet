@@ -13,10 +13,7 @@ pub proof fn stays_even(
   prove every i in 0..profile.size {
     if profile[i] is some(point) { is_between_cells(map, point.spacing) }
   } by {
-    if profile[i] is some(point) {
-      prove is_point_for(point, column_of(straight, i))
-      point_is_between_cells(point, i, straight, map, threads)
-    }
+    if profile[i] is some(point) { point_is_between_cells(point, i, straight, map, threads) }
   }
 }
 
@@ -47,7 +44,4 @@ proof fn point_is_between_cells(
   }
 
   prove every found in clear(cells) { cells.has(found) }
-  prove every spacing in spacings {
-    any cell in map.cells { cell is some(own) and own.spacing == spacing }
-  }
 }

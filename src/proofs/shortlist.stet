@@ -63,8 +63,6 @@ proof fn overlaps_are_limited(first: [Point?], second: [Point?]) {
   claim every offset: Int {
     clear_in_both(first, second, offset).size
       <= max(min(first.size, offset + second.size) - max(offset, 0), 0)
-  } by {
-    overlap_is_limited(first, second, offset)
   }
 }
 
