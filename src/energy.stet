@@ -26,6 +26,7 @@ const lags_per_window = 38
 
 // Rounding moves a filter's output by under 1e-4 of the sum of h |z|, which is at most
 // sqrt(energy / leak). Over all 64 filters, that and the energy's own rounding come to under 5%.
+// energy.tests works that out for each size of window.
 const rounding_allowance = 1.05
 
 pub fn Energy.new(window: Size) -> Energy {

@@ -1,6 +1,5 @@
 // The prover can't follow cosines. So these tests check both steps of the argument for the limit,
 // at every resolution, on the weights that the program really uses.
-import arrays
 import ./grid
 
 fn window_sizes() -> List<Size> {
@@ -77,7 +76,7 @@ test "a gain is what taking away the shifted copy does to a count" {
 
 test "a column's part is its change squared, and what leaks" (waves: [i16; 4]) {
   energy = Energy.new(118)
-  [cos, sin, cos_before, sin_before] = arrays.map(waves, wave => F64(wave))
+  (cos, sin, cos_before, sin_before) = (F64(waves[0]), F64(waves[1]), F64(waves[2]), F64(waves[3]))
   expected = (cos - cos_before).powi(2)
     + (sin - sin_before).powi(2)
     + F64(energy.leak) * (cos * cos + sin * sin)

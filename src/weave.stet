@@ -108,6 +108,8 @@ pub fn Survey.measure_all(self, file: [u8], cores: Size) -> Weave {
   require file.size == @layout.start + @layout.width * @layout.height * @layout.pixel_bytes
   require 1 <= cores <= 256
 
+  proved require file.size == @layout.end(), 1 <= cores <= 256
+
   tiles = @tiles(cores)
   @joined(tiles, parallel.map(tiles, tile => @measure_in_memory(file, tile)))
 }
@@ -132,7 +134,6 @@ fn Survey.joined(self, tiles: [Tile], measured: [Cells]) -> Weave {
 
   var weave = @blank_weave()
   for i, tile in tiles { weave.paste(tile, measured[i]) }
-
   weave
 }
 
