@@ -15,6 +15,7 @@
 
 ## Other rules
 - An image under 1.25 cm either way is refused. So is a PGM with anything after its pixels, such as a second image.
+- A damaged ordinary file is refused by its first 4,096 bytes, however large it is. If those could all be header, it's read whole first, as a pipe is.
 - A map is centered on its image, has an even number of rows and columns, and stops about half a window short of each edge.
 - A window is clear if its strongest stripes are at least half a gray level deep, and stand out from the filters around them and from the bank as a whole.
 - A profile's point is the median of the clear cells along the threads, following the image's median tilt. It needs four clear cells in a row, and is left out if it's over 20% from the median of the points within 3 cm.

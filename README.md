@@ -46,20 +46,34 @@ These are typical times with `--out`, on four cores with AVX-512, for files that
 Images are read a few rows at a time, and each core needs about 6 MB at 600 dpi. A pipe is read whole, so it also needs its own size in memory. A window only runs the filters that could change its answer, so very noisy or tilted cloth takes about half as long again.
 
 ## What's proved
-- A match compares two profiles at exactly the places where both are clear, and has at least the minimum overlap of those places. Choosing which offsets to try is only tested.
-- A profile whose spacings are all less than 1% apart matches nothing.
+`stet prove` checks all of this. The rules that the claims use are in src/match_rules.stet, src/peak_rules.stet and the end of src/profile.stet.
+
+**From an image to its maps**
+- No file can crash the reading of its header, or the reading and measuring of its pixels, whether in pieces or whole. That leaves out running out of memory, and one check at run time, that a cell's spacing and tilt are in range. Sharing an ordinary file's tiles among the cores, and joining them, is only tested.
+- A header is only accepted if its pixels fill the rest of the file exactly.
 - The windows lie inside the image, and in the same places when it's seen from the other end.
-- No file can crash the reader of PGM headers, and it only accepts a header whose pixels fill the rest of the file exactly. Reading those pixels is only tested.
+- The filters that a window doesn't run can't change whether it's clear, or which peak it has, so long as their strengths are within the limit that's worked out for them. That they are is only tested.
+
+**From a map to its profile**
+- Each point is the median of the clear cells in one column of the straightened map, which has four of them in a row. Unclear cells don't move it. Straightening only slides whole rows, and how far is only tested.
+- A column with four clear cells in a row only lacks a point if that would be over 20% from another within 3 cm. That such a point is dropped when it should be is only tested.
+- A map whose clear spacings are all less than 1% apart has a profile like that too.
+
+**From profiles to the matches that the report is given**
+- A match is judged at exactly the places where both profiles are clear. There it has at least the overlap and the score that were asked for, real bands on both sides, thread counts within 5%, and a correlation of at least 0.7. The formula for the score is only tested.
+- If two canvases meet all of that at any offset, in any direction or flip, then that direction and flip is listed, at an offset with the best score. The best match is first.
+- A canvas whose profiles each vary by less than 1% matches nothing.
 
 ## What's only tested
 All of this is tested on simulated cloth. It hasn't been tried on a real X-ray.
-- A quarter turn exactly swaps the two spacing maps, and the two tilt maps.
+- A quarter turn exactly swaps the two spacing maps, and the two tilt maps. That's tried from 200 to 2400 dpi, and through the built program on files of several tiles.
+- The limit on the filters that aren't run holds, despite rounding. Its worst case is worked out for every size of window, by an argument that the prover hasn't checked. It's also tried on images from 200 to 2400 dpi.
 - Every cell is exactly that of a plain version, which runs all the filters, however the image is shared among the cores. Clean, even cloth is measured to about 0.1% and 0.05°.
-- The quick first look at two profiles never rules out an offset that matches.
-- A file that's replaced while it's being read isn't mixed with the new one.
-- Blanks, noise, edges and thick paint are marked as unclear, and unclear cells don't move a profile.
+- A cell's spacing and tilt are in range, even for the flattest peaks.
+- A damaged file is refused with a message. One that's replaced while it's being read isn't mixed with the new one.
+- Blanks, noise, edges and thick paint are marked as unclear.
 - An X-ray of even cloth gives a profile that matches nothing, even if it's noisy.
 - Pieces of one roll are found at the right offset, however they're turned, and unrelated ones aren't.
 - The reports, tables and pictures say what was measured.
 
-Outside the reader of PGM headers, indexes and arithmetic that the compiler can't prove safe are checked at run time.
+Outside the reading and measuring of a file, indexes and arithmetic that the compiler can't prove safe are checked at run time.
