@@ -103,3 +103,32 @@ test "an X-ray of even cloth doesn't even match itself" (count: ThreadCount, see
 test "noise in an X-ray of even cloth isn't taken for bands" {
   expect_no_match_with_itself(81, 40, 47)
 }
+
+// A strip 20 cm wide. `gray` gets a distance from its left edge, in centimeters.
+fn strip_of(dpi: Int, gray: fn(F64) -> F64) -> Canvas {
+  row = List.filled_by(dpi * 2000 / 254, x => gray(F64(x) * 2.54 / F64(dpi)))
+  canvas_of(drawn(row.size, 3 * dpi / 4, (x, _) => row[x]), dpi)
+}
+
+// Each thread is round, and fills this share of its spacing.
+fn round_threads(threads_passed: F64, share: F64) -> F64 {
+  from_middle = (threads_passed - threads_passed.round()) * 2.0 / share
+  60.0 + 100.0 * max(1.0 - from_middle * from_middle, 0.0).sqrt()
+}
+
+test "even threads that are about three pixels apart don't match" {
+  first = strip_of(200, x => round_threads(26.05 * x, 0.7))
+  second = strip_of(200, x => round_threads(26.05 * x + 0.4, 0.7))
+  expect placings(find([first, second], usual)) == []
+}
+
+// A bar that's 8 mm wide hides the cloth every 2 cm.
+fn behind_bars(x: F64, gray: F64) -> F64 {
+  if x - 2.0 * (x / 2.0).floor() < 0.8 { 200.0 } else { gray }
+}
+
+test "even canvases behind the same bars don't match" {
+  first = strip_of(200, x => behind_bars(x, round_threads(12.7 * x, 1.0)))
+  second = strip_of(200, x => behind_bars(x + 0.5, round_threads(12.7 * x + 0.5, 1.0)))
+  expect placings(find([first, second], usual)) == []
+}
