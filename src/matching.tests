@@ -122,13 +122,55 @@ test "even threads that are about three pixels apart don't match" {
   expect placings(find([first, second], usual)) == []
 }
 
+fn is_behind_bar(x: F64, bar: F64, pitch: F64) -> Bool { x - pitch * (x / pitch).floor() < bar }
+
 // A bar that's 8 mm wide hides the cloth every 2 cm.
 fn behind_bars(x: F64, gray: F64) -> F64 {
-  if x - 2.0 * (x / 2.0).floor() < 0.8 { 200.0 } else { gray }
+  if is_behind_bar(x, 0.8, 2.0) { 200.0 } else { gray }
 }
 
 test "even canvases behind the same bars don't match" {
   first = strip_of(200, x => behind_bars(x, round_threads(12.7 * x, 1.0)))
   second = strip_of(200, x => behind_bars(x + 0.5, round_threads(12.7 * x + 0.5, 1.0)))
   expect placings(find([first, second], usual)) == []
+}
+
+fn expect_no_bands(even: Canvas) {
+  expect placings(find([even, even], Demands { ..usual, min_score: 0.0 })) == []
+}
+
+// Coarse pixels make the deepest ripple, when the threads are nearly a whole number of them apart.
+test "even threads of any shape have no bands, however they meet the pixels" (seed: Int) {
+  set_time_limit(120s)
+  var rng = random.new(seed)
+  for shape in 0..9 {
+    dpi = 200 + rng.below(1 << rng.between(5, 9))
+    pixels_per_cm = F64(dpi) / 2.54
+    pixels_apart = (pixels_per_cm / (5.0 + 25.0 * rng.float())).round()
+    count = (pixels_per_cm + 4.0 * rng.float() - 2.0) / pixels_apart
+    (share, phase) = (0.3 + 0.6 * rng.float(), rng.float())
+    expect_no_bands(strip_of(dpi, x => {
+      passed = count * x + phase
+      match shape % 3 {
+        0 => round_threads(passed, share)
+        1 => if passed - passed.floor() < share { 160.0 } else { 60.0 }
+        else => 60.0 + 100.0 * (passed - passed.floor())
+      }
+    }))
+  }
+}
+
+// Bars that are narrower and closer can still pass for bands. NOTES.md asks the owner about them.
+test "even threads have no bands, wherever wide bars hide or brighten them" (seed: Int) {
+  set_time_limit(120s)
+  var rng = random.new(seed)
+  for _ in 0..9 {
+    (count, bar, start) = (5.0 + 25.0 * rng.float(), 1.0 + rng.float(), 5.0 * rng.float())
+    (pitch, glare, is_opaque) = (bar + 1.25 + rng.float(), 800.0 * rng.float(), rng.below(2) == 0)
+    expect_no_bands(strip_of(200, x => {
+      gray = round_threads(count * x, 1.0)
+      if not is_behind_bar(x + start, bar, pitch) { return gray }
+      if is_opaque { 200.0 } else { gray + glare }
+    }))
+  }
 }
