@@ -1,6 +1,7 @@
 # Notes
 
 ## Open questions
+- **Should a window that's partly hidden count as clear?** Today it can, and may then be read up to 15% off. Matching allows for that beside an unclear place. But bars that hide the cloth every 1.5 cm or less, along its whole length, can still make two even canvases match, against rule 3. A stricter test of a clear weave would also leave out more irregular cloth.
 - **The thresholds have never met a real X-ray.** SPEC.md gives no numbers for "clear weave", "minimum overlap" or "real variation". Ours are chosen on simulated cloth, and should be tried on a pair of paintings that's known to match.
 - **Which image format do the curators have?** SPEC.md doesn't say. The program reads binary PGM, which any image tool can write without loss, and is told the resolution.
 
@@ -20,6 +21,7 @@
 - A window is clear if its strongest stripes are at least half a gray level deep, and stand out from the filters around them and from the bank as a whole.
 - A profile's point is the median of the clear cells along the threads, following the image's median tilt. It needs four clear cells in a row, and is left out if it's over 20% from the median of the points within 3 cm.
 - "Varies by 1%" is judged inside the overlap, without the tightest and loosest fifths, and after each point's margin of error.
+- A point's margin covers noise. Beside an unclear point it's at least half a thread to the centimeter, and a quarter at the next point. It's at least a pixel to the centimeter in an unbroken stretch whose threads stray less than 0.25 mm from evenly spaced ones.
 - A pair of images is listed once for each direction and flip in which it matches, at the offset with the best score. "Reversed" doesn't say whether the cloth was turned or flipped over.
 - A chart's bars end about 5% from the mean, and a picture's colors end 6% or 3° from the median. Each cell is 4 pixels square.
 - `--out` replaces files of the same names and removes none, so an earlier run's `match-N.png` may remain. `samples` never replaces a file.

@@ -72,7 +72,7 @@ All of this is tested on simulated cloth. It hasn't been tried on a real X-ray.
 - A cell's spacing and tilt are in range, even for the flattest peaks.
 - A damaged file is refused with a message. One that's replaced while it's being read isn't mixed with the new one.
 - Blanks, noise, edges and thick paint are marked as unclear.
-- An X-ray of even cloth gives a profile that matches nothing, even if it's noisy.
+- An X-ray of even cloth gives a profile that matches nothing, even if it's noisy, its threads are sharp, or wide bars hide some of it. That rests on the margins of error, and when those are widened is only tested. Narrow bars that are close together can still pass for bands (NOTES.md).
 - Pieces of one roll are found at the right offset, however they're turned, and unrelated ones aren't.
 - The reports, tables and pictures say what was measured.
 

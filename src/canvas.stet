@@ -1,5 +1,6 @@
 // All that's kept of an image once it's been measured. It's much smaller than its maps.
 import ./exports
+import ./grid { Dpi }
 import ./match_rules { is_even }
 import ./png { Picture }
 import ./profile { Profile }
@@ -35,12 +36,12 @@ pub fn of(name: Str, survey: Survey, weave: Weave, with_pictures: Bool) -> Canva
     name,
     width_cm: F64(survey.layout.width) * 2.54 / F64(survey.dpi),
     height_cm: F64(survey.layout.height) * 2.54 / F64(survey.dpi),
-    vertical: threads_of(weave, :vertical, with_pictures),
-    horizontal: threads_of(weave, :horizontal, with_pictures),
+    vertical: threads_of(weave, :vertical, survey.dpi, with_pictures),
+    horizontal: threads_of(weave, :horizontal, survey.dpi, with_pictures),
   }
 }
 
-fn threads_of(weave: Weave, direction: Direction, with_picture: Bool) -> Threads {
+fn threads_of(weave: Weave, direction: Direction, dpi: Dpi, with_picture: Bool) -> Threads {
   spec own = if direction is :vertical { weave.vertical } else { weave.horizontal }
   claim sums_up(result, own, direction)
   claim if own.is_even() { is_even(result.profile) }
@@ -48,7 +49,7 @@ fn threads_of(weave: Weave, direction: Direction, with_picture: Bool) -> Threads
   map = weave.map(direction)
   typical = profile.typical(map)
   straight = profile.straightened(map, direction, typical)
-  points = profile.of(straight)
+  points = profile.of(straight, dpi)
   proof if map.is_even() { profile.stays_even(points, straight, map, direction) }
   Threads {
     typical,

@@ -48,6 +48,15 @@ test "pieces match though their resolutions differ, and one is askew" {
   expect placings(find([scanned(piece(0.0, 16.0, 2)), second], usual)) == [(side_by_side, 12)]
 }
 
+test "pieces with faint bands match, even at the lowest resolution" {
+  warp = Threads { per_cm: 14.0, seed: each(1..=4), band_depth: 0.03 }
+  pieces = [piece(0.0, 25.0, 2), piece(3.0, 25.0, 3)].map(cut => {
+    scanned(Painting { ..cut, warp, height: 10.0 })
+  })
+
+  expect placings(find(pieces, usual)) == [(side_by_side, 12)]
+}
+
 test "only the pieces that overlap on one roll match, and the best match is first" {
   stranger = Painting { ..piece(0.0, 20.0, 5), warp: Threads { per_cm: 14.0, seed: 9 } }
   paintings = [piece(0.0, 14.0, 2), stranger, piece(0.0, 32.0, 3), piece(12.0, 20.0, 4)]

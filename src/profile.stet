@@ -1,7 +1,7 @@
 // Reduces a map to a profile, which has one spacing for each 2.5 mm across the threads.
 part proofs/profile
 
-import ./grid { cells_per_cm }
+import ./grid { Dpi, cells_per_cm }
 import ./match_rules { is_even }
 import ./median { is_median }
 import ./reading { Margin, Reading, Spacing }
@@ -16,7 +16,7 @@ pub data Point { spacing: Spacing, margin: Margin = 0 }
 const nearby_points = 3 * cells_per_cm
 
 // Takes a map that's been straightened.
-pub fn of(straight: ThreadMap) -> Profile {
+pub fn of(straight: ThreadMap, dpi: Dpi) -> Profile {
   claim is_profile_of(result, straight)
 
   var thread = List.filled<Reading?>(straight.rows, none), points = List<Point?>()
@@ -29,7 +29,7 @@ pub fn of(straight: ThreadMap) -> Profile {
     points.push(point_for(thread))
   }
 
-  without_misreadings(points)
+  allowing_for_bias(without_misreadings(points), dpi)
 }
 
 pub fn spacings(profile: Profile) -> List<Spacing?> { profile.map(point => point?.spacing) }
@@ -53,6 +53,60 @@ fn without_misreadings(profile: Profile) -> Profile {
 
     if 5 * (point.spacing - usual).abs() > usual { none } else { some(point) }
   })
+}
+
+// Two errors can make even cloth seem to have bands. Unlike noise, they're the same all along the
+// threads, and can be the same in two images, so this widens the margins to cover them.
+//
+// A window beside an unclear place may be half hidden, and so miscounted. And sharp threads seem to
+// snap to the nearest pixel, which makes a ripple. That hardly moves them, while real bands do, so
+// it's only allowed for in a stretch whose threads stray very little.
+fn allowing_for_bias(profile: Profile, dpi: Dpi) -> Profile {
+  claim result.size == profile.size
+  claim every i in 0..profile.size { is_kept(result[i], profile[i]) }
+
+  var could_be_even = List<Bool>()
+  for stretch in profile.chunks_by(point => point is none) {
+    could_be_even.grow_by(stretch.size, stray(stretch) < max_ripple_micrometers)
+  }
+
+  List.filled_by(profile.size, i => {
+    point = try profile[i]
+
+    // Both are in micrometers to the centimeter.
+    hidden = if is_near_unclear(profile, i, 1) {
+      point.spacing / 2
+    } else if is_near_unclear(profile, i, 2) {
+      point.spacing / 4
+    } else {
+      0
+    }
+
+    ripple = if could_be_even[i] { 25_400 / dpi } else { 0 }
+    bias = (point.spacing * max(hidden, ripple)).ceil_div(10_000)
+    some(Point { ..point, margin: max(point.margin, bias) })
+  })
+}
+
+fn is_near_unclear(profile: Profile, i: Size, reach: Size) -> Bool {
+  profile[max(i - reach, 0)..min(i + reach + 1, profile.size)].has(none)
+}
+
+const max_ripple_micrometers = 250  // Two of the coarsest pixels.
+
+// Returns how far the threads stray from evenly spaced ones, in micrometers, from the farthest on
+// one side to the farthest on the other.
+fn stray(stretch: [Point?]) -> Int {
+  found = stretch.filter_map(point => point?.spacing)
+  if found.is_empty() { return 0 }
+  total = found.sum(spacing => Int(spacing))
+  var ahead = 0, least = 0, most = 0
+  for spacing in found {
+    ahead += spacing * found.size - total
+    (least, most) = (min(least, ahead), max(most, ahead))
+  }
+
+  (most - least) * (10_000 / cells_per_cm) / total
 }
 
 // Returns a map whose columns follow its threads, given their typical reading. Horizontal threads
@@ -236,8 +290,18 @@ spec fn is_run(cells: [Reading?], start: Int) -> Bool {
 // A point is only dropped if it's over 20% from another that's within 3 cm.
 spec fn only_lacks_misreadings(kept: [Point?], points: [Point?]) -> Bool {
   kept.size == points.size and every i in 0..points.size {
-    kept[i] == points[i] or (kept[i] is none and is_far_from_a_neighbor(points, i))
+    is_kept(kept[i], points[i]) or (kept[i] is none and is_far_from_a_neighbor(points, i))
   }
+}
+
+// It's the same point, except that its margin may be widened to half a thread in each centimeter,
+// or to one of the coarsest pixels.
+spec fn is_kept(kept: Point?, point: Point?) -> Bool {
+  own = point else return kept is none
+  widest = (own.spacing * max(own.spacing / 2, 127)).ceil_div(10_000)
+  kept is some(found)
+    and found.spacing == own.spacing
+    and own.margin <= found.margin <= max(own.margin, widest)
 }
 
 spec fn is_far_from_a_neighbor(points: [Point?], i: Int) -> Bool {

@@ -41,10 +41,30 @@ test "both parts of a canvas that's sewn from two cloths are kept" {
   expect without_misreadings(sewn) == sewn
 }
 
+// It's 1% loose for some points, each of which moves the threads by 25 µm, and then as tight.
+fn wavering(length: Size) -> Profile {
+  points(List.filled<Spacing?>(length, 1010) + List.filled<Spacing?>(length, 990))
+}
+
+fn margins(profile: Profile, dpi: Dpi) -> List<Int> {
+  allowing_for_bias(profile, dpi).filter_map(point => point.map(found => Int(found.margin)))
+}
+
+test "threads that stray less than 0.25 mm have a margin of a pixel in each centimeter" {
+  expect margins(wavering(9), 200) == List.filled(18, 13)
+  expect margins(wavering(9), 600) == List.filled(18, 5)
+  expect margins(wavering(10), 200) == List.filled(20, 0)
+}
+
+test "a point beside an unclear one may be off by half a thread, and the next by a quarter" {
+  expect margins(wavering(10) + [none] + wavering(10), 200)
+    == List.filled(18, 0) + [25, 50, 52, 26] + List.filled(18, 0)
+}
+
 test "a map with no clear weave has a profile with no points" {
   map = ThreadMap { columns: 2, rows: 4, cells: List.filled(8, none) }
   expect typical(map) is none
-  expect of(straightened(map, :vertical, none)) == [none, none]
+  expect of(straightened(map, :vertical, none), 200) == [none, none]
 }
 
 const square = Painting {
@@ -56,7 +76,7 @@ const square = Painting {
 
 fn profile_of(weave: Weave, threads: Direction) -> Profile {
   map = weave.map(threads)
-  of(straightened(map, threads, typical(map)))
+  of(straightened(map, threads, typical(map)), 200)
 }
 
 test "a profile follows threads that are askew" {

@@ -30,7 +30,9 @@ proof fn point_is_between_cells(
   threads: Direction,
 ) {
   require 0 <= column < straight.columns, is_straightened(straight, map, threads)
-  require is_point_for(point, column_of(straight, column))
+  require any own: Point {
+    own.spacing == point.spacing and is_point_for(own, column_of(straight, column))
+  }
 
   claim is_between_cells(map, point.spacing)
 
