@@ -183,3 +183,18 @@ test "even threads have no bands, wherever wide bars hide or brighten them" (see
     }))
   }
 }
+
+test "a canvas with bands in only one part isn't called too even to match anything" {
+  banded = piece(0.0, 14.0, 2)
+  even = Painting { ..banded, warp: Threads { ..banded.warp, band_depth: 0.0 }, width: 70.0 }
+  (part, rest) = (banded.x_ray(200), even.x_ray(200))
+  image = drawn(rest.width, rest.height, (x, y) => {
+    F64(
+      if x < part.width { part.pixels[y * part.width + x] } else { rest.pixels[y * rest.width + x] }
+    )
+  })
+
+  whole = canvas_of(image, 200)
+  expect placings(find([whole, scanned(piece(0.0, 14.0, 3))], usual)) == [(side_by_side, 0)]
+  expect obstacle(whole, usual) == :unlike
+}
