@@ -118,6 +118,13 @@ pub table Obstacle | description: Str {
 }
 
 pub fn obstacle(canvas: Canvas, demands: Demands) -> Obstacle {
+  // The canvas itself is only blamed if no other could match it.
+  claim if result is not :unlike {
+    every threads: Direction {
+      matches_nothing(canvas.profile(threads), demands.min_overlap)
+    }
+  }
+
   usable = Direction.all
     .map(direction => canvas.profile(direction).filter_map(point => point))
     .filter(points => points.size >= demands.min_overlap)
@@ -201,4 +208,14 @@ spec fn laid(canvas: Canvas, threads: Direction, is_reversed: Bool) -> [Point?] 
 
 spec fn is_even_both_ways(canvas: Canvas) -> Bool {
   is_even(canvas.vertical.profile) and is_even(canvas.horizontal.profile)
+}
+
+spec fn matches_nothing(own: [Point?], min_overlap: Int) -> Bool {
+  every other: Profile {
+    every offset: Int {
+      not are_alike(clear_in_both(own, other, offset), min_overlap)
+        and not are_alike(clear_in_both(other, own, offset), min_overlap)
+        and not are_alike(clear_in_both(other, own.reversed(), offset), min_overlap)
+    }
+  }
 }
