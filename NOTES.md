@@ -22,6 +22,7 @@
 - A profile's point is the median of the clear cells along the threads, following the image's median tilt. It needs four clear cells in a row, and is left out if it's over 20% from the median of the points within 3 cm.
 - "Varies by 1%" is judged inside the overlap, without the tightest and loosest fifths, and after each point's margin of error.
 - A point's margin covers noise. Beside an unclear point it's at least half a thread to the centimeter, and a quarter at the next point. It's at least a pixel to the centimeter in an unbroken stretch whose threads stray less than 0.25 mm from evenly spaced ones.
+- An unmatched image is only called too even, or short of clear weave, if no other image could match it at the minimum overlap.
 - A pair of images is listed once for each direction and flip in which it matches, at the offset with the best score. "Reversed" doesn't say whether the cloth was turned or flipped over.
 - A chart's bars end about 5% from the mean, and a picture's colors end 6% or 3° from the median. Each cell is 4 pixels square.
 - `--out` replaces files of the same names and removes none, so an earlier run's `match-N.png` may remain. `samples` never replaces a file.

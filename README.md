@@ -63,6 +63,7 @@ Images are read a few rows at a time, and each core needs about 6 MB at 600 dpi.
 - A match is judged at exactly the places where both profiles are clear. There it has at least the overlap and the score that were asked for, real bands on both sides, thread counts within 5%, and a correlation of at least 0.7. The formula for the score is only tested.
 - If two canvases meet all of that at any offset, in any direction or flip, then that direction and flip is listed, at an offset with the best score. The best match is first.
 - A canvas whose profiles each vary by less than 1% matches nothing.
+- A canvas is only judged too even, or short of clear weave, if no other canvas could match it. That it gets those reasons when it should is only tested.
 
 ## What's only tested
 All of this is tested on simulated cloth. It hasn't been tried on a real X-ray.

@@ -2,8 +2,8 @@
 part proofs/alignment
 
 import ./match_rules {
-  are_alike, clear_in_both, firsts, has_one_count, has_real_bands, is_even, least, most, pearson,
-  score_of, seconds, spacings, totals,
+  are_alike, clear_in_both, firsts, has_bands_for, has_one_count, has_real_bands, is_even, least,
+  most, pearson, score_of, seconds, spacings, totals,
 }
 import ./profile { Point, Profile }
 import ./shortlist
@@ -130,10 +130,19 @@ pub fn has_bands(points: [Point]) -> Bool {
 
   claim result == has_real_bands(points)
 
-  fifth = points.size / 5
+  could_show_bands(points, points.size)
+}
+
+// If this is false, then no overlap that has at least this many of the points has bands.
+pub fn could_show_bands(points: [Point], min_overlap: Size) -> Bool {
+  require 0 < min_overlap <= points.size
+
+  claim result == has_bands_for(points, min_overlap)
+
+  fifth = min_overlap / 5
   by_least = points.sorted_by(point => point.spacing - point.margin)
   by_most = points.sorted_by(point => point.spacing + point.margin)
   (loose, tight) = (by_least[points.size - 1 - fifth], by_most[fifth])
-  proof fifths_decide_bands(points, by_least, by_most)
+  proof fifths_decide_bands(points, min_overlap, by_least, by_most)
   100 * (loose.spacing - loose.margin) >= 101 * (tight.spacing + tight.margin)
 }

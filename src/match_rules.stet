@@ -82,14 +82,17 @@ pub spec fn float(n: Int) -> F64 {
 }
 
 // Over a fifth of the points are surely 1% looser than another fifth, whatever their noise.
-pub spec fn has_real_bands(points: [Point]) -> Bool {
+pub spec fn has_real_bands(points: [Point]) -> Bool { has_bands_for(points, points.size) }
+
+// There are enough loose and tight points for an overlap of this size to have real bands.
+pub spec fn has_bands_for(points: [Point], overlap: Int) -> Bool {
   opaque
 
   any loose in points {
     any tight in points {
       100 * least(loose) >= 101 * most(tight)
-        and 5 * points.count(point => least(point) >= least(loose)) > points.size
-        and 5 * points.count(point => most(point) <= most(tight)) > points.size
+        and 5 * points.count(point => least(point) >= least(loose)) > overlap
+        and 5 * points.count(point => most(point) <= most(tight)) > overlap
     }
   }
 }

@@ -4,7 +4,9 @@ part proofs/matching
 import parallel
 import ./alignment { Alignment, Demands, is_match }
 import ./canvas { Canvas }
-import ./match_rules { are_alike, clear_in_both, is_even, score_of }
+import ./match_rules {
+  are_alike, clear_in_both, firsts, has_bands_for, is_even, least, most, score_of, seconds,
+}
 import ./profile { Point, Profile }
 import ./weave { Direction }
 
@@ -125,12 +127,18 @@ pub fn obstacle(canvas: Canvas, demands: Demands) -> Obstacle {
     }
   }
 
-  usable = Direction.all
-    .map(direction => canvas.profile(direction).filter_map(point => point))
-    .filter(points => points.size >= demands.min_overlap)
+  vertical = obstacle_in(canvas.vertical.profile, demands)
+  horizontal = obstacle_in(canvas.horizontal.profile, demands)
+  if vertical is :unlike or horizontal is :unclear { vertical } else { horizontal }
+}
 
-  if usable.is_empty() { return :unclear }
-  if usable.any(points => alignment.has_bands(points)) { :unlike } else { :even }
+fn obstacle_in(profile: Profile, demands: Demands) -> Obstacle {
+  claim if result is not :unlike { matches_nothing(profile, demands.min_overlap) }
+
+  points = profile.filter_map(point => point)
+  proof needs_points_and_bands(profile, demands.min_overlap)
+  if points.size < demands.min_overlap { return :unclear }
+  if alignment.could_show_bands(points, demands.min_overlap) { :unlike } else { :even }
 }
 
 // Returns the second canvas's profile, as the pose lays it beside the first's.

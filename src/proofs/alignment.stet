@@ -1,14 +1,14 @@
 part of alignment
 
-// Of all the points that could show bands, the best two are a fifth of the way in from each end.
-proof fn fifths_decide_bands(points: [Point], by_least: [Point], by_most: [Point]) {
-  require points.size > 0, is_permutation(by_least, points), is_permutation(by_most, points)
+// Of all the points that could show bands, the best two are a fifth of the overlap from each end.
+proof fn fifths_decide_bands(points: [Point], size: Int, by_least: [Point], by_most: [Point]) {
+  require 0 < size <= points.size, is_permutation(by_least, points), is_permutation(by_most, points)
   require rises(by_least, least), rises(by_most, most)
 
-  spec fifth = points.size / 5
+  spec fifth = size / 5
   spec loose = by_least[points.size - 1 - fifth]
   spec tight = by_most[fifth]
-  claim has_real_bands(points) == (100 * least(loose) >= 101 * most(tight))
+  claim has_bands_for(points, size) == (100 * least(loose) >= 101 * most(tight))
 
   prove points.has(loose) and points.has(tight)
   count_from(by_least, points.size - 1 - fifth, least(loose))
