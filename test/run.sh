@@ -57,6 +57,12 @@ expect_refusal_of_huge_file 'II*' "it isn't a binary PGM"
 expect_refusal_of_huge_file 'P5 900000 x' 'its PGM header is damaged'
 expect_refusal_of_huge_file 'P5 900000 900000 255' 'it ends before its last pixel'
 expect_refusal_of_huge_file 'P5 900 900 255' 'it has more data after its last pixel'
+expect_refusal_of_huge_file "$(printf 'P5 900 900 255\n%5000s' '')" 'it has more data after its last'
+
+# A pipe that isn't an image is refused before its writer is done.
+{ head -c 200000000 /dev/zero && touch drained; } | expect_exit 2 "$PROGRAM" map /dev/stdin --dpi 300
+expect_text err "it isn't a binary PGM"
+[ ! -e drained ] || { echo 'a damaged pipe was read to its end'; exit 1; }
 
 expect_exit 0 "$PROGRAM" --help
 expect_text out usage
