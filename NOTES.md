@@ -16,7 +16,7 @@
 
 ## Other rules
 - An image under 1.25 cm either way is refused. So is a PGM with anything after its pixels, such as a second image.
-- A damaged ordinary file is refused by its first 4,096 bytes, however large it is. If those could all be header, it's read whole first, as a pipe is.
+- A header of over 1 MiB is refused as damaged. A damaged ordinary file is refused by its header and size, and a pipe as soon as it has a bad header or runs past its last pixel.
 - A map is centered on its image, has an even number of rows and columns, and stops about half a window short of each edge.
 - A window is clear if its strongest stripes are at least half a gray level deep, and stand out from the filters around them and from the bank as a whole.
 - A profile's point is the median of the clear cells along the threads, following the image's median tilt. It needs four clear cells in a row, and is left out if it's over 20% from the median of the points within 3 cm.
@@ -27,4 +27,4 @@
 - A chart's bars end about 5% from the mean, and a picture's colors end 6% or 3° from the median. Each cell is 4 pixels square.
 - `--out` replaces files of the same names and removes none, so an earlier run's `match-N.png` may remain. `samples` never replaces a file.
 - `--out` saves several files at once, so if one can't be saved, any of the others may have been.
-- An image that changes while it's being read is read again. If several images are bad, the first is the one that's named.
+- An image that changes while it's being read is read again, and is refused if it changes that time too. If several images are bad, the first is the one that's named.

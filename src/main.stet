@@ -59,7 +59,7 @@ data Source { position: Size, name: Text, path: Path, stat: system.Stat, survey:
 // Measures the images, and returns what `keep` makes of each.
 //
 // An ordinary file is read in pieces. Anything else is read whole: a pipe, a file that changes
-// meanwhile or has a very long header, or one that can't be read, which that reading then reports.
+// meanwhile, or one that can't be read, which that reading then reports.
 fn read_images<T: Owned + Copy>(
   files: [cli.File],
   dpis: [Dpi],
@@ -101,8 +101,6 @@ fn read_in_pieces<T: Owned + Copy>(
   filled
 }
 
-const usual_header_bytes = 4096
-
 fn open_source(position: Size, file: cli.File, dpi: Dpi) -> Source? {
   claim never panics
 
@@ -110,11 +108,9 @@ fn open_source(position: Size, file: cli.File, dpi: Dpi) -> Source? {
   stat = try io.stat(path)
   if stat.kind is not :file { return none }
   opened = io.open(path)
-  header = try opened.read_exact(0, min(usual_header_bytes, stat.size))
-
-  // A damaged file is refused here if possible, since it may be too large to read whole.
+  header = try opened.read_exact(0, min(pgm.max_header_bytes, stat.size))
   survey = survey_of(file, header, try Size.of(stat.size), dpi) catch refusal {
-    if pgm.may_be_all_header(header) or opened.stat() != stat { return none }
+    if opened.stat() != stat { return none }
     fail refusal
   }
 
@@ -153,9 +149,19 @@ fn read_whole<T: Owned>(
   dpi: Dpi,
   keep: pure fn(Str, Survey, take Weave) -> T,
 ) -> T {
-  contents = io.read(file.path()) catch e { fail Failure.bad_input("{e}") }
+  contents = read_until_damaged(file.path()) catch e { fail Failure.bad_input("{e}") }
   survey = survey_of(file, contents, contents.size, dpi)
   keep(file.text(), survey, survey.measure_all(contents, cores.count()))
+}
+
+// Stops early once it has enough to refuse the file, which may be huge or have no end.
+fn read_until_damaged(path: Path) -> List<u8> {
+  file = io.open(path)
+  before = file.stat()
+  var contents = List<u8>()
+  while pgm.could_start_image(contents) and file.read_more(contents.size, edit contents) {}
+  if before.kind is :file and file.stat() != before { fail file.error(:changed) }
+  contents
 }
 
 fn print(text: Str) {

@@ -188,7 +188,7 @@ test "compare refuses a command line that makes no sense" with scenarios {
   })
 }
 
-test "a header can be longer than the first piece that's read" with scenarios {
+test "a header can have a long comment" with scenarios {
   with_tool(() => {
     write_file("a.pgm", half_striped())
     expected = run_command("map a.pgm --dpi 254")

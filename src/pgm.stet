@@ -25,8 +25,11 @@ pub spec fn Layout.end(self) -> Int { @start + @width * @height * @pixel_bytes }
 
 pub type PixelBytes = Int where 1 <= it <= 2
 
-// Reads the header, from the first bytes of a file or from all of it.
-pub fn layout(header: [u8], file_size: Size) -> Layout fails Damaged {
+// The format has no limit, but without one, a comment that never ends would fill the memory.
+pub const max_header_bytes = 1 << 20
+
+// Reads the header, from a whole file or from at least its first `max_header_bytes`.
+pub fn layout(first_bytes: [u8], file_size: Size) -> Layout fails Damaged {
   // The pixels fill the rest of the file exactly.
   claim if succeeds {
     result.start + result.width * result.height * result.pixel_bytes == file_size
@@ -34,10 +37,12 @@ pub fn layout(header: [u8], file_size: Size) -> Layout fails Damaged {
 
   claim never panics
 
+  header = first_bytes.first_items(max_header_bytes)
   after_magic = header.strip_prefix("P5") else fail :not_pgm
   (width, after_width) = read_number(after_magic)
   (height, after_height) = read_number(after_width)
   (white, after_white) = read_number(after_height)
+  if after_white.is_empty() and header.size == max_header_bytes { fail :bad_header }
   separator = after_white.first() else fail :truncated
   if white > 65_535 or not blank.has(separator) { fail :bad_header }
 
@@ -67,15 +72,10 @@ fn read_number(header: [u8]) -> (Size, [u8]) fails Damaged {
   (size, rest[end..])
 }
 
-// Whether a file's header could go on past these first bytes. If not, they decide its layout.
-pub fn may_be_all_header(start: [u8]) -> Bool {
-  fields = start.strip_prefix("P5") else return start.size < 2
-  var is_comment = false
-  for byte in fields {
-    is_comment = byte == '#' or (is_comment and not line_end.has(byte))
-    if not (is_comment or blank.has(byte) or digit.has(byte)) { return false }
-  }
-
+// If this is false, every file that starts with these bytes is damaged, and in the same way.
+pub fn could_start_image(first_bytes: [u8]) -> Bool {
+  if first_bytes.size < max_header_bytes { return true }
+  _ = layout(first_bytes, first_bytes.size) catch damage { return damage is :truncated }
   true
 }
 

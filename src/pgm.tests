@@ -62,15 +62,25 @@ fn outcome(header: [u8], file_size: Size) -> Text {
   "{layout(header, file_size) catch damage { return damage.name }}"
 }
 
-test "once a header can't go on, the rest of the file doesn't change what's made of it" {
-  whole =
-    each("P5 2 2 255\nabcd", "P5 #a\r02 1 #\n256\n12xy", "P5 2 1 00255\n#\nx", "P5 1 x", "P6 1")
-  for end in 0..=whole.size {
-    start = whole.bytes[..end]
-    if not may_be_all_header(start) {
-      expect outcome(start, whole.size) == outcome(whole, whole.size)
+// A comment puts the limit on a header at each place in the file.
+test "once bytes can't start an image, the rest of the file doesn't change what's made of it" {
+  rest = each("2 2 255\nabcd", "#a\r02 1 #\n256\n12xy", "2 1 00255\n#\nxy", "1 x", "2 2 255\nab")
+  for room in 0..=rest.size {
+    whole = concat(["P5 #", "-".repeat(max_header_bytes - 5 - room), "\n", rest])
+    for end in max_header_bytes - 1..=whole.size {
+      if not could_start_image(whole[..end]) {
+        expect layout(whole, whole.size) fails _
+        expect outcome(whole[..end], end) == outcome(whole, whole.size)
+      }
     }
-  }
 
-  expect not may_be_all_header(whole)
+    expect outcome(whole[..max_header_bytes], whole.size) == outcome(whole, whole.size)
+    expect not could_start_image(concat([whole, "more"]))
+  }
+}
+
+test "a header can be a megabyte long, and no longer" {
+  comment = "-".repeat(1_048_576 - "P5 #\n1 1 255\n".size)
+  expect decode("P5 #{comment}\n1 1 255\na").pixels == [97]
+  expect decode("P5 #{comment}-\n1 1 255\na") fails :bad_header
 }
