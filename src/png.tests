@@ -44,3 +44,19 @@ test "a file is the plain version's" {
   write(Picture { width, height, pixels }, palette, bytes => file.extend(bytes))
   expect file == plain_file(Picture { width, height, pixels }, palette)
 }
+
+data SeenEnough {}
+
+// Returns the first megabyte or so of a blank picture's file, or all of a shorter one.
+fn start_of_file(width: Size, height: Size) -> List<u8> {
+  var file = List<u8>()
+  picture = Picture { width, height, pixels: List.filled(width * height, u8(0)) }
+  write(picture, [[1, 2, 3]], bytes => {
+    file.extend(bytes)
+    if file.size > 1 << 20 { fail SeenEnough {} }
+  }) catch SeenEnough(_) {}
+
+  file
+}
+
+test "a picture of over 4 GB can be written" { expect start_of_file(16_400, 16_400).size > 1 << 20 }
