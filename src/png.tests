@@ -60,3 +60,17 @@ fn start_of_file(width: Size, height: Size) -> List<u8> {
 }
 
 test "a picture of over 4 GB can be written" { expect start_of_file(16_400, 16_400).size > 1 << 20 }
+
+type Side = Int where 1 <= it <= 2000
+
+test "no chunk grows with the picture, so none can be too long for the format" (
+  width: Side,
+  height: Side,
+) {
+  file = start_of_file(10 * width, height)
+  var at = signature.size
+  while file.be32(at) is some(size) {
+    expect size < 66_000
+    at += 12 + Int(size)
+  }
+}
