@@ -13,7 +13,6 @@ const enlargement = 4
 const signature: [u8] = [0x89, 'P', 'N', 'G', '\r', '\n', 0x1a, '\n']
 const zlib_header: [u8] = [0x78, 0x01]
 const max_block_size = 65_535
-const block_header_size = 5
 
 pub fn write<E>(picture: Picture, palette: [Color], add: fn([u8]) fails E) {
   (width, height) = (picture.width * enlargement, picture.height * enlargement)
@@ -25,7 +24,7 @@ pub fn write<E>(picture: Picture, palette: [Color], add: fn([u8]) fails E) {
   add(concat([signature, chunk("IHDR", header), chunk("PLTE", colors)]))
 
   var line = List.filled(1 + width, u8(0))  // Its first byte says that it isn't filtered.
-  var data = ImageData.start(line.size * height)
+  var data = ImageData { unwritten: zlib_header, bytes_left: line.size * height }
   for row in picture.pixels.chunks(picture.width) {
     enlarge(row, edit line[1..])
     sums = Adler.of(line)
@@ -49,20 +48,12 @@ fn chunk(kind: [u8], contents: [u8]) -> List<u8> {
   concat([u32(contents.size).be_bytes(), kind, contents, checksum.be_bytes()])
 }
 
-// The IDAT chunk, which is a zlib stream of stored blocks.
+// A zlib stream of stored blocks. Each has its own IDAT chunk, since one can only hold 2 GB.
 type ImageData {
   unwritten: List<u8>,
-  checked: Size,  // How much of that is in the checksum, or left out of it.
-  checksum: u32 = 0,
   adler: Adler = Adler {},
   bytes_left: Size,
   left_in_block: Size = 0,
-}
-
-fn ImageData.start(size: Size) -> ImageData {
-  chunk_size = zlib_header.size + size.ceil_div(max_block_size) * block_header_size + size + 4
-  unwritten = concat([u32(chunk_size).be_bytes(), "IDAT", zlib_header])
-  ImageData { unwritten, checked: 4, bytes_left: size }
 }
 
 fn ImageData.extend<E>(edit self, bytes: [u8], add: fn([u8]) fails E) {
@@ -76,10 +67,8 @@ fn ImageData.extend<E>(edit self, bytes: [u8], add: fn([u8]) fails E) {
 }
 
 fn ImageData.start_block<E>(edit self, add: fn([u8]) fails E) {
-  @checksum = crc.crc32(@checksum, @unwritten[@checked..])
-  add(@unwritten)
+  add(chunk("IDAT", @unwritten))
   @unwritten.clear()
-  @checked = 0
 
   @left_in_block = min(@bytes_left, max_block_size)
   @bytes_left -= @left_in_block
@@ -88,12 +77,11 @@ fn ImageData.start_block<E>(edit self, add: fn([u8]) fails E) {
   @unwritten.put_le16(~u16(@left_in_block))
 }
 
-// Returns the rest of the chunk.
+// Returns the last chunk.
 fn ImageData.finish(take self) -> List<u8> {
   var rest = take @unwritten
   rest.put_be32(@adler.checksum())
-  rest.put_be32(crc.crc32(@checksum, rest[@checked..]))
-  rest
+  chunk("IDAT", rest)
 }
 
 // The sums behind Adler-32, in a form that lets a repeated line be added up just once. `weighted`

@@ -9,13 +9,15 @@ fn plain_file(picture: Picture, palette: [Color]) -> List<u8> {
     for x in 0..width { rows.push(picture.pixels[y / 4 * picture.width + x / 4]) }
   }
 
-  var stream: List<u8> = [0x78, 0x01]
+  var pieces: List<List<u8>> = [[0x78, 0x01]]
   for start in 0..rows.size by 65_535 {
     end = min(start + 65_535, rows.size)
-    stream.push(if end == rows.size { 1 } else { 0 })
-    stream.put_le16(u16(end - start))
-    stream.put_le16(~u16(end - start))
-    stream.extend(rows[start..end])
+    var block = List<u8>()
+    block.push(if end == rows.size { 1 } else { 0 })
+    block.put_le16(u16(end - start))
+    block.put_le16(~u16(end - start))
+    block.extend(rows[start..end])
+    pieces.push(block)
   }
 
   var low = 1, high = 0
@@ -24,12 +26,12 @@ fn plain_file(picture: Picture, palette: [Color]) -> List<u8> {
     high = (high + low) % 65_521
   }
 
-  stream.put_be32(u32(high * 65_536 + low))
+  pieces[pieces.size - 1].put_be32(u32(high * 65_536 + low))
   concat([
     signature,
     chunk("IHDR", concat([u32(width).be_bytes(), u32(height).be_bytes(), [8, 3, 0, 0, 0]])),
     chunk("PLTE", palette.flat_map(color => copy color[..])),
-    chunk("IDAT", stream),
+    pieces.flat_map(piece => chunk("IDAT", piece)),
     chunk("IEND", []),
   ])
 }

@@ -36,7 +36,8 @@ def picture(path):
     while rest:
         end = 8 + int.from_bytes(rest[:4], "big")
         assert zlib.crc32(rest[4:end]) == int.from_bytes(rest[end:end + 4], "big")
-        chunks[rest[4:8]], rest = rest[8:end], rest[end + 4:]
+        chunks[rest[4:8]] = chunks.get(rest[4:8], b"") + rest[8:end]
+        rest = rest[end + 4:]
     width, height = struct.unpack(">II", chunks[b"IHDR"][:8])
     data = zlib.decompress(chunks[b"IDAT"])
     assert len(data) == (width + 1) * height
