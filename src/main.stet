@@ -156,6 +156,8 @@ fn read_whole<T: Owned>(
 
 // Stops early once it has enough to refuse the file, which may be huge or have no end.
 fn read_until_damaged(path: Path) -> List<u8> {
+  claim never panics
+
   file = io.open(path)
   before = file.stat()
   var contents = List<u8>()

@@ -28,8 +28,7 @@ pub fn find(canvases: [Canvas], demands: Demands) -> List<Match> {
       and not is_even_both_ways(canvases[found.second])
   }
 
-  // The best is first.
-  claim every i in 1..result.size { result[i - 1].alignment.score >= result[i].alignment.score }
+  claim is_ranked(result)
 
   pairs = all_pairs(canvases.size)
   matches = parallel.map(pairs, ((first, second)) => between(canvases, first, second, demands))
@@ -156,6 +155,11 @@ pub spec fn are_the_matches(matches: [Match], canvases: [Canvas], demands: Deman
         lists_best_matches(matches, canvases, first, second, demands)
       }
     }
+}
+
+// The best is first.
+pub spec fn is_ranked(matches: [Match]) -> Bool {
+  every i in 1..matches.size { matches[i - 1].alignment.score >= matches[i].alignment.score }
 }
 
 spec fn is_true_match(found: Match, canvases: [Canvas], demands: Demands) -> Bool {

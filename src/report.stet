@@ -27,8 +27,8 @@ pub fn map(canvas: Canvas) -> Text {
 }
 
 pub fn comparison(canvases: [Canvas], matches: [Match], demands: Demands) -> Text {
-  // Whatever is reported is a true match, and no match is left out.
-  proved require matching.are_the_matches(matches, canvases, demands)
+  // Whatever is reported is a true match, no match is left out, and the best is first.
+  proved require matching.are_the_matches(matches, canvases, demands), matching.is_ranked(matches)
 
   var counts: List<List<Text>> = [["image"] + count_headings]
   for canvas in canvases {
