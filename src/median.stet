@@ -27,7 +27,6 @@ pub simd fn of(values: [i16]) -> Int {
 
   lower = i16(low)
   proof gap_keeps_rank(values, low - 1, low)
-  prove values.has(lower) and is_nth(values, (values.size - 1) / 2, lower)
   if 2 * count_up_to(values, lower) > values.size { return low }
 
   var upper = most

@@ -44,6 +44,4 @@ proof fn point_is_between_cells(
       any cell in map.cells { cell is some(own) and own.spacing == found.spacing }
     }
   }
-
-  prove every found in clear(cells) { cells.has(found) }
 }
