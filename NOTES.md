@@ -1,7 +1,13 @@
 # Notes
 
 ## Open questions
-- **Should a window that's partly hidden count as clear?** Today it can, and may then be read up to 15% off. Matching allows for that beside an unclear place. But bars that hide the cloth every 1.5 cm or less, along its whole length, can still make two even canvases match, against rule 3. A stricter test of a clear weave would also leave out more irregular cloth.
+- **Should a window that's partly hidden count as clear?** Today it can, and may then be read up to 15% off. So 9.5 cm of cloth between two blanks can count as 10. The rule about bands allows for such readings beside an unclear place. But bars that hide the cloth every 1.5 cm or less, along its whole length, can still make two even canvases match, against rule 3. A stricter test of a clear weave would also leave out more irregular cloth.
+- **Should one seam be enough for a match?** Today two unrelated canvases can match if each is sewn from two even cloths a few percent apart, or has faint bands and one loose seam. The alternative is a score that ignores the strongest feature, which would also discount one real, striking band.
+- **Should the search allow for stretching?** Thread counts may differ by 5%, but profiles are only slid. So 90 cm pieces of one roll match if one is stretched by 2%, and not by 3%. Trying several scales would take longer, and find more chance matches.
+- **Should threads outside 5 to 30 a centimeter be detected?** Today they can be shown as clear, with a wrong count: 35 as 13, or 2 as 12. Refusing windows with stronger stripes out of range would also lose some under heavy paint.
+- **Should a 16-bit image need deeper stripes to be clear?** Half a gray level is enough today, so the steps in a noiseless 8-bit gradient pass for threads once it's saved as 16 bits. A limit that's a share of white would lose faint weave in dark 16-bit scans.
+- **Should `compare --out` remove an earlier run's pictures?** It removes nothing, so an old `match-N.png` can pass for a new one.
+- **Do images that are larger than the memory come through pipes?** A pipe is held whole, up to the size that its header gives, so those exhaust it. The alternative is a limit, or a temporary file.
 - **The thresholds have never met a real X-ray.** SPEC.md gives no numbers for "clear weave", "minimum overlap" or "real variation". Ours are chosen on simulated cloth, and should be tried on a pair of paintings that's known to match.
 - **Which image format do the curators have?** SPEC.md doesn't say. The program reads binary PGM, which any image tool can write without loss, and is told the resolution.
 
@@ -25,6 +31,6 @@
 - An unmatched image is only called too even, or short of clear weave, if no other image could match it at the minimum overlap.
 - A pair of images is listed once for each direction and flip in which it matches, at the offset with the best score. "Reversed" doesn't say whether the cloth was turned or flipped over.
 - A chart's bars end about 5% from the mean, and a picture's colors end 6% or 3° from the median. Each cell is 4 pixels square.
-- `--out` replaces files of the same names and removes none, so an earlier run's `match-N.png` may remain. `samples` never replaces a file.
+- `--out` replaces files of the same names. `samples` never replaces a file.
 - `--out` saves several files at once, so if one can't be saved, any of the others may have been.
 - An image that changes while it's being read is read again, and is refused if it changes that time too. If several images are bad, the first is the one that's named.

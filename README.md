@@ -28,11 +28,11 @@ An image is a binary PGM of 8 or 16 bits, which most image editors can export. I
 
 `compare` reduces each map to a profile across its threads. It tries every pair of images in both directions, flipped and not, at every offset. With `--out`, it saves each match as `match-N.png`, with one map above the other. A match needs all of these:
 - 10 cm where both have a clear weave (`--min-overlap`)
-- spacing that varies by at least 1% in both, beyond what noise or one seam would explain
+- spacing that varies by at least 1% in both, beyond its margin of error, even without the tightest and loosest fifths
 - thread counts within 5% of each other, and a correlation of at least 0.7
-- a score of 5 (`--min-score`). That's about how many standard deviations the correlation is above chance. Fewer than one unrelated pair in a hundred reached it in simulations, so a match is a lead to follow up, and a large collection may have some false ones.
+- a score of 5 (`--min-score`). That's about how many standard deviations the correlation is above chance. In simulations with bands up to 2 cm wide, fewer than one unrelated pair in a hundred reached it. With 4 cm bands, at least one or two in a hundred did, and a seam in each canvas can be enough. So a match is a lead to follow up, and a large collection may have some false ones.
 
-The exit code is 0 with or without a match, 2 for a bad option or image, and 3 if output couldn't be written.
+The exit code is 0 with or without a match, 2 for a bad option or image, and 3 if output couldn't be written. If the reader of its output has gone, it stops quietly with 141.
 
 ## Speed
 These are typical times with `--out`, on four cores with AVX-512, for files that the system has cached. With only AVX2, they're a little over twice as long.
@@ -71,10 +71,10 @@ All of this is tested on simulated cloth. It hasn't been tried on a real X-ray.
 - The limit on the filters that aren't run holds, despite rounding. Its worst case is worked out for every size of window, by an argument that the prover hasn't checked. It's also tried on images from 200 to 2400 dpi.
 - Every cell is exactly that of a plain version, which runs all the filters, however the image is shared among the cores. Clean, even cloth is measured to about 0.1% and 0.05°.
 - A cell's spacing and tilt are in range, even for the flattest peaks.
-- A damaged file is refused with a message. One that's replaced while it's being read isn't mixed with the new one.
+- A damaged file or pipe is refused with a message, without being read much past where its header says that it ends. One that's replaced while it's being read isn't mixed with the new one.
 - Blanks, noise, edges and thick paint are marked as unclear.
 - An X-ray of even cloth gives a profile that matches nothing, even if it's noisy, its threads are sharp, or wide bars hide some of it. That rests on the margins of error, and when those are widened is only tested. Narrow bars that are close together can still pass for bands (NOTES.md).
 - Pieces of one roll are found at the right offset, however they're turned, and unrelated ones aren't.
-- The reports, tables and pictures say what was measured.
+- Each image gets its own name and `--dpi`, and the reports, tables and pictures say what was measured.
 
 Outside the reading and measuring of a file, indexes and arithmetic that the compiler can't prove safe are checked at run time.
