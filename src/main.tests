@@ -227,3 +227,60 @@ test "an image that's replaced while it's read isn't mixed with the new one" wit
     expect during == before or during == after
   })
 }
+
+// Each of these has the grays of one row of an X-ray at 200 dpi, whose rows are all the same.
+const seam_row: [u8] = embed "cases/seam.row"
+const sister_row: [u8] = embed "cases/sister.row"
+const stranger_row: [u8] = embed "cases/stranger.row"
+
+fn strip_from(row: [u8]) -> List<u8> { file_of(drawn(row.size, 140, (x, _) => F64(row[x]))) }
+
+// All three have one loose seam, but only the first two are from one roll.
+fn write_seamed_strips() {
+  write_file("seam.pgm", strip_from(seam_row))
+  write_file("sister.pgm", strip_from(sister_row))
+  write_file("stranger.pgm", strip_from(stranger_row))
+}
+
+test "pieces of one roll that share a seam only match the right way round" with scenarios {
+  with_tool(() => {
+    write_seamed_strips()
+    expect run_command("compare seam.pgm sister.pgm --dpi 200 --out pics") == CommandResult {
+      stdout: """
+        image       threads     per cm  spacing   tilt  clear
+        seam.pgm    vertical      14.0   715 µm  0.00°   100%
+                    horizontal       -        -      -     0%
+        sister.pgm  vertical      14.0   715 µm  0.00°   100%
+                    horizontal       -        -      -     0%
+
+        Match 1: seam.pgm and sister.pgm may be from one roll.
+        Score 12.5, from a correlation of 1.00 over 15 cm of clear weave.
+        The middle of sister.pgm lies 1 cm to the right of the middle of seam.pgm.
+        seam.pgm    vertical  ▃▂▂▂▂▃▃▃▄▃▃▃▄▄▃▃▃▄▃███▇▃▂▃▄▄▄▄▃▄▄▃▃▃▄▄
+        sister.pgm  vertical        ▃▃▄▂▂▂▃▃▃▃▃▃▃███▇▂▂▃▄▃▃▃▃▃▃▂▃▃
+
+        Taller bars are looser threads, and dots have no clear weave.
+
+        """,
+    }
+  })
+}
+
+test "unrelated cloths don't match because each has a seam" with scenarios {
+  with_tool(() => {
+    write_seamed_strips()
+    expect run_command("compare seam.pgm stranger.pgm --dpi 200 --out pics") == CommandResult {
+      stdout: """
+        image         threads     per cm  spacing   tilt  clear
+        seam.pgm      vertical      14.0   715 µm  0.00°   100%
+                      horizontal       -        -      -     0%
+        stranger.pgm  vertical      14.1   707 µm  0.00°   100%
+                      horizontal       -        -      -     0%
+
+        No match for seam.pgm: no other image shares enough of its bands.
+        No match for stranger.pgm: no other image shares enough of its bands.
+
+        """,
+    }
+  })
+}
