@@ -77,6 +77,23 @@ test "even cloth doesn't match itself, even with a faint ripple or a seam" {
   expect best(profile, profile, any_score) is none
 }
 
+// Half a meter of cloth whose points each vary by themselves, up to `depth` either way. It has a
+// seam near its middle, and is looser by `step` beyond that.
+fn seamed(edit rng: random.Rng, depth: Int, seam: [Int], step: Int) -> Profile {
+  start = rng.between(85, 105)
+  (List.filled(start, 0) + seam + List.filled(200 - start - seam.size, step)).map(extra => {
+    some(Point { spacing: 700 + extra + rng.between(-depth, depth) })
+  })
+}
+
+test "no seam of up to 3 cm makes unrelated cloths match, even if it joins two cloths" (seed: Int) {
+  var rng = random.new(seed)
+  seam = List.filled_by(rng.between(0, 12), _ => rng.between(-130, 130))
+  (depth, step) = (rng.below(16), rng.below(2) * rng.between(-60, 60))
+  first = seamed(edit rng, depth, seam, step)
+  expect best(first, seamed(edit rng, depth, seam, step), any_score) is none
+}
+
 test "bands outside the overlap don't help" {
   faint = faded(roll(1, 0, 60))
   expect match_at(roll(2, 0, 60) + faint, faint + roll(3, 0, 60), 60, any_score) is none

@@ -37,6 +37,7 @@ pub spec fn are_alike(pairs: [(Point, Point)], min_overlap: Int) -> Bool {
     and pearson(totals(pairs)) >= 0.7
     and has_real_bands(firsts(pairs))
     and has_real_bands(seconds(pairs))
+    and agree_without_any_seam(pairs)
 }
 
 // The formula for a score is only tested, so this is the one rule that calls the search's code.
@@ -74,6 +75,28 @@ pub spec fn pearson(sums: Totals) -> F64 {
   spread_a = float(sums.n * sums.aa - sums.a * sums.a)
   spread_b = float(sums.n * sums.bb - sums.b * sums.b)
   float(sums.n * sums.ab - sums.a * sums.b) / (spread_a * spread_b).sqrt()
+}
+
+// Wherever 12 points in a row are set aside, the rest still correlate at 0.5.
+pub spec fn agree_without_any_seam(pairs: [(Point, Point)]) -> Bool {
+  opaque
+
+  pairs.size >= 12 and every gap in 0..=pairs.size - 12 {
+    pooled_pearson(totals(pairs[..gap]), totals(pairs[gap + 12..])) >= 0.5
+  }
+}
+
+// Pearson's correlation over two parts together, each relative to its own means. It's NaN if either
+// side is constant within both parts.
+pub spec fn pooled_pearson(left: Totals, right: Totals) -> F64 {
+  opaque
+
+  // All three sums are scaled by both parts' sizes, to keep them whole. An empty part adds nothing.
+  (m, n) = (max(left.n, 1), max(right.n, 1))
+  aa = n * (left.n * left.aa - left.a * left.a) + m * (right.n * right.aa - right.a * right.a)
+  ab = n * (left.n * left.ab - left.a * left.b) + m * (right.n * right.ab - right.a * right.b)
+  bb = n * (left.n * left.bb - left.b * left.b) + m * (right.n * right.bb - right.b * right.b)
+  float(ab) / (float(aa) * float(bb)).sqrt()
 }
 
 // A list's sums always fit in an i128.
