@@ -2,7 +2,6 @@
 
 ## Open questions
 - **Should a window that's partly hidden count as clear?** Today it can, and may then be read up to 15% off. So 9.5 cm of cloth between two blanks can count as 10. The rule about bands allows for such readings beside an unclear place. But bars that hide the cloth every 1.5 cm or less, along its whole length, can still make two even canvases match, against rule 3. A stricter test of a clear weave would also leave out more irregular cloth.
-- **Should one seam be enough for a match?** Today two unrelated canvases can match if each is sewn from two even cloths a few percent apart, or has faint bands and one loose seam. The alternative is a score that ignores the strongest feature, which would also discount one real, striking band.
 - **Should the search allow for stretching?** Thread counts may differ by 5%, but profiles are only slid. So 90 cm pieces of one roll match if one is stretched by 2%, and not by 3%. Trying several scales would take longer, and find more chance matches.
 - **Should threads outside 5 to 30 a centimeter be detected?** Today they can be shown as clear, with a wrong count: 35 as 13, or 2 as 12. Refusing windows with stronger stripes out of range would also lose some under heavy paint.
 - **Should a 16-bit image need deeper stripes to be clear?** Half a gray level is enough today, so the steps in a noiseless 8-bit gradient pass for threads once it's saved as 16 bits. A limit that's a share of white would lose faint weave in dark 16-bit scans.
@@ -19,6 +18,7 @@
 5. The spacing and tilt that are shown are those of the cloth, whatever the image's resolution.
 6. Two pieces of one roll are found, at the right offset, however they're turned or flipped, and unrelated cloth isn't suggested.
 7. A damaged image is refused with a message, and never crashes the program.
+8. No match rests on one seam alone.
 
 ## Other rules
 - An image under 1.25 cm either way is refused. So is a PGM with anything after its pixels, such as a second image.

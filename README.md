@@ -30,7 +30,8 @@ An image is a binary PGM of 8 or 16 bits, which most image editors can export. I
 - 10 cm where both have a clear weave (`--min-overlap`)
 - spacing that varies by at least 1% in both, beyond its margin of error, even without the tightest and loosest fifths
 - thread counts within 5% of each other, and a correlation of at least 0.7
-- a score of 5 (`--min-score`). That's about how many standard deviations the correlation is above chance. In simulations with bands up to 2 cm wide, fewer than one unrelated pair in a hundred reached it. With 4 cm bands, at least one or two in a hundred did, and a seam in each canvas can be enough. So a match is a lead to follow up, and a large collection may have some false ones.
+- a correlation of at least 0.5 without any 3 cm (12 points in a row) of that clear weave, so that one seam isn't enough. The parts before and after the gap are each taken relative to their own mean, and both images need something left that varies. So nothing under 3.75 cm can match, whatever `--min-overlap` is
+- a score of 5 (`--min-score`). That's about how many standard deviations the correlation is above chance. In simulations with bands up to 2 cm wide, fewer than one unrelated pair in a hundred reached it. With 4 cm bands, at least one or two in a hundred did. So a match is a lead to follow up, and a large collection may have some false ones.
 
 The exit code is 0 with or without a match, 2 for a bad option or image, and 3 if output couldn't be written. If the reader of its output has gone, it stops quietly with 141.
 
@@ -60,7 +61,7 @@ Images are read a few rows at a time, and each core needs about 6 MB at 600 dpi.
 - A map whose clear spacings are all less than 1% apart has a profile like that too.
 
 **From profiles to the matches that the report is given**
-- A match is judged at exactly the places where both profiles are clear. There it has at least the overlap and the score that were asked for, real bands on both sides, thread counts within 5%, and a correlation of at least 0.7. The formula for the score is only tested.
+- A match is judged at exactly the places where both profiles are clear. There it has at least the overlap and the score that were asked for, real bands on both sides, thread counts within 5%, and a correlation of at least 0.7, which is at least 0.5 without any 12 of those points in a row. The formula for the score is only tested.
 - If two canvases meet all of that at any offset, in any direction or flip, then that direction and flip is listed, at an offset with the best score. The best match is first.
 - A canvas whose profiles each vary by less than 1% matches nothing.
 - A canvas is only judged too even, or short of clear weave, if no other canvas could match it. That it gets those reasons when it should is only tested.
@@ -74,7 +75,7 @@ All of this is tested on simulated cloth. It hasn't been tried on a real X-ray.
 - A damaged file or pipe is refused with a message, without being read much past where its header says that it ends. One that's replaced while it's being read isn't mixed with the new one.
 - Blanks, noise, edges and thick paint are marked as unclear.
 - An X-ray of even cloth gives a profile that matches nothing, even if it's noisy, its threads are sharp, or wide bars hide some of it. That rests on the margins of error, and when those are widened is only tested. Narrow bars that are close together can still pass for bands (NOTES.md).
-- Pieces of one roll are found at the right offset, however they're turned, and unrelated ones aren't.
+- Pieces of one roll are found at the right offset, however they're turned, and unrelated ones aren't, even if each has a seam.
 - Each image gets its own name and `--dpi`, and the reports, tables and pictures say what was measured.
 
 Outside the reading and measuring of a file, indexes and arithmetic that the compiler can't prove safe are checked at run time.

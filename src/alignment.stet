@@ -6,6 +6,7 @@ import ./match_rules {
   most, pearson, score_of, seconds, spacings, totals,
 }
 import ./profile { Point, Profile }
+import ./seam
 import ./shortlist
 import ./similarity
 
@@ -99,6 +100,10 @@ fn match_at(first: Profile, second: Profile, offset: Int, demands: Demands) -> A
   score = similarity.score(a, b, correlation)
   prove identical(score, score_of(pairs))
   if not (score >= demands.min_score) { return none }
+
+  side_by_side = List.filled_by(a.size, i => (shared.first[i], shared.second[i]))
+  prove side_by_side == pairs
+  if not seam.survives_any_gap(side_by_side) { return none }
   Alignment { offset, overlap: shared.first.size, correlation, score }
 }
 

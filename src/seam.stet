@@ -1,0 +1,80 @@
+// Tells bands that agree along an overlap from one seam, which can outweigh them all.
+import ./match_rules { Totals, agree_without_any_seam, pooled_pearson, totals }
+import ./profile { Point }
+import ./similarity
+
+const gap_points = 12  // 3 cm.
+const min_correlation = 0.5
+
+// Whether the pairs still correlate, wherever a gap is cut out of them. The parts on either side of
+// it have their own means, since a seam may join two cloths.
+pub fn survives_any_gap(pairs: [(Point, Point)]) -> Bool {
+  claim result == agree_without_any_seam(pairs)
+
+  if pairs.size < gap_points { return false }
+  running = running_sums(pairs)
+  for gap in 0..pairs.size - gap_points + 1 {
+    (before, after) = (running[gap], running[pairs.size].minus(running[gap + gap_points]))
+    prove before.totals() == totals(pairs[..gap]) and after.totals() == totals(pairs[gap + 12..])
+    if not (pooled_correlation(before, after) >= min_correlation) { return false }
+  }
+
+  true
+}
+
+// It's NaN if either side has nothing that varies. The sums are exact, so rounding can't hide that.
+fn pooled_correlation(before: Sums, after: Sums) -> F64 {
+  claim identical(result, pooled_pearson(before.totals(), after.totals()))
+
+  // Each part's spread is scaled by its own size, so this scales it by the other's too.
+  (left, right) = (before.spread(), after.spread())
+  (left_scale, right_scale) = (max(after.n, 1), max(before.n, 1))
+  similarity.correlation_from(
+    F64(left_scale * left.ab + right_scale * right.ab),
+    F64(left_scale * left.aa + right_scale * right.aa),
+    F64(left_scale * left.bb + right_scale * right.bb),
+  )
+}
+
+// Sums over some pairs, with a for the first one's spacing and b for the second's.
+data Sums { n: i128 = 0, a: i128 = 0, b: i128 = 0, aa: i128 = 0, ab: i128 = 0, bb: i128 = 0 }
+
+// The sums of products once the means are taken away, times the number of pairs.
+data Spread { aa: i128, ab: i128, bb: i128 }
+
+// Returns the sums of the first i pairs, for each i from none to all of them.
+fn running_sums(pairs: [(Point, Point)]) -> List<Sums> {
+  claim result.size == pairs.size + 1
+  claim every i, sums in result { sums.totals() == totals(pairs[..i]) }
+
+  var running: List<Sums> = [Sums {}]
+  for done, (first, second) in pairs {
+    invariant running.size == done + 1
+    invariant every i, sums in running { sums.totals() == totals(pairs[..i]) }
+
+    running.push(running[done].plus(first.spacing, second.spacing))
+  }
+
+  running
+}
+
+fn Sums.plus(self, a: i128, b: i128) -> Sums {
+  Sums { n: @n + 1, a: @a + a, b: @b + b, aa: @aa + a * a, ab: @ab + a * b, bb: @bb + b * b }
+}
+
+fn Sums.minus(self, part: Sums) -> Sums {
+  Sums {
+    n: @n - part.n,
+    a: @a - part.a,
+    b: @b - part.b,
+    aa: @aa - part.aa,
+    ab: @ab - part.ab,
+    bb: @bb - part.bb,
+  }
+}
+
+fn Sums.spread(self) -> Spread {
+  Spread { aa: @n * @aa - @a * @a, ab: @n * @ab - @a * @b, bb: @n * @bb - @b * @b }
+}
+
+spec fn Sums.totals(self) -> Totals { Totals { n: @n, a: @a, b: @b, aa: @aa, ab: @ab, bb: @bb } }

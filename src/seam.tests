@@ -1,0 +1,53 @@
+import math
+import random
+
+fn survives(first: [Int], second: [Int]) -> Bool {
+  survives_any_gap(
+    List.filled_by(first.size, i => (Point { spacing: first[i] }, Point { spacing: second[i] }))
+  )
+}
+
+fn zigzag(size: Size) -> List<Int> { List.filled_by(size, i => 700 + 20 * (i % 2)) }
+
+// With 14, the gap can leave one point on each side.
+test "it takes 15 points to leave something that varies beside every gap" {
+  size = each(0..20)
+  expect survives(zigzag(size), zigzag(size)) == (size >= 15)
+}
+
+test "what varies has to be wider than the gap, wherever it lies" {
+  (start, width) = (each(0, 1, 14, 27, 28), each(12, 13))
+  spacings = List.filled(start, 690) + zigzag(width) + List.filled(28 - start, 690)
+  expect survives(spacings, spacings) == (width == 13 and 0 < start < 28)
+}
+
+test "one side that's level is enough to refuse the pairs" {
+  level = List.filled(40, 700)
+  expect not survives(level, zigzag(40)) and not survives(zigzag(40), level)
+}
+
+fn centered(part: [Int]) -> List<F64> {
+  part.map(spacing => F64(spacing) - F64(part.sum()) / F64(part.size))
+}
+
+// Cuts out each gap in turn, and centers what's left.
+fn plain_survives(first: [Int], second: [Int]) -> Bool {
+  for gap in 0..=first.size - 12 {
+    a = centered(first[..gap]) + centered(first[gap + 12..])
+    b = centered(second[..gap]) + centered(second[gap + 12..])
+    spread = (math.dot(a, a) * math.dot(b, b)).sqrt()
+    if spread == 0.0 or math.dot(a, b) / spread < 0.5 { return false }
+  }
+
+  first.size >= 12
+}
+
+// The noise is about as deep as the bands, so many of these are near the limit.
+test "the running sums agree with cutting out each gap" (seed: Int) {
+  var rng = random.new(seed)
+  first = List.filled_by(rng.below(80), _ => rng.between(680, 720))
+  noise = rng.below(45)
+  second = first.map(spacing => spacing + rng.between(-noise, noise))
+  expect survives(first, second) == plain_survives(first, second)
+  expect survives(second.reversed(), first.reversed()) == survives(first, second)
+}
