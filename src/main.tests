@@ -232,6 +232,8 @@ test "an image that's replaced while it's read isn't mixed with the new one" wit
 const seam_row: [u8] = embed "cases/seam.row"
 const sister_row: [u8] = embed "cases/sister.row"
 const stranger_row: [u8] = embed "cases/stranger.row"
+const short_row: [u8] = embed "cases/short.row"
+const ten_row: [u8] = embed "cases/ten.row"
 
 fn strip_from(row: [u8]) -> List<u8> { file_of(drawn(row.size, 140, (x, _) => F64(row[x]))) }
 
@@ -279,6 +281,49 @@ test "unrelated cloths don't match because each has a seam" with scenarios {
 
         No match for seam.pgm: no other image shares enough of its bands.
         No match for stranger.pgm: no other image shares enough of its bands.
+
+        """,
+    }
+  })
+}
+
+test "9.5 cm of cloth between two blanks is too little to match" with scenarios {
+  with_tool(() => {
+    write_file("short.pgm", strip_from(short_row))
+    expect run_command("compare short.pgm short.pgm --dpi 200") == CommandResult {
+      stdout: """
+        image      threads     per cm  spacing   tilt  clear
+        short.pgm  vertical      13.9   717 µm  0.00°    83%
+                   horizontal       -        -      -     0%
+        short.pgm  vertical      13.9   717 µm  0.00°    83%
+                   horizontal       -        -      -     0%
+
+        No match for short.pgm: too little clear weave.
+        No match for short.pgm: too little clear weave.
+
+        """,
+    }
+  })
+}
+
+test "10 cm of cloth between two blanks matches over 10 cm" with scenarios {
+  with_tool(() => {
+    write_file("ten.pgm", strip_from(ten_row))
+    expect run_command("compare ten.pgm ten.pgm --dpi 200") == CommandResult {
+      stdout: """
+        image    threads     per cm  spacing   tilt  clear
+        ten.pgm  vertical      13.9   717 µm  0.00°    87%
+                 horizontal       -        -      -     0%
+        ten.pgm  vertical      13.9   717 µm  0.00°    87%
+                 horizontal       -        -      -     0%
+
+        Match 1: ten.pgm and ten.pgm may be from one roll.
+        Score 9.3, from a correlation of 1.00 over 10 cm of clear weave.
+        The middle of ten.pgm lies in line with the middle of ten.pgm.
+        ten.pgm  vertical  ····▅▅▄▃▂▂▂▁▁▂▅▇█▆▃▃▃▃▃▃▁▁▁▂▃▄▄▆████▇▆▅▄▄▄▅▅····
+        ten.pgm  vertical  ····▅▅▄▃▂▂▂▁▁▂▅▇█▆▃▃▃▃▃▃▁▁▁▂▃▄▄▆████▇▆▅▄▄▄▅▅····
+
+        Taller bars are looser threads, and dots have no clear weave.
 
         """,
     }
