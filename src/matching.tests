@@ -1,4 +1,5 @@
 // These tests go all the way from simulated X-rays.
+import math { tau }
 import random
 import ./cloth { Disc, Painting, Threads }
 import ./helpers { canvas_of, drawn, irregular_threads, mirrored, turned }
@@ -129,6 +130,23 @@ test "even threads that are about three pixels apart don't match" {
   first = strip_of(200, x => round_threads(26.05 * x, 0.7))
   second = strip_of(200, x => round_threads(26.05 * x + 0.4, 0.7))
   expect placings(find([first, second], usual)) == []
+}
+
+// A point counts for the 2.5 mm around its middle, so some of that has to be cloth.
+test "a profile only has points where there's cloth, wherever the blanks begin" (seed: Int) {
+  var rng = random.new(seed)
+  (count, start, end) =
+    (5.0 + 25.0 * rng.float(), 2.0 + 3.0 * rng.float(), 12.0 + 6.0 * rng.float())
+  points = strip_of(200 + rng.below(100), x => {
+    if start <= x < end { 100.0 + 25.0 * (tau * count * x).cos() } else { 100.0 }
+  }).vertical.profile
+
+  for i, point in points {
+    middle = 10.0 + (F64(i) - F64(points.size - 1) / 2.0) / 4.0
+    inside = min(middle - start, end - middle)
+    if inside < -0.125 { expect point is none }
+    if inside > 0.5 { expect point is not none }
+  }
 }
 
 fn is_behind_bar(x: F64, bar: F64, pitch: F64) -> Bool { x - pitch * (x / pitch).floor() < bar }

@@ -242,12 +242,15 @@ spec fn upright_cell(map: ThreadMap, threads: Direction, column: Int, row: Int) 
   Reading { ..found, tilt: -found.tilt }
 }
 
-// Each point comes from the clear cells in its column, and is only left out if it's misread.
+// Each point comes from the clear cells in its column, and is only left out if it's misread or
+// partly hidden.
 pub spec fn is_profile_of(profile: [Point?], straight: ThreadMap) -> Bool {
   any points: Profile {
     points.size == straight.columns
       and (every i in 0..points.size { is_point_for(points[i], column_of(straight, i)) })
-      and only_lacks_misreadings(profile, points)
+      and any whole: Profile {
+        only_lacks_misreadings(whole, points) and lacks_just_the_partly_hidden(profile, whole)
+      }
   }
 }
 
@@ -285,6 +288,18 @@ spec fn has_four_in_a_row(cells: [Reading?]) -> Bool {
 
 spec fn is_run(cells: [Reading?], start: Int) -> Bool {
   every i in start..start + 4 { cells.get(i) is some(some(_)) }
+}
+
+// A point that's next to two unclear ones in a row is gone, and every other is just as it was.
+spec fn lacks_just_the_partly_hidden(kept: [Point?], whole: [Point?]) -> Bool {
+  kept.size == whole.size and every i in 0..whole.size {
+    is_hidden = starts_unclear_run(whole, i - 2) or starts_unclear_run(whole, i + 1)
+    if is_hidden { kept[i] is none } else { kept[i] == whole[i] }
+  }
+}
+
+spec fn starts_unclear_run(points: [Point?], start: Int) -> Bool {
+  0 <= start < points.size - 1 and points[start] is none and points[start + 1] is none
 }
 
 // A point is only dropped if it's over 20% from another that's within 3 cm.
