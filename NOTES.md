@@ -1,7 +1,7 @@
 # Notes
 
 ## Open questions
-- **Should a window that's partly hidden count as clear?** Today it can, and may then be read up to 15% off. So 9.5 cm of cloth between two blanks can count as 10. The rule about bands allows for such readings beside an unclear place. But bars that hide the cloth every 1.5 cm or less, along its whole length, can still make two even canvases match, against rule 3. A stricter test of a clear weave would also leave out more irregular cloth.
+- **What about narrow bars?** Bars that hide the cloth every 1.5 cm or less, along its whole length, can make two even canvases match, against rule 3.
 - **Should the search allow for stretching?** Thread counts may differ by 5%, but profiles are only slid. So 90 cm pieces of one roll match if one is stretched by 2%, and not by 3%. Trying several scales would take longer, and find more chance matches.
 - **Should threads outside 5 to 30 a centimeter be detected?** Today they can be shown as clear, with a wrong count: 35 as 13, or 2 as 12. Refusing windows with stronger stripes out of range would also lose some under heavy paint.
 - **Should a 16-bit image need deeper stripes to be clear?** Half a gray level is enough today, so the steps in a noiseless 8-bit gradient pass for threads once it's saved as 16 bits. A limit that's a share of white would lose faint weave in dark 16-bit scans.
@@ -26,6 +26,7 @@
 - A map is centered on its image, has an even number of rows and columns, and stops about half a window short of each edge.
 - A window is clear if its strongest stripes are at least half a gray level deep, and stand out from the filters around them and from the bank as a whole.
 - A profile's point is the median of the clear cells along the threads, following the image's median tilt. It needs four clear cells in a row, and is left out if it's over 20% from the median of the points within 3 cm.
+- Partly hidden points are left out once, after misread ones and after the margins are set. So a misread point counts toward a run of unclear ones, and a partly hidden one doesn't.
 - "Varies by 1%" is judged inside the overlap, without the tightest and loosest fifths, and after each point's margin of error.
 - A point's margin covers noise. Beside an unclear point it's at least half a thread to the centimeter, and a quarter at the next point. It's at least a pixel to the centimeter in an unbroken stretch whose threads stray less than 0.25 mm from evenly spaced ones.
 - An unmatched image is only called too even, or short of clear weave, if no other image could match it at the minimum overlap.

@@ -26,7 +26,7 @@ An image is a binary PGM of 8 or 16 bits, which most image editors can export. I
 
 `map` slides a 1 cm window over the image in steps of 2.5 mm, with a bank of 416 stripe filters for each direction of thread. With `--out`, it saves four maps, each as a CSV table and a PNG: `vertical-spacing`, `vertical-tilt`, `horizontal-spacing` and `horizontal-tilt`. The direction is the way that the threads run. Spacing is in micrometers, and tilt in hundredths of a degree clockwise. Red is looser or more clockwise than the image's median, and blue the opposite. A cell with no clear weave is empty in a table, and dark gray in a picture.
 
-`compare` reduces each map to a profile across its threads. It tries every pair of images in both directions, flipped and not, at every offset. With `--out`, it saves each match as `match-N.png`, with one map above the other. A match needs all of these:
+`compare` reduces each map to a profile across its threads. A point that's next to two or more unclear ones in a row is partly hidden, so it's unclear too, in charts and comparisons alike. `compare` tries every pair of images in both directions, flipped and not, at every offset. With `--out`, it saves each match as `match-N.png`, with one map above the other. A match needs all of these:
 - 10 cm where both have a clear weave (`--min-overlap`)
 - spacing that varies by at least 1% in both, beyond its margin of error, even without the tightest and loosest fifths
 - thread counts within 5% of each other, and a correlation of at least 0.7
@@ -57,7 +57,7 @@ Images are read a few rows at a time, and each core needs about 6 MB at 600 dpi.
 
 **From a map to its profile**
 - Each point is the median of the clear cells in one column of the straightened map, which has four of them in a row. Unclear cells don't move it. Straightening only slides whole rows, and how far is only tested.
-- A column with four clear cells in a row only lacks a point if that would be over 20% from another within 3 cm. That such a point is dropped when it should be is only tested.
+- A column with four clear cells in a row only lacks a point if that would be over 20% from another within 3 cm, or if it's next to two unclear points in a row. The second kind is always dropped, which changes no other point. That the first kind is dropped when it should be is only tested.
 - A map whose clear spacings are all less than 1% apart has a profile like that too.
 
 **From profiles to the matches that the report is given**
@@ -73,7 +73,7 @@ All of this is tested on simulated cloth. It hasn't been tried on a real X-ray.
 - Every cell is exactly that of a plain version, which runs all the filters, however the image is shared among the cores. Clean, even cloth is measured to about 0.1% and 0.05°.
 - A cell's spacing and tilt are in range, even for the flattest peaks.
 - A damaged file or pipe is refused with a message, without being read much past where its header says that it ends. One that's replaced while it's being read isn't mixed with the new one.
-- Blanks, noise, edges and thick paint are marked as unclear.
+- Blanks, noise, edges and thick paint are marked as unclear. Beside a blank, a profile's last point has some cloth in the 2.5 mm that it counts for.
 - An X-ray of even cloth gives a profile that matches nothing, even if it's noisy, its threads are sharp, or wide bars hide some of it. That rests on the margins of error, and when those are widened is only tested. Narrow bars that are close together can still pass for bands (NOTES.md).
 - Pieces of one roll are found at the right offset, however they're turned, and unrelated ones aren't, even if each has a seam.
 - Each image gets its own name and `--dpi`, and the reports, tables and pictures say what was measured.

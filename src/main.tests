@@ -31,7 +31,7 @@ test "map prints the counts and the profiles" with scenarios {
         vertical      12.5   800 µm  0.00°    62%
         horizontal       -        -      -     0%
 
-        vertical    ▄▄▄▄▄···
+        vertical    ▄▄▄▄····
         horizontal  ····
 
         Taller bars are looser threads, and dots have no clear weave.

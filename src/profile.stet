@@ -29,7 +29,7 @@ pub fn of(straight: ThreadMap, dpi: Dpi) -> Profile {
     points.push(point_for(thread))
   }
 
-  allowing_for_bias(without_misreadings(points), dpi)
+  without_partly_hidden(allowing_for_bias(without_misreadings(points), dpi))
 }
 
 pub fn spacings(profile: Profile) -> List<Spacing?> { profile.map(point => point?.spacing) }
@@ -52,6 +52,19 @@ fn without_misreadings(profile: Profile) -> Profile {
     }
 
     if 5 * (point.spacing - usual).abs() > usual { none } else { some(point) }
+  })
+}
+
+// A window that's mostly hidden can still be clear, which would make the cloth seem longer than it
+// is. So a point is left out if it's next to two unclear ones in a row. This comes last, so that it
+// doesn't change any other point's margin.
+fn without_partly_hidden(profile: Profile) -> Profile {
+  claim lacks_just_the_partly_hidden(result, profile)
+
+  List.filled_by(profile.size, i => {
+    follows_run = profile.get(i - 1) is some(none) and profile.get(i - 2) is some(none)
+    precedes_run = profile.get(i + 1) is some(none) and profile.get(i + 2) is some(none)
+    if follows_run or precedes_run { none } else { profile[i] }
   })
 }
 

@@ -61,6 +61,22 @@ test "a point beside an unclear one may be off by half a thread, and the next by
     == List.filled(18, 0) + [25, 50, 52, 26] + List.filled(18, 0)
 }
 
+fn trimmed(before: [Spacing?]) -> List<Spacing?> { spacings(without_partly_hidden(points(before))) }
+
+test trimmed {
+  [1, 2, none, none, 3, 4]          => [1, none, none, none, none, 4]
+  [none, 1, none, 2, 3]             => [none, 1, none, 2, 3]
+  [none, none, 1, none, 2, 3, none] => [none, none, none, none, 2, 3, none]
+  []                                => []
+}
+
+test "leaving out a partly hidden point doesn't widen the other margins" {
+  row = cells(spacings(wavering(10) + [none, none] + wavering(10)))
+  map = ThreadMap { columns: row.size, rows: 4, cells: row + row + row + row }
+  expect of(map, 200).filter_map(point => point.map(found => Int(found.margin)))
+    == List.filled(18, 0) + [25, 26] + List.filled(18, 0)
+}
+
 test "a map with no clear weave has a profile with no points" {
   map = ThreadMap { columns: 2, rows: 4, cells: List.filled(8, none) }
   expect typical(map) is none
