@@ -234,6 +234,7 @@ const sister_row: [u8] = embed "cases/sister.row"
 const stranger_row: [u8] = embed "cases/stranger.row"
 const short_row: [u8] = embed "cases/short.row"
 const ten_row: [u8] = embed "cases/ten.row"
+const quarter_row: [u8] = embed "cases/quarter.row"
 
 fn strip_from(row: [u8]) -> List<u8> { file_of(drawn(row.size, 140, (x, _) => F64(row[x]))) }
 
@@ -324,6 +325,54 @@ test "10 cm of cloth between two blanks matches over 10 cm" with scenarios {
         ten.pgm  vertical  ····▅▅▄▃▂▂▂▁▁▂▅▇█▆▃▃▃▃▃▃▁▁▁▂▃▄▄▆████▇▆▅▄▄▄▅▅····
 
         Taller bars are looser threads, and dots have no clear weave.
+
+        """,
+    }
+  })
+}
+
+// Its vertical threads are 35 to the centimeter, which is out of range.
+const fine_cloth: [u8] = embed "cases/fine.pgm"
+
+test "map cautions against a count that comes from few cells" with scenarios {
+  with_tool(() => {
+    write_file("fine.pgm", fine_cloth)
+    expect run_command("map fine.pgm --dpi 200") == CommandResult {
+      stdout: """
+        fine.pgm, 4.0 x 1.8 cm
+
+        threads     per cm  spacing   tilt  clear
+        vertical      27.5   363 µm  0.00°    16%
+        horizontal    24.0   416 µm  0.00°   100%
+
+        vertical    ············
+        horizontal  ▄▄▃▄
+
+        Taller bars are looser threads, and dots have no clear weave.
+
+        Caution: under a quarter of fine.pgm has clear vertical threads, so their count may be wrong.
+
+        """,
+    }
+  })
+}
+
+test "compare gives that caution too, but not if exactly a quarter is clear" with scenarios {
+  with_tool(() => {
+    write_file("fine.pgm", fine_cloth)
+    write_file("quarter.pgm", strip_from(quarter_row))
+    expect run_command("compare quarter.pgm fine.pgm --dpi 200") == CommandResult {
+      stdout: """
+        image        threads     per cm  spacing   tilt  clear
+        quarter.pgm  vertical      14.0   714 µm  0.00°    25%
+                     horizontal       -        -      -     0%
+        fine.pgm     vertical      27.5   363 µm  0.00°    16%
+                     horizontal    24.0   416 µm  0.00°   100%
+
+        No match for quarter.pgm: too little clear weave.
+        No match for fine.pgm: too little clear weave.
+
+        Caution: under a quarter of fine.pgm has clear vertical threads, so their count may be wrong.
 
         """,
     }
