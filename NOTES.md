@@ -3,7 +3,6 @@
 ## Open questions
 - **What about narrow bars?** Bars that hide the cloth every 1.5 cm or less, along its whole length, can make two even canvases match, against rule 3.
 - **Should the search allow for stretching?** Thread counts may differ by 5%, but profiles are only slid. So 90 cm pieces of one roll match if one is stretched by 2%, and not by 3%. Trying several scales would take longer, and find more chance matches.
-- **Should threads outside 5 to 30 a centimeter be detected?** Today they can be shown as clear, with a wrong count: 35 as 13, or 2 as 12. Refusing windows with stronger stripes out of range would also lose some under heavy paint.
 - **Should a 16-bit image need deeper stripes to be clear?** Half a gray level is enough today, so the steps in a noiseless 8-bit gradient pass for threads once it's saved as 16 bits. A limit that's a share of white would lose faint weave in dark 16-bit scans.
 - **Should `compare --out` remove an earlier run's pictures?** It removes nothing, so an old `match-N.png` can pass for a new one.
 - **Do images that are larger than the memory come through pipes?** A pipe is held whole, up to the size that its header gives, so those exhaust it. The alternative is a limit, or a temporary file.

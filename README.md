@@ -33,7 +33,9 @@ An image is a binary PGM of 8 or 16 bits, which most image editors can export. I
 - a correlation of at least 0.5 without any 3 cm (12 points in a row) of that clear weave, so that one seam isn't enough. The parts before and after the gap are each taken relative to their own mean, and both images need something left that varies. So nothing under 3.75 cm can match, whatever `--min-overlap` is
 - a score of 5 (`--min-score`). That's about how many standard deviations the correlation is above chance. In simulations with bands up to 2 cm wide, fewer than one unrelated pair in a hundred reached it. With 4 cm bands, at least one or two in a hundred did. So a match is a lead to follow up, and a large collection may have some false ones.
 
-The exit code is 0 with or without a match, 2 for a bad option or image, and 3 if output couldn't be written. If the reader of its output has gone, it stops quietly with 141.
+If a direction has some clear cells, but under a quarter of its map, both commands end with a caution that its count may be wrong.
+
+The exit code is 0 with or without a match or a caution, 2 for a bad option or image, and 3 if output couldn't be written. If the reader of its output has gone, it stops quietly with 141.
 
 ## Speed
 These are typical times with `--out`, on four cores with AVX-512, for files that the system has cached. With only AVX2, they're a little over twice as long.
@@ -76,6 +78,6 @@ All of this is tested on simulated cloth. It hasn't been tried on a real X-ray.
 - Blanks, noise, edges and thick paint are marked as unclear. Beside a blank, a profile's last point has some cloth in the 2.5 mm that it counts for.
 - An X-ray of even cloth gives a profile that matches nothing, even if it's noisy, its threads are sharp, or wide bars hide some of it. That rests on the margins of error, and when those are widened is only tested. Narrow bars that are close together can still pass for bands (NOTES.md).
 - Pieces of one roll are found at the right offset, however they're turned, and unrelated ones aren't, even if each has a seam.
-- Each image gets its own name and `--dpi`, and the reports, tables and pictures say what was measured.
+- Each image gets its own name and `--dpi`, and the reports, cautions, tables and pictures say what was measured.
 
 Outside the reading and measuring of a file, indexes and arithmetic that the compiler can't prove safe are checked at run time.

@@ -18,7 +18,7 @@ pub data Canvas {
 // The threads that run one way.
 pub data Threads {
   typical: Reading?,
-  clear_percent: Int,
+  clear_percent: Int,  // Rounded down, so it can be 0 though some cells are clear.
   profile: Profile,
   picture: Picture?,  // Of their spacing, as they run straight down it.
 }

@@ -23,7 +23,7 @@ pub fn map(canvas: Canvas) -> Text {
     unicode.format_table(counts, [:left, :right, :right, :right, :right]),
     unicode.format_table(charts, []),
     "{chart.legend}\n",
-  ].join("\n")
+  ].join("\n") + cautions([canvas])
 }
 
 pub fn comparison(canvases: [Canvas], matches: [Match], demands: Demands) -> Text {
@@ -55,7 +55,23 @@ pub fn comparison(canvases: [Canvas], matches: [Match], demands: Demands) -> Tex
   }
 
   if not unmatched.is_empty() { sections.push(unmatched) }
-  sections.join("\n")
+  sections.join("\n") + cautions(canvases)
+}
+
+// Returns the lines that end a report, after a blank one. Threads that are out of range can pass
+// for others in a few cells, and the count then comes from those alone.
+fn cautions(canvases: [Canvas]) -> Text {
+  var lines = ""
+  for canvas in canvases {
+    for direction in Direction.all {
+      threads = canvas.threads(direction)
+      if threads.typical is none or threads.clear_percent >= 25 { continue }
+      lines.add("Caution: under a quarter of {name(canvas)} has clear {direction.name} threads, ")
+      lines.add("so their count may be wrong.\n")
+    }
+  }
+
+  if lines.is_empty() { "" } else { "\n{lines}" }
 }
 
 fn match_section(rank: Int, first: Canvas, second: Canvas, found: Match) -> Text {
