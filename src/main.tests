@@ -2,7 +2,7 @@
 import math { tau }
 import random
 import sim
-import server/scenarios { CommandResult, read_file, run_command, write_file }
+import server/scenarios { CommandResult, read_file, read_file_bytes, run_command, write_file }
 import ./cloth { Painting, Threads }
 import ./helpers { drawn, file_of, plain_cloth, turned }
 import ./image { Image }
@@ -427,5 +427,16 @@ test "a count gets its caution even if the clear share is shown as 0%" with scen
     write_file("a", strip_from(concat([quarter_row, List.filled(7000, u8(63))])))
     printed = run_command("map a --dpi 200").stdout
     expect printed.contains("714 µm  0.00°     0%") and printed.count("Caution") == 1
+  })
+}
+
+test "an earlier run's picture is gone once a comparison finds nothing" with scenarios {
+  with_tool(() => {
+    write_seamed_strips()
+    expect run_command("compare seam.pgm sister.pgm --dpi 200 --out pics").exit_code == 0
+    expect read_file_bytes("pics/match-1.png") is not none
+    expect run_command("compare seam.pgm stranger.pgm --dpi 200 --out pics").exit_code == 0
+    expect run_command("map pics/match-1.png --dpi 200")
+      == refusal("\"pics/match-1.png\": no such file or folder")
   })
 }
