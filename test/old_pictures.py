@@ -1,0 +1,74 @@
+#!/usr/bin/env python3
+# Fills a folder with drawn names and kinds of entry, and checks exactly which ones compare removes.
+import math
+import os
+import random
+import subprocess
+from pathlib import Path
+
+NUMBERS = [*range(13), 100, 2**63 - 1, 2**63, 2**64 + 1, 10**200]
+OTHER_NAMES = [
+    "match-01.png", "match-007.png", "match-2 final.png", "match-.png", "match-+9.png", "match--9.png",
+    "match- 9.png", "match-1_0.png", "match-9.0.png", "match-9.png.bak", "match-9.png.png", "match-9",
+    "match-match-9.png", "Match-19.png", "match-29.PNG", "match-\u0669.png", "match-9.png\n",
+    "vertical-tilt.png", os.fsdecode(b"match-9\xff.png"),
+]
+
+
+def make_full_folder(path):
+    path.mkdir()
+    (path / "match-9.png").touch()
+
+
+MAKERS = {
+    "file": lambda path: path.write_text("old"),
+    "link": lambda path: path.symlink_to("../match-9.png"),
+    "broken link": lambda path: path.symlink_to("nowhere"),
+    "empty folder": Path.mkdir,
+    "full folder": make_full_folder,
+    "pipe": os.mkfifo,
+}
+
+
+def compare(images, folder):
+    command = [os.environ["PROGRAM"], "compare", *images, "--dpi", "200", "--out", folder]
+    return subprocess.run(command, capture_output=True, timeout=60).returncode
+
+
+random.seed(1)
+bands = [random.uniform(-0.05, 0.05) for _ in range(20)]
+row, threads_passed = bytearray(), 0.0
+for x in range(1600):
+    threads_passed += 1 / (6 * (1 + bands[x // 80]))
+    row.append(int(100 + 30 * math.cos(math.tau * threads_passed)))
+Path("cloth").write_bytes(b"P5 1600 140 255\n" + row * 140)
+Path("blank").write_bytes(b"P5 100 100 255\n" + bytes(10_000))
+Path("match-9.png").touch()
+
+for run in range(60):
+    folder = Path(f"out-{run}")
+    folder.mkdir()
+
+    # Each pair of copies matches once.
+    copies = random.randint(1, 5)
+    images, matches = ["blank"] + ["cloth"] * copies, math.comb(copies, 2)
+
+    old_pictures = set()
+    for name in OTHER_NAMES:
+        (folder / name).touch()
+    for number in random.sample(NUMBERS, 12):
+        path = folder / f"match-{number}.png"
+        kind = "file" if number <= matches or random.random() < 0.5 else random.choice(list(MAKERS))
+        MAKERS[kind](path)
+        if kind == "file" and number > matches:
+            old_pictures.add(path)
+
+    before = set(folder.rglob("*"))
+    assert compare(images + ["missing"], folder) == 2
+    assert set(folder.rglob("*")) == before, "a refused run changed the folder"
+
+    assert compare(images, folder) == 0
+    expected = before - old_pictures | {folder / f"match-{n + 1}.png" for n in range(matches)}
+    wrong = set(folder.rglob("*")) ^ expected
+    assert not wrong, f"wrongly kept or removed: {sorted(wrong)}"
+    assert Path("match-9.png").exists()
