@@ -4,7 +4,6 @@
 - **What about narrow bars?** Bars that hide the cloth every 1.5 cm or less, along its whole length, can make two even canvases match, against rule 3.
 - **Should the search allow for stretching?** Thread counts may differ by 5%, but profiles are only slid. So 90 cm pieces of one roll match if one is stretched by 2%, and not by 3%. Trying several scales would take longer, and find more chance matches.
 - **Should a 16-bit image need deeper stripes to be clear?** Half a gray level is enough today, so the steps in a noiseless 8-bit gradient pass for threads once it's saved as 16 bits. A limit that's a share of white would lose faint weave in dark 16-bit scans.
-- **Should `compare --out` remove an earlier run's pictures?** It removes nothing, so an old `match-N.png` can pass for a new one.
 - **Do images that are larger than the memory come through pipes?** A pipe is held whole, up to the size that its header gives, so those exhaust it. The alternative is a limit, or a temporary file.
 - **The thresholds have never met a real X-ray.** SPEC.md gives no numbers for "clear weave", "minimum overlap" or "real variation". Ours are chosen on simulated cloth, and should be tried on a pair of paintings that's known to match.
 - **Which image format do the curators have?** SPEC.md doesn't say. The program reads binary PGM, which any image tool can write without loss, and is told the resolution.
@@ -18,6 +17,7 @@
 6. Two pieces of one roll are found, at the right offset, however they're turned or flipped, and unrelated cloth isn't suggested.
 7. A damaged image is refused with a message, and never crashes the program.
 8. No match rests on one seam alone.
+9. The program removes nothing but old pictures of matches.
 
 ## Other rules
 - An image under 1.25 cm either way is refused. So is a PGM with anything after its pixels, such as a second image.
@@ -33,4 +33,6 @@
 - A chart's bars end about 5% from the mean, and a picture's colors end 6% or 3° from the median. Each cell is 4 pixels square.
 - `--out` replaces files of the same names. `samples` never replaces a file.
 - `--out` saves several files at once, so if one can't be saved, any of the others may have been.
+- An image that's being compared is never removed as an old picture, whatever its name (rule 9).
+- If a picture can't be saved, no old one is removed. The first removal that fails ends the run, with no report.
 - An image that changes while it's being read is read again, and is refused if it changes that time too. If several images are bad, the first is the one that's named.

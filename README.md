@@ -33,9 +33,11 @@ An image is a binary PGM of 8 or 16 bits, which most image editors can export. I
 - a correlation of at least 0.5 without any 3 cm (12 points in a row) of that clear weave, so that one seam isn't enough. The parts before and after the gap are each taken relative to their own mean, and both images need something left that varies. So nothing under 3.75 cm can match, whatever `--min-overlap` is
 - a score of 5 (`--min-score`). That's about how many standard deviations the correlation is above chance. In simulations with bands up to 2 cm wide, fewer than one unrelated pair in a hundred reached it. With 4 cm bands, at least one or two in a hundred did. So a match is a lead to follow up, and a large collection may have some false ones.
 
+Once `compare --out` has saved its pictures, it removes those that an earlier run left: each ordinary file in that folder named `match-N.png`, where N is above this run's number of matches and has no leading zero. So rename a picture to keep it. Links and folders stay, and a refused run removes nothing.
+
 If a direction has some clear cells, but under a quarter of its map, both commands end with a caution that its count may be wrong.
 
-The exit code is 0 with or without a match or a caution, 2 for a bad option or image, and 3 if output couldn't be written. If the reader of its output has gone, it stops quietly with 141.
+The exit code is 0 with or without a match or a caution, 2 for a bad option or image, and 3 if output couldn't be written or an old picture couldn't be removed. If the reader of its output has gone, it stops quietly with 141.
 
 ## Speed
 These are typical times with `--out`, on four cores with AVX-512, for files that the system has cached. With only AVX2, they're a little over twice as long.
@@ -67,6 +69,9 @@ Images are read a few rows at a time, and each core needs about 6 MB at 600 dpi.
 - If two canvases meet all of that at any offset, in any direction or flip, then that direction and flip is listed, at an offset with the best score. The best match is first.
 - A canvas whose profiles each vary by less than 1% matches nothing.
 - A canvas is only judged too even, or short of clear weave, if no other canvas could match it. That it gets those reasons when it should is only tested.
+
+**Removing files**
+- Apart from saving output, only `compare` changes any file, and only after saving its pictures. Which files it then removes, and that a failed save stops it, is only tested.
 
 ## What's only tested
 All of this is tested on simulated cloth. It hasn't been tried on a real X-ray.

@@ -48,6 +48,17 @@ MapOptions is cli.Cli { out as "--out FOLDER" }
 CompareOptions is cli.Cli { min_overlap as "--min-overlap CM", out as "--out FOLDER" }
 SampleOptions is cli.Cli { out as "--out FOLDER" }
 
+// Apart from saving its output, the only change that the program makes is compare's tidying.
+claim never uses files except [
+  files.read,
+  io.make_folders,
+  io.save_with,
+  io.save_new,
+  remove_old_pictures,
+]
+
+claim never uses remove_old_pictures except [compare]
+
 const sample_dpi: Dpi = 300
 
 // Each case holds the message for the user.
@@ -182,6 +193,24 @@ fn save_each<T>(folder: Path, items: [T], save: concurrent fn(T) fails io.Error)
   }
 }
 
+// An earlier run's picture could pass for one of this run's.
+fn remove_old_pictures(folder: Path, match_count: Size, images: [cli.File]) {
+  for entry in io.list(folder) {
+    if entry.stat.kind is not :file or not is_surplus_picture(entry.name, match_count) { continue }
+
+    // An X-ray that was just compared isn't a picture of a match, whatever it's called.
+    path: Path = "{folder}/{entry.name}"
+    if not images.any(image => io.is_same_file(image.path(), path)) { io.remove(path) }
+  }
+}
+
+// Whether it's match-N.png, where N is above the count and has no leading zero. N may be too large
+// for an Int.
+fn is_surplus_picture(name: Str, match_count: Size) -> Bool {
+  digits = name.strip_prefix("match-")?.strip_suffix(".png") else return false
+  not digits.starts_with("0") and digits.parse_size_clamped() is some(rank) and rank > match_count
+}
+
 fn map(file: cli.File, options: MapOptions) {
   images = read_images([file], [options.dpi], (name, survey, take measured) => {
     (canvas.of(name, survey, measured, with_pictures: false), measured)
@@ -202,6 +231,11 @@ fn compare(files: [cli.File], options: CompareOptions) {
   // The matches are judged by the user's own limits. A profile has four points to the centimeter.
   claim before report.comparison(_, _, limits) {
     limits.min_overlap == 4 * options.min_overlap and identical(limits.min_score, options.min_score)
+  }
+
+  // Old pictures are only removed once this run's are saved, and only beyond its matches.
+  claim before remove_old_pictures(_, match_count, _) {
+    save_each returned _ and last matching.find returned found and match_count == found.size
   }
 
   if options.dpi.size != 1 and options.dpi.size != files.size {
@@ -225,6 +259,10 @@ fn compare(files: [cli.File], options: CompareOptions) {
       name = "match-{i + 1}.png"
       io.save_with("{path}/{name}", add => exports.write_match(canvases, matches[i], add))
     })
+
+    remove_old_pictures(path, matches.size, files) catch e {
+      fail Failure.write_failed("old pictures couldn't be removed: {e}")
+    }
   }
 
   print(report.comparison(canvases, matches, demands))

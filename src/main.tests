@@ -1,4 +1,5 @@
 // These tests run the real main on a simulated machine.
+import file_details
 import math { tau }
 import random
 import sim
@@ -438,5 +439,47 @@ test "an earlier run's picture is gone once a comparison finds nothing" with sce
     expect run_command("compare seam.pgm stranger.pgm --dpi 200 --out pics").exit_code == 0
     expect run_command("map pics/match-1.png --dpi 200")
       == refusal("\"pics/match-1.png\": no such file or folder")
+  })
+}
+
+test is_surplus_picture {
+  "match-1.png", 0                    => true
+  "match-2.png", 2                    => false
+  "match-10.png", 9                   => true
+  "match-99999999999999999999.png", 9 => true
+  "match-01.png", 0                   => false
+  "match-2 final.png", 0              => false
+}
+
+test "an X-ray that's being compared isn't removed, even if it has a picture's name"
+    with scenarios {
+  with_tool(() => {
+    for name in ["a", "pics/match-1.png", "pics/match-2.png"] { write_file(name, half_striped()) }
+    expect run_command("compare a ./pics/match-1.png --dpi 254 --out pics").exit_code == 0
+    expect read_file_bytes("pics/match-1.png") == half_striped()
+    expect read_file_bytes("pics/match-2.png") is none
+  })
+}
+
+test "old pictures stay after map, and if a new one can't be saved" with scenarios {
+  with_tool(() => {
+    write_seamed_strips()
+    write_file("pics/match-1.png/in-the-way", "")
+    write_file("pics/match-2.png", "old")
+    expect run_command("map seam.pgm --dpi 200 --out pics").exit_code == 0
+    expect run_command("compare seam.pgm sister.pgm --dpi 200 --out pics").exit_code == 3
+    expect read_file("pics/match-2.png") == "old"
+  })
+}
+
+test "an old picture that can't be removed is named, with exit code 3" with scenarios {
+  with_tool(() => {
+    write_file("a", half_striped())
+    write_file("pics/match-1.png", "old")
+    file_details.chmod("pics", 0x16d)  // Nobody may write.
+    expect run_command("compare a a --dpi 254 --out pics") == CommandResult {
+      exit_code: 3,
+      stderr: "threadcount: old pictures couldn't be removed: \"pics/match-1.png\": access is denied\n",
+    }
   })
 }
