@@ -1,17 +1,12 @@
 # Notes
 
 ## Open questions
-- **What about narrow bars?** Bars that hide the cloth every 1.5 cm or less, along its whole length, can make two even canvases match, against rule 3.
-- **Should the search allow for stretching?** Thread counts may differ by 5%, but profiles are only slid. So 90 cm pieces of one roll match if one is stretched by 2%, and not by 3%. Trying several scales would take longer, and find more chance matches.
-- **Should a 16-bit image need deeper stripes to be clear?** Half a gray level is enough today, so the steps in a noiseless 8-bit gradient pass for threads once it's saved as 16 bits. A limit that's a share of white would lose faint weave in dark 16-bit scans.
-- **Do images that are larger than the memory come through pipes?** A pipe is held whole, up to the size that its header gives, so those exhaust it. The alternative is a limit, or a temporary file.
-- **The thresholds have never met a real X-ray.** SPEC.md gives no numbers for "clear weave", "minimum overlap" or "real variation". Ours are chosen on simulated cloth, and should be tried on a pair of paintings that's known to match.
-- **Which image format do the curators have?** SPEC.md doesn't say. The program reads binary PGM, which any image tool can write without loss, and is told the resolution.
+- **Should the limit on bars also give a least width?** Bars under 6 mm wide can make even canvases match even if they come more than 1.5 cm apart, against rule 3. One case is 9.71 threads to the centimeter, behind 5.1 mm bars every 3.81 cm. That happened to 7 of 30,000 simulated pairs, with bars of 1 to 15 mm every 1.5 to 4 cm, and never with bars of 6 mm or more. The alternative is wider margins, which would lose true matches.
 
 ## Rules that must always hold
 1. An area with no clear weave never counts for or against a match.
 2. Two paintings never match on less than the minimum overlap of clear weave.
-3. Two perfectly even canvases never match: both sides of a match have real bands of tighter and looser threads.
+3. Two perfectly even canvases never match: both sides of a match have real bands of tighter and looser threads. That's for images whose bars, if any, come more than 1.5 cm apart.
 4. Turning an image a quarter turn exactly swaps its two integer spacing maps.
 5. The spacing and tilt that are shown are those of the cloth, whatever the image's resolution.
 6. Two pieces of one roll are found, at the right offset, however they're turned or flipped, and unrelated cloth isn't suggested.
@@ -26,6 +21,7 @@
 - A window is clear if its strongest stripes are at least half a gray level deep, and stand out from the filters around them and from the bank as a whole.
 - A profile's point is the median of the clear cells along the threads, following the image's median tilt. It needs four clear cells in a row, and is left out if it's over 20% from the median of the points within 3 cm.
 - Partly hidden points are left out once, after misread ones and after the margins are set. So a misread point counts toward a run of unclear ones, and a partly hidden one doesn't.
+- An overlap is counted in points of 2.5 mm, so cloth between two blanks can be counted as up to about 2.5 mm longer than it is, or 4 mm shorter.
 - "Varies by 1%" is judged inside the overlap, without the tightest and loosest fifths, and after each point's margin of error.
 - A point's margin covers noise. Beside an unclear point it's at least half a thread to the centimeter, and a quarter at the next point. It's at least a pixel to the centimeter in an unbroken stretch whose threads stray less than 0.25 mm from evenly spaced ones.
 - An unmatched image is only called too even, or short of clear weave, if no other image could match it at the minimum overlap.

@@ -22,11 +22,13 @@ After a table of thread counts, `compare` prints:
     No match for copy.pgm: too even to match anything.
 
 ## Using it
-An image is a binary PGM of 8 or 16 bits, which most image editors can export. Its threads have to be 5 to 30 to the centimeter, and within about 10° of its edges. `--dpi` is its pixels per inch of canvas, from 200 to 2400. For images with different resolutions, give `--dpi` once for each, in order.
+An image is a binary PGM of 8 or 16 bits, which most image editors can export. Its threads have to be 5 to 30 to the centimeter, and within about 10° of its edges. Any bars that hide the cloth, such as a stretcher's or a cradle's, have to come more than 1.5 cm apart. A piped image has to fit in memory. `--dpi` is its pixels per inch of canvas, from 200 to 2400. For images with different resolutions, give `--dpi` once for each, in order.
+
+Threads that are out of range, diagonal cloth and a noiseless gradient can get a wrong count with no caution.
 
 `map` slides a 1 cm window over the image in steps of 2.5 mm, with a bank of 416 stripe filters for each direction of thread. With `--out`, it saves four maps, each as a CSV table and a PNG: `vertical-spacing`, `vertical-tilt`, `horizontal-spacing` and `horizontal-tilt`. The direction is the way that the threads run. Spacing is in micrometers, and tilt in hundredths of a degree clockwise. Red is looser or more clockwise than the image's median, and blue the opposite. A cell with no clear weave is empty in a table, and dark gray in a picture.
 
-`compare` reduces each map to a profile across its threads. A point that's next to two or more unclear ones in a row is partly hidden, so it's unclear too, in charts and comparisons alike. `compare` tries every pair of images in both directions, flipped and not, at every offset. With `--out`, it saves each match as `match-N.png`, with one map above the other. A match needs all of these:
+`compare` reduces each map to a profile across its threads. A point that's next to two or more unclear ones in a row is partly hidden, so it's unclear too, in charts and comparisons alike. `compare` tries every pair of images in both directions, flipped and not, at every offset. Profiles are only slid, so a long piece that has stretched by 3% can be missed. With `--out`, it saves each match as `match-N.png`, with one map above the other. A match needs all of these:
 - 10 cm where both have a clear weave (`--min-overlap`)
 - spacing that varies by at least 1% in both, beyond its margin of error, even without the tightest and loosest fifths
 - thread counts within 5% of each other, and a correlation of at least 0.7
@@ -74,14 +76,14 @@ Images are read a few rows at a time, and each core needs about 6 MB at 600 dpi.
 - Apart from saving output, only `compare` changes any file, and only after saving its pictures. Which files it then removes, and that a failed save stops it, is only tested.
 
 ## What's only tested
-All of this is tested on simulated cloth. It hasn't been tried on a real X-ray.
+All of this is tested on simulated cloth. The thresholds were chosen on it too, and nothing has been tried on a real X-ray.
 - A quarter turn exactly swaps the two spacing maps, and the two tilt maps. That's tried from 200 to 2400 dpi, and through the built program on files of several tiles.
 - The limit on the filters that aren't run holds, despite rounding. Its worst case is worked out for every size of window, by an argument that the prover hasn't checked. It's also tried on images from 200 to 2400 dpi.
 - Every cell is exactly that of a plain version, which runs all the filters, however the image is shared among the cores. Clean, even cloth is measured to about 0.1% and 0.05°.
 - A cell's spacing and tilt are in range, even for the flattest peaks.
 - A damaged file or pipe is refused with a message, without being read much past where its header says that it ends. One that's replaced while it's being read isn't mixed with the new one.
 - Blanks, noise, edges and thick paint are marked as unclear. Beside a blank, a profile's last point has some cloth in the 2.5 mm that it counts for.
-- An X-ray of even cloth gives a profile that matches nothing, even if it's noisy, its threads are sharp, or wide bars hide some of it. That rests on the margins of error, and when those are widened is only tested. Narrow bars that are close together can still pass for bands (NOTES.md).
+- An X-ray of even cloth gives a profile that matches nothing, even if it's noisy, its threads are sharp, or wide bars hide some of it. That rests on the margins of error, and when those are widened is only tested. Bars under 6 mm wide can still pass for bands, though seldom if they come more than 1.5 cm apart (NOTES.md).
 - Pieces of one roll are found at the right offset, however they're turned, and unrelated ones aren't, even if each has a seam.
 - Each image gets its own name and `--dpi`, and the reports, cautions, tables and pictures say what was measured.
 

@@ -187,7 +187,7 @@ test "even threads of any shape have no bands, however they meet the pixels" (se
   }
 }
 
-// Bars that are narrower and closer can still pass for bands. NOTES.md asks the owner about them.
+// README.md rules out bars every 1.5 cm or less, and NOTES.md asks the owner about narrow ones.
 test "even threads have no bands, wherever wide bars hide or brighten them" (seed: Int) {
   set_time_limit(120s)
   var rng = random.new(seed)
@@ -200,6 +200,15 @@ test "even threads have no bands, wherever wide bars hide or brighten them" (see
       if is_opaque { 200.0 } else { gray + glare }
     }))
   }
+}
+
+test "even threads have no bands behind bars that come just over 1.5 cm apart" (seed: Int) {
+  var rng = random.new(seed)
+  (count, start) = (5.0 + 25.0 * rng.float(), 5.0 * rng.float())
+  (bar, pitch) = (0.7 + 0.5 * rng.float(), 1.51 + 0.75 * rng.float())
+  expect_no_bands(strip_of(200, x => {
+    if is_behind_bar(x + start, bar, pitch) { 200.0 } else { round_threads(count * x, 1.0) }
+  }))
 }
 
 test "a canvas with bands in only one part isn't called too even to match anything" {
