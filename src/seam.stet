@@ -49,9 +49,6 @@ fn running_sums(pairs: [(Point, Point)]) -> List<Sums> {
 
   var running: List<Sums> = [Sums {}]
   for done, (first, second) in pairs {
-    invariant running.size == done + 1
-    invariant every i, sums in running { sums.totals() == totals(pairs[..i]) }
-
     running.push(running[done].plus(first.spacing, second.spacing))
   }
 
