@@ -22,7 +22,7 @@ After a table of thread counts, `compare` prints:
     No match for copy.pgm: too even to match anything.
 
 ## Using it
-An image is a binary PGM of 8 or 16 bits, which most image editors can export. Its threads have to be 5 to 30 to the centimeter, and within about 10° of its edges. Any bars that hide the cloth, such as a stretcher's or a cradle's, have to come more than 1.5 cm apart. A piped image has to fit in memory. `--dpi` is its pixels per inch of canvas, from 200 to 2400. For images with different resolutions, give `--dpi` once for each, in order.
+An image is a binary PGM of 8 or 16 bits, which most image editors can export. Its threads have to be 5 to 30 to the centimeter, and within about 10° of its edges. Any bars that hide the cloth, such as a stretcher's or a cradle's, have to come more than 1.5 cm apart. A piped image has to fit in memory. `--dpi` is an image's pixels per inch of canvas, from 200 to 2400. For images with different resolutions, give `--dpi` once for each, in order.
 
 Threads that are out of range, diagonal cloth and a noiseless gradient can get a wrong count with no caution.
 
