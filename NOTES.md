@@ -1,18 +1,21 @@
 # Notes
 
 ## Open questions
-- **Should the limit on bars also give a least width?** Bars under 6 mm wide can make even canvases match even if they come more than 1.5 cm apart, against rule 3. One case is 9.71 threads to the centimeter, behind 5.1 mm bars every 3.81 cm. That happened to 7 of 30,000 simulated pairs, with bars of 1 to 15 mm every 1.5 to 4 cm, and never with bars of 6 mm or more. The alternative is wider margins, which would lose true matches.
+- **Which is a roll's "earlier joining match", if it has several?** Rolls of one size are ordered by the first match that joined any of their pieces, which is their best. The alternative is the last, which their headings name.
+- **Should a file that's named twice be one image?** `rolls` takes each place on the command line as an image, as `compare` does. So such a file matches itself, and has two rows on one roll.
 
 ## Rules that must always hold
 1. An area with no clear weave never counts for or against a match.
 2. Two paintings never match on less than the minimum overlap of clear weave.
-3. Two perfectly even canvases never match: both sides of a match have real bands of tighter and looser threads. That's for images whose bars, if any, come more than 1.5 cm apart.
+3. Two perfectly even canvases never match: both sides of a match have real bands of tighter and looser threads. That's for images whose bars, if any, are at least 7 mm wide and come more than 1.5 cm apart.
 4. Turning an image a quarter turn exactly swaps its two integer spacing maps.
 5. The spacing and tilt that are shown are those of the cloth, whatever the image's resolution.
 6. Two pieces of one roll are found, at the right offset, however they're turned or flipped, and unrelated cloth isn't suggested.
 7. A damaged image is refused with a message, and never crashes the program.
 8. No match rests on one seam alone.
-9. The program removes nothing but old pictures of matches.
+9. The program removes nothing but the running command's old pictures.
+10. No roll holds an image twice, or two pieces that clash.
+11. Each roll is connected by matches that `compare` lists, at exactly their offsets and flips. Every other match agrees or is reported as set aside.
 
 ## Other rules
 - An image under 1.25 cm either way is refused. So is a PGM with anything after its pixels, such as a second image.
@@ -26,6 +29,9 @@
 - A point's margin covers noise. Beside an unclear point it's at least half a thread to the centimeter, and a quarter at the next point. It's at least a pixel to the centimeter in an unbroken stretch whose threads stray less than 0.25 mm from evenly spaced ones.
 - An unmatched image is only called too even, or short of clear weave, if no other image could match it at the minimum overlap.
 - A pair of images is listed once for each direction and flip in which it matches, at the offset with the best score. "Reversed" doesn't say whether the cloth was turned or flipped over.
+- A clash's overlap and bands are judged only as laid. Each nearby offset's correlation is over whatever is clear in both at that offset. Thread counts play no part in a clash.
+- The earliest pair that would clash is the one with the earliest first image, and then the earliest second.
+- A match that disagrees names the roll that its pieces end up on. One that was set aside between two groups keeps its reason and isn't counted, even if another match joins them later.
 - A chart's bars end about 5% from the mean, and a picture's colors end 6% or 3° from the median. Each cell is 4 pixels square.
 - `--out` replaces files of the same names. `samples` never replaces a file.
 - `--out` saves several files at once, so if one can't be saved, any of the others may have been.
