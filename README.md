@@ -22,7 +22,7 @@ After a table of thread counts, `compare` prints:
     No match for copy.pgm: too even to match anything.
 
 ## Using it
-An image is a binary PGM of 8 or 16 bits, which most image editors can export. Its threads have to be 5 to 30 to the centimeter, and within about 10° of its edges. Any bars that hide the cloth, such as a stretcher's or a cradle's, have to come more than 1.5 cm apart. A piped image has to fit in memory. `--dpi` is an image's pixels per inch of canvas, from 200 to 2400. For images with different resolutions, give `--dpi` once for each, in order.
+An image is a binary PGM of 8 or 16 bits, which most image editors can export. Its threads have to be 5 to 30 to the centimeter, and within about 10° of its edges. Any bars that hide the cloth, such as a stretcher's or a cradle's, have to be at least 7 mm wide, and come more than 1.5 cm apart. A piped image has to fit in memory. `--dpi` is an image's pixels per inch of canvas, from 200 to 2400. For images with different resolutions, give `--dpi` once for each, in order.
 
 Threads that are out of range, diagonal cloth and a noiseless gradient can get a wrong count with no caution.
 
@@ -83,7 +83,7 @@ All of this is tested on simulated cloth. The thresholds were chosen on it too, 
 - A cell's spacing and tilt are in range, even for the flattest peaks.
 - A damaged file or pipe is refused with a message, without being read much past where its header says that it ends. One that's replaced while it's being read isn't mixed with the new one.
 - Blanks, noise, edges and thick paint are marked as unclear. Beside a blank, a profile's last point has some cloth in the 2.5 mm that it counts for.
-- An X-ray of even cloth gives a profile that matches nothing, even if it's noisy, its threads are sharp, or wide bars hide some of it. That rests on the margins of error, and when those are widened is only tested. Bars under 6 mm wide can still pass for bands, though seldom if they come more than 1.5 cm apart (NOTES.md).
+- An X-ray of even cloth gives a profile that matches nothing, even if it's noisy, its threads are sharp, or wide bars hide some of it. That rests on the margins of error, and when those are widened is only tested. Bars can still pass for bands if they're under 7 mm wide, or come every 1.5 cm or less.
 - Pieces of one roll are found at the right offset, however they're turned, and unrelated ones aren't, even if each has a seam.
 - Each image gets its own name and `--dpi`, and the reports, cautions, tables and pictures say what was measured.
 

@@ -187,7 +187,7 @@ test "even threads of any shape have no bands, however they meet the pixels" (se
   }
 }
 
-// README.md rules out bars every 1.5 cm or less, and NOTES.md asks the owner about narrow ones.
+// README.md rules out bars every 1.5 cm or less, and bars under 7 mm wide.
 test "even threads have no bands, wherever wide bars hide or brighten them" (seed: Int) {
   set_time_limit(120s)
   var rng = random.new(seed)
