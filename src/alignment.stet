@@ -22,7 +22,7 @@ pub type Alignment {
 pub data Demands { min_overlap: Size, min_score: F64 } where min_overlap > 0
 
 // The points at each place where both profiles are clear. Nothing else is ever compared.
-data Overlap { first: List<Point>, second: List<Point> }
+pub data Overlap { first: List<Point>, second: List<Point> }
 
 pub const min_correlation = 0.7
 
@@ -83,7 +83,7 @@ fn match_at(first: Profile, second: Profile, offset: Int, demands: Demands) -> A
     not (score_of(pairs) >= demands.min_score)
   }
 
-  shared = overlap(first, second, offset)
+  shared = overlap_at(first, second, offset)
   prove spacings(shared.first).sum() == totals(pairs).a
     and spacings(shared.second).sum() == totals(pairs).b
   if shared.first.size < demands.min_overlap or not has_same_count(shared) { return none }
@@ -107,7 +107,7 @@ fn match_at(first: Profile, second: Profile, offset: Int, demands: Demands) -> A
   Alignment { offset, overlap: shared.first.size, correlation, score }
 }
 
-fn overlap(first: Profile, second: Profile, offset: Int) -> Overlap {
+pub fn overlap_at(first: Profile, second: Profile, offset: Int) -> Overlap {
   claim result.first == firsts(clear_in_both(first, second, offset))
   claim result.second == seconds(clear_in_both(first, second, offset))
 

@@ -1,17 +1,8 @@
 import random
+import ./helpers { roll }
 
 const usual = Demands { min_overlap: 40, min_score: 5.0 }
 const any_score = Demands { ..usual, min_score: 0.0 }
-
-// A stretch of a roll's profile, whose bands glide to a new spacing at each centimeter.
-fn roll(seed: Int, from: Size, to: Size) -> Profile {
-  List.filled_by(to - from, i => {
-    (knot, part) = ((from + i) / 4, (from + i) % 4)
-    var left = random.stream(seed, knot), right = random.stream(seed, knot + 1)
-    spacing = ((4 - part) * left.between(670, 730) + part * right.between(670, 730)) / 4
-    some(Point { spacing })
-  })
-}
 
 fn scaled(profile: Profile, percent: Int) -> Profile {
   profile.map(point => point.map(clear => Point { spacing: clear.spacing * percent / 100 }))

@@ -2,11 +2,12 @@
 // ways to measure them.
 import math { tau }
 import random
-import ./canvas { Canvas }
+import ./canvas { Canvas, Threads }
 import ./filters { Band, Bank, Window, max_slant, run_size }
 import ./grid { Dpi }
 import ./image { Image }
 import ./pgm
+import ./profile { Point, Profile }
 import ./weave { Survey, Weave }
 
 // The file has 8 bits a pixel, if that's enough.
@@ -24,6 +25,28 @@ pub fn canvas_of(image: Image, dpi: Dpi) -> Canvas {
   file = file_of(image)
   survey = Survey.new(pgm.layout(file, file.size), dpi)
   canvas.of("", survey, survey.measure_all(file, 1), with_pictures: false)
+}
+
+// A stretch of a roll's profile, whose bands glide to a new spacing at each centimeter.
+pub fn roll(seed: Int, from: Size, to: Size) -> Profile {
+  List.filled_by(to - from, i => {
+    (knot, part) = ((from + i) / 4, (from + i) % 4)
+    var left = random.stream(seed, knot), right = random.stream(seed, knot + 1)
+    spacing = ((4 - part) * left.between(670, 730) + part * right.between(670, 730)) / 4
+    some(Point { spacing })
+  })
+}
+
+// A canvas with nothing but its profiles.
+pub fn canvas_with(vertical: Profile, horizontal: Profile = []) -> Canvas {
+  blank = Threads { typical: none, clear_percent: 0, profile: [], picture: none }
+  Canvas {
+    name: "",
+    width_cm: 0.0,
+    height_cm: 0.0,
+    vertical: Threads { ..blank, profile: vertical },
+    horizontal: Threads { ..blank, profile: horizontal },
+  }
 }
 
 pub fn drawn(width: Size, height: Size, gray: fn(Int, Int) -> F64) -> Image {
