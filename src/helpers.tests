@@ -49,6 +49,30 @@ pub fn canvas_with(vertical: Profile, horizontal: Profile = []) -> Canvas {
   }
 }
 
+// Canvases from three rolls, some of whose matches can't all be true.
+pub fn drawn_collection(seed: Int) -> List<Canvas> {
+  var rng = random.new(seed)
+  List.filled_by(
+    2 + rng.below(9),
+    _ => canvas_with(drawn_profile(edit rng), drawn_profile(edit rng)),
+  )
+}
+
+// It may be reversed, have a blank that's longer or shorter than the cloth it hides, or be sewn to
+// another roll's cloth.
+fn drawn_profile(edit rng: random.Rng) -> Profile {
+  (seed, start) = (rng.below(3), rng.below(100))
+  end = start + 20 + rng.below(60)
+  var points = roll(seed, start, end)
+  match rng.below(4) {
+    0 => points += List.filled<Point?>(rng.below(24), none) + roll(seed, end + 12, end + 42)
+    1 => points += roll(rng.below(3), end, end + 40)
+    else => {}
+  }
+
+  if rng.below(2) == 0 { points.reversed() } else { points }
+}
+
 pub fn drawn(width: Size, height: Size, gray: fn(Int, Int) -> F64) -> Image {
   pixels = List.filled_by(
     width * height,

@@ -6,8 +6,14 @@ import ./profile { Profile }
 import ./similarity
 import ./weave { Direction }
 
-// `image` is a position in the list of canvases. The ends are in points, from left to right.
-pub data Piece { image: Size, threads: Direction, start: Int, end: Int, is_reversed: Bool }
+pub data Piece {
+  image: Size,  // A position in the list of canvases.
+  threads: Direction,
+  group: Size,  // The position of its group's earliest piece.
+  start: Int,   // Its left end, in points.
+  end: Int,
+  is_reversed: Bool,
+}
 
 // Pieces of one roll correlate at least this well, at some offset within this reach of their own.
 const min_correlation = 0.5

@@ -42,23 +42,22 @@ test "a correlation of exactly 0.5 is enough" {
 
 test "pieces are judged as they lie, whichever of them are reversed" {
   (flips, slip) = ([each(false, true), each(false, true)], each(0, 12))
-  pieces = [
-    Piece { image: 0, threads: :vertical, start: 0, end: 130, is_reversed: flips[0] },
-    Piece {
-      image: 1,
-      threads: :vertical,
-      start: 10 + slip,
-      end: 170 + slip,
-      is_reversed: flips[1],
-    },
-  ]
+  first = Piece {
+    image: 0,
+    threads: :vertical,
+    group: 0,
+    start: 0,
+    end: 130,
+    is_reversed: flips[0],
+  }
 
+  second = Piece { ..first, image: 1, start: 10 + slip, end: 170 + slip, is_reversed: flips[1] }
   var profiles = [roll(1, 0, 130), roll(1, 10, 170)]
   for i, edit points in profiles {
     if flips[i] { points.reverse() }
   }
 
   canvases = profiles.map(points => canvas_with(points))
-  expect pieces[0].clashes_with(pieces[1], canvases, 40) == (slip > 0)
-  expect pieces[1].clashes_with(pieces[0], canvases, 40) == (slip > 0)
+  expect first.clashes_with(second, canvases, 40) == (slip > 0)
+  expect second.clashes_with(first, canvases, 40) == (slip > 0)
 }

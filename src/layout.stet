@@ -1,0 +1,124 @@
+// Joins pieces into groups by their matches, and sets aside each match that doesn't fit.
+import ./canvas { Canvas }
+import ./grid { cells_per_cm }
+import ./matching { Match }
+import ./piece { Piece }
+import ./weave { Direction }
+
+pub data Layout {
+  pieces: List<Piece>,      // Each image's vertical piece, and then its horizontal one.
+  verdicts: List<Verdict>,  // One for each match.
+}
+
+pub type Verdict = joins | agrees | disagrees | conflicts(Conflict)
+
+// Why two groups can't be joined. The numbers are positions in the list of canvases.
+pub type Conflict = twice(image: Size) | clash(first: Size, second: Size)
+
+// Takes a group whole into another, by reversing it about 0 if need be, and then shifting it.
+data Move { from: Size, into: Size, reverses: Bool, shift: Int }
+
+// How far a match's offset can be from the layout's, and still agree.
+const max_disagreement = 2 * cells_per_cm
+
+pub fn of(canvases: [Canvas], matches: [Match], min_overlap: Size) -> Layout {
+  var pieces = each_alone(canvases), verdicts = List<Verdict>()
+  for found in matches {
+    (first, second) = ends_of(found, pieces)
+    if first.group == second.group {
+      verdicts.push(if agrees(found, first, second) { :agrees } else { :disagrees })
+      continue
+    }
+
+    move = move_for(found, first, second)
+    if conflict(pieces, move, canvases, min_overlap) is some(reason) {
+      verdicts.push(:conflicts(reason))
+    } else {
+      pieces = move.apply_to(pieces)
+      verdicts.push(:joins)
+    }
+  }
+
+  Layout { pieces, verdicts }
+}
+
+fn each_alone(canvases: [Canvas]) -> List<Piece> {
+  List.filled_by(2 * canvases.size, i => {
+    threads: Direction = if i % 2 == 0 { :vertical } else { :horizontal }
+    end = canvases[i / 2].profile(threads).size
+    Piece { image: i / 2, threads, group: i, start: 0, end, is_reversed: false }
+  })
+}
+
+// Returns the two pieces that a match is between.
+pub fn ends_of(found: Match, pieces: [Piece]) -> (Piece, Piece) {
+  (
+    pieces[position(found.first, found.pose.first)],
+    pieces[position(found.second, found.pose.second)],
+  )
+}
+
+fn position(image: Size, threads: Direction) -> Int { 2 * image + Int(threads) }
+
+fn agrees(found: Match, first: Piece, second: Piece) -> Bool {
+  (first.is_reversed != second.is_reversed) == found.pose.is_reversed
+    and (first.offset_to(second) - found.alignment.offset).abs() <= max_disagreement
+}
+
+// Returns the move that lays the two pieces as the match does. The group with the earliest piece
+// stays put, so that piece is never reversed.
+fn move_for(found: Match, first: Piece, second: Piece) -> Move {
+  (offset, size) = (found.alignment.offset, second.end - second.start)
+  start = if first.is_reversed { first.end - offset - size } else { first.start + offset }
+  reverses = (first.is_reversed != second.is_reversed) != found.pose.is_reversed
+  shift = if reverses { start + second.end } else { start - second.start }
+  move = Move { from: second.group, into: first.group, reverses, shift }
+  if first.group < second.group { move } else { move.inverse() }
+}
+
+fn Move.inverse(self) -> Move {
+  Move {
+    from: @into,
+    into: @from,
+    reverses: @reverses,
+    shift: if @reverses { @shift } else { -@shift },
+  }
+}
+
+fn Move.apply_to(self, pieces: [Piece]) -> List<Piece> {
+  pieces.map(one => if one.group == @from { @carry(one) } else { one })
+}
+
+fn Move.carry(self, one: Piece) -> Piece {
+  (start, end) = if @reverses { (-one.end, -one.start) } else { (one.start, one.end) }
+  is_reversed = one.is_reversed != @reverses
+  Piece { ..one, group: @into, start: start + @shift, end: end + @shift, is_reversed }
+}
+
+fn conflict(pieces: [Piece], move: Move, canvases: [Canvas], min_overlap: Size) -> Conflict? {
+  if first_to_meet(pieces, move, (a, b) => a.image == b.image) is some((image, _)) {
+    return :twice(image)
+  }
+
+  (first, second) =
+    try first_to_meet(pieces, move, (a, b) => a.clashes_with(b, canvases, min_overlap))
+  :clash(first, second)
+}
+
+// Returns the images of the earliest pair that the move brings together, and that then conflicts.
+fn first_to_meet(
+  pieces: [Piece],
+  move: Move,
+  conflicts: fn(Piece, Piece) -> Bool,
+) -> (Size, Size)? {
+  moved = move.apply_to(pieces)
+  for i, first in moved {
+    if first.group != move.into { continue }
+    for j in i + 1..moved.size {
+      have_met = moved[j].group == move.into and pieces[i].group != pieces[j].group
+      if have_met and conflicts(first, moved[j]) { return (first.image, moved[j].image) }
+    }
+  }
+
+  none
+}
