@@ -227,6 +227,21 @@ fn map(file: cli.File, options: MapOptions) {
   print(report.map(summary))
 }
 
+fn read_canvases(files: [cli.File], options: CompareOptions) -> List<Canvas> {
+  if options.dpi.size != 1 and options.dpi.size != files.size {
+    fail Failure.bad_input("give --dpi once, or once for each of the {files.size} images")
+  }
+
+  dpis = if options.dpi.size == 1 { List.filled(files.size, options.dpi[0]) } else { options.dpi }
+  read_images(files, dpis, (name, survey, take measured) => {
+    canvas.of(name, survey, measured, with_pictures: options.out is not none)
+  })
+}
+
+fn CompareOptions.demands(self) -> Demands {
+  Demands { min_overlap: Int(@min_overlap) * grid.cells_per_cm, min_score: @min_score }
+}
+
 fn compare(files: [cli.File], options: CompareOptions) {
   // The matches are judged by the user's own limits. A profile has four points to the centimeter.
   claim before report.comparison(_, _, limits) {
@@ -238,20 +253,7 @@ fn compare(files: [cli.File], options: CompareOptions) {
     save_each returned _ and last matching.find returned found and match_count == found.size
   }
 
-  if options.dpi.size != 1 and options.dpi.size != files.size {
-    fail Failure.bad_input("give --dpi once, or once for each of the {files.size} images")
-  }
-
-  dpis = if options.dpi.size == 1 { List.filled(files.size, options.dpi[0]) } else { options.dpi }
-  canvases = read_images(files, dpis, (name, survey, take measured) => {
-    canvas.of(name, survey, measured, with_pictures: options.out is not none)
-  })
-
-  demands = Demands {
-    min_overlap: Int(options.min_overlap) * grid.cells_per_cm,
-    min_score: options.min_score,
-  }
-
+  (canvases, demands) = (read_canvases(files, options), options.demands())
   matches = matching.find(canvases, demands)
   if options.out is some(folder) {
     path = folder.path()

@@ -30,16 +30,7 @@ pub fn comparison(canvases: [Canvas], matches: [Match], demands: Demands) -> Tex
   // Whatever is reported is a true match, no match is left out, and the best is first.
   proved require matching.are_the_matches(matches, canvases, demands), matching.is_ranked(matches)
 
-  var counts: List<List<Text>> = [["image"] + count_headings]
-  for canvas in canvases {
-    counts.push([canvas.name] + count_row(canvas, :vertical))
-    counts.push([""] + count_row(canvas, :horizontal))
-  }
-
-  var sections: List<Text> = [
-    unicode.format_table(counts, [:left, :left, :right, :right, :right, :right]),
-  ]
-
+  var sections: List<Text> = [count_table(canvases)]
   for i, found in matches {
     sections.push(match_section(i + 1, canvases[found.first], canvases[found.second], found))
   }
@@ -49,13 +40,25 @@ pub fn comparison(canvases: [Canvas], matches: [Match], demands: Demands) -> Tex
   var unmatched = ""
   for i, canvas in canvases {
     if matches.any(found => found.first == i or found.second == i) { continue }
-    unmatched.add(
-      "No match for {name(canvas)}: {matching.obstacle(canvas, demands).description}.\n"
-    )
+    unmatched.add(no_match_line(canvas, demands))
   }
 
   if not unmatched.is_empty() { sections.push(unmatched) }
   sections.join("\n") + cautions(canvases)
+}
+
+fn count_table(canvases: [Canvas]) -> Text {
+  var counts: List<List<Text>> = [["image"] + count_headings]
+  for canvas in canvases {
+    counts.push([canvas.name] + count_row(canvas, :vertical))
+    counts.push([""] + count_row(canvas, :horizontal))
+  }
+
+  unicode.format_table(counts, [:left, :left, :right, :right, :right, :right])
+}
+
+fn no_match_line(canvas: Canvas, demands: Demands) -> Text {
+  "No match for {name(canvas)}: {matching.obstacle(canvas, demands).description}.\n"
 }
 
 // Returns the lines that end a report, after a blank one. Threads that are out of range can pass
@@ -80,11 +83,14 @@ fn match_section(rank: Int, first: Canvas, second: Canvas, found: Match) -> Text
   lower = profile.spacings(matching.second_profile(second, pose))
   (upper_indent, lower_indent) = (max(-alignment.offset, 0), max(alignment.offset, 0))
   scale = chart.points_per_bar(max(upper_indent + upper.size, lower_indent + lower.size))
-  reversal = if pose.is_reversed { ", reversed" } else { "" }
   charts = unicode.format_table(
     [
       [first.name, pose.first.name, chart.line(upper, upper_indent, scale)],
-      [second.name, "{pose.second.name}{reversal}", chart.line(lower, lower_indent, scale)],
+      [
+        second.name,
+        orientation(pose.second, pose.is_reversed),
+        chart.line(lower, lower_indent, scale),
+      ],
     ],
     [],
   )
@@ -97,6 +103,10 @@ fn match_section(rank: Int, first: Canvas, second: Canvas, found: Match) -> Text
     The middle of {name(second)} lies {placing(shift, pose.first)} the middle of {name(first)}.
     {charts}
     """
+}
+
+fn orientation(threads: Direction, is_reversed: Bool) -> Text {
+  if is_reversed { "{threads.name}, reversed" } else { threads.name }
 }
 
 // The shift is in points, across the first canvas's threads.
