@@ -42,6 +42,9 @@ pub fn of(canvases: [Canvas], matches: [Match], min_overlap: Size) -> Layout {
   Layout { pieces, verdicts }
 }
 
+// Returns the group of the match's first piece.
+pub fn Layout.group_of(self, found: Match) -> Size { ends_of(found, @pieces).0.group }
+
 fn each_alone(canvases: [Canvas]) -> List<Piece> {
   List.filled_by(2 * canvases.size, i => {
     threads: Direction = if i % 2 == 0 { :vertical } else { :horizontal }
@@ -51,7 +54,7 @@ fn each_alone(canvases: [Canvas]) -> List<Piece> {
 }
 
 // Returns the two pieces that a match is between.
-pub fn ends_of(found: Match, pieces: [Piece]) -> (Piece, Piece) {
+fn ends_of(found: Match, pieces: [Piece]) -> (Piece, Piece) {
   (
     pieces[position(found.first, found.pose.first)],
     pieces[position(found.second, found.pose.second)],

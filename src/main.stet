@@ -9,10 +9,12 @@ import ./canvas { Canvas }
 import ./cloth
 import ./exports
 import ./grid { Dpi }
+import ./layout
 import ./matching
 import ./pgm
 import ./reading
 import ./report
+import ./roll
 import ./scan { Cells }
 import ./weave { Survey, Tile, Weave }
 
@@ -20,6 +22,7 @@ import ./weave { Survey, Tile, Weave }
 type Command =
   | map(image: cli.File, MapOptions)  // measure the threads in one image
   | compare(images: Images, CompareOptions)  // look for canvases with the same bands
+  | rolls(images: Collection, CompareOptions)  // sort canvases into rolls, by their matches
   | samples(SampleOptions)  // save four simulated X-rays, at 300 dpi, to try the program on
 
 data MapOptions {
@@ -28,6 +31,7 @@ data MapOptions {
 }
 
 type Images = List<cli.File> where it.size >= 2, "compare needs at least two images"
+type Collection = List<cli.File> where it.size >= 2, "rolls needs at least two images"
 
 data CompareOptions {
   dpi: List<Dpi>,  // pixels per inch of canvas: give it once, or once for each image in turn
@@ -270,6 +274,14 @@ fn compare(files: [cli.File], options: CompareOptions) {
   print(report.comparison(canvases, matches, demands))
 }
 
+fn sort_into_rolls(files: [cli.File], options: CompareOptions) {
+  (canvases, demands) = (read_canvases(files, options), options.demands())
+  matches = matching.find(canvases, demands)
+  laid = layout.of(canvases, matches, demands.min_overlap)
+  rolls = roll.all_in(laid, matches)
+  print(report.collection(canvases, matches, demands, laid, rolls))
+}
+
 // It won't replace a file, since one with the same name may be a real X-ray.
 fn save_samples(folder: Path) {
   io.make_folders(folder)
@@ -282,6 +294,7 @@ fn run(command: Command) {
   match command {
     :map(file, options) => map(file, options)
     :compare(files, options) => compare(files, options)
+    :rolls(files, options) => sort_into_rolls(files, options)
     :samples(options) => save_samples(options.out.path()) catch e {
       fail Failure.write_failed("{e}")
     }

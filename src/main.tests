@@ -483,3 +483,267 @@ test "an old picture that can't be removed is named, with exit code 3" with scen
     }
   })
 }
+
+const a_row: [u8] = embed "cases/a.row"
+const b_row: [u8] = embed "cases/b.row"
+const d_row: [u8] = embed "cases/d.row"
+const e_row: [u8] = embed "cases/e.row"
+const odd_row: [u8] = embed "cases/odd.row"
+const hidden_row: [u8] = embed "cases/hidden.row"
+const square_row: [u8] = embed "cases/square.row"
+const c_column: [u8] = embed "cases/c.column"
+const square_column: [u8] = embed "cases/square.column"
+
+// One roll has a, b and c, and another has d and e. Part of odd is from the first, and hidden has a
+// blank over the rest. Both of the square's directions have the first roll's bands.
+fn write_collection() {
+  write_file("a.pgm", strip_from(a_row))
+  write_file("b.pgm", strip_from(b_row))
+  write_file("c.pgm", file_of(drawn(140, c_column.size, (_, y) => F64(c_column[y]))))
+  write_file("d.pgm", strip_from(d_row))
+  write_file("e.pgm", strip_from(e_row))
+  write_file("odd.pgm", strip_from(odd_row))
+  write_file("hidden.pgm", strip_from(hidden_row))
+  square = drawn(square_row.size, square_column.size, (x, y) => {
+    F64(square_row[x]) + F64(square_column[y]) - F64(square_column[0])
+  })
+
+  write_file("square.pgm", file_of(square))
+}
+
+test "rolls lays out images that only meet through a third" with scenarios {
+  with_tool(() => {
+    write_collection()
+    command = "rolls a.pgm b.pgm c.pgm --dpi 200 --min-overlap 5"
+    expect run_command(command) == CommandResult {
+      stdout: """
+        image  threads     per cm  spacing   tilt  clear
+        a.pgm  vertical      12.0   836 µm  0.00°   100%
+               horizontal       -        -      -     0%
+        b.pgm  vertical      12.0   833 µm  0.00°   100%
+               horizontal       -        -      -     0%
+        c.pgm  vertical         -        -      -     0%
+               horizontal    12.0   833 µm  0.00°   100%
+
+        Roll 1: 3 images across 15 cm, from 2 matches. Its weakest join is match 2, scoring 8.2.
+        a.pgm  vertical            0 to 11 cm  ▃▄▄▅▅▆▆▄▁▁▁▁▁▄▅▅▅▅▆▇▇▇▆▆▅▄▃▃▃▅██▇▄▃▂▂▁▁▁▁▃▄▄
+        b.pgm  vertical, reversed  5 to 14 cm                      ▇▇▆▆▅▄▃▃▃▅██▇▄▃▂▂▁▁▁▁▃▄▄▄▄▃▃▃▃▃▄▄▄▅▅
+        c.pgm  horizontal          8 to 15 cm                                  █▅▃▃▂▂▁▁▂▃▄▄▄▄▄▃▃▃▄▄▄▅▅▅▆▆▇▇
+
+        Taller bars are looser threads, and dots have no clear weave.
+
+        """,
+    }
+  })
+}
+
+test "rolls lists the larger roll first, and sets aside a match that disagrees" with scenarios {
+  with_tool(() => {
+    write_collection()
+    command = "rolls d.pgm e.pgm c.pgm b.pgm a.pgm --dpi 200 --min-overlap 5 --out pics"
+    expect run_command(command) == CommandResult {
+      stdout: """
+        image  threads     per cm  spacing   tilt  clear
+        d.pgm  vertical      16.7   599 µm  0.00°   100%
+               horizontal       -        -      -     0%
+        e.pgm  vertical      16.7   600 µm  0.00°   100%
+               horizontal       -        -      -     0%
+        c.pgm  vertical         -        -      -     0%
+               horizontal    12.0   833 µm  0.00°   100%
+        b.pgm  vertical      12.0   833 µm  0.00°   100%
+               horizontal       -        -      -     0%
+        a.pgm  vertical      12.0   836 µm  0.00°   100%
+               horizontal       -        -      -     0%
+
+        Roll 1: 3 images across 15 cm, from 2 matches. Its weakest join is match 3, scoring 8.2.
+        a.pgm  vertical            0 to 11 cm  ▃▄▄▅▅▆▆▄▁▁▁▁▁▄▅▅▅▅▆▇▇▇▆▆▅▄▃▃▃▅██▇▄▃▂▂▁▁▁▁▃▄▄
+        b.pgm  vertical, reversed  5 to 14 cm                      ▇▇▆▆▅▄▃▃▃▅██▇▄▃▂▂▁▁▁▁▃▄▄▄▄▃▃▃▃▃▄▄▄▅▅
+        c.pgm  horizontal          8 to 15 cm                                  █▅▃▃▂▂▁▁▂▃▄▄▄▄▄▃▃▃▄▄▄▅▅▅▆▆▇▇
+
+        Roll 2: 2 images across 6 cm, from 1 match. Its weakest join is match 1, scoring 11.5.
+        d.pgm  vertical  0 to 6 cm    ▂▁▂▄▅▅▅▅▅▆▅▃▂▅▆▆▅▅▅▅▄▂▁▂
+        e.pgm  vertical  0.5 to 6 cm    ▂▄▅▅▄▄▅▆▅▂▂▅▆▆▅▅▅▅▄▂▁▂
+
+        Taller bars are looser threads, and dots have no clear weave.
+
+        Match 4 (d.pgm and e.pgm, score 6.2) is set aside: it disagrees with roll 2.
+
+        """,
+    }
+  })
+}
+
+test "rolls sets aside a match that would make two pieces clash" with scenarios {
+  with_tool(() => {
+    write_collection()
+    command = "rolls a.pgm b.pgm odd.pgm --dpi 200 --min-overlap 5"
+    expect run_command(command) == CommandResult {
+      stdout: """
+        image    threads     per cm  spacing   tilt  clear
+        a.pgm    vertical      12.0   836 µm  0.00°   100%
+                 horizontal       -        -      -     0%
+        b.pgm    vertical      12.0   833 µm  0.00°   100%
+                 horizontal       -        -      -     0%
+        odd.pgm  vertical      12.0   830 µm  0.00°   100%
+                 horizontal       -        -      -     0%
+
+        Roll 1: 2 images across 14 cm, from 1 match. Its weakest join is match 1, scoring 8.2.
+        a.pgm  vertical            0 to 11 cm  ▃▄▄▅▅▆▆▄▁▁▁▁▁▄▅▅▅▅▆▇▇▇▆▆▅▄▃▃▃▅██▇▄▃▂▂▁▁▁▁▃▄▄
+        b.pgm  vertical, reversed  5 to 14 cm                      ▇▇▆▆▅▄▃▃▃▅██▇▄▃▂▂▁▁▁▁▃▄▄▄▄▃▃▃▃▃▄▄▄▅▅
+
+        Taller bars are looser threads, and dots have no clear weave.
+
+        Match 2 (b.pgm and odd.pgm, score 5.8) is set aside: a.pgm would clash with odd.pgm.
+
+        No roll for odd.pgm: its matches were set aside.
+
+        """,
+    }
+  })
+}
+
+test "cloth that's hidden can't clash" with scenarios {
+  with_tool(() => {
+    write_collection()
+    command = "rolls a.pgm b.pgm hidden.pgm --dpi 200 --min-overlap 5"
+    expect run_command(command) == CommandResult {
+      stdout: """
+        image       threads     per cm  spacing   tilt  clear
+        a.pgm       vertical      12.0   836 µm  0.00°   100%
+                    horizontal       -        -      -     0%
+        b.pgm       vertical      12.0   833 µm  0.00°   100%
+                    horizontal       -        -      -     0%
+        hidden.pgm  vertical      12.0   831 µm  0.00°    64%
+                    horizontal       -        -      -     0%
+
+        Roll 1: 3 images across 14 cm, from 3 matches. Its weakest join is match 2, scoring 5.8.
+        a.pgm       vertical            0 to 11 cm    ▃▄▄▅▅▆▆▄▁▁▁▁▁▄▅▅▅▅▆▇▇▇▆▆▅▄▃▃▃▅██▇▄▃▂▂▁▁▁▁▃▄▄
+        hidden.pgm  vertical            0.5 to 11 cm    ················▇▇▇▆▆▅▅▄▃▃▂▄▇█▆▃▂▂▂▂▁▁▂▃▃▃
+        b.pgm       vertical, reversed  5 to 14 cm                        ▇▇▆▆▅▄▃▃▃▅██▇▄▃▂▂▁▁▁▁▃▄▄▄▄▃▃▃▃▃▄▄▄▅▅
+
+        Taller bars are looser threads, and dots have no clear weave.
+
+        """,
+    }
+  })
+}
+
+test "an image can be on two rolls" with scenarios {
+  with_tool(() => {
+    write_collection()
+    command = "rolls a.pgm c.pgm square.pgm --dpi 200 --min-overlap 5"
+    expect run_command(command) == CommandResult {
+      stdout: """
+        image       threads     per cm  spacing   tilt  clear
+        a.pgm       vertical      12.0   836 µm  0.00°   100%
+                    horizontal       -        -      -     0%
+        c.pgm       vertical         -        -      -     0%
+                    horizontal    12.0   833 µm  0.00°   100%
+        square.pgm  vertical      11.8   851 µm  0.00°   100%
+                    horizontal    12.0   836 µm  0.00°   100%
+
+        Roll 1: 2 images across 7 cm, from 1 match. Its weakest join is match 1, scoring 8.0.
+        c.pgm       horizontal  0 to 7 cm  █▅▃▃▂▂▁▁▂▃▄▄▄▄▄▃▃▃▄▄▄▅▅▅▆▆▇▇
+        square.pgm  horizontal  2 to 7 cm          ▁▃▄▄▄▄▄▃▃▃▃▄▄▄▅▅▅▆▆▆
+
+        Roll 2: 2 images across 11 cm, from 1 match. Its weakest join is match 2, scoring 6.2.
+        a.pgm       vertical  0 to 11 cm  ▃▄▄▅▅▆▆▄▁▁▁▁▁▄▅▅▅▅▆▇▇▇▆▆▅▄▃▃▃▅██▇▄▃▂▂▁▁▁▁▃▄▄
+        square.pgm  vertical  1 to 6 cm       ▅▆▅▃▁▁▁▁▁▃▅▅▅▅▆▇▇▇▆▅
+
+        Taller bars are looser threads, and dots have no clear weave.
+
+        square.pgm is on rolls 1 and 2, which may be one roll.
+
+        """,
+    }
+  })
+}
+
+test "an image is never on one roll twice" with scenarios {
+  with_tool(() => {
+    write_collection()
+    command = "rolls a.pgm b.pgm c.pgm square.pgm --dpi 200 --min-overlap 5"
+    expect run_command(command) == CommandResult {
+      stdout: """
+        image       threads     per cm  spacing   tilt  clear
+        a.pgm       vertical      12.0   836 µm  0.00°   100%
+                    horizontal       -        -      -     0%
+        b.pgm       vertical      12.0   833 µm  0.00°   100%
+                    horizontal       -        -      -     0%
+        c.pgm       vertical         -        -      -     0%
+                    horizontal    12.0   833 µm  0.00°   100%
+        square.pgm  vertical      11.8   851 µm  0.00°   100%
+                    horizontal    12.0   836 µm  0.00°   100%
+
+        Roll 1: 4 images across 15 cm, from 3 matches. Its weakest join is match 3, scoring 8.0.
+        a.pgm       vertical            0 to 11 cm   ▃▄▄▅▅▆▆▄▁▁▁▁▁▄▅▅▅▅▆▇▇▇▆▆▅▄▃▃▃▅██▇▄▃▂▂▁▁▁▁▃▄▄
+        b.pgm       vertical, reversed  5 to 14 cm                       ▇▇▆▆▅▄▃▃▃▅██▇▄▃▂▂▁▁▁▁▃▄▄▄▄▃▃▃▃▃▄▄▄▅▅
+        c.pgm       horizontal          8 to 15 cm                                   █▅▃▃▂▂▁▁▂▃▄▄▄▄▄▃▃▃▄▄▄▅▅▅▆▆▇▇
+        square.pgm  horizontal          10 to 15 cm                                          ▁▃▄▄▄▄▄▃▃▃▃▄▄▄▅▅▅▆▆▆
+
+        Taller bars are looser threads, and dots have no clear weave.
+
+        Match 4 (a.pgm and square.pgm, score 6.2) is set aside: it would lay square.pgm on one roll twice.
+
+        """,
+    }
+  })
+}
+
+test "rolls has no legend if there's no roll" with scenarios {
+  with_tool(() => {
+    write_collection()
+    command = "rolls a.pgm b.pgm c.pgm --dpi 200 --out pics"
+    expect run_command(command) == CommandResult {
+      stdout: """
+        image  threads     per cm  spacing   tilt  clear
+        a.pgm  vertical      12.0   836 µm  0.00°   100%
+               horizontal       -        -      -     0%
+        b.pgm  vertical      12.0   833 µm  0.00°   100%
+               horizontal       -        -      -     0%
+        c.pgm  vertical         -        -      -     0%
+               horizontal    12.0   833 µm  0.00°   100%
+
+        No match for a.pgm: no other image shares enough of its bands.
+        No match for b.pgm: too little clear weave.
+        No match for c.pgm: too little clear weave.
+
+        """,
+    }
+  })
+}
+
+test "rolls ends with a line for each image that needs one, and then the cautions" with scenarios {
+  with_tool(() => {
+    write_collection()
+    write_file("fine.pgm", fine_cloth)
+    printed = run_command("rolls odd.pgm fine.pgm b.pgm a.pgm --dpi 200 --min-overlap 5").stdout
+    ending = """
+      Match 2 (odd.pgm and b.pgm, score 5.8) is set aside: odd.pgm would clash with a.pgm.
+
+      No roll for odd.pgm: its matches were set aside.
+      No match for fine.pgm: too little clear weave.
+
+      Caution: under a quarter of fine.pgm has clear vertical threads, so their count may be wrong.
+
+      """
+    expect printed.ends_with(ending)
+  })
+}
+
+test "rolls refuses what compare does" with scenarios {
+  with_tool(() => {
+    write_file("a", half_striped())
+    rest = each(
+      "a",
+      "a --dpi 600",
+      "missing --dpi 254",
+      "a --dpi 254 --min-overlap 0",
+      "a --dpi 254 --min-score=-1",
+    )
+    refused = run_command("compare a {rest}")
+    expect refused.exit_code == 2 and run_command("rolls a {rest}") == refused
+    expect run_command("rolls a --dpi 254")
+      == refusal("IMAGES: rolls needs at least two images (see --help)")
+  })
+}

@@ -5,8 +5,10 @@ import ./alignment { Demands }
 import ./canvas { Canvas }
 import ./chart
 import ./grid { cells_per_cm }
+import ./layout { Layout }
 import ./matching { Match }
 import ./profile
+import ./roll { Roll }
 import ./weave { Direction }
 
 pub fn map(canvas: Canvas) -> Text {
@@ -39,12 +41,97 @@ pub fn comparison(canvases: [Canvas], matches: [Match], demands: Demands) -> Tex
 
   var unmatched = ""
   for i, canvas in canvases {
-    if matches.any(found => found.first == i or found.second == i) { continue }
+    if is_matched(i, matches) { continue }
     unmatched.add(no_match_line(canvas, demands))
   }
 
   if not unmatched.is_empty() { sections.push(unmatched) }
   sections.join("\n") + cautions(canvases)
+}
+
+pub fn collection(
+  canvases: [Canvas],
+  matches: [Match],
+  demands: Demands,
+  laid: Layout,
+  rolls: [Roll],
+) -> Text {
+  var sections: List<Text> = [count_table(canvases)]
+  for i, one in rolls { sections.push(roll_section(i + 1, one, canvases, matches)) }
+  if not rolls.is_empty() { sections.push("{chart.legend}\n") }
+  sections.push(set_aside_lines(canvases, matches, laid, rolls))
+  sections.push(image_lines(canvases, matches, demands, rolls))
+  sections.retain(section => not section.is_empty())
+  sections.join("\n") + cautions(canvases)
+}
+
+fn roll_section(rank: Int, shown: Roll, canvases: [Canvas], matches: [Match]) -> Text {
+  scale = chart.points_per_bar(shown.width())
+  var rows = List<List<Text>>()
+  for one in shown.pieces {
+    (start, end) = (shown.from_left(one.start), shown.from_left(one.end))
+    rows.push([
+      canvases[one.image].name,
+      orientation(one.threads, one.is_reversed),
+      "{in_centimeters(start)} to {centimeters(end)}",
+      chart.line(profile.spacings(one.profile(canvases)), start, scale),
+    ])
+  }
+
+  extent = "{shown.pieces.size} images across {centimeters(shown.width())}"
+  support = if shown.match_count == 1 { "1 match" } else { "{shown.match_count} matches" }
+  weakest =
+    "match {shown.last_join + 1}, scoring {matches[shown.last_join].alignment.score.to_fixed(1)}"
+  "Roll {rank}: {extent}, from {support}. Its weakest join is {weakest}.\n"
+    + unicode.format_table(rows, [])
+}
+
+fn set_aside_lines(canvases: [Canvas], matches: [Match], laid: Layout, rolls: [Roll]) -> Text {
+  var lines = ""
+  for i, found in matches {
+    reason = match laid.verdicts[i] {
+      :joins | :agrees => continue
+      :disagrees => "it disagrees with roll {rank_of(laid.group_of(found), rolls)}"
+      :conflicts(:twice(image)) => "it would lay {name(canvases[image])} on one roll twice"
+      :conflicts(:clash(a, b)) => "{name(canvases[a])} would clash with {name(canvases[b])}"
+    }
+
+    pair = "{name(canvases[found.first])} and {name(canvases[found.second])}"
+    score = found.alignment.score.to_fixed(1)
+    lines.add("Match {i + 1} ({pair}, score {score}) is set aside: {reason}.\n")
+  }
+
+  lines
+}
+
+fn rank_of(group: Size, rolls: [Roll]) -> Int {
+  1
+    + (rolls.find_where(one => one.group == group)
+      else panic("a group of several pieces is a roll"))
+}
+
+// Returns a line for each image that isn't on exactly one roll.
+fn image_lines(canvases: [Canvas], matches: [Match], demands: Demands, rolls: [Roll]) -> Text {
+  var ranks = List.filled(canvases.size, List<Int>()), lines = ""
+  for i, shown in rolls {
+    for one in shown.pieces { ranks[one.image].push(i + 1) }
+  }
+
+  for i, canvas in canvases {
+    match ranks[i] {
+      [] if is_matched(i, matches) =>
+        lines.add("No roll for {name(canvas)}: its matches were set aside.\n")
+      [] => lines.add(no_match_line(canvas, demands))
+      [_] => {}
+      [a, b, ..] => lines.add("{name(canvas)} is on rolls {a} and {b}, which may be one roll.\n")
+    }
+  }
+
+  lines
+}
+
+fn is_matched(image: Size, matches: [Match]) -> Bool {
+  matches.any(found => found.first == image or found.second == image)
 }
 
 fn count_table(canvases: [Canvas]) -> Text {
@@ -118,7 +205,8 @@ table placing(shift: Int, threads: Direction) -> Text {
   _   | :horizontal => "{centimeters(-shift)} above"
 }
 
-fn centimeters(points: Int) -> Text { "{F64(points) / F64(cells_per_cm)} cm" }
+fn centimeters(points: Int) -> Text { "{in_centimeters(points)} cm" }
+fn in_centimeters(points: Int) -> F64 { F64(points) / F64(cells_per_cm) }
 
 fn name(canvas: Canvas) -> Text { printf.replace_control_chars(canvas.name) }
 

@@ -16,7 +16,7 @@ pub fn all_in(laid: Layout, matches: [Match]) -> List<Roll> {
   for i, found in matches {
     verdict = laid.verdicts[i]
     if verdict is not :joins | :agrees { continue }
-    group = layout.ends_of(found, laid.pieces).0.group
+    group = laid.group_of(found)
     edit roll = rolls.get_or_insert_by(group, () => {
       pieces = laid.pieces.filter(one => one.group == group).sorted_by(one => one.start)
       Roll { group, pieces, match_count: 0, last_join: i }
