@@ -4,6 +4,7 @@ import ./matching { Match }
 import ./reading { Reading }
 import ./png { Color, Picture }
 import ./profile
+import ./roll { Roll }
 import ./weave { Direction, ThreadMap, Weave }
 
 // In a picture, the deepest colors are this far from the image's median.
@@ -43,26 +44,47 @@ pub fn MapFile.write<E>(self, weave: Weave, add: fn([u8]) fails E) {
 }
 
 pub fn write_match<E>(canvases: [Canvas], found: Match, add: fn([u8]) fails E) {
-  upper = kept_picture(canvases[found.first], found.pose.first)
-  var lower = kept_picture(canvases[found.second], found.pose.second)
-  if found.pose.is_reversed { lower.pixels.reverse() }  // A half turn.
+  upper = kept_picture(canvases[found.first], found.pose.first, is_reversed: false)
+  lower = kept_picture(canvases[found.second], found.pose.second, found.pose.is_reversed)
   png.write(stacked(upper, lower, found.alignment.offset), palette, add)
 }
 
-fn kept_picture(canvas: Canvas, threads: Direction) -> Picture {
-  canvas.threads(threads).picture else panic("pictures are kept whenever they're to be saved")
+pub fn write_roll<E>(canvases: [Canvas], shown: Roll, add: fn([u8]) fails E) {
+  maps = shown.pieces.map(one => Indented {
+    picture: kept_picture(canvases[one.image], one.threads, one.is_reversed),
+    left: shown.from_left(one.start),
+  })
+
+  png.write(one_above_another(maps), palette, add)
+}
+
+fn kept_picture(canvas: Canvas, threads: Direction, is_reversed: Bool) -> Picture {
+  var picture =
+    canvas.threads(threads).picture else panic("pictures are kept whenever they're to be saved")
+  if is_reversed { picture.pixels.reverse() }  // A half turn.
+  picture
 }
 
 // Puts one picture under the other, and `offset` cells to its right.
-fn stacked(upper: Picture, lower: Picture, offset: Int) -> Picture {
-  (upper_left, lower_left) = (max(-offset, 0), max(offset, 0))
-  lower_top = upper.height + cells_between_maps
-  width = max(upper_left + upper.width, lower_left + lower.width)
-  height = lower_top + lower.height
-  var both = Picture { width, height, pixels: List.filled(width * height, background) }
-  paste(edit both, upper, upper_left, 0)
-  paste(edit both, lower, lower_left, lower_top)
-  both
+fn stacked(take upper: Picture, take lower: Picture, offset: Int) -> Picture {
+  one_above_another([
+    Indented { picture: upper, left: max(-offset, 0) },
+    Indented { picture: lower, left: max(offset, 0) },
+  ])
+}
+
+data Indented { picture: Picture, left: Size }
+
+fn one_above_another(maps: [Indented]) -> Picture {
+  width = maps.map(map => map.left + map.picture.width).max() else panic("there are maps to show")
+  height = maps.sum(map => map.picture.height + cells_between_maps) - cells_between_maps
+  var whole = Picture { width, height, pixels: List.filled(width * height, background) }, top = 0
+  for map in maps {
+    paste(edit whole, map.picture, map.left, top)
+    top += map.picture.height + cells_between_maps
+  }
+
+  whole
 }
 
 fn paste(edit onto: Picture, part: Picture, left: Size, top: Size) {

@@ -37,7 +37,7 @@ data CompareOptions {
   dpi: List<Dpi>,  // pixels per inch of canvas: give it once, or once for each image in turn
   min_overlap: Centimeters = 10,  // the least clear weave that a match has to share
   min_score: Score = 5.0,  // lower it to see weaker matches, which may be chance
-  out: cli.File?,  // save a picture of each match in this folder
+  out: cli.File?,  // save a picture of each match or roll in this folder
 }
 
 type Centimeters = u32 where it > 0
@@ -52,7 +52,7 @@ MapOptions is cli.Cli { out as "--out FOLDER" }
 CompareOptions is cli.Cli { min_overlap as "--min-overlap CM", out as "--out FOLDER" }
 SampleOptions is cli.Cli { out as "--out FOLDER" }
 
-// Apart from saving its output, the only change that the program makes is compare's tidying.
+// Apart from saving its output, the only change that the program makes is to remove old pictures.
 claim never uses files except [
   files.read,
   io.make_folders,
@@ -61,7 +61,7 @@ claim never uses files except [
   remove_old_pictures,
 ]
 
-claim never uses remove_old_pictures except [compare]
+claim never uses remove_old_pictures except [compare, sort_into_rolls]
 
 const sample_dpi: Dpi = 300
 
@@ -197,22 +197,36 @@ fn save_each<T>(folder: Path, items: [T], save: concurrent fn(T) fails io.Error)
   }
 }
 
-// An earlier run's picture could pass for one of this run's.
-fn remove_old_pictures(folder: Path, match_count: Size, images: [cli.File]) {
-  for entry in io.list(folder) {
-    if entry.stat.kind is not :file or not is_surplus_picture(entry.name, match_count) { continue }
+// Each kind is saved as KIND-N.png, and only by one command.
+table Pictures | prefix: Str {
+  matches      | "match-"
+  rolls        | "roll-"
+}
 
-    // An X-ray that was just compared isn't a picture of a match, whatever it's called.
-    path: Path = "{folder}/{entry.name}"
-    if not images.any(image => io.is_same_file(image.path(), path)) { io.remove(path) }
+fn Pictures.file_name(self, rank: Int) -> Text { "{@prefix}{rank}.png" }
+
+// An earlier run's picture could pass for one of this run's.
+fn remove_old_pictures(folder: Path, kind: Pictures, count: Size, images: [cli.File]) {
+  {
+    for entry in io.list(folder) {
+      if entry.stat.kind is not :file or not is_surplus_picture(entry.name, kind, count) {
+        continue
+      }
+
+      // An X-ray that was just compared isn't an old picture, whatever it's called.
+      path: Path = "{folder}/{entry.name}"
+      if not images.any(image => io.is_same_file(image.path(), path)) { io.remove(path) }
+    }
+  } catch e {
+    fail Failure.write_failed("old pictures couldn't be removed: {e}")
   }
 }
 
-// Whether it's match-N.png, where N is above the count and has no leading zero. N may be too large
+// Whether it's KIND-N.png, where N is above the count and has no leading zero. N may be too large
 // for an Int.
-fn is_surplus_picture(name: Str, match_count: Size) -> Bool {
-  digits = name.strip_prefix("match-")?.strip_suffix(".png") else return false
-  not digits.starts_with("0") and digits.parse_size_clamped() is some(rank) and rank > match_count
+fn is_surplus_picture(name: Str, kind: Pictures, count: Size) -> Bool {
+  digits = name.strip_prefix(kind.prefix)?.strip_suffix(".png") else return false
+  not digits.starts_with("0") and digits.parse_size_clamped() is some(rank) and rank > count
 }
 
 fn map(file: cli.File, options: MapOptions) {
@@ -253,8 +267,11 @@ fn compare(files: [cli.File], options: CompareOptions) {
   }
 
   // Old pictures are only removed once this run's are saved, and only beyond its matches.
-  claim before remove_old_pictures(_, match_count, _) {
-    save_each returned _ and last matching.find returned found and match_count == found.size
+  claim before remove_old_pictures(_, kind, match_count, _) {
+    kind is :matches
+      and save_each returned _
+      and last matching.find returned found
+      and match_count == found.size
   }
 
   (canvases, demands) = (read_canvases(files, options), options.demands())
@@ -262,23 +279,39 @@ fn compare(files: [cli.File], options: CompareOptions) {
   if options.out is some(folder) {
     path = folder.path()
     save_each(path, List.filled_by(matches.size, i => i), i => {
-      name = "match-{i + 1}.png"
+      name = Pictures.matches.file_name(i + 1)
       io.save_with("{path}/{name}", add => exports.write_match(canvases, matches[i], add))
     })
 
-    remove_old_pictures(path, matches.size, files) catch e {
-      fail Failure.write_failed("old pictures couldn't be removed: {e}")
-    }
+    remove_old_pictures(path, :matches, matches.size, files)
   }
 
   print(report.comparison(canvases, matches, demands))
 }
 
 fn sort_into_rolls(files: [cli.File], options: CompareOptions) {
+  // Old pictures are only removed once this run's are saved, and only beyond its rolls.
+  claim before remove_old_pictures(_, kind, roll_count, _) {
+    kind is :rolls
+      and save_each returned _
+      and last roll.all_in returned found
+      and roll_count == found.size
+  }
+
   (canvases, demands) = (read_canvases(files, options), options.demands())
   matches = matching.find(canvases, demands)
   laid = layout.of(canvases, matches, demands.min_overlap)
   rolls = roll.all_in(laid, matches)
+  if options.out is some(folder) {
+    path = folder.path()
+    save_each(path, List.filled_by(rolls.size, i => i), i => {
+      name = Pictures.rolls.file_name(i + 1)
+      io.save_with("{path}/{name}", add => exports.write_roll(canvases, rolls[i], add))
+    })
+
+    remove_old_pictures(path, :rolls, rolls.size, files)
+  }
+
   print(report.collection(canvases, matches, demands, laid, rolls))
 }
 

@@ -443,12 +443,15 @@ test "an earlier run's picture is gone once a comparison finds nothing" with sce
 }
 
 test is_surplus_picture {
-  "match-1.png", 0                    => true
-  "match-2.png", 2                    => false
-  "match-10.png", 9                   => true
-  "match-99999999999999999999.png", 9 => true
-  "match-01.png", 0                   => false
-  "match-2 final.png", 0              => false
+  "match-1.png", :matches, 0                    => true
+  "match-2.png", :matches, 2                    => false
+  "match-10.png", :matches, 9                   => true
+  "match-99999999999999999999.png", :matches, 9 => true
+  "match-01.png", :matches, 0                   => false
+  "match-2 final.png", :matches, 0              => false
+  "roll-3.png", :rolls, 2                       => true
+  "roll-3.png", :matches, 2                     => false
+  "match-3.png", :rolls, 2                      => false
 }
 
 test "an X-ray that's being compared isn't removed, even if it has a picture's name"
@@ -745,5 +748,27 @@ test "rolls refuses what compare does" with scenarios {
     expect refused.exit_code == 2 and run_command("rolls a {rest}") == refused
     expect run_command("rolls a --dpi 254")
       == refusal("IMAGES: rolls needs at least two images (see --help)")
+  })
+}
+
+test "an earlier run's pictures are gone once there's no roll" with scenarios {
+  with_tool(() => {
+    write_collection()
+    command = "rolls d.pgm e.pgm c.pgm b.pgm a.pgm --dpi 200 --min-overlap 5 --out pics"
+    expect run_command(command).exit_code == 0
+    expect io.list_names("pics") == ["roll-1.png", "roll-2.png"]
+    expect run_command("rolls a.pgm b.pgm c.pgm --dpi 200 --out pics").exit_code == 0
+    expect run_command("map pics/roll-1.png --dpi 200")
+      == refusal("\"pics/roll-1.png\": no such file or folder")
+  })
+}
+
+test "rolls exits with 3, and removes nothing, if a picture can't be saved" with scenarios {
+  with_tool(() => {
+    write_seamed_strips()
+    write_file("pics/roll-1.png/in-the-way", "")
+    write_file("pics/roll-2.png", "old")
+    expect run_command("rolls seam.pgm sister.pgm --dpi 200 --out pics").exit_code == 3
+    expect read_file("pics/roll-2.png") == "old"
   })
 }

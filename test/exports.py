@@ -83,3 +83,16 @@ pixels = picture("matches/match-1.png")
 gap = [y for y, row in enumerate(pixels) if set(row) == {(255, 255, 255)}]
 above, below = ([red - blue for red, _, blue in pixels[y][170:450]] for y in (gap[0] - 1, gap[-1] + 1))
 assert statistics.correlation(above, below) > 0.9
+
+# A roll of those two has the same picture.
+run("rolls", "harbor.pgm", "portrait.pgm", "tulips.pgm", "--dpi", "300", "--out", "rolls")
+assert os.listdir("rolls") == ["roll-1.png"] and picture("rolls/roll-1.png") == pixels
+
+# The maps are in the rows' order, so a second harbor comes above the portrait.
+harbor, space, portrait = pixels[:gap[0]], pixels[gap[0]:gap[-1] + 1], pixels[gap[-1] + 1:]
+run("rolls", "harbor.pgm", "portrait.pgm", "harbor.pgm", "--dpi", "300", "--out", "rolls")
+assert picture("rolls/roll-1.png") == harbor + space + harbor + space + portrait
+
+# If the portrait is named first, it's the harbor that's reversed, so it's all given a half turn.
+run("rolls", "portrait.pgm", "harbor.pgm", "--dpi", "300", "--out", "rolls")
+assert picture("rolls/roll-1.png") == turned(turned(pixels))

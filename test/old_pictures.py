@@ -1,5 +1,7 @@
 #!/usr/bin/env python3
-# Fills a folder with drawn names and kinds of entry, and checks exactly which ones compare removes.
+# Fills a folder with drawn names and kinds of entry, and checks exactly which ones each command
+# removes.
+import itertools
 import math
 import os
 import random
@@ -30,8 +32,8 @@ MAKERS = {
 }
 
 
-def compare(images, folder):
-    command = [os.environ["PROGRAM"], "compare", *images, "--dpi", "200", "--out", folder]
+def exit_code(subcommand, images, folder):
+    command = [os.environ["PROGRAM"], subcommand, *images, "--dpi", "200", "--out", folder]
     return subprocess.run(command, capture_output=True, timeout=60).returncode
 
 
@@ -45,30 +47,34 @@ Path("cloth").write_bytes(b"P5 1600 140 255\n" + row * 140)
 Path("blank").write_bytes(b"P5 100 100 255\n" + bytes(10_000))
 Path("match-9.png").touch()
 
-for run in range(60):
-    folder = Path(f"out-{run}")
+COMMANDS = [("compare", "match", "roll"), ("rolls", "roll", "match")]
+for (subcommand, own, other), run in itertools.product(COMMANDS, range(60)):
+    folder = Path(f"{subcommand}-{run}")
     folder.mkdir()
 
-    # Each pair of copies matches once.
+    # Each pair of copies matches once, and together they make one roll.
     copies = random.randint(1, 5)
-    images, matches = ["blank"] + ["cloth"] * copies, math.comb(copies, 2)
+    images = ["blank"] + ["cloth"] * copies
+    count = math.comb(copies, 2) if subcommand == "compare" else int(copies > 1)
 
     old_pictures = set()
     for name in OTHER_NAMES:
-        (folder / name).touch()
+        (folder / name.replace("match", own).replace("Match", own.title())).touch()
     for number in random.sample(NUMBERS, 12):
-        path = folder / f"match-{number}.png"
-        kind = "file" if number <= matches or random.random() < 0.5 else random.choice(list(MAKERS))
+        (folder / f"{other}-{number}.png").touch()
+        path = folder / f"{own}-{number}.png"
+        kind = "file" if number <= count or random.random() < 0.5 else random.choice(list(MAKERS))
         MAKERS[kind](path)
-        if kind == "file" and number > matches:
+        if kind == "file" and number > count:
             old_pictures.add(path)
 
     before = set(folder.rglob("*"))
-    assert compare(images + ["missing"], folder) == 2
+    assert exit_code(subcommand, images + ["missing"], folder) == 2
     assert set(folder.rglob("*")) == before, "a refused run changed the folder"
 
-    assert compare(images, folder) == 0
-    expected = before - old_pictures | {folder / f"match-{n + 1}.png" for n in range(matches)}
+    assert exit_code(subcommand, images, folder) == 0
+    expected = before - old_pictures | {folder / f"{own}-{n + 1}.png" for n in range(count)}
     wrong = set(folder.rglob("*")) ^ expected
     assert not wrong, f"wrongly kept or removed: {sorted(wrong)}"
     assert Path("match-9.png").exists()
+    assert all(path.stat().st_size == 0 for path in folder.glob(f"{other}-*"))
