@@ -23,6 +23,9 @@ const max_disagreement = 2 * cells_per_cm
 
 pub fn of(canvases: [Canvas], matches: [Match], min_overlap: Size) -> Layout {
   var pieces = each_alone(canvases), verdicts = List<Verdict>()
+
+  // Two large groups can have thousands of matches, which nearly all ask for the same move.
+  var refused = Map<Move, Conflict>()
   for found in matches {
     (first, second) = ends_of(found, pieces)
     if first.group == second.group {
@@ -31,10 +34,12 @@ pub fn of(canvases: [Canvas], matches: [Match], min_overlap: Size) -> Layout {
     }
 
     move = move_for(found, first, second)
-    if conflict(pieces, move, canvases, min_overlap) is some(reason) {
+    if (refused.get(move) else conflict(pieces, move, canvases, min_overlap)) is some(reason) {
+      refused[move] = reason
       verdicts.push(:conflicts(reason))
     } else {
       pieces = move.apply_to(pieces)
+      refused.clear()
       verdicts.push(:joins)
     }
   }
