@@ -1,8 +1,14 @@
 // Joins pieces into groups by their matches, and sets aside each match that doesn't fit.
+part proofs/layout
+
 import ./canvas { Canvas }
 import ./grid { cells_per_cm }
 import ./matching { Match }
 import ./piece { Piece }
+import ./roll_rules {
+  are_connected, are_the_pieces, are_true_verdicts, clash, first_end, has_no_conflict, is_layout_of,
+  is_true_verdict, offset_between, parts_no_group, parts_no_join, second_end,
+}
 import ./weave { Direction }
 
 pub data Layout {
@@ -22,23 +28,39 @@ data Move { from: Size, into: Size, reverses: Bool, shift: Int }
 const max_disagreement = 2 * cells_per_cm
 
 pub fn of(canvases: [Canvas], matches: [Match], min_overlap: Size) -> Layout {
+  claim is_layout_of(result, canvases, matches, min_overlap)
+
   var pieces = each_alone(canvases), verdicts = List<Verdict>()
 
   // Two large groups can have thousands of matches, which nearly all ask for the same move.
   var refused = Map<Move, Conflict>()
-  for found in matches {
+  for done, found in matches {
+    invariant verdicts.size == done and are_the_pieces(pieces, canvases)
+    invariant has_no_conflict(pieces, canvases, min_overlap)
+    invariant are_true_verdicts(verdicts, matches, pieces)
+    invariant are_connected(pieces, verdicts, matches)
+
     (first, second) = ends_of(found, pieces)
     if first.group == second.group {
-      verdicts.push(if agrees(found, first, second) { :agrees } else { :disagrees })
+      verdict: Verdict = if agrees(found, first, second) { :agrees } else { :disagrees }
+      prove is_true_verdict(verdict, found, pieces)
+      proof one_more_verdict(pieces, verdicts, verdict, matches)
+      verdicts.push(verdict)
       continue
     }
 
     move = move_for(found, first, second)
     if (refused.get(move) else conflict(pieces, move, canvases, min_overlap)) is some(reason) {
       refused[move] = reason
+      prove is_true_verdict(:conflicts(reason), found, pieces)
+      proof one_more_verdict(pieces, verdicts, :conflicts(reason), matches)
       verdicts.push(:conflicts(reason))
     } else {
+      spec before = pieces
       pieces = move.apply_to(pieces)
+      prove is_true_verdict(:joins, found, pieces)
+      proof moving_keeps_verdicts(pieces, before, move, verdicts, matches)
+      proof joining_connects(pieces, before, move, verdicts, matches)
       refused.clear()
       verdicts.push(:joins)
     }
@@ -51,6 +73,8 @@ pub fn of(canvases: [Canvas], matches: [Match], min_overlap: Size) -> Layout {
 pub fn Layout.group_of(self, found: Match) -> Size { ends_of(found, @pieces).0.group }
 
 fn each_alone(canvases: [Canvas]) -> List<Piece> {
+  claim are_the_pieces(result, canvases) and every i, one in result { one.group == i }
+
   List.filled_by(2 * canvases.size, i => {
     threads: Direction = if i % 2 == 0 { :vertical } else { :horizontal }
     end = canvases[i / 2].profile(threads).size
@@ -94,6 +118,8 @@ fn Move.inverse(self) -> Move {
 }
 
 fn Move.apply_to(self, pieces: [Piece]) -> List<Piece> {
+  claim is_moved(result, pieces, self)
+
   pieces.map(one => if one.group == @from { @carry(one) } else { one })
 }
 
@@ -104,27 +130,31 @@ fn Move.carry(self, one: Piece) -> Piece {
 }
 
 fn conflict(pieces: [Piece], move: Move, canvases: [Canvas], min_overlap: Size) -> Conflict? {
-  if first_to_meet(pieces, move, (a, b) => a.image == b.image) is some((image, _)) {
-    return :twice(image)
+  proved require are_the_pieces(pieces, canvases), has_no_conflict(pieces, canvases, min_overlap)
+  claim (result is none) == has_no_conflict(move.apply_to(pieces), canvases, min_overlap)
+
+  moved = move.apply_to(pieces)
+  for image in 0..canvases.size {
+    invariant every k in 0..image { moved[2 * k].group != moved[2 * k + 1].group }
+
+    (vertical, horizontal) =
+      (moved[position(image, :vertical)], moved[position(image, :horizontal)])
+    if vertical.group == horizontal.group { return :twice(image) }
   }
 
-  (first, second) =
-    try first_to_meet(pieces, move, (a, b) => a.clashes_with(b, canvases, min_overlap))
-  :clash(first, second)
-}
-
-// Returns the images of the earliest pair that the move brings together, and that then conflicts.
-fn first_to_meet(
-  pieces: [Piece],
-  move: Move,
-  conflicts: fn(Piece, Piece) -> Bool,
-) -> (Size, Size)? {
-  moved = move.apply_to(pieces)
+  // Only the pairs that the move brings together need a look.
   for i, first in moved {
+    invariant has_no_clash_before(moved, i, 0, canvases, min_overlap)
+
     if first.group != move.into { continue }
     for j in i + 1..moved.size {
-      have_met = moved[j].group == move.into and pieces[i].group != pieces[j].group
-      if have_met and conflicts(first, moved[j]) { return (first.image, moved[j].image) }
+      invariant has_no_clash_before(moved, i, j, canvases, min_overlap)
+
+      second = moved[j]
+      if second.group != move.into or pieces[i].group == pieces[j].group { continue }
+      if first.clashes_with(second, canvases, min_overlap) {
+        return :clash(first.image, second.image)
+      }
     }
   }
 

@@ -290,6 +290,10 @@ fn compare(files: [cli.File], options: CompareOptions) {
 }
 
 fn sort_into_rolls(files: [cli.File], options: CompareOptions) {
+  claim before report.collection(demands: limits) {
+    limits.min_overlap == 4 * options.min_overlap and identical(limits.min_score, options.min_score)
+  }
+
   // Old pictures are only removed once this run's are saved, and only beyond its rolls.
   claim before remove_old_pictures(_, kind, roll_count, _) {
     kind is :rolls

@@ -2,7 +2,9 @@
 import ./alignment
 import ./canvas { Canvas }
 import ./grid { cells_per_cm }
+import ./match_rules { clear_in_both, firsts, seconds, spacings, totals }
 import ./profile { Profile }
+import ./roll_rules { clash, clash_at, correlate_at }
 import ./similarity
 import ./weave { Direction }
 
@@ -33,26 +35,38 @@ pub fn Piece.offset_to(self, other: Piece) -> Int {
 
 // Whether their bands show that the two can't lie like this on one roll.
 pub fn Piece.clashes_with(self, other: Piece, canvases: [Canvas], min_overlap: Size) -> Bool {
+  claim result == clash(self, other, canvases, min_overlap)
+
   beside = Piece { ..other, is_reversed: other.is_reversed != @is_reversed }.profile(canvases)
   profiles_clash(canvases[@image].profile(@threads), beside, @offset_to(other), min_overlap)
 }
 
 fn profiles_clash(first: Profile, second: Profile, offset: Int, min_overlap: Size) -> Bool {
+  claim result == clash_at(first, second, offset, min_overlap)
+
   shared = alignment.overlap_at(first, second, offset)
-  if shared.first.size < 2 * min_overlap or correlates(shared) { return false }
+  if shared.first.size < 2 * min_overlap or correlates(first, second, offset) { return false }
   if not alignment.has_bands(shared.first) or not alignment.has_bands(shared.second) {
     return false
   }
 
   for nearby in offset - reach..offset + reach + 1 {
-    if correlates(alignment.overlap_at(first, second, nearby)) { return false }
+    invariant every tried in offset - 4..nearby { not correlate_at(first, second, tried) }
+
+    if correlates(first, second, nearby) { return false }
   }
 
   true
 }
 
-fn correlates(shared: alignment.Overlap) -> Bool {
+fn correlates(first: Profile, second: Profile, offset: Int) -> Bool {
+  spec pairs = clear_in_both(first, second, offset)
+  claim result == correlate_at(first, second, offset)
+
+  shared = alignment.overlap_at(first, second, offset)
   a = shared.first.map(point => point.spacing)
   b = shared.second.map(point => point.spacing)
+  prove a == spacings(firsts(pairs)) and b == spacings(seconds(pairs))
+  prove similarity.totals_of(a, b) == totals(pairs) by { alignment.sums_of_pairs(pairs) }
   similarity.correlation(a, b) is some(correlation) and correlation >= min_correlation
 }

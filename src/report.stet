@@ -9,6 +9,7 @@ import ./layout { Layout }
 import ./matching { Match }
 import ./profile
 import ./roll { Roll }
+import ./roll_rules { is_layout_of }
 import ./weave { Direction }
 
 pub fn map(canvas: Canvas) -> Text {
@@ -56,6 +57,11 @@ pub fn collection(
   laid: Layout,
   rolls: [Roll],
 ) -> Text {
+  // The rolls are laid out by the matches that a comparison would list, and break no rule.
+  proved require matching.are_the_matches(matches, canvases, demands), matching.is_ranked(matches)
+  proved require is_layout_of(laid, canvases, matches, demands.min_overlap)
+  proved require roll.are_the_rolls(rolls, laid, matches)
+
   var sections: List<Text> = [count_table(canvases)]
   for i, one in rolls { sections.push(roll_section(i + 1, one, canvases, matches)) }
   if not rolls.is_empty() { sections.push("{chart.legend}\n") }
@@ -105,9 +111,8 @@ fn set_aside_lines(canvases: [Canvas], matches: [Match], laid: Layout, rolls: [R
 }
 
 fn rank_of(group: Size, rolls: [Roll]) -> Int {
-  1
-    + (rolls.find_where(one => one.group == group)
-      else panic("a group of several pieces is a roll"))
+  at = rolls.find_where(one => one.group == group) else panic("a group of several pieces is a roll")
+  at + 1
 }
 
 // Returns a line for each image that isn't on exactly one roll.

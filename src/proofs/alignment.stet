@@ -47,7 +47,7 @@ proof fn count_up_to(sorted: [Point], at: Int, limit: Int) {
   claim (sorted.count(point => most(point) <= limit) > at) == (most(sorted[at]) <= limit)
 }
 
-proof fn sums_of_pairs(pairs: [(Point, Point)]) {
+pub proof fn sums_of_pairs(pairs: [(Point, Point)]) {
   spec a = spacings(firsts(pairs))
   spec b = spacings(seconds(pairs))
   claim similarity.totals_of(a, b) == totals(pairs)

@@ -1,0 +1,95 @@
+part of layout
+
+// The move takes one group whole into another, and leaves the rest alone.
+spec fn is_moved(after: [Piece], before: [Piece], move: Move) -> Bool {
+  after.size == before.size and every i in 0..before.size {
+    if before[i].group == move.from {
+      is_carried(after[i], before[i], move)
+    } else {
+      after[i] == before[i]
+    }
+  }
+}
+
+spec fn is_carried(after: Piece, before: Piece, move: Move) -> Bool {
+  after.image == before.image
+    and after.threads == before.threads
+    and after.group == move.into
+    and after.is_reversed == (before.is_reversed != move.reverses)
+    and after.start == move.shift + (if move.reverses { -before.end } else { before.start })
+    and after.end == move.shift + (if move.reverses { -before.start } else { before.end })
+}
+
+proof fn moving_keeps_verdicts(
+  after: [Piece],
+  before: [Piece],
+  move: Move,
+  verdicts: [Verdict],
+  matches: [Match],
+) {
+  require is_moved(after, before, move), are_true_verdicts(verdicts, matches, before)
+
+  claim are_true_verdicts(verdicts, matches, after)
+}
+
+proof fn one_more_verdict(
+  pieces: [Piece],
+  verdicts: [Verdict],
+  verdict: Verdict,
+  matches: [Match],
+) {
+  require are_connected(pieces, verdicts, matches)
+
+  claim are_connected(pieces, verdicts + [verdict], matches)
+
+  prove every side: List<Bool> {
+    if parts_no_join(side, verdicts + [verdict], matches) { parts_no_join(side, verdicts, matches) }
+  }
+}
+
+proof fn joining_connects(
+  after: [Piece],
+  before: [Piece],
+  move: Move,
+  verdicts: [Verdict],
+  matches: [Match],
+) {
+  require verdicts.size < matches.size
+  require is_moved(after, before, move), are_connected(before, verdicts, matches)
+  require is_between(matches[verdicts.size], move, before)
+
+  claim are_connected(after, verdicts + [Verdict.joins], matches)
+
+  spec found = matches[verdicts.size]
+  prove every side: List<Bool> {
+    if parts_no_join(side, verdicts + [Verdict.joins], matches) { parts_no_group(side, after) }
+  } by {
+    prove parts_no_join(side, verdicts, matches)
+    prove parts_no_group(side, before)
+    prove side.get(first_end(found)) == side.get(second_end(found))
+  }
+}
+
+// The match has a piece in each of the move's two groups.
+spec fn is_between(found: Match, move: Move, pieces: [Piece]) -> Bool {
+  first = pieces.get(first_end(found)) else return false
+  second = pieces.get(second_end(found)) else return false
+  (move.from, move.into) == (first.group, second.group)
+    or (move.into, move.from) == (first.group, second.group)
+}
+
+spec fn has_no_clash_before(
+  pieces: [Piece],
+  first: Int,
+  second: Int,
+  canvases: [Canvas],
+  min_overlap: Int,
+) -> Bool {
+  every j in 0..pieces.size {
+    every i in 0..j {
+      if pieces[i].group == pieces[j].group and (i < first or (i == first and j < second)) {
+        not clash(pieces[i], pieces[j], canvases, min_overlap)
+      }
+    }
+  }
+}
