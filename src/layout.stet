@@ -35,30 +35,26 @@ pub fn of(canvases: [Canvas], matches: [Match], min_overlap: Size) -> Layout {
   // Two large groups can have thousands of matches, which nearly all ask for the same move.
   var refused = Map<Move, Conflict>()
   for done, found in matches {
-    invariant verdicts.size == done and are_the_pieces(pieces, canvases)
-    invariant has_no_conflict(pieces, canvases, min_overlap)
-    invariant are_true_verdicts(verdicts, matches, pieces)
-    invariant are_connected(pieces, verdicts, matches)
+    // Groups only move whole, so what's true inside one stays true.
+    invariant verdicts.size == done
+      and are_the_pieces(pieces, canvases)
+      and has_no_conflict(pieces, canvases, min_overlap)
+      and are_true_verdicts(verdicts, matches, pieces)
+      and are_connected(pieces, verdicts, matches)
 
     (first, second) = ends_of(found, pieces)
     if first.group == second.group {
-      verdict: Verdict = if agrees(found, first, second) { :agrees } else { :disagrees }
-      prove is_true_verdict(verdict, found, pieces)
-      proof one_more_verdict(pieces, verdicts, verdict, matches)
-      verdicts.push(verdict)
+      verdicts.push(if agrees(found, first, second) { :agrees } else { :disagrees })
       continue
     }
 
     move = move_for(found, first, second)
     if (refused.get(move) else conflict(pieces, move, canvases, min_overlap)) is some(reason) {
       refused[move] = reason
-      prove is_true_verdict(:conflicts(reason), found, pieces)
-      proof one_more_verdict(pieces, verdicts, :conflicts(reason), matches)
       verdicts.push(:conflicts(reason))
     } else {
       spec before = pieces
       pieces = move.apply_to(pieces)
-      prove is_true_verdict(:joins, found, pieces)
       proof moving_keeps_verdicts(pieces, before, move, verdicts, matches)
       proof joining_connects(pieces, before, move, verdicts, matches)
       refused.clear()

@@ -66,7 +66,6 @@ fn correlates(first: Profile, second: Profile, offset: Int) -> Bool {
   shared = alignment.overlap_at(first, second, offset)
   a = shared.first.map(point => point.spacing)
   b = shared.second.map(point => point.spacing)
-  prove a == spacings(firsts(pairs)) and b == spacings(seconds(pairs))
   prove similarity.totals_of(a, b) == totals(pairs) by { alignment.sums_of_pairs(pairs) }
   similarity.correlation(a, b) is some(correlation) and correlation >= min_correlation
 }

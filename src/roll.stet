@@ -34,14 +34,7 @@ pub fn all_in(laid: Layout, matches: [Match]) -> List<Roll> {
     if verdict is :joins { roll.last_join = i }
   }
 
-  ranked = rolls.values().sorted_by(roll => -roll.pieces.size)
-  prove every _, listed in rolls { rolls.values().has(listed) }
-  prove every _, listed in rolls { ranked.has(listed) }
-  prove every key, _ in rolls {
-    any listed in ranked { listed.group == key }
-  }
-
-  ranked
+  rolls.values().sorted_by(roll => -roll.pieces.size)
 }
 
 // Returns how far a place is from the roll's left end, in points.

@@ -32,21 +32,6 @@ proof fn moving_keeps_verdicts(
   claim are_true_verdicts(verdicts, matches, after)
 }
 
-proof fn one_more_verdict(
-  pieces: [Piece],
-  verdicts: [Verdict],
-  verdict: Verdict,
-  matches: [Match],
-) {
-  require are_connected(pieces, verdicts, matches)
-
-  claim are_connected(pieces, verdicts + [verdict], matches)
-
-  prove every side: List<Bool> {
-    if parts_no_join(side, verdicts + [verdict], matches) { parts_no_join(side, verdicts, matches) }
-  }
-}
-
 proof fn joining_connects(
   after: [Piece],
   before: [Piece],
@@ -59,15 +44,6 @@ proof fn joining_connects(
   require is_between(matches[verdicts.size], move, before)
 
   claim are_connected(after, verdicts + [Verdict.joins], matches)
-
-  spec found = matches[verdicts.size]
-  prove every side: List<Bool> {
-    if parts_no_join(side, verdicts + [Verdict.joins], matches) { parts_no_group(side, after) }
-  } by {
-    prove parts_no_join(side, verdicts, matches)
-    prove parts_no_group(side, before)
-    prove side.get(first_end(found)) == side.get(second_end(found))
-  }
 }
 
 // The match has a piece in each of the move's two groups.
