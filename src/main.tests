@@ -772,3 +772,24 @@ test "rolls exits with 3, and removes nothing, if a picture can't be saved" with
     expect read_file("pics/roll-2.png") == "old"
   })
 }
+
+test "a wide roll's charts share one scale" with scenarios {
+  with_tool(() => {
+    for i in 0..3 {
+      write_file("{i}", pgm.encode(strip(12.0 * F64(i), 25.0, 200)))
+    }
+
+    lines = run_command("rolls 2 0 1 --dpi 200").stdout.lines().map(line => "{line}")
+    expect lines[8].starts_with("Roll 1: 3 images across 48 cm, from 2 matches.")
+
+    // Each bar is three points, though a chart of any one image would only need two.
+    for i, label in [
+      "0  vertical  0 to 24 cm   ",
+      "1  vertical  12 to 36 cm  ",
+      "2  vertical  24 to 48 cm  ",
+    ] {
+      bars = lines[9 + i].trim_prefix(label + " ".repeat(16 * i))
+      expect bars.char_count() == 32 and not bars.contains(" ")
+    }
+  })
+}
