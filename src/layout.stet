@@ -7,7 +7,7 @@ import ./matching { Match }
 import ./piece { Piece }
 import ./roll_rules {
   are_connected, are_the_pieces, are_true_verdicts, clash, first_end, has_no_conflict, is_layout_of,
-  is_true_verdict, offset_between, parts_no_group, parts_no_join, second_end,
+  second_end,
 }
 import ./weave { Direction }
 

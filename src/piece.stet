@@ -2,7 +2,7 @@
 import ./alignment
 import ./canvas { Canvas }
 import ./grid { cells_per_cm }
-import ./match_rules { clear_in_both, firsts, seconds, spacings, totals }
+import ./match_rules { clear_in_both, totals }
 import ./profile { Profile }
 import ./roll_rules { clash, clash_at, correlate_at }
 import ./similarity
