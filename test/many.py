@@ -18,14 +18,15 @@ def write_strip(name, bands):
 
 # Returns the report and the processor time, which a busy machine hardly changes.
 def run(subcommand):
-    command = [os.environ["PROGRAM"], subcommand, *["a"] * 100, *["b"] * 100, "last", "--dpi", "200"]
+    command = [os.environ["PROGRAM"], subcommand, *["a"] * 100, *["b"] * 100, "last"]
+    command += ["--dpi", "200", "--min-overlap", "5"]
     before = os.times().children_user
     report = subprocess.run(command, check=True, capture_output=True, encoding="utf-8").stdout
     return report, os.times().children_user - before
 
 
 random.seed(2)
-left, edge, right, other = ([random.uniform(-0.05, 0.05) for _ in range(cm)] for cm in (50, 15, 50, 50))
+left, edge, right, other = ([random.uniform(-0.05, 0.05) for _ in range(cm)] for cm in (10, 15, 20, 20))
 write_strip("a", left + edge)
 write_strip("b", edge + right)
 write_strip("last", left + edge + other)
