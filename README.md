@@ -7,6 +7,7 @@ Maps the spacing and tilt of the threads in X-rays of paintings, and suggests wh
     ./threadcount samples --out .      # saves four simulated X-rays
     ./threadcount map harbor.pgm --dpi 300 --out maps
     ./threadcount compare harbor.pgm portrait.pgm tulips.pgm copy.pgm --dpi 300 --out matches
+    ./threadcount rolls harbor.pgm portrait.pgm tulips.pgm copy.pgm --dpi 300 --out rolls
 
 After a table of thread counts, `compare` prints:
 
@@ -37,9 +38,28 @@ Threads that are out of range, diagonal cloth and a noiseless gradient can get a
 
 Once `compare --out` has saved its pictures, it removes those that an earlier run left: each ordinary file in that folder named `match-N.png`, where N is above this run's number of matches and has no leading zero. So rename a picture to keep it. Links and folders stay, and a refused run removes nothing.
 
-If a direction has some clear cells, but under a quarter of its map, both commands end with a caution that its count may be wrong.
+If a direction has some clear cells, but under a quarter of its map, each command ends with a caution that its count may be wrong.
 
 The exit code is 0 with or without a match or a caution, 2 for a bad option or image, and 3 if output couldn't be written or an old picture couldn't be removed. If the reader of its output has gone, it stops quietly with 141.
+
+## Sorting a collection into rolls
+`rolls` pieces `compare`'s matches together, and has the same options, refusals and exit codes. It prints each roll like this, with the largest first:
+
+    Roll 1: 3 images across 15 cm, from 2 matches. Its weakest join is match 2, scoring 8.2.
+    a.pgm  vertical            0 to 11 cm  ▃▄▄▅▅▆▆▄▁▁▁▁▁▄▅▅▅▅▆▇▇▇▆▆▅▄▃▃▃▅██▇▄▃▂▂▁▁▁▁▃▄▄
+    b.pgm  vertical, reversed  5 to 14 cm                      ▇▇▆▆▅▄▃▃▃▅██▇▄▃▂▂▁▁▁▁▃▄▄▄▄▃▃▃▃▃▄▄▄▅▅
+    c.pgm  horizontal          8 to 15 cm                                  █▅▃▃▂▂▁▁▂▃▄▄▄▄▄▃▃▃▄▄▄▅▅▅▆▆▇▇
+
+**One false match at their edges can still join two rolls, so the weakest join deserves a look.** `compare` shows it under the same number, given the same images and options.
+
+A piece is one image's profile in one direction, and starts alone. The matches are taken in `compare`'s order:
+- A match between two groups joins them at its offset and flip. It's set aside instead if that would put both of an image's pieces together, or if two pieces would clash.
+- Two pieces clash if they share at least twice the minimum overlap of clear weave, both have real bands there, and they don't correlate at 0.5, as laid or at any offset up to 1 cm away.
+- A match inside a group agrees if it has the layout's flip, and its offset is at most 2 cm off. Otherwise it's set aside.
+
+A match that's set aside is never retried. A group of two or more pieces is a roll, and its earliest image on the command line is never reversed. Its heading counts the matches that joined or agreed. Each row gives the ends of a profile, which is about 1 cm shorter than its image. After the rolls come the matches that were set aside, and a line for each image that's on two rolls or none.
+
+With `--out`, each roll is saved as `roll-N.png`, with its maps one above another. Old `roll-N.png` files are then removed by the same rules as `compare`'s pictures. Neither command touches the other's.
 
 ## Speed
 These are typical times with `--out`, on four cores with AVX-512, for files that the system has cached. With only AVX2, they're a little over twice as long.
@@ -50,10 +70,12 @@ These are typical times with `--out`, on four cores with AVX-512, for files that
 | `compare` | 8 paintings, at 600 dpi and 16 bits | 0.65 s | 35 MB |
 | `compare` | 40 paintings, at 300 dpi and 8 bits | 1.0 s | 38 MB |
 
+`rolls` takes about as long as `compare`.
+
 Images are read a few rows at a time, and each core needs about 6 MB at 600 dpi. A pipe is read whole, so it also needs its own size in memory. A window only runs the filters that could change its answer, so very noisy or tilted cloth takes about half as long again.
 
 ## What's proved
-`stet prove` checks all of this. The rules that the claims use are in src/match_rules.stet, src/peak_rules.stet and the end of src/profile.stet.
+`stet prove` checks all of this. The rules that the claims use are in src/match_rules.stet, src/roll_rules.stet, src/peak_rules.stet and the end of src/profile.stet.
 
 **From an image to its maps**
 - No file can crash the reading of its header, or the reading and measuring of its pixels, whether in pieces or whole. That leaves out running out of memory, and one check at run time, that a cell's spacing and tilt are in range. Sharing an ordinary file's tiles among the cores, and joining them, is only tested.
@@ -72,8 +94,14 @@ Images are read a few rows at a time, and each core needs about 6 MB at 600 dpi.
 - A canvas whose profiles each vary by less than 1% matches nothing.
 - A canvas is only judged too even, or short of clear weave, if no other canvas could match it. That it gets those reasons when it should is only tested.
 
+**From those matches to the rolls that the report is given**
+- No roll holds an image twice, or two pieces that clash.
+- Each roll is connected by the matches that joined it, at exactly their offsets and flips, and every group that a match joined is listed.
+- A match that's said to agree or disagree lies inside one group, and does so in the final layout.
+- Every other match is set aside, for an image twice or a clash. That this only happens when it should, and names the earliest image or pair, is only tested.
+
 **Removing files**
-- Apart from saving output, only `compare` changes any file, and only after saving its pictures. Which files it then removes, and that a failed save stops it, is only tested.
+- Apart from saving output, only `compare` and `rolls` change any file, and only after saving their pictures. Which files they then remove, and that a failed save stops them, is only tested.
 
 ## What's only tested
 All of this is tested on simulated cloth. The thresholds were chosen on it too, and nothing has been tried on a real X-ray.
@@ -85,6 +113,7 @@ All of this is tested on simulated cloth. The thresholds were chosen on it too, 
 - Blanks, noise, edges and thick paint are marked as unclear. Beside a blank, a profile's last point has some cloth in the 2.5 mm that it counts for.
 - An X-ray of even cloth gives a profile that matches nothing, even if it's noisy, its threads are sharp, or wide bars hide some of it. That rests on the margins of error, and when those are widened is only tested. Bars can still pass for bands if they're under 7 mm wide, or come every 1.5 cm or less.
 - Pieces of one roll are found at the right offset, however they're turned, and unrelated ones aren't, even if each has a seam.
+- Every piece's place and every match's verdict are those of a slow model, on drawn collections with false matches. Rolls and their rows are in order, and their headings count the right matches.
 - Each image gets its own name and `--dpi`, and the reports, cautions, tables and pictures say what was measured.
 
 Outside the reading and measuring of a file, indexes and arithmetic that the compiler can't prove safe are checked at run time.
