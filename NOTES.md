@@ -1,8 +1,7 @@
 # Notes
 
 ## Open questions
-- **Which is a roll's "earlier joining match", if it has several?** Rolls of one size are ordered by the first match that joined any of their pieces, which is their best. The alternative is the last, which their headings name.
-- **Should a file that's named twice be one image?** `rolls` takes each place on the command line as an image, as `compare` does. So such a file matches itself, and has two rows on one roll.
+- **What if confirmed matches can't all be laid?** One can disagree with those before it, lay an image on a roll twice, or make two pieces clash. Setting it aside would break rule 12, and keeping it would break rule 10 or 11. So the run is refused, like one with a wrong number. The message names the lowest-numbered one that doesn't fit, and why.
 
 ## Rules that must always hold
 1. An area with no clear weave never counts for or against a match.
@@ -16,6 +15,7 @@
 9. The program removes nothing but the running command's old pictures.
 10. No roll holds an image twice, or two pieces that clash.
 11. Each roll is connected by matches that `compare` lists, at exactly their offsets and flips. Every other match agrees or is reported as set aside.
+12. A confirmed match is never set aside.
 
 ## Other rules
 - An image under 1.25 cm either way is refused. So is a PGM with anything after its pixels, such as a second image.
@@ -32,6 +32,9 @@
 - A clash's overlap and bands are judged only as laid. Each nearby offset's correlation is over whatever is clear in both at that offset. Thread counts play no part in a clash.
 - The earliest pair that would clash is the one with the earliest first image, and then the earliest second.
 - A match that disagrees names the roll that its pieces end up on. One that was set aside between two groups keeps its reason and isn't counted, even if another match joins them later.
+- Rolls of one size are ordered by the lowest-numbered match that joined them, confirmed or not. A match that only agrees plays no part.
+- A file that's named twice is two images, so it matches itself, and has two rows on one roll.
+- A confirmed match that agrees with the confirmed ones before it is counted, but isn't a join. So it can lie up to 2 cm off, like any other that agrees.
 - A chart's bars end about 5% from the mean, and a picture's colors end 6% or 3° from the median. Each cell is 4 pixels square.
 - `--out` replaces files of the same names. `samples` never replaces a file.
 - `--out` saves several files at once, so if one can't be saved, any of the others may have been.
