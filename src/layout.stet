@@ -27,7 +27,23 @@ data Move { from: Size, into: Size, reverses: Bool, shift: Int }
 // How far a match's offset can be from the layout's, and still agree.
 const max_disagreement = 2 * cells_per_cm
 
-pub fn of(canvases: [Canvas], matches: [Match], min_overlap: Size) -> Layout {
+// `confirmed` holds positions in the list of matches. Those are laid first, but the verdicts are in
+// the list's own order.
+pub fn of(canvases: [Canvas], matches: [Match], confirmed: Set<Size>, min_overlap: Size) -> Layout {
+  claim is_layout_of(result, canvases, matches, min_overlap)
+
+  order = laying_order(matches.size, confirmed)
+  laid = lay_in_turn(canvases, order.map(i => matches[i]), min_overlap)
+  var verdicts = laid.verdicts
+  for turn, i in order { verdicts[i] = laid.verdicts[turn] }
+  Layout { pieces: laid.pieces, verdicts }
+}
+
+fn laying_order(count: Size, confirmed: Set<Size>) -> List<Size> {
+  List.filled_by(count, i => Size(i)).sorted_by(i => (not confirmed.has(i), i))
+}
+
+fn lay_in_turn(canvases: [Canvas], matches: [Match], min_overlap: Size) -> Layout {
   claim is_layout_of(result, canvases, matches, min_overlap)
 
   var pieces = each_alone(canvases), verdicts = List<Verdict>()

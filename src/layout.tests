@@ -1,9 +1,11 @@
+import random
 import ./alignment { Demands }
 import ./helpers { canvas_with, drawn_collection, roll }
 import ./profile { Point }
 
-fn verdicts_for(canvases: [Canvas]) -> List<Verdict> {
-  of(canvases, matching.find(canvases, Demands { min_overlap: 40, min_score: 7.0 }), 40).verdicts
+fn verdicts_for(canvases: [Canvas], confirmed: [Size] = []) -> List<Verdict> {
+  matches = matching.find(canvases, Demands { min_overlap: 40, min_score: 7.0 })
+  of(canvases, matches, Set.of(confirmed), 40).verdicts
 }
 
 // The third canvas has the first's left end and the second's right end, with a blank between.
@@ -24,6 +26,18 @@ test "a match is set aside if two pieces would clash" {
   profiles = [roll(5, 0, 200) + roll(1, 200, 260), roll(1, 200, 300), roll(1, 0, 300)]
   expect verdicts_for(profiles.map(points => canvas_with(points)))
     == [:joins, :conflicts(:clash(0, 2))]
+}
+
+test "a better match gives way to a confirmed one" {
+  profiles = [roll(5, 0, 200) + roll(1, 200, 260), roll(1, 200, 300), roll(1, 0, 300)]
+  expect verdicts_for(profiles.map(points => canvas_with(points)), confirmed: [1])
+    == [:conflicts(:clash(0, 2)), :joins]
+}
+
+test "confirmed matches are laid in order of number, however they're given" {
+  canvases = [roll(1, 0, 200), roll(1, 50, 250), roll(1, 100, 300)].map(one => canvas_with(one))
+  expect verdicts_for(canvases, confirmed: [2, 1]) == [:agrees, :joins, :joins]
+  expect verdicts_for(canvases, confirmed: [2, 1, 0]) == [:joins, :joins, :agrees]
 }
 
 // The rest is a slow model, written from the ticket. It keeps each point's place on the roll, and
@@ -127,8 +141,8 @@ fn plain_verdict(
   :joins
 }
 
-// Returns the verdicts that both gave.
-fn expect_as_in_model(seed: Int) -> List<Verdict> {
+// Each match has this chance of being confirmed. Returns the verdicts that both gave.
+fn expect_as_in_model(seed: Int, chance: F64 = 0.0) -> List<Verdict> {
   canvases = drawn_collection(seed)
   matches = matching.find(canvases, Demands { min_overlap: 20, min_score: 3.0 })
   var groups = List<List<Strip>>()
@@ -140,8 +154,17 @@ fn expect_as_in_model(seed: Int) -> List<Verdict> {
     }
   }
 
-  laid = of(canvases, matches, 20)
-  expect laid.verdicts == matches.map(found => plain_verdict(edit groups, canvases, found, 20))
+  var rng = random.stream(seed, 1), confirmed = List<Size>(), others = List<Size>()
+  for i in 0..matches.size {
+    if rng.float() < chance { confirmed.push(i) } else { others.push(i) }
+  }
+
+  laid = of(canvases, matches, Set.of(confirmed.reversed()), 20)
+  expect laid.verdicts.size == matches.size
+  for i in confirmed + others {
+    expect laid.verdicts[i] == plain_verdict(edit groups, canvases, matches[i], 20)
+  }
+
   for group in groups {
     earliest = laid.pieces[position(group[0].image, group[0].threads)]
     expected = remapped(group, place => place - group[0].left() + earliest.start)
@@ -161,6 +184,10 @@ fn expect_as_in_model(seed: Int) -> List<Verdict> {
 }
 
 test "a collection is laid out as in the model" (seed: Int) { _ = expect_as_in_model(seed) }
+
+test "a collection with confirmed matches is laid out as in the model" (seed: Int) {
+  _ = expect_as_in_model(seed, chance: 0.3)
+}
 
 test "drawn collections have plenty of each verdict" {
   verdicts = List.filled_by(10, seed => expect_as_in_model(seed)).flat_map(each_one => each_one)

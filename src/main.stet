@@ -304,7 +304,7 @@ fn sort_into_rolls(files: [cli.File], options: CompareOptions) {
 
   (canvases, demands) = (read_canvases(files, options), options.demands())
   matches = matching.find(canvases, demands)
-  laid = layout.of(canvases, matches, demands.min_overlap)
+  laid = layout.of(canvases, matches, Set(), demands.min_overlap)
   rolls = roll.all_in(laid, matches)
   if options.out is some(folder) {
     path = folder.path()

@@ -5,7 +5,7 @@ import ./helpers { canvas_with }
 fn rolls_from(cuts: [(Int, Size, Size)]) -> List<Roll> {
   canvases = cuts.map(((seed, start, end)) => canvas_with(helpers.roll(seed, start, end)))
   matches = matching.find(canvases, Demands { min_overlap: 40, min_score: 7.0 })
-  all_in(layout.of(canvases, matches, 40), matches)
+  all_in(layout.of(canvases, matches, Set(), 40), matches)
 }
 
 fn images(rolls: [Roll]) -> List<List<Size>> {
