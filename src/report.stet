@@ -86,8 +86,8 @@ fn roll_section(rank: Int, shown: Roll, canvases: [Canvas], matches: [Match]) ->
 
   extent = "{shown.pieces.size} images across {centimeters(shown.width())}"
   support = if shown.match_count == 1 { "1 match" } else { "{shown.match_count} matches" }
-  weakest =
-    "match {shown.last_join + 1}, scoring {matches[shown.last_join].alignment.score.to_fixed(1)}"
+  last = shown.joins.last() else panic("a roll has a join")
+  weakest = "match {last + 1}, scoring {matches[last].alignment.score.to_fixed(1)}"
   "Roll {rank}: {extent}, from {support}. Its weakest join is {weakest}.\n"
     + unicode.format_table(rows, [])
 }

@@ -8,10 +8,10 @@ pub data Roll {
   group: Size,
   pieces: List<Piece>,  // From left to right, with ties in command-line order.
   match_count: Size,    // Of those that joined or agreed.
-  last_join: Size,      // A position in the list of matches.
+  joins: List<Size>,    // Positions in the list of matches, in rising order.
 }
 
-// Rolls with more images come first, and then those whose first join was earlier.
+// Rolls with more images come first, and then those whose lowest-numbered join is lower.
 pub fn all_in(laid: Layout, matches: [Match]) -> List<Roll> {
   claim are_the_rolls(result, laid, matches)
 
@@ -27,14 +27,14 @@ pub fn all_in(laid: Layout, matches: [Match]) -> List<Roll> {
     group = laid.group_of(found)
     edit roll = rolls.get_or_insert_by(group, () => {
       pieces = laid.pieces.filter(one => one.group == group).sorted_by(one => one.start)
-      Roll { group, pieces, match_count: 0, last_join: i }
+      Roll { group, pieces, match_count: 0, joins: [] }
     })
 
     roll.match_count += 1
-    if verdict is :joins { roll.last_join = i }
+    if verdict is :joins { roll.joins.push(i) }
   }
 
-  rolls.values().sorted_by(roll => -roll.pieces.size)
+  rolls.values().sorted_by(roll => (-roll.pieces.size, roll.joins[0]))
 }
 
 // Returns how far a place is from the roll's left end, in points.
