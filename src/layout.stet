@@ -84,6 +84,15 @@ fn lay_in_turn(canvases: [Canvas], matches: [Match], min_overlap: Size) -> Layou
 // Returns the group of the match's first piece.
 pub fn Layout.group_of(self, found: Match) -> Size { ends_of(found, @pieces).0.group }
 
+// Returns the lowest of these positions whose match neither joins nor agrees.
+pub fn Layout.first_set_aside(self, among: Set<Size>) -> Size? {
+  for i, verdict in @verdicts {
+    if among.has(i) and verdict is not :joins | :agrees { return i }
+  }
+
+  none
+}
+
 fn each_alone(canvases: [Canvas]) -> List<Piece> {
   claim are_the_pieces(result, canvases) and every i, one in result { one.group == i }
 

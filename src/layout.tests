@@ -40,6 +40,14 @@ test "confirmed matches are laid in order of number, however they're given" {
   expect verdicts_for(canvases, confirmed: [2, 1, 0]) == [:joins, :joins, :agrees]
 }
 
+test "any one match can be confirmed" (seed: Int, pick: Size) {
+  canvases = drawn_collection(seed)
+  matches = matching.find(canvases, Demands { min_overlap: 20, min_score: 3.0 })
+  if matches.is_empty() { return }
+  i: Size = pick % matches.size
+  expect of(canvases, matches, Set.of([i]), 20).verdicts[i] is :joins
+}
+
 // The rest is a slow model, written from the ticket. It keeps each point's place on the roll, and
 // always moves the second piece's group.
 data Strip { image: Size, threads: Direction, places: List<Int> }
@@ -165,6 +173,8 @@ fn expect_as_in_model(seed: Int, chance: F64 = 0.0) -> List<Verdict> {
     expect laid.verdicts[i] == plain_verdict(edit groups, canvases, matches[i], 20)
   }
 
+  expect laid.first_set_aside(Set.of(confirmed.reversed()))
+    == confirmed.filter(i => laid.verdicts[i] is :disagrees | :conflicts(_)).min()
   for group in groups {
     earliest = laid.pieces[position(group[0].image, group[0].threads)]
     expected = remapped(group, place => place - group[0].left() + earliest.start)

@@ -20,9 +20,10 @@ import ./weave { Survey, Tile, Weave }
 
 // Maps the threads in X-rays of paintings, and suggests which canvases came from one roll.
 type Command =
-  | map(image: cli.File, MapOptions)  // measure the threads in one image
+  | map(image: cli.File, MapOptions)         // measure the threads in one image
   | compare(images: Images, CompareOptions)  // look for canvases with the same bands
-  | rolls(images: Collection, CompareOptions)  // sort canvases into rolls, by their matches
+  // sort canvases into rolls, by their matches
+  | rolls(images: Collection, CompareOptions, RollOptions)
   | samples(SampleOptions)  // save four simulated X-rays, at 300 dpi, to try the program on
 
 data MapOptions {
@@ -43,6 +44,13 @@ data CompareOptions {
 type Centimeters = u32 where it > 0
 type Score = F64 where it >= 0.0, "can't be negative"
 
+data RollOptions {
+  // lay this match first and never set it aside, by its number in compare
+  confirm: List<MatchNumber>,
+}
+
+type MatchNumber = Int where it >= 1
+
 data SampleOptions {
   out: cli.File,  // the folder to save them in
 }
@@ -50,6 +58,7 @@ data SampleOptions {
 Command is cli.Cli
 MapOptions is cli.Cli { out as "--out FOLDER" }
 CompareOptions is cli.Cli { min_overlap as "--min-overlap CM", out as "--out FOLDER" }
+RollOptions is cli.Cli
 SampleOptions is cli.Cli { out as "--out FOLDER" }
 
 // Apart from saving its output, the only change that the program makes is to remove old pictures.
@@ -289,7 +298,17 @@ fn compare(files: [cli.File], options: CompareOptions) {
   print(report.comparison(canvases, matches, demands))
 }
 
-fn sort_into_rolls(files: [cli.File], options: CompareOptions) {
+// Returns the positions of the matches with these numbers.
+fn confirmed_matches(numbers: [MatchNumber], match_count: Size) -> Set<Size> {
+  if numbers.first_where(number => number > match_count) is some(number) {
+    total = match_count.with_noun("match", "matches")
+    fail Failure.bad_input("--confirm {number} isn't a match's number: compare finds {total}")
+  }
+
+  Set.of(numbers.map(number => Size(number - 1)))
+}
+
+fn sort_into_rolls(files: [cli.File], options: CompareOptions, confirm: [MatchNumber]) {
   claim before report.collection(demands: limits) {
     limits.min_overlap == 4 * options.min_overlap and identical(limits.min_score, options.min_score)
   }
@@ -304,7 +323,14 @@ fn sort_into_rolls(files: [cli.File], options: CompareOptions) {
 
   (canvases, demands) = (read_canvases(files, options), options.demands())
   matches = matching.find(canvases, demands)
-  laid = layout.of(canvases, matches, Set(), demands.min_overlap)
+  confirmed = confirmed_matches(confirm, matches.size)
+  laid = layout.of(canvases, matches, confirmed, demands.min_overlap)
+
+  // Only other confirmed matches can be in a confirmed one's way, and none of them may give way.
+  if laid.first_set_aside(confirmed) is some(i) {
+    fail Failure.bad_input("--confirm {i + 1} {report.misfit(laid.verdicts[i], canvases)}")
+  }
+
   rolls = roll.all_in(laid, matches)
   if options.out is some(folder) {
     path = folder.path()
@@ -331,7 +357,7 @@ fn run(command: Command) {
   match command {
     :map(file, options) => map(file, options)
     :compare(files, options) => compare(files, options)
-    :rolls(files, options) => sort_into_rolls(files, options)
+    :rolls(files, options, own) => sort_into_rolls(files, options, own.confirm)
     :samples(options) => save_samples(options.out.path()) catch e {
       fail Failure.write_failed("{e}")
     }

@@ -793,3 +793,74 @@ test "a wide roll's charts share one scale" with scenarios {
     }
   })
 }
+
+// Tries it with a folder that holds old pictures, and with one that doesn't exist.
+fn expect_rolls_refused(arguments: Str, message: Str) {
+  for name in ["roll-1.png", "roll-9.png"] { write_file("pics/{name}", "old") }
+  for folder in ["pics", "new"] {
+    expect run_command("rolls {arguments} --dpi 200 --min-overlap 5 --out {folder}")
+      == refusal(message)
+  }
+
+  expect io.list_names("pics") == ["roll-1.png", "roll-9.png"] and not io.exists("new")
+  expect read_file("pics/roll-1.png") == "old"
+}
+
+test "only a match's number can be confirmed" with scenarios {
+  with_tool(() => {
+    write_collection()
+    for (arguments, message) in [
+      ("b.pgm c.pgm --confirm 3", "--confirm 3 isn't a match's number: compare finds 2 matches"),
+      (
+        "b.pgm --confirm 1 --confirm 2",
+        "--confirm 2 isn't a match's number: compare finds 1 match",
+      ),
+      ("d.pgm --confirm 1", "--confirm 1 isn't a match's number: compare finds 0 matches"),
+      ("b.pgm --confirm 0", "--confirm must be at least 1 (see --help)"),
+      ("b.pgm --confirm -1", "--confirm must be at least 1 (see --help)"),
+      ("b.pgm --confirm 1.5", "--confirm has to be an integer (see --help)"),
+    ] {
+      expect_rolls_refused("a.pgm {arguments}", message)
+    }
+  })
+}
+
+test "confirmed matches that can't all be laid are refused" with scenarios {
+  with_tool(() => {
+    write_collection()
+    for (arguments, number, reason) in [
+      ("a.pgm b.pgm odd.pgm --confirm 2 --confirm 1", 2, "a.pgm would clash with odd.pgm"),
+      ("d.pgm e.pgm --confirm 1 --confirm 2", 2, "it disagrees with their layout"),
+      (
+        "a.pgm b.pgm c.pgm square.pgm --confirm 4 --confirm 3 --confirm 2 --confirm 1",
+        4,
+        "it would lay square.pgm on one roll twice",
+      ),
+    ] {
+      expect_rolls_refused(
+        arguments,
+        "--confirm {number} doesn't fit the confirmed matches with lower numbers: {reason}",
+      )
+    }
+  })
+}
+
+test "only rolls has --confirm" with scenarios {
+  with_tool(() => {
+    expect run_command("rolls --help").stdout.contains("--confirm N")
+    expect not run_command("compare --help").stdout.contains("--confirm")
+    expect run_command("compare a b --dpi 200 --confirm 1")
+      == refusal("unknown option --confirm (see --help)")
+  })
+}
+
+test "the pictures follow the confirmed matches" with scenarios {
+  with_tool(() => {
+    write_collection()
+    options = "--dpi 200 --min-overlap 5 --out"
+    expect run_command("rolls a.pgm b.pgm odd.pgm --confirm 2 {options} all").exit_code == 0
+    expect run_command("rolls b.pgm odd.pgm {options} pair").exit_code == 0
+    expect io.list_names("all") == ["roll-1.png"]
+    expect read_file_bytes("all/roll-1.png") == read_file_bytes("pair/roll-1.png")
+  })
+}

@@ -5,7 +5,7 @@ import ./alignment { Demands }
 import ./canvas { Canvas }
 import ./chart
 import ./grid { cells_per_cm }
-import ./layout { Layout }
+import ./layout { Conflict, Layout, Verdict }
 import ./matching { Match }
 import ./profile
 import ./roll { Roll }
@@ -98,8 +98,7 @@ fn set_aside_lines(canvases: [Canvas], matches: [Match], laid: Layout, rolls: [R
     reason = match laid.verdicts[i] {
       :joins | :agrees => continue
       :disagrees => "it disagrees with roll {rank_of(laid.group_of(found), rolls)}"
-      :conflicts(:twice(image)) => "it would lay {name(canvases[image])} on one roll twice"
-      :conflicts(:clash(a, b)) => "{name(canvases[a])} would clash with {name(canvases[b])}"
+      :conflicts(conflict) => conflict_reason(conflict, canvases)
     }
 
     pair = "{name(canvases[found.first])} and {name(canvases[found.second])}"
@@ -108,6 +107,24 @@ fn set_aside_lines(canvases: [Canvas], matches: [Match], laid: Layout, rolls: [R
   }
 
   lines
+}
+
+// Says what's wrong with a confirmed match that neither joins nor agrees.
+pub fn misfit(verdict: Verdict, canvases: [Canvas]) -> Text {
+  reason = match verdict {
+    :joins | :agrees => panic("the match fits")
+    :disagrees => "it disagrees with their layout"
+    :conflicts(conflict) => conflict_reason(conflict, canvases)
+  }
+
+  "doesn't fit the confirmed matches with lower numbers: {reason}"
+}
+
+fn conflict_reason(conflict: Conflict, canvases: [Canvas]) -> Text {
+  match conflict {
+    :twice(image) => "it would lay {name(canvases[image])} on one roll twice"
+    :clash(a, b) => "{name(canvases[a])} would clash with {name(canvases[b])}"
+  }
 }
 
 fn rank_of(group: Size, rolls: [Roll]) -> Int {
