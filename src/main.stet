@@ -342,7 +342,7 @@ fn sort_into_rolls(files: [cli.File], options: CompareOptions, confirm: [MatchNu
     remove_old_pictures(path, :rolls, rolls.size, files)
   }
 
-  print(report.collection(canvases, matches, demands, laid, rolls))
+  print(report.collection(canvases, matches, confirmed, demands, laid, rolls))
 }
 
 // It won't replace a file, since one with the same name may be a real X-ray.

@@ -864,3 +864,208 @@ test "the pictures follow the confirmed matches" with scenarios {
     expect read_file_bytes("all/roll-1.png") == read_file_bytes("pair/roll-1.png")
   })
 }
+
+test "a better match that would clash gives way to a confirmed one" with scenarios {
+  with_tool(() => {
+    write_collection()
+    command = "rolls a.pgm b.pgm odd.pgm --dpi 200 --min-overlap 5 --confirm 2"
+    expect run_command(command) == CommandResult {
+      stdout: """
+        image    threads     per cm  spacing   tilt  clear
+        a.pgm    vertical      12.0   836 µm  0.00°   100%
+                 horizontal       -        -      -     0%
+        b.pgm    vertical      12.0   833 µm  0.00°   100%
+                 horizontal       -        -      -     0%
+        odd.pgm  vertical      12.0   830 µm  0.00°   100%
+                 horizontal       -        -      -     0%
+
+        Roll 1: 2 images across 13.5 cm, from 1 match. All its joins are confirmed.
+        b.pgm    vertical            0 to 9 cm     ▅▅▄▄▄▃▃▃▃▃▄▄▄▄▃▁▁▁▁▂▂▃▄▇██▅▃▃▃▄▅▆▆▇▇
+        odd.pgm  vertical, reversed  3 to 13.5 cm              ▄▃▃▂▁▂▂▂▂▂▄▇█▇▄▃▃▄▄▅▆▆▆▇▇▅▃▃▂▂▄▆▇▇▇▆▄▂▁▂▃▃
+
+        Taller bars are looser threads, and dots have no clear weave.
+
+        Match 1 (a.pgm and b.pgm, score 8.2) is set aside: a.pgm would clash with odd.pgm.
+
+        No roll for a.pgm: its matches were set aside.
+
+        """,
+    }
+  })
+}
+
+test "a heading names the weakest join that isn't confirmed" with scenarios {
+  with_tool(() => {
+    write_collection()
+    command = "rolls a.pgm b.pgm c.pgm --dpi 200 --min-overlap 5 --confirm 2"
+    expect run_command(command) == CommandResult {
+      stdout: """
+        image  threads     per cm  spacing   tilt  clear
+        a.pgm  vertical      12.0   836 µm  0.00°   100%
+               horizontal       -        -      -     0%
+        b.pgm  vertical      12.0   833 µm  0.00°   100%
+               horizontal       -        -      -     0%
+        c.pgm  vertical         -        -      -     0%
+               horizontal    12.0   833 µm  0.00°   100%
+
+        Roll 1: 3 images across 15 cm, from 2 matches. Its weakest unconfirmed join is match 1, scoring 10.2.
+        a.pgm  vertical            0 to 11 cm  ▃▄▄▅▅▆▆▄▁▁▁▁▁▄▅▅▅▅▆▇▇▇▆▆▅▄▃▃▃▅██▇▄▃▂▂▁▁▁▁▃▄▄
+        b.pgm  vertical, reversed  5 to 14 cm                      ▇▇▆▆▅▄▃▃▃▅██▇▄▃▂▂▁▁▁▁▃▄▄▄▄▃▃▃▃▃▄▄▄▅▅
+        c.pgm  horizontal          8 to 15 cm                                  █▅▃▃▂▂▁▁▂▃▄▄▄▄▄▃▃▃▄▄▄▅▅▅▆▆▇▇
+
+        Taller bars are looser threads, and dots have no clear weave.
+
+        """,
+    }
+  })
+}
+
+test "a confirmed match decides which of an image's pieces is on the roll" with scenarios {
+  with_tool(() => {
+    write_collection()
+    command = "rolls a.pgm b.pgm c.pgm square.pgm --dpi 200 --min-overlap 5 --confirm 4"
+    expect run_command(command) == CommandResult {
+      stdout: """
+        image       threads     per cm  spacing   tilt  clear
+        a.pgm       vertical      12.0   836 µm  0.00°   100%
+                    horizontal       -        -      -     0%
+        b.pgm       vertical      12.0   833 µm  0.00°   100%
+                    horizontal       -        -      -     0%
+        c.pgm       vertical         -        -      -     0%
+                    horizontal    12.0   833 µm  0.00°   100%
+        square.pgm  vertical      11.8   851 µm  0.00°   100%
+                    horizontal    12.0   836 µm  0.00°   100%
+
+        Roll 1: 4 images across 15 cm, from 3 matches. Its weakest unconfirmed join is match 2, scoring 8.2.
+        a.pgm       vertical            0 to 11 cm  ▃▄▄▅▅▆▆▄▁▁▁▁▁▄▅▅▅▅▆▇▇▇▆▆▅▄▃▃▃▅██▇▄▃▂▂▁▁▁▁▃▄▄
+        square.pgm  vertical            1 to 6 cm       ▅▆▅▃▁▁▁▁▁▃▅▅▅▅▆▇▇▇▆▅
+        b.pgm       vertical, reversed  5 to 14 cm                      ▇▇▆▆▅▄▃▃▃▅██▇▄▃▂▂▁▁▁▁▃▄▄▄▄▃▃▃▃▃▄▄▄▅▅
+        c.pgm       horizontal          8 to 15 cm                                  █▅▃▃▂▂▁▁▂▃▄▄▄▄▄▃▃▃▄▄▄▅▅▅▆▆▇▇
+
+        Taller bars are looser threads, and dots have no clear weave.
+
+        Match 3 (c.pgm and square.pgm, score 8.0) is set aside: it would lay square.pgm on one roll twice.
+
+        """,
+    }
+  })
+}
+
+test "a roll with no confirmed join keeps its heading, and its place" with scenarios {
+  with_tool(() => {
+    write_collection()
+    command = "rolls a.pgm c.pgm square.pgm --dpi 200 --min-overlap 5 --confirm 2"
+    expect run_command(command) == CommandResult {
+      stdout: """
+        image       threads     per cm  spacing   tilt  clear
+        a.pgm       vertical      12.0   836 µm  0.00°   100%
+                    horizontal       -        -      -     0%
+        c.pgm       vertical         -        -      -     0%
+                    horizontal    12.0   833 µm  0.00°   100%
+        square.pgm  vertical      11.8   851 µm  0.00°   100%
+                    horizontal    12.0   836 µm  0.00°   100%
+
+        Roll 1: 2 images across 7 cm, from 1 match. Its weakest join is match 1, scoring 8.0.
+        c.pgm       horizontal  0 to 7 cm  █▅▃▃▂▂▁▁▂▃▄▄▄▄▄▃▃▃▄▄▄▅▅▅▆▆▇▇
+        square.pgm  horizontal  2 to 7 cm          ▁▃▄▄▄▄▄▃▃▃▃▄▄▄▅▅▅▆▆▆
+
+        Roll 2: 2 images across 11 cm, from 1 match. All its joins are confirmed.
+        a.pgm       vertical  0 to 11 cm  ▃▄▄▅▅▆▆▄▁▁▁▁▁▄▅▅▅▅▆▇▇▇▆▆▅▄▃▃▃▅██▇▄▃▂▂▁▁▁▁▃▄▄
+        square.pgm  vertical  1 to 6 cm       ▅▆▅▃▁▁▁▁▁▃▅▅▅▅▆▇▇▇▆▅
+
+        Taller bars are looser threads, and dots have no clear weave.
+
+        square.pgm is on rolls 1 and 2, which may be one roll.
+
+        """,
+    }
+  })
+}
+
+test "a better match can disagree with a confirmed one" with scenarios {
+  with_tool(() => {
+    write_collection()
+    command = "rolls d.pgm e.pgm c.pgm b.pgm a.pgm --dpi 200 --min-overlap 5 --confirm 4"
+    expect run_command(command) == CommandResult {
+      stdout: """
+        image  threads     per cm  spacing   tilt  clear
+        d.pgm  vertical      16.7   599 µm  0.00°   100%
+               horizontal       -        -      -     0%
+        e.pgm  vertical      16.7   600 µm  0.00°   100%
+               horizontal       -        -      -     0%
+        c.pgm  vertical         -        -      -     0%
+               horizontal    12.0   833 µm  0.00°   100%
+        b.pgm  vertical      12.0   833 µm  0.00°   100%
+               horizontal       -        -      -     0%
+        a.pgm  vertical      12.0   836 µm  0.00°   100%
+               horizontal       -        -      -     0%
+
+        Roll 1: 3 images across 15 cm, from 2 matches. Its weakest join is match 3, scoring 8.2.
+        a.pgm  vertical            0 to 11 cm  ▃▄▄▅▅▆▆▄▁▁▁▁▁▄▅▅▅▅▆▇▇▇▆▆▅▄▃▃▃▅██▇▄▃▂▂▁▁▁▁▃▄▄
+        b.pgm  vertical, reversed  5 to 14 cm                      ▇▇▆▆▅▄▃▃▃▅██▇▄▃▂▂▁▁▁▁▃▄▄▄▄▃▃▃▃▃▄▄▄▅▅
+        c.pgm  horizontal          8 to 15 cm                                  █▅▃▃▂▂▁▁▂▃▄▄▄▄▄▃▃▃▄▄▄▅▅▅▆▆▇▇
+
+        Roll 2: 2 images across 6 cm, from 1 match. All its joins are confirmed.
+        d.pgm  vertical            0 to 6 cm    ▂▁▂▄▅▅▅▅▅▆▅▃▂▅▆▆▅▅▅▅▄▂▁▂
+        e.pgm  vertical, reversed  0 to 5.5 cm  ▂▁▂▄▅▅▅▅▆▆▅▂▂▅▆▅▄▄▅▅▄▂
+
+        Taller bars are looser threads, and dots have no clear weave.
+
+        Match 1 (d.pgm and e.pgm, score 11.5) is set aside: it disagrees with roll 2.
+
+        """,
+    }
+  })
+}
+
+test "a confirmed match joins, where it would only have agreed" with scenarios {
+  with_tool(() => {
+    write_collection()
+    command = "rolls a.pgm b.pgm hidden.pgm --dpi 200 --min-overlap 5 --confirm 3"
+    expect run_command(command) == CommandResult {
+      stdout: """
+        image       threads     per cm  spacing   tilt  clear
+        a.pgm       vertical      12.0   836 µm  0.00°   100%
+                    horizontal       -        -      -     0%
+        b.pgm       vertical      12.0   833 µm  0.00°   100%
+                    horizontal       -        -      -     0%
+        hidden.pgm  vertical      12.0   831 µm  0.00°    64%
+                    horizontal       -        -      -     0%
+
+        Roll 1: 3 images across 14 cm, from 3 matches. Its weakest unconfirmed join is match 1, scoring 8.2.
+        a.pgm       vertical            0 to 11 cm    ▃▄▄▅▅▆▆▄▁▁▁▁▁▄▅▅▅▅▆▇▇▇▆▆▅▄▃▃▃▅██▇▄▃▂▂▁▁▁▁▃▄▄
+        hidden.pgm  vertical            0.5 to 11 cm    ················▇▇▇▆▆▅▅▄▃▃▂▄▇█▆▃▂▂▂▂▁▁▂▃▃▃
+        b.pgm       vertical, reversed  5 to 14 cm                        ▇▇▆▆▅▄▃▃▃▅██▇▄▃▂▂▁▁▁▁▃▄▄▄▄▃▃▃▃▃▄▄▄▅▅
+
+        Taller bars are looser threads, and dots have no clear weave.
+
+        """,
+    }
+  })
+}
+
+test "matches can be confirmed in any order, and more than once" with scenarios {
+  with_tool(() => {
+    write_collection()
+    command = "rolls a.pgm b.pgm hidden.pgm --dpi 200 --min-overlap 5 --confirm 3 --confirm 1 --confirm 2 --confirm 3"
+    expect run_command(command) == CommandResult {
+      stdout: """
+        image       threads     per cm  spacing   tilt  clear
+        a.pgm       vertical      12.0   836 µm  0.00°   100%
+                    horizontal       -        -      -     0%
+        b.pgm       vertical      12.0   833 µm  0.00°   100%
+                    horizontal       -        -      -     0%
+        hidden.pgm  vertical      12.0   831 µm  0.00°    64%
+                    horizontal       -        -      -     0%
+
+        Roll 1: 3 images across 14 cm, from 3 matches. All its joins are confirmed.
+        a.pgm       vertical            0 to 11 cm    ▃▄▄▅▅▆▆▄▁▁▁▁▁▄▅▅▅▅▆▇▇▇▆▆▅▄▃▃▃▅██▇▄▃▂▂▁▁▁▁▃▄▄
+        hidden.pgm  vertical            0.5 to 11 cm    ················▇▇▇▆▆▅▅▄▃▃▂▄▇█▆▃▂▂▂▂▁▁▂▃▃▃
+        b.pgm       vertical, reversed  5 to 14 cm                        ▇▇▆▆▅▄▃▃▃▅██▇▄▃▂▂▁▁▁▁▃▄▄▄▄▃▃▃▃▃▄▄▄▅▅
+
+        Taller bars are looser threads, and dots have no clear weave.
+
+        """,
+    }
+  })
+}

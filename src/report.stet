@@ -53,6 +53,7 @@ pub fn comparison(canvases: [Canvas], matches: [Match], demands: Demands) -> Tex
 pub fn collection(
   canvases: [Canvas],
   matches: [Match],
+  confirmed: Set<Size>,
   demands: Demands,
   laid: Layout,
   rolls: [Roll],
@@ -63,7 +64,10 @@ pub fn collection(
   proved require roll.are_the_rolls(rolls, laid, matches)
 
   var sections: List<Text> = [count_table(canvases)]
-  for i, one in rolls { sections.push(roll_section(i + 1, one, canvases, matches)) }
+  for i, one in rolls {
+    sections.push(roll_section(i + 1, one, canvases, matches, confirmed))
+  }
+
   if not rolls.is_empty() { sections.push("{chart.legend}\n") }
   sections.push(set_aside_lines(canvases, matches, laid, rolls))
   sections.push(image_lines(canvases, matches, demands, rolls))
@@ -71,7 +75,13 @@ pub fn collection(
   sections.join("\n") + cautions(canvases)
 }
 
-fn roll_section(rank: Int, shown: Roll, canvases: [Canvas], matches: [Match]) -> Text {
+fn roll_section(
+  rank: Int,
+  shown: Roll,
+  canvases: [Canvas],
+  matches: [Match],
+  confirmed: Set<Size>,
+) -> Text {
   scale = chart.points_per_bar(shown.width())
   var rows = List<List<Text>>()
   for one in shown.pieces {
@@ -86,10 +96,16 @@ fn roll_section(rank: Int, shown: Roll, canvases: [Canvas], matches: [Match]) ->
 
   extent = "{shown.pieces.size} images across {centimeters(shown.width())}"
   support = if shown.match_count == 1 { "1 match" } else { "{shown.match_count} matches" }
-  last = shown.joins.last() else panic("a roll has a join")
-  weakest = "match {last + 1}, scoring {matches[last].alignment.score.to_fixed(1)}"
-  "Roll {rank}: {extent}, from {support}. Its weakest join is {weakest}.\n"
+  "Roll {rank}: {extent}, from {support}. {weakest_join(shown, matches, confirmed)}\n"
     + unicode.format_table(rows, [])
+}
+
+fn weakest_join(shown: Roll, matches: [Match], confirmed: Set<Size>) -> Text {
+  last =
+    shown.joins.last_where(i => not confirmed.has(i)) else return "All its joins are confirmed."
+
+  kind = if shown.joins.any(i => confirmed.has(i)) { "unconfirmed join" } else { "join" }
+  "Its weakest {kind} is match {last + 1}, scoring {matches[last].alignment.score.to_fixed(1)}."
 }
 
 fn set_aside_lines(canvases: [Canvas], matches: [Match], laid: Layout, rolls: [Roll]) -> Text {
