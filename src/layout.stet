@@ -35,11 +35,19 @@ pub fn of(canvases: [Canvas], matches: [Match], confirmed: Set<Size>, min_overla
   order = laying_order(matches.size, confirmed)
   laid = lay_in_turn(canvases, order.map(i => matches[i]), min_overlap)
   var verdicts = laid.verdicts
-  for turn, i in order { verdicts[i] = laid.verdicts[turn] }
+  for turn, i in order {
+    invariant verdicts.size == matches.size
+      and every done in 0..turn { verdicts[order[done]] == laid.verdicts[done] }
+
+    verdicts[i] = laid.verdicts[turn]
+  }
+
   Layout { pieces: laid.pieces, verdicts }
 }
 
 fn laying_order(count: Size, confirmed: Set<Size>) -> List<Size> {
+  claim has_each_position_once(result, count)
+
   List.filled_by(count, i => Size(i)).sorted_by(i => (not confirmed.has(i), i))
 }
 

@@ -15,6 +15,7 @@ import ./pgm
 import ./reading
 import ./report
 import ./roll
+import ./roll_rules { keeps_matches }
 import ./scan { Cells }
 import ./weave { Survey, Tile, Weave }
 
@@ -311,6 +312,12 @@ fn confirmed_matches(numbers: [MatchNumber], match_count: Size) -> Set<Size> {
 fn sort_into_rolls(files: [cli.File], options: CompareOptions, confirm: [MatchNumber]) {
   claim before report.collection(demands: limits) {
     limits.min_overlap == 4 * options.min_overlap and identical(limits.min_score, options.min_score)
+  }
+
+  // Nothing is reported or saved unless each confirmed match exists, and isn't set aside.
+  claim before report.collection(laid: shown) { keeps_matches(shown, confirm) }
+  claim before save_each(_, _, _) {
+    last layout.of returned shown and keeps_matches(shown, confirm)
   }
 
   // Old pictures are only removed once this run's are saved, and only beyond its rolls.

@@ -81,6 +81,11 @@ pub spec fn is_true_verdict(verdict: Verdict, found: Match, pieces: [Piece]) -> 
   }
 }
 
+// The matches with these numbers, which count from 1, all exist, and none is set aside.
+pub spec fn keeps_matches(laid: Layout, numbers: [Int]) -> Bool {
+  every number in numbers { laid.verdicts.get(number - 1) is some(:joins | :agrees) }
+}
+
 // However the pieces are split into two sides, if that parts a group then it parts a joining match.
 pub spec fn are_connected(pieces: [Piece], verdicts: [Verdict], matches: [Match]) -> Bool {
   every side: List<Bool> {

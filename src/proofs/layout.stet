@@ -69,3 +69,10 @@ spec fn has_no_clash_before(
     }
   }
 }
+
+spec fn has_each_position_once(order: [Size], count: Int) -> Bool {
+  order.size == count
+    and order.all_distinct(i => i)
+    and (every i in order { i < count })
+    and every i in 0..count { order.has(i) }
+}
