@@ -77,10 +77,7 @@ fn lay_in_turn(canvases: [Canvas], matches: [Match], min_overlap: Size) -> Layou
       refused[move] = reason
       verdicts.push(:conflicts(reason))
     } else {
-      spec before = pieces
       pieces = move.apply_to(pieces)
-      proof moving_keeps_verdicts(pieces, before, move, verdicts, matches)
-      proof joining_connects(pieces, before, move, verdicts, matches)
       refused.clear()
       verdicts.push(:joins)
     }

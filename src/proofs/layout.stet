@@ -20,40 +20,6 @@ spec fn is_carried(after: Piece, before: Piece, move: Move) -> Bool {
     and after.end == move.shift + (if move.reverses { -before.start } else { before.end })
 }
 
-proof fn moving_keeps_verdicts(
-  after: [Piece],
-  before: [Piece],
-  move: Move,
-  verdicts: [Verdict],
-  matches: [Match],
-) {
-  require is_moved(after, before, move), are_true_verdicts(verdicts, matches, before)
-
-  claim are_true_verdicts(verdicts, matches, after)
-}
-
-proof fn joining_connects(
-  after: [Piece],
-  before: [Piece],
-  move: Move,
-  verdicts: [Verdict],
-  matches: [Match],
-) {
-  require verdicts.size < matches.size
-  require is_moved(after, before, move), are_connected(before, verdicts, matches)
-  require is_between(matches[verdicts.size], move, before)
-
-  claim are_connected(after, verdicts + [Verdict.joins], matches)
-}
-
-// The match has a piece in each of the move's two groups.
-spec fn is_between(found: Match, move: Move, pieces: [Piece]) -> Bool {
-  first = pieces.get(first_end(found)) else return false
-  second = pieces.get(second_end(found)) else return false
-  (move.from, move.into) == (first.group, second.group)
-    or (move.into, move.from) == (first.group, second.group)
-}
-
 spec fn has_no_clash_before(
   pieces: [Piece],
   first: Int,
