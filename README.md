@@ -43,7 +43,7 @@ If a direction has some clear cells, but under a quarter of its map, each comman
 The exit code is 0 with or without a match or a caution, 2 for a bad option or image, and 3 if output couldn't be written or an old picture couldn't be removed. If the reader of its output has gone, it stops quietly with 141.
 
 ## Sorting a collection into rolls
-`rolls` pieces `compare`'s matches together, and has the same options, refusals and exit codes. It prints each roll like this, with the largest first:
+`rolls` pieces `compare`'s matches together, and has the same options, refusals and exit codes, as well as `--confirm`. It prints each roll like this, with the largest first:
 
     Roll 1: 3 images across 15 cm, from 2 matches. Its weakest join is match 2, scoring 8.2.
     a.pgm  vertical            0 to 11 cm  ▃▄▄▅▅▆▆▄▁▁▁▁▁▄▅▅▅▅▆▇▇▇▆▆▅▄▃▃▃▅██▇▄▃▂▂▁▁▁▁▃▄▄
@@ -52,7 +52,7 @@ The exit code is 0 with or without a match or a caution, 2 for a bad option or i
 
 **One false match at their edges can still join two rolls, so the weakest join deserves a look.** `compare` shows it under the same number, given the same images and options.
 
-A piece is one image's profile in one direction, and starts alone. The matches are taken in `compare`'s order:
+A piece is one image's profile in one direction, and starts alone. The matches are taken in `compare`'s order, with any confirmed ones first:
 - A match between two groups joins them at its offset and flip. It's set aside instead if that would put both of an image's pieces together, or if two pieces would clash.
 - Two pieces clash if they share at least twice the minimum overlap of clear weave, both have real bands there, and they don't correlate at 0.5, as laid or at any offset up to 1 cm away.
 - A match inside a group agrees if it has the layout's flip, and its offset is at most 2 cm off. Otherwise it's set aside.
@@ -60,6 +60,18 @@ A piece is one image's profile in one direction, and starts alone. The matches a
 A match that's set aside is never retried. A group of two or more pieces is a roll, and its earliest image on the command line is never reversed. Its heading counts the matches that joined or agreed. Each row gives the ends of a profile, which is about 1 cm shorter than its image. After the rolls come the matches that were set aside, and a line for each image that's on two rolls or none.
 
 With `--out`, each roll is saved as `roll-N.png`, with its maps one above another. Old `roll-N.png` files are then removed by the same rules as `compare`'s pictures. Neither command touches the other's.
+
+### Confirming a match
+Once you've checked a match against the paintings, give its number to `rolls` as `--confirm N`. That's its number in `compare`, for the same images and options. Repeat the option for several matches, in any order.
+
+    ./threadcount rolls a.pgm b.pgm c.pgm --dpi 300 --confirm 2
+
+Confirmed matches are laid first, in order of number, and are never set aside. The others follow by the usual rules, so they're the ones that give way. Every match keeps its number and score. If a confirmed match joined a roll, its heading ends with one of these:
+
+    Its weakest unconfirmed join is match 1, scoring 10.2.
+    All its joins are confirmed.
+
+The run is refused with exit code 2 if N isn't a match's number. It's also refused if a confirmed match doesn't fit those with lower numbers, because it disagrees with them, would lay an image on one roll twice, or would make two pieces clash. The message says which match, and why. A refused run prints no report, and saves and removes nothing.
 
 ## Speed
 These are typical times with `--out`, on four cores with AVX-512, for files that the system has cached. With only AVX2, they're a little over twice as long.
@@ -99,6 +111,7 @@ Images are read a few rows at a time, and each core needs about 6 MB at 600 dpi.
 - Each roll is connected by the matches that joined it, at exactly their offsets and flips, and every group that a match joined is listed.
 - A match that's said to agree or disagree lies inside one group, and does so in the final layout.
 - Every other match is set aside, for an image twice or a clash. That this only happens when it should, and names the earliest image or pair, is only tested.
+- Every run checks that each confirmed match exists and isn't set aside, and there's no report or picture unless that's so. That they're laid first, so that only other confirmed matches can be in their way, is only tested.
 
 **Removing files**
 - Apart from saving output, only `compare` and `rolls` change any file, and only after saving their pictures. Which files they then remove, and that a failed save stops them, is only tested.
@@ -113,7 +126,7 @@ All of this is tested on simulated cloth. The thresholds were chosen on it too, 
 - Blanks, noise, edges and thick paint are marked as unclear. Beside a blank, a profile's last point has some cloth in the 2.5 mm that it counts for.
 - An X-ray of even cloth gives a profile that matches nothing, even if it's noisy, its threads are sharp, or wide bars hide some of it. That rests on the margins of error, and when those are widened is only tested. Bars can still pass for bands if they're under 7 mm wide, or come every 1.5 cm or less.
 - Pieces of one roll are found at the right offset, however they're turned, and unrelated ones aren't, even if each has a seam.
-- Every piece's place and every match's verdict are those of a slow model, on drawn collections with false matches. Rolls and their rows are in order, and their headings count the right matches.
+- Every piece's place and every match's verdict are those of a slow model, on drawn collections with false matches, and with or without confirmed ones. Any one match can be confirmed. Rolls and their rows are in order, and their headings count and name the right matches.
 - Each image gets its own name and `--dpi`, and the reports, cautions, tables and pictures say what was measured.
 
 Outside the reading and measuring of a file, indexes and arithmetic that the compiler can't prove safe are checked at run time.
