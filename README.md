@@ -87,34 +87,38 @@ These are typical times with `--out`, on four cores with AVX-512, for files that
 Images are read a few rows at a time, and each core needs about 6 MB at 600 dpi. A pipe is read whole, so it also needs its own size in memory. A window only runs the filters that could change its answer, so very noisy or tilted cloth takes about half as long again.
 
 ## What's proved
-`stet prove` checks all of this. The rules that the claims use are in src/match_rules.stet, src/roll_rules.stet, src/peak_rules.stet and the end of src/profile.stet.
+`stet prove` checks all of this. The rules that the claims use are mostly in src/match_rules.stet, src/roll_rules.stet, src/peak_rules.stet and the end of src/profile.stet.
+
+Two gaps apply throughout. It isn't proved that a map shows the cloth's true spacing, or that the right cells are called clear, so a misread image can still give a false match or lose a true one. And the proofs stop at the matches and rolls that are worked out. Printing and drawing them is only tested.
 
 **From an image to its maps**
-- No file can crash the reading of its header, or the reading and measuring of its pixels, whether in pieces or whole. That leaves out running out of memory, and one check at run time, that a cell's spacing and tilt are in range. Sharing an ordinary file's tiles among the cores, and joining them, is only tested.
-- A header is only accepted if its pixels fill the rest of the file exactly.
+- No file can crash the reading of its header, or the reading and measuring of its pixels. That leaves out running out of memory, and one check at run time, that a cell's spacing and tilt are in range. Sharing an ordinary file among the cores, and joining their results, is only tested.
+- A header is only accepted if its pixels fill the rest of the file exactly. That a good image is accepted is only tested.
 - The windows lie inside the image, and in the same places when it's seen from the other end.
-- The filters that a window doesn't run can't change whether it's clear, or which peak it has, so long as their strengths are within the limit that's worked out for them. That they are is only tested.
+- Skipping filters for speed can't change whether a window is clear, or which stripes it finds. That assumes that no skipped filter is stronger than the limit that's worked out for it, which is only tested.
 
 **From a map to its profile**
-- Each point is the median of the clear cells in one column of the straightened map, which has four of them in a row. Unclear cells don't move it. Straightening only slides whole rows, and how far is only tested.
-- A column with four clear cells in a row only lacks a point if that would be over 20% from another within 3 cm, or if it's next to two unclear points in a row. The second kind is always dropped, which changes no other point. That the first kind is dropped when it should be is only tested.
-- A map whose clear spacings are all less than 1% apart has a profile like that too.
+- A map is first straightened, so that its columns follow the threads. That only slides whole rows. How far they slide is only tested.
+- Each point of a profile is the median of the clear cells in one column, and needs four of them in a row. Unclear cells don't move it.
+- A point that's next to two unclear ones in a row is dropped as partly hidden, which changes no other point.
+- The only other points that are dropped are misread ones, and each is over 20% from another within 3 cm. That misread points are caught is only tested.
+- If a map's clear spacings are all less than 1% apart, so are its profile's.
 
-**From profiles to the matches that the report is given**
-- A match is judged at exactly the places where both profiles are clear. There it has at least the overlap and the score that were asked for, real bands on both sides, thread counts within 5%, and a correlation of at least 0.7, which is at least 0.5 without any 12 of those points in a row. The formula for the score is only tested.
-- If two canvases meet all of that at any offset, in any direction or flip, then that direction and flip is listed, at an offset with the best score. The best match is first.
-- A canvas whose profiles each vary by less than 1% matches nothing.
-- A canvas is only judged too even, or short of clear weave, if no other canvas could match it. That it gets those reasons when it should is only tested.
+**From profiles to matches**
+- A match is judged at exactly the places where both profiles are clear. There it meets each of the five conditions under "Using it". The formula for the score is only tested.
+- If two canvases meet those conditions at any offset, in any direction or flip, then that direction and flip is listed, at an offset with the best score. The best match is first.
+- A canvas whose profiles each vary by less than 1% matches nothing. That even cloth is measured as even is only tested.
+- A canvas is only judged too even, or short of clear weave, if no other canvas could match it at the minimum overlap. That it gets the right one of those reasons, whenever it should, is only tested.
 
-**From those matches to the rolls that the report is given**
-- No roll holds an image twice, or two pieces that clash.
-- Each roll is connected by the matches that joined it, at exactly their offsets and flips, and every group that a match joined is listed.
-- A match that's said to agree or disagree lies inside one group, and does so in the final layout.
-- Every other match is set aside, for an image twice or a clash. That this only happens when it should, and names the earliest image or pair, is only tested.
-- Every run checks that each confirmed match exists and isn't set aside, and there's no report or picture unless that's so. That they're laid first, so that only other confirmed matches can be in their way, is only tested.
+**From matches to rolls**
+- No roll holds an image twice, or two pieces that clash. A file that's named twice counts as two images.
+- Each roll is connected by the matches that joined it, at exactly their offsets and flips. No roll is left out.
+- A match that's said to agree or disagree with a roll has both its pieces on that roll, and does agree or disagree with where they end up.
+- Every other match is set aside, for an image twice or a clash. That this reason is true, and names the earliest image or pair, is only tested.
+- A confirmed match is never set aside. That's checked on every run, and it's proved that there's no report or picture unless each one exists, and joins a roll or agrees with it. One that agrees can lie up to 2 cm off. That confirmed matches are laid first, and that a run is only refused when it should be, is only tested.
 
 **Removing files**
-- Apart from saving output, only `compare` and `rolls` change any file, and only after saving their pictures. Which files they then remove, and that a failed save stops them, is only tested.
+- Apart from saving output, only `compare` and `rolls` change any file, and only after saving their pictures. Which files they then remove, and that a failed save stops them, is only tested. Saving a map or picture replaces any file of the same name.
 
 ## What's only tested
 All of this is tested on simulated cloth. The thresholds were chosen on it too, and nothing has been tried on a real X-ray.
