@@ -1069,3 +1069,88 @@ test "matches can be confirmed in any order, and more than once" with scenarios 
     }
   })
 }
+
+const tight_row: [u8] = embed "cases/tight.row"
+const even1_row: [u8] = embed "cases/even1.row"
+const even2_row: [u8] = embed "cases/even2.row"
+const left_row: [u8] = embed "cases/left.row"
+const right_row: [u8] = embed "cases/right.row"
+const uneven_row: [u8] = embed "cases/uneven.row"
+const faint_row: [u8] = embed "cases/faint.row"
+
+test "tightly woven cloth isn't counted double" with scenarios {
+  with_tool(() => {
+    write_file("tight.pgm", strip_from(tight_row))
+    expect run_command("map tight.pgm --dpi 200") == CommandResult {
+      stdout: """
+        tight.pgm, 4.0 x 1.8 cm
+
+        threads     per cm  spacing   tilt  clear
+        vertical       7.5  1333 µm  0.00°   100%
+        horizontal       -        -      -     0%
+
+        vertical    ▄▄▄▄▄▄▄▄▄▄▄▄
+        horizontal  ····
+
+        Taller bars are looser threads, and dots have no clear weave.
+
+        """,
+    }
+  })
+}
+
+test "two even, tightly woven canvases don't match" with scenarios {
+  with_tool(() => {
+    write_file("even1.pgm", strip_from(even1_row))
+    write_file("even2.pgm", strip_from(even2_row))
+    expect run_command("compare even1.pgm even2.pgm --dpi 200 --min-overlap 5") == CommandResult {
+      stdout: """
+        image      threads     per cm  spacing   tilt  clear
+        even1.pgm  vertical       8.7  1144 µm  0.00°   100%
+                   horizontal       -        -      -     0%
+        even2.pgm  vertical       8.7  1144 µm  0.00°   100%
+                   horizontal       -        -      -     0%
+
+        No match for even1.pgm: too even to match anything.
+        No match for even2.pgm: too even to match anything.
+
+        """,
+    }
+  })
+}
+
+// The two strips have just one match, which reverses neither.
+fn expect_one_match(first: [u8], second: [u8], cm_to_the_right: Int) {
+  write_file("a", strip_from(first))
+  write_file("b", strip_from(second))
+  expect run_command("rolls a b --dpi 200 --min-overlap 5 --confirm 2")
+    == refusal("--confirm 2 isn't a match's number: compare finds 1 match")
+
+  printed = run_command("compare a b --dpi 200 --min-overlap 5").stdout
+  expect printed.contains("The middle of b lies {cm_to_the_right} cm to the right of the middle")
+  expect not printed.contains("reversed")
+}
+
+test "two pieces of one tightly woven roll match" with scenarios {
+  with_tool(() => expect_one_match(left_row, right_row, cm_to_the_right: 2))
+}
+
+test "uneven threads, and cloth that shows through a bar, keep their counts" with scenarios {
+  with_tool(() => {
+    write_file("uneven.pgm", strip_from(uneven_row))
+    write_file("faint.pgm", strip_from(faint_row))
+    expect run_command("compare uneven.pgm faint.pgm --dpi 200 --min-overlap 5") == CommandResult {
+      stdout: """
+        image       threads     per cm  spacing   tilt  clear
+        uneven.pgm  vertical      15.0   667 µm  0.00°   100%
+                    horizontal       -        -      -     0%
+        faint.pgm   vertical      12.0   833 µm  0.00°   100%
+                    horizontal       -        -      -     0%
+
+        No match for uneven.pgm: too little clear weave.
+        No match for faint.pgm: too even to match anything.
+
+        """,
+    }
+  })
+}
