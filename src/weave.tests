@@ -1,7 +1,7 @@
 import math { tau }
 import random
 import ./cloth { Disc, Painting, Threads }
-import ./helpers { drawn, irregular_threads, measure, plain_cloth, turned }
+import ./helpers { drawn, in_gaps, irregular_threads, measure, plain_cloth, turned }
 import ./image { Image }
 import ./pgm
 import ./plain
@@ -35,6 +35,40 @@ test "the finest resolutions give the same answers" {
   weave = measure(drawn(dpi / 2, dpi / 2, (x, y) => plain_cloth(x, y, dpi, 800, 555, 3.0)), dpi)
   expect_everywhere(weave.vertical, 800, 300)
   expect_everywhere(weave.horizontal, 555, 300)
+}
+
+// The narrower the gaps or the threads, the more of their harmonics are nearly as strong as they
+// are.
+test "flat threads get their own count, whatever their gaps and tilt" (seed: Int, dpi: LowDpi) {
+  var rng = random.new(seed)
+  (gap, step) = ([0.05, 0.1, 0.15, 0.3, 0.9][rng.below(5)], 2.54 / F64(dpi))
+  (warp, weft) = (5.0 * 6.0.pow(rng.float()), 5.0 * 6.0.pow(rng.float()))
+  angle = (F64(rng.between(-1, 1)) * 10.0 * rng.float()).to_radians()
+  image = drawn(dpi, dpi / 2, (x, y) => {
+    across = (F64(x) * angle.cos() + F64(y) * angle.sin()) * step
+    down = (F64(y) * angle.cos() - F64(x) * angle.sin()) * step
+    100.0 * (in_gaps(warp * across, warp * step, gap) + in_gaps(weft * down, weft * step, gap))
+  })
+
+  weave = measure(image, dpi)
+  for (map, count) in [(weave.vertical, warp), (weave.horizontal, weft)] {
+    for cell in map.cells {
+      expect cell is some(found) and (F64(found.spacing) * count).is_near(10_000.0, 300.0)
+    }
+  }
+}
+
+test "threads that are thick and thin by turns aren't counted in pairs" (seed: Int, dpi: LowDpi) {
+  var rng = random.new(seed)
+  (count, unevenness) = (12.0 + 18.0 * rng.float(), 0.5 * rng.float())
+  image = drawn(dpi, dpi / 2, (x, _) => {
+    angle = tau * count * F64(x) * 2.54 / F64(dpi)
+    120.0 + 40.0 * (angle.cos() + unevenness * (angle / 2.0).cos())
+  })
+
+  for cell in measure(image, dpi).vertical.cells {
+    expect cell is some(found) and (F64(found.spacing) * count).is_near(10_000.0, 50.0)
+  }
 }
 
 test "a map lies the same way as its image" {
