@@ -25,8 +25,6 @@ After a table of thread counts, `compare` prints:
 ## Using it
 An image is a binary PGM of 8 or 16 bits, which most image editors can export. Its threads have to be 5 to 30 to the centimeter, and within about 10° of its edges. Any bars that hide the cloth, such as a stretcher's or a cradle's, have to be at least 7 mm wide, and come more than 1.5 cm apart. A piped image has to fit in memory. `--dpi` is an image's pixels per inch of canvas, from 200 to 2400. For images with different resolutions, give `--dpi` once for each, in order.
 
-Threads that are out of range, diagonal cloth and a noiseless gradient can get a wrong count with no caution.
-
 `map` slides a 1 cm window over the image in steps of 2.5 mm, with a bank of 416 stripe filters for each direction of thread. With `--out`, it saves four maps, each as a CSV table and a PNG: `vertical-spacing`, `vertical-tilt`, `horizontal-spacing` and `horizontal-tilt`. The direction is the way that the threads run. Spacing is in micrometers, and tilt in hundredths of a degree clockwise. Red is looser or more clockwise than the image's median, and blue the opposite. A cell with no clear weave is empty in a table, and dark gray in a picture.
 
 `compare` reduces each map to a profile across its threads. A point that's next to two or more unclear ones in a row is partly hidden, so it's unclear too, in charts and comparisons alike. `compare` tries every pair of images in both directions, flipped and not, at every offset. Profiles are only slid, so a long piece that has stretched by 3% can be missed. With `--out`, it saves each match as `match-N.png`, with one map above the other. A match needs all of these:
@@ -41,6 +39,12 @@ Once `compare --out` has saved its pictures, it removes those that an earlier ru
 If a direction has some clear cells, but under a quarter of its map, each command ends with a caution that its count may be wrong.
 
 The exit code is 0 with or without a match or a caution, 2 for a bad option or image, and 3 if output couldn't be written or an old picture couldn't be removed. If the reader of its output has gone, it stops quietly with 141.
+
+## Limits
+An image can't always settle whether stripes are threads, or how many. None of these gets a caution of its own.
+- Threads that are out of range, diagonal cloth and a noiseless gradient can get a wrong count.
+- Tightly woven cloth also shows stripes at multiples of its count. So the threads are taken to be the coarsest regular stripes that go a whole number of times into the strongest, and are at least two thirds as strong. Threads that are thick and thin by turns can be counted in pairs, if that pattern is over half as deep as they are.
+- Sharp threads that are nearly a whole number of pixels apart make a moiré, which can leave them unclear or lose a match. Scan those with more than five pixels to a thread. With very narrow gaps, threads under 5.5 to the centimeter can be unclear too.
 
 ## Sorting a collection into rolls
 `rolls` pieces `compare`'s matches together, and has the same options, refusals and exit codes, as well as `--confirm`. It prints each roll like this, with the largest first:

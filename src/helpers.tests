@@ -91,8 +91,8 @@ pub fn plain_cloth(x: Int, y: Int, dpi: Int, across: Int, down: Int, degrees: F6
   120.0 + 30.0 * u.cos() + 20.0 * v.cos()
 }
 
-// Returns how much of a pixel lies in the gaps between flat threads. It starts once `passed` threads
-// have gone by, and is `step` of them wide. Each gap is a share of the spacing.
+// Returns how much of a pixel lies in the gaps between flat threads. It starts once `passed`
+// threads have gone by, and is `step` of them wide. Each gap is a share of the spacing.
 pub fn in_gaps(passed: F64, step: F64, gap: F64) -> F64 {
   (gaps_up_to(passed + step, gap) - gaps_up_to(passed, gap)) / step
 }

@@ -1,4 +1,5 @@
-// Decides whether a window shows a clear weave, and if so, finds the filter that it excites most.
+// Decides whether a window shows a clear weave. If so, it finds the filter that it excites most,
+// and how many of that filter's stripes each thread makes.
 part proofs/peak
 
 import ./filters {
@@ -6,8 +7,9 @@ import ./filters {
   max_slant, min_count, min_energy_slant, slants,
 }
 import ./peak_rules {
-  count_noise, describes, is_answer, is_clear_peak, is_strongest, is_threadlike, loud_at, loud_in,
-  loud_in_bank, peak_height, rank, ridge, slant_noise, stands_apart, strength,
+  count_noise, describes, has_fundamental, hundredths, is_answer, is_clear_peak, is_fundamental,
+  is_harmonic, is_narrow, is_strongest, is_threadlike, loud_at, loud_in, loud_in_bank, peak_height,
+  rank, ridge, slant_noise, stands_apart, strength,
 }
 
 // One of the filters that could be threads.
@@ -29,12 +31,17 @@ const max_loud = slants * counts / 2
 // Rounding a smooth gradient to whole gray levels makes stripes of about a third of a level.
 const min_strength = gray_level / 2
 
+// How many of a peak's stripes there are to each thread.
+pub type Harmonic = Int where 1 <= it <= max_harmonic
+const max_harmonic = max_threads / min_threads
+
 // A clear peak, and the strengths around it that its reading depends on.
 pub data Peak {
   filter: Filter,
   top: u32,
   sides: [u32; 4],  // The counts below and above it, and then the slants.
   noise: u32,
+  harmonic: Harmonic,
 } where top > 0 and noise <= top and max(max(sides[0], sides[1]), max(sides[2], sides[3])) <= top
 
 // What a slant's energy says about its filters, at one resolution.
@@ -224,12 +231,12 @@ inline fn Judge.rivals(self, energies: [F32; max_slant + 1], top: Int) -> Slants
   found
 }
 
-// Returns the slants that say whether it's a peak, and whether it stands out.
+// Returns the slants that say whether it's a peak, whether it stands out, and which harmonic it is.
 inline fn surroundings(peak: Filter) -> Slants {
   claim result <= all_slants and has_surroundings(result, peak)
 
   lean = peak.slant.abs()
-  nearest = only(lean) | only(lean + 1) | only(lean - 1)
+  nearest = 2 * only(lean + 1) - 1  // That one, and all that lean less.
   if lean == 0 and peak.count + 1 < min_count + first_counts { return nearest }
   nearest | only(lean + flank_distance) | only(lean - flank_distance)
 }
@@ -296,6 +303,7 @@ inline fn peak_at(strengths: Strengths, filter: Filter) -> Peak {
       u32(near(strengths, filter, 0, 1)),
     ],
     noise: u32(slant_flank(strengths, filter)),
+    harmonic: if has_coarser_rival(strengths, filter) { harmonic_of(strengths, filter) } else { 1 },
   }
 }
 
@@ -518,4 +526,87 @@ inline fn slant_flank(strengths: Strengths, peak: Filter) -> Int {
   }
 
   flank
+}
+
+// This is a quick way to see that most peaks aren't harmonics.
+inline fn has_coarser_rival(strengths: Strengths, peak: Filter) -> Bool {
+  claim never panics
+  claim result or is_harmonic(strengths, peak, 1)
+
+  (first, last) = (u32(min_threads - min_count), u32((peak.count + 1) / 2 - min_count))
+  var strongest: u32 = 0
+  for slant in min(peak.slant, 0)..max(peak.slant, 0) + 1 {
+    invariant every done in min(peak.slant, 0)..slant {
+      every count in 5..(peak.count + 1) / 2 + 1 { strength(strengths, count, done) <= strongest }
+    }
+
+    strongest = max(strongest, strongest_between(strengths[max_slant + slant], first, last))
+  }
+
+  3 * Int(strongest) >= 2 * at(strengths, peak)
+}
+
+inline fn strongest_between(row: [u32; counts], first: u32, last: u32) -> u32 {
+  claim every k in 0..first_counts { k < first or k > last or row[k] <= result }
+
+  var wanted = [u32(0); first_counts], strongest: u32 = 0
+  for k in 0..first_counts {
+    wanted[k] = if first <= u32(k) and u32(k) <= last { row[k] } else { 0 }
+  }
+
+  for k in 0..first_counts { strongest = max(strongest, wanted[k]) }
+  strongest
+}
+
+// Threads with narrow gaps also make stripes at each multiple of their count. Those are nearly as
+// deep as their own, and can be the strongest, if they happen to lie nearer to a filter.
+fn harmonic_of(strengths: Strengths, peak: Filter) -> Harmonic {
+  claim never panics
+  claim is_harmonic(strengths, peak, result)
+
+  var found: Harmonic = 1
+  for times in 2..max_harmonic + 1 {
+    invariant found < times and (found == 1 or has_fundamental(strengths, peak, found))
+    invariant every higher in found + 1..times { not has_fundamental(strengths, peak, higher) }
+
+    if could_be_harmonic(strengths, peak, times) { found = times }
+  }
+
+  found
+}
+
+fn could_be_harmonic(strengths: Strengths, peak: Filter, times: Harmonic) -> Bool {
+  claim never panics
+  claim result == has_fundamental(strengths, peak, times)
+
+  for count in max(peak.count / times, min_threads)..peak.count.ceil_div(times) + 1 {
+    for slant in peak.slant.floor_div(times)..peak.slant.ceil_div(times) + 1 {
+      if could_make(strengths, Filter { count, slant }, peak, times) { return true }
+    }
+  }
+
+  false
+}
+
+// Whether these threads could make the peak, with this many stripes each. No harmonic is deeper
+// than its threads, which keep over two thirds of their strength if they fall between the filters.
+// And only regular threads have deep harmonics, so their own peak has to be narrow.
+fn could_make(strengths: Strengths, threads: Filter, peak: Filter, times: Harmonic) -> Bool {
+  proved require (times * threads.count - peak.count).abs() < times
+  proved require (times * threads.slant - peak.slant).abs() < times
+  claim never panics
+  claim result == is_fundamental(strengths, threads.count, threads.slant, peak, times)
+
+  own = at(strengths, threads)
+  3 * own >= 2 * at(strengths, peak) > 0
+    and could_be_threads(threads.count, threads.slant)
+    and [-1, 0, 1].all(more_count => strongest_beside(strengths, threads, more_count) <= own)
+    and [-2, 2].all(more_count => 3 * strongest_beside(strengths, threads, more_count) <= own)
+    and (times * fine_count(strengths, threads) - fine_count(strengths, peak)).abs() <= 15 * times
+}
+
+// Returns about how many stripes a peak has, in hundredths.
+fn fine_count(strengths: Strengths, peak: Filter) -> Int {
+  (before, after) = (near(strengths, peak, -1, 0), near(strengths, peak, 1, 0))
+  100 * peak.count + 200 * (after - before) / (before + 2 * at(strengths, peak) + after)
 }

@@ -27,6 +27,53 @@ pub spec fn describes(peak: Peak, all: Strengths) -> Bool {
     and peak.sides[2] == strength(all, count, slant - 1)
     and peak.sides[3] == strength(all, count, slant + 1)
     and peak.noise == slant_noise(all, peak.filter)
+    and is_harmonic(all, peak.filter, peak.harmonic)
+}
+
+// The threads are the coarsest stripes that the peak could be a harmonic of, or else its own.
+pub spec fn is_harmonic(all: Strengths, peak: Filter, times: Int) -> Bool {
+  (times == 1 or has_fundamental(all, peak, times))
+    and every higher in 2..7 { higher <= times or not has_fundamental(all, peak, higher) }
+}
+
+pub spec fn has_fundamental(all: Strengths, peak: Filter, times: Int) -> Bool {
+  opaque
+
+  any count in 5..31 {
+    any slant in -5..6 { is_fundamental(all, count, slant, peak, times) }
+  }
+}
+
+// It's a narrow peak that's two thirds as strong as the other, and lies that many times nearer to
+// 0. That's to within a filter each way, and 0.15 of a thread.
+pub spec fn is_fundamental(
+  all: Strengths,
+  count: Int,
+  slant: Int,
+  peak: Filter,
+  times: Int,
+) -> Bool {
+  (times * count - peak.count).abs() < times
+    and (times * slant - peak.slant).abs() < times
+    and 3 * peak_height(all, count, slant) >= 2 * strength(all, peak.count, peak.slant) > 0
+    and is_narrow(all, count, slant)
+    and (times * hundredths(all, count, slant) - hundredths(all, peak.count, peak.slant)).abs()
+      <= 15 * times
+}
+
+// Two counts away, nothing is over a third as strong.
+pub spec fn is_narrow(all: Strengths, count: Int, slant: Int) -> Bool {
+  every step in -1..2 {
+    3 * max(strength(all, count - 2, slant + step), strength(all, count + 2, slant + step))
+      <= strength(all, count, slant)
+  }
+}
+
+// The count of even stripes that would give a filter and its neighbors their strengths.
+pub spec fn hundredths(all: Strengths, count: Int, slant: Int) -> Int {
+  (before, after) = (strength(all, count - 1, slant), strength(all, count + 1, slant))
+  total = before + 2 * strength(all, count, slant) + after
+  100 * count + if total == 0 { 0 } else { 200 * (after - before) / total }
 }
 
 pub spec fn stands_apart(all: Strengths, peak: Filter) -> Bool {

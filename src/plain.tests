@@ -124,7 +124,9 @@ pub fn reading(strengths: Strengths, dpi: Dpi) -> Reading? {
 
   // A flip only changes the slant's sign, so leaving that out keeps the rounding the same.
   window_micrometers = F64(grid.window_size(dpi)) * 25_400.0 / F64(dpi)
-  spacing = nearest(window_micrometers / count.hypot(slant.abs()))
+  spacing = nearest(
+    window_micrometers * F64(stripes_per_thread(strengths, peak)) / count.hypot(slant.abs())
+  )
   tilt = nearest(slant.abs().atan2(count).to_degrees() * 100.0)
 
   // Noise moves the count by about its ratio to the peak. The nearby slants hold nothing but noise,
@@ -163,6 +165,34 @@ fn strongest_peak(strengths: Strengths) -> Filter? {
   }
 
   best
+}
+
+// The threads are the coarsest narrow peak that's two thirds as strong as the strongest, and whose
+// count and slant go a whole number of times into that one's.
+fn stripes_per_thread(strengths: Strengths, peak: Filter) -> Int {
+  var most = 1
+  for count in min_threads..peak.count {
+    reach = min((count + 2) / 5, max_slant - 1)
+    for slant in -reach..=reach {
+      threads = Filter { count, slant }
+      own = at(strengths, threads)
+      if 3 * own < 2 * at(strengths, peak) or not is_peak(strengths, threads) { continue }
+      if [-2, 2].any(step => 3 * strongest_beside(strengths, threads, step) > own) { continue }
+      for times in 2..=6 {
+        filters_off = max((times * count - peak.count).abs(), (times * slant - peak.slant).abs())
+        hundredths_off =
+          (times * hundredths(strengths, threads) - hundredths(strengths, peak)).abs()
+        if filters_off < times and hundredths_off <= 15 * times { most = max(most, times) }
+      }
+    }
+  }
+
+  most
+}
+
+fn hundredths(strengths: Strengths, peak: Filter) -> Int {
+  (before, after) = (near(strengths, peak, -1, 0), near(strengths, peak, 1, 0))
+  100 * peak.count + 200 * (after - before) / (before + 2 * at(strengths, peak) + after)
 }
 
 fn is_peak(strengths: Strengths, filter: Filter) -> Bool {

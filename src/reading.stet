@@ -27,7 +27,7 @@ pub fn of(peak: Peak, dpi: Dpi) -> Reading {
   slant = F64(peak.filter.slant) + refine(peak.sides[2], peak.top, peak.sides[3])
 
   // A flip only changes the slant's sign, so leaving that out keeps the rounding the same.
-  spacing = nearest(window_micrometers(dpi) / count.hypot(slant.abs()))
+  spacing = nearest(window_micrometers(dpi) * F64(peak.harmonic) / count.hypot(slant.abs()))
   tilt = nearest(slant.abs().atan2(count).to_degrees() * 100.0)
   with_margin(peak, spacing, if slant < 0.0 { -tilt } else { tilt })
 }
@@ -69,7 +69,9 @@ pub simd fn each_of(peaks: [Peak], dpi: Dpi, visit: fn(Size, Reading)) {
   for first in 0..peaks.size by lanes {
     group = peaks[first..min(first + lanes, peaks.size)]
     var sides = [[0.0; lanes]; 4], tops = [1.0; lanes], counts = [1.0; lanes], slants = [0.0; lanes]
+    var harmonics = [1.0; lanes]
     for k, peak in group {
+      harmonics[k] = F64(peak.harmonic)
       for side in 0..4 { sides[side][k] = F64(peak.sides[side]) }
       (tops[k], counts[k], slants[k]) =
         (F64(peak.top), F64(peak.filter.count), F64(peak.filter.slant))
@@ -86,7 +88,7 @@ pub simd fn each_of(peaks: [Peak], dpi: Dpi, visit: fn(Size, Reading)) {
       slant_sharpness = 2.0 - (heights[2][k] + heights[3][k])
       count = counts[k] + (heights[1][k] - heights[0][k]) / (2.0 * count_sharpness)
       slant = slants[k] + (heights[3][k] - heights[2][k]) / (2.0 * slant_sharpness)
-      spacing = window / (count * count + slant * slant).sqrt()
+      spacing = window * harmonics[k] / (count * count + slant * slant).sqrt()
       tilt = small_atan(slant / count) * (18_000.0 / pi)
       (spacings[k], tilts[k]) = (spacing.round_half_even(), tilt.round_half_even())
       is_sure = (count_sharpness >= min_sharpness)

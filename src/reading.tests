@@ -13,7 +13,8 @@ fn any_peak(edit rng: random.Rng) -> Peak {
   }
 
   filter = Filter { count, slant: rng.between(-reach, reach) }
-  Peak { filter, top: u32(top), sides, noise: u32(rng.below(top / 4 + 1)) }
+  harmonic = rng.between(1, min((count - 1) / 4, 6))
+  Peak { filter, top: u32(top), sides, noise: u32(rng.below(top / 4 + 1)), harmonic }
 }
 
 test "reading many peaks at once gives each its own reading" (seed: Int, size: u8, dpi: Dpi) {
@@ -27,12 +28,13 @@ test "reading many peaks at once gives each its own reading" (seed: Int, size: u
 // divide by, and the lowest and highest counts come nearest to a reading's limits.
 test "stripes lie within half a filter of any peak, so its reading is in range" {
   top: u32 = each(1, 128, 1 << 25, 1 << 30)
-  filter = each(Filter { count: 5, slant: -1 }, Filter { count: 30, slant: 5 })
+  (count, slant, harmonic) = each((5, -1, 1), (30, 5, 1), (30, 5, 6))
+  filter = Filter { count, slant }
   levels = [0, 1, top / 2, top - min(2, top), top - 1, top]
   for before in levels {
     for after in levels {
       expect refine(before, top, after).abs() <= 0.500_001
-      peak = Peak { filter, top, sides: [before, after, after, before], noise: top }
+      peak = Peak { filter, top, sides: [before, after, after, before], noise: top, harmonic }
       for dpi in [200, 201, 2400] {
         each_of([peak], dpi, (_, found) => {
           expect found == of(peak, dpi) and 300 < found.spacing < 2300

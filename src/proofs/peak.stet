@@ -29,9 +29,7 @@ spec fn Judge.could_hold(self, energies: [F32; max_slant + 1], lean: Int, top: I
 
 spec fn has_surroundings(known: Slants, peak: Filter) -> Bool {
   lean = peak.slant.abs()
-  has_slant(known, lean)
-    and has_slant(known, lean + 1)
-    and has_slant(known, (lean - 1).abs())
+  (every less in 0..7 { less > lean + 1 or has_slant(known, less) })
     and ((lean == 0 and peak.count <= 16)
       or ((lean > 3 or has_slant(known, lean + 3)) and has_slant(known, (lean - 3).abs())))
 }
@@ -140,6 +138,7 @@ proof fn Judge.settles_for(
   rivals_are_seen(all, seen, known, strongest, max(top, 128))
   if strongest is some(peak) and top >= 128 {
     surroundings_agree(all, seen, known, peak)
+    harmonics_agree(all, seen, known, peak)
     prove is_strongest(peak, all, 5)
 
     loud_is_bracketed(all, seen, known, top / 6)
@@ -254,6 +253,54 @@ proof fn surroundings_agree(all: Strengths, seen: Strengths, known: Slants, peak
   }
 
   prove slant_noise(seen, peak) == slant_noise(all, peak)
+}
+
+proof fn harmonics_agree(all: Strengths, seen: Strengths, known: Slants, peak: Filter) {
+  require shows(seen, known, all), has_surroundings(known, peak)
+
+  claim every times in 2..7 {
+    has_fundamental(seen, peak, times) == has_fundamental(all, peak, times)
+  }
+
+  prove agree_up_to(all, seen, peak.slant.abs() + 1)
+  prove every times in 2..7 {
+    every count in 5..31 {
+      every slant in -5..6 {
+        is_fundamental(seen, count, slant, peak, times)
+          == is_fundamental(all, count, slant, peak, times)
+      }
+    }
+  } by {
+    fundamental_is_seen(all, seen, count, slant, peak, times)
+  }
+}
+
+spec fn agree_up_to(all: Strengths, seen: Strengths, lean: Int) -> Bool {
+  every slant in -lean..lean + 1 {
+    every count in 0..40 { strength(seen, count, slant) == strength(all, count, slant) }
+  }
+}
+
+proof fn fundamental_is_seen(
+  all: Strengths,
+  seen: Strengths,
+  count: Int,
+  slant: Int,
+  peak: Filter,
+  times: Int,
+) {
+  require agree_up_to(all, seen, peak.slant.abs() + 1), 2 <= times <= 6, 5 <= count <= 30
+
+  claim is_fundamental(seen, count, slant, peak, times)
+    == is_fundamental(all, count, slant, peak, times)
+
+  if (times * slant - peak.slant).abs() < times {
+    prove slant.abs() <= peak.slant.abs()
+    prove peak_height(seen, count, slant) == peak_height(all, count, slant)
+    prove is_narrow(seen, count, slant) == is_narrow(all, count, slant)
+    prove hundredths(seen, count, slant) == hundredths(all, count, slant)
+    prove hundredths(seen, peak.count, peak.slant) == hundredths(all, peak.count, peak.slant)
+  }
 }
 
 // How many filters are loud in the slants that aren't known, up to a lean.
