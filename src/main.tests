@@ -1154,3 +1154,10 @@ test "uneven threads, and cloth that shows through a bar, keep their counts" wit
     }
   })
 }
+
+const whole_row: [u8] = embed "cases/whole.row"
+const barred_row: [u8] = embed "cases/barred.row"
+
+test "a scanner's streaks behind a solid bar don't lose a match" with scenarios {
+  with_tool(() => expect_one_match(whole_row, barred_row, cm_to_the_right: 1))
+}
