@@ -104,6 +104,48 @@ test "blanks, gradients, edges, bars and noise have no weave" {
   expect measure(image, 254).map(each(Direction.all)).cells.all(cell => cell is none)
 }
 
+// A strip 12 cm wide, of threads that are 25 deep, and this share of that behind a bar in its
+// middle. Each column and row of pixels is off by about `streaks`.
+fn barred_strip(seed: Int, dpi: Dpi, bar: F64, share: F64, streaks: F64) -> Image {
+  var rng = random.new(seed)
+  (count, gain) = (5.0 + 25.0 * rng.float(), [1.0, 200.0][rng.below(2)])
+  errors = List.filled_by(dpi * 1200 / 254, _ => streaks * rng.normal())
+  row = List.filled_by(errors.size, x => {
+    across = F64(x) * 2.54 / F64(dpi)
+    depth = if (across - 6.0).abs() < bar / 2.0 { 25.0 * share } else { 25.0 }
+    120.0 + depth * (tau * count * across).cos()
+  })
+
+  drawn(row.size, dpi / 2, (x, y) => gain * (row[x] + errors[x] + errors[y]))
+}
+
+// Returns how far a cell's middle is from its map's, in centimeters across.
+fn from_middle(map: ThreadMap, cell: Size) -> F64 {
+  F64(2 * (cell % map.columns) + 1 - map.columns).abs() / 8.0
+}
+
+test "faint streaks aren't weave, however much cloth a bar hides" (seed: Int, dpi: LowDpi) {
+  var rng = random.stream(seed, 1)
+  bar = 2.0 + 7.0 * rng.float()
+  image = barred_strip(seed, dpi, bar, share: 0.0, streaks: 0.5 + 2.0 * rng.float())
+  map = measure(image, dpi).vertical
+  for i, cell in map.cells {
+    if from_middle(map, i) < bar / 2.0 - 0.5 { expect cell is none }
+    if from_middle(map, i) > bar / 2.0 + 0.5 { expect cell is not none }
+  }
+
+  expect measure(turned(image), dpi, tiles: 3).horizontal == turned_map(map)
+}
+
+test "cloth that shows through a bar is clear, even if it's faint" (seed: Int, dpi: LowDpi) {
+  var rng = random.stream(seed, 1)
+  share = 0.05 + 0.5 * rng.float()
+  map = measure(barred_strip(seed, dpi, 4.0, share, streaks: 2.0 * share), dpi).vertical
+  for i, cell in map.cells {
+    if from_middle(map, i) < 1.5 { expect cell is not none }
+  }
+}
+
 test "most of an irregular weave is clear" {
   (warp, weft) = (irregular_threads(1, 4000), irregular_threads(2, 100))
   map = measure(drawn(4000, 100, (x, y) => warp[x] + weft[y]), 200).vertical
