@@ -23,6 +23,7 @@
 - A map is centered on its image, has an even number of rows and columns, and stops about half a window short of each edge.
 - A window is clear if its strongest stripes are at least half a gray level deep, and stand out from the filters around them and from the bank as a whole.
 - Coarser stripes only count as the threads if they're within 0.15 to the centimeter of a whole fraction of the strongest, lean the same way, and are three times as strong as the filters two counts away. Whether the window is clear is still judged by the strongest.
+- A cell is faint if a quarter of its map's clear cells are over six times as strong. It's then dropped as streaks, unless it's ten times as strong as the counts around it, or shares a side with a clear cell that isn't faint.
 - A profile's point is the median of the clear cells along the threads, following the image's median tilt. It needs four clear cells in a row, and is left out if it's over 20% from the median of the points within 3 cm.
 - Partly hidden points are left out once, after misread ones and after the margins are set. So a misread point counts toward a run of unclear ones, and a partly hidden one doesn't.
 - An overlap is counted in points of 2.5 mm, so cloth between two blanks can be counted as up to about 2.5 mm longer than it is, or 4 mm shorter.

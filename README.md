@@ -44,6 +44,7 @@ The exit code is 0 with or without a match or a caution, 2 for a bad option or i
 An image can't always settle whether stripes are threads, or how many. None of these gets a caution of its own.
 - Threads that are out of range, diagonal cloth and a noiseless gradient can get a wrong count.
 - Tightly woven cloth also shows stripes at multiples of its count. So the threads are taken to be the coarsest regular stripes that go a whole number of times into the strongest, and are at least two thirds as strong. Threads that are thick and thin by turns can be counted in pairs, if that pattern is over half as deep as they are.
+- Stripes that are under a sixth as strong as the image's cloth are taken for a scanner's streaks, unless they're very regular. So faint, irregular cloth behind a bar can be left out. Stronger streaks can still pass for weave, and so can any in an image that shows almost no cloth running their way.
 - Sharp threads that are nearly a whole number of pixels apart make a moiré, which can leave them unclear or lose a match. Scan those with more than five pixels to a thread. With very narrow gaps, threads under 5.5 to the centimeter can be unclear too.
 
 ## Sorting a collection into rolls

@@ -41,6 +41,7 @@ pub fn Batch.add(edit self, survey: Survey, job: Job, cells: Cells) -> Weave? {
   image.weave.paste(job.tile, cells)
   image.cells_left -= job.tile.columns * job.tile.rows
   if image.cells_left > 0 { return none }
+  image.weave.drop_streaks()
   finished = try @unfinished.swap_remove(job.image)
   take finished.weave
 }

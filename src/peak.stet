@@ -28,6 +28,9 @@ const slant_ratio = 4
 const noise_ratio = 6
 const max_loud = slants * counts / 2
 
+// How many times as strong a distinct peak is as the counts on its flanks.
+const distinct_ratio = 10
+
 // Rounding a smooth gradient to whole gray levels makes stripes of about a third of a level.
 const min_strength = gray_level / 2
 
@@ -41,6 +44,7 @@ pub data Peak {
   top: u32,
   sides: [u32; 4],  // The counts below and above it, and then the slants.
   noise: u32,
+  is_distinct: Bool,  // It stands out from the nearby counts more than streaks do by chance.
   harmonic: Harmonic,
 } where top > 0 and noise <= top and max(max(sides[0], sides[1]), max(sides[2], sides[3])) <= top
 
@@ -290,7 +294,8 @@ inline fn Judge.is_surely_quiet(
 // It's empty for a slant that's beyond the bank.
 inline fn only(slant: Int) -> Slants { (u32(1) << slant.abs()) & all_slants }
 
-inline fn peak_at(strengths: Strengths, filter: Filter) -> Peak {
+// If this is inlined, `find_with_more_slants` loses its version for AVX-512.
+simd fn peak_at(strengths: Strengths, filter: Filter) -> Peak {
   claim result.filter == filter and describes(result, strengths)
 
   Peak {
@@ -303,6 +308,7 @@ inline fn peak_at(strengths: Strengths, filter: Filter) -> Peak {
       u32(near(strengths, filter, 0, 1)),
     ],
     noise: u32(slant_flank(strengths, filter)),
+    is_distinct: at(strengths, filter) >= distinct_ratio * count_flank(strengths, filter),
     harmonic: if has_coarser_rival(strengths, filter) { harmonic_of(strengths, filter) } else { 1 },
   }
 }

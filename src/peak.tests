@@ -61,10 +61,10 @@ fn read_at_254(excited: [(Int, Int, u32)], background: u32 = 0) -> Reading? {
 }
 
 test "one filter gives its own spacing and tilt" {
-  expect read_at_254([(5, 0, 900)]) == Reading { spacing: 2000, tilt: 0 }
-  expect read_at_254([(30, 0, 900)]) == Reading { spacing: 333, tilt: 0 }
-  expect read_at_254([(20, 2, 900)]) == Reading { spacing: 498, tilt: 571 }
-  expect read_at_254([(20, -2, 900)]) == Reading { spacing: 498, tilt: -571 }
+  expect read_at_254([(5, 0, 900)]) == Reading { spacing: 2000, tilt: 0, strength: 900 }
+  expect read_at_254([(30, 0, 900)]) == Reading { spacing: 333, tilt: 0, strength: 900 }
+  expect read_at_254([(20, 2, 900)]) == Reading { spacing: 498, tilt: 571, strength: 900 }
+  expect read_at_254([(20, -2, 900)]) == Reading { spacing: 498, tilt: -571, strength: 900 }
 }
 
 test "stripes can lie between two filters" {

@@ -27,6 +27,8 @@ pub spec fn describes(peak: Peak, all: Strengths) -> Bool {
     and peak.sides[2] == strength(all, count, slant - 1)
     and peak.sides[3] == strength(all, count, slant + 1)
     and peak.noise == slant_noise(all, peak.filter)
+    and peak.is_distinct
+      == (peak.top >= 10 * max(count_noise(all, peak.filter, -1), count_noise(all, peak.filter, 1)))
     and is_harmonic(all, peak.filter, peak.harmonic)
 }
 

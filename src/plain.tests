@@ -41,7 +41,27 @@ pub fn transposed_map(map: ThreadMap) -> ThreadMap {
 fn map_vertical_threads(image: Image, dpi: Dpi) -> ThreadMap {
   (lefts, tops) = (grid.window_starts(image.width, dpi), grid.window_starts(image.height, dpi))
   cells = tops.flat_map(top => band(image, dpi, top, lefts).map(found => reading(found, dpi)))
-  ThreadMap { columns: lefts.size, rows: tops.size, cells }
+  without_streaks(ThreadMap { columns: lefts.size, rows: tops.size, cells })
+}
+
+// A cell is faint if a quarter of the clear ones are over six times as strong. Stripes have to be
+// distinct, unless they're in or beside a cell that isn't faint.
+fn without_streaks(map: ThreadMap) -> ThreadMap {
+  clear = map.cells.filter_map(cell => cell)
+  var strong = List<(Int, Int)>()
+  for i, cell in map.cells {
+    own = cell else continue
+    stronger = clear.count(other => other.strength > 6 * Int(own.strength))
+    if 4 * stronger < clear.size { strong.push((i % map.columns, i / map.columns)) }
+  }
+
+  cells = List.filled_by(map.cells.size, i => {
+    own = try map.cells[i]
+    is_near = strong.any(((x, y)) => (x - i % map.columns).abs() + (y - i / map.columns).abs() <= 1)
+    if own.is_distinct or is_near { some(own) } else { none }
+  })
+
+  ThreadMap { ..map, cells }
 }
 
 // The weights for the second half of a window, from the middle outward.
@@ -136,6 +156,8 @@ pub fn reading(strengths: Strengths, dpi: Dpi) -> Reading? {
     spacing: i16(spacing),
     tilt: i16(if slant < 0.0 { -tilt } else { tilt }),
     margin: i16(margin),
+    is_distinct: top >= 10 * count_flank(strengths, peak),
+    strength: u32(top),
   }
 }
 

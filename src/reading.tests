@@ -14,7 +14,14 @@ fn any_peak(edit rng: random.Rng) -> Peak {
 
   filter = Filter { count, slant: rng.between(-reach, reach) }
   harmonic = rng.between(1, min((count - 1) / 4, 6))
-  Peak { filter, top: u32(top), sides, noise: u32(rng.below(top / 4 + 1)), harmonic }
+  Peak {
+    filter,
+    top: u32(top),
+    sides,
+    noise: u32(rng.below(top / 4 + 1)),
+    is_distinct: true,
+    harmonic,
+  }
 }
 
 test "reading many peaks at once gives each its own reading" (seed: Int, size: u8, dpi: Dpi) {
@@ -34,7 +41,15 @@ test "stripes lie within half a filter of any peak, so its reading is in range" 
   for before in levels {
     for after in levels {
       expect refine(before, top, after).abs() <= 0.500_001
-      peak = Peak { filter, top, sides: [before, after, after, before], noise: top, harmonic }
+      peak = Peak {
+        filter,
+        top,
+        sides: [before, after, after, before],
+        noise: top,
+        is_distinct: true,
+        harmonic,
+      }
+
       for dpi in [200, 201, 2400] {
         each_of([peak], dpi, (_, found) => {
           expect found == of(peak, dpi) and 300 < found.spacing < 2300

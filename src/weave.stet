@@ -1,5 +1,6 @@
 // Maps the spacing and tilt of an image's threads.
 import parallel
+import sorted
 import ./grid { Dpi }
 import ./reading { Reading }
 import ./pgm { Layout }
@@ -134,6 +135,7 @@ fn Survey.joined(self, tiles: [Tile], measured: [Cells]) -> Weave {
 
   var weave = @blank_weave()
   for i, tile in tiles { weave.paste(tile, measured[i]) }
+  weave.drop_streaks()
   weave
 }
 
@@ -162,6 +164,45 @@ fn ThreadMap.paste(edit self, tile: Tile, cells: [Reading?]) {
     at = (tile.top + row) * @columns + tile.left
     @cells[at..at + tile.columns].copy_from(cells[row * tile.columns..][..tile.columns])
   }
+}
+
+// A scanner's streaks run straight through a window, and can look just like irregular threads. But
+// they're much fainter than the cloth, which can only be seen once every tile has been pasted.
+pub fn Weave.drop_streaks(edit self) {
+  @vertical.drop_streaks()
+  @horizontal.drop_streaks()
+}
+
+// The cloth is over this many times as strong as streaks.
+const streak_ratio = 6
+
+fn ThreadMap.drop_streaks(edit self) {
+  claim never panics
+
+  var strengths = @cells.filter_map(cell => cell?.strength)
+  if strengths.is_empty() { return }
+
+  // Most of the cells could be streaks, so the cloth is taken to be the strongest quarter.
+  quartile = 3 * strengths.size / 4
+  sorted.select_nth(edit strengths, quartile, (a, b) => a < b)
+  least = Int(strengths[quartile]).ceil_div(streak_ratio)
+  for i in 0..@cells.size {
+    if @cells[i] is some(found) and not found.is_distinct and not @is_strong_near(i, least) {
+      @cells[i] = none
+    }
+  }
+}
+
+// A window at the edge of a blank is faint too, so a strong cell beside it will do.
+fn ThreadMap.is_strong_near(self, i: Size, least: Int) -> Bool {
+  proved require i < @cells.size
+  claim never panics
+
+  left = if i % @columns == 0 { i } else { i - 1 }
+  right = if (i + 1) % @columns == 0 { i } else { i + 1 }
+  [i, left, right, i - @columns, i + @columns].any(at => {
+    @cells.get(at) is some(some(found)) and found.strength >= least
+  })
 }
 
 pub fn Weave.map(self, direction: Direction) -> read ThreadMap {
