@@ -49,6 +49,29 @@ test "pieces match though their resolutions differ, and one is askew" {
   expect placings(find([scanned(piece(0.0, 16.0, 2)), second], usual)) == [(side_by_side, 12)]
 }
 
+test "two pieces that are 2 m wide match, though one is tilted by 8°" {
+  set_time_limit(120s)
+  var rng = random.new(1), grays = List<F64>(), passed = 0.0
+  for _ in 0..210 {
+    spacing = (0.96 + 0.08 * rng.float()) / 12.0
+    for _ in 0..1000 {
+      passed += 0.001 / spacing
+      grays.push(120.0 + 25.0 * (tau * passed).cos())
+    }
+  }
+
+  pieces = [(1.0, 0.0), (6.0, 8.0.to_radians())].map(((left, angle)) => {
+    image = drawn(15_748, 160, (x, y) => {
+      across = left + (F64(x) * angle.cos() + F64(y - 80) * angle.sin()) * 2.54 / 200.0
+      grays[(1000.0 * across).to_int_clamped()]
+    })
+
+    canvas_of(image, 200)
+  })
+
+  expect placings(find(pieces, usual)) == [(side_by_side, 16)]
+}
+
 test "pieces with faint bands match, even at the lowest resolution" {
   warp = Threads { per_cm: 14.0, seed: each(1..=4), band_depth: 0.03 }
   pieces = [piece(0.0, 25.0, 2), piece(3.0, 25.0, 3)].map(cut => {
