@@ -2,7 +2,10 @@
 import math { tau }
 import random
 import ./cloth { Disc, Painting, Threads }
-import ./helpers { canvas_of, drawn, irregular_threads, mirrored, turned }
+import ./helpers { canvas_of, canvas_with, drawn, irregular_threads, mirrored, turned }
+import ./piece as laying
+import ./reading { Reading }
+import ./weave { ThreadMap }
 
 const usual = Demands { min_overlap: 40, min_score: 5.0 }
 
@@ -70,6 +73,41 @@ test "two pieces that are 2 m wide match, though one is tilted by 8°" {
   })
 
   expect placings(find(pieces, usual)) == [(side_by_side, 16)]
+}
+
+// A piece that's up to 6 m wide, and tilted by up to 10°. This starts from its map, to save time.
+// The roll has a spacing every 5 mm, and the piece's middle is this many points from its edge.
+fn tilted_piece(edit rng: random.Rng, roll: [F64], middle: Int) -> Canvas {
+  (columns, rows) = (2 * rng.between(100, 1200), 2 * rng.between(2, 12))
+  tilt = [-1000, 0, 1000, rng.between(-1000, 1000)][rng.below(4)]
+  angle = (F64(tilt) / 100.0).to_radians()
+  cells = List.filled_by<Reading?>(columns * rows, i => {
+    (x, y) = (F64(2 * (i % columns) + 1 - columns) / 2.0, F64(2 * (i / columns) + 1 - rows) / 2.0)
+    across = (F64(middle) + x * angle.cos() + y * angle.sin()) / 2.0
+    (knot, part) = (across.to_int_clamped(), across - across.floor())
+    spacing = roll[knot] + part * (roll[knot + 1] - roll[knot])
+    Reading { spacing: i16(spacing.to_int_clamped()), tilt: i16(tilt) }
+  })
+
+  map = ThreadMap { columns, rows, cells }
+  canvas_with(profile.of(profile.straightened(map, :vertical, profile.typical(map)), 200))
+}
+
+test "tilted pieces of any width match where they were cut, and don't clash" (seed: Int) {
+  set_time_limit(120s)
+  var rng = random.new(seed)
+  roll = List.filled_by(1400, _ => 670.0 + 60.0 * rng.float())
+  middles = [1400, 1400 + rng.between(-100, 100)]
+  canvases = middles.map(middle => tilted_piece(edit rng, roll, middle))
+  laid = List.filled_by(2, image => {
+    half = canvases[image].vertical.profile.size / 2
+    (start, end) = (middles[image] - half, middles[image] + half)
+    laying.Piece { image, threads: :vertical, group: 0, start, end, is_reversed: false }
+  })
+
+  best = find(canvases, usual).first()
+  expect best?.pose == side_by_side and best?.alignment.offset == laid[0].offset_to(laid[1])
+  expect not laid[0].clashes_with(laid[1], canvases, usual.min_overlap)
 }
 
 test "pieces with faint bands match, even at the lowest resolution" {
