@@ -9,7 +9,7 @@
 3. Two perfectly even canvases never match: both sides of a match have real bands of tighter and looser threads. That's for images whose bars, if any, are at least 7 mm wide and come more than 1.5 cm apart.
 4. Turning an image a quarter turn exactly swaps its two integer spacing maps.
 5. The spacing and tilt that are shown are those of the cloth, whatever the image's resolution.
-6. Two pieces of one roll are found, at the right offset, however they're turned or flipped, and unrelated cloth isn't suggested.
+6. Two pieces of one roll are found, at the right offset, however they're turned or flipped, and despite faint streaks or a tilt of up to 10°. Unrelated cloth isn't suggested.
 7. A damaged image is refused with a message, and never crashes the program.
 8. No match rests on one seam alone.
 9. The program removes nothing but the running command's old pictures.

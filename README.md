@@ -27,7 +27,7 @@ An image is a binary PGM of 8 or 16 bits, which most image editors can export. I
 
 `map` slides a 1 cm window over the image in steps of 2.5 mm, with a bank of 416 stripe filters for each direction of thread. With `--out`, it saves four maps, each as a CSV table and a PNG: `vertical-spacing`, `vertical-tilt`, `horizontal-spacing` and `horizontal-tilt`. The direction is the way that the threads run. Spacing is in micrometers, and tilt in hundredths of a degree clockwise. Red is looser or more clockwise than the image's median, and blue the opposite. A cell with no clear weave is empty in a table, and dark gray in a picture.
 
-`compare` reduces each map to a profile across its threads. A point that's next to two or more unclear ones in a row is partly hidden, so it's unclear too, in charts and comparisons alike. `compare` tries every pair of images in both directions, flipped and not, at every offset. Profiles are only slid, so a long piece that has stretched by 3% can be missed. With `--out`, it saves each match as `match-N.png`, with one map above the other. A match needs all of these:
+`compare` reduces each map to a profile across its threads. Every distance is measured square to the threads, so a tilt doesn't change it. A point that's next to two or more unclear ones in a row is partly hidden, so it's unclear too, in charts and comparisons alike. `compare` tries every pair of images in both directions, flipped and not, at every offset. Profiles are only slid, so a long piece that has stretched or narrowed by a few centimeters can be missed. With `--out`, it saves each match as `match-N.png`, with one map above the other. A match needs all of these:
 - 10 cm where both have a clear weave (`--min-overlap`)
 - spacing that varies by at least 1% in both, beyond its margin of error, even without the tightest and loosest fifths
 - thread counts within 5% of each other, and a correlation of at least 0.7
@@ -103,7 +103,7 @@ Two gaps apply throughout. It isn't proved that a map shows the cloth's true spa
 - Skipping filters for speed can't change whether a window is clear, or which stripes it finds. That assumes that no skipped filter is stronger than the limit that's worked out for it, which is only tested.
 
 **From a map to its profile**
-- A map is first straightened, so that its columns follow the threads. That only slides whole rows. How far they slide is only tested.
+- A map is first straightened, so that its columns follow the threads. That only slides each row, and narrows them all evenly by skipping cells. How far they slide and narrow is only tested.
 - Each point of a profile is the median of the clear cells in one column, and needs four of them in a row. Unclear cells don't move it.
 - A point that's next to two unclear ones in a row is dropped as partly hidden, which changes no other point.
 - The only other points that are dropped are misread ones, and each is over 20% from another within 3 cm. That misread points are caught is only tested.

@@ -113,12 +113,14 @@ test "a quarter turn exactly swaps the profiles, and reverses one" {
   expect profile_of(after, :vertical) == profile_of(before, :horizontal).reversed()
 }
 
-// Slides each row of a map of vertical threads, a cell at a time.
+// Finds each cell of a map of vertical threads by itself, to a millionth of a cell.
 fn plain_straightened(map: ThreadMap) -> ThreadMap {
-  slope = (F64(typical(map)?.tilt else 0) / 100.0).to_radians().tan()
+  angle = (F64(typical(map)?.tilt else 0) / 100.0).to_radians()
+  widening = ((1.0 / angle.cos() - 1.0) * 5e5).round()
   cells = List.filled_by(map.cells.size, i => {
-    row = i / map.columns
-    column = i % map.columns + (slope * F64(map.rows - 1 - 2 * row) / 2.0).round().to_int_clamped()
+    (x, row) = (i % map.columns, i / map.columns)
+    slid = (angle.tan() * F64(map.rows - 1 - 2 * row) * 5e5).round()
+    column = x + ((slid + widening * F64(2 * x + 1 - map.columns)) / 1e6).round().to_int_clamped()
     if 0 <= column < map.columns { map.at(column, row) } else { none }
   })
 
@@ -135,6 +137,9 @@ test "straightening agrees with its plain version, even on a narrow map" (seed: 
 
   map = ThreadMap { columns, rows, cells: readings }
   expect straightened(map, :vertical, typical(map)) == plain_straightened(map)
+  upside_down = ThreadMap { ..map, cells: readings.reversed() }
+  expect straightened(upside_down, :vertical, typical(map)).cells
+    == plain_straightened(map).cells.reversed()
   expect straightened(map, :horizontal, typical(map))
     == plain_straightened(plain.transposed_map(map))
 }
