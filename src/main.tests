@@ -1161,3 +1161,15 @@ const barred_row: [u8] = embed "cases/barred.row"
 test "a scanner's streaks behind a solid bar don't lose a match" with scenarios {
   with_tool(() => expect_one_match(whole_row, barred_row, cm_to_the_right: 1))
 }
+
+const seam1_row: [u8] = embed "cases/seam1.row"
+const seam2_row: [u8] = embed "cases/seam2.row"
+
+test "two even cloths don't match because each has a seam" with scenarios {
+  with_tool(() => {
+    write_file("seam1.pgm", strip_from(seam1_row))
+    write_file("seam2.pgm", strip_from(seam2_row))
+    expect run_command("rolls seam1.pgm seam2.pgm --dpi 200 --confirm 1")
+      == refusal("--confirm 1 isn't a match's number: compare finds 0 matches")
+  })
+}
