@@ -85,6 +85,17 @@ test "no seam of up to 3 cm makes unrelated cloths match, even if it joins two c
   expect best(first, seamed(edit rng, depth, seam, step), any_score) is none
 }
 
+// In a short overlap, a seam can be over a fifth of the points.
+test "cloth that's even on each side of a seam doesn't match itself, however short" (seed: Int) {
+  var rng = random.new(seed)
+  before = List.filled_by(rng.below(40), _ => rng.between(700, 706))
+  seam = List.filled_by(rng.between(0, 12), _ => rng.between(720, 800))
+  step = rng.below(2) * rng.below(60)
+  after = List.filled_by(rng.below(40), _ => step + rng.between(700, 706))
+  profile = (before + seam + after).map(spacing => some(Point { spacing }))
+  expect best(profile, profile, Demands { min_overlap: 1, min_score: 0.0 }) is none
+}
+
 test "bands outside the overlap don't help" {
   faint = faded(roll(1, 0, 60))
   expect match_at(roll(2, 0, 60) + faint, faint + roll(3, 0, 60), 60, any_score) is none

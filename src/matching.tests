@@ -2,7 +2,7 @@
 import math { tau }
 import random
 import ./cloth { Disc, Painting, Threads }
-import ./helpers { canvas_of, canvas_with, drawn, irregular_threads, mirrored, turned }
+import ./helpers { canvas_of, canvas_with, drawn, in_gaps, irregular_threads, mirrored, turned }
 import ./piece as laying
 import ./reading { Reading }
 import ./weave { ThreadMap }
@@ -245,6 +245,29 @@ test "even threads of any shape have no bands, however they meet the pixels" (se
         else => 60.0 + 100.0 * (passed - passed.floor())
       }
     }))
+  }
+}
+
+test "even threads with one seam have no bands, however they meet the pixels" (seed: Int) {
+  set_time_limit(120s)
+  var rng = random.new(seed)
+  for shape in 0..3 {
+    dpi = 200 + rng.below(1 << rng.between(0, 7))
+    pixels_per_cm = F64(dpi) / 2.54
+    pixels_apart = (pixels_per_cm / 28.0).ceil() + F64(rng.below(1 << rng.below(4)))
+    count = (pixels_per_cm + 4.0 * rng.float() - 2.0) / pixels_apart
+    (start, width, slack) = (18.0 * rng.float(), 2.0 * rng.float(), 0.16 * rng.float() - 0.04)
+    gap = 0.1 + 0.4 * rng.float()
+    even = strip_of(dpi, x => {
+      passed = count * (x - slack * (x - start).clamp(0.0, width))
+      match shape {
+        0 => round_threads(passed, 1.0 - gap)
+        1 => 60.0 + 100.0 * in_gaps(passed, count / pixels_per_cm, gap)
+        else => 120.0 + 25.0 * (tau * passed).cos() + 8.0 * (2.0 * tau * passed).cos()
+      }
+    })
+
+    expect placings(find([even, even], Demands { min_overlap: 20, min_score: 0.0 })) == []
   }
 }
 
