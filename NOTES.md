@@ -6,7 +6,7 @@
 ## Rules that must always hold
 1. An area with no clear weave never counts for or against a match.
 2. Two paintings never match on less than the minimum overlap of clear weave.
-3. Two perfectly even canvases never match: both sides of a match have real bands of tighter and looser threads. That's for images whose bars, if any, are at least 7 mm wide and come more than 1.5 cm apart.
+3. Even cloth matches nothing, with or without one seam: both sides of a match have real bands of tighter and looser threads. That's for images whose bars, if any, are at least 7 mm wide and come more than 1.5 cm apart, and whose seam is within README.md's limits.
 4. Turning an image a quarter turn exactly swaps its two integer spacing maps.
 5. The spacing and tilt that are shown are those of the cloth, whatever the image's resolution.
 6. Two pieces of one roll are found, at the right offset, however they're turned or flipped, and despite faint streaks or a tilt of up to 10°. Unrelated cloth isn't suggested.
@@ -29,6 +29,7 @@
 - An overlap is counted in points of 2.5 mm, so cloth between two blanks can be counted as up to about 2.5 mm longer than it is, or 4 mm shorter.
 - "Varies by 1%" is judged inside the overlap, without the tightest and loosest fifths, and after each point's margin of error.
 - A point's margin covers noise. Beside an unclear point it's at least half a thread to the centimeter, and a quarter at the next point. It's at least a pixel to the centimeter in an unbroken stretch whose threads stray less than 0.25 mm from evenly spaced ones.
+- The whole profile gets that margin if each stretch that strays more does so only at one seam, of up to 4 cm of points and a quarter of the stretch. On each side of it, every 15 cm has to stray less than the pixels could explain: a pixel if the threads are nearly a whole number of pixels apart, half if every second one is, and otherwise a quarter. A side of 30 cm or more may stray 0.25 mm instead.
 - An unmatched image is only called too even, or short of clear weave, if no other image could match it at the minimum overlap.
 - A pair of images is listed once for each direction and flip in which it matches, at the offset with the best score. "Reversed" doesn't say whether the cloth was turned or flipped over.
 - A clash's overlap and bands are judged only as laid. Each nearby offset's correlation is over whatever is clear in both at that offset. Thread counts play no part in a clash.

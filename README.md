@@ -31,7 +31,7 @@ An image is a binary PGM of 8 or 16 bits, which most image editors can export. I
 - 10 cm where both have a clear weave (`--min-overlap`)
 - spacing that varies by at least 1% in both, beyond its margin of error, even without the tightest and loosest fifths
 - thread counts within 5% of each other, and a correlation of at least 0.7
-- a correlation of at least 0.5 without any 3 cm (12 points in a row) of that clear weave, so that one seam isn't enough. The parts before and after the gap are each taken relative to their own mean, and both images need something left that varies. So nothing under 3.75 cm can match, whatever `--min-overlap` is
+- a correlation of at least 0.5 without any 3 cm (12 points in a row) of that clear weave, so that one seam isn't enough. The parts before and after the gap are each taken relative to their own mean, and in each image one of them has to vary by 1%, beyond its margin of error. So nothing under 3.75 cm can match, whatever `--min-overlap` is
 - a score of 5 (`--min-score`). That's about how many standard deviations the correlation is above chance. In simulations with bands up to 2 cm wide, fewer than one unrelated pair in a hundred reached it. With 4 cm bands, at least one or two in a hundred did. So a match is a lead to follow up, and a large collection may have some false ones.
 
 Once `compare --out` has saved its pictures, it removes those that an earlier run left: each ordinary file in that folder named `match-N.png`, where N is above this run's number of matches and has no leading zero. So rename a picture to keep it. Links and folders stay, and a refused run removes nothing.
@@ -45,6 +45,7 @@ An image can't always settle whether stripes are threads, or how many. None of t
 - Threads that are out of range, diagonal cloth and a noiseless gradient can get a wrong count.
 - Tightly woven cloth also shows stripes at multiples of its count. So the threads are taken to be the coarsest regular stripes that go a whole number of times into the strongest, and are at least two thirds as strong. Threads that are thick and thin by turns can be counted in pairs, if that pattern is over half as deep as they are.
 - Stripes that are under a sixth as strong as the image's cloth are taken for a scanner's streaks, unless they're very regular. So faint, irregular cloth behind a bar can be left out. Stronger streaks can still pass for weave, and so can any in an image that shows almost no cloth running their way.
+- A piece under about 20 cm wide, with gentle bands, can be taken for even cloth with a seam. Even cloth can still pass for banded if it has two seams, or one that's over 2 cm wide in an overlap under 20 cm.
 - Sharp threads that are nearly a whole number of pixels apart make a moiré, which can leave them unclear or lose a match. Scan those with more than five pixels to a thread. With very narrow gaps, threads under 5.5 to the centimeter can be unclear too.
 
 ## Sorting a collection into rolls
@@ -133,7 +134,7 @@ All of this is tested on simulated cloth. The thresholds were chosen on it too, 
 - A cell's spacing and tilt are in range, even for the flattest peaks.
 - A damaged file or pipe is refused with a message, without being read much past where its header says that it ends. One that's replaced while it's being read isn't mixed with the new one.
 - Blanks, noise, edges and thick paint are marked as unclear. Beside a blank, a profile's last point has some cloth in the 2.5 mm that it counts for.
-- An X-ray of even cloth gives a profile that matches nothing, even if it's noisy, its threads are sharp, or wide bars hide some of it. That rests on the margins of error, and when those are widened is only tested. Bars can still pass for bands if they're under 7 mm wide, or come every 1.5 cm or less.
+- An X-ray of even cloth gives a profile that matches nothing, even if it's noisy, its threads are sharp, it has a seam, or wide bars hide some of it. That rests on the margins of error, and when those are widened is only tested. Bars can still pass for bands if they're under 7 mm wide, or come every 1.5 cm or less.
 - Pieces of one roll are found at the right offset, however they're turned, and unrelated ones aren't, even if each has a seam.
 - Every piece's place and every match's verdict are those of a slow model, on drawn collections with false matches, and with or without confirmed ones. Any one match can be confirmed. Rolls and their rows are in order, and their headings count and name the right matches.
 - Each image gets its own name and `--dpi`, and the reports, cautions, tables and pictures say what was measured.

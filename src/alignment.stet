@@ -101,6 +101,10 @@ fn match_at(first: Profile, second: Profile, offset: Int, demands: Demands) -> A
   prove identical(score, score_of(pairs))
   if not (score >= demands.min_score) { return none }
 
+  if seam.is_even_around_a_gap(shared.first) or seam.is_even_around_a_gap(shared.second) {
+    return none
+  }
+
   side_by_side = List.filled_by(a.size, i => (shared.first[i], shared.second[i]))
   prove side_by_side == pairs
   if not seam.survives_any_gap(side_by_side) { return none }

@@ -38,6 +38,8 @@ pub spec fn are_alike(pairs: [(Point, Point)], min_overlap: Int) -> Bool {
     and has_real_bands(firsts(pairs))
     and has_real_bands(seconds(pairs))
     and agree_without_any_seam(pairs)
+    and varies_without_any_seam(firsts(pairs))
+    and varies_without_any_seam(seconds(pairs))
 }
 
 // The formula for a score is only tested, so this is the one rule that calls the search's code.
@@ -83,6 +85,24 @@ pub spec fn agree_without_any_seam(pairs: [(Point, Point)]) -> Bool {
 
   pairs.size >= 12 and every gap in 0..=pairs.size - 12 {
     pooled_pearson(totals(pairs[..gap]), totals(pairs[gap + 12..])) >= 0.5
+  }
+}
+
+// Wherever 12 points in a row are set aside, the part before them or the part after still varies.
+pub spec fn varies_without_any_seam(points: [Point]) -> Bool {
+  opaque
+
+  points.size >= 12 and every gap in 0..=points.size - 12 {
+    varies(points, 0, gap) or varies(points, gap + 12, points.size)
+  }
+}
+
+// One point in this range is surely 1% looser than another.
+pub spec fn varies(points: [Point], start: Int, end: Int) -> Bool {
+  require 0 <= start, end <= points.size
+
+  any loose in start..end {
+    any tight in start..end { 100 * least(points[loose]) >= 101 * most(points[tight]) }
   }
 }
 

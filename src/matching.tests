@@ -251,24 +251,33 @@ test "even threads of any shape have no bands, however they meet the pixels" (se
 test "even threads with one seam have no bands, however they meet the pixels" (seed: Int) {
   set_time_limit(120s)
   var rng = random.new(seed)
-  for shape in 0..3 {
-    dpi = 200 + rng.below(1 << rng.between(0, 7))
-    pixels_per_cm = F64(dpi) / 2.54
-    pixels_apart = (pixels_per_cm / 28.0).ceil() + F64(rng.below(1 << rng.below(4)))
-    count = (pixels_per_cm + 4.0 * rng.float() - 2.0) / pixels_apart
-    (start, width, slack) = (18.0 * rng.float(), 2.0 * rng.float(), 0.16 * rng.float() - 0.04)
-    gap = 0.1 + 0.4 * rng.float()
-    even = strip_of(dpi, x => {
-      passed = count * (x - slack * (x - start).clamp(0.0, width))
-      match shape {
-        0 => round_threads(passed, 1.0 - gap)
-        1 => 60.0 + 100.0 * in_gaps(passed, count / pixels_per_cm, gap)
-        else => 120.0 + 25.0 * (tau * passed).cos() + 8.0 * (2.0 * tau * passed).cos()
-      }
-    })
+  dpi = 200 + rng.below(1 << rng.between(0, 7))
+  pixels_per_cm = F64(dpi) / 2.54
+  pixels_apart = (pixels_per_cm / 28.0).ceil() + F64(rng.below(1 << rng.below(4)))
+  count = (pixels_per_cm + 4.0 * rng.float() - 2.0) / pixels_apart
+  (start, width, slack) = (18.0 * rng.float(), 2.0 * rng.float(), 0.16 * rng.float() - 0.04)
+  (shape, gap) = (rng.below(3), 0.1 + 0.4 * rng.float())
+  even = strip_of(dpi, x => {
+    passed = count * (x - slack * (x - start).clamp(0.0, width))
+    match shape {
+      0 => round_threads(passed, 1.0 - gap)
+      1 => 60.0 + 100.0 * in_gaps(passed, count / pixels_per_cm, gap)
+      else => 120.0 + 25.0 * (tau * passed).cos() + 8.0 * (2.0 * tau * passed).cos()
+    }
+  })
 
-    expect placings(find([even, even], Demands { min_overlap: 20, min_score: 0.0 })) == []
-  }
+  expect placings(find([even, even], Demands { min_overlap: 20, min_score: 0.0 })) == []
+}
+
+test "a ripple that keeps step with the points isn't bands, even across a meter" {
+  (gap, seam) = (each(0.1, 0.2), each(0.0, 3.0))
+  row = List.filled_by(7874, x => {
+    across = F64(x) * 2.54 / 200.0
+    passed = 25.8 * (across - 0.08 * (across - 30.0).clamp(0.0, seam))
+    60.0 + 100.0 * in_gaps(passed, 25.8 * 2.54 / 200.0, gap)
+  })
+
+  expect_no_bands(canvas_of(drawn(row.size, 140, (x, _) => row[x]), 200))
 }
 
 // README.md rules out bars every 1.5 cm or less, and bars under 7 mm wide.

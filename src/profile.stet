@@ -73,14 +73,18 @@ fn without_partly_hidden(profile: Profile) -> Profile {
 //
 // A window beside an unclear place may be half hidden, and so miscounted. And sharp threads seem to
 // snap to the nearest pixel, which makes a ripple. That hardly moves them, while real bands do, so
-// it's only allowed for in a stretch whose threads stray very little.
+// it's only allowed for in a stretch whose threads stray very little, or if only a seam makes them
+// stray anywhere.
 fn allowing_for_bias(profile: Profile, dpi: Dpi) -> Profile {
   claim result.size == profile.size
   claim every i in 0..profile.size { is_kept(result[i], profile[i]) }
 
-  var could_be_even = List<Bool>()
+  var is_steady = List<Bool>(), could_be_even = true
   for stretch in profile.chunks_by(point => point is none) {
-    could_be_even.grow_by(stretch.size, stray(stretch) < max_ripple_micrometers)
+    found = stretch.filter_map(point => point?.spacing)
+    strays = stray(found) >= max_ripple_micrometers
+    is_steady.grow_by(stretch.size, not strays)
+    if strays and not is_ripple_and_seam(found, dpi) { could_be_even = false }
   }
 
   List.filled_by(profile.size, i => {
@@ -95,7 +99,7 @@ fn allowing_for_bias(profile: Profile, dpi: Dpi) -> Profile {
       0
     }
 
-    ripple = if could_be_even[i] { 25_400 / dpi } else { 0 }
+    ripple = if could_be_even or is_steady[i] { 25_400 / dpi } else { 0 }
     bias = (point.spacing * max(hidden, ripple)).ceil_div(10_000)
     some(Point { ..point, margin: max(point.margin, bias) })
   })
@@ -107,10 +111,46 @@ fn is_near_unclear(profile: Profile, i: Size, reach: Size) -> Bool {
 
 const max_ripple_micrometers = 250  // Two of the coarsest pixels.
 
+const max_seam_points = 4 * cells_per_cm  // The windows that touch a seam of 3 cm.
+
+// A ripple that keeps step with the points seems to stray more and more, so it's judged in pieces.
+const ripple_points = 15 * cells_per_cm
+
+// A seam shifts all the threads beyond it, so each side of it is judged by itself.
+fn is_ripple_and_seam(stretch: [Spacing], dpi: Dpi) -> Bool {
+  seam = min(stretch.size / 4, max_seam_points)
+  for start in 0..=stretch.size - seam {
+    (before, after) = (stretch[..start], stretch[start + seam..])
+    if stray(before.last_items(ripple_points)) >= max_ripple_micrometers { break }
+    if is_ripple(before, dpi) and is_ripple(after, dpi) { return true }
+  }
+
+  false
+}
+
+// Gentle bands don't stray far in a short part either, so this only allows what pixels can do. They
+// move threads by up to a pixel if those are nearly a whole number of pixels apart, by half as much
+// if every second one is, and otherwise by less.
+fn is_ripple(part: [Spacing], dpi: Dpi) -> Bool {
+  if part.is_empty() { return true }
+  if part.size >= 2 * ripple_points and stray(part) < max_ripple_micrometers { return true }
+
+  spacing = F64(part.sum(one => Int(one))) / F64(part.size)
+  pixel = 25_400.0 / F64(dpi)
+  snap = [pixel, pixel / 2.0].first_where(step => beats_slowly(spacing, step)) else pixel / 4.0
+  part.chunks(ripple_points).all(piece => F64(stray(piece)) < snap)
+}
+
+// Whether the threads slip against these steps so slowly that a window can't average it out.
+fn beats_slowly(spacing: F64, step: F64) -> Bool {
+  steps = spacing / step
+  beats_per_cm = (steps - steps.round()).abs() * 10_000.0 / spacing
+  beats_per_cm < 2.5
+}
+
 // Returns how far the threads stray from evenly spaced ones, in micrometers, from the farthest on
 // one side to the farthest on the other.
-fn stray(stretch: [Point?]) -> Int {
-  found = stretch.filter_map(point => point?.spacing)
+fn stray(found: [Spacing]) -> Int {
   if found.is_empty() { return 0 }
   total = found.sum(spacing => Int(spacing))
   var ahead = 0, least = 0, most = 0

@@ -1,5 +1,8 @@
 // Tells bands that agree along an overlap from one seam, which can outweigh them all.
-import ./match_rules { Totals, agree_without_any_seam, pooled_pearson, totals }
+import ./match_rules {
+  Totals, agree_without_any_seam, least, most, pooled_pearson, totals, varies,
+  varies_without_any_seam,
+}
 import ./profile { Point }
 import ./similarity
 
@@ -20,6 +23,50 @@ pub fn survives_any_gap(pairs: [(Point, Point)]) -> Bool {
   }
 
   true
+}
+
+// Whether the cloth is even on both sides of some gap. In a short overlap, a seam can have enough
+// of the points to pass for bands.
+pub fn is_even_around_a_gap(points: [Point]) -> Bool {
+  claim result != varies_without_any_seam(points)
+
+  (before, after) = (even_length(points), even_length(points.reversed()))
+  proof reversing_keeps_variation(points)
+  prove if points.size >= 12 and before + 12 + after >= points.size {
+    gap = min(before, points.size - 12)
+    not varies(points, 0, gap) and not varies(points, gap + 12, points.size)
+  }
+
+  before + gap_points + after >= points.size
+}
+
+// Returns how many points go by, before one is surely 1% from an earlier one.
+fn even_length(points: [Point]) -> Size {
+  claim result <= points.size
+  claim every end in 0..=points.size { varies(points, 0, end) == (end > result) }
+
+  var loosest: Size = 0, tightest: Size = 0
+  for done, point in points {
+    invariant loosest < max(done, 1) and tightest < max(done, 1) and not varies(points, 0, done)
+    invariant every i in 0..done {
+      least(points[i]) <= least(points[loosest]) and most(points[i]) >= most(points[tightest])
+    }
+
+    if at_least(point) > at_least(points[loosest]) { loosest = done }
+    if at_most(point) < at_most(points[tightest]) { tightest = done }
+    if 100 * at_least(points[loosest]) >= 101 * at_most(points[tightest]) { return done }
+  }
+
+  points.size
+}
+
+fn at_least(point: Point) -> Int { point.spacing - point.margin }
+fn at_most(point: Point) -> Int { point.spacing + point.margin }
+
+proof fn reversing_keeps_variation(points: [Point]) {
+  claim every start in 0..=points.size {
+    varies(points, start, points.size) == varies(points.reversed(), 0, points.size - start)
+  }
 }
 
 // It's NaN if either side has nothing that varies. The sums are exact, so rounding can't hide that.

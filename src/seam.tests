@@ -51,3 +51,9 @@ test "the running sums agree with cutting out each gap" (seed: Int) {
   expect survives(first, second) == plain_survives(first, second)
   expect survives(second.reversed(), first.reversed()) == survives(first, second)
 }
+
+test "what's left beside a gap has to vary by 1% beyond its margins" {
+  (loose, margin, is_even) = each((707, 0, false), (706, 0, true), (712, 2, false), (711, 2, true))
+  points = List.filled_by(40, i => Point { spacing: if i % 2 == 0 { 700 } else { loose }, margin })
+  expect is_even_around_a_gap(points) == is_even
+}
