@@ -88,7 +88,7 @@ These are typical times with `--out`, on four cores with AVX-512, for files that
 | `compare` | 8 paintings, at 600 dpi and 16 bits | 0.65 s | 35 MB |
 | `compare` | 40 paintings, at 300 dpi and 8 bits | 1.0 s | 38 MB |
 
-`rolls` takes about as long as `compare`.
+`rolls` takes about as long as `compare`. Cloth that slowly loosens correlates at nearly every offset, so it takes longer: about 6 s for 100 strips that are 2 m wide, where others take 1.5 s. If `--min-score` is so low that they all match, it takes minutes.
 
 Images are read a few rows at a time, and each core needs about 6 MB at 600 dpi. A pipe is read whole, so it also needs its own size in memory. A window only runs the filters that could change its answer, so very noisy or tilted cloth takes about half as long again.
 
@@ -136,6 +136,7 @@ All of this is tested on simulated cloth. The thresholds were chosen on it too, 
 - Blanks, noise, edges and thick paint are marked as unclear. Beside a blank, a profile's last point has some cloth in the 2.5 mm that it counts for.
 - An X-ray of even cloth gives a profile that matches nothing, even if it's noisy, its threads are sharp, it has a seam, or wide bars hide some of it. That rests on the margins of error, and when those are widened is only tested. Bars can still pass for bands if they're under 7 mm wide, or come every 1.5 cm or less.
 - Pieces of one roll are found at the right offset, however they're turned, and unrelated ones aren't, even if each has a seam.
+- The quick ceiling on a score, which rules out cloth that only shares a drift, doesn't lower the score of any that could match.
 - Every piece's place and every match's verdict are those of a slow model, on drawn collections with false matches, and with or without confirmed ones. Any one match can be confirmed. Rolls and their rows are in order, and their headings count and name the right matches.
 - Each image gets its own name and `--dpi`, and the reports, cautions, tables and pictures say what was measured.
 

@@ -9,6 +9,7 @@ import ./profile { Point, Profile }
 import ./seam
 import ./shortlist
 import ./similarity
+import ./reading { Spacing }
 
 // The second profile's first point lies beside `first[offset]`, which may be beyond either end.
 pub type Alignment {
@@ -83,24 +84,25 @@ fn match_at(first: Profile, second: Profile, offset: Int, demands: Demands) -> A
     not (score_of(pairs) >= demands.min_score)
   }
 
+  (a, b) = spacings_at(first, second, offset)
+  if similarity.max_score(a, b) < demands.min_score { return none }
+
   shared = overlap_at(first, second, offset)
   prove spacings(shared.first).sum() == totals(pairs).a
     and spacings(shared.second).sum() == totals(pairs).b
   if shared.first.size < demands.min_overlap or not has_same_count(shared) { return none }
 
-  a = shared.first.map(point => point.spacing)
-  b = shared.second.map(point => point.spacing)
-  prove a == spacings(firsts(pairs)) and b == spacings(seconds(pairs))
   prove similarity.totals_of(a, b) == totals(pairs) by { sums_of_pairs(pairs) }
   correlation = try similarity.correlation(a, b)
   prove identical(correlation, pearson(totals(pairs))) and not correlation.is_nan()
   if correlation < min_correlation { return none }
-  if not has_bands(shared.first) or not has_bands(shared.second) { return none }
 
   score = similarity.score(a, b, correlation)
   prove identical(score, score_of(pairs))
   if not (score >= demands.min_score) { return none }
 
+  // These take longer than a score does.
+  if not has_bands(shared.first) or not has_bands(shared.second) { return none }
   if seam.is_even_around_a_gap(shared.first) or seam.is_even_around_a_gap(shared.second) {
     return none
   }
@@ -124,6 +126,33 @@ pub fn overlap_at(first: Profile, second: Profile, offset: Int) -> Overlap {
   }
 
   shared
+}
+
+// This is several times quicker than `overlap_at`, and is all that most offsets need.
+fn spacings_at(first: Profile, second: Profile, offset: Int) -> (List<Spacing>, List<Spacing>) {
+  claim result.0 == spacings(firsts(clear_in_both(first, second, offset)))
+  claim result.1 == spacings(seconds(clear_in_both(first, second, offset)))
+
+  (start, end) = (offset.clamp(0, first.size), (offset + second.size).clamp(0, first.size))
+  var a = List.filled<Spacing>(end - start, 1)
+  var b = List.filled<Spacing>(end - start, 1)
+  var count: Size = 0
+  proof shortlist.overlap_is_limited(first[..start], second, offset)
+  proof shortlist.nothing_lies_beyond(first, second, offset, end)
+  for i in start..end {
+    invariant a.size == end - start and b.size == end - start and count <= i - start
+    invariant a[..count] == spacings(firsts(clear_in_both(first[..i], second, offset)))
+    invariant b[..count] == spacings(seconds(clear_in_both(first[..i], second, offset)))
+
+    if first[i] is some(upper) and second[i - offset] is some(lower) {
+      (a[count], b[count]) = (upper.spacing, lower.spacing)
+      count += 1
+    }
+  }
+
+  a.truncate(count)
+  b.truncate(count)
+  (a, b)
 }
 
 fn has_same_count(shared: Overlap) -> Bool {

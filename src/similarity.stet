@@ -71,10 +71,88 @@ pub fn score(first: [Spacing], second: [Spacing], correlation: F64) -> F64 {
   require first.size == second.size
 
   claim never panics
+  claim not (result > max_score(first, second))
 
-  freedom = independent_points(centered(first), centered(second)) - 3.0
+  full = fisher(correlation, independent_points(centered(first), centered(second)))
+  ceiling = max_score(first, second)
+  if ceiling < full { ceiling } else { full }
+}
+
+fn fisher(correlation: F64, points: F64) -> F64 {
+  freedom = points - 3.0
   if freedom <= 0.0 { return 0.0 }
   min(correlation, max_correlation).atanh() * freedom.sqrt()
+}
+
+// A ceiling on the score, which takes a few passes in place of one for each shift. It's low for
+// runs that only share a slow drift, and those correlate at nearly every offset.
+//
+// It's Bartlett's formula with each run's agreement averaged over the near shifts, and over the far
+// ones. Runs that correlate agree with themselves best at the same shifts, so that counts too few
+// repeats. It's only tested that this doesn't lower the score of any that could match.
+pub simd fn max_score(first: [Spacing], second: [Spacing]) -> F64 {
+  require first.size == second.size
+
+  claim never panics
+
+  if first.size < min_ceiling_points { return F64.infinity() }
+
+  // These would take 200,000 km of cloth to wrap, and guards would slow the vector code.
+  var aa = 0, ab = 0, bb = 0
+  for i, own in first {
+    aa +%= own * own
+    ab +%= own * second[i]
+    bb +%= second[i] * second[i]
+  }
+
+  (a, b, size) = (agreement_of(first), agreement_of(second), F64(first.size))
+  spread = (F64(aa) - size * a.mean * a.mean) * (F64(bb) - size * b.mean * b.mean)
+  repeats = (a.near * b.near + a.far * b.far) / spread
+  if not (repeats > 1.0) { return F64.infinity() }
+  fisher((F64(ab) - size * a.mean * b.mean) / spread.sqrt(), size / repeats) + headroom
+}
+
+// The ceiling adds up this many points at a time. So it only suits runs that are much longer than
+// that, and leaves some room for the blur.
+const block_points = 8
+const min_ceiling_points = 32 * block_points
+const headroom = 0.1
+
+// A run's total agreement with itself over each range of shifts, divided by the root of how many
+// there are. The near ones reach an eighth of its length either way, and the far ones a quarter.
+data Agreement { mean: F64, near: F64, far: F64 }
+
+inline fn agreement_of(spacings: [Spacing]) -> Agreement {
+  mean = F64(spacings.sum(spacing => Int(spacing))) / F64(spacings.size)
+  whole = spacings.size / block_points
+  var blocks = List.filled(whole + 1, excess(spacings[whole * block_points..], mean))
+  for i in 0..whole {
+    blocks[i] = excess(spacings[i * block_points..][..block_points], mean)
+  }
+
+  (near, far) = (whole / 8, whole / 4)
+  (within_near, within_far) = (agreement_within(blocks, near), agreement_within(blocks, far))
+  Agreement {
+    mean,
+    near: within_near / F64(2 * block_points * near).sqrt(),
+    far: (within_far - within_near) / F64(2 * block_points * (far - near)).sqrt(),
+  }
+}
+
+inline fn excess(block: [Spacing], mean: F64) -> F64 {
+  F64(block.sum(spacing => Int(spacing))) - F64(block.size) * mean
+}
+
+// Two blocks that are exactly `reach` apart count half, since half of their shifts are longer.
+inline fn agreement_within(blocks: [F64], reach: Size) -> F64 {
+  var total = 0.0, recent = 0.0
+  for i, block in blocks {
+    change = if i < reach { block } else { block - blocks[i - reach] }
+    total += block * (2.0 * recent + change)
+    recent += change
+  }
+
+  total
 }
 
 // Neighboring points share their windows and their bands, so they aren't separate evidence. This is

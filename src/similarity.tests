@@ -45,3 +45,42 @@ test "a steady slope or a regular ripple is little evidence, however long it is"
   expect score(slope, slope, 1.0) < 5.0
   expect score_at_90(ripple) < 5.0
 }
+
+// It has bands of any width, and may have a drift, a curve, a wave, a seam or a step.
+fn drawn_shape(edit rng: random.Rng, size: Size) -> List<F64> {
+  depths = List.filled_by(6, _ => F64(rng.below(2) * rng.below(60)))
+  (width, period, seam) = (rng.between(1, 40), 0.3 + 40.0 * rng.float().powi(2), rng.below(size))
+  bands = List.filled_by(size, _ => (1.0 + depths[0]) * rng.float())
+  List.filled_by(size, i => {
+    x = F64(i) / F64(size)
+    sewn = if i < seam { 0.0 } else if i < seam + 8 { depths[4] } else { depths[5] }
+    bands[i / width]
+      + depths[1] * x
+      + depths[2] * x * x
+      + depths[3] * (F64(i) / period).sin()
+      + sewn
+  })
+}
+
+test "the ceiling never lowers the score of runs that could match" (seed: Int) {
+  var rng = random.new(seed)
+  for _ in 0..10 {
+    (size, share) = (rng.between(200, 1 << rng.between(9, 10)), rng.float())
+    (own, other) = (drawn_shape(edit rng, size), drawn_shape(edit rng, size))
+    first = List.filled_by<Spacing>(size, i => 700 + own[i].to_int_clamped())
+    second = List.filled_by<Spacing>(
+      size,
+      i => 700 + (own[i] + share * (other[i] - own[i])).to_int_clamped(),
+    )
+    found = correlation(first, second) else continue
+    if found < 0.7 { continue }
+    full = fisher(found, independent_points(centered(first), centered(second)))
+    expect score(first, second, found) == full
+  }
+}
+
+test "the ceiling rules out a drift, even with no bands" {
+  size = each(400, 800)
+  slope = List.filled_by<Spacing>(size, i => 800 + i / 25)
+  expect max_score(slope, slope) < 5.0
+}

@@ -54,7 +54,7 @@ spec fn is_within(sums: Totals, points: Int) -> Bool {
 
 spec fn is_small(sums: Totals) -> Bool { is_within(sums, max_overlap) }
 
-proof fn overlap_is_limited(first: [Point?], second: [Point?], offset: Int) {
+pub proof fn overlap_is_limited(first: [Point?], second: [Point?], offset: Int) {
   claim clear_in_both(first, second, offset).size
     <= max(min(first.size, offset + second.size) - max(offset, 0), 0)
 }
@@ -87,7 +87,7 @@ proof fn one_more_point(first: [Point?], second: [Point?], offset: Int, i: Int) 
   )
 }
 
-proof fn nothing_lies_beyond(first: [Point?], second: [Point?], offset: Int, end: Int) {
+pub proof fn nothing_lies_beyond(first: [Point?], second: [Point?], offset: Int, end: Int) {
   require 0 <= end <= first.size, end == first.size or end >= offset + second.size
 
   claim clear_in_both(first[..end], second, offset) == clear_in_both(first, second, offset)
