@@ -1,14 +1,14 @@
 # Notes
 
 ## Open questions
-- **What if confirmed matches can't all be laid?** One can disagree with those before it, lay an image on a roll twice, or make two pieces clash. Setting it aside would break rule 12, and keeping it would break rule 10 or 11. So the run is refused, like one with a wrong number. The message names the lowest-numbered one that doesn't fit, and why.
+None.
 
 ## Rules that must always hold
 1. An area with no clear weave never counts for or against a match.
 2. Two paintings never match on less than the minimum overlap of clear weave.
 3. Even cloth matches nothing, with or without one seam: both sides of a match have real bands of tighter and looser threads. That's for images whose bars, if any, are at least 7 mm wide and come more than 1.5 cm apart, and whose seam is within README.md's limits.
 4. Turning an image a quarter turn exactly swaps its two integer spacing maps.
-5. The spacing and tilt that are shown are those of the cloth, whatever the image's resolution.
+5. The spacing and tilt that are shown are those of the cloth, whatever the image's resolution, and however tightly it's woven.
 6. Two pieces of one roll are found, at the right offset, however they're turned or flipped, and despite faint streaks or a tilt of up to 10°. Unrelated cloth isn't suggested.
 7. A damaged image is refused with a message, and never crashes the program.
 8. No match rests on one seam alone.

@@ -42,9 +42,12 @@ The exit code is 0 with or without a match or a caution, 2 for a bad option or i
 
 ## Limits
 An image can't always settle whether stripes are threads, or how many. None of these gets a caution of its own.
-- Threads that are out of range, diagonal cloth and a noiseless gradient can get a wrong count.
+- The range of 5 to 30 threads to the centimeter applies to every band. Threads that are out of range, diagonal cloth and a noiseless gradient can get a wrong count.
 - Tightly woven cloth also shows stripes at multiples of its count. So the threads are taken to be the coarsest regular stripes that go a whole number of times into the strongest, and are at least two thirds as strong. Threads that are thick and thin by turns can be counted in pairs, if that pattern is over half as deep as they are.
 - Stripes that are under a sixth as strong as the image's cloth are taken for a scanner's streaks, unless they're very regular. So faint, irregular cloth behind a bar can be left out. Stronger streaks can still pass for weave, and so can any in an image that shows almost no cloth running their way.
+- A lining, an X-ray grid, or threads that lie in pairs can give a wrong count, or make or lose a match.
+- A cradle can lose a match whose bands are gentle.
+- Pull from evenly spaced tacks, or edges that tighten alike, can pass for bands.
 - A piece under about 20 cm wide, with gentle bands, can be taken for even cloth with a seam. Even cloth can still pass for banded if it has two seams, or one that's over 2 cm wide in an overlap under 20 cm.
 - Sharp threads that are nearly a whole number of pixels apart make a moiré, which can leave them unclear or lose a match. Scan those with more than five pixels to a thread. With very narrow gaps, threads under 5.5 to the centimeter can be unclear too.
 
@@ -101,7 +104,7 @@ Two gaps apply throughout. It isn't proved that a map shows the cloth's true spa
 - No file can crash the reading of its header, or the reading and measuring of its pixels. That leaves out running out of memory, and one check at run time, that a cell's spacing and tilt are in range. Sharing an ordinary file among the cores, and joining their results, is only tested.
 - A header is only accepted if its pixels fill the rest of the file exactly. That a good image is accepted is only tested.
 - The windows lie inside the image, and in the same places when it's seen from the other end.
-- Skipping filters for speed can't change whether a window is clear, or which stripes it finds. That assumes that no skipped filter is stronger than the limit that's worked out for it, which is only tested.
+- Skipping filters for speed can't change whether a window is clear, which stripes it finds, or how many of them it gives each thread. That assumes that no skipped filter is stronger than the limit that's worked out for it, which is only tested.
 
 **From a map to its profile**
 - A map is first straightened, so that its columns follow the threads. That only slides each row, and narrows them all evenly by skipping cells. How far they slide and narrow is only tested.
@@ -133,9 +136,10 @@ All of this is tested on simulated cloth. The thresholds were chosen on it too, 
 - Every cell is exactly that of a plain version, which runs all the filters, however the image is shared among the cores. Clean, even cloth is measured to about 0.1% and 0.05°.
 - A cell's spacing and tilt are in range, even for the flattest peaks.
 - A damaged file or pipe is refused with a message, without being read much past where its header says that it ends. One that's replaced while it's being read isn't mixed with the new one.
-- Blanks, noise, edges and thick paint are marked as unclear. Beside a blank, a profile's last point has some cloth in the 2.5 mm that it counts for.
+- Tightly woven cloth, and threads of uneven thickness, get their own count.
+- Blanks, noise, edges, thick paint and faint streaks are marked as unclear, and regular cloth that shows through a bar isn't. Beside a blank, a profile's last point has some cloth in the 2.5 mm that it counts for.
 - An X-ray of even cloth gives a profile that matches nothing, even if it's noisy, its threads are sharp, it has a seam, or wide bars hide some of it. That rests on the margins of error, and when those are widened is only tested. Bars can still pass for bands if they're under 7 mm wide, or come every 1.5 cm or less.
-- Pieces of one roll are found at the right offset, however they're turned, and unrelated ones aren't, even if each has a seam.
+- Pieces of one roll are found at the right offset, however they're turned, and even if they're 6 m wide and tilted by 10°. Unrelated ones aren't, even if each has a seam.
 - The quick ceiling on a score, which rules out cloth that only shares a drift, doesn't lower the score of any that could match.
 - Every piece's place and every match's verdict are those of a slow model, on drawn collections with false matches, and with or without confirmed ones. Any one match can be confirmed. Rolls and their rows are in order, and their headings count and name the right matches.
 - Each image gets its own name and `--dpi`, and the reports, cautions, tables and pictures say what was measured.
