@@ -140,7 +140,6 @@ fn spacings_at(first: Profile, second: Profile, offset: Int) -> (List<Spacing>, 
   proof shortlist.overlap_is_limited(first[..start], second, offset)
   proof shortlist.nothing_lies_beyond(first, second, offset, end)
   for i in start..end {
-    invariant a.size == end - start and b.size == end - start and count <= i - start
     invariant a[..count] == spacings(firsts(clear_in_both(first[..i], second, offset)))
     invariant b[..count] == spacings(seconds(clear_in_both(first[..i], second, offset)))
 

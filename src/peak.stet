@@ -7,9 +7,9 @@ import ./filters {
   max_slant, min_count, min_energy_slant, slants,
 }
 import ./peak_rules {
-  count_noise, describes, has_fundamental, hundredths, is_answer, is_clear_peak, is_fundamental,
-  is_harmonic, is_narrow, is_strongest, is_threadlike, loud_at, loud_in, loud_in_bank, peak_height,
-  rank, ridge, slant_noise, stands_apart, strength,
+  count_noise, describes, has_fundamental, is_answer, is_clear_peak, is_fundamental, is_harmonic,
+  is_strongest, is_threadlike, loud_at, loud_in, loud_in_bank, peak_height, rank, ridge,
+  slant_noise, stands_apart, strength,
 }
 
 // One of the filters that could be threads.
@@ -572,9 +572,6 @@ fn harmonic_of(strengths: Strengths, peak: Filter) -> Harmonic {
 
   var found: Harmonic = 1
   for times in 2..max_harmonic + 1 {
-    invariant found < times and (found == 1 or has_fundamental(strengths, peak, found))
-    invariant every higher in found + 1..times { not has_fundamental(strengths, peak, higher) }
-
     if could_be_harmonic(strengths, peak, times) { found = times }
   }
 

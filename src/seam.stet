@@ -31,11 +31,6 @@ pub fn is_even_around_a_gap(points: [Point]) -> Bool {
   claim result != varies_without_any_seam(points)
 
   (before, after) = (even_length(points), even_length(points.reversed()))
-  proof reversing_keeps_variation(points)
-  prove if points.size >= 12 and before + 12 + after >= points.size {
-    gap = min(before, points.size - 12)
-    not varies(points, 0, gap) and not varies(points, gap + 12, points.size)
-  }
 
   before + gap_points + after >= points.size
 }
@@ -62,12 +57,6 @@ fn even_length(points: [Point]) -> Size {
 
 fn at_least(point: Point) -> Int { point.spacing - point.margin }
 fn at_most(point: Point) -> Int { point.spacing + point.margin }
-
-proof fn reversing_keeps_variation(points: [Point]) {
-  claim every start in 0..=points.size {
-    varies(points, start, points.size) == varies(points.reversed(), 0, points.size - start)
-  }
-}
 
 // It's NaN if either side has nothing that varies. The sums are exact, so rounding can't hide that.
 fn pooled_correlation(before: Sums, after: Sums) -> F64 {

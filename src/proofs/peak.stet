@@ -262,7 +262,6 @@ proof fn harmonics_agree(all: Strengths, seen: Strengths, known: Slants, peak: F
     has_fundamental(seen, peak, times) == has_fundamental(all, peak, times)
   }
 
-  prove agree_up_to(all, seen, peak.slant.abs() + 1)
   prove every times in 2..7 {
     every count in 5..31 {
       every slant in -5..6 {
@@ -293,14 +292,6 @@ proof fn fundamental_is_seen(
 
   claim is_fundamental(seen, count, slant, peak, times)
     == is_fundamental(all, count, slant, peak, times)
-
-  if (times * slant - peak.slant).abs() < times {
-    prove slant.abs() <= peak.slant.abs()
-    prove peak_height(seen, count, slant) == peak_height(all, count, slant)
-    prove is_narrow(seen, count, slant) == is_narrow(all, count, slant)
-    prove hundredths(seen, count, slant) == hundredths(all, count, slant)
-    prove hundredths(seen, peak.count, peak.slant) == hundredths(all, peak.count, peak.slant)
-  }
 }
 
 // How many filters are loud in the slants that aren't known, up to a lean.
