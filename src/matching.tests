@@ -248,6 +248,14 @@ test "even threads of any shape have no bands, however they meet the pixels" (se
   }
 }
 
+test "even threads have no bands, though their gaps keep falling between the pixels" {
+  phase = each(0.1, 0.11, 0.15)
+  expect_no_bands(strip_of(214, x => {
+    passed = 16.618_167_321_517_2 * x + phase
+    if passed - passed.floor() < 0.879_692_54 { 160.0 } else { 60.0 }
+  }))
+}
+
 test "even threads with one seam have no bands, however they meet the pixels" (seed: Int) {
   set_time_limit(120s)
   var rng = random.new(seed)
