@@ -28,7 +28,7 @@ None.
 - Partly hidden points are left out once, after misread ones and after the margins are set. So a misread point counts toward a run of unclear ones, and a partly hidden one doesn't.
 - An overlap is counted in points of 2.5 mm, so cloth between two blanks can be counted as up to about 2.5 mm longer than it is, or 4 mm shorter.
 - "Varies by 1%" is judged inside the overlap, without the tightest and loosest fifths, and after each point's margin of error.
-- A point's margin covers noise. Beside an unclear point it's at least half a thread to the centimeter, and a quarter at the next point. It's at least a pixel to the centimeter in an unbroken stretch whose threads stray less than 0.25 mm from evenly spaced ones.
+- A point's margin covers noise. Beside an unclear point it's at least half a thread to the centimeter, and a quarter at the next point. It's at least a pixel to the centimeter in an unbroken stretch whose threads stray less than 0.25 mm from evenly spaced ones, or half that once single points that jump are leveled.
 - The whole profile gets that margin if each stretch that strays more does so only at one seam, of up to 4 cm of points and a quarter of the stretch. On each side of it, every 15 cm has to stray less than the pixels could explain: a pixel if the threads are nearly a whole number of pixels apart, half if every second one is, and otherwise a quarter. A side of 30 cm or more may stray 0.25 mm instead.
 - An unmatched image is only called too even, or short of clear weave, if no other image could match it at the minimum overlap.
 - A pair of images is listed once for each direction and flip in which it matches, at the offset with the best score. "Reversed" doesn't say whether the cloth was turned or flipped over.

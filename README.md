@@ -49,7 +49,7 @@ An image can't always settle whether stripes are threads, or how many. None of t
 - A cradle can lose a match whose bands are gentle.
 - Pull from evenly spaced tacks, or edges that tighten alike, can pass for bands.
 - A piece under about 20 cm wide, with gentle bands, can be taken for even cloth with a seam. Even cloth can still pass for banded if it has two seams, or one that's over 2 cm wide in an overlap under 20 cm.
-- Sharp threads that are nearly a whole number of pixels apart make a moiré, which can leave them unclear or lose a match. Scan those with more than five pixels to a thread. With very narrow gaps, threads under 5.5 to the centimeter can be unclear too.
+- Sharp threads that are nearly a whole number of pixels apart make a moiré, which can leave them unclear or lose a match. If their gaps can fall between the pixels altogether, as when an image is shrunk without averaging, it can even pass for bands. So scan those more finely. With very narrow gaps, threads under 5.5 to the centimeter can be unclear too.
 
 ## Sorting a collection into rolls
 `rolls` pieces `compare`'s matches together, and has the same options, refusals and exit codes, as well as `--confirm`. It prints each roll like this, with the largest first:

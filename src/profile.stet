@@ -83,6 +83,7 @@ fn allowing_for_bias(profile: Profile, dpi: Dpi) -> Profile {
   for stretch in profile.chunks_by(point => point is none) {
     found = stretch.filter_map(point => point?.spacing)
     strays = stray(found) >= max_ripple_micrometers
+      and stray(without_spikes(found)) >= max_ripple_micrometers / 2
     is_steady.grow_by(stretch.size, not strays)
     if strays and not is_ripple_and_seam(found, dpi) { could_be_even = false }
   }
@@ -110,6 +111,14 @@ fn is_near_unclear(profile: Profile, i: Size, reach: Size) -> Bool {
 }
 
 const max_ripple_micrometers = 250  // Two of the coarsest pixels.
+
+// A window can slip by a thread where the gaps fall between the pixels. No band is that narrow.
+fn without_spikes(stretch: [Spacing]) -> List<Spacing> {
+  List.filled_by(stretch.size, i => {
+    (before, after) = (stretch[max(i - 1, 0)], stretch[min(i + 1, stretch.size - 1)])
+    stretch[i].clamp(min(before, after), max(before, after))
+  })
+}
 
 const max_seam_points = 4 * cells_per_cm  // The windows that touch a seam of 3 cm.
 
