@@ -1,7 +1,7 @@
 # Notes
 
 ## Open questions
-None.
+- **Should a small piece with gentle bands match, if it could be even cloth with one seam?** Under about 20 cm wide, the two can have much the same profile, so rules 3 and 6 can't both be kept. Rule 3 wins, and such a piece matches nothing.
 
 ## Rules that must always hold
 1. An area with no clear weave never counts for or against a match.

@@ -27,7 +27,7 @@ An image is a binary PGM of 8 or 16 bits, which most image editors can export. I
 
 `map` slides a 1 cm window over the image in steps of 2.5 mm, with a bank of 416 stripe filters for each direction of thread. With `--out`, it saves four maps, each as a CSV table and a PNG: `vertical-spacing`, `vertical-tilt`, `horizontal-spacing` and `horizontal-tilt`. The direction is the way that the threads run. Spacing is in micrometers, and tilt in hundredths of a degree clockwise. Red is looser or more clockwise than the image's median, and blue the opposite. A cell with no clear weave is empty in a table, and dark gray in a picture.
 
-`compare` reduces each map to a profile across its threads. Every distance is measured square to the threads, so a tilt doesn't change it. A point that's next to two or more unclear ones in a row is partly hidden, so it's unclear too, in charts and comparisons alike. `compare` tries every pair of images in both directions, flipped and not, at every offset. Profiles are only slid, so a long piece that has stretched or narrowed by a few centimeters can be missed. With `--out`, it saves each match as `match-N.png`, with one map above the other. A match needs all of these:
+`compare` reduces each map to a profile across its threads. Every distance is measured square to the threads, so a tilt doesn't change it. A point that's next to two or more unclear ones in a row is partly hidden, so it's unclear too, in charts and comparisons alike. `compare` tries every pair of images in both directions, flipped and not, at every offset. Profiles are only slid, so a long piece that has stretched or narrowed by 2 cm or so can be missed. With `--out`, it saves each match as `match-N.png`, with one map above the other. A match needs all of these:
 - 10 cm where both have a clear weave (`--min-overlap`)
 - spacing that varies by at least 1% in both, beyond its margin of error, even without the tightest and loosest fifths
 - thread counts within 5% of each other, and a correlation of at least 0.7
@@ -87,9 +87,9 @@ These are typical times with `--out`, on four cores with AVX-512, for files that
 
 | Command | Images | Time | Memory |
 |-|-|-|-|
-| `map` | 92 x 73 cm, at 600 dpi and 16 bits | 0.13 s | 29 MB |
-| `compare` | 8 paintings, at 600 dpi and 16 bits | 0.65 s | 35 MB |
-| `compare` | 40 paintings, at 300 dpi and 8 bits | 1.0 s | 38 MB |
+| `map` | 92 x 73 cm, at 600 dpi and 16 bits | 0.13 s | 34 MB |
+| `compare` | 8 paintings, at 600 dpi and 16 bits | 0.65 s | 40 MB |
+| `compare` | 40 paintings, at 300 dpi and 8 bits | 1.0 s | 43 MB |
 
 `rolls` takes about as long as `compare`. Cloth that slowly loosens correlates at nearly every offset, so it takes longer: about 6 s for 100 strips that are 2 m wide, where others take 1.5 s. If `--min-score` is so low that they all match, it takes minutes.
 
@@ -104,7 +104,7 @@ Two gaps apply throughout. It isn't proved that a map shows the cloth's true spa
 - No file can crash the reading of its header, or the reading and measuring of its pixels. That leaves out running out of memory, and one check at run time, that a cell's spacing and tilt are in range. Sharing an ordinary file among the cores, and joining their results, is only tested.
 - A header is only accepted if its pixels fill the rest of the file exactly. That a good image is accepted is only tested.
 - The windows lie inside the image, and in the same places when it's seen from the other end.
-- Skipping filters for speed can't change whether a window is clear, which stripes it finds, or how many of them it gives each thread. That assumes that no skipped filter is stronger than the limit that's worked out for it, which is only tested.
+- Skipping filters for speed can't change whether a window is clear by itself, which stripes it finds, or how many of them it gives each thread. That assumes that no skipped filter is stronger than the limit that's worked out for it, which is only tested. Which cells are then dropped as streaks is only tested too.
 
 **From a map to its profile**
 - A map is first straightened, so that its columns follow the threads. That only slides each row, and narrows them all evenly by skipping cells. How far they slide and narrow is only tested.
