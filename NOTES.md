@@ -1,46 +1,52 @@
 # Notes
 
-## Open questions
-- **Should a small piece with gentle bands match, if it could be even cloth with one seam?** Under about 20 cm wide, the two can have much the same profile, so rules 3 and 6 can't both be kept. Rule 3 wins, and such a piece matches nothing.
-
 ## Rules that must always hold
 1. An area with no clear weave never counts for or against a match.
 2. Two paintings never match on less than the minimum overlap of clear weave.
-3. Even cloth matches nothing, with or without one seam: both sides of a match have real bands of tighter and looser threads. That's for images whose bars, if any, are at least 7 mm wide and come more than 1.5 cm apart, and whose seam is within README.md's limits.
+3. Both sides of a match have real bands of tighter and looser threads, so no match rests on one seam alone, and even cloth matches nothing. That's for bars, seams and gaps within README.md's limits. A small piece that could be even cloth with one seam matches nothing either.
 4. Turning an image a quarter turn exactly swaps its two integer spacing maps.
 5. The spacing and tilt that are shown are those of the cloth, whatever the image's resolution, and however tightly it's woven.
-6. Two pieces of one roll are found, at the right offset, however they're turned or flipped, and despite faint streaks or a tilt of up to 10°. Unrelated cloth isn't suggested.
+6. Within README.md's limits, two pieces of one roll are found, at the right offset, however they're turned or flipped, and despite faint streaks or a tilt of up to 10°. Unrelated cloth isn't suggested.
 7. A damaged image is refused with a message, and never crashes the program.
-8. No match rests on one seam alone.
-9. The program removes nothing but the running command's old pictures.
-10. No roll holds an image twice, or two pieces that clash.
-11. Each roll is connected by matches that `compare` lists, at exactly their offsets and flips. Every other match agrees or is reported as set aside.
-12. A confirmed match is never set aside.
+8. The program removes nothing but the running command's old pictures. An image that's being compared isn't one, whatever its name.
+9. No roll holds an image twice, or two pieces that clash.
+10. Each roll is connected by matches that `compare` lists, at exactly their offsets and flips. Every other match agrees or is reported as set aside.
+11. A confirmed match is never set aside.
 
 ## Other rules
-- An image under 1.25 cm either way is refused. So is a PGM with anything after its pixels, such as a second image.
-- A header of over 1 MiB is refused as damaged. A damaged ordinary file is refused by its header and size, and a pipe as soon as it has a bad header or runs past its last pixel.
+
+### Reading images
+- An image under 1.25 cm either way is refused. So is a PGM with a header of over 1 MiB, or with anything after its pixels, such as a second image.
+- A damaged ordinary file is refused by its header and size, and a pipe as soon as it has a bad header or runs past its last pixel. If several images are bad, the first is the one that's named.
+- An image that changes while it's being read is read again, and is refused if it changes that time too.
+
+### Maps
 - A map is centered on its image, has an even number of rows and columns, and stops about half a window short of each edge.
 - A window is clear if its strongest stripes are at least half a gray level deep, and stand out from the filters around them and from the bank as a whole.
-- Coarser stripes only count as the threads if they're within 0.15 to the centimeter of a whole fraction of the strongest, lean the same way, and are three times as strong as the filters two counts away. Whether the window is clear is still judged by the strongest.
+- Coarser stripes than those only count as the threads if they're within 0.15 to the centimeter of a whole fraction of the strongest, lean the same way, and are three times as strong as the filters two counts away.
 - A cell is faint if a quarter of its map's clear cells are over six times as strong. It's then dropped as streaks, unless it's ten times as strong as the counts around it, or shares a side with a clear cell that isn't faint.
-- A profile's point is the median of the clear cells along the threads, following the image's median tilt. It needs four clear cells in a row, and is left out if it's over 20% from the median of the points within 3 cm.
+
+### Profiles
+- A point is the median of the clear cells along the threads, following the image's median tilt. It needs four clear cells in a row, and is left out as misread if it's over 20% from the median of the points within 3 cm.
 - Partly hidden points are left out once, after misread ones and after the margins are set. So a misread point counts toward a run of unclear ones, and a partly hidden one doesn't.
-- An overlap is counted in points of 2.5 mm, so cloth between two blanks can be counted as up to about 2.5 mm longer than it is, or 4 mm shorter.
-- "Varies by 1%" is judged inside the overlap, without the tightest and loosest fifths, and after each point's margin of error.
-- A point's margin covers noise. Beside an unclear point it's at least half a thread to the centimeter, and a quarter at the next point. It's at least a pixel to the centimeter in an unbroken stretch whose threads stray less than 0.25 mm from evenly spaced ones, or half that once single points that jump are leveled.
-- The whole profile gets that margin if each stretch that strays more does so only at one seam, of up to 4 cm of points and a quarter of the stretch. On each side of it, every 15 cm has to stray less than the pixels could explain: a pixel if the threads are nearly a whole number of pixels apart, half if every second one is, and otherwise a quarter. A side of 30 cm or more may stray 0.25 mm instead.
-- An unmatched image is only called too even, or short of clear weave, if no other image could match it at the minimum overlap.
-- A pair of images is listed once for each direction and flip in which it matches, at the offset with the best score. "Reversed" doesn't say whether the cloth was turned or flipped over.
+- A point's margin of error covers noise. Beside an unclear point it's at least half a thread to the centimeter, and a quarter at the next point.
+- It's also at least a pixel to the centimeter, for ripple, in each steady stretch, and in the whole profile if every other stretch is even but for one seam.
+  - An unbroken stretch is steady if its threads stray less than 0.25 mm from evenly spaced ones, or half that once single points that jump are leveled.
+  - A seam is up to 4 cm of points and a quarter of its stretch. On each side of it, every 15 cm has to stray less than the pixels could explain: a pixel if the threads are nearly a whole number of pixels apart, half if every second one is, and otherwise a quarter. A side of 30 cm or more may stray 0.25 mm instead.
+
+### Matches
+- An overlap is counted in points of 2.5 mm, so cloth between two blanks can be counted as up to about 2.5 mm longer than it is, or 4 mm shorter. Bands are only judged inside it.
+- A pair of images is listed once for each direction and flip in which it matches. "Reversed" doesn't say whether the cloth was turned or flipped over.
+- A file that's named twice matches itself, and has two rows on one roll.
+
+### Rolls
 - A clash's overlap and bands are judged only as laid. Each nearby offset's correlation is over whatever is clear in both at that offset. Thread counts play no part in a clash.
-- The earliest pair that would clash is the one with the earliest first image, and then the earliest second.
+- The pair that's named for a clash is the one with the earliest first image, and then the earliest second.
 - A match that disagrees names the roll that its pieces end up on. One that was set aside between two groups keeps its reason and isn't counted, even if another match joins them later.
 - Rolls of one size are ordered by the lowest-numbered match that joined them, confirmed or not. A match that only agrees plays no part.
-- A file that's named twice is two images, so it matches itself, and has two rows on one roll.
-- A confirmed match that agrees with the confirmed ones before it is counted, but isn't a join. So it can lie up to 2 cm off, like any other that agrees.
+- A confirmed match that agrees with the confirmed ones before it is counted, but isn't a join.
+
+### Charts and saved files
 - A chart's bars end about 5% from the mean, and a picture's colors end 6% or 3° from the median. Each cell is 4 pixels square.
-- `--out` replaces files of the same names. `samples` never replaces a file.
-- `--out` saves several files at once, so if one can't be saved, any of the others may have been.
-- An image that's being compared is never removed as an old picture, whatever its name (rule 9).
-- If a picture can't be saved, no old one is removed. The first removal that fails ends the run, with no report.
-- An image that changes while it's being read is read again, and is refused if it changes that time too. If several images are bad, the first is the one that's named.
+- `samples` never replaces a file.
+- `--out` saves several files at once, so if one can't be saved, any of the others may have been. No old picture is removed then. The first removal that fails ends the run, with no report.
