@@ -1,5 +1,5 @@
 import random
-import ./helpers { roll }
+import ./helpers { roll_profile }
 
 const usual = Demands { min_overlap: 40, min_score: 5.0 }
 const any_score = Demands { ..usual, min_score: 0.0 }
@@ -16,26 +16,26 @@ fn faded(profile: Profile) -> Profile {
 type Shift = Int where -40 <= it <= 60
 
 test "two pieces of one roll match where they were cut" (seed: Int, shift: Shift) {
-  found = best(roll(seed, 100, 220), roll(seed, 100 + shift, 200 + shift), usual)
+  found = best(roll_profile(seed, 100, 220), roll_profile(seed, 100 + shift, 200 + shift), usual)
   expect found?.offset == shift
   expect found?.overlap == min(120, shift + 100) - max(shift, 0)
 }
 
 test "pieces of different rolls don't match" {
   seed = each(0..40)
-  expect best(roll(seed, 0, 160), roll(seed + 100, 0, 160), usual) is none
+  expect best(roll_profile(seed, 0, 160), roll_profile(seed + 100, 0, 160), usual) is none
 }
 
 test "the minimum overlap is enough at either end, and one point less isn't" {
-  expect best(roll(1, 0, 80), roll(1, 40, 120), usual)?.offset == 40
-  expect best(roll(1, 40, 120), roll(1, 0, 80), usual)?.offset == -40
-  expect best(roll(1, 0, 80), roll(1, 41, 120), usual) is none
-  expect best(roll(1, 41, 120), roll(1, 0, 80), usual) is none
-  expect best([], roll(1, 0, 80), usual) is none
+  expect best(roll_profile(1, 0, 80), roll_profile(1, 40, 120), usual)?.offset == 40
+  expect best(roll_profile(1, 40, 120), roll_profile(1, 0, 80), usual)?.offset == -40
+  expect best(roll_profile(1, 0, 80), roll_profile(1, 41, 120), usual) is none
+  expect best(roll_profile(1, 41, 120), roll_profile(1, 0, 80), usual) is none
+  expect best([], roll_profile(1, 0, 80), usual) is none
 }
 
 test "unclear points don't count toward the overlap" {
-  var first = roll(1, 0, 60), second = roll(1, 0, 60)
+  var first = roll_profile(1, 0, 60), second = roll_profile(1, 0, 60)
   first[10..20].fill(none)
   second[15..30].fill(none)
   expect best(first, second, usual)?.overlap == 40
@@ -44,7 +44,7 @@ test "unclear points don't count toward the overlap" {
 }
 
 test "what lies beside an unclear point makes no difference" (other: Point?) {
-  var first = roll(1, 0, 90), second = roll(1, 0, 90)
+  var first = roll_profile(1, 0, 90), second = roll_profile(1, 0, 90)
   first[20..40].fill(none)
   expected = match_at(first, second, 0, usual)
   second[20..40].fill(other)
@@ -52,7 +52,7 @@ test "what lies beside an unclear point makes no difference" (other: Point?) {
 }
 
 test "the same bands don't match if the thread counts differ by more than 5%" {
-  first = roll(1, 0, 80)
+  first = roll_profile(1, 0, 80)
   expect best(first, scaled(first, each(96, 104)), usual)?.offset == 0
   expect best(first, scaled(first, each(94, 106)), usual) is none
 }
@@ -61,7 +61,7 @@ test "even cloth doesn't match itself, even with a faint ripple or a seam" {
   var profile = List.filled<Point?>(80, Point { spacing: 700 })
   match each(0..3) {
     0 => {}
-    1 => profile = faded(roll(1, 0, 80))
+    1 => profile = faded(roll_profile(1, 0, 80))
     else => profile[37..43].fill(Point { spacing: 760 })
   }
 
@@ -97,8 +97,9 @@ test "cloth that's even on each side of a seam doesn't match itself, however sho
 }
 
 test "bands outside the overlap don't help" {
-  faint = faded(roll(1, 0, 60))
-  expect match_at(roll(2, 0, 60) + faint, faint + roll(3, 0, 60), 60, any_score) is none
+  faint = faded(roll_profile(1, 0, 60))
+  expect match_at(roll_profile(2, 0, 60) + faint, faint + roll_profile(3, 0, 60), 60, any_score)
+    is none
 }
 
 fn are_bands(spacings: [Int], margin: Int) -> Bool {
@@ -130,8 +131,8 @@ type Length = Int where 0 <= it <= 70
 // With short overlaps and any score, many offsets only just match.
 test "the shortlist has every offset that matches" (seed: Int, sizes: [Length; 2]) {
   var rng = random.new(seed)
-  var first = roll(seed, 0, sizes[0])
-  var second = scaled(roll(rng.below(99), 0, sizes[1]), rng.between(94, 106))
+  var first = roll_profile(seed, 0, sizes[0])
+  var second = scaled(roll_profile(rng.below(99), 0, sizes[1]), rng.between(94, 106))
   for _ in 0..rng.below(20) {
     (i, j) = (rng.below(80), rng.below(80))
     if i < first.size { first[i] = none }
@@ -155,9 +156,9 @@ test "the best match of whole paintings is the one that trying every offset find
   seed: Int,
   sizes: [PaintingLength; 2],
 ) {
-  var rng = random.new(seed), first = roll(seed, 800, 800 + sizes[0])
+  var rng = random.new(seed), first = roll_profile(seed, 800, 800 + sizes[0])
   (start, noise) = (800 + rng.between(60 - sizes[1], sizes[0] - 60), rng.below(45))
-  var second = roll(seed, start, start + sizes[1]).map(point => {
+  var second = roll_profile(seed, start, start + sizes[1]).map(point => {
     point.map(clear => Point { spacing: clear.spacing + rng.between(-noise, noise) })
   })
 

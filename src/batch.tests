@@ -1,6 +1,6 @@
 import random
 import ./helpers { drawn, file_of, measure }
-import ./pgm { Layout }
+import ./pgm { Header }
 
 type Side = Int where 98 <= it <= 9000
 type CoreCount = Int where 1 <= it <= 64
@@ -8,7 +8,7 @@ type CoreCount = Int where 1 <= it <= 64
 test "each cell is in exactly one job" (sides: [Side; 4], cores: CoreCount) {
   surveys = List.filled_by(3, i => {
     Survey.new(
-      Layout { width: sides[i], height: 98 + sides[i + 1] / 9, pixel_bytes: 2, start: 0 },
+      Header { width: sides[i], height: 98 + sides[i + 1] / 9, pixel_bytes: 2, start: 0 },
       200,
     )
   })
@@ -34,7 +34,7 @@ test "the jobs can finish in any order" (seed: Int) {
   })
 
   files = images.map(image => file_of(image))
-  surveys = files.map(file => Survey.new(pgm.layout(file, file.size), 200))
+  surveys = files.map(file => Survey.new(pgm.header_of(file, file.size), 200))
   var order = jobs(surveys, 3), rng = random.new(seed), batch = Batch.new(), finished = 0
   rng.shuffle(edit order)
   for job in order {

@@ -34,8 +34,8 @@ pub fn of(name: Str, survey: Survey, weave: Weave, with_pictures: Bool) -> Canva
 
   Canvas {
     name,
-    width_cm: F64(survey.layout.width) * 2.54 / F64(survey.dpi),
-    height_cm: F64(survey.layout.height) * 2.54 / F64(survey.dpi),
+    width_cm: F64(survey.header.width) * 2.54 / F64(survey.dpi),
+    height_cm: F64(survey.header.height) * 2.54 / F64(survey.dpi),
     vertical: threads_of(weave, :vertical, survey.dpi, with_pictures),
     horizontal: threads_of(weave, :horizontal, survey.dpi, with_pictures),
   }

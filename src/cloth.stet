@@ -5,16 +5,17 @@ import random
 import ./grid { Dpi }
 import ./image { Image }
 
-pub data Threads {
+// The threads that run one way in a simulated cloth.
+pub data Yarn {
   per_cm: F64,
-  seed: Int,               // Threads with the same seed have the same bands.
+  seed: Int,               // Yarns with the same seed have the same bands.
   band_depth: F64 = 0.06,  // The most that a band's spacing differs from the mean, as a share.
 }
 
 // A painting on a piece of a roll. Its warp is vertical, and runs along the roll.
 pub data Painting {
-  warp: Threads,
-  weft: Threads,
+  warp: Yarn,
+  weft: Yarn,
   width: F64,
   height: F64,
   left: F64 = 0.0,          // How far it was cut from the roll's left edge.
@@ -56,7 +57,7 @@ pub fn Painting.x_ray(self, dpi: Dpi) -> Image {
 }
 
 // Returns how much the threads block X-rays, from -1 to 1, at each sample of a stretch of cloth.
-fn Threads.shadows(self, start: F64, length: F64) -> List<F64> {
+fn Yarn.shadows(self, start: F64, length: F64) -> List<F64> {
   var shadows = List<F64>(), threads_passed = 0.0
   for i in 0..whole(length * samples_per_cm) {
     band = smooth_noise(@seed, (start + F64(i) / samples_per_cm) / band_width)
@@ -87,10 +88,10 @@ fn whole(x: F64) -> Int {
 // The harbor and the portrait were cut from one roll, 6 cm apart, and the portrait is upside down
 // on it. The tulips have the same thread count but another roll's bands, and the copy has no bands.
 pub fn samples() -> List<(Text, Painting)> {
-  warp = Threads { per_cm: 14.0, seed: 10 }
+  warp = Yarn { per_cm: 14.0, seed: 10 }
   harbor = Painting {
     warp,
-    weft: Threads { per_cm: 12.0, seed: 20 },
+    weft: Yarn { per_cm: 12.0, seed: 20 },
     width: 30.0,
     height: 20.0,
     thick_paint: [Disc { x: 22.0, y: 5.0, radius: 3.0 }],
@@ -98,7 +99,7 @@ pub fn samples() -> List<(Text, Painting)> {
 
   portrait = Painting {
     warp,
-    weft: Threads { per_cm: 12.0, seed: 30 },
+    weft: Yarn { per_cm: 12.0, seed: 30 },
     width: 22.0,
     height: 28.0,
     left: 10.0,
@@ -107,15 +108,15 @@ pub fn samples() -> List<(Text, Painting)> {
   }
 
   tulips = Painting {
-    warp: Threads { per_cm: 14.0, seed: 40 },
-    weft: Threads { per_cm: 12.0, seed: 50 },
+    warp: Yarn { per_cm: 14.0, seed: 40 },
+    weft: Yarn { per_cm: 12.0, seed: 50 },
     width: 20.0,
     height: 24.0,
   }
 
   machine_made = Painting {
-    warp: Threads { per_cm: 14.0, seed: 60, band_depth: 0.0 },
-    weft: Threads { per_cm: 12.0, seed: 70, band_depth: 0.0 },
+    warp: Yarn { per_cm: 14.0, seed: 60, band_depth: 0.0 },
+    weft: Yarn { per_cm: 12.0, seed: 70, band_depth: 0.0 },
     width: 24.0,
     height: 16.0,
   }

@@ -2,8 +2,8 @@ import ./helpers { measure }
 import ./weave
 
 const strip = Painting {
-  warp: Threads { per_cm: 14.0, seed: 1 },
-  weft: Threads { per_cm: 10.0, seed: 2, band_depth: 0.0 },
+  warp: Yarn { per_cm: 14.0, seed: 1 },
+  weft: Yarn { per_cm: 10.0, seed: 2, band_depth: 0.0 },
   width: 8.0,
   height: 2.0,
 }

@@ -18,17 +18,17 @@ pub fn file_of(image: Image) -> List<u8> {
 
 pub fn measure(image: Image, dpi: Dpi, tiles: Size = 1) -> Weave {
   file = file_of(image)
-  Survey.new(pgm.layout(file, file.size), dpi).measure_all(file, tiles)
+  Survey.new(pgm.header_of(file, file.size), dpi).measure_all(file, tiles)
 }
 
 pub fn canvas_of(image: Image, dpi: Dpi) -> Canvas {
   file = file_of(image)
-  survey = Survey.new(pgm.layout(file, file.size), dpi)
+  survey = Survey.new(pgm.header_of(file, file.size), dpi)
   canvas.of("", survey, survey.measure_all(file, 1), with_pictures: false)
 }
 
 // A stretch of a roll's profile, whose bands glide to a new spacing at each centimeter.
-pub fn roll(seed: Int, from: Size, to: Size) -> Profile {
+pub fn roll_profile(seed: Int, from: Size, to: Size) -> Profile {
   List.filled_by(to - from, i => {
     (knot, part) = ((from + i) / 4, (from + i) % 4)
     var left = random.stream(seed, knot), right = random.stream(seed, knot + 1)
@@ -63,10 +63,10 @@ pub fn drawn_collection(seed: Int) -> List<Canvas> {
 fn drawn_profile(edit rng: random.Rng) -> Profile {
   (seed, start) = (rng.below(3), rng.below(100))
   end = start + 20 + rng.below(60)
-  var points = roll(seed, start, end)
+  var points = roll_profile(seed, start, end)
   match rng.below(4) {
-    0 => points += List.filled<Point?>(rng.below(24), none) + roll(seed, end + 12, end + 42)
-    1 => points += roll(rng.below(3), end, end + 40)
+    0 => points += List.filled<Point?>(rng.below(24), none) + roll_profile(seed, end + 12, end + 42)
+    1 => points += roll_profile(rng.below(3), end, end + 40)
     else => {}
   }
 

@@ -1,6 +1,6 @@
 import random
 import ./alignment { Demands }
-import ./helpers { canvas_with, drawn_collection, roll }
+import ./helpers { canvas_with, drawn_collection, roll_profile }
 import ./profile { Point }
 
 fn verdicts_for(canvases: [Canvas], confirmed: [Size] = []) -> List<Verdict> {
@@ -11,31 +11,45 @@ fn verdicts_for(canvases: [Canvas], confirmed: [Size] = []) -> List<Verdict> {
 // The third canvas has the first's left end and the second's right end, with a blank between.
 test "a match inside a group agrees if it's at most 2 cm off" {
   slip = each(-9, -8, 0, 8, 9)
-  bridge = roll(1, 0, 60) + List.filled<Point?>(80 + slip, none) + roll(1, 140, 200)
-  canvases = [roll(1, 0, 130), roll(1, 70, 200), bridge].map(points => canvas_with(points))
+  bridge = roll_profile(1, 0, 60) + List.filled<Point?>(80 + slip, none) + roll_profile(1, 140, 200)
+  canvases =
+    [roll_profile(1, 0, 130), roll_profile(1, 70, 200), bridge].map(points => canvas_with(points))
   expect verdicts_for(canvases)
     == [:joins, :joins, if slip.abs() <= 8 { :agrees } else { :disagrees }]
 }
 
 test "a match is set aside if it would put both of an image's pieces together" {
-  canvases = [canvas_with(roll(1, 0, 200)), canvas_with(roll(1, 0, 90), roll(1, 110, 200))]
+  canvases = [
+    canvas_with(roll_profile(1, 0, 200)),
+    canvas_with(roll_profile(1, 0, 90), roll_profile(1, 110, 200)),
+  ]
   expect verdicts_for(canvases) == [:joins, :conflicts(:twice(1))]
 }
 
 test "a match is set aside if two pieces would clash" {
-  profiles = [roll(5, 0, 200) + roll(1, 200, 260), roll(1, 200, 300), roll(1, 0, 300)]
+  profiles = [
+    roll_profile(5, 0, 200) + roll_profile(1, 200, 260),
+    roll_profile(1, 200, 300),
+    roll_profile(1, 0, 300),
+  ]
   expect verdicts_for(profiles.map(points => canvas_with(points)))
     == [:joins, :conflicts(:clash(0, 2))]
 }
 
 test "a better match gives way to a confirmed one" {
-  profiles = [roll(5, 0, 200) + roll(1, 200, 260), roll(1, 200, 300), roll(1, 0, 300)]
+  profiles = [
+    roll_profile(5, 0, 200) + roll_profile(1, 200, 260),
+    roll_profile(1, 200, 300),
+    roll_profile(1, 0, 300),
+  ]
   expect verdicts_for(profiles.map(points => canvas_with(points)), confirmed: [1])
     == [:conflicts(:clash(0, 2)), :joins]
 }
 
 test "confirmed matches are laid in order of number, however they're given" {
-  canvases = [roll(1, 0, 200), roll(1, 50, 250), roll(1, 100, 300)].map(one => canvas_with(one))
+  canvases = [roll_profile(1, 0, 200), roll_profile(1, 50, 250), roll_profile(1, 100, 300)].map(
+    one => canvas_with(one)
+  )
   expect verdicts_for(canvases, confirmed: [2, 1]) == [:agrees, :joins, :joins]
   expect verdicts_for(canvases, confirmed: [2, 1, 0]) == [:joins, :joins, :agrees]
 }

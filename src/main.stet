@@ -133,8 +133,8 @@ fn open_source(position: Size, file: cli.File, dpi: Dpi) -> Source? {
   stat = try io.stat(path)
   if stat.kind is not :file { return none }
   opened = io.open(path)
-  header = try opened.read_exact(0, min(pgm.max_header_bytes, stat.size))
-  survey = survey_of(file, header, try Size.of(stat.size), dpi) catch refusal {
+  first_bytes = try opened.read_exact(0, min(pgm.max_header_bytes, stat.size))
+  survey = survey_of(file, first_bytes, try Size.of(stat.size), dpi) catch refusal {
     if opened.stat() != stat { return none }
     fail refusal
   }
@@ -142,14 +142,14 @@ fn open_source(position: Size, file: cli.File, dpi: Dpi) -> Source? {
   Source { position, name: file.text(), path, stat, survey }
 }
 
-fn survey_of(file: cli.File, header: [u8], file_size: Size, dpi: Dpi) -> Survey {
-  claim if succeeds { result.layout.end() == file_size }
+fn survey_of(file: cli.File, first_bytes: [u8], file_size: Size, dpi: Dpi) -> Survey {
+  claim if succeeds { result.header.end() == file_size }
 
-  layout = pgm.layout(header, file_size) catch e {
+  header = pgm.header_of(first_bytes, file_size) catch e {
     fail Failure.bad_input("{file.text()}: {e.message}")
   }
 
-  Survey.new(layout, dpi) catch weave.TooSmall(_) {
+  Survey.new(header, dpi) catch weave.TooSmall(_) {
     fail Failure.bad_input("{file.text()}: at {dpi} dpi, it's under 1.25 cm wide or high")
   }
 }

@@ -4,7 +4,7 @@ import math { tau }
 import random
 import sim
 import server/scenarios { CommandResult, read_file, read_file_bytes, run_command, write_file }
-import ./cloth { Painting, Threads }
+import ./cloth { Painting, Yarn }
 import ./helpers { drawn, file_of, plain_cloth, turned }
 import ./image { Image }
 
@@ -109,8 +109,8 @@ test "a quarter turn of a file exactly swaps its saved maps" with scenarios {
 }
 
 fn strip(left: F64, width: F64, dpi: Dpi, band_depth: F64 = 0.06) -> Image {
-  warp = Threads { per_cm: 14.0, seed: 1, band_depth }
-  weft = Threads { per_cm: 12.0, seed: dpi, band_depth: 0.0 }
+  warp = Yarn { per_cm: 14.0, seed: 1, band_depth }
+  weft = Yarn { per_cm: 12.0, seed: dpi, band_depth: 0.0 }
   Painting { warp, weft, width, height: 2.0, left }.x_ray(dpi)
 }
 

@@ -18,10 +18,10 @@ const digit = ascii_set("0123456789")
 const line_end = ascii_set("\r\n")
 
 // The pixels go row by row from the top left, and begin `start` bytes into the file.
-pub data Layout { width: Size, height: Size, pixel_bytes: PixelBytes, start: Size }
+pub data Header { width: Size, height: Size, pixel_bytes: PixelBytes, start: Size }
 
 // Where the last pixel ends.
-pub spec fn Layout.end(self) -> Int { @start + @width * @height * @pixel_bytes }
+pub spec fn Header.end(self) -> Int { @start + @width * @height * @pixel_bytes }
 
 pub type PixelBytes = Int where 1 <= it <= 2
 
@@ -29,7 +29,7 @@ pub type PixelBytes = Int where 1 <= it <= 2
 pub const max_header_bytes = 1 << 20
 
 // Reads the header, from a whole file or from at least its first `max_header_bytes`.
-pub fn layout(first_bytes: [u8], file_size: Size) -> Layout fails Damaged {
+pub fn header_of(first_bytes: [u8], file_size: Size) -> Header fails Damaged {
   // The pixels fill the rest of the file exactly.
   claim if succeeds {
     result.start + result.width * result.height * result.pixel_bytes == file_size
@@ -37,24 +37,24 @@ pub fn layout(first_bytes: [u8], file_size: Size) -> Layout fails Damaged {
 
   claim never panics
 
-  header = first_bytes.first_items(max_header_bytes)
-  after_magic = header.strip_prefix("P5") else fail :not_pgm
+  head = first_bytes.first_items(max_header_bytes)
+  after_magic = head.strip_prefix("P5") else fail :not_pgm
   (width, after_width) = read_number(after_magic)
   (height, after_height) = read_number(after_width)
   (white, after_white) = read_number(after_height)
-  if after_white.is_empty() and header.size == max_header_bytes { fail :bad_header }
+  if after_white.is_empty() and head.size == max_header_bytes { fail :bad_header }
   separator = after_white.first() else fail :truncated
   if white > 65_535 or not blank.has(separator) { fail :bad_header }
 
   // The size is checked against the file before any memory is set aside for it.
-  start = header.size - after_white.size + 1
+  start = head.size - after_white.size + 1
   body_size = file_size - start
   pixel_bytes = if white > 255 { 2 } else { 1 }
   count = width.checked_mul(height) else fail :truncated
   if count > body_size / pixel_bytes { fail :truncated }
   if count * pixel_bytes < body_size { fail :trailing_bytes }
 
-  Layout { width, height, pixel_bytes, start }
+  Header { width, height, pixel_bytes, start }
 }
 
 // Returns the header's next number, which is never 0, and the bytes after it.
@@ -75,7 +75,7 @@ fn read_number(header: [u8]) -> (Size, [u8]) fails Damaged {
 // If this is false, every file that starts with these bytes is damaged, and in the same way.
 pub fn could_start_image(first_bytes: [u8]) -> Bool {
   if first_bytes.size < max_header_bytes { return true }
-  _ = layout(first_bytes, first_bytes.size) catch damage { return damage is :truncated }
+  _ = header_of(first_bytes, first_bytes.size) catch damage { return damage is :truncated }
   true
 }
 

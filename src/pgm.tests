@@ -1,8 +1,8 @@
 fn file(header: Str, body: [u8]) -> List<u8> { concat([header, body]) }
 
-// Finds the pixels where the layout says that they are.
+// Finds the pixels where the header says that they are.
 fn decode(file: [u8]) -> Image fails Damaged {
-  found = layout(file, file.size)
+  found = header_of(file, file.size)
   body = file[found.start..]
   pixels = List.filled_by(found.width * found.height, i => {
     if found.pixel_bytes == 1 { u16(body[i]) } else { body.load_be16(2 * i) }
@@ -59,7 +59,7 @@ test "decoding undoes encoding" (first: u16, second: u16) {
 }
 
 fn outcome(header: [u8], file_size: Size) -> Text {
-  "{layout(header, file_size) catch damage { return damage.name }}"
+  "{header_of(header, file_size) catch damage { return damage.name }}"
 }
 
 // A comment puts the limit on a header at each place in the file.
@@ -69,7 +69,7 @@ test "once bytes can't start an image, the rest of the file doesn't change what'
     whole = concat(["P5 #", "-".repeat(max_header_bytes - 5 - room), "\n", rest])
     for end in max_header_bytes - 1..=whole.size {
       if not could_start_image(whole[..end]) {
-        expect layout(whole, whole.size) fails _
+        expect header_of(whole, whole.size) fails _
         expect outcome(whole[..end], end) == outcome(whole, whole.size)
       }
     }

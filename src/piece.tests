@@ -1,9 +1,9 @@
-import ./helpers { canvas_with, roll }
+import ./helpers { canvas_with, roll_profile }
 import ./profile { Point }
 
 test "unrelated bands clash if they share twice the minimum overlap of clear weave" {
-  var first = roll(1, 0, 100)
-  second = roll(2, 0, 100)
+  var first = roll_profile(1, 0, 100)
+  second = roll_profile(2, 0, 100)
   expect profiles_clash(first, second, each(-20, 0, 20), 40)
   expect not profiles_clash(first, second, each(-21, 21), 40)
   first[50] = none
@@ -11,15 +11,15 @@ test "unrelated bands clash if they share twice the minimum overlap of clear wea
 }
 
 test "a piece with no real bands in the overlap clashes with nothing" {
-  banded = roll(1, 0, 100)
+  banded = roll_profile(1, 0, 100)
   even = List.filled<Point?>(100, Point { spacing: 700 })
-  noisy = roll(2, 0, 100).map(point => point.map(clear => Point { ..clear, margin: 30 }))
-  other = each(even, noisy) + roll(2, 100, 400)
+  noisy = roll_profile(2, 0, 100).map(point => point.map(clear => Point { ..clear, margin: 30 }))
+  other = each(even, noisy) + roll_profile(2, 100, 400)
   expect not profiles_clash(banded, other, 0, 40) and not profiles_clash(other, banded, 0, 40)
 }
 
 // Its points are unrelated to their neighbors, so it only correlates with itself at one offset.
-fn jagged() -> Profile { roll(1, 0, 480).chunks(4).map(points => points[0]) }
+fn jagged() -> Profile { roll_profile(1, 0, 480).chunks(4).map(points => points[0]) }
 
 test "pieces that correlate up to 1 cm from where they lie don't clash" {
   offset = each(-6..=6)
@@ -52,7 +52,7 @@ test "pieces are judged as they lie, whichever of them are reversed" {
   }
 
   second = Piece { ..first, image: 1, start: 10 + slip, end: 170 + slip, is_reversed: flips[1] }
-  var profiles = [roll(1, 0, 130), roll(1, 10, 170)]
+  var profiles = [roll_profile(1, 0, 130), roll_profile(1, 10, 170)]
   for i, edit points in profiles {
     if flips[i] { points.reverse() }
   }

@@ -1,5 +1,5 @@
 import random
-import ./cloth { Painting, Threads }
+import ./cloth { Painting, Yarn }
 import ./helpers { measure, turned }
 import ./plain
 import ./weave { Weave }
@@ -101,8 +101,8 @@ test "a map with no clear weave has a profile with no points" {
 }
 
 const square = Painting {
-  warp: Threads { per_cm: 14.0, seed: 1 },
-  weft: Threads { per_cm: 11.0, seed: 2 },
+  warp: Yarn { per_cm: 14.0, seed: 1 },
+  weft: Yarn { per_cm: 11.0, seed: 2 },
   width: 5.0,
   height: 12.0,
 }

@@ -1,9 +1,9 @@
 import ./alignment { Demands }
-import ./helpers { canvas_with }
+import ./helpers { canvas_with, roll_profile }
 
 // Each cut is a roll's seed, and where a canvas starts and ends on it. Longer overlaps score more.
 fn rolls_from(cuts: [(Int, Size, Size)], confirmed: [Size] = []) -> List<Roll> {
-  canvases = cuts.map(((seed, start, end)) => canvas_with(helpers.roll(seed, start, end)))
+  canvases = cuts.map(((seed, start, end)) => canvas_with(roll_profile(seed, start, end)))
   matches = matching.find(canvases, Demands { min_overlap: 40, min_score: 7.0 })
   all_in(layout.of(canvases, matches, Set.of(confirmed), 40), matches)
 }

@@ -9,7 +9,7 @@ import ./filters { Band, Bank, Run, Window, run_size }
 import ./grid { Dpi }
 import ./peak { Judge, Peak }
 import ./reading { Reading }
-import ./pgm { Layout }
+import ./pgm { Header }
 import ./pixel { Pixel }
 
 // A reading for each window, row by row.
@@ -20,19 +20,19 @@ pub spec fn Cells.has_size(self, size: Int) -> Bool {
 }
 
 // Each window is inside the image.
-pub spec fn can_measure(layout: Layout, dpi: Dpi, lefts: [Size], tops: [Size]) -> Bool {
+pub spec fn can_measure(header: Header, dpi: Dpi, lefts: [Size], tops: [Size]) -> Bool {
   are_windows(lefts)
     and are_windows(tops)
-    and lefts[lefts.size - 1] + grid.window_size(dpi) <= layout.width
-    and tops[tops.size - 1] + grid.window_size(dpi) <= layout.height
+    and lefts[lefts.size - 1] + grid.window_size(dpi) <= header.width
+    and tops[tops.size - 1] + grid.window_size(dpi) <= header.height
     and lefts.size * tops.size <= 1 << 56
-    and layout.end() <= 1 << 56
+    and header.end() <= 1 << 56
 }
 
 // Measures the windows at each of `lefts` and `tops`. `read` fills its bytes from a place in the
 // file.
 pub fn measure<E>(
-  layout: Layout,
+  header: Header,
   dpi: Dpi,
   lefts: [Size],
   tops: [Size],
@@ -40,29 +40,29 @@ pub fn measure<E>(
 ) -> Cells {
   require not lefts.is_empty(), not tops.is_empty()
 
-  proved require can_measure(layout, dpi, lefts, tops)
+  proved require can_measure(header, dpi, lefts, tops)
   claim if succeeds { result.has_size(lefts.size * tops.size) }
 
-  if layout.pixel_bytes == 1 {
-    measure_with<u8, E>(layout, dpi, lefts, tops, read)
+  if header.pixel_bytes == 1 {
+    measure_with<u8, E>(header, dpi, lefts, tops, read)
   } else {
-    measure_with<u16, E>(layout, dpi, lefts, tops, read)
+    measure_with<u16, E>(header, dpi, lefts, tops, read)
   }
 }
 
 fn measure_with<P: Pixel + Plain, E>(
-  layout: Layout,
+  header: Header,
   dpi: Dpi,
   lefts: [Size],
   tops: [Size],
   read: fn(Size, edit [u8]) fails E,
 ) -> Cells {
-  proved require can_measure(layout, dpi, lefts, tops), layout.pixel_bytes == P.size()
+  proved require can_measure(header, dpi, lefts, tops), header.pixel_bytes == P.size()
   claim if succeeds { result.has_size(lefts.size * tops.size) }
 
   var scanner = Scanner<P>.new(dpi, lefts, tops)
   (width, height) = (scanner.extent(lefts), scanner.extent(tops))
-  (row_bytes, wanted_bytes) = (layout.width * P.size(), width * P.size())
+  (row_bytes, wanted_bytes) = (header.width * P.size(), width * P.size())
 
   // It's quicker to read a short gap between two rows than to make another call.
   is_one_read = row_bytes - wanted_bytes <= max_gap_bytes
@@ -73,15 +73,15 @@ fn measure_with<P: Pixel + Plain, E>(
     invariant bytes.size == run_size * stride + run_size * P.size()
 
     rows = min(run_size, height - y)
-    at = layout.start + (tops[0] + y) * row_bytes + lefts[0] * P.size()
-    proof rows_are_in_file(layout, lefts[0], tops[0] + y, width, rows)
+    at = header.start + (tops[0] + y) * row_bytes + lefts[0] * P.size()
+    proof rows_are_in_file(header, lefts[0], tops[0] + y, width, rows)
     if is_one_read {
-      prove at + (rows - 1) * stride + wanted_bytes <= layout.end()
+      prove at + (rows - 1) * stride + wanted_bytes <= header.end()
       read(at, edit bytes[..(rows - 1) * stride + wanted_bytes])
     } else {
       for row in 0..rows {
-        proof rows_are_in_file(layout, lefts[0], tops[0] + y, width, row + 1)
-        prove at + row * row_bytes + wanted_bytes <= layout.end()
+        proof rows_are_in_file(header, lefts[0], tops[0] + y, width, row + 1)
+        prove at + row * row_bytes + wanted_bytes <= header.end()
         read(at + row * row_bytes, edit bytes[row * stride..][..wanted_bytes])
       }
     }

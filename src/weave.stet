@@ -3,7 +3,7 @@ import parallel
 import sorted
 import ./grid { Dpi }
 import ./reading { Reading }
-import ./pgm { Layout }
+import ./pgm { Header }
 import ./scan { Cells }
 
 // The way that a set of threads runs.
@@ -21,22 +21,22 @@ pub data TooSmall {}
 
 // An image's file, and where its windows lie.
 pub type Survey {
-  pub readonly layout: Layout,
+  pub readonly header: Header,
   pub readonly dpi: Dpi,
   lefts: List<Size>,
   tops: List<Size>,
 }
-  claim scan.can_measure(@layout, @dpi, @lefts, @tops)
+  claim scan.can_measure(@header, @dpi, @lefts, @tops)
 
-pub fn Survey.new(layout: Layout, dpi: Dpi) -> Survey {
-  proved require layout.end() <= 1 << 56
+pub fn Survey.new(header: Header, dpi: Dpi) -> Survey {
+  proved require header.end() <= 1 << 56
   claim never panics
-  claim if succeeds { result.layout == layout }
+  claim if succeeds { result.header == header }
 
-  if min(layout.width, layout.height) < grid.window_size(dpi) { fail TooSmall {} }
-  (lefts, tops) = (grid.window_starts(layout.width, dpi), grid.window_starts(layout.height, dpi))
+  if min(header.width, header.height) < grid.window_size(dpi) { fail TooSmall {} }
+  (lefts, tops) = (grid.window_starts(header.width, dpi), grid.window_starts(header.height, dpi))
   if lefts.is_empty() or tops.is_empty() { fail TooSmall {} }
-  Survey { layout, dpi, lefts, tops }
+  Survey { header, dpi, lefts, tops }
 }
 
 pub fn Survey.cell_count(self) -> Size { @lefts.size * @tops.size }
@@ -59,8 +59,8 @@ pub spec fn Survey.fits(self, weave: Weave) -> Bool {
 
 // A wider tile needs more memory, and a narrower one needs more reads and overlaps its neighbors
 // more.
-fn max_tile_width(layout: Layout) -> Size {
-  if layout.pixel_bytes == 1 { 8000 } else { 6000 }
+fn max_tile_width(header: Header) -> Size {
+  if header.pixel_bytes == 1 { 8000 } else { 6000 }
 }
 
 // Cuts the map into tiles that this many cores can share equally, if it has the cells for that.
@@ -71,7 +71,7 @@ pub fn Survey.tiles(self, cores: Size) -> List<Tile> {
   claim never panics
 
   (columns, rows) = (@lefts.size, @tops.size)
-  across = min(@layout.width.ceil_div(max_tile_width(@layout)), columns)
+  across = min(@header.width.ceil_div(max_tile_width(@header)), columns)
   down = min(cores / cores.gcd(across), rows)
   List.filled_by(across * down, i => {
     (x, y) = (i % across, i / across)
@@ -101,22 +101,22 @@ pub fn Survey.measure<E>(self, tile: Tile, read: fn(Size, edit [u8]) fails E) ->
 
   prove tile.columns * tile.rows <= @lefts.size * @tops.size
   (lefts, tops) = (@lefts[tile.left..][..tile.columns], @tops[tile.top..][..tile.rows])
-  scan.measure(@layout, @dpi, lefts, tops, read)
+  scan.measure(@header, @dpi, lefts, tops, read)
 }
 
 // Measures a file that's in memory.
 pub fn Survey.measure_all(self, file: [u8], cores: Size) -> Weave {
-  require file.size == @layout.start + @layout.width * @layout.height * @layout.pixel_bytes
+  require file.size == @header.start + @header.width * @header.height * @header.pixel_bytes
   require 1 <= cores <= 256
 
-  proved require file.size == @layout.end(), 1 <= cores <= 256
+  proved require file.size == @header.end(), 1 <= cores <= 256
 
   tiles = @tiles(cores)
   @joined(tiles, parallel.map(tiles, tile => @measure_in_memory(file, tile)))
 }
 
 fn Survey.measure_in_memory(self, file: [u8], tile: Tile) -> Cells {
-  proved require file.size == @layout.end(), @has(tile)
+  proved require file.size == @header.end(), @has(tile)
   claim result.has_size(tile.columns * tile.rows)
 
   // Whatever the file holds, no read goes past its end, and measuring it doesn't crash.

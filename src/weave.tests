@@ -1,6 +1,6 @@
 import math { tau }
 import random
-import ./cloth { Disc, Painting, Threads }
+import ./cloth { Disc, Painting, Yarn }
 import ./helpers { drawn, in_gaps, irregular_threads, measure, plain_cloth, turned }
 import ./image { Image }
 import ./pgm
@@ -253,8 +253,8 @@ test "every cell is the plain version's at high resolutions too" (seed: Int, dpi
 test "every cell is the plain version's on a painting, at any resolution" {
   (dpi, width, height) = each((200, 5.0, 4.0), (300, 3.0, 4.0), (600, 3.0, 2.0), (2400, 1.3, 1.3))
   painting = Painting {
-    warp: Threads { per_cm: 14.0, seed: 1 },
-    weft: Threads { per_cm: 12.0, seed: 2 },
+    warp: Yarn { per_cm: 14.0, seed: 1 },
+    weft: Yarn { per_cm: 12.0, seed: 2 },
     width,
     height,
     skew_degrees: 2.0,
@@ -266,14 +266,14 @@ test "every cell is the plain version's on a painting, at any resolution" {
 
 test "an image that's too wide for one tile has no seams" {
   painting = Painting {
-    warp: Threads { per_cm: 14.0, seed: 1 },
-    weft: Threads { per_cm: 12.0, seed: 2 },
+    warp: Yarn { per_cm: 14.0, seed: 1 },
+    weft: Yarn { per_cm: 12.0, seed: 2 },
     width: 80.0,
     height: 1.3,
   }
 
   image = painting.x_ray(200)
   file = pgm.encode(image)
-  expect Survey.new(pgm.layout(file, file.size), 200).tiles(1).size == 2
+  expect Survey.new(pgm.header_of(file, file.size), 200).tiles(1).size == 2
   expect_plain_answers(image, 200)
 }

@@ -43,10 +43,10 @@ spec fn Scanner.is_for<P: Pixel + Plain>(self, lefts: [Size], tops: [Size], dpi:
     and @strips.size * run_size < lefts[lefts.size - 1] - lefts[0] + @bank.window() + run_size
 }
 
-proof fn rows_are_in_file(layout: Layout, left: Int, top: Int, width: Int, rows: Int) {
-  require left + width <= layout.width, top + rows <= layout.height
+proof fn rows_are_in_file(header: Header, left: Int, top: Int, width: Int, rows: Int) {
+  require left + width <= header.width, top + rows <= header.height
 
-  spec size = layout.pixel_bytes
-  claim layout.start + (top + rows - 1) * (layout.width * size) + (left + width) * size
-    <= layout.end()
+  spec size = header.pixel_bytes
+  claim header.start + (top + rows - 1) * (header.width * size) + (left + width) * size
+    <= header.end()
 }
