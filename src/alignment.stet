@@ -19,6 +19,9 @@ pub type Alignment {
   pub readonly score: F64,
 }
 
+// Returns how far the first and the second profile each start from the left end of the two.
+pub fn indents(offset: Int) -> (Size, Size) { (max(-offset, 0), max(offset, 0)) }
+
 // What an alignment needs, to count as a match.
 pub data Demands { min_overlap: Size, min_score: F64 } where min_overlap > 0
 

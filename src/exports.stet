@@ -1,4 +1,5 @@
 // The tables and pictures that the commands save.
+import ./alignment { indents }
 import ./canvas { Canvas }
 import ./matching { Match }
 import ./reading { Reading }
@@ -67,9 +68,10 @@ fn kept_picture(canvas: Canvas, threads: Direction, is_reversed: Bool) -> Pictur
 
 // Puts one picture under the other, and `offset` cells to its right.
 fn stacked(take upper: Picture, take lower: Picture, offset: Int) -> Picture {
+  (upper_indent, lower_indent) = indents(offset)
   one_above_another([
-    Indented { picture: upper, left: max(-offset, 0) },
-    Indented { picture: lower, left: max(offset, 0) },
+    Indented { picture: upper, left: upper_indent },
+    Indented { picture: lower, left: lower_indent },
   ])
 }
 

@@ -213,7 +213,21 @@ table Pictures | prefix: Str {
   rolls        | "roll-"
 }
 
-fn Pictures.file_name(self, rank: Int) -> Text { "{@prefix}{rank}.png" }
+// Saves a numbered picture of each item, and then removes the pictures that an earlier run left.
+fn replace_pictures<T>(
+  folder: Path,
+  kind: Pictures,
+  items: [T],
+  images: [cli.File],
+  save: concurrent fn(Path, T) fails io.Error,
+) {
+  save_each(folder, List.filled_by(items.size, i => i), i => {
+    name = "{kind.prefix}{i + 1}.png"
+    save("{folder}/{name}", items[i])
+  })
+
+  remove_old_pictures(folder, kind, items.size, images)
+}
 
 // An earlier run's picture could pass for one of this run's.
 fn remove_old_pictures(folder: Path, kind: Pictures, count: Size, images: [cli.File]) {
@@ -287,13 +301,9 @@ fn compare(files: [cli.File], options: CompareOptions) {
   (canvases, demands) = (read_canvases(files, options), options.demands())
   matches = matching.find(canvases, demands)
   if options.out is some(folder) {
-    path = folder.path()
-    save_each(path, List.filled_by(matches.size, i => i), i => {
-      name = Pictures.matches.file_name(i + 1)
-      io.save_with("{path}/{name}", add => exports.write_match(canvases, matches[i], add))
+    replace_pictures(folder.path(), :matches, matches, files, (path, found) => {
+      io.save_with(path, add => exports.write_match(canvases, found, add))
     })
-
-    remove_old_pictures(path, :matches, matches.size, files)
   }
 
   print(report.comparison(canvases, matches, demands))
@@ -340,13 +350,9 @@ fn sort_into_rolls(files: [cli.File], options: CompareOptions, confirm: [MatchNu
 
   rolls = roll.all_in(laid, matches)
   if options.out is some(folder) {
-    path = folder.path()
-    save_each(path, List.filled_by(rolls.size, i => i), i => {
-      name = Pictures.rolls.file_name(i + 1)
-      io.save_with("{path}/{name}", add => exports.write_roll(canvases, rolls[i], add))
+    replace_pictures(folder.path(), :rolls, rolls, files, (path, shown) => {
+      io.save_with(path, add => exports.write_roll(canvases, shown, add))
     })
-
-    remove_old_pictures(path, :rolls, rolls.size, files)
   }
 
   print(report.collection(canvases, matches, confirmed, demands, laid, rolls))

@@ -1,7 +1,7 @@
 // The text that the commands print.
 import printf
 import unicode
-import ./alignment { Demands }
+import ./alignment { Demands, indents }
 import ./canvas { Canvas }
 import ./chart
 import ./grid { cells_per_cm }
@@ -206,7 +206,7 @@ fn match_section(rank: Int, first: Canvas, second: Canvas, found: Match) -> Text
   (pose, alignment) = (found.pose, found.alignment)
   upper = profile.spacings(first.profile(pose.first))
   lower = profile.spacings(matching.second_profile(second, pose))
-  (upper_indent, lower_indent) = (max(-alignment.offset, 0), max(alignment.offset, 0))
+  (upper_indent, lower_indent) = indents(alignment.offset)
   scale = chart.points_per_bar(max(upper_indent + upper.size, lower_indent + lower.size))
   charts = unicode.format_table(
     [
