@@ -40,8 +40,16 @@ const waves = slants
 inline fn cos_wave(slant: Int) -> Int { max(2 * slant - 1, 0) }
 inline fn sin_wave(slant: Int) -> Int { 2 * slant }
 
-// Every window starts with all the counts of the slants up to 1, and the lower half of this
+// A set of slants, each with its opposite. Bit s stands for the slants s and -s.
+pub type Slants = u32
+pub const all_slants: Slants = (2 << max_slant) - 1
+
+// It's empty for a slant that's beyond the bank.
+pub inline fn only(slant: Int) -> Slants { (u32(1) << slant.abs()) & all_slants }
+
+// Every window starts with all the counts of the slants 0 and 1, and the lower half of the flank
 // slant's.
+pub const first_slants: Slants = only(0) | only(1)
 pub const flank_slant = 3
 pub const first_counts = lanes
 
@@ -225,7 +233,7 @@ pub type Window {
   folded: [Folded; 5],
   pub readonly strengths: Strengths,
   pub readonly energies: [F32; max_slant + 1],
-  pub readonly slants_run: ProofOnly<u32> = proof_only(0),  // Bit s stands for the slants s and -s.
+  pub readonly slants_run: ProofOnly<Slants> = proof_only(0),
 }
 
 pub spec fn Window.is_in(self, bank: Bank) -> Bool { @middle < bank.ring_size() }
@@ -233,7 +241,7 @@ pub spec fn Window.is_in(self, bank: Bank) -> Bool { @middle < bank.ring_size() 
 // Its strengths are these wherever a filter has been run, and are 0 elsewhere.
 pub spec fn Window.shows(self, all: Strengths) -> Bool { shows(@strengths, @slants_run, all) }
 
-pub spec fn shows(seen: Strengths, slants_run: u32, all: Strengths) -> Bool {
+pub spec fn shows(seen: Strengths, slants_run: Slants, all: Strengths) -> Bool {
   every row in 0..slants {
     lean = (row - max_slant).abs()
     every k in 0..counts {
@@ -243,9 +251,11 @@ pub spec fn shows(seen: Strengths, slants_run: u32, all: Strengths) -> Bool {
   }
 }
 
-pub spec fn has_slant(set: u32, lean: Int) -> Bool {
+pub spec fn has_slant(set: Slants, lean: Int) -> Bool {
   0 <= lean <= max_slant and (set >> lean) & 1 == 1
 }
+
+pub spec fn has_first_slants(set: Slants) -> Bool { set & first_slants == first_slants }
 
 pub fn Window.new() -> Window {
   zeros = [F32(0); max_half_window]
@@ -262,9 +272,9 @@ pub simd fn Window.start(edit self, bank: Bank, band: Band, left: Size) {
   proved require band.fits(bank)
   claim never panics
   claim @is_in(bank)
-  claim @slants_run == 0b11 and @shows(@strengths)
+  claim @slants_run == first_slants and @shows(@strengths)
 
-  @slants_run = proof_only(0b11)
+  @slants_run = proof_only(first_slants)
   start = left % (band.blocks.size * lanes)
   @middle = wrapped(start + bank.down.size, band.blocks.size * lanes)
   @fold(bank, band, [

@@ -3,8 +3,9 @@
 part proofs/peak
 
 import ./filters {
-  Band, Bank, Strengths, Window, counts, first_counts, flank_slant, gray_level, has_slant, shows,
-  max_slant, min_count, min_energy_slant, slants,
+  Band, Bank, Slants, Strengths, Window, all_slants, counts, first_counts, first_slants,
+  flank_slant, gray_level, has_first_slants, has_slant, max_slant, min_count, min_energy_slant,
+  only, shows, slants,
 }
 import ./peak_rules {
   count_noise, describes, has_fundamental, is_answer, is_clear_peak, is_fundamental, is_harmonic,
@@ -70,11 +71,6 @@ pub fn Judge.new(bank: Bank) -> Judge {
 
   Judge { least_gains, spare_loud: F32(spare_loud) }
 }
-
-// A set of slants, each with its opposite. Bit s stands for the slants s and -s.
-type Slants = u32
-const all_slants: Slants = (2 << max_slant) - 1
-const first_slants: Slants = 0b11
 
 type Verdict = clear(Filter) | unclear | needs(Slants)
 
@@ -155,7 +151,9 @@ simd fn Judge.find_with_more_slants(
   var known = first_slants, strongest = first
   loop {
     invariant window.is_in(bank) and window.slants_run == known and window.shows(window.strengths)
-    invariant leads(strongest, window.strengths, known) and known <= all_slants and known & 3 == 3
+    invariant leads(strongest, window.strengths, known)
+      and known <= all_slants
+      and has_first_slants(known)
 
     match @verdict(window.strengths, window.energies, known, strongest) {
       :clear(filter) => {
@@ -191,7 +189,7 @@ inline fn Judge.verdict(
   known: Slants,
   strongest: Filter?,
 ) -> Verdict {
-  proved require shows(strengths, known, strengths), known & 3 == 3
+  proved require shows(strengths, known, strengths), has_first_slants(known)
   claim never panics
   claim match result {
     :clear(peak) => strongest == peak and @is_settled(true, strengths, energies, known, strongest)
@@ -290,9 +288,6 @@ inline fn Judge.is_surely_quiet(
 
   most_loud <= F32(max_loud)
 }
-
-// It's empty for a slant that's beyond the bank.
-inline fn only(slant: Int) -> Slants { (u32(1) << slant.abs()) & all_slants }
 
 // If this is inlined, `find_with_more_slants` loses its version for AVX-512.
 simd fn peak_at(strengths: Strengths, filter: Filter) -> Peak {

@@ -94,7 +94,7 @@ spec fn Judge.is_settled(
 }
 
 proof fn Judge.settles(self, found: Peak?, window: Window, strongest: Filter?) {
-  require window.slants_run & 3 == 3, leads(strongest, window.strengths, window.slants_run)
+  require has_first_slants(window.slants_run), leads(strongest, window.strengths, window.slants_run)
   require @is_settled(
     found is not none,
     window.strengths,
@@ -124,7 +124,7 @@ proof fn Judge.settles_for(
   known: Slants,
   strongest: Filter?,
 ) {
-  require known & 3 == 3,
+  require has_first_slants(known),
     leads(strongest, seen, known),
     shows(seen, known, all),
     @is_within(all, energies)
@@ -162,7 +162,7 @@ proof fn Judge.no_hidden_rival(
   known: Slants,
   top: Int,
 ) {
-  require 128 <= top < 1 << 32, known & 3 == 3, @is_within(all, energies)
+  require 128 <= top < 1 << 32, has_first_slants(known), @is_within(all, energies)
   require every lean in 2..6 {
     has_slant(known, lean) or not @could_hold(energies, lean, top)
   }
@@ -305,7 +305,7 @@ spec fn loud_unseen(all: Strengths, known: Slants, limit: Int, end: Int) -> Int 
 }
 
 proof fn loud_is_bracketed(all: Strengths, seen: Strengths, known: Slants, limit: Int) {
-  require shows(seen, known, all), known & 3 == 3
+  require shows(seen, known, all), has_first_slants(known)
 
   claim loud_in_bank(seen, limit) <= loud_in_bank(all, limit)
   claim loud_in_bank(all, limit) <= loud_in_bank(seen, limit) + loud_unseen(all, known, limit, 7)
