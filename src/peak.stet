@@ -7,10 +7,11 @@ import ./filters {
   flank_slant, gray_level, has_first_slants, has_slant, max_slant, min_count, min_energy_slant,
   only, shows, slants,
 }
+import ./harmonic { Harmonic }
 import ./peak_rules {
-  count_noise, describes, has_fundamental, is_answer, is_clear_peak, is_fundamental, is_harmonic,
-  is_strongest, is_threadlike, loud_at, loud_in, loud_in_bank, peak_height, rank, ridge,
-  slant_noise, stands_apart, strength,
+  count_noise, describes, has_fundamental, is_answer, is_clear_peak, is_fundamental, is_strongest,
+  is_threadlike, loud_at, loud_in, loud_in_bank, peak_height, rank, ridge, slant_noise,
+  stands_apart, strength,
 }
 
 // One of the filters that could be threads.
@@ -18,8 +19,8 @@ pub data Filter { count: Int, slant: Int }
   where min_threads <= count <= max_threads and -max_slant < slant < max_slant
 
 // The threads in a window. The bank goes further each way, so that a peak's flanks can be seen.
-const min_threads = 5
-const max_threads = 30
+pub const min_threads = 5
+pub const max_threads = 30
 const flank_distance = flank_slant
 const flank_width = 3
 
@@ -34,10 +35,6 @@ const distinct_ratio = 10
 
 // Rounding a smooth gradient to whole gray levels makes stripes of about a third of a level.
 const min_strength = gray_level / 2
-
-// How many of a peak's stripes there are to each thread.
-pub type Harmonic = Int where 1 <= it <= max_harmonic
-const max_harmonic = max_threads / min_threads
 
 // A clear peak, and the strengths around it that its reading depends on.
 pub data Peak {
@@ -304,13 +301,13 @@ simd fn peak_at(strengths: Strengths, filter: Filter) -> Peak {
     ],
     noise: u32(slant_flank(strengths, filter)),
     is_distinct: at(strengths, filter) >= distinct_ratio * count_flank(strengths, filter),
-    harmonic: if has_coarser_rival(strengths, filter) { harmonic_of(strengths, filter) } else { 1 },
+    harmonic: harmonic.of(strengths, filter),
   }
 }
 
-fn at(strengths: Strengths, filter: Filter) -> Int { near(strengths, filter, 0, 0) }
+pub fn at(strengths: Strengths, filter: Filter) -> Int { near(strengths, filter, 0, 0) }
 
-fn near(strengths: Strengths, filter: Filter, more_count: Int, more_slant: Int) -> Int {
+pub fn near(strengths: Strengths, filter: Filter, more_count: Int, more_slant: Int) -> Int {
   strengths[filter.slant + more_slant + max_slant][filter.count + more_count - min_count]
 }
 
@@ -452,7 +449,7 @@ inline fn first_rank<reach>(peaks: [[u32; counts]; 2 * reach + 1], top: u32) -> 
 }
 
 // This allows about 10 degrees, and leaves out the diagonals that a plain weave also shows.
-fn could_be_threads(count: Int, slant: Int) -> Bool {
+pub fn could_be_threads(count: Int, slant: Int) -> Bool {
   min_threads <= count <= max_threads and slant.abs() <= min((count + 2) / 5, max_slant - 1)
 }
 
@@ -474,7 +471,7 @@ fn make_ranks() -> [[u32; counts]; slants] {
 }
 
 // Returns the greatest strength at another count, within one slant of the filter's.
-inline fn strongest_beside(strengths: Strengths, filter: Filter, more_count: Int) -> Int {
+pub inline fn strongest_beside(strengths: Strengths, filter: Filter, more_count: Int) -> Int {
   max(
     near(strengths, filter, more_count, 0),
     max(near(strengths, filter, more_count, -1), near(strengths, filter, more_count, 1)),
@@ -527,84 +524,4 @@ inline fn slant_flank(strengths: Strengths, peak: Filter) -> Int {
   }
 
   flank
-}
-
-// This is a quick way to see that most peaks aren't harmonics.
-inline fn has_coarser_rival(strengths: Strengths, peak: Filter) -> Bool {
-  claim never panics
-  claim result or is_harmonic(strengths, peak, 1)
-
-  (first, last) = (u32(min_threads - min_count), u32((peak.count + 1) / 2 - min_count))
-  var strongest: u32 = 0
-  for slant in min(peak.slant, 0)..max(peak.slant, 0) + 1 {
-    invariant every done in min(peak.slant, 0)..slant {
-      every count in 5..(peak.count + 1) / 2 + 1 { strength(strengths, count, done) <= strongest }
-    }
-
-    strongest = max(strongest, strongest_between(strengths[max_slant + slant], first, last))
-  }
-
-  3 * Int(strongest) >= 2 * at(strengths, peak)
-}
-
-inline fn strongest_between(row: [u32; counts], first: u32, last: u32) -> u32 {
-  claim every k in 0..first_counts { k < first or k > last or row[k] <= result }
-
-  var wanted = [u32(0); first_counts], strongest: u32 = 0
-  for k in 0..first_counts {
-    wanted[k] = if first <= u32(k) and u32(k) <= last { row[k] } else { 0 }
-  }
-
-  for k in 0..first_counts { strongest = max(strongest, wanted[k]) }
-  strongest
-}
-
-// Threads with narrow gaps also make stripes at each multiple of their count. Those are nearly as
-// deep as their own, and can be the strongest, if they happen to lie nearer to a filter.
-fn harmonic_of(strengths: Strengths, peak: Filter) -> Harmonic {
-  claim never panics
-  claim is_harmonic(strengths, peak, result)
-
-  var found: Harmonic = 1
-  for times in 2..max_harmonic + 1 {
-    if could_be_harmonic(strengths, peak, times) { found = times }
-  }
-
-  found
-}
-
-fn could_be_harmonic(strengths: Strengths, peak: Filter, times: Harmonic) -> Bool {
-  claim never panics
-  claim result == has_fundamental(strengths, peak, times)
-
-  for count in max(peak.count / times, min_threads)..peak.count.ceil_div(times) + 1 {
-    for slant in peak.slant.floor_div(times)..peak.slant.ceil_div(times) + 1 {
-      if could_make(strengths, Filter { count, slant }, peak, times) { return true }
-    }
-  }
-
-  false
-}
-
-// Whether these threads could make the peak, with this many stripes each. No harmonic is deeper
-// than its threads, which keep over two thirds of their strength if they fall between the filters.
-// And only regular threads have deep harmonics, so their own peak has to be narrow.
-fn could_make(strengths: Strengths, threads: Filter, peak: Filter, times: Harmonic) -> Bool {
-  proved require (times * threads.count - peak.count).abs() < times
-  proved require (times * threads.slant - peak.slant).abs() < times
-  claim never panics
-  claim result == is_fundamental(strengths, threads.count, threads.slant, peak, times)
-
-  own = at(strengths, threads)
-  3 * own >= 2 * at(strengths, peak) > 0
-    and could_be_threads(threads.count, threads.slant)
-    and [-1, 0, 1].all(more_count => strongest_beside(strengths, threads, more_count) <= own)
-    and [-2, 2].all(more_count => 3 * strongest_beside(strengths, threads, more_count) <= own)
-    and (times * fine_count(strengths, threads) - fine_count(strengths, peak)).abs() <= 15 * times
-}
-
-// Returns about how many stripes a peak has, in hundredths.
-fn fine_count(strengths: Strengths, peak: Filter) -> Int {
-  (before, after) = (near(strengths, peak, -1, 0), near(strengths, peak, 1, 0))
-  100 * peak.count + 200 * (after - before) / (before + 2 * at(strengths, peak) + after)
 }
