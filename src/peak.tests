@@ -1,64 +1,5 @@
-import random
-import ./grid { Dpi }
-import ./helpers { straining_band, window_at }
-import ./plain
+import ./finder { bank_with, read_at_254, read_bank }
 import ./reading { Reading }
-
-// Shows the judge only the slants that it asks for, and the least energies that the others could
-// have. Also returns which slants those were.
-fn find(all: Strengths, dpi: Dpi) -> (Peak?, Slants) {
-  bank = Bank.new(dpi)
-  var energies = [F32(0); max_slant + 1], seen = [[u32(0); counts]; slants]
-  for row in 0..slants {
-    lean = (row - max_slant).abs()
-    for k in 0..counts {
-      energies[lean] += F32(1.001 * bank.energy.gain(min_count + k) * F64(all[row][k]).powi(2))
-      if lean <= 1 or (lean == flank_slant and k < first_counts) { seen[row][k] = all[row][k] }
-    }
-  }
-
-  var known = first_slants, strongest = strongest_peak<1>(seen)
-  loop {
-    match Judge.new(bank).verdict(seen, energies, known, strongest) {
-      :clear(filter) => return (peak_at(seen, filter), known)
-      :unclear => return (none, known)
-      :needs(missing) => {
-        expect missing != 0 and missing & known == 0
-        known |= missing
-        for row in 0..slants {
-          if known & only(row - max_slant) != 0 { seen[row] = all[row] }
-        }
-
-        strongest = strongest_peak<max_slant - 1>(seen)
-      }
-    }
-  }
-}
-
-// Each is also checked against the plain version.
-fn read_bank(strengths: Strengths, dpi: Dpi) -> Reading? {
-  var found: Reading? = none
-  if find(strengths, dpi).0 is some(peak) {
-    reading.each_of([peak], dpi, (_, one) => { found = one })
-  }
-
-  expect found == plain.reading(strengths, dpi)
-  found
-}
-
-// Each item is a count, a slant and a strength.
-fn bank_with(excited: [(Int, Int, u32)], background: u32 = 0) -> Strengths {
-  var strengths = [[background; counts]; slants]
-  for (count, slant, strength) in excited {
-    strengths[slant + max_slant][count - min_count] = strength
-  }
-
-  strengths
-}
-
-fn read_at_254(excited: [(Int, Int, u32)], background: u32 = 0) -> Reading? {
-  read_bank(bank_with(excited, background), 254)
-}
 
 test "one filter gives its own spacing and tilt" {
   expect read_at_254([(5, 0, 900)]) == Reading { spacing: 2000, tilt: 0, strength: 900 }
@@ -101,18 +42,6 @@ test "stronger paint, diagonals and stripes out of range don't hide the threads"
   expect read_at_254([(other.0, other.1, 9000), (5, 0, 800), (14, 0, 900)])?.spacing == 714
 }
 
-test "the threads are the coarsest stripes that go into the strongest, and are nearly as strong" {
-  expect read_at_254([(20, 0, 900), (10, 0, 600)])?.spacing == 1000
-  expect read_at_254([(20, 0, 900), (10, 0, 599)])?.spacing == 500
-  expect read_at_254([(20, 0, 900), (10, 0, 800), (5, 0, 600)])?.spacing == 2000
-  expect read_at_254([(17, 0, 900), (7, 0, 120), (8, 0, 600), (9, 0, 600)])?.spacing == 1176
-  expect read_at_254([(17, 0, 900), (8, 0, 800)])?.spacing == 588
-  expect read_at_254([(20, 0, 900), (10, 0, 600), (8, 1, 200)])?.spacing == 1000
-  expect read_at_254([(20, 0, 900), (10, 0, 600), (8, 1, 201)])?.spacing == 500
-  expect read_at_254([(20, 4, 900), (10, 2, 600)])?.spacing == 981
-  expect read_at_254([(20, 4, 900), (10, each(-2, 0), 800)])?.spacing == 490
-}
-
 test "stripes that lean equally both ways aren't clear" {
   expect read_at_254([(20, 2, 900), (20, -2, 900)]) is none
 }
@@ -128,59 +57,4 @@ test "a flip keeps the spacing and reverses the tilt" (excited: List<(Count, Sla
   expected = read_bank(strengths, 300).map(found => Reading { ..found, tilt: -found.tilt })
   strengths.reverse()
   expect read_bank(strengths, 300) == expected
-}
-
-test "nearly straight threads need no more filters" {
-  expect find(bank_with([(13, 0, 9000), (13, 1, 8000)], background: 400), 300).1 == first_slants
-}
-
-// A few peaks of nearly the same strength, over a bank of which any share is only just loud.
-test "the filters that aren't run make no difference" (seed: Int, dpi: Dpi) {
-  var rng = random.new(seed)
-  for _ in 0..20 {
-    top = [128, 900, 1 << 24][rng.below(3)]
-    (loud_percent, floor) = (rng.between(0, 70), rng.below(2) * top / 6)
-    var strengths = [[u32(0); counts]; slants]
-    for edit row in strengths {
-      for edit strength in row {
-        strength = u32(if rng.below(100) < loud_percent { top / 6 + 1 } else { floor })
-      }
-    }
-
-    for i in 0..rng.between(1, 4) {
-      slant = if i == 0 and rng.below(2) == 0 { 0 } else { rng.between(-max_slant, max_slant) }
-      strength = if i == 0 { top } else { top / [1, 1, 2, 4][rng.below(4)] + rng.between(-1, 1) }
-      strengths[max_slant + slant][rng.below(counts)] = u32(strength)
-    }
-
-    _ = read_bank(strengths, dpi)
-  }
-}
-
-// The proof of `Judge.find` rests on this.
-test "real strengths are within their energies, at any resolution" (seed: Int, dpi: Dpi) {
-  size = grid.window_size(dpi)
-  window = window_at(dpi, straining_band(seed, size, size), size, 0)
-  claim Judge.new(Bank.new(dpi)).is_within(window.strengths, window.energies)
-}
-
-// The cheapest way to be strong, or for many to be loud, is to use the counts with the least gain.
-test "the judge allows for the cheapest use of an energy, at every resolution" {
-  for dpi in 200..=2400 {
-    if dpi > 200 and grid.window_size(dpi) == grid.window_size(dpi - 1) { continue }
-    bank = Bank.new(dpi)
-    judge = Judge.new(bank)
-    for count in 5..=30 {
-      for lean in 2..=min((count + 2) / 5, 5) {
-        expect 0.01 <= judge.least_gains[lean] <= F32(bank.energy.gain(count))
-      }
-    }
-
-    gains = List.filled_by(2 * counts, i => bank.energy.gain(min_count + i / 2))
-    var energy = 0.0
-    for i, gain in gains.sorted_by(gain => gain) {
-      energy += 1.001 * gain
-      expect F64(i + 1) <= F64(judge.spare_loud) + energy / 2.25
-    }
-  }
 }

@@ -6,8 +6,9 @@
 part proofs/scan
 
 import ./filters { Band, Bank, Run, Window, run_size }
+import ./finder { Finder }
 import ./grid { Dpi }
-import ./peak { Judge, Peak }
+import ./peak { Peak }
 import ./reading { Reading }
 import ./pgm { Header }
 import ./pixel { Pixel }
@@ -116,7 +117,7 @@ fn Found.drain(edit self, dpi: Dpi, visit: fn(Size, Reading)) {
 type Scanner<P> {
   dpi: Dpi,
   bank: Bank,
-  judge: Judge,
+  finder: Finder,
   lefts: List<Size>,
   tops: List<Size>,
 
@@ -151,7 +152,7 @@ fn Scanner.new<P: Pixel + Plain>(dpi: Dpi, lefts: [Size], tops: [Size]) -> Scann
     row_bands: List.filled(2, Band.new(bank)),
     column_bands: List.filled(lefts.size, Band.new(bank)),
     window: Window.new(),
-    judge: Judge.new(bank),
+    finder: Finder.new(bank),
     cells: Cells { vertical: unclear, horizontal: unclear },
     bank,
   }
@@ -203,7 +204,7 @@ simd fn Scanner.add<P: Pixel + Plain>(edit self, block: Block) {
       edit band = @row_bands[row - first_row]
       band.add(@bank, x, ring, @tops[row] % ring_size, next)
       for column in first_column..columns_done {
-        found = @judge.find(@bank, band, @lefts[column], edit @window)
+        found = @finder.find(@bank, band, @lefts[column], edit @window)
         @vertical.add(row * @lefts.size + column, found)
       }
     }
@@ -212,7 +213,7 @@ simd fn Scanner.add<P: Pixel + Plain>(edit self, block: Block) {
       edit band = @column_bands[column]
       band.add(@bank, block.top, @turned, @lefts[column] % ring_size, [])
       for row in first_row..@rows_done {
-        found = @judge.find(@bank, band, @tops[row], edit @window)
+        found = @finder.find(@bank, band, @tops[row], edit @window)
         @horizontal.add(row * @lefts.size + column, found)
       }
     }
