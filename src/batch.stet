@@ -1,6 +1,7 @@
 // Shares out the measuring of several images among the cores, and puts their maps together.
+import ./draft { Draft }
 import ./scan { Cells }
-import ./weave { Survey, Tile, Weave }
+import ./weave { Survey, Tile }
 
 // `image` is a position in the list of surveys.
 pub data Job { image: Size, tile: Tile }
@@ -28,20 +29,19 @@ pub fn jobs(surveys: [Survey], cores: Size) -> List<Job> {
 // An image only has maps here from its first finished tile until its last.
 pub type Batch { unfinished: Map<Size, Unfinished> = Map() }
 
-data Unfinished { weave: Weave, cells_left: Int }
+data Unfinished { maps: Draft, cells_left: Int }
 
 pub fn Batch.new() -> Batch { Batch {} }
 
 // Adds a job's cells, and returns the image's maps if those were their last.
-pub fn Batch.add(edit self, survey: Survey, job: Job, cells: Cells) -> Weave? {
+pub fn Batch.add(edit self, survey: Survey, job: Job, cells: Cells) -> Draft? {
   edit image = @unfinished.get_or_insert_by(job.image, () => {
-    Unfinished { weave: survey.blank_weave(), cells_left: survey.cell_count() }
+    Unfinished { maps: survey.blank_draft(), cells_left: survey.cell_count() }
   })
 
-  image.weave.paste(job.tile, cells)
+  image.maps.paste(job.tile, cells)
   image.cells_left -= job.tile.columns * job.tile.rows
   if image.cells_left > 0 { return none }
-  image.weave.drop_streaks()
-  finished = try @unfinished.swap_remove(job.image)
-  take finished.weave
+  whole = try @unfinished.swap_remove(job.image)
+  take whole.maps
 }

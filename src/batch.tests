@@ -1,5 +1,5 @@
 import random
-import ./helpers { drawn, file_of, measure }
+import ./helpers { draft_of, drawn, file_of }
 import ./pgm { Header }
 
 type Side = Int where 98 <= it <= 9000
@@ -14,7 +14,7 @@ test "each cell is in exactly one job" (sides: [Side; 4], cores: CoreCount) {
   })
 
   var times = surveys.map(survey => List.filled(survey.cell_count(), 0))
-  widths = surveys.map(survey => survey.blank_weave().vertical.columns)
+  widths = surveys.map(survey => survey.blank_draft().vertical.columns)
   for job in jobs(surveys, cores) {
     tile = job.tile
     expect tile.columns > 0 and tile.rows > 0 and tile.left + tile.columns <= widths[job.image]
@@ -42,8 +42,8 @@ test "the jobs can finish in any order" (seed: Int) {
       bytes.copy_from(files[job.image][at..at + bytes.size])
     })
 
-    if batch.add(surveys[job.image], job, cells) is some(weave) {
-      expect weave == measure(images[job.image], 200)
+    if batch.add(surveys[job.image], job, cells) is some(whole) {
+      expect whole == draft_of(images[job.image], 200)
       finished += 1
     }
   }

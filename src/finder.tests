@@ -3,6 +3,7 @@ import ./grid { Dpi }
 import ./helpers { straining_band, window_at }
 import ./plain
 import ./reading { Reading }
+import ./scan { Stripes }
 
 // Shows the finder only the slants that it asks for, and the least energies that the others could
 // have. Also returns which slants those were.
@@ -36,13 +37,13 @@ fn find(all: Strengths, dpi: Dpi) -> (Peak?, Slants) {
 }
 
 // Each is also checked against the plain version.
-pub fn read_bank(strengths: Strengths, dpi: Dpi) -> Reading? {
-  var found: Reading? = none
+pub fn read_bank(strengths: Strengths, dpi: Dpi) -> Stripes? {
+  var found: Stripes? = none
   if find(strengths, dpi).0 is some(peak) {
-    reading.each_of([peak], dpi, (_, one) => { found = one })
+    reading.each_of([peak], dpi, (_, one) => { found = Stripes.new(peak, one) })
   }
 
-  expect found == plain.reading(strengths, dpi)
+  expect found == plain.stripes(strengths, dpi)
   found
 }
 
@@ -57,7 +58,7 @@ pub fn bank_with(excited: [(Int, Int, u32)], background: u32 = 0) -> Strengths {
 }
 
 pub fn read_at_254(excited: [(Int, Int, u32)], background: u32 = 0) -> Reading? {
-  read_bank(bank_with(excited, background), 254)
+  read_bank(bank_with(excited, background), 254)?.reading
 }
 
 test "nearly straight threads need no more filters" {

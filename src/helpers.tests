@@ -3,6 +3,7 @@
 import math { tau }
 import random
 import ./canvas { Canvas, Threads }
+import ./draft { Draft }
 import ./filters { Band, Bank, Window, max_slant, run_size }
 import ./grid { Dpi }
 import ./image { Image }
@@ -16,7 +17,9 @@ pub fn file_of(image: Image) -> List<u8> {
   concat(["P5 {image.width} {image.height} 255\n", image.pixels.map(pixel => u8(pixel))])
 }
 
-pub fn measure(image: Image, dpi: Dpi, tiles: Size = 1) -> Weave {
+pub fn measure(image: Image, dpi: Dpi) -> Weave { draft_of(image, dpi).finish() }
+
+pub fn draft_of(image: Image, dpi: Dpi, tiles: Size = 1) -> Draft {
   file = file_of(image)
   Survey.new(pgm.header_of(file, file.size), dpi).measure_all(file, tiles)
 }
@@ -24,7 +27,7 @@ pub fn measure(image: Image, dpi: Dpi, tiles: Size = 1) -> Weave {
 pub fn canvas_of(image: Image, dpi: Dpi) -> Canvas {
   file = file_of(image)
   survey = Survey.new(pgm.header_of(file, file.size), dpi)
-  canvas.of("", survey, survey.measure_all(file, 1), with_pictures: false)
+  canvas.of("", survey, survey.measure_all(file, 1).finish(), with_pictures: false)
 }
 
 // A stretch of a roll's profile, whose bands glide to a new spacing at each centimeter.

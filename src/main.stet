@@ -117,8 +117,8 @@ fn read_in_pieces<T: Owned + Copy>(
     (edit progress, take done) => {
       (job, some(cells)) = done else return
       from = sources[job.image]
-      if progress.0.add(from.survey, job, cells) is some(whole) {
-        progress.1[from.position] = keep(from.name, from.survey, whole)
+      if take progress.0.add(from.survey, job, cells) is some(whole) {
+        progress.1[from.position] = keep(from.name, from.survey, whole.finish())
       }
     },
   )
@@ -176,7 +176,7 @@ fn read_whole<T: Owned>(
 ) -> T {
   contents = read_until_damaged(file.path()) catch e { fail Failure.bad_input("{e}") }
   survey = survey_of(file, contents, contents.size, dpi)
-  keep(file.text(), survey, survey.measure_all(contents, cores.count()))
+  keep(file.text(), survey, survey.measure_all(contents, cores.count()).finish())
 }
 
 // Stops early once it has enough to refuse the file, which may be huge or have no end.

@@ -1,11 +1,13 @@
 import ./finder { bank_with, read_at_254, read_bank }
 import ./reading { Reading }
+import ./scan { Stripes }
 
 test "one filter gives its own spacing and tilt" {
-  expect read_at_254([(5, 0, 900)]) == Reading { spacing: 2000, tilt: 0, strength: 900 }
-  expect read_at_254([(30, 0, 900)]) == Reading { spacing: 333, tilt: 0, strength: 900 }
-  expect read_at_254([(20, 2, 900)]) == Reading { spacing: 498, tilt: 571, strength: 900 }
-  expect read_at_254([(20, -2, 900)]) == Reading { spacing: 498, tilt: -571, strength: 900 }
+  (count, slant, spacing, tilt) =
+    each((5, 0, 2000, 0), (30, 0, 333, 0), (20, 2, 498, 571), (20, -2, 498, -571))
+  own = Reading { spacing: i16(spacing), tilt: i16(tilt) }
+  expect read_bank(bank_with([(count, slant, 900)]), 254)
+    == Stripes { reading: own, strength: 900, is_distinct: true }
 }
 
 test "stripes can lie between two filters" {
@@ -54,7 +56,10 @@ type Slant = Int where -3 <= it <= 3
 test "a flip keeps the spacing and reverses the tilt" (excited: List<(Count, Slant, Level)>) {
   var strengths =
     bank_with(excited.map(((count, slant, level)) => (count, slant, u32(level * 300))))
-  expected = read_bank(strengths, 300).map(found => Reading { ..found, tilt: -found.tilt })
+  expected = read_bank(strengths, 300).map(found => {
+    Stripes { ..found, reading: Reading { ..found.reading, tilt: -found.reading.tilt } }
+  })
+
   strengths.reverse()
   expect read_bank(strengths, 300) == expected
 }

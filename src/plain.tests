@@ -1,9 +1,11 @@
 // The plain version of the measuring, which the fast one has to match in every cell. It runs all
 // 416 filters on every window, one number at a time, and shares no arithmetic with the program.
 import math { tau }
+import ./draft { Draft, StripeMap }
 import ./grid { Dpi }
 import ./image { Image }
 import ./reading { Reading }
+import ./scan { Stripes }
 import ./weave { ThreadMap, Weave }
 
 const min_count = 2
@@ -14,39 +16,49 @@ const gray_level = 256
 
 pub type Strengths = [[u32; counts]; slants]
 
-pub fn measure(image: Image, dpi: Dpi) -> Weave {
-  Weave {
-    vertical: map_vertical_threads(image, dpi),
-    horizontal: transposed_map(map_vertical_threads(transposed(image), dpi)),
+pub fn draft_of(image: Image, dpi: Dpi) -> Draft {
+  turned = map_vertical_stripes(transposed(image), dpi)
+  cells = transposed_cells(turned.cells, turned.rows).map(cell => {
+    cell.map(found => Stripes { ..found, reading: leaning_back(found.reading) })
+  })
+
+  Draft {
+    vertical: map_vertical_stripes(image, dpi),
+    horizontal: StripeMap { columns: turned.rows, rows: turned.columns, cells },
   }
 }
 
-fn transposed(image: Image) -> Image {
-  pixels = List.filled_by(image.pixels.size, i => {
-    image.pixels[i % image.height * image.width + i / image.height]
-  })
+pub fn finished(maps: Draft) -> Weave {
+  Weave { vertical: without_streaks(maps.vertical), horizontal: without_streaks(maps.horizontal) }
+}
 
+fn transposed(image: Image) -> Image {
+  pixels = transposed_cells(image.pixels, image.height)
   Image { width: image.height, height: image.width, pixels }
 }
 
-// Exchanges the rows and columns. That's a reflection, so it also reverses each tilt.
 pub fn transposed_map(map: ThreadMap) -> ThreadMap {
-  cells = List.filled_by(map.cells.size, i => {
-    map.at(i / map.rows, i % map.rows).map(reading => Reading { ..reading, tilt: -reading.tilt })
-  })
-
+  cells = transposed_cells(map.cells, map.rows).map(cell => cell.map(leaning_back))
   ThreadMap { columns: map.rows, rows: map.columns, cells }
 }
 
-fn map_vertical_threads(image: Image, dpi: Dpi) -> ThreadMap {
+// Exchanges the rows and columns.
+fn transposed_cells<T: Copy>(cells: [T], rows: Size) -> List<T> {
+  List.filled_by(cells.size, i => cells[i % rows * (cells.size / rows) + i / rows])
+}
+
+// Transposing is a reflection, so it reverses each tilt.
+fn leaning_back(found: Reading) -> Reading { Reading { ..found, tilt: -found.tilt } }
+
+fn map_vertical_stripes(image: Image, dpi: Dpi) -> StripeMap {
   (lefts, tops) = (grid.window_starts(image.width, dpi), grid.window_starts(image.height, dpi))
-  cells = tops.flat_map(top => band(image, dpi, top, lefts).map(found => reading(found, dpi)))
-  without_streaks(ThreadMap { columns: lefts.size, rows: tops.size, cells })
+  cells = tops.flat_map(top => band(image, dpi, top, lefts).map(found => stripes(found, dpi)))
+  StripeMap { columns: lefts.size, rows: tops.size, cells }
 }
 
 // A cell is faint if a quarter of the clear ones are over six times as strong. Stripes have to be
 // distinct, unless they're in or beside a cell that isn't faint.
-fn without_streaks(map: ThreadMap) -> ThreadMap {
+fn without_streaks(map: StripeMap) -> ThreadMap {
   clear = map.cells.filter_map(cell => cell)
   var strong = List<(Int, Int)>()
   for i, cell in map.cells {
@@ -58,10 +70,10 @@ fn without_streaks(map: ThreadMap) -> ThreadMap {
   cells = List.filled_by(map.cells.size, i => {
     own = try map.cells[i]
     is_near = strong.any(((x, y)) => (x - i % map.columns).abs() + (y - i / map.columns).abs() <= 1)
-    if own.is_distinct or is_near { some(own) } else { none }
+    if own.is_distinct or is_near { some(own.reading) } else { none }
   })
 
-  ThreadMap { ..map, cells }
+  ThreadMap { columns: map.columns, rows: map.rows, cells }
 }
 
 // The weights for the second half of a window, from the middle outward.
@@ -134,7 +146,7 @@ const slant_ratio = 4
 const noise_ratio = 6
 
 // Returns none if the window has no clear weave.
-pub fn reading(strengths: Strengths, dpi: Dpi) -> Reading? {
+pub fn stripes(strengths: Strengths, dpi: Dpi) -> Stripes? {
   peak = try strongest_peak(strengths)
   if not is_clear(strengths, peak) { return none }
 
@@ -152,10 +164,12 @@ pub fn reading(strengths: Strengths, dpi: Dpi) -> Reading? {
   // Noise moves the count by about its ratio to the peak. The nearby slants hold nothing but noise,
   // while the nearby counts also hold the cloth's own irregularity.
   margin = (spacing * slant_flank(strengths, peak)).ceil_div(top * peak.count)
-  Reading {
-    spacing: i16(spacing),
-    tilt: i16(if slant < 0.0 { -tilt } else { tilt }),
-    margin: i16(margin),
+  Stripes {
+    reading: Reading {
+      spacing: i16(spacing),
+      tilt: i16(if slant < 0.0 { -tilt } else { tilt }),
+      margin: i16(margin),
+    },
     is_distinct: top >= 10 * count_flank(strengths, peak),
     strength: u32(top),
   }

@@ -11,15 +11,8 @@ pub type Margin = Int where 0 <= it <= 10_000
 
 // The tilt is in hundredths of a degree, clockwise. The fields are narrow, since a map has one of
 // these for each cell.
-pub data Reading {
-  spacing: i16,
-  tilt: i16,
-  margin: i16 = 0,
-
-  // These are its peak's, and tell threads from streaks.
-  is_distinct: Bool = true,
-  strength: u32 = 0,
-} where 1 <= spacing <= 10_000 and -9000 <= tilt <= 9000 and 0 <= margin <= 10_000
+pub data Reading { spacing: i16, tilt: i16, margin: i16 = 0 }
+  where 1 <= spacing <= 10_000 and -9000 <= tilt <= 9000 and 0 <= margin <= 10_000
 
 // Returns the reading that the window's mirror image has.
 pub fn Reading.reflected(self) -> Reading { Reading { ..self, tilt: -@tilt } }
@@ -60,13 +53,7 @@ fn out_of_range() -> never { panic("stripes lie within half a filter of their pe
 fn with_margin(peak: Peak, spacing: Int, tilt: Int) -> Reading {
   if not (1 <= spacing <= 10_000 and -9000 <= tilt <= 9000) { out_of_range() }
   margin = (spacing * Int(peak.noise)).ceil_div(Int(peak.top) * peak.filter.count)
-  Reading {
-    spacing: i16(spacing),
-    tilt: i16(tilt),
-    margin: i16(margin),
-    is_distinct: peak.is_distinct,
-    strength: peak.top,
-  }
+  Reading { spacing: i16(spacing), tilt: i16(tilt), margin: i16(margin) }
 }
 
 const lanes = 8

@@ -13,8 +13,17 @@ import ./reading { Reading }
 import ./pgm { Header }
 import ./pixel { Pixel }
 
-// A reading for each window, row by row.
-pub data Cells { vertical: List<Reading?>, horizontal: List<Reading?> }
+// What one clear window shows. It takes the whole map to say whether they're threads or streaks.
+pub data Stripes { reading: Reading, strength: u32, is_distinct: Bool }
+
+pub fn Stripes.new(peak: Peak, found: Reading) -> Stripes {
+  Stripes { reading: found, strength: peak.top, is_distinct: peak.is_distinct }
+}
+
+fn Stripes.reflected(self) -> Stripes { Stripes { ..self, reading: @reading.reflected() } }
+
+// The stripes in each window, row by row.
+pub data Cells { vertical: List<Stripes?>, horizontal: List<Stripes?> }
 
 pub spec fn Cells.has_size(self, size: Int) -> Bool {
   @vertical.size == size and @horizontal.size == size
@@ -107,8 +116,8 @@ fn Found.add(edit self, cell: Size, found: Peak?) {
   @cells.push(cell)
 }
 
-fn Found.drain(edit self, dpi: Dpi, visit: fn(Size, Reading)) {
-  reading.each_of(@peaks, dpi, (i, found) => visit(@cells[i], found))
+fn Found.drain(edit self, dpi: Dpi, visit: fn(Size, Stripes)) {
+  reading.each_of(@peaks, dpi, (i, found) => visit(@cells[i], Stripes.new(@peaks[i], found)))
   @peaks.clear()
   @cells.clear()
 }
@@ -142,7 +151,7 @@ fn Scanner.new<P: Pixel + Plain>(dpi: Dpi, lefts: [Size], tops: [Size]) -> Scann
 
   bank = Bank.new(dpi)
   strip_count = (lefts[lefts.size - 1] - lefts[0] + bank.window()).ceil_div(run_size)
-  unclear = List.filled<Reading?>(lefts.size * tops.size, none)
+  unclear = List.filled<Stripes?>(lefts.size * tops.size, none)
   Scanner {
     dpi,
     lefts: lefts.map(left => left - lefts[0]),

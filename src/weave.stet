@@ -1,10 +1,10 @@
 // Maps the spacing and tilt of an image's threads.
 import parallel
-import sorted
+import ./draft { Draft, StripeMap }
 import ./grid { Dpi }
 import ./reading { Reading }
 import ./pgm { Header }
-import ./scan { Cells }
+import ./scan { Cells, Stripes }
 
 // The way that a set of threads runs.
 pub type Direction = vertical | horizontal
@@ -13,7 +13,7 @@ pub type Direction = vertical | horizontal
 pub data ThreadMap { columns: Size, rows: Size, cells: List<Reading?> }
   where cells.size == columns * rows
 
-// Both maps lie the same way as the image.
+// An image's finished maps, which come from `Draft.finish`. Both lie the same way as the image.
 pub data Weave { vertical: ThreadMap, horizontal: ThreadMap }
 
 // The image is narrower or shorter than two windows that overlap.
@@ -52,9 +52,9 @@ pub spec fn Survey.has(self, tile: Tile) -> Bool {
 }
 
 // Both maps have a cell for each window.
-pub spec fn Survey.fits(self, weave: Weave) -> Bool {
-  weave.vertical.columns == weave.horizontal.columns == @lefts.size
-    and weave.vertical.rows == weave.horizontal.rows == @tops.size
+pub spec fn Survey.fits(self, maps: Draft) -> Bool {
+  maps.vertical.columns == maps.horizontal.columns == @lefts.size
+    and maps.vertical.rows == maps.horizontal.rows == @tops.size
 }
 
 // A wider tile needs more memory, and a narrower one needs more reads and overlaps its neighbors
@@ -105,7 +105,7 @@ pub fn Survey.measure<E>(self, tile: Tile, read: fn(Size, edit [u8]) fails E) ->
 }
 
 // Measures a file that's in memory.
-pub fn Survey.measure_all(self, file: [u8], cores: Size) -> Weave {
+pub fn Survey.measure_all(self, file: [u8], cores: Size) -> Draft {
   require file.size == @header.start + @header.width * @header.height * @header.pixel_bytes
   require 1 <= cores <= 256
 
@@ -125,7 +125,7 @@ fn Survey.measure_in_memory(self, file: [u8], tile: Tile) -> Cells {
   @measure(tile, (at, edit bytes) => bytes.copy_from(file[at..at + bytes.size]))
 }
 
-fn Survey.joined(self, tiles: [Tile], measured: [Cells]) -> Weave {
+fn Survey.joined(self, tiles: [Tile], measured: [Cells]) -> Draft {
   proved require measured.size == tiles.size
   proved require every i, tile in tiles {
     @has(tile) and measured[i].has_size(tile.columns * tile.rows)
@@ -133,76 +133,18 @@ fn Survey.joined(self, tiles: [Tile], measured: [Cells]) -> Weave {
 
   claim never panics
 
-  var weave = @blank_weave()
-  for i, tile in tiles { weave.paste(tile, measured[i]) }
-  weave.drop_streaks()
-  weave
+  var maps = @blank_draft()
+  for i, tile in tiles { maps.paste(tile, measured[i]) }
+  maps
 }
 
-pub fn Survey.blank_weave(self) -> Weave {
+pub fn Survey.blank_draft(self) -> Draft {
   claim never panics
   claim @fits(result)
 
-  cells = List.filled<Reading?>(@cell_count(), none)
-  map = ThreadMap { columns: @lefts.size, rows: @tops.size, cells }
-  Weave { vertical: map, horizontal: map }
-}
-
-pub fn Weave.paste(edit self, tile: Tile, cells: Cells) {
-  @vertical.paste(tile, cells.vertical)
-  @horizontal.paste(tile, cells.horizontal)
-}
-
-fn ThreadMap.paste(edit self, tile: Tile, cells: [Reading?]) {
-  require tile.left + tile.columns <= @columns, tile.top + tile.rows <= @rows
-  require cells.size == tile.columns * tile.rows
-
-  claim never panics
-  claim @columns == old @columns and @rows == old @rows
-
-  for row in 0..tile.rows {
-    at = (tile.top + row) * @columns + tile.left
-    @cells[at..at + tile.columns].copy_from(cells[row * tile.columns..][..tile.columns])
-  }
-}
-
-// A scanner's streaks run straight through a window, and can look just like irregular threads. But
-// they're much fainter than the cloth, which can only be seen once every tile has been pasted.
-pub fn Weave.drop_streaks(edit self) {
-  @vertical.drop_streaks()
-  @horizontal.drop_streaks()
-}
-
-// The cloth is over this many times as strong as streaks.
-const streak_ratio = 6
-
-fn ThreadMap.drop_streaks(edit self) {
-  claim never panics
-
-  var strengths = @cells.filter_map(cell => cell?.strength)
-  if strengths.is_empty() { return }
-
-  // Most of the cells could be streaks, so the cloth is taken to be the strongest quarter.
-  quartile = 3 * strengths.size / 4
-  sorted.select_nth(edit strengths, quartile, (a, b) => a < b)
-  least = Int(strengths[quartile]).ceil_div(streak_ratio)
-  for i in 0..@cells.size {
-    if @cells[i] is some(found) and not found.is_distinct and not @is_strong_near(i, least) {
-      @cells[i] = none
-    }
-  }
-}
-
-// A window at the edge of a blank is faint too, so a strong cell beside it will do.
-fn ThreadMap.is_strong_near(self, i: Size, least: Int) -> Bool {
-  proved require i < @cells.size
-  claim never panics
-
-  left = if i % @columns == 0 { i } else { i - 1 }
-  right = if (i + 1) % @columns == 0 { i } else { i + 1 }
-  [i, left, right, i - @columns, i + @columns].any(at => {
-    @cells.get(at) is some(some(found)) and found.strength >= least
-  })
+  cells = List.filled<Stripes?>(@cell_count(), none)
+  map = StripeMap { columns: @lefts.size, rows: @tops.size, cells }
+  Draft { vertical: map, horizontal: map }
 }
 
 pub fn Weave.map(self, direction: Direction) -> read ThreadMap {

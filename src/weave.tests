@@ -1,7 +1,7 @@
 import math { tau }
 import random
 import ./cloth { Disc, Painting, Yarn }
-import ./helpers { drawn, in_gaps, irregular_threads, measure, plain_cloth, turned }
+import ./helpers { draft_of, drawn, in_gaps, irregular_threads, measure, plain_cloth, turned }
 import ./image { Image }
 import ./pgm
 import ./plain
@@ -128,13 +128,14 @@ test "faint streaks aren't weave, however much cloth a bar hides" (seed: Int, dp
   var rng = random.stream(seed, 1)
   bar = 2.0 + 7.0 * rng.float()
   image = barred_strip(seed, dpi, bar, share: 0.0, streaks: 0.5 + 2.0 * rng.float())
-  map = measure(image, dpi).vertical
+  maps = draft_of(image, dpi)
+  map = maps.finish().vertical
   for i, cell in map.cells {
     if from_middle(map, i) < bar / 2.0 - 0.5 { expect cell is none }
     if from_middle(map, i) > bar / 2.0 + 0.5 { expect cell is not none }
   }
 
-  expect measure(turned(image), dpi, tiles: 3).horizontal == turned_map(map)
+  expect_quarter_turn(maps, draft_of(turned(image), dpi, tiles: 3))
 }
 
 test "cloth that shows through a bar is clear, even if it's faint" (seed: Int, dpi: LowDpi) {
@@ -158,9 +159,22 @@ test "an image needs room for two windows each way" {
   expect measure(drawn(124, 124, (_, _) => 0.0), 254).vertical.cells.size == 4
 }
 
-fn turned_map(map: ThreadMap) -> ThreadMap {
-  cells = List.filled_by(map.cells.size, i => map.at(i / map.rows, map.rows - 1 - i % map.rows))
-  ThreadMap { columns: map.rows, rows: map.columns, cells }
+fn turned_cells<T: Copy>(cells: [T], rows: Size) -> List<T> {
+  List.filled_by(cells.size, i => cells[(rows - 1 - i % rows) * (cells.size / rows) + i / rows])
+}
+
+// This looks at the maps both with their streaks and without.
+fn expect_quarter_turn(before: Draft, after: Draft) {
+  for (own, other) in [(before.horizontal, after.vertical), (before.vertical, after.horizontal)] {
+    cells = turned_cells(own.cells, own.rows)
+    expect other == StripeMap { columns: own.rows, rows: own.columns, cells }
+  }
+
+  (first, second) = (before.finish(), after.finish())
+  for (own, other) in [(first.horizontal, second.vertical), (first.vertical, second.horizontal)] {
+    cells = turned_cells(own.cells, own.rows)
+    expect other == ThreadMap { columns: own.rows, rows: own.columns, cells }
+  }
 }
 
 type Extra = Int where 0 <= it <= 70
@@ -181,11 +195,9 @@ test "a quarter turn exactly swaps the two maps" (
     gain * (plain_cloth(x, y, dpi, across, down, degrees) + noise)
   })
 
-  before = measure(image, dpi)
-  after = measure(turned(image), dpi)
-  expect before.vertical.at(0, 0) is not none
-  expect after.vertical == turned_map(before.horizontal)
-  expect after.horizontal == turned_map(before.vertical)
+  before = draft_of(image, dpi)
+  expect before.finish().vertical.at(0, 0) is not none
+  expect_quarter_turn(before, draft_of(turned(image), dpi))
 }
 
 test "a quarter turn swaps the maps at any resolution, however each image is cut into tiles" (
@@ -196,9 +208,7 @@ test "a quarter turn swaps the maps at any resolution, however each image is cut
 ) {
   set_time_limit(120s)
   image = tricky_image(seed, dpi, 7 * dpi / 10 + wider, dpi / 2)
-  (before, after) = (measure(image, dpi, cores[0]), measure(turned(image), dpi, cores[1]))
-  expect after.vertical == turned_map(before.horizontal)
-  expect after.horizontal == turned_map(before.vertical)
+  expect_quarter_turn(draft_of(image, dpi, cores[0]), draft_of(turned(image), dpi, cores[1]))
 }
 
 type CoreCount = Int where 1 <= it <= 4
@@ -232,9 +242,10 @@ fn tricky_image(seed: Int, dpi: Dpi, width: Size, height: Size) -> Image {
 }
 
 fn expect_plain_answers(image: Image, dpi: Dpi) {
-  expected = plain.measure(image, dpi)
-  expect measure(image, dpi) == expected
-  expect measure(image, dpi, tiles: 3) == expected
+  expected = plain.draft_of(image, dpi)
+  expect draft_of(image, dpi) == expected
+  expect draft_of(image, dpi, tiles: 3) == expected
+  expect expected.finish() == plain.finished(expected)
 }
 
 test "every cell is the plain version's" (seed: Int, dpi: LowDpi, wider: Extra, taller: Extra) {
@@ -246,8 +257,7 @@ type HighDpi = Int where 320 < it <= 2400
 // The image is the smallest that has a map, since the plain version is slow.
 test "every cell is the plain version's at high resolutions too" (seed: Int, dpi: HighDpi) {
   set_time_limit(120s)
-  image = tricky_image(seed, dpi, dpi / 2, dpi / 2 + 3)
-  expect measure(image, dpi) == plain.measure(image, dpi)
+  expect_plain_answers(tricky_image(seed, dpi, dpi / 2, dpi / 2 + 3), dpi)
 }
 
 test "every cell is the plain version's on a painting, at any resolution" {
