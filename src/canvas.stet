@@ -4,8 +4,8 @@ import ./grid { Dpi }
 import ./match_rules { is_even }
 import ./png { Picture }
 import ./profile { Profile }
-import ./reading { Reading }
-import ./weave { Direction, Survey, ThreadMap, Weave }
+import ./straightening { is_straightened, straightened }
+import ./weave { Direction, Survey, ThreadMap, Typical, Weave, is_typical }
 
 pub data Canvas {
   name: Text,
@@ -17,7 +17,7 @@ pub data Canvas {
 
 // The threads that run one way.
 pub data Threads {
-  typical: Reading?,
+  typical: Typical?,
   clear_percent: Int,  // Rounded down, so it can be 0 though some cells are clear.
   profile: Profile,
   picture: Picture?,  // Of their spacing, as they run straight down it.
@@ -47,8 +47,8 @@ fn threads_of(weave: Weave, direction: Direction, dpi: Dpi, with_picture: Bool) 
   claim if own.is_even() { is_even(result.profile) }
 
   map = weave.map(direction)
-  typical = profile.typical(map)
-  straight = profile.straightened(map, direction, typical)
+  typical = map.typical()
+  straight = straightened(map, direction, typical)
   points = profile.of(straight, dpi)
   proof if map.is_even() { profile.stays_even(points, straight, map, direction) }
   Threads {
@@ -69,8 +69,7 @@ pub fn Canvas.threads(self, direction: Direction) -> read Threads {
 pub fn Canvas.profile(self, direction: Direction) -> read Profile { @threads(direction).profile }
 
 spec fn sums_up(threads: Threads, map: ThreadMap, direction: Direction) -> Bool {
-  profile.is_typical(threads.typical, map) and any straight: ThreadMap {
-    profile.is_straightened(straight, map, direction)
-      and profile.is_profile_of(threads.profile, straight)
+  is_typical(threads.typical, map) and any straight: ThreadMap {
+    is_straightened(straight, map, direction) and profile.is_profile_of(threads.profile, straight)
   }
 }

@@ -4,7 +4,6 @@ import ./canvas { Canvas }
 import ./matching { Match }
 import ./reading { Reading }
 import ./png { Color, Picture }
-import ./profile
 import ./roll { Roll }
 import ./weave { Direction, ThreadMap, Weave }
 
@@ -128,7 +127,7 @@ fn tilt_picture(map: ThreadMap) -> Picture {
 // Returns a picture with a pixel for each cell. `shade` gets a cell's value and the median.
 fn colored(map: ThreadMap, value: fn(Reading) -> i16, shade: fn(Int, Int) -> Int) -> Picture {
   var pixels = List.filled(map.cells.size, unclear)
-  if profile.typical_value(map, value) is some(typical) {
+  if map.median_of(value) is some(typical) {
     for i, cell in map.cells {
       depth = shade(value(cell else continue), typical)
       pixels[i] = u8((shades_each_way + depth).clamp(0, 2 * shades_each_way))

@@ -5,6 +5,7 @@ import ./cloth { Disc, Painting, Yarn }
 import ./helpers { canvas_of, canvas_with, drawn, in_gaps, irregular_threads, mirrored, turned }
 import ./piece { Piece }
 import ./reading { Reading }
+import ./straightening { straightened }
 import ./weave { ThreadMap }
 
 const usual = Demands { min_overlap: 40, min_score: 5.0 }
@@ -92,7 +93,7 @@ fn tilted_piece(edit rng: random.Rng, knots: [F64], middle: Int) -> Canvas {
   })
 
   map = ThreadMap { columns, rows, cells }
-  canvas_with(profile.of(profile.straightened(map, :vertical, profile.typical(map)), 200))
+  canvas_with(profile.of(straightened(map, :vertical, map.typical()), 200))
 }
 
 test "tilted pieces of any width match where they were cut, and don't clash" (seed: Int) {

@@ -4,7 +4,8 @@ part proofs/profile
 import ./grid { Dpi, cells_per_cm }
 import ./match_rules { is_even }
 import ./median { is_median }
-import ./reading { Margin, Reading, Spacing }
+import ./reading { Margin, Reading, Spacing, clear, clear_values }
+import ./straightening { is_straightened }
 import ./weave { Direction, ThreadMap }
 
 // It goes from left to right for vertical threads, and from top to bottom for horizontal ones. A
@@ -171,83 +172,6 @@ fn stray(found: [Spacing]) -> Int {
   (most - least) * (10_000 / cells_per_cm) / total
 }
 
-// Returns a map whose columns follow its threads, given their typical reading. Horizontal threads
-// are first made vertical, by exchanging the rows and columns. That's a reflection, so it also
-// reverses each tilt.
-//
-// A canvas is seldom quite square to the scanner, and that would smear its bands. So each row
-// slides sideways. A row also crosses tilted threads aslant, which would make the cloth seem 1%
-// wider at 8°, so it skips a cell now and then. The middle of the map stays put.
-pub fn straightened(map: ThreadMap, threads: Direction, typical: Reading?) -> ThreadMap {
-  claim is_straightened(result, map, threads)
-
-  tilt = Int(typical?.tilt else 0)
-  angle = (F64(if threads is :horizontal { -tilt } else { tilt }) / 100.0).to_radians()
-  with_rows_slid(map, threads, angle.tan(), half_step: millionths((1.0 / angle.cos() - 1.0) / 2.0))
-}
-
-fn with_rows_slid(map: ThreadMap, threads: Direction, slope: F64, half_step: Size) -> ThreadMap {
-  claim is_straightened(result, map, threads)
-
-  is_turned = threads is :horizontal
-  (columns, rows) = if is_turned { (map.rows, map.columns) } else { (map.columns, map.rows) }
-  step = 2 * half_step
-  var cells = List.filled<Reading?>(map.cells.size, none)
-  spec var drifts: [Int] = []
-  for row in 0..rows {
-    invariant cells.size == columns * rows and drifts.size == row
-    invariant every drift in drifts { Int.min_value() <= drift <= Int.max_value() }
-    invariant every y in 0..row {
-      every x in 0..columns {
-        cells[y * columns + x] == upright_cell(map, threads, source(x, drifts[y], step), y)
-      }
-    }
-
-    rows_above_middle = F64(rows - 1 - 2 * row) / 2.0
-    drift = millionths(slope * rows_above_middle) - (columns - 1) * half_step
-    slide(map, threads, row, drift, step, edit cells[row * columns..][..columns])
-    spec drifts = drifts + [drift]
-  }
-
-  straight = ThreadMap { columns, rows, cells }
-  prove every row in 0..rows { is_slid(straight, map, threads, row, drifts[row], step) }
-  prove are_slid(straight, map, threads, step)
-  straight
-}
-
-fn millionths(cells: F64) -> Int {
-  (cells * 1e6).round().to_int() else panic("no tilt is a right angle")
-}
-
-// The first cell comes from `drift` to its right, and each of the others from `step` farther than
-// the last did. Both are in millionths of a cell.
-fn slide(
-  map: ThreadMap,
-  threads: Direction,
-  row: Size,
-  drift: Int,
-  step: Int,
-  edit line: [Reading?],
-) {
-  proved require line.size == (if threads is :horizontal { map.rows } else { map.columns })
-  claim every x in 0..line.size {
-    line[x] == upright_cell(map, threads, source(x, drift, step), row)
-  }
-
-  for x in 0..line.size {
-    // A half is rounded away from 0, so that a flipped map moves in just the opposite way.
-    shift = drift + x * step
-    column = x + (shift + shift.sign() * 500_000) / 1_000_000
-    line[x] = if not (0 <= column < line.size) {
-      none
-    } else if threads is :horizontal {
-      map.at(row, column).map(Reading.reflected)
-    } else {
-      map.at(column, row)
-    }
-  }
-}
-
 fn point_for(cells: [Reading?]) -> Point? {
   claim is_point_for(result, cells)
 
@@ -277,77 +201,6 @@ fn has_clear_run(cells: [Reading?]) -> Bool {
   }
 
   false
-}
-
-// Returns the median spacing and tilt of the clear cells, or none if there aren't any.
-pub fn typical(map: ThreadMap) -> Reading? {
-  claim is_typical(result, map)
-
-  spacing = try typical_value(map, reading => reading.spacing)
-  Reading { spacing, tilt: try typical_value(map, reading => reading.tilt) }
-}
-
-pub fn typical_value(map: ThreadMap, value: fn(Reading) -> i16) -> i16? {
-  values = clear_values(map.cells, value)
-  if values.is_empty() { none } else { i16(median.of(values)) }
-}
-
-fn clear_values(cells: [Reading?], value: fn(Reading) -> i16) -> List<i16> {
-  claim result == clear(cells).map(value)
-
-  var values = List.filled(cells.size, i16(0)), count: Size = 0
-  for cell in cells {
-    values[count] = value(cell else continue)
-    count += 1
-  }
-
-  values.truncate(count)
-  values
-}
-
-// Each row is the map's, slid sideways, and all are evenly narrowed by the same amount. So no cell
-// becomes clear, changes its spacing or is counted twice.
-pub spec fn is_straightened(straight: ThreadMap, map: ThreadMap, threads: Direction) -> Bool {
-  (straight.columns, straight.rows)
-      == (if threads is :horizontal { (map.rows, map.columns) } else { (map.columns, map.rows) })
-    and any step: Int { step >= 0 and are_slid(straight, map, threads, step) }
-}
-
-spec fn are_slid(straight: ThreadMap, map: ThreadMap, threads: Direction, step: Int) -> Bool {
-  opaque
-
-  every row in 0..straight.rows {
-    any drift: Int { is_slid(straight, map, threads, row, drift, step) }
-  }
-}
-
-spec fn is_slid(
-  straight: ThreadMap,
-  map: ThreadMap,
-  threads: Direction,
-  row: Int,
-  drift: Int,
-  step: Int,
-) -> Bool {
-  opaque
-
-  every column in 0..straight.columns {
-    straight.cell(column, row) == upright_cell(map, threads, source(column, drift, step), row)
-  }
-}
-
-// The map's nearest column, with the drift and the step in millionths of a cell.
-spec fn source(column: Int, drift: Int, step: Int) -> Int {
-  opaque
-
-  shift = drift + column * step
-  column + if shift < 0 { -((500_000 - shift) / 1_000_000) } else { (500_000 + shift) / 1_000_000 }
-}
-
-spec fn upright_cell(map: ThreadMap, threads: Direction, column: Int, row: Int) -> Reading? {
-  if threads is :vertical { return map.cell(column, row) }
-  found = try map.cell(row, column)
-  Reading { ..found, tilt: -found.tilt }
 }
 
 // Each point comes from the clear cells in its column, and is only left out if it's misread or
@@ -380,15 +233,6 @@ pub spec fn is_point_for(point: Point?, cells: [Reading?]) -> Bool {
         and found.margin == margin.ceil_div((readings.size / 4).isqrt())
     }
 }
-
-pub spec fn is_typical(typical: Reading?, map: ThreadMap) -> Bool {
-  readings = clear(map.cells)
-  found = typical else return readings.is_empty()
-  is_median(readings.map(reading => reading.spacing), found.spacing)
-    and is_median(readings.map(reading => reading.tilt), found.tilt)
-}
-
-pub spec fn clear(cells: [Reading?]) -> [Reading] { cells.filter_map(cell => cell) }
 
 spec fn has_four_in_a_row(cells: [Reading?]) -> Bool {
   any start in 0..cells.size - 3 { is_run(cells, start) }

@@ -1,7 +1,6 @@
-import random
 import ./cloth { Painting, Yarn }
 import ./helpers { measure, turned }
-import ./plain
+import ./straightening { straightened }
 import ./weave { Weave }
 
 fn cells(spacings: [Spacing?]) -> List<Reading?> {
@@ -96,7 +95,7 @@ test "leaving out a partly hidden point doesn't widen the other margins" {
 
 test "a map with no clear weave has a profile with no points" {
   map = ThreadMap { columns: 2, rows: 4, cells: List.filled(8, none) }
-  expect typical(map) is none
+  expect map.typical() is none
   expect of(straightened(map, :vertical, none), 200) == [none, none]
 }
 
@@ -109,7 +108,7 @@ const square = Painting {
 
 fn profile_of(weave: Weave, threads: Direction) -> Profile {
   map = weave.map(threads)
-  of(straightened(map, threads, typical(map)), 200)
+  of(straightened(map, threads, map.typical()), 200)
 }
 
 test "a profile follows threads that are askew" {
@@ -128,35 +127,4 @@ test "a quarter turn exactly swaps the profiles, and reverses one" {
   (before, after) = (measure(image, 200), measure(turned(image), 200))
   expect profile_of(after, :horizontal) == profile_of(before, :vertical)
   expect profile_of(after, :vertical) == profile_of(before, :horizontal).reversed()
-}
-
-// Finds each cell of a map of vertical threads by itself, to a millionth of a cell.
-fn plain_straightened(map: ThreadMap) -> ThreadMap {
-  angle = (F64(typical(map)?.tilt else 0) / 100.0).to_radians()
-  widening = ((1.0 / angle.cos() - 1.0) * 5e5).round()
-  cells = List.filled_by(map.cells.size, i => {
-    (x, row) = (i % map.columns, i / map.columns)
-    slid = (angle.tan() * F64(map.rows - 1 - 2 * row) * 5e5).round()
-    column = x + ((slid + widening * F64(2 * x + 1 - map.columns)) / 1e6).round().to_int_clamped()
-    if 0 <= column < map.columns { map.at(column, row) } else { none }
-  })
-
-  ThreadMap { ..map, cells }
-}
-
-test "straightening agrees with its plain version, even on a narrow map" (seed: Int) {
-  var rng = random.new(seed)
-  (columns, rows, tilt) = (rng.between(1, 40), rng.between(1, 40), rng.between(-1800, 1800))
-  readings = List.filled_by<Reading?>(columns * rows, i => {
-    if rng.below(5) == 0 { return none }
-    Reading { spacing: i16(1 + i), tilt: i16(tilt + rng.below(99)) }
-  })
-
-  map = ThreadMap { columns, rows, cells: readings }
-  expect straightened(map, :vertical, typical(map)) == plain_straightened(map)
-  upside_down = ThreadMap { ..map, cells: readings.reversed() }
-  expect straightened(upside_down, :vertical, typical(map)).cells
-    == plain_straightened(map).cells.reversed()
-  expect straightened(map, :horizontal, typical(map))
-    == plain_straightened(plain.transposed_map(map))
 }

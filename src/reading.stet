@@ -17,6 +17,21 @@ pub data Reading { spacing: i16, tilt: i16, margin: i16 = 0 }
 // Returns the reading that the window's mirror image has.
 pub fn Reading.reflected(self) -> Reading { Reading { ..self, tilt: -@tilt } }
 
+pub fn clear_values(cells: [Reading?], value: fn(Reading) -> i16) -> List<i16> {
+  claim result == clear(cells).map(value)
+
+  var values = List.filled(cells.size, i16(0)), count: Size = 0
+  for cell in cells {
+    values[count] = value(cell else continue)
+    count += 1
+  }
+
+  values.truncate(count)
+  values
+}
+
+pub spec fn clear(cells: [Reading?]) -> [Reading] { cells.filter_map(cell => cell) }
+
 // Raised to this power, a Hann window's peak is a parabola to a thousandth of a filter. The fit
 // also holds for the wider peaks of irregular or half-hidden threads.
 const parabola_power = 0.23

@@ -2,7 +2,8 @@
 import parallel
 import ./draft { Draft, StripeMap }
 import ./grid { Dpi }
-import ./reading { Reading }
+import ./median { is_median }
+import ./reading { Reading, clear, clear_values }
 import ./pgm { Header }
 import ./scan { Cells, Stripes }
 
@@ -158,6 +159,29 @@ pub fn ThreadMap.at(self, column: Size, row: Size) -> Reading? {
   require column < @columns, row < @rows
 
   @cells[row * @columns + column]
+}
+
+// The median spacing and the median tilt of a map's clear cells.
+pub data Typical { spacing: i16, tilt: i16 }
+
+// Returns none if no cell is clear.
+pub fn ThreadMap.typical(self) -> Typical? {
+  claim is_typical(result, self)
+
+  spacing = try @median_of(reading => reading.spacing)
+  Typical { spacing, tilt: try @median_of(reading => reading.tilt) }
+}
+
+pub fn ThreadMap.median_of(self, value: fn(Reading) -> i16) -> i16? {
+  values = clear_values(@cells, value)
+  if values.is_empty() { none } else { i16(median.of(values)) }
+}
+
+pub spec fn is_typical(typical: Typical?, map: ThreadMap) -> Bool {
+  readings = clear(map.cells)
+  found = typical else return readings.is_empty()
+  is_median(readings.map(reading => reading.spacing), found.spacing)
+    and is_median(readings.map(reading => reading.tilt), found.tilt)
 }
 
 // There's no clear weave beyond the edges.
