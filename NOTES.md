@@ -30,9 +30,9 @@
 - A point is the median of the clear cells along the threads, following the image's median tilt. It needs four clear cells in a row, and is left out as misread if it's over 20% from the median of the points within 3 cm.
 - Partly hidden points are left out once, after misread ones and after the margins are set. So a misread point counts toward a run of unclear ones, and a partly hidden one doesn't.
 - A point's margin of error covers noise. Beside an unclear point it's at least half a thread to the centimeter, and a quarter at the next point.
-- It's also at least a pixel to the centimeter, for ripple, in each steady stretch, and in the whole profile if every other stretch is even but for one seam.
-  - An unbroken stretch is steady if its threads stray less than 0.25 mm from evenly spaced ones, or half that once single points that jump are leveled.
-  - A seam is up to 4 cm of points and a quarter of its stretch. On each side of it, every 15 cm has to stray less than the pixels could explain: a pixel if the threads are nearly a whole number of pixels apart, half if every second one is, and otherwise a quarter. A side of 30 cm or more may stray 0.25 mm instead.
+- It's also at least a pixel to the centimeter, for ripple, in each even stretch, and in the whole profile if every other stretch is even but for one seam.
+  - An unbroken stretch is even if its threads stray less than 0.25 mm from evenly spaced ones, or half that once single points that jump are leveled.
+  - A seam is up to 4 cm of points and a quarter of its stretch, and starts before any 15 cm has strayed 0.25 mm. On each side of it, every 15 cm has to stray less than the pixels could explain: a pixel if the threads are nearly a whole number of pixels apart, half if every second one is, and otherwise a quarter. A side of 30 cm or more may stray 0.25 mm instead.
 
 ### Matches
 - An overlap is counted in points of 2.5 mm, so cloth between two blanks can be counted as up to about 2.5 mm longer than it is, or 4 mm shorter. Bands are only judged inside it.

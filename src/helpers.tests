@@ -9,6 +9,7 @@ import ./grid { Dpi }
 import ./image { Image }
 import ./pgm
 import ./profile { Point, Profile }
+import ./reading { Spacing }
 import ./weave { Survey, Weave }
 
 // The file has 8 bits a pixel, if that's enough.
@@ -28,6 +29,10 @@ pub fn canvas_of(image: Image, dpi: Dpi) -> Canvas {
   file = file_of(image)
   survey = Survey.new(pgm.header_of(file, file.size), dpi)
   canvas.of("", survey, survey.measure_all(file, 1).finish(), with_pictures: false)
+}
+
+pub fn points(spacings: [Spacing?]) -> Profile {
+  spacings.map(point => point.map(spacing => Point { spacing }))
 }
 
 // A stretch of a roll's profile, whose bands glide to a new spacing at each centimeter.

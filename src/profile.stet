@@ -2,6 +2,7 @@
 part proofs/profile
 
 import ./grid { Dpi, cells_per_cm }
+import ./margins { is_kept }
 import ./match_rules { is_even }
 import ./median { is_median }
 import ./reading { Margin, Reading, Spacing, clear, clear_values }
@@ -30,7 +31,7 @@ pub fn of(straight: ThreadMap, dpi: Dpi) -> Profile {
     points.push(point_for(thread))
   }
 
-  without_partly_hidden(allowing_for_bias(without_misreadings(points), dpi))
+  without_partly_hidden(margins.widened(without_misreadings(points), dpi))
 }
 
 pub fn spacings(profile: Profile) -> List<Spacing?> { profile.map(point => point?.spacing) }
@@ -67,109 +68,6 @@ fn without_partly_hidden(profile: Profile) -> Profile {
     precedes_run = profile.get(i + 1) is some(none) and profile.get(i + 2) is some(none)
     if follows_run or precedes_run { none } else { profile[i] }
   })
-}
-
-// Two errors can make even cloth seem to have bands. Unlike noise, they're the same all along the
-// threads, and can be the same in two images, so this widens the margins to cover them.
-//
-// A window beside an unclear place may be half hidden, and so miscounted. And sharp threads seem to
-// snap to the nearest pixel, which makes a ripple. That hardly moves them, while real bands do, so
-// it's only allowed for in a stretch whose threads stray very little, or if only a seam makes them
-// stray anywhere.
-fn allowing_for_bias(profile: Profile, dpi: Dpi) -> Profile {
-  claim result.size == profile.size
-  claim every i in 0..profile.size { is_kept(result[i], profile[i]) }
-
-  var is_steady = List<Bool>(), could_be_even = true
-  for stretch in profile.chunks_by(point => point is none) {
-    found = stretch.filter_map(point => point?.spacing)
-    strays = stray(found) >= max_ripple_micrometers
-      and stray(without_spikes(found)) >= max_ripple_micrometers / 2
-    is_steady.grow_by(stretch.size, not strays)
-    if strays and not is_ripple_and_seam(found, dpi) { could_be_even = false }
-  }
-
-  List.filled_by(profile.size, i => {
-    point = try profile[i]
-
-    // Both are in micrometers to the centimeter.
-    hidden = if is_near_unclear(profile, i, 1) {
-      point.spacing / 2
-    } else if is_near_unclear(profile, i, 2) {
-      point.spacing / 4
-    } else {
-      0
-    }
-
-    ripple = if could_be_even or is_steady[i] { 25_400 / dpi } else { 0 }
-    bias = (point.spacing * max(hidden, ripple)).ceil_div(10_000)
-    some(Point { ..point, margin: max(point.margin, bias) })
-  })
-}
-
-fn is_near_unclear(profile: Profile, i: Size, reach: Size) -> Bool {
-  profile[max(i - reach, 0)..min(i + reach + 1, profile.size)].has(none)
-}
-
-const max_ripple_micrometers = 250  // Two of the coarsest pixels.
-
-// A window can slip by a thread where the gaps fall between the pixels. No band is that narrow.
-fn without_spikes(stretch: [Spacing]) -> List<Spacing> {
-  List.filled_by(stretch.size, i => {
-    (before, after) = (stretch[max(i - 1, 0)], stretch[min(i + 1, stretch.size - 1)])
-    stretch[i].clamp(min(before, after), max(before, after))
-  })
-}
-
-const max_seam_points = 4 * cells_per_cm  // The windows that touch a seam of 3 cm.
-
-// A ripple that keeps step with the points seems to stray more and more, so it's judged in pieces.
-const ripple_points = 15 * cells_per_cm
-
-// A seam shifts all the threads beyond it, so each side of it is judged by itself.
-fn is_ripple_and_seam(stretch: [Spacing], dpi: Dpi) -> Bool {
-  seam = min(stretch.size / 4, max_seam_points)
-  for start in 0..=stretch.size - seam {
-    (before, after) = (stretch[..start], stretch[start + seam..])
-    if stray(before.last_items(ripple_points)) >= max_ripple_micrometers { break }
-    if is_ripple(before, dpi) and is_ripple(after, dpi) { return true }
-  }
-
-  false
-}
-
-// Gentle bands don't stray far in a short part either, so this only allows what pixels can do. They
-// move threads by up to a pixel if those are nearly a whole number of pixels apart, by half as much
-// if every second one is, and otherwise by less.
-fn is_ripple(part: [Spacing], dpi: Dpi) -> Bool {
-  if part.is_empty() { return true }
-  if part.size >= 2 * ripple_points and stray(part) < max_ripple_micrometers { return true }
-
-  spacing = F64(part.sum(one => Int(one))) / F64(part.size)
-  pixel = 25_400.0 / F64(dpi)
-  snap = [pixel, pixel / 2.0].first_where(step => beats_slowly(spacing, step)) else pixel / 4.0
-  part.chunks(ripple_points).all(piece => F64(stray(piece)) < snap)
-}
-
-// Whether the threads slip against these steps so slowly that a window can't average it out.
-fn beats_slowly(spacing: F64, step: F64) -> Bool {
-  steps = spacing / step
-  beats_per_cm = (steps - steps.round()).abs() * 10_000.0 / spacing
-  beats_per_cm < 2.5
-}
-
-// Returns how far the threads stray from evenly spaced ones, in micrometers, from the farthest on
-// one side to the farthest on the other.
-fn stray(found: [Spacing]) -> Int {
-  if found.is_empty() { return 0 }
-  total = found.sum(spacing => Int(spacing))
-  var ahead = 0, least = 0, most = 0
-  for spacing in found {
-    ahead += spacing * found.size - total
-    (least, most) = (min(least, ahead), max(most, ahead))
-  }
-
-  (most - least) * (10_000 / cells_per_cm) / total
 }
 
 fn point_for(cells: [Reading?]) -> Point? {
@@ -259,16 +157,6 @@ spec fn only_lacks_misreadings(kept: [Point?], points: [Point?]) -> Bool {
   kept.size == points.size and every i in 0..points.size {
     is_kept(kept[i], points[i]) or (kept[i] is none and is_far_from_a_neighbor(points, i))
   }
-}
-
-// It's the same point, except that its margin may be widened to half a thread in each centimeter,
-// or to one of the coarsest pixels.
-spec fn is_kept(kept: Point?, point: Point?) -> Bool {
-  own = point else return kept is none
-  widest = (own.spacing * max(own.spacing / 2, 127)).ceil_div(10_000)
-  kept is some(found)
-    and found.spacing == own.spacing
-    and own.margin <= found.margin <= max(own.margin, widest)
 }
 
 spec fn is_far_from_a_neighbor(points: [Point?], i: Int) -> Bool {

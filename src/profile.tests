@@ -1,5 +1,6 @@
 import ./cloth { Painting, Yarn }
-import ./helpers { measure, turned }
+import ./helpers { measure, points, turned }
+import ./margins { margins_of, wavering }
 import ./straightening { straightened }
 import ./weave { Weave }
 
@@ -26,10 +27,6 @@ test "unclear cells never move a point" (spacings: List<Spacing?>) {
     == point_for(run + cells(spacings.filter(cell => cell is not none)))
 }
 
-fn points(spacings: [Spacing?]) -> Profile {
-  spacings.map(point => point.map(spacing => Point { spacing }))
-}
-
 test "a point that's far from its surroundings is left out" {
   expect without_misreadings(points([700, 350, 700, none, 840, 841, 700, 1400, 700]))
     == points([700, none, 700, none, 840, none, 700, none, 700])
@@ -38,43 +35,6 @@ test "a point that's far from its surroundings is left out" {
 test "both parts of a canvas that's sewn from two cloths are kept" {
   sewn = points(List.filled<Spacing?>(60, 700) + List.filled<Spacing?>(20, 1100))
   expect without_misreadings(sewn) == sewn
-}
-
-// It's 1% loose for some points, each of which moves the threads by 25 µm, and then as tight. It
-// does that twice, since once would be two even cloths and a seam.
-fn wavering(length: Size) -> Profile {
-  wave = List.filled<Spacing?>(length, 1010) + List.filled<Spacing?>(length, 990)
-  points(wave + wave)
-}
-
-fn margins(profile: Profile, dpi: Dpi) -> List<Int> {
-  allowing_for_bias(profile, dpi).filter_map(point => point.map(found => Int(found.margin)))
-}
-
-test "threads that stray less than 0.25 mm have a margin of a pixel in each centimeter" {
-  expect margins(wavering(9), 200) == List.filled(36, 13)
-  expect margins(wavering(9), 600) == List.filled(36, 5)
-  expect margins(wavering(10), 200) == List.filled(40, 0)
-}
-
-// At 254 dpi, a pixel is 100 µm. The threads stray by about 20 µm for each point of `wave`.
-fn has_ripple_margin(spacing: Int, wave: Size) -> Bool {
-  side = List.filled_by<Spacing?>(60, i => spacing + if i / wave % 2 == 0 { 4 } else { -4 })
-  margins(points(side + List.filled<Spacing?>(16, spacing + 40) + side), 254).all(one => one > 0)
-}
-
-test has_ripple_margin {
-  500, 3 => true
-  500, 6 => false
-  550, 2 => true
-  550, 3 => false
-  525, 1 => true
-  525, 2 => false
-}
-
-test "a point beside an unclear one may be off by half a thread, and the next by a quarter" {
-  expect margins(wavering(10) + [none] + wavering(10), 200)
-    == List.filled(38, 0) + [25, 50, 52, 26] + List.filled(38, 0)
 }
 
 fn trimmed(before: [Spacing?]) -> List<Spacing?> { spacings(without_partly_hidden(points(before))) }
@@ -89,8 +49,7 @@ test trimmed {
 test "leaving out a partly hidden point doesn't widen the other margins" {
   row = cells(spacings(wavering(10) + [none, none] + wavering(10)))
   map = ThreadMap { columns: row.size, rows: 4, cells: row + row + row + row }
-  expect of(map, 200).filter_map(point => point.map(found => Int(found.margin)))
-    == List.filled(38, 0) + [25, 26] + List.filled(38, 0)
+  expect margins_of(of(map, 200)) == List.filled(38, 0) + [25, 26] + List.filled(38, 0)
 }
 
 test "a map with no clear weave has a profile with no points" {
