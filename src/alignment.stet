@@ -3,13 +3,13 @@ part proofs/alignment
 
 import ./match_rules {
   are_alike, clear_in_both, firsts, has_bands_for, has_one_count, has_real_bands, is_even, least,
-  most, pearson, score_of, seconds, spacings, totals,
+  most, pearson, score_of, seconds, totals,
 }
+import ./overlap { Overlap }
 import ./profile { Point, Profile }
 import ./seam
 import ./shortlist
 import ./similarity
-import ./reading { Spacing }
 
 // The second profile's first point lies beside `first[offset]`, which may be beyond either end.
 pub type Alignment {
@@ -24,9 +24,6 @@ pub fn indents(offset: Int) -> (Size, Size) { (max(-offset, 0), max(offset, 0)) 
 
 // What an alignment needs, to count as a match.
 pub data Demands { min_overlap: Size, min_score: F64 } where min_overlap > 0
-
-// The points at each place where both profiles are clear. Nothing else is ever compared.
-pub data Overlap { first: List<Point>, second: List<Point> }
 
 pub const min_correlation = 0.7
 
@@ -87,74 +84,22 @@ fn match_at(first: Profile, second: Profile, offset: Int, demands: Demands) -> A
     not (score_of(pairs) >= demands.min_score)
   }
 
-  (a, b) = spacings_at(first, second, offset)
-  if similarity.max_score(a, b) < demands.min_score { return none }
-
-  shared = overlap_at(first, second, offset)
-  prove spacings(shared.first).sum() == totals(pairs).a
-    and spacings(shared.second).sum() == totals(pairs).b
-  if shared.first.size < demands.min_overlap or not has_same_count(shared) { return none }
-
-  prove similarity.totals_of(a, b) == totals(pairs) by { sums_of_pairs(pairs) }
-  correlation = try similarity.correlation(a, b)
-  prove identical(correlation, pearson(totals(pairs))) and not correlation.is_nan()
-  if correlation < min_correlation { return none }
-
-  score = similarity.score(a, b, correlation)
-  prove identical(score, score_of(pairs))
-  if not (score >= demands.min_score) { return none }
-
-  // These take longer than a score does.
-  if not has_bands(shared.first) or not has_bands(shared.second) { return none }
-  if seam.is_even_around_a_gap(shared.first) or seam.is_even_around_a_gap(shared.second) {
-    return none
-  }
-
-  side_by_side = List.filled_by(a.size, i => (shared.first[i], shared.second[i]))
-  prove side_by_side == pairs
-  if not seam.survives_any_gap(side_by_side) { return none }
-  Alignment { offset, overlap: shared.first.size, correlation, score }
+  // The rating comes first, since it refuses most offsets sooner than the other rules could.
+  shared = overlap.at(first, second, offset)
+  rating = try similarity.rating(shared, min_correlation, demands.min_score)
+  if not could_be_one_roll(shared, demands.min_overlap) { return none }
+  Alignment { offset, overlap: shared.size(), correlation: rating.correlation, score: rating.score }
 }
 
-pub fn overlap_at(first: Profile, second: Profile, offset: Int) -> Overlap {
-  claim result.first == firsts(clear_in_both(first, second, offset))
-  claim result.second == seconds(clear_in_both(first, second, offset))
-
-  var shared = Overlap { first: [], second: [] }
-  for i, point in first {
-    if point is some(a) and second.get(i - offset) is some(some(b)) {
-      shared.first.push(a)
-      shared.second.push(b)
-    }
-  }
-
-  shared
-}
-
-// This is several times quicker than `overlap_at`, and is all that most offsets need.
-fn spacings_at(first: Profile, second: Profile, offset: Int) -> (List<Spacing>, List<Spacing>) {
-  claim result.0 == spacings(firsts(clear_in_both(first, second, offset)))
-  claim result.1 == spacings(seconds(clear_in_both(first, second, offset)))
-
-  (start, end) = (offset.clamp(0, first.size), (offset + second.size).clamp(0, first.size))
-  var a = List.filled<Spacing>(end - start, 1)
-  var b = List.filled<Spacing>(end - start, 1)
-  var count: Size = 0
-  proof shortlist.overlap_is_limited(first[..start], second, offset)
-  proof shortlist.nothing_lies_beyond(first, second, offset, end)
-  for i in start..end {
-    invariant a[..count] == spacings(firsts(clear_in_both(first[..i], second, offset)))
-    invariant b[..count] == spacings(seconds(clear_in_both(first[..i], second, offset)))
-
-    if first[i] is some(upper) and second[i - offset] is some(lower) {
-      (a[count], b[count]) = (upper.spacing, lower.spacing)
-      count += 1
-    }
-  }
-
-  a.truncate(count)
-  b.truncate(count)
-  (a, b)
+// Whether it meets the rules for a match, apart from those on its correlation and score.
+fn could_be_one_roll(shared: Overlap, min_overlap: Size) -> Bool {
+  shared.size() >= min_overlap
+    and has_same_count(shared)
+    and has_bands(shared.first)
+    and has_bands(shared.second)
+    and seam.varies_around_any(shared.first)
+    and seam.varies_around_any(shared.second)
+    and seam.correlates_around_any(shared)
 }
 
 fn has_same_count(shared: Overlap) -> Bool {

@@ -1,11 +1,11 @@
 import random
-import ./helpers { roll_profile }
+import ./helpers { point_with, roll_profile }
 
 const usual = Demands { min_overlap: 40, min_score: 5.0 }
 const any_score = Demands { ..usual, min_score: 0.0 }
 
 fn scaled(profile: Profile, percent: Int) -> Profile {
-  profile.map(point => point.map(clear => Point { spacing: clear.spacing * percent / 100 }))
+  profile.map(point => point.map(clear => point_with(clear.spacing * percent / 100)))
 }
 
 // The same bands, a tenth as deep.
@@ -73,7 +73,7 @@ test "even cloth doesn't match itself, even with a faint ripple or a seam" {
 fn seamed(edit rng: random.Rng, depth: Int, seam: [Int], step: Int) -> Profile {
   start = rng.between(85, 105)
   (List.filled(start, 0) + seam + List.filled(200 - start - seam.size, step)).map(extra => {
-    some(Point { spacing: 700 + extra + rng.between(-depth, depth) })
+    some(point_with(700 + extra + rng.between(-depth, depth)))
   })
 }
 
@@ -92,7 +92,7 @@ test "cloth that's even on each side of a seam doesn't match itself, however sho
   seam = List.filled_by(rng.between(0, 12), _ => rng.between(720, 800))
   step = rng.below(2) * rng.below(60)
   after = List.filled_by(rng.below(40), _ => step + rng.between(700, 706))
-  profile = (before + seam + after).map(spacing => some(Point { spacing }))
+  profile = (before + seam + after).map(spacing => some(point_with(spacing)))
   expect best(profile, profile, Demands { min_overlap: 1, min_score: 0.0 }) is none
 }
 
@@ -103,7 +103,7 @@ test "bands outside the overlap don't help" {
 }
 
 fn are_bands(spacings: [Int], margin: Int) -> Bool {
-  has_bands(spacings.map(spacing => Point { spacing, margin }))
+  has_bands(spacings.map(spacing => point_with(spacing, margin)))
 }
 
 test are_bands {
@@ -159,7 +159,7 @@ test "the best match of whole paintings is the one that trying every offset find
   var rng = random.new(seed), first = roll_profile(seed, 800, 800 + sizes[0])
   (start, noise) = (800 + rng.between(60 - sizes[1], sizes[0] - 60), rng.below(45))
   var second = roll_profile(seed, start, start + sizes[1]).map(point => {
-    point.map(clear => Point { spacing: clear.spacing + rng.between(-noise, noise) })
+    point.map(clear => point_with(clear.spacing + rng.between(-noise, noise)))
   })
 
   first[rng.below(sizes[0] - 15)..][..15].fill(none)

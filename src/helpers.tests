@@ -7,6 +7,7 @@ import ./draft { Draft }
 import ./filters { Band, Bank, Window, max_slant, run_size }
 import ./grid { Dpi }
 import ./image { Image }
+import ./overlap { Overlap }
 import ./pgm
 import ./profile { Point, Profile }
 import ./reading { Spacing }
@@ -31,6 +32,14 @@ pub fn canvas_of(image: Image, dpi: Dpi) -> Canvas {
   canvas.of("", survey, survey.measure_all(file, 1).finish(), with_pictures: false)
 }
 
+pub fn point_with(spacing: Int, margin: Int = 0) -> Point {
+  Point { spacing: i32(spacing), margin: i32(margin) }
+}
+
+pub fn overlap_of(first: [Int], second: [Int]) -> Overlap {
+  Overlap { first: first.map(one => point_with(one)), second: second.map(one => point_with(one)) }
+}
+
 pub fn points(spacings: [Spacing?]) -> Profile {
   spacings.map(point => point.map(spacing => Point { spacing }))
 }
@@ -41,7 +50,7 @@ pub fn roll_profile(seed: Int, from: Size, to: Size) -> Profile {
     (knot, part) = ((from + i) / 4, (from + i) % 4)
     var left = random.stream(seed, knot), right = random.stream(seed, knot + 1)
     spacing = ((4 - part) * left.between(670, 730) + part * right.between(670, 730)) / 4
-    some(Point { spacing })
+    some(point_with(spacing))
   })
 }
 

@@ -29,7 +29,7 @@ pub fn widened(profile: Profile, dpi: Dpi) -> Profile {
     miscount = max_miscount(profile, i, point.spacing)
     ripple = if may_ripple[i] { 25_400 / dpi } else { 0 }
     bias = (point.spacing * max(miscount, ripple)).ceil_div(10_000)
-    some(Point { ..point, margin: max(point.margin, bias) })
+    some(Point { ..point, margin: i32(max(point.margin, bias)) })
   })
 }
 

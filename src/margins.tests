@@ -20,7 +20,7 @@ test "threads that stray less than 0.25 mm have a margin of a pixel in each cent
 }
 
 // At 254 dpi, a pixel is 100 µm. The threads stray by about 20 µm for each point of `wave`.
-fn has_ripple_margin(spacing: Int, wave: Size) -> Bool {
+fn has_ripple_margin(spacing: Spacing, wave: Size) -> Bool {
   side = List.filled_by<Spacing?>(60, i => spacing + if i / wave % 2 == 0 { 4 } else { -4 })
   margins(points(side + List.filled<Spacing?>(16, spacing + 40) + side), 254).all(one => one > 0)
 }

@@ -1,7 +1,7 @@
 // What a match is, in README.md's numbers. Claims use these, which share no constants with the
 // search that they judge.
+import ./overlap { Overlap }
 import ./profile { Point }
-import ./reading { Spacing }
 import ./similarity
 
 // The points that lie side by side, wherever both are clear.
@@ -46,10 +46,11 @@ pub spec fn are_alike(pairs: [(Point, Point)], min_overlap: Int) -> Bool {
 pub spec fn score_of(pairs: [(Point, Point)]) -> F64 {
   require pairs.size <= 1 << 48
 
-  similarity.score(spacings(firsts(pairs)), spacings(seconds(pairs)), pearson(totals(pairs)))
+  shared = Overlap { first: firsts(pairs), second: seconds(pairs) }
+  (full, ceiling) =
+    (similarity.full_score(shared, pearson(totals(pairs))), similarity.max_score(shared))
+  if ceiling < full { ceiling } else { full }
 }
-
-pub spec fn spacings(points: [Point]) -> [Spacing] { points.map(point => point.spacing) }
 
 // Exact sums over some pairs, with a for the first one's spacing and b for the second's.
 pub spec data Totals { n: Int, a: Int, b: Int, aa: Int, ab: Int, bb: Int }
@@ -83,8 +84,8 @@ pub spec fn pearson(sums: Totals) -> F64 {
 pub spec fn agree_without_any_seam(pairs: [(Point, Point)]) -> Bool {
   opaque
 
-  pairs.size >= 12 and every gap in 0..=pairs.size - 12 {
-    pooled_pearson(totals(pairs[..gap]), totals(pairs[gap + 12..])) >= 0.5
+  pairs.size >= 12 and every seam in 0..=pairs.size - 12 {
+    pooled_pearson(totals(pairs[..seam]), totals(pairs[seam + 12..])) >= 0.5
   }
 }
 
@@ -92,8 +93,8 @@ pub spec fn agree_without_any_seam(pairs: [(Point, Point)]) -> Bool {
 pub spec fn varies_without_any_seam(points: [Point]) -> Bool {
   opaque
 
-  points.size >= 12 and every gap in 0..=points.size - 12 {
-    varies(points, 0, gap) or varies(points, gap + 12, points.size)
+  points.size >= 12 and every seam in 0..=points.size - 12 {
+    varies(points, 0, seam) or varies(points, seam + 12, points.size)
   }
 }
 

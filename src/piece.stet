@@ -2,7 +2,8 @@
 import ./alignment
 import ./canvas { Canvas }
 import ./grid { cells_per_cm }
-import ./match_rules { clear_in_both, totals }
+import ./match_rules { pearson, totals }
+import ./overlap { Overlap }
 import ./profile { Profile }
 import ./roll_rules { clash, clash_at, correlate_at }
 import ./similarity
@@ -44,8 +45,8 @@ pub fn Piece.clashes_with(self, other: Piece, canvases: [Canvas], min_overlap: S
 fn profiles_clash(first: Profile, second: Profile, offset: Int, min_overlap: Size) -> Bool {
   claim result == clash_at(first, second, offset, min_overlap)
 
-  shared = alignment.overlap_at(first, second, offset)
-  if shared.first.size < 2 * min_overlap or correlates(first, second, offset) { return false }
+  shared = overlap.at(first, second, offset)
+  if shared.size() < 2 * min_overlap or correlates(shared) { return false }
   if not alignment.has_bands(shared.first) or not alignment.has_bands(shared.second) {
     return false
   }
@@ -53,19 +54,14 @@ fn profiles_clash(first: Profile, second: Profile, offset: Int, min_overlap: Siz
   for nearby in offset - reach..offset + reach + 1 {
     invariant every tried in offset - 4..nearby { not correlate_at(first, second, tried) }
 
-    if correlates(first, second, nearby) { return false }
+    if correlates(overlap.at(first, second, nearby)) { return false }
   }
 
   true
 }
 
-fn correlates(first: Profile, second: Profile, offset: Int) -> Bool {
-  spec pairs = clear_in_both(first, second, offset)
-  claim result == correlate_at(first, second, offset)
+fn correlates(shared: Overlap) -> Bool {
+  claim result == (pearson(totals(shared.pairs())) >= 0.5)
 
-  shared = alignment.overlap_at(first, second, offset)
-  a = shared.first.map(point => point.spacing)
-  b = shared.second.map(point => point.spacing)
-  prove similarity.totals_of(a, b) == totals(pairs) by { alignment.sums_of_pairs(pairs) }
-  similarity.correlation(a, b) is some(correlation) and correlation >= min_correlation
+  similarity.correlation(shared) is some(correlation) and correlation >= min_correlation
 }

@@ -13,6 +13,7 @@ import ./weave { Direction, ThreadMap }
 // point is none where the threads have too little clear weave along their length.
 pub type Profile = List<Point?>
 
+// It fits in one word, since a search copies two of these for each place of each overlap.
 pub data Point { spacing: Spacing, margin: Margin = 0 }
 
 const nearby_points = 3 * cells_per_cm
@@ -79,8 +80,8 @@ fn point_for(cells: [Reading?]) -> Point? {
   // Windows overlap, so noise only averages out from one centimeter to the next.
   margin = median.of(clear_values(cells, reading => reading.margin))
   Point {
-    spacing: median.of(spacings),
-    margin: margin.ceil_div((spacings.size / cells_per_cm).isqrt()),
+    spacing: i32(median.of(spacings)),
+    margin: i32(margin.ceil_div((spacings.size / cells_per_cm).isqrt())),
   }
 }
 

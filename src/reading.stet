@@ -4,10 +4,10 @@ import ./grid { Dpi }
 import ./peak { Peak }
 
 // The distance from one thread to the next, in micrometers.
-pub type Spacing = Int where 1 <= it <= 10_000
+pub type Spacing = i32 where 1 <= it <= 10_000
 
 // How far noise could have moved a spacing, in micrometers. It's about two standard deviations.
-pub type Margin = Int where 0 <= it <= 10_000
+pub type Margin = i32 where 0 <= it <= 10_000
 
 // The tilt is in hundredths of a degree, clockwise. The fields are narrow, since a map has one of
 // these for each cell.

@@ -3,36 +3,41 @@ import ./match_rules {
   Totals, agree_without_any_seam, least, most, pooled_pearson, totals, varies,
   varies_without_any_seam,
 }
+import ./overlap { Overlap }
 import ./profile { Point }
 import ./similarity
 
-const gap_points = 12  // 3 cm.
+// A seam could lie anywhere, so each run of this many points is left out in turn. That's 3 cm.
+const seam_points = 12
 const min_correlation = 0.5
 
-// Whether the pairs still correlate, wherever a gap is cut out of them. The parts on either side of
-// it have their own means, since a seam may join two cloths.
-pub fn survives_any_gap(pairs: [(Point, Point)]) -> Bool {
+// Whether the rest still correlates, wherever a seam lies. The parts on either side of it have
+// their own means, since a seam may join two cloths.
+pub fn correlates_around_any(shared: Overlap) -> Bool {
+  spec pairs = shared.pairs()
   claim result == agree_without_any_seam(pairs)
 
-  if pairs.size < gap_points { return false }
-  running = running_sums(pairs)
-  for gap in 0..pairs.size - gap_points + 1 {
-    (before, after) = (running[gap], running[pairs.size].minus(running[gap + gap_points]))
-    prove before.totals() == totals(pairs[..gap]) and after.totals() == totals(pairs[gap + 12..])
+  size = shared.size()
+  if size < seam_points { return false }
+  running = running_sums(shared)
+  for start in 0..size - seam_points + 1 {
+    (before, after) = (running[start], running[size].minus(running[start + seam_points]))
+    prove before.totals() == totals(pairs[..start])
+      and after.totals() == totals(pairs[start + 12..])
     if not (pooled_correlation(before, after) >= min_correlation) { return false }
   }
 
   true
 }
 
-// Whether the cloth is even on both sides of some gap. In a short overlap, a seam can have enough
-// of the points to pass for bands.
-pub fn is_even_around_a_gap(points: [Point]) -> Bool {
-  claim result != varies_without_any_seam(points)
+// Whether the cloth still varies on one side or the other, wherever a seam lies. In a short
+// overlap, a seam can have enough of the points to pass for bands.
+pub fn varies_around_any(points: [Point]) -> Bool {
+  claim result == varies_without_any_seam(points)
 
   (before, after) = (even_length(points), even_length(points.reversed()))
 
-  before + gap_points + after >= points.size
+  before + seam_points + after < points.size
 }
 
 // Returns how many points go by, before one is surely 1% from an earlier one.
@@ -79,13 +84,13 @@ data Sums { n: i128 = 0, a: i128 = 0, b: i128 = 0, aa: i128 = 0, ab: i128 = 0, b
 data Spread { aa: i128, ab: i128, bb: i128 }
 
 // Returns the sums of the first i pairs, for each i from none to all of them.
-fn running_sums(pairs: [(Point, Point)]) -> List<Sums> {
-  claim result.size == pairs.size + 1
-  claim every i, sums in result { sums.totals() == totals(pairs[..i]) }
+fn running_sums(shared: Overlap) -> List<Sums> {
+  claim result.size == shared.size() + 1
+  claim every i, sums in result { sums.totals() == totals(shared.pairs()[..i]) }
 
   var running: List<Sums> = [Sums {}]
-  for done, (first, second) in pairs {
-    running.push(running[done].plus(first.spacing, second.spacing))
+  for done, point in shared.first {
+    running.push(running[done].plus(point.spacing, shared.second[done].spacing))
   }
 
   running

@@ -1,26 +1,58 @@
-// Says how alike two runs of spacings are, and how hard that would be to get by chance.
+// Says how alike the two sides of an overlap are, and how hard that would be to get by chance.
 import math
-import ./match_rules { Totals, pearson }
-import ./reading { Spacing }
+import ./match_rules { Totals, firsts, pearson, score_of, seconds, totals }
+import ./overlap { Overlap }
+import ./profile { Point }
 
 // Anything closer than this is within the rounding of the spacings.
 const max_correlation = 0.999
 
-// Returns Pearson's correlation, or none if either run is constant. Its sums are exact, so code
-// that adds them up in another order gets the very same answer.
-pub fn correlation(first: [Spacing], second: [Spacing]) -> F64? {
-  require first.size == second.size
+// The score is the full score, or its ceiling if that's lower.
+pub data Rating { correlation: F64, score: F64 }
 
-  claim match result {
-    some(found) => identical(found, pearson(totals_of(first, second))) and not found.is_nan()
-    none => pearson(totals_of(first, second)).is_nan()
+// Returns none unless the overlap reaches both limits. The full score is slow, so it's only worked
+// out once the ceiling and the correlation allow it.
+pub fn rating(shared: Overlap, min_correlation: F64, min_score: F64) -> Rating? {
+  spec pairs = shared.pairs()
+  claim (result is not none)
+    == (pearson(totals(pairs)) >= min_correlation and score_of(pairs) >= min_score)
+  claim if result is some(found) {
+    found.correlation == pearson(totals(pairs)) and found.score == score_of(pairs)
   }
 
-  found = correlation_from(
-    F64(covariance(first, second)),
-    F64(covariance(first, first)),
-    F64(covariance(second, second)),
-  )
+  prove firsts(pairs) == shared.first and seconds(pairs) == shared.second
+  ceiling = max_score(shared)
+  if ceiling < min_score { return none }
+  found = try correlation(shared)
+  if not (found >= min_correlation) { return none }
+
+  full = full_score(shared, found)
+  score = if ceiling < full { ceiling } else { full }
+  prove identical(score, score_of(pairs))
+  if score >= min_score { Rating { correlation: found, score } } else { none }
+}
+
+// Returns Pearson's correlation, or none if either side is constant. Its sums are exact, so code
+// that adds them up in another order gets the very same answer.
+pub fn correlation(shared: Overlap) -> F64? {
+  spec expected = pearson(totals(shared.pairs()))
+  claim match result {
+    some(found) => identical(found, expected) and not found.is_nan()
+    none => expected.is_nan()
+  }
+
+  var a: i128 = 0, b: i128 = 0, aa: i128 = 0, ab: i128 = 0, bb: i128 = 0
+  for i, point in shared.first {
+    invariant totals(shared.pairs()[..i]) == Totals { n: i, a, b, aa, ab, bb }
+
+    (own, other) = (point.spacing, shared.second[i].spacing)
+    (a, b) = (a + own, b + other)
+    (aa, ab, bb) = (aa + own * own, ab + own * other, bb + other * other)
+  }
+
+  // Each is scaled by the square of the size, to keep it whole.
+  n = i128(shared.size())
+  found = correlation_from(F64(n * ab - a * b), F64(n * aa - a * a), F64(n * bb - b * b))
   if found.is_nan() { none } else { found }
 }
 
@@ -28,54 +60,12 @@ pub inline fn correlation_from(covariance: F64, first_spread: F64, second_spread
   covariance / (first_spread * second_spread).sqrt()
 }
 
-// It's scaled by the square of their size, to keep it whole.
-fn covariance(first: [Spacing], second: [Spacing]) -> i128 {
-  require first.size == second.size
-
-  claim result == first.size * dot(first, second) - first.sum() * second.sum()
-
-  var a: i128 = 0, b: i128 = 0, ab: i128 = 0
-  for i, spacing in first {
-    invariant a == first[..i].sum()
-      and b == second[..i].sum()
-      and ab == dot(first[..i], second[..i])
-
-    a += spacing
-    b += second[i]
-    ab += spacing * second[i]
-  }
-
-  i128(first.size) * ab - a * b
-}
-
-pub spec fn totals_of(first: [Spacing], second: [Spacing]) -> Totals {
-  Totals {
-    n: first.size,
-    a: first.sum(),
-    b: second.sum(),
-    aa: dot(first, first),
-    ab: dot(first, second),
-    bb: dot(second, second),
-  }
-}
-
-spec fn dot(first: [Spacing], second: [Spacing]) -> Int {
-  if first.is_empty() or second.is_empty() { return 0 }
-  (i, j) = (first.size - 1, second.size - 1)
-  dot(first[..i], second[..j]) + first[i] * second[j]
-}
-
 // Returns about how many standard deviations the correlation is above that of unrelated cloth, by
 // Fisher's transformation. A long overlap with many bands scores more than a short or smooth one.
-pub fn score(first: [Spacing], second: [Spacing], correlation: F64) -> F64 {
-  require first.size == second.size
-
+pub fn full_score(shared: Overlap, correlation: F64) -> F64 {
   claim never panics
-  claim not (result > max_score(first, second))
 
-  full = fisher(correlation, independent_points(centered(first), centered(second)))
-  ceiling = max_score(first, second)
-  if ceiling < full { ceiling } else { full }
+  fisher(correlation, independent_points(centered(shared.first), centered(shared.second)))
 }
 
 fn fisher(correlation: F64, points: F64) -> F64 {
@@ -90,26 +80,29 @@ fn fisher(correlation: F64, points: F64) -> F64 {
 // It's Bartlett's formula with each run's agreement averaged over the near shifts, and over the far
 // ones. Runs that correlate agree with themselves best at the same shifts, so that counts too few
 // repeats. It's only tested that this doesn't lower the score of any that could match.
-pub simd fn max_score(first: [Spacing], second: [Spacing]) -> F64 {
-  require first.size == second.size
-
+pub simd fn max_score(shared: Overlap) -> F64 {
   claim never panics
 
-  if first.size < min_ceiling_points { return F64.infinity() }
+  if shared.size() < min_ceiling_points { return F64.infinity() }
 
   // These would take 200,000 km of cloth to wrap, and guards would slow the vector code.
-  var aa = 0, ab = 0, bb = 0
-  for i, own in first {
+  var sum_a = 0, sum_b = 0, aa = 0, ab = 0, bb = 0
+  for i, point in shared.first {
+    (own, other) = (Int(point.spacing), Int(shared.second[i].spacing))
+    sum_a +%= own
+    sum_b +%= other
     aa +%= own * own
-    ab +%= own * second[i]
-    bb +%= second[i] * second[i]
+    ab +%= own * other
+    bb +%= other * other
   }
 
-  (a, b, size) = (agreement_of(first), agreement_of(second), F64(first.size))
-  spread = (F64(aa) - size * a.mean * a.mean) * (F64(bb) - size * b.mean * b.mean)
+  size = F64(shared.size())
+  (mean_a, mean_b) = (F64(sum_a) / size, F64(sum_b) / size)
+  (a, b) = (agreement_of(shared.first, mean_a), agreement_of(shared.second, mean_b))
+  spread = (F64(aa) - size * mean_a * mean_a) * (F64(bb) - size * mean_b * mean_b)
   repeats = (a.near * b.near + a.far * b.far) / spread
   if not (repeats > 1.0) { return F64.infinity() }
-  fisher((F64(ab) - size * a.mean * b.mean) / spread.sqrt(), size / repeats) + headroom
+  fisher((F64(ab) - size * mean_a * mean_b) / spread.sqrt(), size / repeats) + headroom
 }
 
 // The ceiling adds up this many points at a time. So it only suits runs that are much longer than
@@ -120,27 +113,25 @@ const headroom = 0.1
 
 // A run's total agreement with itself over each range of shifts, divided by the root of how many
 // there are. The near ones reach an eighth of its length either way, and the far ones a quarter.
-data Agreement { mean: F64, near: F64, far: F64 }
+data Agreement { near: F64, far: F64 }
 
-inline fn agreement_of(spacings: [Spacing]) -> Agreement {
-  mean = F64(spacings.sum(spacing => Int(spacing))) / F64(spacings.size)
-  whole = spacings.size / block_points
-  var blocks = List.filled(whole + 1, excess(spacings[whole * block_points..], mean))
+inline fn agreement_of(points: [Point], mean: F64) -> Agreement {
+  whole = points.size / block_points
+  var blocks = List.filled(whole + 1, excess(points[whole * block_points..], mean))
   for i in 0..whole {
-    blocks[i] = excess(spacings[i * block_points..][..block_points], mean)
+    blocks[i] = excess(points[i * block_points..][..block_points], mean)
   }
 
   (near, far) = (whole / 8, whole / 4)
   (within_near, within_far) = (agreement_within(blocks, near), agreement_within(blocks, far))
   Agreement {
-    mean,
     near: within_near / F64(2 * block_points * near).sqrt(),
     far: (within_far - within_near) / F64(2 * block_points * (far - near)).sqrt(),
   }
 }
 
-inline fn excess(block: [Spacing], mean: F64) -> F64 {
-  F64(block.sum(spacing => Int(spacing))) - F64(block.size) * mean
+inline fn excess(block: [Point], mean: F64) -> F64 {
+  F64(block.sum(point => Int(point.spacing))) - F64(block.size) * mean
 }
 
 // Two blocks that are exactly `reach` apart count half, since half of their shifts are longer.
@@ -168,7 +159,7 @@ fn independent_points(a: [F64], b: [F64]) -> F64 {
   F64(a.size) / max(repeats, 1.0)
 }
 
-fn centered(spacings: [Spacing]) -> List<F64> {
-  mean = F64(spacings.sum(spacing => Int(spacing))) / F64(spacings.size)
-  spacings.map(spacing => F64(spacing) - mean)
+fn centered(points: [Point]) -> List<F64> {
+  mean = F64(points.sum(point => Int(point.spacing))) / F64(points.size)
+  points.map(point => F64(point.spacing) - mean)
 }

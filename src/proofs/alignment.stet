@@ -47,19 +47,6 @@ proof fn count_up_to(sorted: [Point], at: Int, limit: Int) {
   claim (sorted.count(point => most(point) <= limit) > at) == (most(sorted[at]) <= limit)
 }
 
-pub proof fn sums_of_pairs(pairs: [(Point, Point)]) {
-  spec a = spacings(firsts(pairs))
-  spec b = spacings(seconds(pairs))
-  claim similarity.totals_of(a, b) == totals(pairs)
-
-  if not pairs.is_empty() {
-    spec rest = pairs[..pairs.size - 1]
-    sums_of_pairs(rest)
-    prove a[..a.size - 1] == spacings(firsts(rest))
-    prove b[..b.size - 1] == spacings(seconds(rest))
-  }
-}
-
 proof fn even_cloth_is_unlike(first: [Point?], second: [Point?], offset: Int) {
   spec pairs = clear_in_both(first, second, offset)
   claim if is_even(first) { not has_real_bands(firsts(pairs)) }
