@@ -4,11 +4,19 @@ import math { tau }
 import random
 import sim
 import server/scenarios { CommandResult, read_file, read_file_bytes, run_command, write_file }
+import ./cases { write_images }
 import ./cloth { Painting, Yarn }
 import ./helpers { drawn, file_of, plain_cloth, turned }
 import ./image { Image }
 
 fn with_tool(scene: fn()) { scenarios.run(main, autostart: false, scene) }
+
+fn with_images(group: cases.Group, scene: fn()) {
+  with_tool(() => {
+    write_images(group)
+    scene()
+  })
+}
 
 fn refusal(message: Str) -> CommandResult {
   CommandResult { exit_code: 2, stderr: "threadcount: {message}\n" }
@@ -229,26 +237,8 @@ test "an image that's replaced while it's read isn't mixed with the new one" wit
   })
 }
 
-// Each of these has the grays of one row of an X-ray at 200 dpi, whose rows are all the same.
-const seam_row: [u8] = embed "cases/seam.row"
-const sister_row: [u8] = embed "cases/sister.row"
-const stranger_row: [u8] = embed "cases/stranger.row"
-const short_row: [u8] = embed "cases/short.row"
-const ten_row: [u8] = embed "cases/ten.row"
-const quarter_row: [u8] = embed "cases/quarter.row"
-
-fn strip_from(row: [u8]) -> List<u8> { file_of(drawn(row.size, 140, (x, _) => F64(row[x]))) }
-
-// All three have one loose seam, but only the first two are from one roll.
-fn write_seamed_strips() {
-  write_file("seam.pgm", strip_from(seam_row))
-  write_file("sister.pgm", strip_from(sister_row))
-  write_file("stranger.pgm", strip_from(stranger_row))
-}
-
 test "pieces of one roll that share a seam only match the right way round" with scenarios {
-  with_tool(() => {
-    write_seamed_strips()
+  with_images(cases.seamed_bands, () => {
     expect run_command("compare seam.pgm sister.pgm --dpi 200 --out pics") == CommandResult {
       stdout: """
         image       threads     per cm  spacing   tilt  clear
@@ -271,8 +261,7 @@ test "pieces of one roll that share a seam only match the right way round" with 
 }
 
 test "unrelated cloths don't match because each has a seam" with scenarios {
-  with_tool(() => {
-    write_seamed_strips()
+  with_images(cases.seamed_bands, () => {
     expect run_command("compare seam.pgm stranger.pgm --dpi 200 --out pics") == CommandResult {
       stdout: """
         image         threads     per cm  spacing   tilt  clear
@@ -290,8 +279,7 @@ test "unrelated cloths don't match because each has a seam" with scenarios {
 }
 
 test "9.5 cm of cloth between two blanks is too little to match" with scenarios {
-  with_tool(() => {
-    write_file("short.pgm", strip_from(short_row))
+  with_images(cases.between_blanks, () => {
     expect run_command("compare short.pgm short.pgm --dpi 200") == CommandResult {
       stdout: """
         image      threads     per cm  spacing   tilt  clear
@@ -309,8 +297,7 @@ test "9.5 cm of cloth between two blanks is too little to match" with scenarios 
 }
 
 test "10 cm of cloth between two blanks matches over 10 cm" with scenarios {
-  with_tool(() => {
-    write_file("ten.pgm", strip_from(ten_row))
+  with_images(cases.between_blanks, () => {
     expect run_command("compare ten.pgm ten.pgm --dpi 200") == CommandResult {
       stdout: """
         image    threads     per cm  spacing   tilt  clear
@@ -332,12 +319,8 @@ test "10 cm of cloth between two blanks matches over 10 cm" with scenarios {
   })
 }
 
-// Its vertical threads are 35 to the centimeter, which is out of range.
-const fine_cloth: [u8] = embed "cases/fine.pgm"
-
 test "map cautions against a count that comes from few cells" with scenarios {
-  with_tool(() => {
-    write_file("fine.pgm", fine_cloth)
+  with_images(cases.barely_clear, () => {
     expect run_command("map fine.pgm --dpi 200") == CommandResult {
       stdout: """
         fine.pgm, 4.0 x 1.8 cm
@@ -359,9 +342,7 @@ test "map cautions against a count that comes from few cells" with scenarios {
 }
 
 test "compare gives that caution too, but not if exactly a quarter is clear" with scenarios {
-  with_tool(() => {
-    write_file("fine.pgm", fine_cloth)
-    write_file("quarter.pgm", strip_from(quarter_row))
+  with_images(cases.barely_clear, () => {
     expect run_command("compare quarter.pgm fine.pgm --dpi 200") == CommandResult {
       stdout: """
         image        threads     per cm  spacing   tilt  clear
@@ -425,15 +406,15 @@ test "a report ends with a caution for each map that's only a little clear" (see
 
 test "a count gets its caution even if the clear share is shown as 0%" with scenarios {
   with_tool(() => {
-    write_file("a", strip_from(concat([quarter_row, List.filled(7000, u8(63))])))
+    quarter = cases.bytes_of(cases.barely_clear, "quarter.row") else panic("it's one of the cases")
+    write_file("a", cases.strip_from(concat([quarter, List.filled(7000, u8(63))])))
     printed = run_command("map a --dpi 200").stdout
     expect printed.contains("714 µm  0.00°     0%") and printed.count("Caution") == 1
   })
 }
 
 test "an earlier run's picture is gone once a comparison finds nothing" with scenarios {
-  with_tool(() => {
-    write_seamed_strips()
+  with_images(cases.seamed_bands, () => {
     expect run_command("compare seam.pgm sister.pgm --dpi 200 --out pics").exit_code == 0
     expect read_file_bytes("pics/match-1.png") is not none
     expect run_command("compare seam.pgm stranger.pgm --dpi 200 --out pics").exit_code == 0
@@ -465,8 +446,7 @@ test "an X-ray that's being compared isn't removed, even if it has a picture's n
 }
 
 test "old pictures stay after map, and if a new one can't be saved" with scenarios {
-  with_tool(() => {
-    write_seamed_strips()
+  with_images(cases.seamed_bands, () => {
     write_file("pics/match-1.png/in-the-way", "")
     write_file("pics/match-2.png", "old")
     expect run_command("map seam.pgm --dpi 200 --out pics").exit_code == 0
@@ -487,36 +467,8 @@ test "an old picture that can't be removed is named, with exit code 3" with scen
   })
 }
 
-const a_row: [u8] = embed "cases/a.row"
-const b_row: [u8] = embed "cases/b.row"
-const d_row: [u8] = embed "cases/d.row"
-const e_row: [u8] = embed "cases/e.row"
-const odd_row: [u8] = embed "cases/odd.row"
-const hidden_row: [u8] = embed "cases/hidden.row"
-const square_row: [u8] = embed "cases/square.row"
-const c_column: [u8] = embed "cases/c.column"
-const square_column: [u8] = embed "cases/square.column"
-
-// One roll has a, b and c, and another has d and e. Part of odd is from the first, and hidden has a
-// blank over the rest. Both of the square's directions have the first roll's bands.
-fn write_collection() {
-  write_file("a.pgm", strip_from(a_row))
-  write_file("b.pgm", strip_from(b_row))
-  write_file("c.pgm", file_of(drawn(140, c_column.size, (_, y) => F64(c_column[y]))))
-  write_file("d.pgm", strip_from(d_row))
-  write_file("e.pgm", strip_from(e_row))
-  write_file("odd.pgm", strip_from(odd_row))
-  write_file("hidden.pgm", strip_from(hidden_row))
-  square = drawn(square_row.size, square_column.size, (x, y) => {
-    F64(square_row[x]) + F64(square_column[y]) - F64(square_column[0])
-  })
-
-  write_file("square.pgm", file_of(square))
-}
-
 test "rolls lays out images that only meet through a third" with scenarios {
-  with_tool(() => {
-    write_collection()
+  with_images(cases.collection, () => {
     command = "rolls a.pgm b.pgm c.pgm --dpi 200 --min-overlap 5"
     expect run_command(command) == CommandResult {
       stdout: """
@@ -541,8 +493,7 @@ test "rolls lays out images that only meet through a third" with scenarios {
 }
 
 test "rolls lists the larger roll first, and sets aside a match that disagrees" with scenarios {
-  with_tool(() => {
-    write_collection()
+  with_images(cases.collection, () => {
     command = "rolls d.pgm e.pgm c.pgm b.pgm a.pgm --dpi 200 --min-overlap 5 --out pics"
     expect run_command(command) == CommandResult {
       stdout: """
@@ -577,8 +528,7 @@ test "rolls lists the larger roll first, and sets aside a match that disagrees" 
 }
 
 test "rolls sets aside a match that would make two pieces clash" with scenarios {
-  with_tool(() => {
-    write_collection()
+  with_images(cases.collection, () => {
     command = "rolls a.pgm b.pgm odd.pgm --dpi 200 --min-overlap 5"
     expect run_command(command) == CommandResult {
       stdout: """
@@ -606,8 +556,7 @@ test "rolls sets aside a match that would make two pieces clash" with scenarios 
 }
 
 test "cloth that's hidden can't clash" with scenarios {
-  with_tool(() => {
-    write_collection()
+  with_images(cases.collection, () => {
     command = "rolls a.pgm b.pgm hidden.pgm --dpi 200 --min-overlap 5"
     expect run_command(command) == CommandResult {
       stdout: """
@@ -632,8 +581,7 @@ test "cloth that's hidden can't clash" with scenarios {
 }
 
 test "an image can be on two rolls" with scenarios {
-  with_tool(() => {
-    write_collection()
+  with_images(cases.collection, () => {
     command = "rolls a.pgm c.pgm square.pgm --dpi 200 --min-overlap 5"
     expect run_command(command) == CommandResult {
       stdout: """
@@ -663,8 +611,7 @@ test "an image can be on two rolls" with scenarios {
 }
 
 test "an image is never on one roll twice" with scenarios {
-  with_tool(() => {
-    write_collection()
+  with_images(cases.collection, () => {
     command = "rolls a.pgm b.pgm c.pgm square.pgm --dpi 200 --min-overlap 5"
     expect run_command(command) == CommandResult {
       stdout: """
@@ -694,8 +641,7 @@ test "an image is never on one roll twice" with scenarios {
 }
 
 test "rolls has no legend if there's no roll" with scenarios {
-  with_tool(() => {
-    write_collection()
+  with_images(cases.collection, () => {
     command = "rolls a.pgm b.pgm c.pgm --dpi 200 --out pics"
     expect run_command(command) == CommandResult {
       stdout: """
@@ -717,9 +663,8 @@ test "rolls has no legend if there's no roll" with scenarios {
 }
 
 test "rolls ends with a line for each image that needs one, and then the cautions" with scenarios {
-  with_tool(() => {
-    write_collection()
-    write_file("fine.pgm", fine_cloth)
+  with_images(cases.collection, () => {
+    write_images(cases.barely_clear)
     printed = run_command("rolls odd.pgm fine.pgm b.pgm a.pgm --dpi 200 --min-overlap 5").stdout
     ending = """
       Match 2 (odd.pgm and b.pgm, score 5.8) is set aside: odd.pgm would clash with a.pgm.
@@ -752,8 +697,7 @@ test "rolls refuses what compare does" with scenarios {
 }
 
 test "an earlier run's pictures are gone once there's no roll" with scenarios {
-  with_tool(() => {
-    write_collection()
+  with_images(cases.collection, () => {
     command = "rolls d.pgm e.pgm c.pgm b.pgm a.pgm --dpi 200 --min-overlap 5 --out pics"
     expect run_command(command).exit_code == 0
     expect io.list_names("pics") == ["roll-1.png", "roll-2.png"]
@@ -764,8 +708,7 @@ test "an earlier run's pictures are gone once there's no roll" with scenarios {
 }
 
 test "rolls exits with 3, and removes nothing, if a picture can't be saved" with scenarios {
-  with_tool(() => {
-    write_seamed_strips()
+  with_images(cases.seamed_bands, () => {
     write_file("pics/roll-1.png/in-the-way", "")
     write_file("pics/roll-2.png", "old")
     expect run_command("rolls seam.pgm sister.pgm --dpi 200 --out pics").exit_code == 3
@@ -807,8 +750,7 @@ fn expect_rolls_refused(arguments: Str, message: Str) {
 }
 
 test "only a match's number can be confirmed" with scenarios {
-  with_tool(() => {
-    write_collection()
+  with_images(cases.collection, () => {
     for (arguments, message) in [
       ("b.pgm c.pgm --confirm 3", "--confirm 3 isn't a match's number: compare finds 2 matches"),
       (
@@ -826,8 +768,7 @@ test "only a match's number can be confirmed" with scenarios {
 }
 
 test "confirmed matches that can't all be laid are refused" with scenarios {
-  with_tool(() => {
-    write_collection()
+  with_images(cases.collection, () => {
     for (arguments, number, reason) in [
       ("a.pgm b.pgm odd.pgm --confirm 2 --confirm 1", 2, "a.pgm would clash with odd.pgm"),
       ("d.pgm e.pgm --confirm 1 --confirm 2", 2, "it disagrees with their layout"),
@@ -855,8 +796,7 @@ test "only rolls has --confirm" with scenarios {
 }
 
 test "the pictures follow the confirmed matches" with scenarios {
-  with_tool(() => {
-    write_collection()
+  with_images(cases.collection, () => {
     options = "--dpi 200 --min-overlap 5 --out"
     expect run_command("rolls a.pgm b.pgm odd.pgm --confirm 2 {options} all").exit_code == 0
     expect run_command("rolls b.pgm odd.pgm {options} pair").exit_code == 0
@@ -866,8 +806,7 @@ test "the pictures follow the confirmed matches" with scenarios {
 }
 
 test "a better match that would clash gives way to a confirmed one" with scenarios {
-  with_tool(() => {
-    write_collection()
+  with_images(cases.collection, () => {
     command = "rolls a.pgm b.pgm odd.pgm --dpi 200 --min-overlap 5 --confirm 2"
     expect run_command(command) == CommandResult {
       stdout: """
@@ -895,8 +834,7 @@ test "a better match that would clash gives way to a confirmed one" with scenari
 }
 
 test "a heading names the weakest join that isn't confirmed" with scenarios {
-  with_tool(() => {
-    write_collection()
+  with_images(cases.collection, () => {
     command = "rolls a.pgm b.pgm c.pgm --dpi 200 --min-overlap 5 --confirm 2"
     expect run_command(command) == CommandResult {
       stdout: """
@@ -921,8 +859,7 @@ test "a heading names the weakest join that isn't confirmed" with scenarios {
 }
 
 test "a confirmed match decides which of an image's pieces is on the roll" with scenarios {
-  with_tool(() => {
-    write_collection()
+  with_images(cases.collection, () => {
     command = "rolls a.pgm b.pgm c.pgm square.pgm --dpi 200 --min-overlap 5 --confirm 4"
     expect run_command(command) == CommandResult {
       stdout: """
@@ -952,8 +889,7 @@ test "a confirmed match decides which of an image's pieces is on the roll" with 
 }
 
 test "a roll with no confirmed join keeps its heading, and its place" with scenarios {
-  with_tool(() => {
-    write_collection()
+  with_images(cases.collection, () => {
     command = "rolls a.pgm c.pgm square.pgm --dpi 200 --min-overlap 5 --confirm 2"
     expect run_command(command) == CommandResult {
       stdout: """
@@ -983,8 +919,7 @@ test "a roll with no confirmed join keeps its heading, and its place" with scena
 }
 
 test "a better match can disagree with a confirmed one" with scenarios {
-  with_tool(() => {
-    write_collection()
+  with_images(cases.collection, () => {
     command = "rolls d.pgm e.pgm c.pgm b.pgm a.pgm --dpi 200 --min-overlap 5 --confirm 4"
     expect run_command(command) == CommandResult {
       stdout: """
@@ -1019,8 +954,7 @@ test "a better match can disagree with a confirmed one" with scenarios {
 }
 
 test "a confirmed match joins, where it would only have agreed" with scenarios {
-  with_tool(() => {
-    write_collection()
+  with_images(cases.collection, () => {
     command = "rolls a.pgm b.pgm hidden.pgm --dpi 200 --min-overlap 5 --confirm 3"
     expect run_command(command) == CommandResult {
       stdout: """
@@ -1045,8 +979,7 @@ test "a confirmed match joins, where it would only have agreed" with scenarios {
 }
 
 test "matches can be confirmed in any order, and more than once" with scenarios {
-  with_tool(() => {
-    write_collection()
+  with_images(cases.collection, () => {
     command = "rolls a.pgm b.pgm hidden.pgm --dpi 200 --min-overlap 5 --confirm 3 --confirm 1 --confirm 2 --confirm 3"
     expect run_command(command) == CommandResult {
       stdout: """
@@ -1070,17 +1003,8 @@ test "matches can be confirmed in any order, and more than once" with scenarios 
   })
 }
 
-const tight_row: [u8] = embed "cases/tight.row"
-const even1_row: [u8] = embed "cases/even1.row"
-const even2_row: [u8] = embed "cases/even2.row"
-const left_row: [u8] = embed "cases/left.row"
-const right_row: [u8] = embed "cases/right.row"
-const uneven_row: [u8] = embed "cases/uneven.row"
-const faint_row: [u8] = embed "cases/faint.row"
-
 test "tightly woven cloth isn't counted double" with scenarios {
-  with_tool(() => {
-    write_file("tight.pgm", strip_from(tight_row))
+  with_images(cases.hard_to_count, () => {
     expect run_command("map tight.pgm --dpi 200") == CommandResult {
       stdout: """
         tight.pgm, 4.0 x 1.8 cm
@@ -1100,9 +1024,7 @@ test "tightly woven cloth isn't counted double" with scenarios {
 }
 
 test "two even, tightly woven canvases don't match" with scenarios {
-  with_tool(() => {
-    write_file("even1.pgm", strip_from(even1_row))
-    write_file("even2.pgm", strip_from(even2_row))
+  with_images(cases.tight_even, () => {
     expect run_command("compare even1.pgm even2.pgm --dpi 200 --min-overlap 5") == CommandResult {
       stdout: """
         image      threads     per cm  spacing   tilt  clear
@@ -1120,25 +1042,26 @@ test "two even, tightly woven canvases don't match" with scenarios {
 }
 
 // The two strips have just one match, which reverses neither.
-fn expect_one_match(first: [u8], second: [u8], cm_to_the_right: Int) {
-  write_file("a", strip_from(first))
-  write_file("b", strip_from(second))
-  expect run_command("rolls a b --dpi 200 --min-overlap 5 --confirm 2")
+fn expect_one_match(first: Str, second: Str, cm_to_the_right: Int) {
+  expect run_command("rolls {first} {second} --dpi 200 --min-overlap 5 --confirm 2")
     == refusal("--confirm 2 isn't a match's number: compare finds 1 match")
 
-  printed = run_command("compare a b --dpi 200 --min-overlap 5").stdout
-  expect printed.contains("The middle of b lies {cm_to_the_right} cm to the right of the middle")
+  printed = run_command("compare {first} {second} --dpi 200 --min-overlap 5").stdout
+  expect printed.contains(
+    "The middle of {second} lies {cm_to_the_right} cm to the right of the middle"
+  )
   expect not printed.contains("reversed")
 }
 
 test "two pieces of one tightly woven roll match" with scenarios {
-  with_tool(() => expect_one_match(left_row, right_row, cm_to_the_right: 2))
+  with_images(
+    cases.tight_bands,
+    () => expect_one_match("left.pgm", "right.pgm", cm_to_the_right: 2),
+  )
 }
 
 test "uneven threads, and cloth that shows through a bar, keep their counts" with scenarios {
-  with_tool(() => {
-    write_file("uneven.pgm", strip_from(uneven_row))
-    write_file("faint.pgm", strip_from(faint_row))
+  with_images(cases.hard_to_count, () => {
     expect run_command("compare uneven.pgm faint.pgm --dpi 200 --min-overlap 5") == CommandResult {
       stdout: """
         image       threads     per cm  spacing   tilt  clear
@@ -1155,21 +1078,13 @@ test "uneven threads, and cloth that shows through a bar, keep their counts" wit
   })
 }
 
-const whole_row: [u8] = embed "cases/whole.row"
-const barred_row: [u8] = embed "cases/barred.row"
-
 test "a scanner's streaks behind a solid bar don't lose a match" with scenarios {
-  with_tool(() => expect_one_match(whole_row, barred_row, cm_to_the_right: 1))
+  with_images(cases.streaked, () => expect_one_match("whole.pgm", "barred.pgm", cm_to_the_right: 1))
 }
 
-const seam1_row: [u8] = embed "cases/seam1.row"
-const seam2_row: [u8] = embed "cases/seam2.row"
-
 test "two even cloths don't match because each has a seam" with scenarios {
-  with_tool(() => {
-    write_file("seam1.pgm", strip_from(seam1_row))
-    write_file("seam2.pgm", strip_from(seam2_row))
-    expect run_command("rolls seam1.pgm seam2.pgm --dpi 200 --confirm 1")
+  with_images(cases.seamed_even, () => {
+    expect run_command("rolls first.pgm second.pgm --dpi 200 --confirm 1")
       == refusal("--confirm 1 isn't a match's number: compare finds 0 matches")
   })
 }
