@@ -63,3 +63,42 @@ pub fn bytes_of(group: Group, file: Str) -> List<u8>? {
 }
 
 pub fn strip_from(row: [u8]) -> List<u8> { file_of(drawn(row.size, 140, (x, _) => F64(row[x]))) }
+
+// The table that starts a report on these images.
+pub fn count_table(names: [Str]) -> Text {
+  width = names.map(name => name.size).max() else panic("a report has images")
+  var text = "{"image".pad_end(width)}  threads     per cm  spacing   tilt  clear\n"
+  for name in names {
+    (vertical, horizontal) = counts(name)
+    text.add("{name.pad_end(width)}  vertical      {vertical}\n")
+    text.add("{"".pad_end(width)}  horizontal    {horizontal}\n")
+  }
+
+  text
+}
+
+const unclear = "   -        -      -     0%"
+
+// What's printed for an image's vertical threads, and for its horizontal ones.
+table counts(name: Str) -> (Str, Str) {
+  "seam.pgm"     => ("14.0   715 µm  0.00°   100%", unclear)
+  "sister.pgm"   => ("14.0   715 µm  0.00°   100%", unclear)
+  "stranger.pgm" => ("14.1   707 µm  0.00°   100%", unclear)
+  "short.pgm"    => ("13.9   717 µm  0.00°    83%", unclear)
+  "ten.pgm"      => ("13.9   717 µm  0.00°    87%", unclear)
+  "quarter.pgm"  => ("14.0   714 µm  0.00°    25%", unclear)
+  "fine.pgm"     => ("27.5   363 µm  0.00°    16%", "24.0   416 µm  0.00°   100%")
+  "a.pgm"        => ("12.0   836 µm  0.00°   100%", unclear)
+  "b.pgm"        => ("12.0   833 µm  0.00°   100%", unclear)
+  "c.pgm"        => (unclear, "12.0   833 µm  0.00°   100%")
+  "d.pgm"        => ("16.7   599 µm  0.00°   100%", unclear)
+  "e.pgm"        => ("16.7   600 µm  0.00°   100%", unclear)
+  "odd.pgm"      => ("12.0   830 µm  0.00°   100%", unclear)
+  "hidden.pgm"   => ("12.0   831 µm  0.00°    64%", unclear)
+  "square.pgm"   => ("11.8   851 µm  0.00°   100%", "12.0   836 µm  0.00°   100%")
+  "even1.pgm"    => (" 8.7  1144 µm  0.00°   100%", unclear)
+  "even2.pgm"    => (" 8.7  1144 µm  0.00°   100%", unclear)
+  "uneven.pgm"   => ("15.0   667 µm  0.00°   100%", unclear)
+  "faint.pgm"    => ("12.0   833 µm  0.00°   100%", unclear)
+  else           => panic("the counts of {name} aren't listed")
+}

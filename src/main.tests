@@ -18,6 +18,12 @@ fn with_images(group: cases.Group, scene: fn()) {
   })
 }
 
+// The command succeeds, and prints the counts of the images that it names, and then just this.
+fn expect_report(command: Str, after_counts: Str) {
+  counts = cases.count_table(command.words().filter(word => word.ends_with(".pgm")))
+  expect run_command(command) == CommandResult { stdout: "{counts}\n{after_counts}" }
+}
+
 fn refusal(message: Str) -> CommandResult {
   CommandResult { exit_code: 2, stderr: "threadcount: {message}\n" }
 }
@@ -239,83 +245,55 @@ test "an image that's replaced while it's read isn't mixed with the new one" wit
 
 test "pieces of one roll that share a seam only match the right way round" with scenarios {
   with_images(cases.seamed_bands, () => {
-    expect run_command("compare seam.pgm sister.pgm --dpi 200 --out pics") == CommandResult {
-      stdout: """
-        image       threads     per cm  spacing   tilt  clear
-        seam.pgm    vertical      14.0   715 µm  0.00°   100%
-                    horizontal       -        -      -     0%
-        sister.pgm  vertical      14.0   715 µm  0.00°   100%
-                    horizontal       -        -      -     0%
+    command = "compare seam.pgm sister.pgm --dpi 200 --out pics"
+    expect_report(command, """
+      Match 1: seam.pgm and sister.pgm may be from one roll.
+      Score 12.5, from a correlation of 1.00 over 15 cm of clear weave.
+      The middle of sister.pgm lies 1 cm to the right of the middle of seam.pgm.
+      seam.pgm    vertical  ▃▂▂▂▂▃▃▃▄▃▃▃▄▄▃▃▃▄▃███▇▃▂▃▄▄▄▄▃▄▄▃▃▃▄▄
+      sister.pgm  vertical        ▃▃▄▂▂▂▃▃▃▃▃▃▃███▇▂▂▃▄▃▃▃▃▃▃▂▃▃
 
-        Match 1: seam.pgm and sister.pgm may be from one roll.
-        Score 12.5, from a correlation of 1.00 over 15 cm of clear weave.
-        The middle of sister.pgm lies 1 cm to the right of the middle of seam.pgm.
-        seam.pgm    vertical  ▃▂▂▂▂▃▃▃▄▃▃▃▄▄▃▃▃▄▃███▇▃▂▃▄▄▄▄▃▄▄▃▃▃▄▄
-        sister.pgm  vertical        ▃▃▄▂▂▂▃▃▃▃▃▃▃███▇▂▂▃▄▃▃▃▃▃▃▂▃▃
+      Taller bars are looser threads, and dots have no clear weave.
 
-        Taller bars are looser threads, and dots have no clear weave.
-
-        """,
-    }
+      """)
   })
 }
 
 test "unrelated cloths don't match because each has a seam" with scenarios {
   with_images(cases.seamed_bands, () => {
-    expect run_command("compare seam.pgm stranger.pgm --dpi 200 --out pics") == CommandResult {
-      stdout: """
-        image         threads     per cm  spacing   tilt  clear
-        seam.pgm      vertical      14.0   715 µm  0.00°   100%
-                      horizontal       -        -      -     0%
-        stranger.pgm  vertical      14.1   707 µm  0.00°   100%
-                      horizontal       -        -      -     0%
+    command = "compare seam.pgm stranger.pgm --dpi 200 --out pics"
+    expect_report(command, """
+      No match for seam.pgm: no other image shares enough of its bands.
+      No match for stranger.pgm: no other image shares enough of its bands.
 
-        No match for seam.pgm: no other image shares enough of its bands.
-        No match for stranger.pgm: no other image shares enough of its bands.
-
-        """,
-    }
+      """)
   })
 }
 
 test "9.5 cm of cloth between two blanks is too little to match" with scenarios {
   with_images(cases.between_blanks, () => {
-    expect run_command("compare short.pgm short.pgm --dpi 200") == CommandResult {
-      stdout: """
-        image      threads     per cm  spacing   tilt  clear
-        short.pgm  vertical      13.9   717 µm  0.00°    83%
-                   horizontal       -        -      -     0%
-        short.pgm  vertical      13.9   717 µm  0.00°    83%
-                   horizontal       -        -      -     0%
+    command = "compare short.pgm short.pgm --dpi 200"
+    expect_report(command, """
+      No match for short.pgm: too little clear weave.
+      No match for short.pgm: too little clear weave.
 
-        No match for short.pgm: too little clear weave.
-        No match for short.pgm: too little clear weave.
-
-        """,
-    }
+      """)
   })
 }
 
 test "10 cm of cloth between two blanks matches over 10 cm" with scenarios {
   with_images(cases.between_blanks, () => {
-    expect run_command("compare ten.pgm ten.pgm --dpi 200") == CommandResult {
-      stdout: """
-        image    threads     per cm  spacing   tilt  clear
-        ten.pgm  vertical      13.9   717 µm  0.00°    87%
-                 horizontal       -        -      -     0%
-        ten.pgm  vertical      13.9   717 µm  0.00°    87%
-                 horizontal       -        -      -     0%
+    command = "compare ten.pgm ten.pgm --dpi 200"
+    expect_report(command, """
+      Match 1: ten.pgm and ten.pgm may be from one roll.
+      Score 9.3, from a correlation of 1.00 over 10 cm of clear weave.
+      The middle of ten.pgm lies in line with the middle of ten.pgm.
+      ten.pgm  vertical  ····▅▅▄▃▂▂▂▁▁▂▅▇█▆▃▃▃▃▃▃▁▁▁▂▃▄▄▆████▇▆▅▄▄▄▅▅····
+      ten.pgm  vertical  ····▅▅▄▃▂▂▂▁▁▂▅▇█▆▃▃▃▃▃▃▁▁▁▂▃▄▄▆████▇▆▅▄▄▄▅▅····
 
-        Match 1: ten.pgm and ten.pgm may be from one roll.
-        Score 9.3, from a correlation of 1.00 over 10 cm of clear weave.
-        The middle of ten.pgm lies in line with the middle of ten.pgm.
-        ten.pgm  vertical  ····▅▅▄▃▂▂▂▁▁▂▅▇█▆▃▃▃▃▃▃▁▁▁▂▃▄▄▆████▇▆▅▄▄▄▅▅····
-        ten.pgm  vertical  ····▅▅▄▃▂▂▂▁▁▂▅▇█▆▃▃▃▃▃▃▁▁▁▂▃▄▄▆████▇▆▅▄▄▄▅▅····
+      Taller bars are looser threads, and dots have no clear weave.
 
-        Taller bars are looser threads, and dots have no clear weave.
-
-        """,
-    }
+      """)
   })
 }
 
@@ -343,21 +321,14 @@ test "map cautions against a count that comes from few cells" with scenarios {
 
 test "compare gives that caution too, but not if exactly a quarter is clear" with scenarios {
   with_images(cases.barely_clear, () => {
-    expect run_command("compare quarter.pgm fine.pgm --dpi 200") == CommandResult {
-      stdout: """
-        image        threads     per cm  spacing   tilt  clear
-        quarter.pgm  vertical      14.0   714 µm  0.00°    25%
-                     horizontal       -        -      -     0%
-        fine.pgm     vertical      27.5   363 µm  0.00°    16%
-                     horizontal    24.0   416 µm  0.00°   100%
+    command = "compare quarter.pgm fine.pgm --dpi 200"
+    expect_report(command, """
+      No match for quarter.pgm: too little clear weave.
+      No match for fine.pgm: too little clear weave.
 
-        No match for quarter.pgm: too little clear weave.
-        No match for fine.pgm: too little clear weave.
+      Caution: under a quarter of fine.pgm has clear vertical threads, so their count may be wrong.
 
-        Caution: under a quarter of fine.pgm has clear vertical threads, so their count may be wrong.
-
-        """,
-    }
+      """)
   })
 }
 
@@ -470,195 +441,119 @@ test "an old picture that can't be removed is named, with exit code 3" with scen
 test "rolls lays out images that only meet through a third" with scenarios {
   with_images(cases.collection, () => {
     command = "rolls a.pgm b.pgm c.pgm --dpi 200 --min-overlap 5"
-    expect run_command(command) == CommandResult {
-      stdout: """
-        image  threads     per cm  spacing   tilt  clear
-        a.pgm  vertical      12.0   836 µm  0.00°   100%
-               horizontal       -        -      -     0%
-        b.pgm  vertical      12.0   833 µm  0.00°   100%
-               horizontal       -        -      -     0%
-        c.pgm  vertical         -        -      -     0%
-               horizontal    12.0   833 µm  0.00°   100%
+    expect_report(command, """
+      Roll 1: 3 images across 15 cm, from 2 matches. Its weakest join is match 2, scoring 8.2.
+      a.pgm  vertical            0 to 11 cm  ▃▄▄▅▅▆▆▄▁▁▁▁▁▄▅▅▅▅▆▇▇▇▆▆▅▄▃▃▃▅██▇▄▃▂▂▁▁▁▁▃▄▄
+      b.pgm  vertical, reversed  5 to 14 cm                      ▇▇▆▆▅▄▃▃▃▅██▇▄▃▂▂▁▁▁▁▃▄▄▄▄▃▃▃▃▃▄▄▄▅▅
+      c.pgm  horizontal          8 to 15 cm                                  █▅▃▃▂▂▁▁▂▃▄▄▄▄▄▃▃▃▄▄▄▅▅▅▆▆▇▇
 
-        Roll 1: 3 images across 15 cm, from 2 matches. Its weakest join is match 2, scoring 8.2.
-        a.pgm  vertical            0 to 11 cm  ▃▄▄▅▅▆▆▄▁▁▁▁▁▄▅▅▅▅▆▇▇▇▆▆▅▄▃▃▃▅██▇▄▃▂▂▁▁▁▁▃▄▄
-        b.pgm  vertical, reversed  5 to 14 cm                      ▇▇▆▆▅▄▃▃▃▅██▇▄▃▂▂▁▁▁▁▃▄▄▄▄▃▃▃▃▃▄▄▄▅▅
-        c.pgm  horizontal          8 to 15 cm                                  █▅▃▃▂▂▁▁▂▃▄▄▄▄▄▃▃▃▄▄▄▅▅▅▆▆▇▇
+      Taller bars are looser threads, and dots have no clear weave.
 
-        Taller bars are looser threads, and dots have no clear weave.
-
-        """,
-    }
+      """)
   })
 }
 
 test "rolls lists the larger roll first, and sets aside a match that disagrees" with scenarios {
   with_images(cases.collection, () => {
     command = "rolls d.pgm e.pgm c.pgm b.pgm a.pgm --dpi 200 --min-overlap 5 --out pics"
-    expect run_command(command) == CommandResult {
-      stdout: """
-        image  threads     per cm  spacing   tilt  clear
-        d.pgm  vertical      16.7   599 µm  0.00°   100%
-               horizontal       -        -      -     0%
-        e.pgm  vertical      16.7   600 µm  0.00°   100%
-               horizontal       -        -      -     0%
-        c.pgm  vertical         -        -      -     0%
-               horizontal    12.0   833 µm  0.00°   100%
-        b.pgm  vertical      12.0   833 µm  0.00°   100%
-               horizontal       -        -      -     0%
-        a.pgm  vertical      12.0   836 µm  0.00°   100%
-               horizontal       -        -      -     0%
+    expect_report(command, """
+      Roll 1: 3 images across 15 cm, from 2 matches. Its weakest join is match 3, scoring 8.2.
+      a.pgm  vertical            0 to 11 cm  ▃▄▄▅▅▆▆▄▁▁▁▁▁▄▅▅▅▅▆▇▇▇▆▆▅▄▃▃▃▅██▇▄▃▂▂▁▁▁▁▃▄▄
+      b.pgm  vertical, reversed  5 to 14 cm                      ▇▇▆▆▅▄▃▃▃▅██▇▄▃▂▂▁▁▁▁▃▄▄▄▄▃▃▃▃▃▄▄▄▅▅
+      c.pgm  horizontal          8 to 15 cm                                  █▅▃▃▂▂▁▁▂▃▄▄▄▄▄▃▃▃▄▄▄▅▅▅▆▆▇▇
 
-        Roll 1: 3 images across 15 cm, from 2 matches. Its weakest join is match 3, scoring 8.2.
-        a.pgm  vertical            0 to 11 cm  ▃▄▄▅▅▆▆▄▁▁▁▁▁▄▅▅▅▅▆▇▇▇▆▆▅▄▃▃▃▅██▇▄▃▂▂▁▁▁▁▃▄▄
-        b.pgm  vertical, reversed  5 to 14 cm                      ▇▇▆▆▅▄▃▃▃▅██▇▄▃▂▂▁▁▁▁▃▄▄▄▄▃▃▃▃▃▄▄▄▅▅
-        c.pgm  horizontal          8 to 15 cm                                  █▅▃▃▂▂▁▁▂▃▄▄▄▄▄▃▃▃▄▄▄▅▅▅▆▆▇▇
+      Roll 2: 2 images across 6 cm, from 1 match. Its weakest join is match 1, scoring 11.5.
+      d.pgm  vertical  0 to 6 cm    ▂▁▂▄▅▅▅▅▅▆▅▃▂▅▆▆▅▅▅▅▄▂▁▂
+      e.pgm  vertical  0.5 to 6 cm    ▂▄▅▅▄▄▅▆▅▂▂▅▆▆▅▅▅▅▄▂▁▂
 
-        Roll 2: 2 images across 6 cm, from 1 match. Its weakest join is match 1, scoring 11.5.
-        d.pgm  vertical  0 to 6 cm    ▂▁▂▄▅▅▅▅▅▆▅▃▂▅▆▆▅▅▅▅▄▂▁▂
-        e.pgm  vertical  0.5 to 6 cm    ▂▄▅▅▄▄▅▆▅▂▂▅▆▆▅▅▅▅▄▂▁▂
+      Taller bars are looser threads, and dots have no clear weave.
 
-        Taller bars are looser threads, and dots have no clear weave.
+      Match 4 (d.pgm and e.pgm, score 6.2) is set aside: it disagrees with roll 2.
 
-        Match 4 (d.pgm and e.pgm, score 6.2) is set aside: it disagrees with roll 2.
-
-        """,
-    }
+      """)
   })
 }
 
 test "rolls sets aside a match that would make two pieces clash" with scenarios {
   with_images(cases.collection, () => {
     command = "rolls a.pgm b.pgm odd.pgm --dpi 200 --min-overlap 5"
-    expect run_command(command) == CommandResult {
-      stdout: """
-        image    threads     per cm  spacing   tilt  clear
-        a.pgm    vertical      12.0   836 µm  0.00°   100%
-                 horizontal       -        -      -     0%
-        b.pgm    vertical      12.0   833 µm  0.00°   100%
-                 horizontal       -        -      -     0%
-        odd.pgm  vertical      12.0   830 µm  0.00°   100%
-                 horizontal       -        -      -     0%
+    expect_report(command, """
+      Roll 1: 2 images across 14 cm, from 1 match. Its weakest join is match 1, scoring 8.2.
+      a.pgm  vertical            0 to 11 cm  ▃▄▄▅▅▆▆▄▁▁▁▁▁▄▅▅▅▅▆▇▇▇▆▆▅▄▃▃▃▅██▇▄▃▂▂▁▁▁▁▃▄▄
+      b.pgm  vertical, reversed  5 to 14 cm                      ▇▇▆▆▅▄▃▃▃▅██▇▄▃▂▂▁▁▁▁▃▄▄▄▄▃▃▃▃▃▄▄▄▅▅
 
-        Roll 1: 2 images across 14 cm, from 1 match. Its weakest join is match 1, scoring 8.2.
-        a.pgm  vertical            0 to 11 cm  ▃▄▄▅▅▆▆▄▁▁▁▁▁▄▅▅▅▅▆▇▇▇▆▆▅▄▃▃▃▅██▇▄▃▂▂▁▁▁▁▃▄▄
-        b.pgm  vertical, reversed  5 to 14 cm                      ▇▇▆▆▅▄▃▃▃▅██▇▄▃▂▂▁▁▁▁▃▄▄▄▄▃▃▃▃▃▄▄▄▅▅
+      Taller bars are looser threads, and dots have no clear weave.
 
-        Taller bars are looser threads, and dots have no clear weave.
+      Match 2 (b.pgm and odd.pgm, score 5.8) is set aside: a.pgm would clash with odd.pgm.
 
-        Match 2 (b.pgm and odd.pgm, score 5.8) is set aside: a.pgm would clash with odd.pgm.
+      No roll for odd.pgm: its matches were set aside.
 
-        No roll for odd.pgm: its matches were set aside.
-
-        """,
-    }
+      """)
   })
 }
 
 test "cloth that's hidden can't clash" with scenarios {
   with_images(cases.collection, () => {
     command = "rolls a.pgm b.pgm hidden.pgm --dpi 200 --min-overlap 5"
-    expect run_command(command) == CommandResult {
-      stdout: """
-        image       threads     per cm  spacing   tilt  clear
-        a.pgm       vertical      12.0   836 µm  0.00°   100%
-                    horizontal       -        -      -     0%
-        b.pgm       vertical      12.0   833 µm  0.00°   100%
-                    horizontal       -        -      -     0%
-        hidden.pgm  vertical      12.0   831 µm  0.00°    64%
-                    horizontal       -        -      -     0%
+    expect_report(command, """
+      Roll 1: 3 images across 14 cm, from 3 matches. Its weakest join is match 2, scoring 5.8.
+      a.pgm       vertical            0 to 11 cm    ▃▄▄▅▅▆▆▄▁▁▁▁▁▄▅▅▅▅▆▇▇▇▆▆▅▄▃▃▃▅██▇▄▃▂▂▁▁▁▁▃▄▄
+      hidden.pgm  vertical            0.5 to 11 cm    ················▇▇▇▆▆▅▅▄▃▃▂▄▇█▆▃▂▂▂▂▁▁▂▃▃▃
+      b.pgm       vertical, reversed  5 to 14 cm                        ▇▇▆▆▅▄▃▃▃▅██▇▄▃▂▂▁▁▁▁▃▄▄▄▄▃▃▃▃▃▄▄▄▅▅
 
-        Roll 1: 3 images across 14 cm, from 3 matches. Its weakest join is match 2, scoring 5.8.
-        a.pgm       vertical            0 to 11 cm    ▃▄▄▅▅▆▆▄▁▁▁▁▁▄▅▅▅▅▆▇▇▇▆▆▅▄▃▃▃▅██▇▄▃▂▂▁▁▁▁▃▄▄
-        hidden.pgm  vertical            0.5 to 11 cm    ················▇▇▇▆▆▅▅▄▃▃▂▄▇█▆▃▂▂▂▂▁▁▂▃▃▃
-        b.pgm       vertical, reversed  5 to 14 cm                        ▇▇▆▆▅▄▃▃▃▅██▇▄▃▂▂▁▁▁▁▃▄▄▄▄▃▃▃▃▃▄▄▄▅▅
+      Taller bars are looser threads, and dots have no clear weave.
 
-        Taller bars are looser threads, and dots have no clear weave.
-
-        """,
-    }
+      """)
   })
 }
 
 test "an image can be on two rolls" with scenarios {
   with_images(cases.collection, () => {
     command = "rolls a.pgm c.pgm square.pgm --dpi 200 --min-overlap 5"
-    expect run_command(command) == CommandResult {
-      stdout: """
-        image       threads     per cm  spacing   tilt  clear
-        a.pgm       vertical      12.0   836 µm  0.00°   100%
-                    horizontal       -        -      -     0%
-        c.pgm       vertical         -        -      -     0%
-                    horizontal    12.0   833 µm  0.00°   100%
-        square.pgm  vertical      11.8   851 µm  0.00°   100%
-                    horizontal    12.0   836 µm  0.00°   100%
+    expect_report(command, """
+      Roll 1: 2 images across 7 cm, from 1 match. Its weakest join is match 1, scoring 8.0.
+      c.pgm       horizontal  0 to 7 cm  █▅▃▃▂▂▁▁▂▃▄▄▄▄▄▃▃▃▄▄▄▅▅▅▆▆▇▇
+      square.pgm  horizontal  2 to 7 cm          ▁▃▄▄▄▄▄▃▃▃▃▄▄▄▅▅▅▆▆▆
 
-        Roll 1: 2 images across 7 cm, from 1 match. Its weakest join is match 1, scoring 8.0.
-        c.pgm       horizontal  0 to 7 cm  █▅▃▃▂▂▁▁▂▃▄▄▄▄▄▃▃▃▄▄▄▅▅▅▆▆▇▇
-        square.pgm  horizontal  2 to 7 cm          ▁▃▄▄▄▄▄▃▃▃▃▄▄▄▅▅▅▆▆▆
+      Roll 2: 2 images across 11 cm, from 1 match. Its weakest join is match 2, scoring 6.2.
+      a.pgm       vertical  0 to 11 cm  ▃▄▄▅▅▆▆▄▁▁▁▁▁▄▅▅▅▅▆▇▇▇▆▆▅▄▃▃▃▅██▇▄▃▂▂▁▁▁▁▃▄▄
+      square.pgm  vertical  1 to 6 cm       ▅▆▅▃▁▁▁▁▁▃▅▅▅▅▆▇▇▇▆▅
 
-        Roll 2: 2 images across 11 cm, from 1 match. Its weakest join is match 2, scoring 6.2.
-        a.pgm       vertical  0 to 11 cm  ▃▄▄▅▅▆▆▄▁▁▁▁▁▄▅▅▅▅▆▇▇▇▆▆▅▄▃▃▃▅██▇▄▃▂▂▁▁▁▁▃▄▄
-        square.pgm  vertical  1 to 6 cm       ▅▆▅▃▁▁▁▁▁▃▅▅▅▅▆▇▇▇▆▅
+      Taller bars are looser threads, and dots have no clear weave.
 
-        Taller bars are looser threads, and dots have no clear weave.
+      square.pgm is on rolls 1 and 2, which may be one roll.
 
-        square.pgm is on rolls 1 and 2, which may be one roll.
-
-        """,
-    }
+      """)
   })
 }
 
 test "an image is never on one roll twice" with scenarios {
   with_images(cases.collection, () => {
     command = "rolls a.pgm b.pgm c.pgm square.pgm --dpi 200 --min-overlap 5"
-    expect run_command(command) == CommandResult {
-      stdout: """
-        image       threads     per cm  spacing   tilt  clear
-        a.pgm       vertical      12.0   836 µm  0.00°   100%
-                    horizontal       -        -      -     0%
-        b.pgm       vertical      12.0   833 µm  0.00°   100%
-                    horizontal       -        -      -     0%
-        c.pgm       vertical         -        -      -     0%
-                    horizontal    12.0   833 µm  0.00°   100%
-        square.pgm  vertical      11.8   851 µm  0.00°   100%
-                    horizontal    12.0   836 µm  0.00°   100%
+    expect_report(command, """
+      Roll 1: 4 images across 15 cm, from 3 matches. Its weakest join is match 3, scoring 8.0.
+      a.pgm       vertical            0 to 11 cm   ▃▄▄▅▅▆▆▄▁▁▁▁▁▄▅▅▅▅▆▇▇▇▆▆▅▄▃▃▃▅██▇▄▃▂▂▁▁▁▁▃▄▄
+      b.pgm       vertical, reversed  5 to 14 cm                       ▇▇▆▆▅▄▃▃▃▅██▇▄▃▂▂▁▁▁▁▃▄▄▄▄▃▃▃▃▃▄▄▄▅▅
+      c.pgm       horizontal          8 to 15 cm                                   █▅▃▃▂▂▁▁▂▃▄▄▄▄▄▃▃▃▄▄▄▅▅▅▆▆▇▇
+      square.pgm  horizontal          10 to 15 cm                                          ▁▃▄▄▄▄▄▃▃▃▃▄▄▄▅▅▅▆▆▆
 
-        Roll 1: 4 images across 15 cm, from 3 matches. Its weakest join is match 3, scoring 8.0.
-        a.pgm       vertical            0 to 11 cm   ▃▄▄▅▅▆▆▄▁▁▁▁▁▄▅▅▅▅▆▇▇▇▆▆▅▄▃▃▃▅██▇▄▃▂▂▁▁▁▁▃▄▄
-        b.pgm       vertical, reversed  5 to 14 cm                       ▇▇▆▆▅▄▃▃▃▅██▇▄▃▂▂▁▁▁▁▃▄▄▄▄▃▃▃▃▃▄▄▄▅▅
-        c.pgm       horizontal          8 to 15 cm                                   █▅▃▃▂▂▁▁▂▃▄▄▄▄▄▃▃▃▄▄▄▅▅▅▆▆▇▇
-        square.pgm  horizontal          10 to 15 cm                                          ▁▃▄▄▄▄▄▃▃▃▃▄▄▄▅▅▅▆▆▆
+      Taller bars are looser threads, and dots have no clear weave.
 
-        Taller bars are looser threads, and dots have no clear weave.
+      Match 4 (a.pgm and square.pgm, score 6.2) is set aside: it would lay square.pgm on one roll twice.
 
-        Match 4 (a.pgm and square.pgm, score 6.2) is set aside: it would lay square.pgm on one roll twice.
-
-        """,
-    }
+      """)
   })
 }
 
 test "rolls has no legend if there's no roll" with scenarios {
   with_images(cases.collection, () => {
     command = "rolls a.pgm b.pgm c.pgm --dpi 200 --out pics"
-    expect run_command(command) == CommandResult {
-      stdout: """
-        image  threads     per cm  spacing   tilt  clear
-        a.pgm  vertical      12.0   836 µm  0.00°   100%
-               horizontal       -        -      -     0%
-        b.pgm  vertical      12.0   833 µm  0.00°   100%
-               horizontal       -        -      -     0%
-        c.pgm  vertical         -        -      -     0%
-               horizontal    12.0   833 µm  0.00°   100%
+    expect_report(command, """
+      No match for a.pgm: no other image shares enough of its bands.
+      No match for b.pgm: too little clear weave.
+      No match for c.pgm: too little clear weave.
 
-        No match for a.pgm: no other image shares enough of its bands.
-        No match for b.pgm: too little clear weave.
-        No match for c.pgm: too little clear weave.
-
-        """,
-    }
+      """)
   })
 }
 
@@ -808,198 +703,122 @@ test "the pictures follow the confirmed matches" with scenarios {
 test "a better match that would clash gives way to a confirmed one" with scenarios {
   with_images(cases.collection, () => {
     command = "rolls a.pgm b.pgm odd.pgm --dpi 200 --min-overlap 5 --confirm 2"
-    expect run_command(command) == CommandResult {
-      stdout: """
-        image    threads     per cm  spacing   tilt  clear
-        a.pgm    vertical      12.0   836 µm  0.00°   100%
-                 horizontal       -        -      -     0%
-        b.pgm    vertical      12.0   833 µm  0.00°   100%
-                 horizontal       -        -      -     0%
-        odd.pgm  vertical      12.0   830 µm  0.00°   100%
-                 horizontal       -        -      -     0%
+    expect_report(command, """
+      Roll 1: 2 images across 13.5 cm, from 1 match. All its joins are confirmed.
+      b.pgm    vertical            0 to 9 cm     ▅▅▄▄▄▃▃▃▃▃▄▄▄▄▃▁▁▁▁▂▂▃▄▇██▅▃▃▃▄▅▆▆▇▇
+      odd.pgm  vertical, reversed  3 to 13.5 cm              ▄▃▃▂▁▂▂▂▂▂▄▇█▇▄▃▃▄▄▅▆▆▆▇▇▅▃▃▂▂▄▆▇▇▇▆▄▂▁▂▃▃
 
-        Roll 1: 2 images across 13.5 cm, from 1 match. All its joins are confirmed.
-        b.pgm    vertical            0 to 9 cm     ▅▅▄▄▄▃▃▃▃▃▄▄▄▄▃▁▁▁▁▂▂▃▄▇██▅▃▃▃▄▅▆▆▇▇
-        odd.pgm  vertical, reversed  3 to 13.5 cm              ▄▃▃▂▁▂▂▂▂▂▄▇█▇▄▃▃▄▄▅▆▆▆▇▇▅▃▃▂▂▄▆▇▇▇▆▄▂▁▂▃▃
+      Taller bars are looser threads, and dots have no clear weave.
 
-        Taller bars are looser threads, and dots have no clear weave.
+      Match 1 (a.pgm and b.pgm, score 8.2) is set aside: a.pgm would clash with odd.pgm.
 
-        Match 1 (a.pgm and b.pgm, score 8.2) is set aside: a.pgm would clash with odd.pgm.
+      No roll for a.pgm: its matches were set aside.
 
-        No roll for a.pgm: its matches were set aside.
-
-        """,
-    }
+      """)
   })
 }
 
 test "a heading names the weakest join that isn't confirmed" with scenarios {
   with_images(cases.collection, () => {
     command = "rolls a.pgm b.pgm c.pgm --dpi 200 --min-overlap 5 --confirm 2"
-    expect run_command(command) == CommandResult {
-      stdout: """
-        image  threads     per cm  spacing   tilt  clear
-        a.pgm  vertical      12.0   836 µm  0.00°   100%
-               horizontal       -        -      -     0%
-        b.pgm  vertical      12.0   833 µm  0.00°   100%
-               horizontal       -        -      -     0%
-        c.pgm  vertical         -        -      -     0%
-               horizontal    12.0   833 µm  0.00°   100%
+    expect_report(command, """
+      Roll 1: 3 images across 15 cm, from 2 matches. Its weakest unconfirmed join is match 1, scoring 10.2.
+      a.pgm  vertical            0 to 11 cm  ▃▄▄▅▅▆▆▄▁▁▁▁▁▄▅▅▅▅▆▇▇▇▆▆▅▄▃▃▃▅██▇▄▃▂▂▁▁▁▁▃▄▄
+      b.pgm  vertical, reversed  5 to 14 cm                      ▇▇▆▆▅▄▃▃▃▅██▇▄▃▂▂▁▁▁▁▃▄▄▄▄▃▃▃▃▃▄▄▄▅▅
+      c.pgm  horizontal          8 to 15 cm                                  █▅▃▃▂▂▁▁▂▃▄▄▄▄▄▃▃▃▄▄▄▅▅▅▆▆▇▇
 
-        Roll 1: 3 images across 15 cm, from 2 matches. Its weakest unconfirmed join is match 1, scoring 10.2.
-        a.pgm  vertical            0 to 11 cm  ▃▄▄▅▅▆▆▄▁▁▁▁▁▄▅▅▅▅▆▇▇▇▆▆▅▄▃▃▃▅██▇▄▃▂▂▁▁▁▁▃▄▄
-        b.pgm  vertical, reversed  5 to 14 cm                      ▇▇▆▆▅▄▃▃▃▅██▇▄▃▂▂▁▁▁▁▃▄▄▄▄▃▃▃▃▃▄▄▄▅▅
-        c.pgm  horizontal          8 to 15 cm                                  █▅▃▃▂▂▁▁▂▃▄▄▄▄▄▃▃▃▄▄▄▅▅▅▆▆▇▇
+      Taller bars are looser threads, and dots have no clear weave.
 
-        Taller bars are looser threads, and dots have no clear weave.
-
-        """,
-    }
+      """)
   })
 }
 
 test "a confirmed match decides which of an image's pieces is on the roll" with scenarios {
   with_images(cases.collection, () => {
     command = "rolls a.pgm b.pgm c.pgm square.pgm --dpi 200 --min-overlap 5 --confirm 4"
-    expect run_command(command) == CommandResult {
-      stdout: """
-        image       threads     per cm  spacing   tilt  clear
-        a.pgm       vertical      12.0   836 µm  0.00°   100%
-                    horizontal       -        -      -     0%
-        b.pgm       vertical      12.0   833 µm  0.00°   100%
-                    horizontal       -        -      -     0%
-        c.pgm       vertical         -        -      -     0%
-                    horizontal    12.0   833 µm  0.00°   100%
-        square.pgm  vertical      11.8   851 µm  0.00°   100%
-                    horizontal    12.0   836 µm  0.00°   100%
+    expect_report(command, """
+      Roll 1: 4 images across 15 cm, from 3 matches. Its weakest unconfirmed join is match 2, scoring 8.2.
+      a.pgm       vertical            0 to 11 cm  ▃▄▄▅▅▆▆▄▁▁▁▁▁▄▅▅▅▅▆▇▇▇▆▆▅▄▃▃▃▅██▇▄▃▂▂▁▁▁▁▃▄▄
+      square.pgm  vertical            1 to 6 cm       ▅▆▅▃▁▁▁▁▁▃▅▅▅▅▆▇▇▇▆▅
+      b.pgm       vertical, reversed  5 to 14 cm                      ▇▇▆▆▅▄▃▃▃▅██▇▄▃▂▂▁▁▁▁▃▄▄▄▄▃▃▃▃▃▄▄▄▅▅
+      c.pgm       horizontal          8 to 15 cm                                  █▅▃▃▂▂▁▁▂▃▄▄▄▄▄▃▃▃▄▄▄▅▅▅▆▆▇▇
 
-        Roll 1: 4 images across 15 cm, from 3 matches. Its weakest unconfirmed join is match 2, scoring 8.2.
-        a.pgm       vertical            0 to 11 cm  ▃▄▄▅▅▆▆▄▁▁▁▁▁▄▅▅▅▅▆▇▇▇▆▆▅▄▃▃▃▅██▇▄▃▂▂▁▁▁▁▃▄▄
-        square.pgm  vertical            1 to 6 cm       ▅▆▅▃▁▁▁▁▁▃▅▅▅▅▆▇▇▇▆▅
-        b.pgm       vertical, reversed  5 to 14 cm                      ▇▇▆▆▅▄▃▃▃▅██▇▄▃▂▂▁▁▁▁▃▄▄▄▄▃▃▃▃▃▄▄▄▅▅
-        c.pgm       horizontal          8 to 15 cm                                  █▅▃▃▂▂▁▁▂▃▄▄▄▄▄▃▃▃▄▄▄▅▅▅▆▆▇▇
+      Taller bars are looser threads, and dots have no clear weave.
 
-        Taller bars are looser threads, and dots have no clear weave.
+      Match 3 (c.pgm and square.pgm, score 8.0) is set aside: it would lay square.pgm on one roll twice.
 
-        Match 3 (c.pgm and square.pgm, score 8.0) is set aside: it would lay square.pgm on one roll twice.
-
-        """,
-    }
+      """)
   })
 }
 
 test "a roll with no confirmed join keeps its heading, and its place" with scenarios {
   with_images(cases.collection, () => {
     command = "rolls a.pgm c.pgm square.pgm --dpi 200 --min-overlap 5 --confirm 2"
-    expect run_command(command) == CommandResult {
-      stdout: """
-        image       threads     per cm  spacing   tilt  clear
-        a.pgm       vertical      12.0   836 µm  0.00°   100%
-                    horizontal       -        -      -     0%
-        c.pgm       vertical         -        -      -     0%
-                    horizontal    12.0   833 µm  0.00°   100%
-        square.pgm  vertical      11.8   851 µm  0.00°   100%
-                    horizontal    12.0   836 µm  0.00°   100%
+    expect_report(command, """
+      Roll 1: 2 images across 7 cm, from 1 match. Its weakest join is match 1, scoring 8.0.
+      c.pgm       horizontal  0 to 7 cm  █▅▃▃▂▂▁▁▂▃▄▄▄▄▄▃▃▃▄▄▄▅▅▅▆▆▇▇
+      square.pgm  horizontal  2 to 7 cm          ▁▃▄▄▄▄▄▃▃▃▃▄▄▄▅▅▅▆▆▆
 
-        Roll 1: 2 images across 7 cm, from 1 match. Its weakest join is match 1, scoring 8.0.
-        c.pgm       horizontal  0 to 7 cm  █▅▃▃▂▂▁▁▂▃▄▄▄▄▄▃▃▃▄▄▄▅▅▅▆▆▇▇
-        square.pgm  horizontal  2 to 7 cm          ▁▃▄▄▄▄▄▃▃▃▃▄▄▄▅▅▅▆▆▆
+      Roll 2: 2 images across 11 cm, from 1 match. All its joins are confirmed.
+      a.pgm       vertical  0 to 11 cm  ▃▄▄▅▅▆▆▄▁▁▁▁▁▄▅▅▅▅▆▇▇▇▆▆▅▄▃▃▃▅██▇▄▃▂▂▁▁▁▁▃▄▄
+      square.pgm  vertical  1 to 6 cm       ▅▆▅▃▁▁▁▁▁▃▅▅▅▅▆▇▇▇▆▅
 
-        Roll 2: 2 images across 11 cm, from 1 match. All its joins are confirmed.
-        a.pgm       vertical  0 to 11 cm  ▃▄▄▅▅▆▆▄▁▁▁▁▁▄▅▅▅▅▆▇▇▇▆▆▅▄▃▃▃▅██▇▄▃▂▂▁▁▁▁▃▄▄
-        square.pgm  vertical  1 to 6 cm       ▅▆▅▃▁▁▁▁▁▃▅▅▅▅▆▇▇▇▆▅
+      Taller bars are looser threads, and dots have no clear weave.
 
-        Taller bars are looser threads, and dots have no clear weave.
+      square.pgm is on rolls 1 and 2, which may be one roll.
 
-        square.pgm is on rolls 1 and 2, which may be one roll.
-
-        """,
-    }
+      """)
   })
 }
 
 test "a better match can disagree with a confirmed one" with scenarios {
   with_images(cases.collection, () => {
     command = "rolls d.pgm e.pgm c.pgm b.pgm a.pgm --dpi 200 --min-overlap 5 --confirm 4"
-    expect run_command(command) == CommandResult {
-      stdout: """
-        image  threads     per cm  spacing   tilt  clear
-        d.pgm  vertical      16.7   599 µm  0.00°   100%
-               horizontal       -        -      -     0%
-        e.pgm  vertical      16.7   600 µm  0.00°   100%
-               horizontal       -        -      -     0%
-        c.pgm  vertical         -        -      -     0%
-               horizontal    12.0   833 µm  0.00°   100%
-        b.pgm  vertical      12.0   833 µm  0.00°   100%
-               horizontal       -        -      -     0%
-        a.pgm  vertical      12.0   836 µm  0.00°   100%
-               horizontal       -        -      -     0%
+    expect_report(command, """
+      Roll 1: 3 images across 15 cm, from 2 matches. Its weakest join is match 3, scoring 8.2.
+      a.pgm  vertical            0 to 11 cm  ▃▄▄▅▅▆▆▄▁▁▁▁▁▄▅▅▅▅▆▇▇▇▆▆▅▄▃▃▃▅██▇▄▃▂▂▁▁▁▁▃▄▄
+      b.pgm  vertical, reversed  5 to 14 cm                      ▇▇▆▆▅▄▃▃▃▅██▇▄▃▂▂▁▁▁▁▃▄▄▄▄▃▃▃▃▃▄▄▄▅▅
+      c.pgm  horizontal          8 to 15 cm                                  █▅▃▃▂▂▁▁▂▃▄▄▄▄▄▃▃▃▄▄▄▅▅▅▆▆▇▇
 
-        Roll 1: 3 images across 15 cm, from 2 matches. Its weakest join is match 3, scoring 8.2.
-        a.pgm  vertical            0 to 11 cm  ▃▄▄▅▅▆▆▄▁▁▁▁▁▄▅▅▅▅▆▇▇▇▆▆▅▄▃▃▃▅██▇▄▃▂▂▁▁▁▁▃▄▄
-        b.pgm  vertical, reversed  5 to 14 cm                      ▇▇▆▆▅▄▃▃▃▅██▇▄▃▂▂▁▁▁▁▃▄▄▄▄▃▃▃▃▃▄▄▄▅▅
-        c.pgm  horizontal          8 to 15 cm                                  █▅▃▃▂▂▁▁▂▃▄▄▄▄▄▃▃▃▄▄▄▅▅▅▆▆▇▇
+      Roll 2: 2 images across 6 cm, from 1 match. All its joins are confirmed.
+      d.pgm  vertical            0 to 6 cm    ▂▁▂▄▅▅▅▅▅▆▅▃▂▅▆▆▅▅▅▅▄▂▁▂
+      e.pgm  vertical, reversed  0 to 5.5 cm  ▂▁▂▄▅▅▅▅▆▆▅▂▂▅▆▅▄▄▅▅▄▂
 
-        Roll 2: 2 images across 6 cm, from 1 match. All its joins are confirmed.
-        d.pgm  vertical            0 to 6 cm    ▂▁▂▄▅▅▅▅▅▆▅▃▂▅▆▆▅▅▅▅▄▂▁▂
-        e.pgm  vertical, reversed  0 to 5.5 cm  ▂▁▂▄▅▅▅▅▆▆▅▂▂▅▆▅▄▄▅▅▄▂
+      Taller bars are looser threads, and dots have no clear weave.
 
-        Taller bars are looser threads, and dots have no clear weave.
+      Match 1 (d.pgm and e.pgm, score 11.5) is set aside: it disagrees with roll 2.
 
-        Match 1 (d.pgm and e.pgm, score 11.5) is set aside: it disagrees with roll 2.
-
-        """,
-    }
+      """)
   })
 }
 
 test "a confirmed match joins, where it would only have agreed" with scenarios {
   with_images(cases.collection, () => {
     command = "rolls a.pgm b.pgm hidden.pgm --dpi 200 --min-overlap 5 --confirm 3"
-    expect run_command(command) == CommandResult {
-      stdout: """
-        image       threads     per cm  spacing   tilt  clear
-        a.pgm       vertical      12.0   836 µm  0.00°   100%
-                    horizontal       -        -      -     0%
-        b.pgm       vertical      12.0   833 µm  0.00°   100%
-                    horizontal       -        -      -     0%
-        hidden.pgm  vertical      12.0   831 µm  0.00°    64%
-                    horizontal       -        -      -     0%
+    expect_report(command, """
+      Roll 1: 3 images across 14 cm, from 3 matches. Its weakest unconfirmed join is match 1, scoring 8.2.
+      a.pgm       vertical            0 to 11 cm    ▃▄▄▅▅▆▆▄▁▁▁▁▁▄▅▅▅▅▆▇▇▇▆▆▅▄▃▃▃▅██▇▄▃▂▂▁▁▁▁▃▄▄
+      hidden.pgm  vertical            0.5 to 11 cm    ················▇▇▇▆▆▅▅▄▃▃▂▄▇█▆▃▂▂▂▂▁▁▂▃▃▃
+      b.pgm       vertical, reversed  5 to 14 cm                        ▇▇▆▆▅▄▃▃▃▅██▇▄▃▂▂▁▁▁▁▃▄▄▄▄▃▃▃▃▃▄▄▄▅▅
 
-        Roll 1: 3 images across 14 cm, from 3 matches. Its weakest unconfirmed join is match 1, scoring 8.2.
-        a.pgm       vertical            0 to 11 cm    ▃▄▄▅▅▆▆▄▁▁▁▁▁▄▅▅▅▅▆▇▇▇▆▆▅▄▃▃▃▅██▇▄▃▂▂▁▁▁▁▃▄▄
-        hidden.pgm  vertical            0.5 to 11 cm    ················▇▇▇▆▆▅▅▄▃▃▂▄▇█▆▃▂▂▂▂▁▁▂▃▃▃
-        b.pgm       vertical, reversed  5 to 14 cm                        ▇▇▆▆▅▄▃▃▃▅██▇▄▃▂▂▁▁▁▁▃▄▄▄▄▃▃▃▃▃▄▄▄▅▅
+      Taller bars are looser threads, and dots have no clear weave.
 
-        Taller bars are looser threads, and dots have no clear weave.
-
-        """,
-    }
+      """)
   })
 }
 
 test "matches can be confirmed in any order, and more than once" with scenarios {
   with_images(cases.collection, () => {
     command = "rolls a.pgm b.pgm hidden.pgm --dpi 200 --min-overlap 5 --confirm 3 --confirm 1 --confirm 2 --confirm 3"
-    expect run_command(command) == CommandResult {
-      stdout: """
-        image       threads     per cm  spacing   tilt  clear
-        a.pgm       vertical      12.0   836 µm  0.00°   100%
-                    horizontal       -        -      -     0%
-        b.pgm       vertical      12.0   833 µm  0.00°   100%
-                    horizontal       -        -      -     0%
-        hidden.pgm  vertical      12.0   831 µm  0.00°    64%
-                    horizontal       -        -      -     0%
+    expect_report(command, """
+      Roll 1: 3 images across 14 cm, from 3 matches. All its joins are confirmed.
+      a.pgm       vertical            0 to 11 cm    ▃▄▄▅▅▆▆▄▁▁▁▁▁▄▅▅▅▅▆▇▇▇▆▆▅▄▃▃▃▅██▇▄▃▂▂▁▁▁▁▃▄▄
+      hidden.pgm  vertical            0.5 to 11 cm    ················▇▇▇▆▆▅▅▄▃▃▂▄▇█▆▃▂▂▂▂▁▁▂▃▃▃
+      b.pgm       vertical, reversed  5 to 14 cm                        ▇▇▆▆▅▄▃▃▃▅██▇▄▃▂▂▁▁▁▁▃▄▄▄▄▃▃▃▃▃▄▄▄▅▅
 
-        Roll 1: 3 images across 14 cm, from 3 matches. All its joins are confirmed.
-        a.pgm       vertical            0 to 11 cm    ▃▄▄▅▅▆▆▄▁▁▁▁▁▄▅▅▅▅▆▇▇▇▆▆▅▄▃▃▃▅██▇▄▃▂▂▁▁▁▁▃▄▄
-        hidden.pgm  vertical            0.5 to 11 cm    ················▇▇▇▆▆▅▅▄▃▃▂▄▇█▆▃▂▂▂▂▁▁▂▃▃▃
-        b.pgm       vertical, reversed  5 to 14 cm                        ▇▇▆▆▅▄▃▃▃▅██▇▄▃▂▂▁▁▁▁▃▄▄▄▄▃▃▃▃▃▄▄▄▅▅
+      Taller bars are looser threads, and dots have no clear weave.
 
-        Taller bars are looser threads, and dots have no clear weave.
-
-        """,
-    }
+      """)
   })
 }
 
@@ -1025,19 +844,12 @@ test "tightly woven cloth isn't counted double" with scenarios {
 
 test "two even, tightly woven canvases don't match" with scenarios {
   with_images(cases.tight_even, () => {
-    expect run_command("compare even1.pgm even2.pgm --dpi 200 --min-overlap 5") == CommandResult {
-      stdout: """
-        image      threads     per cm  spacing   tilt  clear
-        even1.pgm  vertical       8.7  1144 µm  0.00°   100%
-                   horizontal       -        -      -     0%
-        even2.pgm  vertical       8.7  1144 µm  0.00°   100%
-                   horizontal       -        -      -     0%
+    command = "compare even1.pgm even2.pgm --dpi 200 --min-overlap 5"
+    expect_report(command, """
+      No match for even1.pgm: too even to match anything.
+      No match for even2.pgm: too even to match anything.
 
-        No match for even1.pgm: too even to match anything.
-        No match for even2.pgm: too even to match anything.
-
-        """,
-    }
+      """)
   })
 }
 
@@ -1062,19 +874,12 @@ test "two pieces of one tightly woven roll match" with scenarios {
 
 test "uneven threads, and cloth that shows through a bar, keep their counts" with scenarios {
   with_images(cases.hard_to_count, () => {
-    expect run_command("compare uneven.pgm faint.pgm --dpi 200 --min-overlap 5") == CommandResult {
-      stdout: """
-        image       threads     per cm  spacing   tilt  clear
-        uneven.pgm  vertical      15.0   667 µm  0.00°   100%
-                    horizontal       -        -      -     0%
-        faint.pgm   vertical      12.0   833 µm  0.00°   100%
-                    horizontal       -        -      -     0%
+    command = "compare uneven.pgm faint.pgm --dpi 200 --min-overlap 5"
+    expect_report(command, """
+      No match for uneven.pgm: too little clear weave.
+      No match for faint.pgm: too even to match anything.
 
-        No match for uneven.pgm: too little clear weave.
-        No match for faint.pgm: too even to match anything.
-
-        """,
-    }
+      """)
   })
 }
 
