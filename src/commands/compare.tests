@@ -69,6 +69,24 @@ test "the minimum overlap and score can be raised" with scenarios {
   })
 }
 
+test "a higher minimum score keeps the better match, and drops the weaker" with scenarios {
+  with_images(cases.collection, () => {
+    command = "compare c.pgm b.pgm a.pgm --dpi 200 --min-overlap 5 --min-score 9"
+    expect_report(command, """
+      Match 1: c.pgm and b.pgm may be from one roll.
+      Score 10.2, from a correlation of 1.00 over 6 cm of clear weave.
+      The middle of b.pgm lies 2 cm above the middle of c.pgm.
+      c.pgm  horizontal                      █▅▃▃▂▂▁▁▂▃▄▄▄▄▄▃▃▃▄▄▄▅▅▅▆▆▇▇
+      b.pgm  vertical, reversed  ▇▇▆▆▅▄▃▃▃▅██▇▄▃▂▂▁▁▁▁▃▄▄▄▄▃▃▃▃▃▄▄▄▅▅
+
+      Taller bars are looser threads, and dots have no clear weave.
+
+      No match for a.pgm: no other image shares enough of its bands.
+
+      """)
+  })
+}
+
 test "9.5 cm of cloth between two blanks is too little to match" with scenarios {
   with_images(cases.between_blanks, () => {
     command = "compare short.pgm short.pgm --dpi 200"

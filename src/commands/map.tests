@@ -26,6 +26,30 @@ test "map prints the counts and the profiles" with scenarios {
   })
 }
 
+test "map prints the tilt of both sets of threads" with scenarios {
+  with_tool(() => {
+    write_file(
+      "askew.pgm",
+      file_of(drawn(236, 157, (x, y) => plain_cloth(x, y, 200, 800, 1000, -8.0))),
+    )
+    expect run_command("map askew.pgm --dpi 200") == CommandResult {
+      stdout: """
+        askew.pgm, 3.0 x 2.0 cm
+
+        threads     per cm  spacing    tilt  clear
+        vertical      12.5   800 µm  -8.00°   100%
+        horizontal    10.0  1000 µm  -8.00°   100%
+
+        vertical    ▄▄▄▄▄▄▄▄
+        horizontal  ▄▄▄▄
+
+        Taller bars are looser threads, and dots have no clear weave.
+
+        """,
+    }
+  })
+}
+
 test "tightly woven cloth isn't counted double" with scenarios {
   with_images(cases.hard_to_count, () => {
     expect run_command("map tight.pgm --dpi 200") == CommandResult {
