@@ -32,6 +32,12 @@ pub fn canvas_of(image: Image, dpi: Dpi) -> Canvas {
   canvas.of("", survey, survey.measure_all(file, 1).finish(), with_pictures: false)
 }
 
+// A strip of vertical threads. `gray` gets a distance from its left edge, in centimeters.
+pub fn strip_of(dpi: Dpi, gray: fn(F64) -> F64, width_cm: Int = 20) -> Canvas {
+  row = List.filled_by(dpi * width_cm * 100 / 254, x => gray(F64(x) * 2.54 / F64(dpi)))
+  canvas_of(drawn(row.size, 3 * dpi / 4, (x, _) => row[x]), dpi)
+}
+
 pub fn point_with(spacing: Int, margin: Int = 0) -> Point {
   Point { spacing: i32(spacing), margin: i32(margin) }
 }

@@ -1,5 +1,7 @@
+import math { tau }
+import random
 import ./cloth { Painting, Yarn }
-import ./helpers { measure, points, turned }
+import ./helpers { measure, points, strip_of, turned }
 import ./margins { margins_of, wavering }
 import ./straightening { straightened }
 import ./weave { Weave }
@@ -56,6 +58,23 @@ test "a map with no clear weave has a profile with no points" {
   map = ThreadMap { columns: 2, rows: 4, cells: List.filled(8, none) }
   expect map.typical() is none
   expect of(straightened(map, :vertical, none), 200) == [none, none]
+}
+
+// A point counts for the 2.5 mm around its middle, so some of that has to be cloth.
+test "a profile only has points where there's cloth, wherever the blanks begin" (seed: Int) {
+  var rng = random.new(seed)
+  (count, start, end) =
+    (5.0 + 25.0 * rng.float(), 2.0 + 3.0 * rng.float(), 12.0 + 6.0 * rng.float())
+  found = strip_of(200 + rng.below(100), x => {
+    if start <= x < end { 100.0 + 25.0 * (tau * count * x).cos() } else { 100.0 }
+  }).vertical.profile
+
+  for i, point in found {
+    middle = 10.0 + (F64(i) - F64(found.size - 1) / 2.0) / 4.0
+    inside = min(middle - start, end - middle)
+    if inside < -0.125 { expect point is none }
+    if inside > 0.5 { expect point is not none }
+  }
 }
 
 const square = Painting {
