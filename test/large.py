@@ -1,20 +1,18 @@
 #!/usr/bin/env python3
 # Compares two X-rays that are 2 m wide, at 600 dpi and 16 bits. Each has 113 million pixels.
-import math
 import os
 import random
 import struct
 import subprocess
+
+from helpers import banded, threads
 
 DPI, WIDTH, HEIGHT = 600, 47_244, 2400
 SHIFT = round(50 / 2.54 * DPI)
 
 random.seed(1)
 bands = [random.uniform(-0.05, 0.05) for _ in range(300)]
-roll, threads_passed = [], 0.0
-for x in range(WIDTH + SHIFT):
-    threads_passed += 1 / (17 * (1 + bands[x // 250]))
-    roll.append(int(30_000 + 8000 * math.cos(math.tau * threads_passed)))
+roll = threads(banded(17, bands, band_pixels=250)[:WIDTH + SHIFT], mean=30_000, depth=8000)
 
 for name, row in ("a.pgm", roll[:WIDTH]), ("b.pgm", roll[SHIFT:][::-1]):
     with open(name, "wb") as file:

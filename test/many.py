@@ -1,36 +1,21 @@
 #!/usr/bin/env python3
 # Sorts 201 images into two rolls, with 10,000 matches between them that are all set aside. Only the
 # last image clashes, so each of those could take a long search. Then it confirms them.
-import math
-import os
 import random
-import subprocess
-from pathlib import Path
+
+from helpers import banded, threads, timed, write_strip
 
 
-def write_strip(name, bands):
-    row, threads_passed = bytearray(), 0.0
-    for x in range(79 * len(bands)):
-        threads_passed += 1 / (6 * (1 + bands[x // 79]))
-        row.append(int(100 + 30 * math.cos(math.tau * threads_passed)))
-    Path(name).write_bytes(b"P5 %d 140 255\n" % len(row) + row * 140)
-
-
-# Returns the report and the processor time, which a busy machine hardly changes.
 def run(subcommand, confirmed=()):
-    command = [os.environ["PROGRAM"], subcommand, *["a"] * 100, *["b"] * 100, "last"]
-    command += ["--dpi", "200", "--min-overlap", "5"]
-    command += [f"--confirm={number}" for number in confirmed]
-    before = os.times().children_user
-    report = subprocess.run(command, check=True, capture_output=True, encoding="utf-8").stdout
-    return report, os.times().children_user - before
+    images = ["a"] * 100 + ["b"] * 100 + ["last"]
+    confirms = [f"--confirm={number}" for number in confirmed]
+    return timed(subcommand, *images, "--dpi", "200", "--min-overlap", "5", *confirms)
 
 
 random.seed(2)
 left, edge, right, other = ([random.uniform(-0.05, 0.05) for _ in range(cm)] for cm in (10, 15, 20, 20))
-write_strip("a", left + edge)
-write_strip("b", edge + right)
-write_strip("last", left + edge + other)
+for name, bands in ("a", left + edge), ("b", edge + right), ("last", left + edge + other):
+    write_strip(name, threads(banded(6, bands, band_pixels=79)))
 
 _, compare_seconds = run("compare")
 report, rolls_seconds = run("rolls")

@@ -8,6 +8,8 @@ import random
 import subprocess
 from pathlib import Path
 
+from helpers import banded, threads, write_strip
+
 NUMBERS = [*range(13), 100, 2**63 - 1, 2**63, 2**64 + 1, 10**200]
 OTHER_NAMES = [
     "match-01.png", "match-007.png", "match-2 final.png", "match-.png", "match-+9.png", "match--9.png",
@@ -39,11 +41,7 @@ def exit_code(subcommand, images, folder):
 
 random.seed(1)
 bands = [random.uniform(-0.05, 0.05) for _ in range(20)]
-row, threads_passed = bytearray(), 0.0
-for x in range(1600):
-    threads_passed += 1 / (6 * (1 + bands[x // 80]))
-    row.append(int(100 + 30 * math.cos(math.tau * threads_passed)))
-Path("cloth").write_bytes(b"P5 1600 140 255\n" + row * 140)
+write_strip("cloth", threads(banded(6, bands, band_pixels=80)))
 Path("blank").write_bytes(b"P5 100 100 255\n" + bytes(10_000))
 Path("match-9.png").touch()
 
