@@ -93,6 +93,12 @@ fn match_at(first: Profile, second: Profile, offset: Int, demands: Demands) -> A
 
 // Whether it meets the rules for a match, apart from those on its correlation and score.
 fn could_be_one_roll(shared: Overlap, min_overlap: Size) -> Bool {
+  spec pairs = shared.pairs()
+  claim (result and pearson(totals(pairs)) >= 0.7) == are_alike(pairs, min_overlap)
+
+  prove firsts(pairs) == shared.first and seconds(pairs) == shared.second
+  prove shared.first.sum(point => point.spacing) == totals(pairs).a
+    and shared.second.sum(point => point.spacing) == totals(pairs).b
   shared.size() >= min_overlap
     and has_same_count(shared)
     and has_bands(shared.first)
