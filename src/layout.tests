@@ -62,7 +62,7 @@ test "any one match can be confirmed" (seed: Int, pick: Size) {
   expect of(canvases, matches, Set.of([i]), 20).verdicts[i] is :joins
 }
 
-// The rest is a slow model, written from README.md's rules. It keeps each point's place on the
+// The rest is a slow model, written from NOTES.md's rules. It keeps each point's place on the
 // roll, and always moves the second piece's group.
 data Strip { image: Size, threads: Direction, places: List<Int> }
 

@@ -1,4 +1,4 @@
-// What must hold of a layout, in README.md's numbers. Claims use these, which share no code or
+// What must hold of a layout, in NOTES.md's numbers. Claims use these, which share no code or
 // constants with the laying out that they judge.
 import ./canvas { Canvas }
 import ./layout { Layout, Verdict }
