@@ -26,8 +26,9 @@ pub inline fn at(first: Profile, second: Profile, offset: Int) -> Overlap {
   proof shortlist.overlap_is_limited(first[..start], second, offset)
   proof shortlist.nothing_lies_beyond(first, second, offset, end)
   for i in start..end {
+    // The two lists hold the two sides of the pairs so far.
     invariant a[..count] == firsts(clear_in_both(first[..i], second, offset))
-    invariant b[..count] == seconds(clear_in_both(first[..i], second, offset))
+      and b[..count] == seconds(clear_in_both(first[..i], second, offset))
 
     if first[i] is some(upper) and second[i - offset] is some(lower) {
       (a[count], b[count]) = (upper, lower)

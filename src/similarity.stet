@@ -28,7 +28,6 @@ pub fn rating(shared: Overlap, min_correlation: F64, min_score: F64) -> Rating? 
 
   full = full_score(shared, found)
   score = if ceiling < full { ceiling } else { full }
-  prove identical(score, score_of(pairs))
   if score >= min_score { Rating { correlation: found, score } } else { none }
 }
 

@@ -45,9 +45,11 @@ proof fn needs_points_and_bands(own: [Point?], min_overlap: Int) {
   } by {
     overlaps_are_parts(own, other, offset)
 
-    // The canvas may be the first of a pair, the second, or the second and reversed.
+    // The canvas may be the first of a pair, or the second.
     part_is_no_better(firsts(clear_in_both(own, other, offset)), points, min_overlap)
     part_is_no_better(seconds(clear_in_both(other, own, offset)), points, min_overlap)
+
+    // As the second, it may also be reversed.
     part_is_no_better(seconds(clear_in_both(other, own.reversed(), offset)), points, min_overlap)
   }
 }
